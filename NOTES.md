@@ -1,0 +1,55 @@
+# Notes
+
+## Open questions about the spec
+Each has the answer that the app uses today.
+
+1. **Two-thirds of which votes?** Of those that were cast, and exactly two-thirds is enough. The spec
+   sets no quorum, so one vote can decide a case, or overrule a decision. The manager is shown who
+   hasn't voted before closing.
+2. **What if most vote against an earlier decision, but fewer than two-thirds?** The earlier decision
+   holds, and the case is decided its way. The record says that it was upheld against the majority.
+3. **What is left of an overruled decision?** It stays on record with its outcome, and no longer
+   governs any case. Decisions that once followed it still stand, unless they were overruled too.
+4. **Who settles a tie?** An earlier decision that governs the case. If there's none, the manager
+   does, and has to say why.
+5. **Do a case's author and the manager vote?** Yes, once each, like everyone else.
+6. **Does a decision about one state govern a case in another?** Yes. The spec says "any case", so
+   only factors count. If a state's law matters, the manager can make it a factor.
+7. **Which language?** The app is in English, as the spec is. Amounts are in reais, written the
+   Brazilian way.
+
+## Rules that must always hold
+
+### Who may do what
+- A visitor sees nothing and changes nothing. Nobody gets an account without a manager's invitation.
+- A specialist sees every factor, case, vote and decision. They can open a case, vote and comment,
+  and can edit or withdraw an open case of their own.
+- A manager can do all of that, and can edit or withdraw anyone's open case. Only a manager keeps the
+  list of factors, closes a vote, invites people and gives out roles.
+- Nobody opens a case, votes, comments or decides in someone else's name.
+
+### Earlier decisions
+- An approval governs any case that has all of its favorable factors and no additional unfavorable
+  ones.
+- A refusal governs any case that has all of its unfavorable factors and no additional favorable
+  ones.
+- No case is decided against a decision that governs it, unless at least two-thirds of the votes say
+  so and the manager writes down why.
+- A case can't be closed from a screen that's missing a decision that governs it.
+- No two standing decisions contradict each other, so no case is ever told both to approve and to
+  refuse.
+- A decision is never edited or deleted. It only stops standing when a later one that it governed
+  goes the other way.
+
+### Votes
+- Each person has one vote on a case, which only they can change, and only while the case is open.
+- A vote only counts for the facts that it was cast on. Changing a case's factors, state or amount
+  clears its votes.
+- No case is decided without a vote, and a decision records the facts and the votes that the case
+  had when it was closed.
+- Where no decision governs, a case is never decided against its majority.
+- A case that's decided or withdrawn never changes again.
+
+### Factors
+- A factor never changes sides and is never deleted, so earlier decisions keep their meaning.
+- A case's favorable factors are all favorable ones from the list, and likewise its unfavorable ones.
