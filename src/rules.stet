@@ -1,0 +1,35 @@
+// The rules that every change has to follow, whichever mutation made it. Each is guarded as the
+// server runs, and its `proved require` has `stet prove` show that no mutation can break it.
+part of state
+
+pub State is saved_state.Stored {
+  keeps_members = true
+  keeps_jobs = true
+  staff_role = Role.staff.rank()  // The lowest rank for an export that takes `Staff`.
+
+  fn rules(before: State, after: State, edit tx: Tx) {
+    // A new table won't compile until it's listed here.
+    State { names, factors: _ } = after
+
+    only_own_name = names.all_changes(before.names, (member_id, _, _) => member_id == tx.user_id)
+    tx.guard_rule(
+      "only staff can set someone else's name",
+      only_own_name or tx.role >= Role.staff.rank(),
+    )
+
+    factor_rules(before, after, edit tx)
+  }
+}
+
+fn factor_rules(before: State, after: State, edit tx: Tx) {
+  by_manager = after.factors.all_changes(before.factors, (_, _, _) => is_manager(tx.role))
+  kept_by_manager = tx.keeps_rule("only a manager keeps the list of factors", by_manager)
+  proved require kept_by_manager
+
+  same_sides = after.factors.all_changes(before.factors, (_, was, now) => {
+    was is none or was?.side == now?.side
+  })
+
+  kept_sides = tx.keeps_rule("a factor never changes sides, and is never deleted", same_sides)
+  proved require kept_sides
+}
