@@ -20,6 +20,12 @@
   gap: 1rem;
 }
 
+.with-aside { display: grid; grid-template-columns: minmax(0, 1fr) 21rem; align-items: start; gap: 1.5rem }
+
+@media (width < 68rem) {
+  .with-aside { grid-template-columns: minmax(0, 1fr) }
+}
+
 .side-heading { color: var(--side); font-size: 1.05rem }
 
 /* The frame */
@@ -35,4 +41,5 @@
 .sign-in-again[open] { display: grid; gap: 1rem }
 .sign-in-again > .row { order: -1 }
 .sign-in-again::backdrop { background: var(--background) }
-fieldset[name=code] { display: contents }
+.welcome { justify-items: center; margin-top: 8vh; text-align: center }
+.welcome svg { width: 3rem; height: 3rem; margin-inline: auto; color: var(--primary-text) }

@@ -5,7 +5,7 @@
 // makes only for someone who is signed in, so no export can show these rows to a visitor.
 part of state
 
-pub fn is_manager(role: Int) -> Bool { role >= Role.admin.rank() }
+pub fn is_manager(role: Int) -> Bool { role >= Role.manager.rank() }
 
 // ## Factors
 

@@ -1,11 +1,11 @@
 import test_tabs { css }
 import server/scenarios { anonymous }
-import ./account { joined, signed_in }
+import ./account { joined, manager }
 import ./main { play }
 
 test "a manager adds a factor to each side, and a specialist reads them" with scenarios, test_tabs {
   play(() => {
-    tab = signed_in("admin").open_tab("/factors")
+    tab = manager().open_tab("/factors")
     expect tab.is_visible("No favorable factors yet.")
     tab.click("Add a favorable factor")
     tab.type("Name", "Used up in production")
@@ -25,9 +25,9 @@ test "a manager adds a factor to each side, and a specialist reads them" with sc
 
 test "two factors can't share a name, even on different sides" with scenarios, test_tabs {
   play(() => {
-    manager = signed_in("admin")
-    _ = manager.send(Server.factors.add(:favorable, Wording { name: "Laudo técnico" }))
-    tab = manager.open_tab("/factors")
+    marta = manager()
+    _ = marta.send(Server.factors.add(:favorable, Wording { name: "Laudo técnico" }))
+    tab = marta.open_tab("/factors")
     tab.click("Add an unfavorable factor")
     tab.type("Name", " LAUDO TÉCNICO")
     tab.click("Add factor")

@@ -12,7 +12,7 @@ fn sample_state() -> State {
 
 // Returns the name of the rule that this edit breaks, or "" if it's allowed. Marta is the manager.
 fn broken_rule(user_id: Str, make_edit: fn(edit State)) -> Text {
-  role = if user_id == "marta" { Role.admin } else { Role.member }
+  role = if user_id == "marta" { Role.manager } else { Role.specialist }
   before = sample_state()
   var after = copy before, tx = saved_state.fake_tx(user_id, Moment.epoch(), role.rank())
   make_edit(edit after)
@@ -20,10 +20,10 @@ fn broken_rule(user_id: Str, make_edit: fn(edit State)) -> Text {
   if tx.broken_rule is some(rule) { "{rule.text()}" } else { "" }
 }
 
-test "only staff can set someone else's name" {
+test "only a manager can set someone else's name" {
   expect broken_rule(each("ana", "marta"), db => db.names.put("ana", "Ana")) == ""
   expect broken_rule("bruno", db => db.names.put("ana", "Ana"))
-    == "only staff can set someone else's name"
+    == "only a manager can set someone else's name"
 }
 
 test "only a manager keeps the list of factors" {

@@ -6,7 +6,7 @@ import ./account_screen
 import ./factors_screen
 import ./people_screen
 import ./reset_screens
-import ./sign_in { SignInForm }
+import ./sign_in { Welcome }
 
 const config = site.Config {}
 
@@ -17,7 +17,7 @@ view Home() at "/" in Shell { <a href="/factors">"See the factors"</a> }
 view ErrorPage(error: CallError) at else in Lobby {
   // If a session has just ended, the layout is already offering a sign-in.
   if error.kind is :signed_out and not Server.session_ended {
-    <SignInForm/>
+    <Welcome/>
   } else {
     <h1>{error.message}</h1>
     <a href="/">"Go to the open cases"</a>
