@@ -16,3 +16,8 @@ pub fn check_may_keep_factors(tx: Tx) {
     fail calls.forbidden("Only a manager can change the list of factors.")
   }
 }
+
+pub fn State.factor_to_change(self, tx: Tx, id: FactorId) -> Factor {
+  check_may_keep_factors(tx)
+  @factors.get(id) else fail calls.not_found("There's no such factor.")
+}

@@ -1,15 +1,22 @@
 // The manager's list of factors.
-import calls
+import calls { Edit }
 import unicode
 import server/backend { Tx, User }
 import ../share/factor { FactorId, Side, Wording }
 import ./state { Factor, State }
 
-pub data ListedFactor { key id: FactorId, side: Side, wording: Wording }
+pub data ListedFactor {
+  key id: FactorId,
+  side: Side,
+  wording: Wording,
+  is_retired: Bool,
+  earlier_names: List<Text>,
+}
 
 export query list(user: User, db: State) -> List<ListedFactor> {
   db.factor_list(user).map((id, saved) => {
-    ListedFactor { id, side: saved.side, wording: saved.wording }
+    Factor { side, wording, is_retired, earlier_names } = saved
+    ListedFactor { id, side, wording, is_retired, earlier_names }
   })
 }
 
@@ -25,10 +32,41 @@ export mutation add(
   db.add_factor(Factor { side, wording })
 }
 
-// With two factors of one name, like cases could be ticked differently, and never be compared.
-fn check_name_is_free(db: State, user: User, name: Str) {
+export mutation reword(
+  user: User,
+  edit db: State,
+  edit tx: Tx,
+  id: FactorId,
+  change: Edit<Wording>,
+) -> Wording {
+  var saved = db.factor_to_change(tx, id)
+  wording = change.over(saved.wording)
+  check_name_is_free(db, user, wording.name, except: id)
+  if wording.name != saved.wording.name { saved.earlier_names.push(saved.wording.name) }
+  saved.wording = wording
+  db.put_factor(id, saved)
+  wording
+}
+
+export mutation set_retired(
+  user: User,
+  edit db: State,
+  edit tx: Tx,
+  id: FactorId,
+  is_retired: Bool,
+) {
+  saved = db.factor_to_change(tx, id)
+  if not is_retired { check_name_is_free(db, user, saved.wording.name, except: id) }
+  db.put_factor(id, Factor { ..saved, is_retired })
+}
+
+// With two factors of one name, like cases could be ticked differently, and never be compared. A
+// retired factor's name is free, so that one that was put on the wrong side can be replaced.
+fn check_name_is_free(db: State, user: User, name: Str, except: FactorId? = none) {
   wanted = unicode.name_key(name)
-  if db.factor_list(user).any((_, other) => unicode.name_key(other.wording.name) == wanted) {
-    fail calls.invalid("There's already a factor with that name.", field: "name")
+  for id, other in db.factor_list(user) {
+    if id != except and not other.is_retired and unicode.name_key(other.wording.name) == wanted {
+      fail calls.invalid("There's already a factor with that name.", field: "name")
+    }
   }
 }

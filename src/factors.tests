@@ -35,11 +35,58 @@ test "two factors can't share a name, even on different sides" with scenarios, t
   })
 }
 
-test "a specialist can't add a factor, and a visitor can't see any" with scenarios {
+test "a reworded factor shows what it was once called" with scenarios, test_tabs {
   play(() => {
-    adding = Server.factors.add(:favorable, Wording { name: "Mine" })
-    expect joined("ana").send(adding) fails e
-      and e.message == "Only a manager can change the list of factors."
+    marta = manager()
+    for name in ["Report", "Ruling"] {
+      _ = marta.send(Server.factors.add(:favorable, Wording { name }))
+    }
+
+    tab = marta.open_tab("/factors")
+    tab.click("Change Report")
+    tab.click("Reword")
+    tab.type("Name", "Ruling")
+    tab.click("Save")
+    expect tab.is_visible("There's already a factor with that name.")
+    tab.type("Name", "Engineer's report")
+    tab.click("Save")
+    expect tab.texts(css("li strong")) == ["Engineer's report", "Ruling"]
+    expect tab.is_visible("Once called “Report”")
+  })
+}
+
+test "a retired factor goes last, and comes back unless its name has been taken"
+    with scenarios, test_tabs {
+  play(() => {
+    marta = manager()
+    for name in ["Report", "Ruling"] {
+      _ = marta.send(Server.factors.add(:favorable, Wording { name }))
+    }
+
+    tab = marta.open_tab("/factors")
+    tab.click("Change Report")
+    tab.click("Retire")
+    tab.click("Retire it")
+    expect tab.texts(css("li strong")) == ["Ruling", "Report"] and tab.is_visible("Retired")
+
+    other_side = marta.send(Server.factors.add(:unfavorable, Wording { name: "Report" }))
+    expect marta.send(Server.factors.set_retired(1, false)) fails e
+      and e.message == "There's already a factor with that name."
+    marta.send(Server.factors.set_retired(other_side, true))
+    marta.send(Server.factors.set_retired(1, false))
+    expect marta.send(Server.factors.list()).map(it => it.is_retired) == [false, false, true]
+  })
+}
+
+test "a specialist can't change the list, and a visitor can't see it" with scenarios {
+  play(() => {
+    (ana, wording) = (joined("ana"), Wording { name: "Report" })
+    id = manager().send(Server.factors.add(:favorable, wording))
+    refusal = "Only a manager can change the list of factors."
+    expect ana.send(Server.factors.add(:favorable, wording)) fails e and e.message == refusal
+    expect ana.send(Server.factors.set_retired(id, true)) fails e and e.message == refusal
+    expect ana.send(Server.factors.reword(id, Edit.of(wording, wording))) fails e
+      and e.message == refusal
     expect anonymous().send(Server.factors.list()) fails e and e.kind is :signed_out
   })
 }

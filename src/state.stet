@@ -15,7 +15,14 @@ import ./roles { Role }
 pub type UserName = Text
   where not it.is_blank() and it.char_count() <= 100, "Enter a name of up to 100 characters."
 
-pub data Factor { side: Side, wording: Wording }
+// A retired factor can't be ticked any more, and still counts in the cases that have it. Decisions
+// show a factor's current name, so its earlier ones are kept for anyone who checks them later.
+pub data Factor {
+  side: Side,
+  wording: Wording,
+  is_retired: Bool = false,
+  earlier_names: List<Text> = [],
+}
 
 // Only the names are public. The rest is the company's tax position, so other modules have to ask
 // access.stet for it.
@@ -45,3 +52,5 @@ pub fn State.add_factor(edit self, take factor: Factor) -> FactorId {
   @factors.insert(id, factor)
   id
 }
+
+pub fn State.put_factor(edit self, id: FactorId, take factor: Factor) { @factors.put(id, factor) }

@@ -1,10 +1,13 @@
 // The list of factors, which everyone reads and a manager keeps.
 import icons { Icon }
+import locale
 import widgets/dialog
+import widgets/menus
 import ../../share/factor { Side }
 import ../../src/account
 import ../../src/factors { ListedFactor }
-import ./layout { Field, LongField, Shell }
+import ./factor_dialogs { NewFactorDialog, RewordDialog, add_label }
+import ./layout { Shell }
 
 view FactorsScreen() at "/factors" in Shell {
   live me = await Server.account.me()
@@ -26,11 +29,6 @@ view FactorsScreen() at "/factors" in Shell {
   </div>
 }
 
-table add_label(side: Side) -> Str {
-  :favorable   => "Add a favorable factor"
-  :unfavorable => "Add an unfavorable factor"
-}
-
 view SideList(side: Side, listed: List<ListedFactor>, may_edit: Bool) {
   var is_adding = false
 
@@ -40,7 +38,9 @@ view SideList(side: Side, listed: List<ListedFactor>, may_edit: Bool) {
       <p class="empty">"No {side.name} factors yet."</p>
     }
     <ul class="list">
-      for factor in listed { <FactorRow factor={factor}/> }
+      for factor in listed.sorted_by(it => it.is_retired) {
+        <FactorRow factor={factor} may_edit={may_edit}/>
+      }
     </ul>
     if may_edit {
       <button on.click={@is_adding = true}><Icon name={icons.plus}/>{add_label(side)}</button>
@@ -51,33 +51,46 @@ view SideList(side: Side, listed: List<ListedFactor>, may_edit: Bool) {
   </div>
 }
 
-view FactorRow(factor: ListedFactor) {
-  <li>
+view FactorRow(factor: ListedFactor, may_edit: Bool) {
+  <li class.muted={factor.is_retired} tabindex="-1">
     <div>
       <strong>{factor.wording.name}</strong>
       <small>{factor.wording.guidance}</small>
+      if not factor.earlier_names.is_empty() {
+        <small>"Once called {locale.list(factor.earlier_names.map(name => "“{name}”"))}"</small>
+      }
     </div>
+    if factor.is_retired { <span class="badge">"Retired"</span> }
+    if may_edit { <FactorMenu factor={factor}/> }
   </li>
 }
 
-view NewFactorDialog(side: Side, on.close) {
-  <dialog.Dialog aria-label={add_label(side)} on.close={on.close()}>
-    <h2>{add_label(side)}</h2>
-    <form
-      on.submit={
-        _ = await Server.factors.add(side, form)
-        await on.close()
-      }
-    >
-      <Field label="Name" name="name" required autofocus autocomplete="off"/>
-      <LongField label="When to tick it" name="guidance" rows="3"/>
-      <p class="muted">
-        "A factor never changes sides. Earlier decisions count as not having had it."
-      </p>
-      <footer>
-        <button type="button" on.click={on.close()}>"Cancel"</button>
-        <button class="primary">"Add factor"</button>
-      </footer>
-    </form>
-  </dialog.Dialog>
+const retiring_detail = "It can't be ticked on new cases, so a decision that relied on it won't govern them. Cases that have it keep it."
+
+view FactorMenu(factor: ListedFactor) {
+  var is_rewording = false
+
+  action retire() {
+    skip if running
+
+    title = "Retire “{factor.wording.name}”?"
+    if await dialog.confirm(title, detail: retiring_detail, accept: "Retire it") {
+      await Server.factors.set_retired(factor.id, true)
+    }
+  }
+
+  <menus.Menu class="ghost icon small" aria-label="Change {factor.wording.name}">
+    view label() { <Icon name={icons.ellipsis}/> }
+    <menus.MenuItem on.click={@is_rewording = true}>"Reword"</menus.MenuItem>
+    if factor.is_retired {
+      <menus.MenuItem on.click={Server.factors.set_retired(factor.id, false)}>
+        "Bring back"
+      </menus.MenuItem>
+    } else {
+      <menus.MenuItem on.click={retire()}>"Retire"</menus.MenuItem>
+    }
+  </menus.Menu>
+  if @is_rewording {
+    <RewordDialog factor={factor} on.close={@is_rewording = false}/>
+  }
 }
