@@ -9,7 +9,7 @@ pub State is saved_state.Stored {
 
   fn rules(before: State, after: State, edit tx: Tx) {
     // A new table won't compile until it's listed here.
-    State { names, factors: _ } = after
+    State { names, factors } = after
 
     only_own_name = names.all_changes(before.names, (member_id, _, _) => member_id == tx.user_id)
     tx.guard_rule(
@@ -17,19 +17,15 @@ pub State is saved_state.Stored {
       only_own_name or is_manager(tx.role),
     )
 
-    factor_rules(before, after, edit tx)
+    by_manager = factors.all_changes(before.factors, (_, _, _) => is_manager(tx.role))
+    kept_by_manager = tx.keeps_rule("only a manager keeps the list of factors", by_manager)
+    proved require kept_by_manager
+
+    same_sides = factors.all_changes(before.factors, (_, was, now) => {
+      was is none or was?.side == now?.side
+    })
+
+    kept_sides = tx.keeps_rule("a factor never changes sides, and is never deleted", same_sides)
+    proved require kept_sides
   }
-}
-
-fn factor_rules(before: State, after: State, edit tx: Tx) {
-  by_manager = after.factors.all_changes(before.factors, (_, _, _) => is_manager(tx.role))
-  kept_by_manager = tx.keeps_rule("only a manager keeps the list of factors", by_manager)
-  proved require kept_by_manager
-
-  same_sides = after.factors.all_changes(before.factors, (_, was, now) => {
-    was is none or was?.side == now?.side
-  })
-
-  kept_sides = tx.keeps_rule("a factor never changes sides, and is never deleted", same_sides)
-  proved require kept_sides
 }
