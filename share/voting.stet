@@ -1,0 +1,89 @@
+// What a case's votes decide, given the earlier decisions that govern it.
+import ./precedent { Outcome }
+
+pub data Tally { approve: Size = 0, refuse: Size = 0 }
+
+pub fn Tally.total(self) -> Int { @approve + @refuse }
+
+pub fn Tally.votes_to(self, outcome: Outcome) -> Size {
+  if outcome is :approve { @approve } else { @refuse }
+}
+
+// How many of this many votes it takes to overrule.
+pub fn two_thirds_of(total: Int) -> Int {
+  claim 3 * result >= 2 * total and 3 * (result - 1) < 2 * total
+
+  total - total.floor_div(3)
+}
+
+fn Tally.can_overrule(self, outcome: Outcome) -> Bool {
+  @votes_to(outcome) >= two_thirds_of(@total())
+}
+
+// Why a case comes out as it does. It's `upheld` if most voted against the earlier decisions, but
+// too few to overrule them.
+pub table Basis | label: Str            | needs_reason: Bool {
+  majority      | "By majority"         | false
+  tie_break     | "Manager broke a tie" | true
+  followed      | "Followed precedent"  | false
+  upheld        | "Precedent held"      | false
+  overruling    | "Overruled precedent" | true
+}
+
+// Returns the basis on which a case may be given this outcome, or none if it may not. `governing`
+// has the outcome of each decision that governs the case.
+pub fn basis_for(outcome: Outcome, tally: Tally, governing: [Outcome]) -> Basis? {
+  spec cast = tally.approve + tally.refuse
+  spec support = if outcome is :approve { tally.approve } else { tally.refuse }
+  spec is_contrary = any earlier in governing { earlier != outcome }
+
+  // Overruling takes two-thirds of the votes, and two-thirds are always enough.
+  claim if is_contrary {
+    (result is not none) == (cast > 0 and 3 * support >= 2 * cast)
+  }
+
+  claim if result is not none { (result == :overruling) == is_contrary }
+
+  // Nothing is decided without a vote, against two-thirds of the team, or against a plain majority
+  // that no earlier decision stands in the way of.
+  claim if result is not none { cast > 0 and 3 * (cast - support) < 2 * cast }
+  claim if result is not none and governing.is_empty() { 2 * support >= cast }
+
+  (in_favor, against) = (tally.votes_to(outcome), tally.votes_to(outcome.opposite()))
+  if tally.total() == 0 or tally.can_overrule(outcome.opposite()) { return none }
+
+  if governing.has(outcome.opposite()) {
+    if tally.can_overrule(outcome) { :overruling } else { none }
+  } else if governing.has(outcome) {
+    if in_favor >= against { :followed } else { :upheld }
+  } else if in_favor == against {
+    :tie_break
+  } else {
+    if in_favor > against { :majority } else { none }
+  }
+}
+
+// One way in which a vote may be closed.
+pub data Closing { outcome: Outcome, basis: Basis }
+
+pub fn closings(tally: Tally, governing: [Outcome]) -> List<Closing> {
+  spec agree = not (governing.has(:approve) and governing.has(:refuse))
+  spec is_open_tie = governing.is_empty() and tally.approve == tally.refuse
+
+  // A case with a vote can always be closed, and the manager only has a choice in a tie that no
+  // earlier decision settles.
+  claim if agree and tally.approve + tally.refuse > 0 {
+    result.size == if is_open_tie { 2 } else { 1 }
+  }
+
+  var ways = List<Closing>()
+  if basis_for(:approve, tally, governing) is some(basis) {
+    ways.push(Closing { outcome: :approve, basis })
+  }
+
+  if basis_for(:refuse, tally, governing) is some(basis) {
+    ways.push(Closing { outcome: :refuse, basis })
+  }
+
+  ways
+}
