@@ -1,0 +1,45 @@
+// An amount of money, as it's written in Brazil. The page's own number fields go by the reader's
+// language, where "1.500" could be taken for one and a half.
+
+pub type Reais { pub readonly centavos: Size }
+
+pub fn Reais.whole(reais: u32) -> Reais { Reais { centavos: Int(reais) * 100 } }
+
+// It prints as "1.234,50".
+pub Reais is Shown {
+  fn text(self) -> Text {
+    "{(@centavos / 100).with_commas().replace(",", ".")},{(@centavos % 100).zero_pad(2)}"
+  }
+}
+
+pub Reais is FromText {
+  misfit = "must be an amount in reais, such as 12.500,00"
+
+  fn read(text: Str) -> Reais? {
+    amount = (text.trim().strip_prefix("R$") else text).trim()
+    (whole, decimals) = amount.cut(',')
+    reais = try read_whole(whole)
+    centavos = try read_centavos(decimals else "00")
+    total = try (try reais.checked_mul(100)).checked_add(centavos)
+    Reais { centavos: try Size.of(total) }
+  }
+}
+
+// Dots are optional, but have to mark thousands, so that "12.50" is refused and not misread.
+fn read_whole(text: Str) -> Int? {
+  groups = text.split('.').list()
+  if groups.size > 1 and not (1 <= groups[0].size <= 3 and groups[1..].all(it => it.size == 3)) {
+    return none
+  }
+
+  text.replace(".", "").parse_digits(10)
+}
+
+fn read_centavos(text: Str) -> Int? {
+  digits = try text.parse_digits(10)
+  match text.size {
+    1 => digits * 10
+    2 => digits
+    else => none
+  }
+}

@@ -1,0 +1,18 @@
+fn centavos_in(text: Str) -> Int? { Reais.read(text)?.centavos }
+
+test "an amount is read with or without its dots, centavos and sign" {
+  expect centavos_in(each("1.500", "1500", "1.500,00", "1500,0", " R$ 1.500 ")) == 150_000
+  expect centavos_in("1.234.567,89") == 123_456_789
+  expect centavos_in("0,5") == 50 and centavos_in("0,05") == 5
+}
+
+test "an amount that could be misread is refused" {
+  expect centavos_in(each("12.50", "1,500", "1,500.00", "1234.567", ".500", "1,", ",5", "")) is none
+  expect centavos_in(each("-5", "+5", "1,-5", "1 500", "99999999999999999999")) is none
+}
+
+test "an amount is read back from what it prints" (centavos: Size) {
+  expect centavos_in("{Reais { centavos }}") == centavos
+}
+
+expect "{Reais { centavos: 123_456_705 }}" == "1.234.567,05"
