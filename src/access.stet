@@ -21,3 +21,9 @@ pub fn State.factor_to_change(self, tx: Tx, id: FactorId) -> Factor {
   check_may_keep_factors(tx)
   @factors.get(id) else fail calls.not_found("There's no such factor.")
 }
+
+// ## Cases
+
+pub fn State.case(self, _user: User, number: CaseNumber) -> Case {
+  @cases.get(number) else fail calls.not_found("There's no case #{number}.")
+}

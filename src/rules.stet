@@ -9,7 +9,7 @@ pub State is saved_state.Stored {
 
   fn rules(before: State, after: State, edit tx: Tx) {
     // A new table won't compile until it's listed here.
-    State { names, factors } = after
+    State { names, factors, cases } = after
 
     only_own_name = names.all_changes(before.names, (member_id, _, _) => member_id == tx.user_id)
     tx.guard_rule(
@@ -27,5 +27,21 @@ pub State is saved_state.Stored {
 
     kept_sides = tx.keeps_rule("a factor never changes sides, and is never deleted", same_sides)
     proved require kept_sides
+
+    same_authors = cases.all_changes(before.cases, (_, was, now) => {
+      now?.author_id == (was?.author_id else tx.user_id)
+    })
+
+    kept_authors = tx.keeps_rule("a case stays in the name of whoever opened it", same_authors)
+    proved require kept_authors
+
+    are_listed = cases.all_new_values(
+      before.cases,
+      case => case.description.facts,
+      facts => after.lists_all(facts),
+    )
+    kept_listed =
+      tx.keeps_rule("a case's factors are on the list, each on its own side", are_listed)
+    proved require kept_listed
   }
 }

@@ -9,7 +9,9 @@ import server/backend { User }
 import server/members
 import server/saved_state { Tx }
 import server/store
+import ../share/description { CaseNumber, Description }
 import ../share/factor { FactorId, Side, Wording }
+import ../share/precedent { Facts }
 import ./roles { Role }
 
 pub type UserName = Text
@@ -24,11 +26,14 @@ pub data Factor {
   earlier_names: List<Text> = [],
 }
 
+pub data Case { author_id: Text, opened_at: Moment, description: Description }
+
 // Only the names are public. The rest is the company's tax position, so other modules have to ask
 // access.stet for it.
 pub type State {
   pub names: store.Table<Text, UserName> = store.Table(),  // by user id
   factors: store.Table<FactorId, Factor> = store.Table(),
+  cases: store.Table<CaseNumber, Case> = store.Table(),
 }
 
 pub State is store.Tables
@@ -44,6 +49,12 @@ pub const store_options: saved_state.Options = saved_state.Options {
   },
 }
 
+// Whether each of these factors is on the list, on the side that it's ticked on.
+pub fn State.lists_all(self, facts: Facts) -> Bool {
+  facts.favorable.all(id => @factors.get(id)?.side == :favorable)
+    and facts.unfavorable.all(id => @factors.get(id)?.side == :unfavorable)
+}
+
 // ## Changing rows
 
 // Factors are numbered from 1, and none is ever removed.
@@ -54,3 +65,10 @@ pub fn State.add_factor(edit self, take factor: Factor) -> FactorId {
 }
 
 pub fn State.put_factor(edit self, id: FactorId, take factor: Factor) { @factors.put(id, factor) }
+
+// Cases are numbered from 1 too.
+pub fn State.add_case(edit self, take case: Case) -> CaseNumber {
+  number = @cases.size() + 1
+  @cases.insert(number, case)
+  number
+}

@@ -1,12 +1,20 @@
 // These tests break each rule in rules.stet on purpose. The mutations never do, so nothing else
 // would notice if a rule were weakened or removed.
 
+import ../share/reais { Reais }
+
 fn factor_on(side: Side) -> Factor { Factor { side, wording: Wording { name: "A factor" } } }
 
-// Factor 1 is favorable, and factor 2 is unfavorable.
+fn case_by(author_id: Str, facts: Facts = Facts { favorable: [1] }) -> Case {
+  description = Description { title: "A case", uf: :sp, amount: Reais.whole(100), facts }
+  Case { author_id, opened_at: Moment.epoch(), description }
+}
+
+// Factor 1 is favorable, and factor 2 is unfavorable. Ana has opened case 1.
 fn sample_state() -> State {
   var sample = State {}
   for side in Side.all { _ = sample.add_factor(factor_on(side)) }
+  sample.cases.put(1, case_by("ana"))
   sample
 }
 
@@ -36,4 +44,18 @@ test "a factor never changes sides, and is never deleted" {
   rule = "a factor never changes sides, and is never deleted"
   expect broken_rule("marta", db => db.factors.put(1, factor_on(:unfavorable))) == rule
   expect broken_rule("marta", db => db.factors.remove(2)) == rule
+}
+
+test "a case stays in the name of whoever opened it" {
+  rule = "a case stays in the name of whoever opened it"
+  expect broken_rule("bruno", db => db.cases.put(9, case_by("bruno"))) == ""
+  expect broken_rule("bruno", db => db.cases.put(9, case_by("ana"))) == rule
+  expect broken_rule("marta", db => db.cases.put(1, case_by("marta"))) == rule
+  expect broken_rule("ana", db => db.cases.remove(1)) == rule
+}
+
+test "a case's factors are on the list, each on its own side" {
+  facts = each(Facts { favorable: [1, 2] }, Facts { unfavorable: [1] }, Facts { favorable: [3] })
+  expect broken_rule("ana", db => db.cases.put(9, case_by("ana", facts)))
+    == "a case's factors are on the list, each on its own side"
 }
