@@ -28,6 +28,11 @@
 
 .side-heading { color: var(--side); font-size: 1.05rem }
 
+/* What someone has written keeps its line breaks. */
+.typed { white-space: pre-wrap; overflow-wrap: anywhere }
+
+h1 { overflow-wrap: anywhere }
+
 /* The frame */
 .brand { font-family: var(--font-heading); line-height: 1.15; white-space: normal }
 .me { flex-wrap: nowrap; justify-content: space-between }

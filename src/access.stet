@@ -27,3 +27,5 @@ pub fn State.factor_to_change(self, tx: Tx, id: FactorId) -> Factor {
 pub fn State.case(self, _user: User, number: CaseNumber) -> Case {
   @cases.get(number) else fail calls.not_found("There's no case #{number}.")
 }
+
+pub fn State.open_cases(self, _user: User) -> Map<CaseNumber, Case> { @cases.all().to_map() }

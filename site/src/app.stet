@@ -1,16 +1,17 @@
 // The page. Each screen is a view with an address, in one of the files that's imported here.
 import calls { CallError }
 import site
-import ./layout { Lobby, Shell }
+import ./layout { Lobby }
 import ./account_screen
+import ./case_form
+import ./case_screen
+import ./docket_screen
 import ./factors_screen
 import ./people_screen
 import ./reset_screens
 import ./sign_in { Welcome }
 
 const config = site.Config {}
-
-view Home() at "/" in Shell { <a href="/factors">"See the factors"</a> }
 
 // This takes a screen's place if there's no such address, or if a query that the screen awaits is
 // refused.

@@ -34,6 +34,10 @@ pub view Shell(children: view()) in Layout {
     <header>
       <a class="brand" href="/"><Icon name={icons.scale}/>"Consistent With Last Time"</a>
       <nav>
+        <a href="/" aria-current={if @section == "" { "page" }}>
+          <Icon name={icons.vote}/>
+          "Open cases"
+        </a>
         <a href="/factors" aria-current={if @section == "factors" { "page" }}>
           <Icon name={icons.list_checks}/>
           "Factors"

@@ -1,0 +1,83 @@
+// The screen on which a specialist describes a case.
+import editing { Draft }
+import router
+import ../../share/description { Description, Uf }
+import ../../share/factor { FactorId, Side }
+import ../../src/cases
+import ../../src/factors { ListedFactor }
+import ./layout { Field, LongField, Shell }
+
+view NewCaseScreen() at "/new-case" in Shell {
+  live listed = await Server.factors.list()
+  var draft = Draft<Description>.blank()
+
+  <title>"New case"</title>
+  <h1>"New case"</h1>
+  <form
+    class="stack"
+    edits={edit @draft}
+    key={1}
+    on.submit={
+      number = await Server.cases.open(form)
+      router.push("/cases/{number}")
+    }
+  >
+    <CaseFields draft={edit @draft} listed={@listed}/>
+    <footer><button class="primary">"Open the vote"</button></footer>
+  </form>
+}
+
+view CaseFields(edit draft: Draft<Description>, listed: List<ListedFactor>) {
+  <div class="card stack">
+    <Field label="Title" value={edit @draft.title} required autocomplete="off"/>
+    <div class="sides">
+      <div>
+        <label>
+          "State"
+          <select value={edit @draft.uf} required>
+            <option value="">"Choose…"</option>
+            for uf in Uf.all { <option value={uf.name}>{uf.label}</option> }
+          </select>
+        </label>
+      </div>
+      <Field
+        label="Credit at stake (R$)"
+        value={edit @draft.amount}
+        inputmode="decimal"
+        placeholder="12.500,00"
+        required
+      />
+    </div>
+    <LongField label="Background" value={edit @draft.summary} rows="3"/>
+  </div>
+  <div class="sides">
+    <FactorTicks side={:favorable} listed={listed} ticked={edit @draft.facts.favorable}/>
+    <FactorTicks side={:unfavorable} listed={listed} ticked={edit @draft.facts.unfavorable}/>
+  </div>
+}
+
+// A retired factor is only drawn while it's ticked, so that it can be unticked.
+view FactorTicks(side: Side, listed: List<ListedFactor>, edit ticked: Draft<List<FactorId>>) {
+  live ids = @ticked.value() else []
+  live offered = listed.filter(it => it.side == side and (not it.is_retired or @ids.has(it.id)))
+
+  <div class="card ticks {side.name}" role="group" aria-label="{side.label} factors">
+    <h2 class="side-heading">"{side.label} factors"</h2>
+    if @offered.is_empty() { <p class="muted">"There are none on the list."</p> }
+    for factor in @offered {
+      <label>
+        <input
+          type="checkbox"
+          aria-label={factor.wording.name}
+          value={factor.id}
+          checked={edit @ticked}
+        />
+        <span>
+          {factor.wording.name}
+          if factor.is_retired { " (retired)" }
+          <small>{factor.wording.guidance}</small>
+        </span>
+      </label>
+    }
+  </div>
+}

@@ -1,0 +1,28 @@
+// One case.
+import locale
+import ../../share/description { CaseNumber }
+import ../../src/cases
+import ../../src/factors
+import ./facts { FactLists }
+import ./layout { Shell }
+
+view CaseScreen(number: CaseNumber) at "/cases/{number}" in Shell {
+  live file = await Server.cases.one(number)
+  live listed = await Server.factors.list()
+  live about = @file.description
+
+  <title>"#{number} {@about.title}"</title>
+  <header>
+    <hgroup>
+      <h1>{@about.title}</h1>
+      <p>
+        "#{number} · {@about.uf.label} · R$ {@about.amount} · "
+        "opened by {@file.author} on {locale.moment_date(@file.opened_at)}"
+      </p>
+    </hgroup>
+  </header>
+  <div class="card stack">
+    if not @about.summary.is_blank() { <p class="typed">{@about.summary}</p> }
+    <FactLists facts={@about.facts} listed={@listed}/>
+  </div>
+}
