@@ -10,8 +10,10 @@
 }
 
 /* An element with one of these classes takes that side, and what's in it can use the color. */
-.favorable { --side: var(--favorable) }
-.unfavorable { --side: var(--unfavorable) }
+.favorable, .approve { --side: var(--favorable) }
+.unfavorable, .refuse { --side: var(--unfavorable) }
+
+.badge.outcome { background: color-mix(in srgb, var(--side) 13%, transparent); color: var(--side) }
 
 .sides {
   display: grid;
@@ -20,7 +22,13 @@
   gap: 1rem;
 }
 
-.with-aside { display: grid; grid-template-columns: minmax(0, 1fr) 21rem; align-items: start; gap: 1.5rem }
+.with-aside {
+  display: grid;
+  grid-template-columns: minmax(0, 1fr) 19rem;
+  align-items: start;
+  gap: 1.25rem;
+  max-width: none;
+}
 
 @media (width < 68rem) {
   .with-aside { grid-template-columns: minmax(0, 1fr) }
@@ -46,5 +54,5 @@ h1 { overflow-wrap: anywhere }
 .sign-in-again[open] { display: grid; gap: 1rem }
 .sign-in-again > .row { order: -1 }
 .sign-in-again::backdrop { background: var(--background) }
-.welcome { justify-items: center; margin-top: 8vh; text-align: center }
+.welcome { justify-items: center; margin-block: 8vh 1.5rem; text-align: center }
 .welcome svg { width: 3rem; height: 3rem; margin-inline: auto; color: var(--primary-text) }

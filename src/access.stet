@@ -24,8 +24,13 @@ pub fn State.factor_to_change(self, tx: Tx, id: FactorId) -> Factor {
 
 // ## Cases
 
-pub fn State.case(self, _user: User, number: CaseNumber) -> Case {
+pub fn State.case(self, _user: User, number: CaseNumber) -> Case { @find_case(number) }
+
+fn State.find_case(self, number: CaseNumber) -> Case {
   @cases.get(number) else fail calls.not_found("There's no case #{number}.")
 }
 
 pub fn State.open_cases(self, _user: User) -> Map<CaseNumber, Case> { @cases.all().to_map() }
+
+// Everyone on the team has a vote.
+pub fn State.case_to_vote_on(self, _user: User, number: CaseNumber) -> Case { @find_case(number) }

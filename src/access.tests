@@ -14,6 +14,8 @@ test "each route keeps users apart" with scenarios {
     :shared("/_calls/factors/*"),
     :shared("/_calls/cases/*"),
     :shared("/_calls/docket/*"),
+    :shared("/_calls/votes/*"),
+    :shared("/_calls/people/team"),
   ])
 }
 
@@ -41,7 +43,7 @@ fn set_up_users(name: Str) -> Customer {
   Customer {
     people: [user],
     staff: [copy marta],  // She may see every user's data.
-    staff_only: ["/_calls/people/*"],
+    staff_only: ["/_calls/people/* except /_calls/people/team"],
     refused: [(signed_out, "/_calls/account/me")],
     leavers: [(leaver, marta.new_call(Server.people.set_disabled(leaver_id, true)))],
   }

@@ -3,8 +3,10 @@ import calls
 import server/backend { Tx, User }
 import ../share/description { CaseNumber, Description }
 import ../share/precedent { Facts }
+import ../share/voting { Tally }
 import ./account
 import ./state { Case, State }
+import ./votes { Ballot, ShownVote }
 
 // All that a case's screen shows.
 pub data CaseFile {
@@ -12,6 +14,9 @@ pub data CaseFile {
   description: Description,
   author: Text,
   opened_at: Moment,
+  tally: Tally,
+  votes: List<ShownVote>,
+  ballot: Ballot,
 }
 
 export query one(user: User, db: State, number: CaseNumber) -> CaseFile {
@@ -21,6 +26,9 @@ export query one(user: User, db: State, number: CaseNumber) -> CaseFile {
     description: case.description,
     author: account.name_of(db, case.author_id),
     opened_at: case.opened_at,
+    tally: case.tally(),
+    votes: votes.shown_votes(db, user, case),
+    ballot: votes.ballot_for(number, case),
   }
 }
 

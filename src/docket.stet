@@ -1,7 +1,9 @@
 // The list of open cases, which is the first screen.
 import server/backend { User }
 import ../share/description { CaseNumber, Uf }
+import ../share/precedent { Outcome }
 import ../share/reais { Reais }
+import ../share/voting { Tally }
 import ./account
 import ./state { State }
 
@@ -12,6 +14,8 @@ pub data OpenCase {
   amount: Reais,
   author: Text,
   opened_at: Moment,
+  tally: Tally,
+  my_vote: Outcome?,
 }
 
 // The case that has waited longest comes first.
@@ -23,5 +27,7 @@ export query open_cases(user: User, db: State) -> List<OpenCase> {
     amount: case.description.amount,
     author: account.name_of(db, case.author_id),
     opened_at: case.opened_at,
+    tally: case.tally(),
+    my_vote: case.votes.get(user.id)?.outcome,
   })
 }

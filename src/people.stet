@@ -3,7 +3,7 @@
 //
 // Nothing here sets a password or an address, since whoever can do that can sign in as anyone, and
 // read what's private to them. People choose their own passwords, by a link that's mailed to them.
-import server/backend { After, Staff, Tx }
+import server/backend { After, Staff, Tx, User }
 import server/members
 import server/password_reset
 import ./account
@@ -44,6 +44,17 @@ export query list(staff: Staff) -> List<Person> {
     is_invited: member.invited,
     is_disabled: member.disabled,
     may_change: member.id != staff.id,
+  })
+}
+
+pub data Colleague { key id: Text, name: Text }
+
+// Those who can vote today. Anyone on the team may ask, since it has no email addresses.
+export query team(_user: User) -> List<Colleague> {
+  active = database.members().list().items.filter(member => not (member.invited or member.disabled))
+  active.map(member => Colleague {
+    id: member.id,
+    name: account.name_of(database.state(), member.id),
   })
 }
 

@@ -43,5 +43,17 @@ pub State is saved_state.Stored {
     kept_listed =
       tx.keeps_rule("a case's factors are on the list, each on its own side", are_listed)
     proved require kept_listed
+
+    own_votes = cases.all_changes(before.cases, (_, was, now) => {
+      leaves_others_votes(was?.votes else Map(), now?.votes else Map(), tx.user_id)
+    })
+
+    kept_own_votes = tx.keeps_rule("nobody casts or changes another's vote", own_votes)
+    proved require kept_own_votes
   }
+}
+
+fn leaves_others_votes(was: Map<Text, Vote>, now: Map<Text, Vote>, user_id: Str) -> Bool {
+  now.all((voter_id, vote) => voter_id == user_id or was.get(voter_id) == vote)
+    and was.all((voter_id, _) => voter_id == user_id or now.has(voter_id))
 }

@@ -11,7 +11,8 @@ import server/saved_state { Tx }
 import server/store
 import ../share/description { CaseNumber, Description }
 import ../share/factor { FactorId, Side, Wording }
-import ../share/precedent { Facts }
+import ../share/precedent { Facts, Outcome }
+import ../share/voting { Tally }
 import ./roles { Role }
 
 pub type UserName = Text
@@ -26,7 +27,24 @@ pub data Factor {
   earlier_names: List<Text> = [],
 }
 
-pub data Case { author_id: Text, opened_at: Moment, description: Description }
+pub type Reason = Text where it.char_count() <= 2_000, "Keep the reason to 2,000 characters."
+
+pub data Vote { outcome: Outcome, reason: Reason = "" }
+
+pub data Case {
+  author_id: Text,
+  opened_at: Moment,
+  description: Description,
+  votes: Map<Text, Vote> = Map(),  // by the voter's id, so nobody has two
+}
+
+pub fn Case.tally(self) -> Tally {
+  cast = @votes.values()
+  Tally {
+    approve: cast.count(vote => vote.outcome == :approve),
+    refuse: cast.count(vote => vote.outcome == :refuse),
+  }
+}
 
 // Only the names are public. The rest is the company's tax position, so other modules have to ask
 // access.stet for it.
@@ -72,3 +90,5 @@ pub fn State.add_case(edit self, take case: Case) -> CaseNumber {
   @cases.insert(number, case)
   number
 }
+
+pub fn State.put_case(edit self, number: CaseNumber, take case: Case) { @cases.put(number, case) }

@@ -10,11 +10,16 @@ fn case_by(author_id: Str, facts: Facts = Facts { favorable: [1] }) -> Case {
   Case { author_id, opened_at: Moment.epoch(), description }
 }
 
-// Factor 1 is favorable, and factor 2 is unfavorable. Ana has opened case 1.
+fn force_vote(edit db: State, number: CaseNumber, voter_id: Str, outcome: Outcome) {
+  _ = db.cases.update(number, case => { case.votes[voter_id] = Vote { outcome } })
+}
+
+// Factor 1 is favorable, and factor 2 is unfavorable. Ana has opened case 1, and voted for it.
 fn sample_state() -> State {
   var sample = State {}
   for side in Side.all { _ = sample.add_factor(factor_on(side)) }
   sample.cases.put(1, case_by("ana"))
+  force_vote(edit sample, 1, "ana", :approve)
   sample
 }
 
@@ -58,4 +63,11 @@ test "a case's factors are on the list, each on its own side" {
   facts = each(Facts { favorable: [1, 2] }, Facts { unfavorable: [1] }, Facts { favorable: [3] })
   expect broken_rule("ana", db => db.cases.put(9, case_by("ana", facts)))
     == "a case's factors are on the list, each on its own side"
+}
+
+test "nobody casts or changes another's vote" {
+  rule = "nobody casts or changes another's vote"
+  expect broken_rule("ana", db => force_vote(edit db, 1, "ana", :refuse)) == ""
+  expect broken_rule("marta", db => force_vote(edit db, 1, each("ana", "bruno"), :refuse)) == rule
+  expect broken_rule("marta", db => db.cases.put(1, case_by("ana"))) == rule
 }

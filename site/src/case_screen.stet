@@ -3,12 +3,15 @@ import locale
 import ../../share/description { CaseNumber }
 import ../../src/cases
 import ../../src/factors
+import ../../src/people
 import ./facts { FactLists }
 import ./layout { Shell }
+import ./vote_panel { VoteForm, VoteList }
 
 view CaseScreen(number: CaseNumber) at "/cases/{number}" in Shell {
   live file = await Server.cases.one(number)
   live listed = await Server.factors.list()
+  live team = await Server.people.team()
   live about = @file.description
 
   <title>"#{number} {@about.title}"</title>
@@ -21,8 +24,16 @@ view CaseScreen(number: CaseNumber) at "/cases/{number}" in Shell {
       </p>
     </hgroup>
   </header>
-  <div class="card stack">
-    if not @about.summary.is_blank() { <p class="typed">{@about.summary}</p> }
-    <FactLists facts={@about.facts} listed={@listed}/>
+  <div class="with-aside">
+    <div class="stack">
+      <div class="card stack">
+        if not @about.summary.is_blank() { <p class="typed">{@about.summary}</p> }
+        <FactLists facts={@about.facts} listed={@listed}/>
+      </div>
+    </div>
+    <aside class="stack">
+      <VoteForm file={@file}/>
+      <VoteList file={@file} team={@team}/>
+    </aside>
   </div>
 }

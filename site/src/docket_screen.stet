@@ -4,6 +4,7 @@ import widgets/relative_time { RelativeTime }
 import ../../src/docket { OpenCase }
 import ../../src/factors
 import ./layout { Shell }
+import ./tally_bar { TallyBar }
 
 view DocketScreen() at "/" in Shell {
   live cases = await Server.docket.open_cases()
@@ -11,7 +12,12 @@ view DocketScreen() at "/" in Shell {
 
   <title>"Open cases"</title>
   <header>
-    <h1>"Open cases"</h1>
+    <hgroup>
+      <h1>"Open cases"</h1>
+      <p>
+        "{@cases.size} open, and {@cases.count(it => it.my_vote is none)} waiting for your vote"
+      </p>
+    </hgroup>
     if not @listed.is_empty() {
       <a class="button primary" href="/new-case"><Icon name={icons.plus}/>"New case"</a>
     }
@@ -39,6 +45,14 @@ view CaseCard(case: OpenCase) {
         "#{case.number} · {case.uf.label} · R$ {case.amount} · {case.author}, "
         <RelativeTime at={case.opened_at} is_past={true}/>
       </small>
+    </div>
+    <div>
+      <TallyBar tally={case.tally}/>
+      if case.my_vote is some(outcome) {
+        <small class="own-vote muted">"You voted to {outcome.name}"</small>
+      } else {
+        <span class="own-vote badge primary">"Waiting for your vote"</span>
+      }
     </div>
   </li>
 }

@@ -1,0 +1,56 @@
+// Casting a vote, changing it and taking it back.
+import calls { Seen }
+import server/backend { Tx, User }
+import ../share/description { CaseNumber, Description }
+import ../share/precedent { Outcome }
+import ./account
+import ./state { Case, State, Vote }
+
+pub type Reason = state.Reason
+
+// What a person had in front of them when they voted. Their screen may be out of date, so the page
+// passes this back, and the vote is refused if any of it has changed.
+pub data Ballot { number: CaseNumber, description: Description }
+
+pub fn ballot_for(number: CaseNumber, case: Case) -> Ballot {
+  Ballot { number, description: case.description }
+}
+
+pub data ShownVote {
+  key voter_id: Text,
+  voter: Text,
+  is_mine: Bool,
+  outcome: Outcome,
+  reason: Text,
+}
+
+pub fn shown_votes(db: State, user: User, case: Case) -> List<ShownVote> {
+  case.votes.map((voter_id, vote) => ShownVote {
+    voter_id,
+    voter: account.name_of(db, voter_id),
+    is_mine: voter_id == user.id,
+    outcome: vote.outcome,
+    reason: vote.reason,
+  })
+}
+
+export mutation cast(
+  user: User,
+  edit db: State,
+  edit tx: Tx,
+  seen: Seen<Ballot>,
+  outcome: Outcome,
+  reason: Reason = "",
+) {
+  number = seen.value.number
+  var case = db.case_to_vote_on(user, number)
+  seen.check_unchanged(ballot_for(number, case))
+  case.votes[tx.user_id] = Vote { outcome, reason }
+  db.put_case(number, case)
+}
+
+export mutation take_back(user: User, edit db: State, edit tx: Tx, number: CaseNumber) {
+  var case = db.case_to_vote_on(user, number)
+  case.votes.retain((voter_id, _) => voter_id != tx.user_id)
+  db.put_case(number, case)
+}

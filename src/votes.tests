@@ -1,0 +1,91 @@
+import test_tabs { css }
+import server/scenarios { TestClient, anonymous, becomes_true, wait }
+import ../share/voting { Tally }
+import ./account { joined, manager }
+import ./cases
+import ./main { play }
+import ./people { invited }
+import ./team { manager_with_factors, open_case, used_up }
+
+// Votes from a screen that's up to date.
+pub fn vote(voter: TestClient, number: CaseNumber, outcome: Outcome) {
+  ballot = voter.send(Server.cases.one(number)).ballot
+  voter.send(Server.votes.cast(Seen.of(ballot), outcome, ""))
+}
+
+test "voting again replaces a vote, and taking one back leaves the others" with scenarios {
+  play(() => {
+    (marta, ana) = (manager_with_factors(), joined("ana"))
+    number = open_case(ana, "Oil", [used_up])
+    vote(marta, number, :approve)
+    for outcome in [Outcome.approve, :approve, :refuse] { vote(ana, number, outcome) }
+    expect ana.send(Server.cases.one(number)).tally == Tally { approve: 1, refuse: 1 }
+    ana.send(Server.votes.take_back(number))
+    ana.send(Server.votes.take_back(number))
+    expect ana.send(Server.cases.one(number)).tally == Tally { approve: 1, refuse: 0 }
+  })
+}
+
+test "a visitor can't vote" with scenarios {
+  play(() => {
+    marta = manager_with_factors()
+    ballot = marta.send(Server.cases.one(open_case(marta, "Oil", [used_up]))).ballot
+    expect anonymous().send(Server.votes.cast(Seen.of(ballot), :approve, "")) fails e
+      and e.kind is :signed_out
+  })
+}
+
+test "the screen shows each vote, the count, and who is still to vote" with scenarios, test_tabs {
+  play(() => {
+    (marta, ana, bruno, _) =
+      (manager_with_factors(), joined("ana"), joined("bruno"), joined("caio"))
+    marta.send(Server.people.set_disabled(invited("left").1, true))
+    marta.send(Server.people.invite("new", "new@example.com", :specialist))
+    number = open_case(ana, "Oil", [used_up])
+    vote(marta, number, :refuse)
+
+    tab = ana.open_tab("/cases/{number}")
+    tab.type("Why (optional)", "The line stops without it.")
+    tab.click("Vote to approve")
+    vote(bruno, number, :refuse)
+    expect becomes_true(
+      15s,
+      () => tab.texts(css(".tally p span")) == ["1 to approve", "2 to refuse"],
+    )
+    expect tab.attribute(css(".bar .refuse"), "style")?.contains("flex-grow: 2") == true
+    expect tab.texts(css(".votes strong")) == ["Manager", "ana", "bruno"]
+    expect tab.texts(css(".votes .badge")) == ["Refuse", "Approve", "Refuse"]
+    expect tab.has_text(css(".votes"), "The line stops without it.")
+    expect tab.attribute("Vote to approve", "aria-pressed") == "true"
+    expect tab.is_visible("Yet to vote: caio")
+
+    tab.click("Take back my vote")
+    expect tab.is_visible("Yet to vote: ana and caio")
+  })
+}
+
+test "the first screen marks the cases that wait for one's own vote" with scenarios, test_tabs {
+  play(() => {
+    (marta, ana) = (manager_with_factors(), joined("ana"))
+    (oil, freight) = (open_case(ana, "Oil", [used_up]), open_case(ana, "Freight", [used_up]))
+    vote(marta, oil, :approve)
+    vote(ana, freight, :refuse)
+    tab = manager().open_tab("/")
+    expect tab.texts(css(".docket .own-vote")) == ["You voted to approve", "Waiting for your vote"]
+    expect tab.texts(css(".tally p span"))
+      == ["1 to approve", "0 to refuse", "0 to approve", "1 to refuse"]
+    expect tab.is_visible("2 open, and 1 waiting for your vote")
+  })
+}
+
+test "a vote counts once, whatever the network does" with scenarios, test_tabs {
+  play(() => {
+    marta = manager_with_factors()
+    tab = marta.open_tab("/cases/{open_case(marta, "Oil", [used_up])}")
+    tab.set_network(each(:lost_request(1), :lost_reply(1), :repeat(5s)))
+    tab.click("Vote to refuse")
+    wait(45s)
+    expect tab.is_visible("Take back my vote")
+    expect marta.send(Server.cases.one(1)).tally == Tally { approve: 0, refuse: 1 }
+  })
+}
