@@ -30,7 +30,34 @@ fn State.find_case(self, number: CaseNumber) -> Case {
   @cases.get(number) else fail calls.not_found("There's no case #{number}.")
 }
 
-pub fn State.open_cases(self, _user: User) -> Map<CaseNumber, Case> { @cases.all().to_map() }
+pub fn State.open_cases(self, _user: User) -> Map<CaseNumber, Case> {
+  @cases.all_by(it => it.open).to_map()
+}
+
+fn State.find_open_case(self, number: CaseNumber) -> Case {
+  case = @find_case(number)
+  if case.status is :decided { fail calls.invalid("This case has already been decided.") }
+  case
+}
 
 // Everyone on the team has a vote.
-pub fn State.case_to_vote_on(self, _user: User, number: CaseNumber) -> Case { @find_case(number) }
+pub fn State.case_to_vote_on(self, _user: User, number: CaseNumber) -> Case {
+  @find_open_case(number)
+}
+
+pub fn State.case_to_close(self, tx: Tx, number: CaseNumber) -> Case {
+  if not is_manager(tx.role) { fail calls.forbidden("Only a manager can close a vote.") }
+  @find_open_case(number)
+}
+
+// ## Decisions
+
+pub fn State.decision(self, _user: User, number: CaseNumber) -> Decision? { @decisions.get(number) }
+
+pub fn State.decisions_governing(self, _user: User, facts: Facts) -> List<CaseNumber> {
+  @governing(facts)
+}
+
+pub fn State.outcomes_pointed_to(self, _user: User, facts: Facts) -> List<Outcome> {
+  @pointed_to(facts)
+}

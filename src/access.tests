@@ -43,7 +43,7 @@ fn set_up_users(name: Str) -> Customer {
   Customer {
     people: [user],
     staff: [copy marta],  // She may see every user's data.
-    staff_only: ["/_calls/people/* except /_calls/people/team"],
+    staff_only: ["/_calls/closing/*", "/_calls/people/* except /_calls/people/team"],
     refused: [(signed_out, "/_calls/account/me")],
     leavers: [(leaver, marta.new_call(Server.people.set_disabled(leaver_id, true)))],
   }

@@ -5,8 +5,9 @@ import ../share/description { CaseNumber, Description }
 import ../share/precedent { Facts }
 import ../share/voting { Tally }
 import ./account
+import ./closing { Review }
 import ./state { Case, State }
-import ./votes { Ballot, ShownVote }
+import ./votes { ShownVote }
 
 // All that a case's screen shows.
 pub data CaseFile {
@@ -16,7 +17,7 @@ pub data CaseFile {
   opened_at: Moment,
   tally: Tally,
   votes: List<ShownVote>,
-  ballot: Ballot,
+  review: Review,
 }
 
 export query one(user: User, db: State, number: CaseNumber) -> CaseFile {
@@ -28,7 +29,7 @@ export query one(user: User, db: State, number: CaseNumber) -> CaseFile {
     opened_at: case.opened_at,
     tally: case.tally(),
     votes: votes.shown_votes(db, user, case),
-    ballot: votes.ballot_for(number, case),
+    review: closing.review_for(db, user, number, case),
   }
 }
 

@@ -4,6 +4,7 @@ import server/http
 import ./account
 import ./account_mail
 import ./cases
+import ./closing
 import ./docket
 import ./factors
 import ./people
@@ -22,6 +23,7 @@ pub fn config() -> http.Config {
 pub fn add(edit router: backend.Router) {
   account.add_routes(edit router)
   cases.add_routes(edit router)
+  closing.add_routes(edit router)
   docket.add_routes(edit router)
   factors.add_routes(edit router)
   people.add_routes(edit router)

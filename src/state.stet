@@ -2,6 +2,7 @@
 // the reply is sent. access.stet says who may see and do what, and rules.stet has the rules that
 // every change has to follow.
 part access
+part case_law
 part rules
 
 import calls
@@ -11,8 +12,8 @@ import server/saved_state { Tx }
 import server/store
 import ../share/description { CaseNumber, Description }
 import ../share/factor { FactorId, Side, Wording }
-import ../share/precedent { Facts, Outcome }
-import ../share/voting { Tally }
+import ../share/precedent { Facts, Outcome, Precedent }
+import ../share/voting { Basis, Tally }
 import ./roles { Role }
 
 pub type UserName = Text
@@ -31,10 +32,13 @@ pub type Reason = Text where it.char_count() <= 2_000, "Keep the reason to 2,000
 
 pub data Vote { outcome: Outcome, reason: Reason = "" }
 
+pub type Status = open | decided
+
 pub data Case {
   author_id: Text,
   opened_at: Moment,
   description: Description,
+  status: Status = :open,
   votes: Map<Text, Vote> = Map(),  // by the voter's id, so nobody has two
 }
 
@@ -46,12 +50,33 @@ pub fn Case.tally(self) -> Tally {
   }
 }
 
+pub data CaseIndexes { open: store.Index<CaseNumber> }
+
+pub CaseIndexes is store.Indexes<CaseNumber, Case> {
+  fn add_keys(edit self, number: CaseNumber, case: Case) {
+    if case.status is :open { @open.add(number) }
+  }
+}
+
+// `shown` has the governing decisions that were on the manager's screen.
+pub data Decision {
+  precedent: Precedent,
+  tally: Tally,
+  basis: Basis,
+  reason: Reason,
+  shown: List<CaseNumber>,
+  closed_by: Text,
+  closed_at: Moment,
+  overruled_by: CaseNumber? = none,
+}
+
 // Only the names are public. The rest is the company's tax position, so other modules have to ask
 // access.stet for it.
 pub type State {
   pub names: store.Table<Text, UserName> = store.Table(),  // by user id
   factors: store.Table<FactorId, Factor> = store.Table(),
-  cases: store.Table<CaseNumber, Case> = store.Table(),
+  cases: store.Table<CaseNumber, Case, store.InMemory, CaseIndexes> = store.Table(),
+  decisions: store.Table<CaseNumber, Decision> = store.Table(),  // by its case's number
 }
 
 pub State is store.Tables

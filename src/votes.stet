@@ -10,10 +10,14 @@ pub type Reason = state.Reason
 
 // What a person had in front of them when they voted. Their screen may be out of date, so the page
 // passes this back, and the vote is refused if any of it has changed.
-pub data Ballot { number: CaseNumber, description: Description }
+pub data Ballot { number: CaseNumber, description: Description, governing: List<CaseNumber> }
 
-pub fn ballot_for(number: CaseNumber, case: Case) -> Ballot {
-  Ballot { number, description: case.description }
+pub fn ballot_for(db: State, user: User, number: CaseNumber, case: Case) -> Ballot {
+  Ballot {
+    number,
+    description: case.description,
+    governing: db.decisions_governing(user, case.description.facts),
+  }
 }
 
 pub data ShownVote {
@@ -44,7 +48,8 @@ export mutation cast(
 ) {
   number = seen.value.number
   var case = db.case_to_vote_on(user, number)
-  seen.check_unchanged(ballot_for(number, case))
+  db.check_all_shown(case.description.facts, seen.value.governing)
+  seen.check_unchanged(ballot_for(db, user, number, case))
   case.votes[tx.user_id] = Vote { outcome, reason }
   db.put_case(number, case)
 }

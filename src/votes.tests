@@ -9,7 +9,7 @@ import ./team { manager_with_factors, open_case, used_up }
 
 // Votes from a screen that's up to date.
 pub fn vote(voter: TestClient, number: CaseNumber, outcome: Outcome) {
-  ballot = voter.send(Server.cases.one(number)).ballot
+  ballot = voter.send(Server.cases.one(number)).review.ballot
   voter.send(Server.votes.cast(Seen.of(ballot), outcome, ""))
 }
 
@@ -29,7 +29,7 @@ test "voting again replaces a vote, and taking one back leaves the others" with 
 test "a visitor can't vote" with scenarios {
   play(() => {
     marta = manager_with_factors()
-    ballot = marta.send(Server.cases.one(open_case(marta, "Oil", [used_up]))).ballot
+    ballot = marta.send(Server.cases.one(open_case(marta, "Oil", [used_up]))).review.ballot
     expect anonymous().send(Server.votes.cast(Seen.of(ballot), :approve, "")) fails e
       and e.kind is :signed_out
   })

@@ -40,7 +40,7 @@ view VoteRow(vote: ShownVote) {
 }
 
 pub view VoteForm(file: CaseFile) {
-  live decision = calls.deciding_on(file.ballot)
+  live decision = calls.deciding_on(file.review.ballot)
   live mine = file.votes.first_where(vote => vote.is_mine)
 
   <form

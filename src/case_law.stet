@@ -1,0 +1,80 @@
+// Finding the decisions that govern a case, and adding to them.
+part of state
+
+// A decision that has been overruled governs nothing.
+pub fn Decision.governs(self, facts: Facts) -> Bool {
+  @overruled_by is none and @precedent.governs(facts)
+}
+
+fn State.governing(self, facts: Facts) -> List<CaseNumber> {
+  claim every number: CaseNumber {
+    result.has(number) == (@decisions.row(number) is some(earlier) and earlier.overruled_by is none and earlier.precedent.governs(facts))
+  }
+
+  @decisions.all().keys().filter(number => @decisions.get(number) is some(it) and it.governs(facts))
+}
+
+// The standing decisions that this one would contradict.
+fn State.opposing(self, proposed: Precedent) -> List<CaseNumber> {
+  claim every number: CaseNumber {
+    result.has(number)
+      == (@decisions.row(number) is some(earlier)
+        and earlier.overruled_by is none
+        and earlier.precedent.contradicts(proposed))
+  }
+
+  @governing(proposed.facts)
+    .filter(number => @decisions.get(number)?.precedent.outcome != proposed.outcome)
+}
+
+// The outcomes that standing decisions point to. They never contradict each other, so there's at
+// most one.
+fn State.pointed_to(self, facts: Facts) -> List<Outcome> {
+  var outcomes = List<Outcome>()
+  if not @opposing(Precedent { outcome: :refuse, facts }).is_empty() { outcomes.push(:approve) }
+  if not @opposing(Precedent { outcome: :approve, facts }).is_empty() { outcomes.push(:refuse) }
+  outcomes
+}
+
+// Closes the vote on a case. `shown` has the decisions that were on the manager's screen.
+pub fn State.decide(
+  edit self,
+  tx: Tx,
+  number: CaseNumber,
+  outcome: Outcome,
+  reason: Reason,
+  shown: [CaseNumber],
+) {
+  case = @case_to_close(tx, number)
+  precedent = Precedent { outcome, facts: case.description.facts }
+  @check_all_shown(precedent.facts, shown)
+  basis = voting.basis_for(outcome, case.tally(), @pointed_to(precedent.facts))
+    else fail calls.invalid("The votes don't allow that outcome.")
+  if basis.needs_reason and reason.is_blank() {
+    fail calls.invalid("Say why, for whoever meets this decision later.", field: "reason")
+  }
+
+  for overruled in @opposing(precedent) {
+    _ = @decisions.update(overruled, earlier => { earlier.overruled_by = number })
+  }
+
+  @decisions.insert(number, Decision {
+    precedent,
+    tally: case.tally(),
+    basis,
+    reason,
+    shown,
+    closed_by: tx.user_id,
+    closed_at: tx.now,
+  })
+
+  @cases.put(number, Case { ..case, status: :decided })
+}
+
+pub fn State.check_all_shown(self, facts: Facts, shown: [CaseNumber]) {
+  if @governing(facts).first_where(number => not shown.has(number)) is some(missed) {
+    fail calls.invalid(
+      "Decision #{missed} now governs this case, and wasn't on your screen. Read the comparison, and then try again."
+    )
+  }
+}

@@ -1,0 +1,106 @@
+import server/scenarios { TestClient }
+import ./account { joined }
+import ./cases
+import ./docket
+import ./main { play }
+import ./team { bad_invoice, late, manager_with_factors, open_case, report, ruling, used_up }
+import ./votes { vote }
+import ../share/factor { FactorId }
+
+pub fn review_of(reader: TestClient, number: CaseNumber) -> Review {
+  reader.send(Server.cases.one(number)).review
+}
+
+// Closes a vote from a screen that's up to date.
+pub fn close_as(marta: TestClient, number: CaseNumber, outcome: Outcome, reason: Reason = "") {
+  marta.send(Server.closing.close(Seen.of(review_of(marta, number)), outcome, reason))
+}
+
+// Has the manager open a case and decide it by her own vote, as a precedent for a scene.
+pub fn decided(marta: TestClient, title: Str, ticked: [FactorId], outcome: Outcome) -> CaseNumber {
+  number = open_case(marta, title, ticked)
+  vote(marta, number, outcome)
+  close_as(marta, number, outcome, reason: "The law has changed.")
+  number
+}
+
+fn governing(reader: TestClient, ticked: [FactorId]) -> List<CaseNumber> {
+  review_of(reader, open_case(reader, "A question", ticked)).ballot.governing
+}
+
+const not_allowed = "The votes don't allow that outcome."
+
+test "a case is closed by a manager, once, and only as its votes say" with scenarios {
+  play(() => {
+    (marta, ana) = (manager_with_factors(), joined("ana"))
+    oil = open_case(ana, "Oil", [used_up])
+    expect close_as(marta, oil, :approve) fails e and e.message == not_allowed
+    vote(ana, oil, :approve)
+    expect close_as(ana, oil, :approve) fails e and e.message == "Only a manager can close a vote."
+    expect close_as(marta, oil, :refuse) fails e and e.message == not_allowed
+    close_as(marta, oil, :approve)
+
+    too_late = "This case has already been decided."
+    expect close_as(marta, oil, :approve) fails e and e.message == too_late
+    expect vote(marta, oil, :refuse) fails e and e.message == too_late
+    expect ana.send(Server.votes.take_back(oil)) fails e and e.message == too_late
+    expect ana.send(Server.docket.open_cases()).is_empty()
+  })
+}
+
+test "overruling takes two-thirds and a reason, and ends just the contradicted decisions"
+    with scenarios {
+  play(() => {
+    (marta, ana, bruno) = (manager_with_factors(), joined("ana"), joined("bruno"))
+    weak = decided(marta, "Weak", [used_up, late], :approve)
+    weaker = decided(marta, "Weaker", [used_up, bad_invoice, late], :approve)
+    strong = decided(marta, "Strong", [used_up, report, ruling], :approve)
+    oil = open_case(ana, "Oil", [used_up, report])
+    expect review_of(ana, oil).ballot.governing == [weak, weaker]
+
+    vote(ana, oil, :refuse)
+    vote(marta, oil, :approve)
+    expect close_as(marta, oil, :refuse, reason: "Why not") fails e and e.message == not_allowed
+    vote(bruno, oil, :refuse)
+    expect close_as(marta, oil, :approve) fails e and e.message == not_allowed
+    expect close_as(marta, oil, :refuse, reason: " ") fails e and e.field == "reason"
+    close_as(marta, oil, :refuse, reason: "The STF has ruled.")
+
+    expect governing(ana, [used_up, late]) == [oil]
+    expect governing(ana, [used_up, report, ruling]) == [strong]
+  })
+}
+
+test "a case can't be closed or voted on from a screen that's missing a new decision"
+    with scenarios {
+  play(() => {
+    marta = manager_with_factors()
+    oil = open_case(marta, "Oil", [used_up, report])
+    vote(marta, oil, :approve)
+    behind = review_of(marta, oil)
+
+    // The new decision stops her whether it agrees with her or not.
+    _ = decided(marta, "Twin", [used_up, report], each(:approve, :refuse))
+    refusal = "Decision #2 now governs this case, and wasn't on your screen."
+    expect marta.send(Server.closing.close(Seen.of(behind), :approve, "Because")) fails e
+      and e.message.starts_with(refusal)
+    expect marta.send(Server.votes.cast(Seen.of(behind.ballot), :refuse, "")) fails e
+      and e.message.starts_with(refusal)
+    close_as(marta, oil, :approve, reason: "Now I've seen it.")
+  })
+}
+
+test "a late vote or a new decision only stops the manager if it matters" with scenarios {
+  play(() => {
+    (marta, ana) = (manager_with_factors(), joined("ana"))
+    oil = open_case(marta, "Oil", [used_up])
+    vote(marta, oil, :approve)
+    closing_oil = Server.closing.close(Seen.of(review_of(marta, oil)), :approve, "Because")
+    vote(ana, oil, :refuse)
+    expect marta.send(closing_oil) fails e and e.code == "changed_elsewhere"
+
+    vote(ana, oil, :approve)
+    _ = decided(marta, "Unrelated", [ruling], :refuse)
+    marta.send(closing_oil)
+  })
+}
