@@ -8,7 +8,10 @@ pub fn Decision.governs(self, facts: Facts) -> Bool {
 
 fn State.governing(self, facts: Facts) -> List<CaseNumber> {
   claim every number: CaseNumber {
-    result.has(number) == (@decisions.row(number) is some(earlier) and earlier.overruled_by is none and earlier.precedent.governs(facts))
+    result.has(number)
+      == (@decisions.row(number) is some(earlier)
+        and earlier.overruled_by is none
+        and earlier.precedent.governs(facts))
   }
 
   @decisions.all().keys().filter(number => @decisions.get(number) is some(it) and it.governs(facts))
@@ -27,12 +30,22 @@ fn State.opposing(self, proposed: Precedent) -> List<CaseNumber> {
     .filter(number => @decisions.get(number)?.precedent.outcome != proposed.outcome)
 }
 
+fn State.is_unopposed(self, proposed: Precedent) -> Bool {
+  claim result == every number: CaseNumber {
+    if @decisions.row(number) is some(earlier) and earlier.overruled_by is none {
+      not earlier.precedent.contradicts(proposed)
+    }
+  }
+
+  @opposing(proposed).is_empty()
+}
+
 // The outcomes that standing decisions point to. They never contradict each other, so there's at
 // most one.
 fn State.pointed_to(self, facts: Facts) -> List<Outcome> {
   var outcomes = List<Outcome>()
-  if not @opposing(Precedent { outcome: :refuse, facts }).is_empty() { outcomes.push(:approve) }
-  if not @opposing(Precedent { outcome: :approve, facts }).is_empty() { outcomes.push(:refuse) }
+  if not @is_unopposed(Precedent { outcome: :refuse, facts }) { outcomes.push(:approve) }
+  if not @is_unopposed(Precedent { outcome: :approve, facts }) { outcomes.push(:refuse) }
   outcomes
 }
 
@@ -54,10 +67,7 @@ pub fn State.decide(
     fail calls.invalid("Say why, for whoever meets this decision later.", field: "reason")
   }
 
-  for overruled in @opposing(precedent) {
-    _ = @decisions.update(overruled, earlier => { earlier.overruled_by = number })
-  }
-
+  overrule(edit @decisions, @opposing(precedent), number)
   @decisions.insert(number, Decision {
     precedent,
     tally: case.tally(),
@@ -69,6 +79,34 @@ pub fn State.decide(
   })
 
   @cases.put(number, Case { ..case, status: :decided })
+}
+
+fn overrule(
+  edit decisions: store.Table<CaseNumber, Decision>,
+  numbers: [CaseNumber],
+  by: CaseNumber,
+) {
+  claim every number: CaseNumber {
+    identical(
+      decisions.row(number),
+      marked_if(numbers.has(number), (old decisions).row(number), by),
+    )
+  }
+
+  for done, overruled in numbers {
+    invariant every number: CaseNumber {
+      identical(
+        decisions.row(number),
+        marked_if(numbers[..done].has(number), (old decisions).row(number), by),
+      )
+    }
+
+    _ = decisions.update(overruled, earlier => { earlier.overruled_by = by })
+  }
+}
+
+spec fn marked_if(is_overruled: Bool, row: Decision?, by: CaseNumber) -> Decision? {
+  if is_overruled and row is some(earlier) { Decision { ..earlier, overruled_by: by } } else { row }
 }
 
 pub fn State.check_all_shown(self, facts: Facts, shown: [CaseNumber]) {

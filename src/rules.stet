@@ -1,5 +1,6 @@
 // The rules that every change has to follow, whichever mutation made it. Each is guarded as the
-// server runs, and its `proved require` has `stet prove` show that no mutation can break it.
+// server runs, and its `proved require` has `stet prove` show that no mutation can break it. The
+// longer ones are spelled out in case_rules.stet and decision_rules.stet.
 part of state
 
 pub State is saved_state.Stored {
@@ -11,49 +12,91 @@ pub State is saved_state.Stored {
     // A new table won't compile until it's listed here.
     State { names, factors, cases, decisions: _ } = after
 
-    only_own_name = names.all_changes(before.names, (member_id, _, _) => member_id == tx.user_id)
-    tx.guard_rule(
-      "only a manager can set someone else's name",
-      only_own_name or is_manager(tx.role),
-    )
+    own_name = names.all_changes(before.names, (member_id, _, _) => member_id == tx.user_id)
+    tx.guard_rule("only a manager can set someone else's name", own_name or is_manager(tx.role))
 
     by_manager = factors.all_changes(before.factors, (_, _, _) => is_manager(tx.role))
     kept_by_manager = tx.keeps_rule("only a manager keeps the list of factors", by_manager)
     proved require kept_by_manager
 
-    same_sides = factors.all_changes(before.factors, (_, was, now) => {
-      was is none or was?.side == now?.side
-    })
-
-    kept_sides = tx.keeps_rule("a factor never changes sides, and is never deleted", same_sides)
+    kept_sides = tx.keeps_rule(
+      "a factor never changes sides, and is never deleted",
+      factors_keep_sides(before, after),
+    )
     proved require kept_sides
 
-    same_authors = cases.all_changes(before.cases, (_, was, now) => {
-      now?.author_id == (was?.author_id else tx.user_id)
-    })
-
-    kept_authors = tx.keeps_rule("a case stays in the name of whoever opened it", same_authors)
+    kept_authors = tx.keeps_rule(
+      "a case stays in the name of whoever opened it",
+      cases_keep_authors(before, after, tx),
+    )
     proved require kept_authors
 
-    are_listed = cases.all_new_values(
-      before.cases,
-      case => case.description.facts,
-      facts => after.lists_all(facts),
+    kept_listed = tx.keeps_rule(
+      "a case's factors are on the list, each on its own side",
+      facts_are_listed(before, after),
     )
-    kept_listed =
-      tx.keeps_rule("a case's factors are on the list, each on its own side", are_listed)
     proved require kept_listed
 
-    own_votes = cases.all_changes(before.cases, (_, was, now) => {
-      leaves_others_votes(was?.votes else Map(), now?.votes else Map(), tx.user_id)
-    })
-
-    kept_own_votes = tx.keeps_rule("nobody casts or changes another's vote", own_votes)
+    kept_own_votes =
+      tx.keeps_rule("nobody casts or changes another's vote", votes_are_own(before, after, tx))
     proved require kept_own_votes
-  }
-}
 
-fn leaves_others_votes(was: Map<Text, Vote>, now: Map<Text, Vote>, user_id: Str) -> Bool {
-  now.all((voter_id, vote) => voter_id == user_id or was.get(voter_id) == vote)
-    and was.all((voter_id, _) => voter_id == user_id or now.has(voter_id))
+    only_open = cases.all_old_rows(before.cases, case => case.status is :open)
+    kept_closed = tx.keeps_rule("a case that's closed never changes", only_open)
+    proved require kept_closed
+
+    kept_decided =
+      tx.keeps_rule("a decided case has a decision", decided_cases_have_decisions(before, after))
+    proved require kept_decided
+
+    kept_signed = tx.keeps_rule(
+      "only a manager closes a vote, in their own name",
+      decisions_are_signed(before, after, tx),
+    )
+    proved require kept_signed
+
+    kept_faithful = tx.keeps_rule(
+      "a decision has its case's facts and votes",
+      decisions_match_cases(before, after),
+    )
+    proved require kept_faithful
+
+    kept_shown = tx.keeps_rule(
+      "the manager was shown every governing decision",
+      governing_were_shown(before, after),
+    )
+    proved require kept_shown
+
+    kept_two_thirds = tx.keeps_rule(
+      "overruling takes two-thirds and a reason",
+      overruling_has_two_thirds(before, after),
+    )
+    proved require kept_two_thirds
+
+    kept_majority = tx.keeps_rule(
+      "only an earlier decision outweighs a majority",
+      majorities_decide(before, after),
+    )
+    proved require kept_majority
+
+    kept_decisions = tx.keeps_rule(
+      "a decision only changes by being overruled",
+      decisions_are_final(before, after),
+    )
+    proved require kept_decisions
+
+    // The invariant below looks at the decisions that change. This says that it holds of them all.
+    if not tx.skips_proof {
+      proved require if before.is_consistent() { after.is_consistent() }
+    }
+  }
+
+  // A release also tests this on the rows that it starts with.
+  fn invariants(before: State, after: State, edit checks: saved_state.Checks) {
+    kept_agreement = checks.keeps_rule(
+      "no two standing decisions contradict each other",
+      decisions_agree(before, after),
+    )
+    proved require kept_agreement
+  }
 }

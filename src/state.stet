@@ -3,6 +3,8 @@
 // every change has to follow.
 part access
 part case_law
+part case_rules
+part decision_rules
 part rules
 
 import calls
@@ -43,11 +45,12 @@ pub data Case {
 }
 
 pub fn Case.tally(self) -> Tally {
-  cast = @votes.values()
-  Tally {
-    approve: cast.count(vote => vote.outcome == :approve),
-    refuse: cast.count(vote => vote.outcome == :refuse),
-  }
+  // The rules and the code both call this, so only these claims would notice a mistake in it.
+  claim result.approve == @votes.values().count(vote => vote.outcome == :approve)
+  claim result.approve + result.refuse == @votes.size
+
+  refusals = @votes.values().count(vote => vote.outcome == :refuse)
+  Tally { approve: @votes.size - refusals, refuse: refusals }
 }
 
 pub data CaseIndexes { open: store.Index<CaseNumber> }

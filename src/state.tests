@@ -14,13 +14,66 @@ fn force_vote(edit db: State, number: CaseNumber, voter_id: Str, outcome: Outcom
   _ = db.cases.update(number, case => { case.votes[voter_id] = Vote { outcome } })
 }
 
-// Factor 1 is favorable, and factor 2 is unfavorable. Ana has opened case 1, and voted for it.
+// A decision on these facts by Marta, on one vote.
+fn decision_on(facts: Facts, outcome: Outcome) -> Decision {
+  Decision {
+    precedent: Precedent { outcome, facts },
+    tally: if outcome is :approve { Tally { approve: 1 } } else { Tally { refuse: 1 } },
+    basis: :majority,
+    reason: "Because",
+    shown: [],
+    closed_by: "marta",
+    closed_at: Moment.epoch(),
+  }
+}
+
+const both_factors = Facts { favorable: [1], unfavorable: [2] }
+
+// Factor 1 is favorable, and factor 2 is unfavorable. Ana opened every case.
+// - Case 1 has only her vote to approve, and nothing governs it.
+// - Case 2 was refused.
+// - Cases 3 and 4 have the same facts as case 2, and votes of 2 to 1 and 3 to 2 to approve.
 fn sample_state() -> State {
   var sample = State {}
   for side in Side.all { _ = sample.add_factor(factor_on(side)) }
   sample.cases.put(1, case_by("ana"))
   force_vote(edit sample, 1, "ana", :approve)
+
+  sample.cases.put(2, Case { ..case_by("ana", both_factors), status: :decided })
+  sample.decisions.put(2, decision_on(both_factors, :refuse))
+
+  for number in [3, 4] {
+    sample.cases.put(number, case_by("ana", both_factors))
+    for voter in 0..number - 1 { force_vote(edit sample, number, "for {voter}", :approve) }
+    for voter in 0..number - 2 { force_vote(edit sample, number, "against {voter}", :refuse) }
+  }
+
   sample
+}
+
+// Decides a case as Marta would, but with none of `decide`'s checks, and then lets the test spoil
+// the decision.
+fn force_decision(edit db: State, number: CaseNumber, outcome: Outcome, spoil: fn(edit Decision)) {
+  case = db.cases.get(number) else panic("the sample has it")
+  facts = case.description.facts
+  var made = Decision {
+    ..decision_on(facts, outcome),
+    tally: case.tally(),
+    shown: db.governing(facts),
+  }
+
+  for overruled in db.opposing(made.precedent) { mark_overruled(edit db, overruled, number) }
+  spoil(edit made)
+  db.decisions.put(number, made)
+  db.cases.put(number, Case { ..case, status: :decided })
+}
+
+fn mark_overruled(edit db: State, number: CaseNumber, by: CaseNumber?) {
+  _ = db.decisions.update(number, earlier => { earlier.overruled_by = by })
+}
+
+fn broken_by_deciding(number: CaseNumber, outcome: Outcome, spoil: fn(edit Decision)) -> Text {
+  broken_rule("marta", db => force_decision(edit db, number, outcome, spoil))
 }
 
 // Returns the name of the rule that this edit breaks, or "" if it's allowed. Marta is the manager.
@@ -70,4 +123,68 @@ test "nobody casts or changes another's vote" {
   expect broken_rule("ana", db => force_vote(edit db, 1, "ana", :refuse)) == ""
   expect broken_rule("marta", db => force_vote(edit db, 1, each("ana", "bruno"), :refuse)) == rule
   expect broken_rule("marta", db => db.cases.put(1, case_by("ana"))) == rule
+}
+
+test "a case that's closed never changes" {
+  expect broken_rule("ana", db => force_vote(edit db, 2, "ana", :approve))
+    == "a case that's closed never changes"
+}
+
+test "a decided case has a decision" {
+  expect broken_rule("marta", db => {
+    _ = db.cases.update(1, case => { case.status = :decided })
+  }) == "a decided case has a decision"
+}
+
+test "only a manager closes a vote, in their own name" {
+  rule = "only a manager closes a vote, in their own name"
+  expect broken_by_deciding(1, :approve, _ => {}) == ""
+  expect broken_by_deciding(1, :approve, made => { made.closed_by = "ana" }) == rule
+  expect broken_rule("ana", db => force_decision(edit db, 1, :approve, made => {
+    made.closed_by = "ana"
+  })) == rule
+}
+
+test "a decision has its case's facts and votes" {
+  rule = "a decision has its case's facts and votes"
+  expect broken_by_deciding(1, :approve, made => { made.tally.approve = 5 }) == rule
+  expect broken_by_deciding(1, :approve, made => { made.precedent.facts.favorable = [] }) == rule
+}
+
+test "the manager was shown every governing decision" {
+  expect broken_by_deciding(4, :refuse, _ => {}) == ""
+  expect broken_by_deciding(4, :refuse, made => { made.shown = [] })
+    == "the manager was shown every governing decision"
+}
+
+test "overruling takes two-thirds and a reason" {
+  rule = "overruling takes two-thirds and a reason"
+  expect broken_by_deciding(3, :approve, _ => {}) == ""
+  expect broken_by_deciding(3, :approve, made => { made.reason = " " }) == rule
+  expect broken_by_deciding(4, :approve, _ => {}) == rule
+}
+
+test "only an earlier decision outweighs a majority" {
+  expect broken_by_deciding(1, :refuse, _ => {}) == "only an earlier decision outweighs a majority"
+}
+
+test "a decision only changes by being overruled" {
+  rule = "a decision only changes by being overruled"
+  expect broken_rule("marta", db => db.decisions.remove(2)) == rule
+  expect broken_rule("marta", db => db.decisions.put(2, decision_on(both_factors, :approve)))
+    == rule
+  expect broken_rule("marta", db => mark_overruled(edit db, 2, 3)) == rule
+
+  // Case 1 is stronger than case 2, so approving it contradicts nothing.
+  expect broken_rule("marta", db => {
+    force_decision(edit db, 1, :approve, _ => {})
+    mark_overruled(edit db, 2, 1)
+  }) == rule
+}
+
+test "no two standing decisions contradict each other" {
+  expect broken_rule("marta", db => {
+    force_decision(edit db, 3, :approve, _ => {})
+    mark_overruled(edit db, 2, none)
+  }) == "no two standing decisions contradict each other"
 }

@@ -1,0 +1,93 @@
+// What rules.stet asks of decisions. These do their own sums, and don't call voting.stet's, so that
+// a slip in one is caught by the other.
+part of state
+
+fn decided_cases_have_decisions(before: State, after: State) -> Bool {
+  after.cases.all_changes(before.cases, (number, _, now) => {
+    now?.status != :decided or after.decisions.has(number)
+  })
+}
+
+fn all_new_decisions(before: State, after: State, rule: fn(CaseNumber, Decision) -> Bool) -> Bool {
+  after.decisions.all_changes(before.decisions, (number, was, now) => {
+    made = now else return true
+    was is not none or rule(number, made)
+  })
+}
+
+fn decisions_are_signed(before: State, after: State, tx: Tx) -> Bool {
+  all_new_decisions(before, after, (_, made) => {
+    is_manager(tx.role) and made.closed_by == tx.user_id and made.closed_at == tx.now
+  })
+}
+
+fn decisions_match_cases(before: State, after: State) -> Bool {
+  all_new_decisions(before, after, (number, made) => {
+    case = before.cases.get(number) else return false
+    made.precedent.facts == case.description.facts
+      and made.tally == case.tally()
+      and not case.votes.is_empty()
+      and after.cases.get(number) == Case { ..case, status: :decided }
+  })
+}
+
+fn governing_were_shown(before: State, after: State) -> Bool {
+  all_new_decisions(before, after, (_, made) => {
+    before.governing(made.precedent.facts).all(number => made.shown.has(number))
+  })
+}
+
+fn overruling_has_two_thirds(before: State, after: State) -> Bool {
+  all_new_decisions(before, after, (_, made) => {
+    (in_favor, against) = made.votes_for_and_against()
+    before.is_unopposed(made.precedent) or (in_favor >= 2 * against and not made.reason.is_blank())
+  })
+}
+
+fn majorities_decide(before: State, after: State) -> Bool {
+  all_new_decisions(before, after, (_, made) => {
+    (in_favor, against) = made.votes_for_and_against()
+    in_favor >= against or not before.governing(made.precedent.facts).is_empty()
+  })
+}
+
+fn Decision.votes_for_and_against(self) -> (Int, Int) {
+  match @precedent.outcome {
+    :approve => (@tally.approve, @tally.refuse)
+    :refuse => (@tally.refuse, @tally.approve)
+  }
+}
+
+// All that can happen to a decision is that a new one which contradicts it is marked on it, once.
+fn decisions_are_final(before: State, after: State) -> Bool {
+  after.decisions.all_changes(before.decisions, (_, was, now) => {
+    earlier = was else return true
+    by = now?.overruled_by else return false
+    earlier.overruled_by is none
+      and now == Decision { ..earlier, overruled_by: by }
+      and not before.decisions.has(by)
+      and after.decisions.get(by) is some(later)
+      and earlier.precedent.contradicts(later.precedent)
+  })
+}
+
+fn decisions_agree(before: State, after: State) -> Bool {
+  after.decisions.all_changes(before.decisions, (_, _, now) => {
+    made = now else return true
+    made.overruled_by is not none or after.is_unopposed(made.precedent)
+  })
+}
+
+spec fn State.is_consistent(self) -> Bool {
+  every one: CaseNumber {
+    if @decisions.row(one) is some(a) and a.overruled_by is none {
+      every other: CaseNumber {
+        if @decisions.row(other) is some(b) and b.overruled_by is none {
+          not b.precedent.contradicts(a.precedent)
+        }
+      }
+    }
+  }
+}
+
+pub proof fn new_state_is_consistent() { claim State {}.is_consistent() }
