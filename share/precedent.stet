@@ -107,6 +107,6 @@ fn side_lines(side: Side, decided: [FactorId], ticked: [FactorId]) -> List<Line>
     + added.map(factor => Line { factor, side, in_decision: false, in_case: true })
 }
 
-pub fn Precedent.count_differences(self, case: Facts, wanted: Effect) -> Int {
+pub fn Precedent.count_lines(self, case: Facts, wanted: Effect) -> Int {
   @compare(case).count(line => line.effect(@outcome) == wanted)
 }

@@ -54,6 +54,10 @@ pub fn State.case_to_close(self, tx: Tx, number: CaseNumber) -> Case {
 
 pub fn State.decision(self, _user: User, number: CaseNumber) -> Decision? { @decisions.get(number) }
 
+pub fn State.all_decisions(self, _user: User) -> Map<CaseNumber, Decision> {
+  @decisions.all().to_map()
+}
+
 pub fn State.decisions_governing(self, _user: User, facts: Facts) -> List<CaseNumber> {
   @governing(facts)
 }

@@ -14,6 +14,7 @@ test "each route keeps users apart" with scenarios {
     :shared("/_calls/factors/*"),
     :shared("/_calls/cases/*"),
     :shared("/_calls/docket/*"),
+    :shared("/_calls/precedents/*"),
     :shared("/_calls/votes/*"),
     :shared("/_calls/people/team"),
   ])

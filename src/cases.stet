@@ -6,6 +6,7 @@ import ../share/precedent { Facts }
 import ../share/voting { Tally }
 import ./account
 import ./closing { Review }
+import ./precedents { Findings }
 import ./state { Case, State }
 import ./votes { ShownVote }
 
@@ -17,6 +18,7 @@ pub data CaseFile {
   opened_at: Moment,
   tally: Tally,
   votes: List<ShownVote>,
+  findings: Findings,
   review: Review,
 }
 
@@ -29,6 +31,7 @@ export query one(user: User, db: State, number: CaseNumber) -> CaseFile {
     opened_at: case.opened_at,
     tally: case.tally(),
     votes: votes.shown_votes(db, user, case),
+    findings: precedents.findings(db, user, case.description.facts),
     review: closing.review_for(db, user, number, case),
   }
 }

@@ -8,6 +8,7 @@ import ./closing
 import ./docket
 import ./factors
 import ./people
+import ./precedents
 import ./reset
 import ./state { database }
 import ./votes
@@ -27,6 +28,7 @@ pub fn add(edit router: backend.Router) {
   docket.add_routes(edit router)
   factors.add_routes(edit router)
   people.add_routes(edit router)
+  precedents.add_routes(edit router)
   reset.add_routes(edit router)
   votes.add_routes(edit router)
   backend.add_sign_out(edit router, database)

@@ -1,3 +1,5 @@
+.case-form { max-width: none }
+
 .ticks { display: grid; gap: 0.25rem }
 .ticks h2 { margin-bottom: 0.35rem }
 
@@ -15,3 +17,5 @@
 .ticks label:has(:checked) { background: color-mix(in srgb, var(--side) 11%, transparent) }
 .ticks input { flex: none; margin-top: 0.15rem; accent-color: var(--side) }
 .ticks small { display: block; color: var(--muted-foreground); font-weight: normal }
+
+[aria-busy="true"] { opacity: 0.6 }

@@ -1,11 +1,15 @@
 // The screen on which a specialist describes a case.
+import calls
 import editing { Draft }
 import router
 import ../../share/description { Description, Uf }
 import ../../share/factor { FactorId, Side }
+import ../../share/precedent { Facts }
 import ../../src/cases
 import ../../src/factors { ListedFactor }
+import ../../src/precedents
 import ./layout { Field, LongField, Shell }
+import ./precedent_panel { PrecedentPanel }
 
 view NewCaseScreen() at "/new-case" in Shell {
   live listed = await Server.factors.list()
@@ -14,7 +18,7 @@ view NewCaseScreen() at "/new-case" in Shell {
   <title>"New case"</title>
   <h1>"New case"</h1>
   <form
-    class="stack"
+    class="case-form stack"
     edits={edit @draft}
     key={1}
     on.submit={
@@ -54,6 +58,23 @@ view CaseFields(edit draft: Draft<Description>, listed: List<ListedFactor>) {
     <FactorTicks side={:favorable} listed={listed} ticked={edit @draft.facts.favorable}/>
     <FactorTicks side={:unfavorable} listed={listed} ticked={edit @draft.facts.unfavorable}/>
   </div>
+  if @draft.facts.value() is some(facts) and not facts.is_empty() {
+    <Preview facts={facts} listed={listed}/>
+  }
+}
+
+// The last answer stays while the next is on its way, so that the form doesn't jump at each tick.
+view Preview(facts: Facts, listed: List<ListedFactor>) {
+  live latest = Server.precedents.search(facts)
+  live kept = calls.keep_previous(@latest)
+
+  if @latest.failure is some(error) {
+    <p class="alert warning">"Earlier decisions couldn't be searched. {error.message}"</p>
+  } else if @kept.value is some(findings) {
+    <div class="stack" aria-busy={@kept.is_stale}>
+      <PrecedentPanel findings={findings} listed={listed}/>
+    </div>
+  }
 }
 
 // A retired factor is only drawn while it's ticked, so that it can be unticked.

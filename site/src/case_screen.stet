@@ -6,6 +6,7 @@ import ../../src/factors
 import ../../src/people
 import ./facts { FactLists }
 import ./layout { Shell }
+import ./precedent_panel { PrecedentPanel }
 import ./vote_panel { VoteForm, VoteList }
 
 view CaseScreen(number: CaseNumber) at "/cases/{number}" in Shell {
@@ -30,6 +31,7 @@ view CaseScreen(number: CaseNumber) at "/cases/{number}" in Shell {
         if not @about.summary.is_blank() { <p class="typed">{@about.summary}</p> }
         <FactLists facts={@about.facts} listed={@listed}/>
       </div>
+      <PrecedentPanel findings={@file.findings} listed={@listed}/>
     </div>
     <aside class="stack">
       <VoteForm file={@file}/>

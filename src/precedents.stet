@@ -1,0 +1,65 @@
+// Finding the earlier decisions that bear on a case.
+import server/backend { User }
+import ../share/description { CaseNumber, Uf }
+import ../share/precedent { Facts, Precedent }
+import ../share/voting { Tally }
+import ./state { Decision, State }
+
+pub data EarlierDecision {
+  key number: CaseNumber,
+  title: Text,
+  uf: Uf,
+  closed_at: Moment,
+  tally: Tally,
+  reason: Text,
+  precedent: Precedent,
+}
+
+// `governing` has every decision that governs these facts. `near` has a few that would, but for one
+// factor. Both begin with the one that's most like the case.
+pub data Findings { facts: Facts, governing: List<EarlierDecision>, near: List<EarlierDecision> }
+
+const max_near = 3
+
+// A form asks this while its factors are being ticked.
+export query search(user: User, db: State, facts: Facts) -> Findings { findings(db, user, facts) }
+
+pub fn findings(db: State, user: User, facts: Facts) -> Findings {
+  var near = List<CaseNumber>()
+  for number, decision in db.all_decisions(user) {
+    if is_near(decision, facts) { near.push(number) }
+  }
+
+  var nearest = closest_first(db, user, near, facts)
+  nearest.truncate(max_near)
+  Findings {
+    facts,
+    governing: closest_first(db, user, db.decisions_governing(user, facts), facts),
+    near: nearest,
+  }
+}
+
+fn is_near(decision: Decision, facts: Facts) -> Bool {
+  decision.overruled_by is none
+    and decision.precedent.count_lines(facts, :distinguishes) == 1
+    and decision.precedent.count_lines(facts, :same) > 0
+}
+
+// Of two that are equally close, the newer comes first.
+pub fn closest_first(
+  db: State,
+  user: User,
+  numbers: [CaseNumber],
+  facts: Facts,
+) -> List<EarlierDecision> {
+  numbers.map(number => earlier_decision(db, user, number)).sorted_by(it => {
+    (it.precedent.count_lines(facts, :reinforces), -it.closed_at.ms())
+  })
+}
+
+fn earlier_decision(db: State, user: User, number: CaseNumber) -> EarlierDecision {
+  Decision { precedent, tally, reason, closed_at, .. } =
+    db.decision(user, number) else panic("a decision is never deleted")
+  about = db.case(user, number).description
+  EarlierDecision { number, title: about.title, uf: about.uf, closed_at, tally, reason, precedent }
+}

@@ -1,0 +1,87 @@
+import test_tabs { BrowserTab, css }
+import server/scenarios
+import ./closing { decided }
+import ./main { play }
+import ./team {
+  assessed, bad_invoice, facts_of, late, manager_with_factors, open_case, report, ruling, used_up,
+}
+
+// The comparison's rows, each as its cells' text.
+pub fn comparison(tab: BrowserTab) -> List<Text> {
+  tab.texts(css(".comparison td")).chunks(4).map(cells => cells.join(" | "))
+}
+
+test "a case shows each decision that governs it, closest first, and compares them"
+    with scenarios, test_tabs {
+  play(() => {
+    marta = manager_with_factors()
+    _ = decided(marta, "Twin", [used_up, report, bad_invoice], :approve)
+    _ = decided(marta, "Weak", [used_up, bad_invoice, late], :approve)
+    _ = decided(marta, "Other", [ruling, assessed], :refuse)
+    tab = marta.open_tab("/cases/{open_case(marta, "Oil", [used_up, report, bad_invoice])}")
+
+    expect tab.is_visible("2 earlier decisions point to approving")
+    expect tab.texts(css(".earlier a")) == ["#1 Twin", "#2 Weak"]
+    expect tab.texts(css(".explanation")) == [
+      "This case has exactly the same factors.",
+      "This case is stronger by 2 factors, and the same in the rest.",
+    ]
+    expect tab.has_text(css(".governing"), "Approved 1–0 on Mar 1, 2027 · São Paulo")
+
+    tab.click("Compare with #1")
+    tab.click("Compare with #2")
+    expect comparison(tab) == [
+      "Used up | Yes | Yes | The same",
+      "Report | No | Yes | Stronger",
+      "Bad invoice | Yes | Yes | The same",
+      "Late | Yes | No | Stronger",
+    ]
+  })
+}
+
+test "a refusal governs a weaker case, and one that misses by a factor says which"
+    with scenarios, test_tabs {
+  play(() => {
+    marta = manager_with_factors()
+    _ = decided(marta, "Refused", [used_up, report, late], :refuse)
+    _ = decided(marta, "Approved", [used_up, ruling, assessed, late], :approve)
+    tab = marta.open_tab("/cases/{open_case(marta, "Oil", [used_up, assessed, late])}")
+
+    expect tab.is_visible("1 earlier decision points to refusing")
+    expect comparison(tab) == [
+      "Used up | Yes | Yes | The same",
+      "Report | Yes | No | Weaker",
+      "Late | Yes | Yes | The same",
+      "Assessed | No | Yes | Weaker",
+    ]
+    expect tab.texts(css(".near .explanation"))
+      == ["It would govern, but this case lacks “Ruling”."]
+    tab.click("Compare with #2")
+    expect comparison(tab).has("Ruling | Yes | No | Weaker, and not bound")
+  })
+}
+
+test "a decision that's overruled, or has nothing in common, isn't even near" with scenarios {
+  play(() => {
+    marta = manager_with_factors()
+    _ = decided(marta, "Overruled", [used_up, report], :approve)
+    _ = decided(marta, "Overruling", [used_up, report], :refuse)
+    _ = decided(marta, "Unrelated", [ruling], :approve)
+    found = marta.send(Server.precedents.search(facts_of([used_up])))
+    expect found.governing.map(it => it.number) == [2] and found.near.is_empty()
+  })
+}
+
+test "the form says what governs a case while its factors are ticked" with scenarios, test_tabs {
+  play(() => {
+    marta = manager_with_factors()
+    _ = decided(marta, "Oil", [used_up], :approve)
+    tab = marta.open_tab("/new-case")
+    expect tab.count(css(".earlier")) == 0
+    tab.click("Used up")
+    expect tab.is_visible("1 earlier decision points to approving")
+    tab.click("Late")
+    expect tab.is_visible("No earlier decision governs this case")
+    expect tab.is_visible("It would govern, but this case also has “Late”.")
+  })
+}
