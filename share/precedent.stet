@@ -2,9 +2,9 @@
 // explains with them.
 import ./factor { FactorId, Side }
 
-pub table Outcome | verb: Str | past: Str  | noun: Str {
-  approve         | "Approve" | "Approved" | "approval"
-  refuse          | "Refuse"  | "Refused"  | "refusal"
+pub table Outcome | verb: Str | past: Str {
+  approve         | "Approve" | "Approved"
+  refuse          | "Refuse"  | "Refused"
 }
 
 pub table Outcome.opposite(self) -> Outcome {

@@ -3,10 +3,11 @@ import server/backend { User }
 import ../share/description { CaseNumber, Uf }
 import ../share/precedent { Outcome }
 import ../share/reais { Reais }
-import ../share/voting { Tally }
+import ../share/voting { Basis, Tally }
 import ./account
-import ./state { State }
+import ./state { Case, State }
 
+// `basis` is the one on which it would be decided now, and is none until it has a vote.
 pub data OpenCase {
   key number: CaseNumber,
   title: Text,
@@ -16,18 +17,34 @@ pub data OpenCase {
   opened_at: Moment,
   tally: Tally,
   my_vote: Outcome?,
+  is_my_vote_behind: Bool,
+  governing: List<CaseNumber>,
+  pointed_to: Outcome?,
+  basis: Basis?,
 }
 
 // The case that has waited longest comes first.
 export query open_cases(user: User, db: State) -> List<OpenCase> {
-  db.open_cases(user).map((number, case) => OpenCase {
+  db.open_cases(user).map((number, case) => summarize(db, user, number, case))
+}
+
+fn summarize(db: State, user: User, number: CaseNumber, case: Case) -> OpenCase {
+  about = case.description
+  governing = db.decisions_governing(user, about.facts)
+  outcomes = db.outcomes_pointed_to(user, about.facts)
+  my_vote = case.votes.get(user.id)
+  OpenCase {
     number,
-    title: case.description.title,
-    uf: case.description.uf,
-    amount: case.description.amount,
+    title: about.title,
+    uf: about.uf,
+    amount: about.amount,
     author: account.name_of(db, case.author_id),
     opened_at: case.opened_at,
     tally: case.tally(),
-    my_vote: case.votes.get(user.id)?.outcome,
-  })
+    my_vote: my_vote?.outcome,
+    is_my_vote_behind: my_vote is some(vote) and not vote.missed(governing).is_empty(),
+    governing,
+    pointed_to: outcomes.first(),
+    basis: voting.closings(case.tally(), outcomes).first()?.basis,
+  }
 }

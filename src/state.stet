@@ -32,7 +32,13 @@ pub data Factor {
 
 pub type Reason = Text where it.char_count() <= 2_000, "Keep the reason to 2,000 characters."
 
-pub data Vote { outcome: Outcome, reason: Reason = "" }
+// `shown` has the governing decisions that were on the voter's screen.
+pub data Vote { outcome: Outcome, reason: Reason = "", shown: List<CaseNumber> = [] }
+
+// Those of these decisions that the voter couldn't have known of.
+pub fn Vote.missed(self, governing: [CaseNumber]) -> List<CaseNumber> {
+  governing.filter(number => not @shown.has(number))
+}
 
 pub type Status = open | decided
 

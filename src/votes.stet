@@ -20,21 +20,25 @@ pub fn ballot_for(db: State, user: User, number: CaseNumber, case: Case) -> Ball
   }
 }
 
+// `missed` has the governing decisions that were made after the vote was cast.
 pub data ShownVote {
   key voter_id: Text,
   voter: Text,
   is_mine: Bool,
   outcome: Outcome,
   reason: Text,
+  missed: List<CaseNumber>,
 }
 
 pub fn shown_votes(db: State, user: User, case: Case) -> List<ShownVote> {
+  governing = db.decisions_governing(user, case.description.facts)
   case.votes.map((voter_id, vote) => ShownVote {
     voter_id,
     voter: account.name_of(db, voter_id),
     is_mine: voter_id == user.id,
     outcome: vote.outcome,
     reason: vote.reason,
+    missed: vote.missed(governing),
   })
 }
 
@@ -50,7 +54,7 @@ export mutation cast(
   var case = db.case_to_vote_on(user, number)
   db.check_all_shown(case.description.facts, seen.value.governing)
   seen.check_unchanged(ballot_for(db, user, number, case))
-  case.votes[tx.user_id] = Vote { outcome, reason }
+  case.votes[tx.user_id] = Vote { outcome, reason, shown: seen.value.governing }
   db.put_case(number, case)
 }
 

@@ -6,6 +6,7 @@ import ../../src/factors
 import ../../src/people
 import ./facts { FactLists }
 import ./layout { Shell }
+import ./outlook { Outlook }
 import ./precedent_panel { PrecedentPanel }
 import ./vote_panel { VoteForm, VoteList }
 
@@ -27,6 +28,11 @@ view CaseScreen(number: CaseNumber) at "/cases/{number}" in Shell {
   </header>
   <div class="with-aside">
     <div class="stack">
+      <Outlook
+        closings={@file.review.closings}
+        tally={@file.tally}
+        governing={@file.review.ballot.governing}
+      />
       <div class="card stack">
         if not @about.summary.is_blank() { <p class="typed">{@about.summary}</p> }
         <FactLists facts={@about.facts} listed={@listed}/>

@@ -19,3 +19,6 @@
 @media (width < 48rem) {
   .docket > li { grid-template-columns: minmax(0, 1fr) }
 }
+
+.pointer { --gap: 0.4rem; margin-top: 0.25rem }
+.pointer .badge { white-space: normal }

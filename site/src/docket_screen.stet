@@ -4,6 +4,7 @@ import widgets/relative_time { RelativeTime }
 import ../../src/docket { OpenCase }
 import ../../src/factors
 import ./layout { Shell }
+import ./outlook { numbered }
 import ./tally_bar { TallyBar }
 
 view DocketScreen() at "/" in Shell {
@@ -45,14 +46,32 @@ view CaseCard(case: OpenCase) {
         "#{case.number} · {case.uf.label} · R$ {case.amount} · {case.author}, "
         <RelativeTime at={case.opened_at} is_past={true}/>
       </small>
+      <Pointer case={case}/>
     </div>
     <div>
       <TallyBar tally={case.tally}/>
-      if case.my_vote is some(outcome) {
+      if case.is_my_vote_behind {
+        <span class="own-vote badge warning">"New decision since you voted"</span>
+      } else if case.my_vote is some(outcome) {
         <small class="own-vote muted">"You voted to {outcome.name}"</small>
       } else {
         <span class="own-vote badge primary">"Waiting for your vote"</span>
       }
     </div>
   </li>
+}
+
+// Which way earlier decisions point, and whether the votes agree.
+view Pointer(case: OpenCase) {
+  <div class="row pointer">
+    if case.pointed_to is some(outcome) {
+      <span class="badge outcome {outcome.name}">
+        "Precedent says {outcome.name}: {numbered(case.governing)}"
+      </span>
+    } else {
+      <span class="badge">"No precedent"</span>
+    }
+    if case.basis == :upheld { <span class="badge warning">"Majority contradicts it"</span> }
+    if case.basis == :overruling { <span class="badge danger">"Votes would overrule"</span> }
+  </div>
 }

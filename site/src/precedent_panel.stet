@@ -38,12 +38,22 @@ pub view PrecedentPanel(findings: Findings, listed: List<ListedFactor>) {
     if findings.governing.is_empty() {
       <p class="muted">"A simple majority decides it, and the result will govern later cases."</p>
     }
-    <DecisionList decisions={findings.governing} facts={findings.facts} listed={listed} opens_first={true}/>
+    <DecisionList
+      decisions={findings.governing}
+      facts={findings.facts}
+      listed={listed}
+      opens_first={true}
+    />
   </div>
   if not findings.near.is_empty() {
     <div class="card stack near">
       <h2>"One factor away"</h2>
-      <DecisionList decisions={findings.near} facts={findings.facts} listed={listed} opens_first={false}/>
+      <DecisionList
+        decisions={findings.near}
+        facts={findings.facts}
+        listed={listed}
+        opens_first={false}
+      />
     </div>
   }
 }

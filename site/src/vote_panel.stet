@@ -6,6 +6,7 @@ import ../../src/cases { CaseFile }
 import ../../src/people { Colleague }
 import ../../src/votes { ShownVote }
 import ./layout { LongField }
+import ./outlook { numbered }
 import ./tally_bar { TallyBar }
 
 pub fn yet_to_vote(file: CaseFile, team: [Colleague]) -> List<Text> {
@@ -34,6 +35,11 @@ view VoteRow(vote: ShownVote) {
     <div>
       <strong>{vote.voter}</strong>
       <small class="typed">{vote.reason}</small>
+      if not vote.missed.is_empty() {
+        <small class="missed warning">
+          "Voted before {numbered(vote.missed)} {if vote.missed.size == 1 { "was" } else { "were" }} decided"
+        </small>
+      }
     </div>
     <span class="badge outcome {vote.outcome.name}">{vote.outcome.verb}</span>
   </li>
@@ -66,6 +72,11 @@ pub view VoteForm(file: CaseFile) {
         </button>
       }
     </div>
+    if file.findings.governing.first() is some(closest) {
+      <small class="muted">
+        "A vote to {closest.precedent.outcome.opposite().name} goes against {numbered(file.review.ballot.governing)}."
+      </small>
+    }
     if @mine is not none {
       <button type="button" class="link" on.click={await Server.votes.take_back(file.number)}>
         "Take back my vote"
