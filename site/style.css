@@ -41,6 +41,9 @@
 
 h1 { overflow-wrap: anywhere }
 
+.closing-dialog { width: 44rem }
+.closing-dialog form { grid-template-columns: minmax(0, 1fr); max-width: none }
+
 /* The frame */
 .brand { font-family: var(--font-heading); line-height: 1.15; white-space: normal }
 .me { flex-wrap: nowrap; justify-content: space-between }

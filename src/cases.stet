@@ -6,11 +6,13 @@ import ../share/precedent { Facts }
 import ../share/voting { Tally }
 import ./account
 import ./closing { Review }
+import ./decisions { Record }
 import ./precedents { Findings }
 import ./state { Case, State }
 import ./votes { ShownVote }
 
-// All that a case's screen shows.
+// All that a case's screen shows. Once it's decided it has a `record`, and its `findings` are those
+// that the manager saw.
 pub data CaseFile {
   key number: CaseNumber,
   description: Description,
@@ -20,19 +22,29 @@ pub data CaseFile {
   votes: List<ShownVote>,
   findings: Findings,
   review: Review,
+  record: Record?,
+  may_close: Bool,
 }
 
 export query one(user: User, db: State, number: CaseNumber) -> CaseFile {
   case = db.case(user, number)
+  decision = db.decision(user, number)
+  findings = match decision {
+    some(made) => precedents.as_shown(db, user, made)
+    none => precedents.findings(db, user, case.description.facts)
+  }
+
   CaseFile {
     number,
     description: case.description,
     author: account.name_of(db, case.author_id),
     opened_at: case.opened_at,
     tally: case.tally(),
-    votes: votes.shown_votes(db, user, case),
-    findings: precedents.findings(db, user, case.description.facts),
+    votes: votes.shown_votes(db, user, case, findings.governing.map(it => it.number)),
+    findings,
     review: closing.review_for(db, user, number, case),
+    record: decision.map(made => decisions.record_of(db, user, number, made)),
+    may_close: case.status is :open and state.is_manager(user.role),
   }
 }
 

@@ -1,4 +1,5 @@
-import server/scenarios { TestClient }
+import test_tabs { css }
+import server/scenarios { TestClient, becomes_true }
 import ./account { joined }
 import ./cases
 import ./docket
@@ -102,5 +103,101 @@ test "a late vote or a new decision only stops the manager if it matters" with s
     vote(ana, oil, :approve)
     _ = decided(marta, "Unrelated", [ruling], :refuse)
     marta.send(closing_oil)
+  })
+}
+
+// ## Through the page
+
+test "a manager overrules a decision, and both cases say so" with scenarios, test_tabs {
+  play(() => {
+    (marta, ana, bruno, _) =
+      (manager_with_factors(), joined("ana"), joined("bruno"), joined("caio"))
+    _ = decided(marta, "Weak", [used_up, late], :approve)
+    _ = decided(marta, "Strong", [used_up, ruling], :approve)
+    oil = open_case(ana, "Oil", [used_up, report])
+    tab = marta.open_tab("/cases/{oil}")
+    expect tab.is_disabled("Close the vote")
+    expect not ana.open_tab("/cases/{oil}").is_visible("Close the vote")
+
+    for voter in [ana, bruno] { vote(voter, oil, :refuse) }
+    tab.click("Vote to approve")
+    tab.click("Close the vote")
+    expect tab.texts(css("dialog .earlier a")) == ["#1 Weak"]
+    expect tab.has_text(css("dialog"), "Yet to vote: caio")
+    expect tab.texts(css("dialog footer button")) == ["Cancel", "Overrule and refuse"]
+    tab.click("Overrule and refuse")
+    expect tab.is_visible("Say why, for whoever meets this decision later.")
+    tab.type("Reason", "The STF has ruled.")
+    tab.click("Overrule and refuse")
+
+    expect tab.texts(css(".decision h2, .decision .badge")) == ["Refused", "Overruled precedent"]
+    expect tab.is_visible("Closed by Manager on Mar 1, 2027")
+      and tab.is_visible("The STF has ruled.")
+    expect tab.is_visible("What it overruled") and not tab.is_visible("Vote to approve")
+    tab.click("#1 Weak")
+    expect tab.has_text(css(".decision"), "Overruled by #3, so it no longer governs other cases.")
+    expect tab.texts(css(".followers a")) == ["#2"]
+    tab.click("#2")
+    expect tab.is_visible("What it followed") and not tab.has_text(css(".decision"), "Overruled")
+  })
+}
+
+test "a manager breaks a tie, but a governing decision breaks the next" with scenarios, test_tabs {
+  play(() => {
+    (marta, ana) = (manager_with_factors(), joined("ana"))
+    for title in ["First", "Second"] {
+      number = open_case(ana, title, [used_up])
+      vote(ana, number, :approve)
+      vote(marta, number, :refuse)
+    }
+
+    tab = marta.open_tab("/cases/1")
+    tab.click("Close the vote")
+    expect tab.texts(css("dialog footer button"))
+      == ["Cancel", "Approve the credit", "Refuse the credit"]
+    tab.type("Reason", "Too risky.")
+    tab.click("Refuse the credit")
+    expect tab.texts(css(".decision h2, .decision .badge")) == ["Refused", "Manager broke a tie"]
+
+    tab.visit("/cases/2")
+    tab.click("Close the vote")
+    expect tab.texts(css("dialog footer button")) == ["Cancel", "Refuse the credit"]
+    tab.click("Refuse the credit")
+    expect tab.texts(css(".decision h2, .decision .badge")) == ["Refused", "Followed precedent"]
+  })
+}
+
+test "a decision that appears in an open dialog stops the next press" with scenarios, test_tabs {
+  play(() => {
+    marta = manager_with_factors()
+    oil = open_case(marta, "Oil", [used_up, report])
+    vote(marta, oil, :approve)
+    tab = marta.open_tab("/cases/{oil}")
+    tab.click("Close the vote")
+    _ = decided(marta, "Weak", [used_up], :approve)
+    expect becomes_true(15s, () => tab.texts(css("dialog .earlier a")) == ["#2 Weak"])
+
+    tab.click("Approve the credit")
+    expect tab.has_text(css("dialog"), "has changed since") and tab.count(css(".decision")) == 0
+    tab.click("Approve the credit")
+    expect tab.is_visible("Followed precedent")
+  })
+}
+
+test "a close that's overtaken by a decision is refused, and the screen catches up"
+    with scenarios, test_tabs {
+  play(() => {
+    marta = manager_with_factors()
+    oil = open_case(marta, "Oil", [used_up, report])
+    vote(marta, oil, :refuse)
+    tab = marta.open_tab("/cases/{oil}")
+    tab.click("Close the vote")
+    tab.set_network(:late_request(2s))
+    tab.click("Refuse the credit")
+    _ = decided(marta, "Weak", [used_up], :approve)
+
+    expect becomes_true(15s, () => tab.has_text(css("body"), "Decision #2 now governs this case"))
+    expect becomes_true(15s, () => tab.is_visible("Overrule and refuse"))
+    expect marta.send(Server.cases.one(oil)).record is none
   })
 }

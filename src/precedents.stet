@@ -39,6 +39,12 @@ pub fn findings(db: State, user: User, facts: Facts) -> Findings {
   }
 }
 
+// What governed a case when it was closed, whatever has been decided since.
+pub fn as_shown(db: State, user: User, decision: Decision) -> Findings {
+  facts = decision.precedent.facts
+  Findings { facts, governing: closest_first(db, user, decision.shown, facts), near: [] }
+}
+
 fn is_near(decision: Decision, facts: Facts) -> Bool {
   decision.overruled_by is none
     and decision.precedent.count_lines(facts, :distinguishes) == 1
@@ -46,7 +52,7 @@ fn is_near(decision: Decision, facts: Facts) -> Bool {
 }
 
 // Of two that are equally close, the newer comes first.
-pub fn closest_first(
+fn closest_first(
   db: State,
   user: User,
   numbers: [CaseNumber],

@@ -30,8 +30,7 @@ pub data ShownVote {
   missed: List<CaseNumber>,
 }
 
-pub fn shown_votes(db: State, user: User, case: Case) -> List<ShownVote> {
-  governing = db.decisions_governing(user, case.description.facts)
+pub fn shown_votes(db: State, user: User, case: Case, governing: [CaseNumber]) -> List<ShownVote> {
   case.votes.map((voter_id, vote) => ShownVote {
     voter_id,
     voter: account.name_of(db, voter_id),

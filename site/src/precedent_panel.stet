@@ -58,6 +58,23 @@ pub view PrecedentPanel(findings: Findings, listed: List<ListedFactor>) {
   }
 }
 
+// The same for a case that has been decided.
+pub view PastPanel(findings: Findings, has_overruled: Bool, listed: List<ListedFactor>) {
+  if not findings.governing.is_empty() {
+    <div class="card stack governing">
+      <h2>
+        if has_overruled { "What it overruled" } else { "What it followed" }
+      </h2>
+      <DecisionList
+        decisions={findings.governing}
+        facts={findings.facts}
+        listed={listed}
+        opens_first={true}
+      />
+    </div>
+  }
+}
+
 view Headline(governing: List<EarlierDecision>) {
   live outcome = governing.first()?.precedent.outcome
 

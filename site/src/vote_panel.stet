@@ -24,7 +24,7 @@ pub view VoteList(file: CaseFile, team: List<Colleague>) {
         for vote in file.votes { <VoteRow vote={vote}/> }
       </ul>
     }
-    if not @awaited.is_empty() {
+    if file.record is none and not @awaited.is_empty() {
       <small class="muted">"Yet to vote: {locale.list(@awaited)}"</small>
     }
   </div>
