@@ -18,6 +18,22 @@ pub data Description {
   facts: Facts = Facts {},
 }
 
+// Has each factor once, in the order of the list, so that the same ticks are always equal.
+pub fn Description.in_order(self) -> Description {
+  facts = Facts {
+    favorable: Set.of(@facts.favorable).into_list().sorted(),
+    unfavorable: Set.of(@facts.unfavorable).into_list().sorted(),
+  }
+
+  Description { ..self, facts }
+}
+
+// Whether a vote that was cast on one of these would be a vote on the other. Only their wording may
+// differ.
+pub fn Description.asks_the_same_as(self, other: Description) -> Bool {
+  @facts == other.facts and @uf == other.uf and @amount == other.amount
+}
+
 // The state whose tax it is. Brazilians call one a UF, for "unidade federativa".
 pub table Uf | label: Str {
   ac         | "Acre"

@@ -36,7 +36,23 @@ pub fn State.open_cases(self, _user: User) -> Map<CaseNumber, Case> {
 
 fn State.find_open_case(self, number: CaseNumber) -> Case {
   case = @find_case(number)
-  if case.status is :decided { fail calls.invalid("This case has already been decided.") }
+  match case.status {
+    :open => case
+    :decided => fail calls.invalid("This case has already been decided.")
+    :withdrawn => fail calls.invalid("This case has been withdrawn.")
+  }
+}
+
+pub fn Case.is_in_hands_of(self, user_id: Str, role: Int) -> Bool {
+  @author_id == user_id or is_manager(role)
+}
+
+pub fn State.case_to_change(self, tx: Tx, number: CaseNumber) -> Case {
+  case = @find_open_case(number)
+  if not case.is_in_hands_of(tx.user_id, tx.role) {
+    fail calls.forbidden("Only its author or a manager can edit or withdraw a case.")
+  }
+
   case
 }
 

@@ -20,10 +20,29 @@ fn facts_are_listed(before: State, after: State) -> Bool {
   )
 }
 
+fn cases_are_changed_by_authors(before: State, after: State, tx: Tx) -> Bool {
+  after.cases.all_changes(before.cases, (_, was, now) => {
+    is_untouched = was?.description == now?.description and now?.status != :withdrawn
+    was is none or is_untouched or was?.author_id == tx.user_id or is_manager(tx.role)
+  })
+}
+
 fn votes_are_own(before: State, after: State, tx: Tx) -> Bool {
   after.cases.all_changes(before.cases, (_, was, now) => {
-    leaves_others_votes(was?.votes else Map(), now?.votes else Map(), tx.user_id)
+    asks_something_else(was, now)
+      or leaves_others_votes(was?.votes else Map(), now?.votes else Map(), tx.user_id)
   })
+}
+
+fn new_facts_clear_votes(before: State, after: State) -> Bool {
+  after.cases.all_changes(before.cases, (_, was, now) => {
+    not asks_something_else(was, now) or now?.votes.size == 0
+  })
+}
+
+fn asks_something_else(was: Case?, now: Case?) -> Bool {
+  (some(earlier), some(later)) = (was?.description, now?.description) else return false
+  earlier.facts != later.facts or earlier.uf != later.uf or earlier.amount != later.amount
 }
 
 fn leaves_others_votes(was: Map<Text, Vote>, now: Map<Text, Vote>, user_id: Str) -> Bool {

@@ -1,5 +1,5 @@
-// Opening a case, and reading one.
-import calls
+// Opening a case, reading it, editing it and withdrawing it.
+import calls { Edit, Seen }
 import server/backend { Tx, User }
 import ../share/description { CaseNumber, Description }
 import ../share/precedent { Facts }
@@ -23,11 +23,14 @@ pub data CaseFile {
   findings: Findings,
   review: Review,
   record: Record?,
+  is_open: Bool,
+  may_edit: Bool,
   may_close: Bool,
 }
 
 export query one(user: User, db: State, number: CaseNumber) -> CaseFile {
   case = db.case(user, number)
+  is_open = case.status is :open
   decision = db.decision(user, number)
   findings = match decision {
     some(made) => precedents.as_shown(db, user, made)
@@ -44,33 +47,44 @@ export query one(user: User, db: State, number: CaseNumber) -> CaseFile {
     findings,
     review: closing.review_for(db, user, number, case),
     record: decision.map(made => decisions.record_of(db, user, number, made)),
-    may_close: case.status is :open and state.is_manager(user.role),
+    is_open,
+    may_edit: is_open and case.is_in_hands_of(user.id, user.role),
+    may_close: is_open and state.is_manager(user.role),
   }
 }
 
-export mutation open(
+export mutation open(user: User, edit db: State, edit tx: Tx, typed: Description) -> CaseNumber {
+  description = typed.in_order()
+  check_facts(db, user, description.facts)
+  db.add_case(Case { author_id: tx.user_id, opened_at: tx.now, description })
+}
+
+export mutation update(
   user: User,
   edit db: State,
   edit tx: Tx,
-  description: Description,
-) -> CaseNumber {
-  facts = checked_facts(db, user, description.facts)
-  db.add_case(Case {
-    author_id: tx.user_id,
-    opened_at: tx.now,
-    description: Description { ..description, facts },
-  })
+  number: CaseNumber,
+  change: Edit<Description>,
+) -> Description {
+  var case = db.case_to_change(tx, number)
+  description = change.over(case.description).in_order()
+  check_facts(db, user, description.facts, had: case.description.facts)
+  if not description.asks_the_same_as(case.description) { case.votes = Map() }
+  case.description = description
+  db.put_case(number, case)
+  description
 }
 
-// Returns the ticked factors in the order of the list, so that the same ticks are always equal.
-fn checked_facts(db: State, user: User, ticked: Facts) -> Facts {
-  if ticked.is_empty() {
-    fail calls.invalid("Tick at least one factor, so that the case can be compared with others.")
-  }
+export mutation withdraw(edit db: State, edit tx: Tx, number: CaseNumber, seen: Seen<Description>) {
+  case = db.case_to_change(tx, number)
+  seen.check_unchanged(case.description)
+  db.put_case(number, Case { ..case, status: :withdrawn })
+}
 
-  facts = Facts {
-    favorable: Set.of(ticked.favorable).into_list().sorted(),
-    unfavorable: Set.of(ticked.unfavorable).into_list().sorted(),
+// A case may keep a retired factor that it already `had`.
+fn check_facts(db: State, user: User, facts: Facts, had: Facts = Facts {}) {
+  if facts.is_empty() {
+    fail calls.invalid("Tick at least one factor, so that the case can be compared with others.")
   }
 
   if not db.lists_all(facts) {
@@ -78,10 +92,8 @@ fn checked_facts(db: State, user: User, ticked: Facts) -> Facts {
   }
 
   for id, factor in db.factor_list(user) {
-    if factor.is_retired and facts.on(factor.side).has(id) {
+    if factor.is_retired and facts.on(factor.side).has(id) and not had.on(factor.side).has(id) {
       fail calls.invalid("“{factor.wording.name}” has been retired. Untick it to go on.")
     }
   }
-
-  facts
 }

@@ -1,8 +1,11 @@
 import test_tabs { css }
-import server/scenarios { anonymous, becomes_true, kill, start }
+import server/scenarios { TestClient, anonymous, becomes_true, kill, start }
+import ../share/reais { Reais }
 import ./account { joined, manager }
+import ./closing { close_as, decided, review_of }
 import ./main { play }
 import ./team { bad_invoice, described, late, manager_with_factors, open_case, report, used_up }
+import ./votes { vote }
 import ./factors
 
 test "a case is saved in its author's name, with each factor once and in order" with scenarios {
@@ -45,6 +48,75 @@ test "a case is opened once, even if it's sent again after the server is killed"
     start([])
     expect open_case(same_call, "Lubricant", [used_up]) == 1
     expect open_case(marta, "Freight", [report]) == 2
+  })
+}
+
+// Edits a case from a screen that's up to date.
+pub fn revise(editor: TestClient, number: CaseNumber, change: fn(edit Description)) {
+  saved = editor.send(Server.cases.one(number)).description
+  var typed = copy saved
+  change(edit typed)
+  _ = editor.send(Server.cases.update(number, Edit.of(saved, typed)))
+}
+
+pub fn withdraw_case(editor: TestClient, number: CaseNumber) {
+  editor.send(
+    Server.cases.withdraw(number, Seen.of(editor.send(Server.cases.one(number)).description))
+  )
+}
+
+test "new wording keeps a case's votes, and new facts clear them and any on their way"
+    with scenarios {
+  play(() => {
+    (marta, ana) = (manager_with_factors(), joined("ana"))
+    oil = open_case(ana, "Oil", [used_up, report, late])
+    vote(marta, oil, :approve)
+    marta.send(Server.factors.set_retired(late, true))
+    revise(ana, oil, it => {
+      it.title = "Cutting oil"
+      it.facts.favorable.reverse()
+    })
+
+    expect ana.send(Server.cases.one(oil)).votes.size == 1
+
+    behind = review_of(marta, oil)
+    changed = each(0..3)
+    revise(ana, oil, it => match changed {
+      0 => it.facts.unfavorable = []
+      1 => it.uf = :ba
+      else => it.amount = Reais.whole(9_000_000)
+    })
+
+    expect ana.send(Server.cases.one(oil)).votes.is_empty()
+    expect marta.send(Server.votes.cast(Seen.of(behind.ballot), :approve, "")) fails e
+      and e.code == "changed_elsewhere"
+
+    vote(ana, oil, :approve)
+    expect marta.send(Server.closing.close(Seen.of(behind), :approve, "")) fails e
+      and e.code == "changed_elsewhere"
+  })
+}
+
+test "only its author or a manager changes a case, and only while it's open" with scenarios {
+  play(() => {
+    (marta, ana, bruno) = (manager_with_factors(), joined("ana"), joined("bruno"))
+    oil = open_case(ana, "Oil", [used_up])
+    not_yours = "Only its author or a manager can edit or withdraw a case."
+    expect not bruno.send(Server.cases.one(oil)).may_edit
+    expect revise(bruno, oil, it => { it.title = "Mine" }) fails e and e.message == not_yours
+    expect withdraw_case(bruno, oil) fails e and e.message == not_yours
+
+    vote(bruno, oil, :approve)
+    withdraw_case(marta, oil)
+    withdrawn = "This case has been withdrawn."
+    expect revise(ana, oil, it => { it.title = "Back" }) fails e and e.message == withdrawn
+    expect vote(ana, oil, :approve) fails e and e.message == withdrawn
+    expect close_as(marta, oil, :approve) fails e and e.message == withdrawn
+
+    freight = decided(marta, "Freight", [report], :refuse)
+    too_late = "This case has already been decided."
+    expect revise(marta, freight, it => { it.title = "Other" }) fails e and e.message == too_late
+    expect withdraw_case(marta, freight) fails e and e.message == too_late
   })
 }
 
@@ -100,5 +172,47 @@ test "until there are factors, the first screen says to list them" with scenario
     expect not tab.is_visible("New case")
     tab.click("Go to the factors")
     expect tab.address() == "/factors"
+  })
+}
+
+test "an author is warned that new facts clear the votes, and can withdraw a case"
+    with scenarios, test_tabs {
+  play(() => {
+    (marta, ana) = (manager_with_factors(), joined("ana"))
+    oil = open_case(ana, "Oil", [used_up, report])
+    vote(marta, oil, :approve)
+    tab = ana.open_tab("/cases/{oil}")
+    tab.click("Edit")
+    expect tab.value("Credit at stake (R$)") == "1.000,00" and tab.is_checked("Report")
+
+    warning = "The facts are different now, so saving clears 1 vote."
+    tab.click("Used up")
+    expect tab.is_visible(warning)
+    tab.click("Used up")
+    expect not tab.is_visible(warning)
+    tab.click("Late")
+    tab.click("Save")
+    expect tab.texts(css(".facts li")) == ["Used up", "Report", "Late"]
+    expect tab.texts(css(".tally p span")) == ["0 to approve", "0 to refuse"]
+
+    tab.click("Withdraw")
+    tab.click("Withdraw it")
+    expect tab.has_text(css("main"), "This case was withdrawn without a decision")
+    expect not tab.is_visible("Edit") and not tab.is_visible("Vote to approve")
+    tab.click("Open cases")
+    expect tab.count(css(".docket li")) == 0
+  })
+}
+
+test "an edit doesn't overwrite the manager's until the author says so" with scenarios, test_tabs {
+  play(() => {
+    (marta, ana) = (manager_with_factors(), joined("ana"))
+    oil = open_case(ana, "Oil", [used_up])
+    tab = ana.open_tab("/cases/{oil}/edit")
+    tab.type("Title", "Cutting oil")
+    revise(marta, oil, it => { it.title = "Lubricant" })
+    tab.click("Save")
+    expect tab.has_text(css("form"), "This changed to “Lubricant” while you were editing")
+    expect marta.send(Server.cases.one(oil)).description.title == "Lubricant"
   })
 }

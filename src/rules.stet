@@ -37,6 +37,18 @@ pub State is saved_state.Stored {
     )
     proved require kept_listed
 
+    kept_edits = tx.keeps_rule(
+      "only its author or a manager edits or withdraws a case",
+      cases_are_changed_by_authors(before, after, tx),
+    )
+    proved require kept_edits
+
+    kept_fresh_votes = tx.keeps_rule(
+      "a vote only counts for the facts that it was cast on",
+      new_facts_clear_votes(before, after),
+    )
+    proved require kept_fresh_votes
+
     kept_own_votes =
       tx.keeps_rule("nobody casts or changes another's vote", votes_are_own(before, after, tx))
     proved require kept_own_votes

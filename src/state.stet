@@ -40,7 +40,7 @@ pub fn Vote.missed(self, governing: [CaseNumber]) -> List<CaseNumber> {
   governing.filter(number => not @shown.has(number))
 }
 
-pub type Status = open | decided
+pub type Status = open | decided | withdrawn
 
 pub data Case {
   author_id: Text,

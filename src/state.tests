@@ -188,3 +188,30 @@ test "no two standing decisions contradict each other" {
     mark_overruled(edit db, 2, none)
   }) == "no two standing decisions contradict each other"
 }
+
+fn force_edit(edit db: State, change: fn(edit Case)) { _ = db.cases.update(1, change) }
+
+test "only its author or a manager edits or withdraws a case" {
+  rule = "only its author or a manager edits or withdraws a case"
+  user_id = each("ana", "marta", "bruno")
+  expected = if user_id == "bruno" { rule } else { "" }
+  expect broken_rule(user_id, db => force_edit(edit db, case => { case.description.title = "New" }))
+    == expected
+  expect broken_rule(user_id, db => force_edit(edit db, case => { case.status = :withdrawn }))
+    == expected
+}
+
+test "a vote only counts for the facts that it was cast on" {
+  rule = "a vote only counts for the facts that it was cast on"
+  expect broken_rule("ana", db => force_edit(edit db, case => {
+    case.description.facts = both_factors
+  })) == rule
+
+  expect broken_rule("ana", db => force_edit(edit db, case => { case.description.uf = :ba }))
+    == rule
+  expect broken_rule("ana", db => force_edit(edit db, case => {
+    case.description.amount = Reais.whole(1)
+  })) == rule
+
+  expect broken_rule("marta", db => db.cases.put(1, case_by("ana", both_factors))) == ""
+}

@@ -1,11 +1,11 @@
-// The screen on which a specialist describes a case.
+// The screens on which a specialist describes a case, and edits it.
 import calls
 import editing { Draft }
 import router
-import ../../share/description { Description, Uf }
+import ../../share/description { CaseNumber, Description, Uf }
 import ../../share/factor { FactorId, Side }
 import ../../share/precedent { Facts }
-import ../../src/cases
+import ../../src/cases { CaseFile }
 import ../../src/factors { ListedFactor }
 import ../../src/precedents
 import ./layout { Field, LongField, Shell }
@@ -28,6 +28,47 @@ view NewCaseScreen() at "/new-case" in Shell {
   >
     <CaseFields draft={edit @draft} listed={@listed}/>
     <footer><button class="primary">"Open the vote"</button></footer>
+  </form>
+}
+
+view EditCaseScreen(number: CaseNumber) at "/cases/{number}/edit" in Shell {
+  live file = await Server.cases.one(number)
+  live listed = await Server.factors.list()
+
+  <title>"Edit #{number}"</title>
+  <h1>"Edit #{number}"</h1>
+  if @file.may_edit {
+    <EditForm file={@file} listed={@listed}/>
+  } else {
+    <p class="alert">"A case can only be edited while it's open, by its author or a manager."</p>
+    <a href="/cases/{number}">"Back to the case"</a>
+  }
+}
+
+view EditForm(file: CaseFile, listed: List<ListedFactor>) {
+  var draft = Draft.of(file.description)
+  live clears_votes =
+    @draft.value() is some(typed) and not typed.in_order().asks_the_same_as(file.description)
+
+  <form
+    class="case-form stack"
+    edits={edit @draft}
+    key={file.number}
+    on.submit={
+      await Server.cases.update(file.number, form)
+      router.push("/cases/{file.number}")
+    }
+  >
+    <CaseFields draft={edit @draft} listed={listed}/>
+    if @clears_votes and not file.votes.is_empty() {
+      <p class="alert warning">
+        "The facts are different now, so saving clears {file.votes.size.with_noun("vote", "votes")}."
+      </p>
+    }
+    <footer>
+      <button type="button" on.click={router.push("/cases/{file.number}")}>"Cancel"</button>
+      <button class="primary">"Save"</button>
+    </footer>
   </form>
 }
 

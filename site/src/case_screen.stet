@@ -1,5 +1,7 @@
 // One case.
+import calls
 import locale
+import widgets/dialog
 import ../../share/description { CaseNumber, Description }
 import ../../src/cases { CaseFile }
 import ../../src/factors { ListedFactor }
@@ -27,6 +29,7 @@ view CaseScreen(number: CaseNumber) at "/cases/{number}" in Shell {
         "opened by {@file.author} on {locale.moment_date(@file.opened_at)}"
       </p>
     </hgroup>
+    if @file.may_edit { <ChangeButtons file={@file}/> }
     if @file.may_close {
       <CloseButton file={@file} team={@team} listed={@listed}/>
     }
@@ -34,10 +37,32 @@ view CaseScreen(number: CaseNumber) at "/cases/{number}" in Shell {
   <div class="with-aside">
     <div class="stack"><Substance file={@file} listed={@listed}/></div>
     <aside class="stack">
-      if @file.record is none { <VoteForm file={@file}/> }
+      if @file.is_open { <VoteForm file={@file}/> }
       <VoteList file={@file} team={@team}/>
     </aside>
   </div>
+}
+
+view ChangeButtons(file: CaseFile) {
+  live decision = calls.deciding_on(file.description)
+
+  <a class="button ghost" href="/cases/{file.number}/edit">"Edit"</a>
+  <button
+    class="ghost"
+    on.click={
+      detail = "Its vote ends without a decision, and it can't be reopened."
+      if await dialog.confirm(
+        "Withdraw #{file.number}?",
+        detail: detail,
+        accept: "Withdraw it",
+        is_destructive: true,
+      ) {
+        await Server.cases.withdraw(file.number, @decision.seen)
+      }
+    }
+  >
+    "Withdraw"
+  </button>
 }
 
 // Where the case stands, its facts, and the earlier decisions that bear on it.
@@ -52,6 +77,9 @@ view Substance(file: CaseFile, listed: List<ListedFactor>) {
       has_overruled={record.basis is :overruling}
       listed={listed}
     />
+  } else if not file.is_open {
+    <p class="alert">"This case was withdrawn without a decision, so it governs nothing."</p>
+    <FactsCard about={file.description} listed={listed}/>
   } else {
     <Outlook closings={@review.closings} tally={file.tally} governing={@review.ballot.governing}/>
     <FactsCard about={file.description} listed={listed}/>

@@ -24,7 +24,7 @@ pub view VoteList(file: CaseFile, team: List<Colleague>) {
         for vote in file.votes { <VoteRow vote={vote}/> }
       </ul>
     }
-    if file.record is none and not @awaited.is_empty() {
+    if file.is_open and not @awaited.is_empty() {
       <small class="muted">"Yet to vote: {locale.list(@awaited)}"</small>
     }
   </div>
