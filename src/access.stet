@@ -66,6 +66,10 @@ pub fn State.case_to_close(self, tx: Tx, number: CaseNumber) -> Case {
   @find_open_case(number)
 }
 
+pub fn State.remarks_on(self, _user: User, number: CaseNumber) -> Map<(CaseNumber, Text), Remark> {
+  @remarks.all().under(number).to_map()
+}
+
 // ## Decisions
 
 pub fn State.decision(self, _user: User, number: CaseNumber) -> Decision? { @decisions.get(number) }

@@ -69,7 +69,12 @@ export mutation update(
   var case = db.case_to_change(tx, number)
   description = change.over(case.description).in_order()
   check_facts(db, user, description.facts, had: case.description.facts)
-  if not description.asks_the_same_as(case.description) { case.votes = Map() }
+  if description == case.description { return description }
+
+  // Everyone can see who cleared their votes, so it can't be done quietly.
+  keeps_votes = description.asks_the_same_as(case.description)
+  db.add_remark(edit tx, number, :edited(if keeps_votes { 0 } else { case.votes.size }))
+  if not keeps_votes { case.votes = Map() }
   case.description = description
   db.put_case(number, case)
   description
@@ -79,6 +84,7 @@ export mutation withdraw(edit db: State, edit tx: Tx, number: CaseNumber, seen: 
   case = db.case_to_change(tx, number)
   seen.check_unchanged(case.description)
   db.put_case(number, Case { ..case, status: :withdrawn })
+  db.add_remark(edit tx, number, :withdrew)
 }
 
 // A case may keep a retired factor that it already `had`.

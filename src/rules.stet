@@ -10,7 +10,7 @@ pub State is saved_state.Stored {
 
   fn rules(before: State, after: State, edit tx: Tx) {
     // A new table won't compile until it's listed here.
-    State { names, factors, cases, decisions: _ } = after
+    State { names, factors, cases, decisions: _, remarks } = after
 
     own_name = names.all_changes(before.names, (member_id, _, _) => member_id == tx.user_id)
     tx.guard_rule("only a manager can set someone else's name", own_name or is_manager(tx.role))
@@ -56,6 +56,13 @@ pub State is saved_state.Stored {
     only_open = cases.all_old_rows(before.cases, case => case.status is :open)
     kept_closed = tx.keeps_rule("a case that's closed never changes", only_open)
     proved require kept_closed
+
+    only_added = remarks.all_changes(before.remarks, (_, was, now) => {
+      was is none and now?.author_id == tx.user_id
+    })
+
+    kept_remarks = tx.keeps_rule("a remark is in its writer's name, and never changes", only_added)
+    proved require kept_remarks
 
     kept_decided =
       tx.keeps_rule("a decided case has a decision", decided_cases_have_decisions(before, after))

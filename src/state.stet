@@ -79,13 +79,21 @@ pub data Decision {
   overruled_by: CaseNumber? = none,
 }
 
+pub type Comment = Text
+  where not it.is_blank() and it.char_count() <= 5_000, "Write a comment of up to 5,000 characters."
+
+pub type Content = said(Comment) | edited(votes_cleared: Size) | withdrew
+
+pub data Remark { author_id: Text, at: Moment, content: Content }
+
 // Only the names are public. The rest is the company's tax position, so other modules have to ask
 // access.stet for it.
 pub type State {
   pub names: store.Table<Text, UserName> = store.Table(),  // by user id
   factors: store.Table<FactorId, Factor> = store.Table(),
   cases: store.Table<CaseNumber, Case, store.InMemory, CaseIndexes> = store.Table(),
-  decisions: store.Table<CaseNumber, Decision> = store.Table(),  // by its case's number
+  decisions: store.Table<CaseNumber, Decision> = store.Table(),      // by its case's number
+  remarks: store.Table<(CaseNumber, Text), Remark> = store.Table(),  // by case, and then in order
 }
 
 pub State is store.Tables
@@ -126,3 +134,7 @@ pub fn State.add_case(edit self, take case: Case) -> CaseNumber {
 }
 
 pub fn State.put_case(edit self, number: CaseNumber, take case: Case) { @cases.put(number, case) }
+
+pub fn State.add_remark(edit self, edit tx: Tx, number: CaseNumber, take content: Content) {
+  @remarks.insert((number, tx.new_id()), Remark { author_id: tx.user_id, at: tx.now, content })
+}

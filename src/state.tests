@@ -27,6 +27,10 @@ fn decision_on(facts: Facts, outcome: Outcome) -> Decision {
   }
 }
 
+fn remark_by(author_id: Str) -> Remark {
+  Remark { author_id, at: Moment.epoch(), content: :said("Hello") }
+}
+
 const both_factors = Facts { favorable: [1], unfavorable: [2] }
 
 // Factor 1 is favorable, and factor 2 is unfavorable. Ana opened every case.
@@ -38,6 +42,8 @@ fn sample_state() -> State {
   for side in Side.all { _ = sample.add_factor(factor_on(side)) }
   sample.cases.put(1, case_by("ana"))
   force_vote(edit sample, 1, "ana", :approve)
+
+  sample.remarks.put((1, "a"), remark_by("ana"))
 
   sample.cases.put(2, Case { ..case_by("ana", both_factors), status: :decided })
   sample.decisions.put(2, decision_on(both_factors, :refuse))
@@ -214,4 +220,12 @@ test "a vote only counts for the facts that it was cast on" {
   })) == rule
 
   expect broken_rule("marta", db => db.cases.put(1, case_by("ana", both_factors))) == ""
+}
+
+test "a remark is in its writer's name, and never changes" {
+  rule = "a remark is in its writer's name, and never changes"
+  expect broken_rule("marta", db => db.remarks.put((1, "b"), remark_by("marta"))) == ""
+  expect broken_rule("marta", db => db.remarks.put((1, "b"), remark_by("ana"))) == rule
+  expect broken_rule("marta", db => db.remarks.put((1, "a"), remark_by("marta"))) == rule
+  expect broken_rule("ana", db => db.remarks.remove((1, "a"))) == rule
 }

@@ -4,10 +4,12 @@ import locale
 import widgets/dialog
 import ../../share/description { CaseNumber, Description }
 import ../../src/cases { CaseFile }
+import ../../src/discussion
 import ../../src/factors { ListedFactor }
 import ../../src/people
 import ./close_dialog { CloseButton }
 import ./decision_card { DecisionCard }
+import ./discussion_panel { Discussion }
 import ./facts { FactLists }
 import ./layout { Shell }
 import ./outlook { Outlook }
@@ -18,6 +20,7 @@ view CaseScreen(number: CaseNumber) at "/cases/{number}" in Shell {
   live file = await Server.cases.one(number)
   live listed = await Server.factors.list()
   live team = await Server.people.team()
+  live remarks = await Server.discussion.list(number)
   live about = @file.description
 
   <title>"#{number} {@about.title}"</title>
@@ -35,7 +38,10 @@ view CaseScreen(number: CaseNumber) at "/cases/{number}" in Shell {
     }
   </header>
   <div class="with-aside">
-    <div class="stack"><Substance file={@file} listed={@listed}/></div>
+    <div class="stack">
+      <Substance file={@file} listed={@listed}/>
+      <Discussion number={number} remarks={@remarks}/>
+    </div>
     <aside class="stack">
       if @file.is_open { <VoteForm file={@file}/> }
       <VoteList file={@file} team={@team}/>
