@@ -5,11 +5,26 @@ pub type Reais { pub readonly centavos: Size }
 
 pub fn Reais.whole(reais: u32) -> Reais { Reais { centavos: Int(reais) * 100 } }
 
-// It prints as "1.234,50".
 pub Reais is Shown {
-  fn text(self) -> Text {
-    "{(@centavos / 100).with_commas().replace(",", ".")},{(@centavos % 100).zero_pad(2)}"
+  fn text(self) -> Text { written(@centavos) }
+}
+
+// The sum is wider than any one amount, so that no amounts can make it overflow.
+pub fn total(amounts: [Reais]) -> Text {
+  var sum: i128 = 0
+  for amount in amounts { sum += amount.centavos }
+  written(sum)
+}
+
+// Gives "1.234,50".
+fn written(centavos: i128) -> Text {
+  var whole = centavos / 100, groups = ""
+  while whole >= 1_000 {
+    groups = ".{Int(whole % 1_000).zero_pad(3)}{groups}"
+    whole /= 1_000
   }
+
+  "{whole}{groups},{Int(centavos % 100).zero_pad(2)}"
 }
 
 pub Reais is FromText {
@@ -20,8 +35,8 @@ pub Reais is FromText {
     (whole, decimals) = amount.cut(',')
     reais = try read_whole(whole)
     centavos = try read_centavos(decimals else "00")
-    total = try (try reais.checked_mul(100)).checked_add(centavos)
-    Reais { centavos: try Size.of(total) }
+    sum = try (try reais.checked_mul(100)).checked_add(centavos)
+    Reais { centavos: try Size.of(sum) }
   }
 }
 

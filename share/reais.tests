@@ -16,3 +16,8 @@ test "an amount is read back from what it prints" (centavos: Size) {
 }
 
 expect "{Reais { centavos: 123_456_705 }}" == "1.234.567,05"
+
+test "the largest amounts can be added up" {
+  largest = Reais { centavos: 70_000_000_000_000_000 }
+  expect total(List.filled(1_000, largest)) == "700.000.000.000.000.000,00"
+}

@@ -9,6 +9,11 @@ pub fn Tally.votes_to(self, outcome: Outcome) -> Size {
   if outcome is :approve { @approve } else { @refuse }
 }
 
+// Gives "3–1", with the votes for this outcome first.
+pub fn Tally.score(self, outcome: Outcome) -> Text {
+  "{@votes_to(outcome)}–{@votes_to(outcome.opposite())}"
+}
+
 // How many of this many votes it takes to overrule.
 pub fn two_thirds_of(total: Int) -> Int {
   claim 3 * result >= 2 * total and 3 * (result - 1) < 2 * total

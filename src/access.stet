@@ -34,6 +34,12 @@ pub fn State.open_cases(self, _user: User) -> Map<CaseNumber, Case> {
   @cases.all_by(it => it.open).to_map()
 }
 
+pub fn State.closed_cases(self, _user: User) -> Map<CaseNumber, Case> {
+  var closed = @cases.all().to_map()
+  closed.retain((_, case) => case.status != :open)
+  closed
+}
+
 fn State.find_open_case(self, number: CaseNumber) -> Case {
   case = @find_case(number)
   match case.status {

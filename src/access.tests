@@ -13,6 +13,7 @@ test "each route keeps users apart" with scenarios {
     :shared("/_calls/reset/*"),
     :shared("/_calls/factors/*"),
     :shared("/_calls/cases/*"),
+    :shared("/_calls/decisions/*"),
     :shared("/_calls/discussion/*"),
     :shared("/_calls/docket/*"),
     :shared("/_calls/precedents/*"),

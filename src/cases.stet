@@ -6,12 +6,12 @@ import ../share/precedent { Facts }
 import ../share/voting { Tally }
 import ./account
 import ./closing { Review }
-import ./decisions { Record }
+import ./decisions { Ruling }
 import ./precedents { Findings }
 import ./state { Case, State }
 import ./votes { ShownVote }
 
-// All that a case's screen shows. Once it's decided it has a `record`, and its `findings` are those
+// All that a case's screen shows. Once it's decided it has a `ruling`, and its `findings` are those
 // that the manager saw.
 pub data CaseFile {
   key number: CaseNumber,
@@ -22,7 +22,8 @@ pub data CaseFile {
   votes: List<ShownVote>,
   findings: Findings,
   review: Review,
-  record: Record?,
+  ruling: Ruling?,
+  followed_by: List<CaseNumber>,
   is_open: Bool,
   may_edit: Bool,
   may_close: Bool,
@@ -46,7 +47,8 @@ export query one(user: User, db: State, number: CaseNumber) -> CaseFile {
     votes: votes.shown_votes(db, user, case, findings.governing.map(it => it.number)),
     findings,
     review: closing.review_for(db, user, number, case),
-    record: decision.map(made => decisions.record_of(db, user, number, made)),
+    ruling: decision.map(made => decisions.ruling_of(db, made)),
+    followed_by: decisions.followers(db, user, number),
     is_open,
     may_edit: is_open and case.is_in_hands_of(user.id, user.role),
     may_close: is_open and state.is_manager(user.role),

@@ -198,6 +198,6 @@ test "a close that's overtaken by a decision is refused, and the screen catches 
 
     expect becomes_true(15s, () => tab.has_text(css("body"), "Decision #2 now governs this case"))
     expect becomes_true(15s, () => tab.is_visible("Overrule and refuse"))
-    expect marta.send(Server.cases.one(oil)).record is none
+    expect marta.send(Server.cases.one(oil)).ruling is none
   })
 }

@@ -1,35 +1,53 @@
 // The record of what has been decided.
 import server/backend { User }
-import ../share/description { CaseNumber }
-import ../share/precedent { Outcome }
-import ../share/voting { Basis }
+import ../share/description { CaseNumber, Description, Uf }
+import ../share/precedent { Facts, Outcome }
+import ../share/reais { Reais }
+import ../share/voting { Basis, Tally }
 import ./account
 import ./state { Decision, State }
 
-// `followed_by` has the later cases that this decision governed, and that went its way.
-pub data Record {
+// How a case was decided.
+pub data Ruling {
   outcome: Outcome,
   basis: Basis,
+  tally: Tally,
   reason: Text,
   closed_by: Text,
   closed_at: Moment,
   overruled_by: CaseNumber?,
-  followed_by: List<CaseNumber>,
 }
 
-pub fn record_of(db: State, user: User, number: CaseNumber, decision: Decision) -> Record {
-  var followed_by = List<CaseNumber>()
-  for other_number, other in db.all_decisions(user) {
-    if other.shown.has(number) and other.basis != :overruling { followed_by.push(other_number) }
+pub fn ruling_of(db: State, decision: Decision) -> Ruling {
+  Decision { precedent, basis, tally, reason, closed_at, overruled_by, .. } = decision
+  closed_by = account.name_of(db, decision.closed_by)
+  Ruling { outcome: precedent.outcome, basis, tally, reason, closed_by, closed_at, overruled_by }
+}
+
+// The later cases that this decision governed, and that went its way.
+pub fn followers(db: State, user: User, number: CaseNumber) -> List<CaseNumber> {
+  var found = List<CaseNumber>()
+  for later, decision in db.all_decisions(user) {
+    if decision.shown.has(number) and decision.basis != :overruling { found.push(later) }
   }
 
-  Record {
-    outcome: decision.precedent.outcome,
-    basis: decision.basis,
-    reason: decision.reason,
-    closed_by: account.name_of(db, decision.closed_by),
-    closed_at: decision.closed_at,
-    overruled_by: decision.overruled_by,
-    followed_by,
-  }
+  found
+}
+
+// One that was withdrawn has no `ruling`.
+pub data ClosedCase {
+  key number: CaseNumber,
+  title: Text,
+  uf: Uf,
+  amount: Reais,
+  facts: Facts,
+  ruling: Ruling?,
+}
+
+export query list(user: User, db: State) -> List<ClosedCase> {
+  db.closed_cases(user).map((number, case) => {
+    Description { title, uf, amount, facts, .. } = case.description
+    ruling = db.decision(user, number).map(decision => ruling_of(db, decision))
+    ClosedCase { number, title, uf, amount, facts, ruling }
+  })
 }

@@ -5,6 +5,7 @@ import ./account
 import ./account_mail
 import ./cases
 import ./closing
+import ./decisions
 import ./discussion
 import ./docket
 import ./factors
@@ -26,6 +27,7 @@ pub fn add(edit router: backend.Router) {
   account.add_routes(edit router)
   cases.add_routes(edit router)
   closing.add_routes(edit router)
+  decisions.add_routes(edit router)
   discussion.add_routes(edit router)
   docket.add_routes(edit router)
   factors.add_routes(edit router)

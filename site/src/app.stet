@@ -5,6 +5,7 @@ import ./layout { Lobby }
 import ./account_screen
 import ./case_form
 import ./case_screen
+import ./decisions_screen
 import ./docket_screen
 import ./factors_screen
 import ./people_screen

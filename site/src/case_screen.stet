@@ -75,12 +75,12 @@ view ChangeButtons(file: CaseFile) {
 view Substance(file: CaseFile, listed: List<ListedFactor>) {
   live review = file.review
 
-  if file.record is some(record) {
-    <DecisionCard record={record}/>
+  if file.ruling is some(ruling) {
+    <DecisionCard ruling={ruling} followed_by={file.followed_by}/>
     <FactsCard about={file.description} listed={listed}/>
     <PastPanel
       findings={file.findings}
-      has_overruled={record.basis is :overruling}
+      has_overruled={ruling.basis is :overruling}
       listed={listed}
     />
   } else if not file.is_open {

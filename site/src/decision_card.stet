@@ -1,19 +1,19 @@
 // How a case was decided, and what has become of that decision.
 import locale
 import ../../share/description { CaseNumber }
-import ../../src/decisions { Record }
+import ../../src/decisions { Ruling }
 
-pub view DecisionCard(record: Record) {
-  <div class="card stack decision {record.outcome.name}">
+pub view DecisionCard(ruling: Ruling, followed_by: List<CaseNumber>) {
+  <div class="card stack decision {ruling.outcome.name}">
     <div class="row">
-      <h2>{record.outcome.past}</h2>
-      <span class="badge">{record.basis.label}</span>
+      <h2>{ruling.outcome.past}</h2>
+      <span class="badge">{ruling.basis.label}</span>
       <small class="muted end">
-        "Closed by {record.closed_by} on {locale.moment_date(record.closed_at)}"
+        "Closed by {ruling.closed_by} on {locale.moment_date(ruling.closed_at)}"
       </small>
     </div>
-    if not record.reason.is_blank() { <p class="typed">{record.reason}</p> }
-    if record.overruled_by is some(later) {
+    if not ruling.reason.is_blank() { <p class="typed">{ruling.reason}</p> }
+    if ruling.overruled_by is some(later) {
       <p class="alert warning">
         <span>
           "Overruled by "
@@ -22,10 +22,10 @@ pub view DecisionCard(record: Record) {
         </span>
       </p>
     }
-    if not record.followed_by.is_empty() {
+    if not followed_by.is_empty() {
       <p class="row followers">
         "Followed by"
-        for later in record.followed_by { <a href="/cases/{later}">"#{later}"</a> }
+        for later in followed_by { <a href="/cases/{later}">"#{later}"</a> }
       </p>
     }
   </div>

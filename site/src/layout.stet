@@ -25,7 +25,6 @@ pub view Lobby(children: view()) in Layout { <main class="flow narrow">children(
 // Goes around the screens that need an account.
 pub view Shell(children: view()) in Layout {
   live me = await Server.account.me()
-  live section = router.segments().first() else ""
 
   // Shows what colleagues have done meanwhile.
   task live { await Server.follow_changes() }
@@ -34,19 +33,11 @@ pub view Shell(children: view()) in Layout {
     <header>
       <a class="brand" href="/"><Icon name={icons.scale}/>"Consistent With Last Time"</a>
       <nav>
-        <a href="/" aria-current={if @section == "" { "page" }}>
-          <Icon name={icons.vote}/>
-          "Open cases"
-        </a>
-        <a href="/factors" aria-current={if @section == "factors" { "page" }}>
-          <Icon name={icons.list_checks}/>
-          "Factors"
-        </a>
+        <NavLink to="/" label="Open cases"><Icon name={icons.vote}/></NavLink>
+        <NavLink to="/decisions" label="Decisions"><Icon name={icons.gavel}/></NavLink>
+        <NavLink to="/factors" label="Factors"><Icon name={icons.list_checks}/></NavLink>
         if @me.is_manager {
-          <a href="/people" aria-current={if @section == "people" { "page" }}>
-            <Icon name={icons.users}/>
-            "People"
-          </a>
+          <NavLink to="/people" label="People"><Icon name={icons.users}/></NavLink>
         }
       </nav>
       <div class="row me">
@@ -63,6 +54,14 @@ pub view Shell(children: view()) in Layout {
   </div>
   <dialog.ConfirmDialog/>
   <toasts.ToastList/>
+}
+
+view NavLink(to: Href, label: Str, children: view()) {
+  live is_current = "{to}" == "/{router.segments().first() else ""}"
+
+  <a href={to} aria-current={if @is_current { "page" }}>
+    children() {label}
+  </a>
 }
 
 // An input and its label. If what's typed is refused, Stet puts the reason after the label, inside

@@ -114,7 +114,7 @@ view DecisionRow(
       <div>
         <a href="/cases/{earlier.number}">"#{earlier.number} {earlier.title}"</a>
         <small class="muted">
-          "{@outcome.past} {earlier.tally.votes_to(@outcome)}–{earlier.tally.votes_to(@outcome.opposite())} "
+          "{@outcome.past} {earlier.tally.score(@outcome)} "
           "on {locale.moment_date(earlier.closed_at)} · {earlier.uf.label}"
         </small>
       </div>

@@ -1,0 +1,60 @@
+// A closed case in words, as the table of decisions shows it and searches it.
+import fields
+import ../../share/description { CaseNumber }
+import ../../share/factor { FactorId }
+import ../../share/precedent { Outcome }
+import ../../src/decisions { ClosedCase }
+import ../../src/factors { ListedFactor }
+import ./facts { factor_name }
+
+// The fields that have defaults are left blank for a case that was withdrawn.
+pub data Row {
+  number: CaseNumber,
+  label: Text,
+  title: Text,
+  uf: Text,
+  amount: Text,
+  centavos: Int,
+  favorable: Text,
+  unfavorable: Text,
+  result: Text = "Withdrawn",
+  outcome: Outcome? = none,
+  basis: Text = "",
+  votes: Text = "",
+  reason: Text = "",
+  standing: Text = "",
+  overruled_by: Text = "",
+  closed_at: Moment? = none,
+}
+
+pub Row is fields.Fields
+
+pub fn Row.new(case: ClosedCase, listed: [ListedFactor]) -> Row {
+  row = Row {
+    number: case.number,
+    label: "#{case.number}",
+    title: case.title,
+    uf: case.uf.name.upper_ascii(),
+    amount: "{case.amount}",
+    centavos: case.amount.centavos,
+    favorable: names(case.facts.favorable, listed),
+    unfavorable: names(case.facts.unfavorable, listed),
+  }
+
+  ruling = case.ruling else return row
+  Row {
+    ..row,
+    result: ruling.outcome.past,
+    outcome: ruling.outcome,
+    basis: ruling.basis.label,
+    votes: ruling.tally.score(ruling.outcome),
+    reason: ruling.reason,
+    standing: if ruling.overruled_by is none { "Stands" } else { "Overruled" },
+    overruled_by: if ruling.overruled_by is some(later) { " by #{later}" } else { "" },
+    closed_at: ruling.closed_at,
+  }
+}
+
+fn names(ids: [FactorId], listed: [ListedFactor]) -> Text {
+  ids.map(id => factor_name(listed, id)).join("; ")
+}

@@ -1,0 +1,1 @@
+.result { display: inline-grid; justify-items: start; gap: 0.15rem }

@@ -1,0 +1,105 @@
+// Every case that has been closed, to search, sort and filter.
+import locale
+import extra/data_table { DataTable, Query }
+import ../../share/precedent { Outcome }
+import ../../share/reais
+import ../../src/decisions { ClosedCase }
+import ../../src/factors
+import ./decision_rows { Row }
+import ./layout { Shell }
+
+view DecisionsScreen(
+  edit search: Text = "",
+  edit filter: Text = "",
+  edit sort: Text = "",
+  edit page: Int = 1,
+  edit page_size: Int = 25,
+) at "/decisions" in Shell {
+  live closed = await Server.decisions.list()
+  live listed = await Server.factors.list()
+  live rows = @closed.map(case => Row(case, @listed))
+  live query = Query {
+    search: @search,
+    filter: @filter,
+    sort: @sort,
+    page: @page,
+    page_size: @page_size,
+  }
+
+  live columns = [
+    data_table.column("title", "Case", cell_class: "wrap", also_shows: [
+      "label", "favorable", "unfavorable", "reason",
+    ]),
+    data_table.column("uf", "State", filter: true),
+    data_table.column("centavos", "Credit (R$)", searchable: false),
+    data_table.column("result", "Result", filter: true, also_shows: ["basis"]),
+    data_table.column("standing", "Standing", filter: true, also_shows: ["overruled_by"]),
+    data_table.column("closed_at", "Decided"),
+  ]
+  live table = data_table.table(
+    @rows,
+    row => "{row.number}",
+    @columns,
+    @query,
+    default_sort: "-closed_at",
+    on.query: (@search, @filter, @sort, @page, @page_size) = value.parts(),
+  )
+
+  <title>"Decisions"</title>
+  <header>
+    <hgroup>
+      <h1>"Decisions"</h1>
+      <p>"Search by title, number, factor or reason."</p>
+    </hgroup>
+  </header>
+  <Totals closed={@closed}/>
+  <DataTable table={@table} label="Closed cases" empty="No case has been closed yet.">
+    view cell(row, field) {
+      match field {
+        "title" => <a class="row-link" href="/cases/{row.number}">"{row.label} {row.title}"</a>
+        "centavos" => "{row.amount}"
+        "result" => <ResultCell row={row}/>
+        "standing" => <span class.warning={row.overruled_by != ""}>
+          "{row.standing}{row.overruled_by}"
+        </span>
+        "closed_at" => if row.closed_at is some(at) { "{locale.moment_date(at)}" }
+        else => "{@table.cell_text(row, field)}"
+      }
+    }
+  </DataTable>
+}
+
+view ResultCell(row: Row) {
+  <span class="result">
+    <span
+      class="badge"
+      class.outcome={row.outcome is not none}
+      class.approve={row.outcome == :approve}
+      class.refuse={row.outcome == :refuse}
+    >
+      {row.result}
+    </span>
+    if row.outcome is not none { <small class="muted">"{row.basis}, {row.votes}"</small> }
+  </span>
+}
+
+// An overruled decision still settled its own case, so it counts in these.
+view Totals(closed: List<ClosedCase>) {
+  live overruled = closed.count(case => case.ruling?.overruled_by is not none)
+
+  <dl class="stats">
+    for outcome in Outcome.all {
+      amounts = closed.filter(case => case.ruling?.outcome == outcome).map(case => case.amount)
+      <div>
+        <dt>{outcome.past}</dt>
+        <dd>"R$ {reais.total(amounts)}"</dd>
+        <dd>"in {amounts.size.with_noun("case", "cases")}"</dd>
+      </div>
+    }
+    <div>
+      <dt>"Standing decisions"</dt>
+      <dd>"{closed.count(case => case.ruling is not none) - @overruled}"</dd>
+      <dd>"and {@overruled} overruled"</dd>
+    </div>
+  </dl>
+}

@@ -1,0 +1,70 @@
+import test_tabs { css }
+import server/scenarios { TestClient, wait }
+import ./account { joined, manager }
+import ./cases { revise, withdraw_case }
+import ./closing { close_as, decided }
+import ./main { play }
+import ./team { late, manager_with_factors, open_case, report, ruling, used_up }
+import ./votes { vote }
+
+// Closes four cases, and leaves one open. They're decided in another order than they were opened.
+fn manager_with_history() -> TestClient {
+  (marta, ana, bruno) = (manager_with_factors(), joined("ana"), joined("bruno"))
+  oil = open_case(ana, "Oil", [used_up, report])
+  revise(ana, oil, it => {
+    it.amount = Reais.whole(9_500)
+    it.uf = :mg
+  })
+
+  _ = decided(marta, "Gloves", [used_up, late], :approve)
+  wait(1s)
+  bricks = open_case(ana, "Bricks", [ruling])
+  revise(ana, bricks, it => { it.amount = Reais.whole(20_000) })
+  vote(ana, bricks, :approve)
+  close_as(marta, bricks, :approve)
+  withdraw_case(ana, open_case(ana, "Freight", [late]))
+  _ = open_case(ana, "Diesel", [late])
+
+  wait(1s)
+  vote(marta, oil, :approve)
+  for voter in [ana, bruno] { vote(voter, oil, :refuse) }
+  close_as(marta, oil, :refuse, reason: "=The STF has ruled.")
+  marta
+}
+
+test "the table has each closed case, latest first, and the totals add up"
+    with scenarios, test_tabs {
+  play(() => {
+    tab = manager_with_history().open_tab("/decisions")
+    expect tab.texts(css("tbody td:nth-child(1)"))
+      == ["#1 Oil", "#3 Bricks", "#2 Gloves", "#4 Freight"]
+    expect tab.texts(css("tbody td:nth-child(2)")) == ["MG", "SP", "SP", "SP"]
+    expect tab.texts(css("tbody td:nth-child(3)"))
+      == ["9.500,00", "20.000,00", "1.000,00", "1.000,00"]
+    expect tab.texts(css(".result .badge")) == ["Refused", "Approved", "Approved", "Withdrawn"]
+    expect tab.texts(css(".result small"))
+      == ["Overruled precedent, 2–1", "By majority, 1–0", "By majority, 1–0"]
+    expect tab.texts(css("tbody td:nth-child(5)")) == ["Stands", "Stands", "Overruled by #1", ""]
+    expect tab.texts(css(".stats dd"))
+      == ["R$ 21.000,00", "in 2 cases", "R$ 9.500,00", "in 1 case", "2", "and 1 overruled"]
+  })
+}
+
+test "the table is searched by a factor, and sorted by the amount's value"
+    with scenarios, test_tabs {
+  play(() => {
+    tab = manager_with_history().open_tab("/decisions?sort=-centavos")
+    expect tab.texts(css(".row-link"))[..2] == ["#3 Bricks", "#1 Oil"]
+    tab.type("Search", "used up")
+    wait(1s)
+    expect tab.texts(css(".row-link")) == ["#1 Oil", "#2 Gloves"]
+  })
+}
+
+test "the table says when nothing has been closed" with scenarios, test_tabs {
+  play(() => {
+    tab = manager().open_tab("/decisions")
+    expect tab.is_visible("No case has been closed yet.")
+    expect tab.texts(css(".stats dd"))[..2] == ["R$ 0,00", "in 0 cases"]
+  })
+}
