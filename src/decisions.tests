@@ -61,6 +61,20 @@ test "the table is searched by a factor, and sorted by the amount's value"
   })
 }
 
+test "a download has the rows that match, and no cell that would run as a formula"
+    with scenarios, test_tabs {
+  play(() => {
+    tab = manager_with_history().open_tab("/decisions?search=used")
+    tab.click("Download CSV")
+    lines = tab.downloads()[0].text().replace(`"`, "").lines().map(line => Text(line))
+    expect lines[0].contains("Number;Case;State;Credit (R$);Result;Basis;Votes to approve;")
+    expect lines[1..] == [
+      "1;Oil;MG;9.500,00;Refused;Overruled precedent;1;2;Stands;2027-03-01;Used up; Report;;'=The STF has ruled.",
+      "2;Gloves;SP;1.000,00;Approved;By majority;1;0;Overruled by #1;2027-03-01;Used up;Late;The law has changed.",
+    ]
+  })
+}
+
 test "the table says when nothing has been closed" with scenarios, test_tabs {
   play(() => {
     tab = manager().open_tab("/decisions")

@@ -3,6 +3,7 @@ import fields
 import ../../share/description { CaseNumber }
 import ../../share/factor { FactorId }
 import ../../share/precedent { Outcome }
+import ../../share/voting { Tally }
 import ../../src/decisions { ClosedCase }
 import ../../src/factors { ListedFactor }
 import ./facts { factor_name }
@@ -20,7 +21,7 @@ pub data Row {
   result: Text = "Withdrawn",
   outcome: Outcome? = none,
   basis: Text = "",
-  votes: Text = "",
+  tally: Tally? = none,
   reason: Text = "",
   standing: Text = "",
   overruled_by: Text = "",
@@ -47,7 +48,7 @@ pub fn Row.new(case: ClosedCase, listed: [ListedFactor]) -> Row {
     result: ruling.outcome.past,
     outcome: ruling.outcome,
     basis: ruling.basis.label,
-    votes: ruling.tally.score(ruling.outcome),
+    tally: ruling.tally,
     reason: ruling.reason,
     standing: if ruling.overruled_by is none { "Stands" } else { "Overruled" },
     overruled_by: if ruling.overruled_by is some(later) { " by #{later}" } else { "" },

@@ -1,4 +1,5 @@
 // Every case that has been closed, to search, sort and filter.
+import icons { Icon }
 import locale
 import extra/data_table { DataTable, Query }
 import ../../share/precedent { Outcome }
@@ -7,6 +8,7 @@ import ../../src/decisions { ClosedCase }
 import ../../src/factors
 import ./decision_rows { Row }
 import ./layout { Shell }
+import ./spreadsheet
 
 view DecisionsScreen(
   edit search: Text = "",
@@ -54,6 +56,11 @@ view DecisionsScreen(
   </header>
   <Totals closed={@closed}/>
   <DataTable table={@table} label="Closed cases" empty="No case has been closed yet.">
+    view buttons() {
+      <button on.click={spreadsheet.download(@table.matching_rows())}>
+        <Icon name={icons.download}/>"Download CSV"
+      </button>
+    }
     view cell(row, field) {
       match field {
         "title" => <a class="row-link" href="/cases/{row.number}">"{row.label} {row.title}"</a>
@@ -79,7 +86,9 @@ view ResultCell(row: Row) {
     >
       {row.result}
     </span>
-    if row.outcome is not none { <small class="muted">"{row.basis}, {row.votes}"</small> }
+    if row.outcome is some(outcome) and row.tally is some(tally) {
+      <small class="muted">"{row.basis}, {tally.score(outcome)}"</small>
+    }
   </span>
 }
 
