@@ -30,6 +30,10 @@
   max-width: none;
 }
 
+/* The aside runs down beside what follows it, and on a narrow screen comes before that. */
+.with-aside:has(> aside) { grid-template-rows: auto 1fr }
+.with-aside > aside { grid-row: span 2 }
+
 @media (width < 68rem) {
   .with-aside { grid-template-columns: minmax(0, 1fr) }
 }
@@ -40,9 +44,6 @@
 .typed { white-space: pre-wrap; overflow-wrap: anywhere }
 
 h1 { overflow-wrap: anywhere }
-
-.closing-dialog { width: 44rem }
-.closing-dialog form { grid-template-columns: minmax(0, 1fr); max-width: none }
 
 /* The frame */
 .brand { font-family: var(--font-heading); line-height: 1.15; white-space: normal }

@@ -16,6 +16,8 @@ test "a case's screen warns as its votes turn against an earlier decision"
     tab = marta.open_tab("/cases/{oil}")
     expect tab.count(css(".outlook")) == 0 and tab.is_visible("A vote to refuse goes against #1.")
 
+    expect tab.count(css(".bar .mark.to-refuse")) == 1
+
     tab.click("Vote to approve")
     expect tab.is_visible("Consistent with last time")
     expect tab.is_visible("Closing now would approve the credit, following #1.")
@@ -71,7 +73,24 @@ test "a vote that was cast before a governing decision is marked until it's cast
     expect tab.texts(css(".own-vote")) == ["New decision since you voted"]
     tab.click("Oil")
     expect tab.texts(css(".votes .missed")) == ["Voted before #2 was decided"]
+    office = marta.open_tab("/cases/{oil}")
+    office.click("Close the vote")
+    expect office.is_visible("ana voted before the latest decision that governs this case.")
+
     tab.click("Vote to refuse")
     expect tab.count(css(".votes .missed")) == 0
+  })
+}
+
+test "a long list of governing decisions is cut short in a badge, but not on the case's screen"
+    with scenarios, test_tabs {
+  play(() => {
+    marta = manager_with_factors()
+    for _ in 0..6 { _ = decided(marta, "Earlier", [used_up], :approve) }
+    _ = open_case(marta, "Oil", [used_up])
+    tab = marta.open_tab("/")
+    expect tab.is_visible("Precedent says approve: #1, #2, #3, and 3 more")
+    tab.click("Oil")
+    expect tab.count(css(".governing .earlier")) == 6
   })
 }

@@ -32,20 +32,22 @@ view CaseScreen(number: CaseNumber) at "/cases/{number}" in Shell {
         "opened by {@file.author} on {locale.moment_date(@file.opened_at)}"
       </p>
     </hgroup>
-    if @file.may_edit { <ChangeButtons file={@file}/> }
-    if @file.may_close {
-      <CloseButton file={@file} team={@team} listed={@listed}/>
+    if @file.may_edit {
+      <div class="row">
+        <ChangeButtons file={@file}/>
+        if @file.may_close {
+          <CloseButton file={@file} team={@team} listed={@listed}/>
+        }
+      </div>
     }
   </header>
   <div class="with-aside">
-    <div class="stack">
-      <Substance file={@file} listed={@listed}/>
-      <Discussion number={number} remarks={@remarks}/>
-    </div>
+    <div class="stack"><Substance file={@file} listed={@listed}/></div>
     <aside class="stack">
       if @file.is_open { <VoteForm file={@file}/> }
       <VoteList file={@file} team={@team}/>
     </aside>
+    <Discussion number={number} remarks={@remarks}/>
   </div>
 }
 

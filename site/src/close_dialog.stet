@@ -33,6 +33,7 @@ view CloseDialog(file: CaseFile, team: List<Colleague>, listed: List<ListedFacto
   live decision = calls.deciding_on(file.review)
   live closings = file.review.closings
   live needs_reason = @closings.any(it => it.basis.needs_reason)
+  live uninformed = file.votes.filter(vote => not vote.missed.is_empty()).map(vote => vote.voter)
   live awaited = yet_to_vote(file, team)
 
   <dialog.Dialog
@@ -42,8 +43,13 @@ view CloseDialog(file: CaseFile, team: List<Colleague>, listed: List<ListedFacto
   >
     <h2>"Close the vote on #{file.number}"</h2>
     <form on.submit={await Server.closing.close(@decision.seen, form)}>
-      <TallyBar tally={file.tally}/>
+      <TallyBar tally={file.tally} pointed_to={file.findings.governing.first()?.precedent.outcome}/>
       if not @awaited.is_empty() { <p class="muted">"Yet to vote: {locale.list(@awaited)}"</p> }
+      if not @uninformed.is_empty() {
+        <p class="warning">
+          "{locale.list(@uninformed)} voted before the latest decision that governs this case."
+        </p>
+      }
       <Outlook closings={@closings} tally={file.tally} governing={file.review.ballot.governing}/>
       <DecisionList
         decisions={file.findings.governing}

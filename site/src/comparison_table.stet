@@ -26,7 +26,7 @@ pub view ComparisonTable(earlier: EarlierDecision, facts: Facts, listed: List<Li
     data_table.column("name", "Factor", sortable: false, cell_class: "wrap"),
     data_table.column("in_decision", "#{earlier.number}", sortable: false),
     data_table.column("in_case", "This case", sortable: false),
-    data_table.column("effect", "So this case is", sortable: false, cell_class: "wrap"),
+    data_table.column("effect", "Effect", sortable: false, cell_class: "wrap"),
   ]
 
   // One page holds every row.

@@ -49,7 +49,7 @@ view CaseCard(case: OpenCase) {
       <Pointer case={case}/>
     </div>
     <div>
-      <TallyBar tally={case.tally}/>
+      <TallyBar tally={case.tally} pointed_to={case.pointed_to}/>
       if case.is_my_vote_behind {
         <span class="own-vote badge warning">"New decision since you voted"</span>
       } else if case.my_vote is some(outcome) {

@@ -3,8 +3,14 @@ import locale
 import ../../share/description { CaseNumber }
 import ../../share/voting { Closing, Tally, two_thirds_of }
 
-// Gives "#3, #5, and #8".
-pub fn numbered(numbers: [CaseNumber]) -> Text { locale.list(numbers.map(number => "#{number}")) }
+const max_named = 4
+
+// Gives "#3, #5, and #8". After some years, dozens of decisions may govern a case.
+pub fn numbered(numbers: [CaseNumber]) -> Text {
+  named = numbers.map(number => "#{number}")
+  if named.size <= max_named { return locale.list(named) }
+  "{named[..max_named - 1].join(", ")}, and {named.size - max_named + 1} more"
+}
 
 data Words { title: Text, detail: Text }
 

@@ -109,8 +109,8 @@ view DecisionRow(
   var is_open = starts_open
   live outcome = earlier.precedent.outcome
 
-  <article class="earlier">
-    <header>
+  <div class="earlier">
+    <div class="earlier-heading">
       <div>
         <a href="/cases/{earlier.number}">"#{earlier.number} {earlier.title}"</a>
         <small class="muted">
@@ -128,11 +128,13 @@ view DecisionRow(
         "Compare"
         <Icon name={if @is_open { icons.chevron_up } else { icons.chevron_down }}/>
       </button>
-    </header>
+    </div>
     <p class="explanation">{explanation(earlier.precedent, facts, listed)}</p>
     if @is_open {
       <ComparisonTable earlier={earlier} facts={facts} listed={listed}/>
-      if not earlier.reason.is_blank() { <blockquote class="typed">{earlier.reason}</blockquote> }
+      if not earlier.reason.is_blank() {
+        <p class="typed muted">"The reason given for #{earlier.number}: “{earlier.reason}”"</p>
+      }
     }
-  </article>
+  </div>
 }

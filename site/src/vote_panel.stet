@@ -18,7 +18,7 @@ pub view VoteList(file: CaseFile, team: List<Colleague>) {
 
   <div class="card stack">
     <h2>"Votes"</h2>
-    <TallyBar tally={file.tally}/>
+    <TallyBar tally={file.tally} pointed_to={file.findings.governing.first()?.precedent.outcome}/>
     if not file.votes.is_empty() {
       <ul class="list votes">
         for vote in file.votes { <VoteRow vote={vote}/> }
