@@ -167,7 +167,7 @@ test "a manager breaks a tie, but a governing decision breaks the next" with sce
   })
 }
 
-test "a decision that appears in an open dialog stops the next press" with scenarios, test_tabs {
+test "a decision that appears in an open dialog has to be acknowledged" with scenarios, test_tabs {
   play(() => {
     marta = manager_with_factors()
     oil = open_case(marta, "Oil", [used_up, report])
@@ -177,10 +177,25 @@ test "a decision that appears in an open dialog stops the next press" with scena
     _ = decided(marta, "Weak", [used_up], :approve)
     expect becomes_true(15s, () => tab.texts(css("dialog .earlier a")) == ["#2 Weak"])
 
-    tab.click("Approve the credit")
-    expect tab.has_text(css("dialog"), "has changed since") and tab.count(css(".decision")) == 0
+    expect tab.is_visible("While this was open, #2 began to govern the case.")
+    expect tab.is_disabled("Approve the credit")
+    tab.click("I've read it")
     tab.click("Approve the credit")
     expect tab.is_visible("Followed precedent")
+  })
+}
+
+test "a late vote can't swap the button under the manager's pointer" with scenarios, test_tabs {
+  play(() => {
+    (marta, ana) = (manager_with_factors(), joined("ana"))
+    oil = open_case(marta, "Oil", [used_up])
+    vote(ana, oil, :refuse)
+    tab = marta.open_tab("/cases/{oil}")
+    tab.click("Close the vote")
+    vote(ana, oil, :approve)
+    expect becomes_true(15s, () => tab.is_visible("Approve the credit"))
+    expect tab.is_disabled("Approve the credit")
+    expect tab.is_visible("The case or its result changed while this was open.")
   })
 }
 
@@ -198,6 +213,7 @@ test "a close that's overtaken by a decision is refused, and the screen catches 
 
     expect becomes_true(15s, () => tab.has_text(css("body"), "Decision #2 now governs this case"))
     expect becomes_true(15s, () => tab.is_visible("Overrule and refuse"))
+    expect tab.is_disabled("Overrule and refuse")
     expect marta.send(Server.cases.one(oil)).ruling is none
   })
 }

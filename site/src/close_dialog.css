@@ -6,3 +6,4 @@
 .closing-dialog { padding-bottom: 0 }
 .closing-dialog footer { position: sticky; bottom: 0; z-index: 2; padding-bottom: 1.25rem; background: var(--popover) }
 .closing-dialog :global(.form-error) { margin-bottom: 1.25rem }
+.changed { flex-basis: 100%; align-items: center; justify-content: space-between }

@@ -1,21 +1,19 @@
 // The dialog in which a manager closes a vote.
-import calls
+import calls { Seen }
 import icons { Icon }
 import locale
 import widgets/dialog
 import ../../share/voting { Closing }
 import ../../src/cases { CaseFile }
-import ../../src/closing
+import ../../src/closing { Review }
 import ../../src/factors { ListedFactor }
 import ../../src/people { Colleague }
 import ./layout { LongField }
-import ./outlook { Outlook }
+import ./outlook { Outlook, numbered }
 import ./precedent_panel { DecisionList }
 import ./tally_bar { TallyBar }
 import ./vote_panel { yet_to_vote }
 
-// If a decision arrives while the dialog is open, it's drawn there at once, and `deciding_on` stops
-// the next press, so that the manager can't close the case without noticing.
 pub view CloseButton(file: CaseFile, team: List<Colleague>, listed: List<ListedFactor>) {
   var is_open = false
   live closings = file.review.closings
@@ -25,16 +23,24 @@ pub view CloseButton(file: CaseFile, team: List<Colleague>, listed: List<ListedF
     "Close the vote"
   </button>
   if @is_open {
-    <CloseDialog file={file} team={team} listed={listed} on.close={@is_open = false}/>
+    <CloseDialog
+      key={file.number}
+      file={file}
+      team={team}
+      listed={listed}
+      on.close={@is_open = false}
+    />
   }
 }
 
+// The dialog follows other people's changes, so a vote or a decision can turn its button into the
+// opposite one just as it's pressed. `calls.deciding_on` lets a new button through, and closing
+// can't be undone, so after any change the manager has to say that they've read it.
 view CloseDialog(file: CaseFile, team: List<Colleague>, listed: List<ListedFactor>, on.close) {
-  live decision = calls.deciding_on(file.review)
+  var acknowledged = file.review
+  live has_changed = @acknowledged != file.review
   live closings = file.review.closings
   live needs_reason = @closings.any(it => it.basis.needs_reason)
-  live uninformed = file.votes.filter(vote => not vote.missed.is_empty()).map(vote => vote.voter)
-  live awaited = yet_to_vote(file, team)
 
   <dialog.Dialog
     class="closing-dialog"
@@ -42,21 +48,9 @@ view CloseDialog(file: CaseFile, team: List<Colleague>, listed: List<ListedFacto
     on.close={on.close()}
   >
     <h2>"Close the vote on #{file.number}"</h2>
-    <form on.submit={await Server.closing.close(@decision.seen, form)}>
-      <TallyBar tally={file.tally} pointed_to={file.findings.governing.first()?.precedent.outcome}/>
-      if not @awaited.is_empty() { <p class="muted">"Yet to vote: {locale.list(@awaited)}"</p> }
-      if not @uninformed.is_empty() {
-        <p class="warning">
-          "{locale.list(@uninformed)} voted before the latest decision that governs this case."
-        </p>
-      }
-      <Outlook closings={@closings} tally={file.tally} governing={file.review.ballot.governing}/>
-      <DecisionList
-        decisions={file.findings.governing}
-        facts={file.findings.facts}
-        listed={listed}
-        opens_first={@closings.any(it => it.basis is :overruling)}
-      />
+    // allow(unchecked-edit): a refresh doesn't change `acknowledged`, which only the manager does.
+    <form on.submit={await Server.closing.close(Seen.of(@acknowledged), form)}>
+      <Briefing file={file} team={team} listed={listed}/>
       <LongField
         label={if @needs_reason { "Reason" } else { "Reason (optional)" }}
         name="reason"
@@ -66,18 +60,55 @@ view CloseDialog(file: CaseFile, team: List<Colleague>, listed: List<ListedFacto
         "A decision can't be edited, and governs later cases until it's overruled."
       </p>
       <footer>
+        if @has_changed {
+          <div class="alert warning row changed" role="alert">
+            <span>{what_changed(@acknowledged, file.review)}</span>
+            <button type="button" on.click={@acknowledged = file.review}>"I've read it"</button>
+          </div>
+        }
         <button type="button" on.click={on.close()}>"Cancel"</button>
-        for closing in @closings key closing.outcome { <ConfirmButton closing={closing}/> }
+        for closing in @closings key closing.outcome {
+          <ConfirmButton closing={closing} is_disabled={@has_changed}/>
+        }
       </footer>
     </form>
   </dialog.Dialog>
 }
 
-view ConfirmButton(closing: Closing) {
+// All that the manager should know before closing, including every decision that governs the case.
+view Briefing(file: CaseFile, team: List<Colleague>, listed: List<ListedFactor>) {
+  live closings = file.review.closings
+  live uninformed = file.votes.filter(vote => not vote.missed.is_empty()).map(vote => vote.voter)
+  live awaited = yet_to_vote(file, team)
+
+  <TallyBar tally={file.tally} pointed_to={file.findings.governing.first()?.precedent.outcome}/>
+  if not @awaited.is_empty() { <p class="muted">"Yet to vote: {locale.list(@awaited)}"</p> }
+  if not @uninformed.is_empty() {
+    <p class="warning">
+      "{locale.list(@uninformed)} voted before the latest decision that governs this case."
+    </p>
+  }
+  <Outlook closings={@closings} tally={file.tally} governing={file.review.ballot.governing}/>
+  <DecisionList
+    decisions={file.findings.governing}
+    facts={file.findings.facts}
+    listed={listed}
+    opens_first={@closings.any(it => it.basis is :overruling)}
+  />
+}
+
+fn what_changed(was: Review, now: Review) -> Text {
+  added = now.ballot.governing.filter(number => not was.ballot.governing.has(number))
+  if added.is_empty() { return "The case or its result changed while this was open." }
+  "While this was open, {numbered(added)} began to govern the case."
+}
+
+view ConfirmButton(closing: Closing, is_disabled: Bool) {
   live overrules = closing.basis is :overruling
 
   <button
     class={if @overrules { "danger" } else { "primary" }}
+    disabled={is_disabled}
     name="outcome"
     value={closing.outcome.name}
   >
