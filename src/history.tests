@@ -1,0 +1,87 @@
+// Plays a long random history against the real server, beside a plain model that's written from the
+// spec and shares no code with it.
+import random
+import server/scenarios { TestClient }
+import ./account { joined }
+import ./cases
+import ./closing { close_as }
+import ./main { play }
+import ./team { manager_with_factors, open_case }
+import ./votes { vote }
+
+// Each side's three factors are the bits of a number.
+data ModelCase { number: Int, pros: Int, cons: Int, is_approved: Bool = false }
+
+fn ModelCase.ticked(self) -> List<Int> {
+  bits = @pros | (@cons << 3)
+  [1, 2, 3, 4, 5, 6].filter(id => (bits >> (id - 1)) & 1 == 1)
+}
+
+fn is_within(part: Int, whole: Int) -> Bool { part & whole == part }
+
+fn ModelCase.binds(self, later: ModelCase) -> Bool {
+  if @is_approved {
+    is_within(@pros, later.pros) and is_within(later.cons, @cons)
+  } else {
+    is_within(@cons, later.cons) and is_within(later.pros, @pros)
+  }
+}
+
+// The manager breaks a tie by approving.
+fn model_approves(binding: [ModelCase], yes: Int, no: Int) -> Bool {
+  earlier = binding.first() else return yes >= no
+  against = if earlier.is_approved { no } else { yes }
+  if 3 * against >= 2 * (yes + no) { not earlier.is_approved } else { earlier.is_approved }
+}
+
+// Has from one to all of the team vote, and returns the votes to approve and to refuse.
+fn cast_votes(team: [TestClient], number: Int, count: Int, pattern: Int) -> (Int, Int) {
+  var yes = 0
+  for i in 0..count {
+    approves = (pattern >> i) & 1 == 1
+    vote(team[i], number, if approves { :approve } else { :refuse })
+    if approves { yes += 1 }
+  }
+
+  (yes, count - yes)
+}
+
+test "over a long history, the server finds and overrules what a plain model does" with scenarios {
+  set_time_limit(2m)
+  seed = each(1, 2, 3)
+  play(() => {
+    marta = manager_with_factors()
+    team = [copy marta, joined("ana"), joined("bruno"), joined("caio"), joined("duda")]
+    var rng = random.new(seed), standing = List<ModelCase>(), overruled = 0, held = 0
+    for number in 1..=60 {
+      bits = 1 + rng.below(63)
+      var case = ModelCase { number, pros: bits & 7, cons: bits >> 3 }
+      expect open_case(marta, "A case", case.ticked()) == number
+      (yes, no) = cast_votes(team, number, 1 + rng.below(5), rng.below(32))
+
+      binding = standing.filter(earlier => earlier.binds(case))
+      found = marta.send(Server.cases.one(number)).findings.governing
+      expect found.map(it => it.number).sorted() == binding.map(it => it.number)
+
+      case.is_approved = model_approves(binding, yes, no)
+      if yes != no or not binding.is_empty() {
+        expect close_as(
+          marta,
+          number,
+          if case.is_approved { :refuse } else { :approve },
+          reason: "No",
+        ) fails e and e.message == "The votes don't allow that outcome."
+      }
+
+      close_as(marta, number, if case.is_approved { :approve } else { :refuse }, reason: "Yes")
+
+      if yes != no and case.is_approved != (yes > no) { held += 1 }
+      overruled += binding.count(earlier => earlier.is_approved != case.is_approved)
+      standing.retain(earlier => earlier.is_approved == case.is_approved or not earlier.binds(case))
+      standing.push(case)
+    }
+
+    // A history with neither of these would show little.
+    expect overruled > 0 and held > 0
+  })
+}
