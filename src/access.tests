@@ -2,8 +2,14 @@ import server/access_test { Customer }
 import server/scenarios { anonymous }
 import server/two_worlds
 import ./account { joined, manager }
+import ./cases { revise, withdraw_case }
+import ./discussion
+import ./closing { close_as, decided }
 import ./main { play }
 import ./people { invited }
+import ./team { described, manager_with_factors, open_case, used_up }
+import ./reset
+import ./factors
 
 // This fails if a user can see or change what's another's, or use what's only for managers. It
 // finds each export by itself. What the whole team shares is listed here.
@@ -27,13 +33,30 @@ test "each route keeps users apart" with scenarios {
 test "only a manager can tell what a member's email address is" with scenarios {
   set_time_limit(5m)
   two_worlds.run(play, worlds => {
-    (marta, (bo, _)) = (manager(), invited("bo"))
+    (marta, (bo, _)) = (manager_with_factors(), invited("bo"))
     _ = worlds.secretly_either(
       owner: marta,
       outsiders: [bo, anonymous()],
       () => marta.post_call(Server.people.invite("Ann", "ann@example.com", :specialist)),
       () => marta.post_call(Server.people.invite("Ann", "amy@example.com", :specialist)),
     )
+
+    // The test can't make up an amount in reais, so Bo makes the calls that take one here.
+    oil = open_case(bo, "Oil", [used_up])
+    revise(bo, oil, it => { it.title = "Cutting oil" })
+    expect close_as(bo, oil, :approve) fails e and e.kind is :forbidden
+    withdraw_case(bo, oil)
+  })
+}
+
+test "a visitor can't tell that anything has been decided" with scenarios {
+  set_time_limit(5m)
+  two_worlds.run(play, worlds => {
+    marta = manager_with_factors()
+    _ = worlds.secretly(owner: marta, outsiders: [anonymous()], () => {
+      oil = decided(marta, "Oil", [used_up], :approve)
+      marta.post_call(Server.discussion.comment(oil, "The state has assessed us."))
+    })
   })
 }
 
@@ -47,7 +70,9 @@ fn set_up_users(name: Str) -> Customer {
     people: [user],
     staff: [copy marta],  // She may see every user's data.
     staff_only: ["/_calls/closing/*", "/_calls/people/* except /_calls/people/team"],
-    refused: [(signed_out, "/_calls/account/me")],
+    refused: [
+      (signed_out, "/_calls/* except /_calls/account/sign_in /_calls/reset/* /_calls/sign_out"),
+    ],
     leavers: [(leaver, marta.new_call(Server.people.set_disabled(leaver_id, true)))],
   }
 }
