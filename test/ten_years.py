@@ -1,0 +1,95 @@
+#!/usr/bin/env python3
+# Gives the built server ten years of decisions, restarts it, and checks that the screens'
+# queries still answer promptly and in full.
+import http.client, json, os, random, subprocess, tempfile, time, uuid
+
+DECISIONS, OPEN_CASES, FACTORS_A_SIDE = 1000, 30, 12
+PORT = int(os.environ["PORT"])
+EMAIL, PASSWORD = "marta@example.com", "a-long-password"
+
+
+def start(data):
+    settings = {"DATA": data, "ADMIN_EMAIL": EMAIL, "ADMIN_PASSWORD": PASSWORD}
+    server = subprocess.Popen(
+        [os.environ["PROGRAM"]], env=os.environ | settings,
+        stdout=subprocess.DEVNULL, stderr=subprocess.DEVNULL,
+    )
+    for _ in range(600):
+        try:
+            http.client.HTTPConnection("127.0.0.1", PORT).connect()
+            return server
+        except OSError:
+            time.sleep(0.1)
+    server.kill()
+    raise SystemExit("the server didn't start")
+
+
+class Manager:
+    def __init__(self):
+        self.connection = http.client.HTTPConnection("127.0.0.1", PORT, timeout=60)
+        self.cookie = ""
+        self.call("account/sign_in", email=EMAIL, password=PASSWORD)
+
+    def call(self, export, **arguments):
+        headers = {
+            "Content-Type": "application/json", "Cookie": self.cookie,
+            "Origin": f"http://127.0.0.1:{PORT}", "Idempotency-Key": str(uuid.uuid4()),
+        }
+        self.connection.request("POST", f"/_calls/{export}", json.dumps(arguments), headers)
+        reply = self.connection.getresponse()
+        body = reply.read()
+        assert reply.status == 200, (export, reply.status, body)
+        self.cookie = (reply.getheader("Set-Cookie") or self.cookie).split(";")[0]
+        return json.loads(body)
+
+    def timed(self, export, **arguments):
+        began = time.monotonic()
+        result = self.call(export, **arguments)
+        seconds = time.monotonic() - began
+        print(f"{export}: {seconds * 1000:.0f} ms")
+        assert seconds < 5, "too slow to use"
+        return result
+
+
+def open_case(marta):
+    ticks = lambda first: random.sample(range(first, first + FACTORS_A_SIDE), random.randint(1, 4))
+    facts = {"favorable": ticks(1), "unfavorable": ticks(1 + FACTORS_A_SIDE)}
+    typed = {"title": "A case", "uf": "sp", "amount": "1.000,00", "summary": "x" * 1000, "facts": facts}
+    return marta.call("cases/open", typed=typed)
+
+
+def decide(marta, number):
+    outcome = random.choice(["approve", "refuse"])
+    review = marta.call("cases/one", number=number)["review"]
+    marta.call("votes/cast", seen=review["ballot"], outcome=outcome, reason="")
+    review = marta.call("cases/one", number=number)["review"]
+    marta.call("closing/close", seen=review, outcome=outcome, reason="y" * 300)
+
+
+def fill(marta):
+    for side in ["favorable", "unfavorable"]:
+        for i in range(FACTORS_A_SIDE):
+            marta.call("factors/add", side=side, wording={"name": f"{side} {i}", "guidance": ""})
+    for _ in range(DECISIONS):
+        decide(marta, open_case(marta))
+    for _ in range(OPEN_CASES):
+        open_case(marta)
+
+
+def read_back(marta):
+    assert len(marta.timed("decisions/list")) == DECISIONS
+    assert len(marta.timed("docket/open_cases")) == OPEN_CASES
+    file = marta.timed("cases/one", number=DECISIONS + 1)
+    shown = sorted(earlier["number"] for earlier in file["findings"]["governing"])
+    assert shown == file["review"]["ballot"]["governing"]
+
+
+random.seed(1)
+with tempfile.TemporaryDirectory() as folder:
+    for step in [fill, read_back]:
+        server = start(f"{folder}/data")
+        try:
+            step(Manager())
+        finally:
+            server.terminate()
+            server.wait()
