@@ -12,7 +12,7 @@ import ./state { Case, State }
 import ./votes { ShownVote }
 
 // All that a case's screen shows. Once it's decided it has a `ruling`, and its `findings` are those
-// that the manager saw.
+// that the manager saw. One that was withdrawn has neither.
 pub data CaseFile {
   key number: CaseNumber,
   description: Description,
@@ -33,9 +33,11 @@ export query one(user: User, db: State, number: CaseNumber) -> CaseFile {
   case = db.case(user, number)
   is_open = case.status is :open
   decision = db.decision(user, number)
+  facts = case.description.facts
   findings = match decision {
     some(made) => precedents.as_shown(db, user, made)
-    none => precedents.findings(db, user, case.description.facts)
+    none if is_open => precedents.findings(db, user, facts)
+    none => Findings { facts, governing: [], near: [] }
   }
 
   CaseFile {

@@ -113,7 +113,11 @@ test "only its author or a manager changes a case, and only while it's open" wit
     expect vote(ana, oil, :approve) fails e and e.message == withdrawn
     expect close_as(marta, oil, :approve) fails e and e.message == withdrawn
 
-    freight = decided(marta, "Freight", [report], :refuse)
+    // This would govern the withdrawn case, whose record mustn't change.
+    freight = decided(marta, "Freight", [used_up, report], :refuse)
+    file = ana.send(Server.cases.one(oil))
+    expect file.findings.governing.is_empty() and file.votes[0].missed.is_empty()
+
     too_late = "This case has already been decided."
     expect revise(marta, freight, it => { it.title = "Other" }) fails e and e.message == too_late
     expect withdraw_case(marta, freight) fails e and e.message == too_late
