@@ -55,3 +55,12 @@ test "the first manager puts her own name in place of the default" with scenario
     expect manager().send(Server.account.me()).name == "Marta Reis"
   })
 }
+
+test "nobody can take a colleague's name" with scenarios {
+  play(() => {
+    ana = joined("ana")
+    expect ana.send(Server.account.rename(Edit.of("ana", "manager "))) fails e
+      and e.message == "A colleague already goes by that name."
+    expect ana.send(Server.account.rename(Edit.of("ana", "Ana"))) == "Ana"
+  })
+}
