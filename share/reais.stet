@@ -3,8 +3,6 @@
 
 pub type Reais { pub readonly centavos: Size }
 
-pub fn Reais.whole(reais: u32) -> Reais { Reais { centavos: Int(reais) * 100 } }
-
 pub Reais is Shown {
   fn text(self) -> Text { written(@centavos) }
 }

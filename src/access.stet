@@ -1,11 +1,16 @@
 // Who may see and do what. State's tables are private, so queries and mutations get their rows from
 // these functions, and don't test the caller themselves.
 //
-// Everyone on the team may read everything. Each function that reads takes a User, which the server
-// makes only for someone who is signed in, so no export can show these rows to a visitor.
+// Everyone on the team may read everything. Each function that gives a query rows takes a User,
+// which the server makes only for someone who is signed in, so no query can show them to a visitor.
 part of state
 
-pub fn is_manager(role: Int) -> Bool { role >= Role.manager.rank() }
+pub fn is_manager(role: Int) -> Bool {
+  // The rules and the code both call this, so only this claim would notice a mistake in it.
+  claim result == (roles.with_rank(role) == :manager)
+
+  role >= Role.manager.rank()
+}
 
 // ## Factors
 

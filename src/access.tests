@@ -8,8 +8,6 @@ import ./closing { close_as, decided }
 import ./main { play }
 import ./people { invited }
 import ./team { described, manager_with_factors, open_case, used_up }
-import ./reset
-import ./factors
 
 // This fails if a user can see or change what's another's, or use what's only for managers. It
 // finds each export by itself. What the whole team shares is listed here.

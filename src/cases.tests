@@ -1,10 +1,11 @@
 import test_tabs { css }
 import server/scenarios { TestClient, anonymous, becomes_true, kill, start }
-import ../share/reais { Reais }
 import ./account { joined, manager }
 import ./closing { close_as, decided, review_of }
 import ./main { play }
-import ./team { bad_invoice, described, late, manager_with_factors, open_case, report, used_up }
+import ./team {
+  bad_invoice, described, late, manager_with_factors, open_case, report, used_up, whole_reais,
+}
 import ./votes { vote }
 import ./factors
 
@@ -84,7 +85,7 @@ test "new wording keeps a case's votes, and new facts clear them and any on thei
     revise(ana, oil, it => match changed {
       0 => it.facts.unfavorable = []
       1 => it.uf = :ba
-      else => it.amount = Reais.whole(9_000_000)
+      else => it.amount = whole_reais(9_000_000)
     })
 
     expect ana.send(Server.cases.one(oil)).votes.is_empty()

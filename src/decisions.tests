@@ -4,7 +4,7 @@ import ./account { joined, manager }
 import ./cases { revise, withdraw_case }
 import ./closing { close_as, decided }
 import ./main { play }
-import ./team { late, manager_with_factors, open_case, report, ruling, used_up }
+import ./team { late, manager_with_factors, open_case, report, ruling, used_up, whole_reais }
 import ./votes { vote }
 
 // Closes four cases, and leaves one open. They're decided in another order than they were opened.
@@ -12,14 +12,14 @@ fn manager_with_history() -> TestClient {
   (marta, ana, bruno) = (manager_with_factors(), joined("ana"), joined("bruno"))
   oil = open_case(ana, "Oil", [used_up, report])
   revise(ana, oil, it => {
-    it.amount = Reais.whole(9_500)
+    it.amount = whole_reais(9_500)
     it.uf = :mg
   })
 
   _ = decided(marta, "Gloves", [used_up, late], :approve)
   wait(1s)
   bricks = open_case(ana, "Bricks", [ruling])
-  revise(ana, bricks, it => { it.amount = Reais.whole(20_000) })
+  revise(ana, bricks, it => { it.amount = whole_reais(20_000) })
   vote(ana, bricks, :approve)
   close_as(marta, bricks, :approve)
   withdraw_case(ana, open_case(ana, "Freight", [late]))

@@ -5,6 +5,8 @@ import ./main { play }
 import ./team {
   assessed, bad_invoice, facts_of, late, manager_with_factors, open_case, report, ruling, used_up,
 }
+import ./factors
+import ../share/factor
 
 // The comparison's rows, each as its cells' text.
 pub fn comparison(tab: BrowserTab) -> List<Text> {
@@ -83,5 +85,19 @@ test "the form says what governs a case while its factors are ticked" with scena
     tab.click("Late")
     expect tab.is_visible("No earlier decision governs this case")
     expect tab.is_visible("It would govern, but this case also has “Late”.")
+  })
+}
+
+test "a comparison of many factors leaves none out" with scenarios, test_tabs {
+  play(() => {
+    marta = manager_with_factors()
+    var many = List<Int>()
+    for i in 0..37 {
+      many.push(marta.send(Server.factors.add(:unfavorable, factor.Wording { name: "Risk {i}" })))
+    }
+
+    _ = decided(marta, "Risky", many, :approve)
+    tab = marta.open_tab("/cases/{open_case(marta, "Oil", [used_up])}")
+    expect comparison(tab).size == 38
   })
 }

@@ -111,6 +111,11 @@ pub const store_options: saved_state.Options = saved_state.Options {
 
 // Whether each of these factors is on the list, on the side that it's ticked on.
 pub fn State.lists_all(self, facts: Facts) -> Bool {
+  // The rules and the code both call this, so only this claim would notice a mistake in it.
+  claim result == every side: Side {
+    every id in facts.on(side) { @factors.row(id) is some(listed) and listed.side == side }
+  }
+
   facts.favorable.all(id => @factors.get(id)?.side == :favorable)
     and facts.unfavorable.all(id => @factors.get(id)?.side == :unfavorable)
 }

@@ -1,12 +1,12 @@
 // These tests break each rule in rules.stet on purpose. The mutations never do, so nothing else
 // would notice if a rule were weakened or removed.
 
-import ../share/reais { Reais }
+import ./team { whole_reais }
 
 fn factor_on(side: Side) -> Factor { Factor { side, wording: Wording { name: "A factor" } } }
 
 fn case_by(author_id: Str, facts: Facts = Facts { favorable: [1] }) -> Case {
-  description = Description { title: "A case", uf: :sp, amount: Reais.whole(100), facts }
+  description = Description { title: "A case", uf: :sp, amount: whole_reais(100), facts }
   Case { author_id, opened_at: Moment.epoch(), description }
 }
 
@@ -216,7 +216,7 @@ test "a vote only counts for the facts that it was cast on" {
   expect broken_rule("ana", db => force_edit(edit db, case => { case.description.uf = :ba }))
     == rule
   expect broken_rule("ana", db => force_edit(edit db, case => {
-    case.description.amount = Reais.whole(1)
+    case.description.amount = whole_reais(1)
   })) == rule
 
   expect broken_rule("marta", db => db.cases.put(1, case_by("ana", both_factors))) == ""

@@ -34,8 +34,10 @@ pub fn facts_of(ticked: [FactorId]) -> Facts {
   }
 }
 
+pub fn whole_reais(count: Int) -> Reais { Reais.read("{count}") else panic("that's an amount") }
+
 pub fn described(title: Str, ticked: [FactorId]) -> Description {
-  Description { title, uf: :sp, amount: Reais.whole(1_000), facts: facts_of(ticked) }
+  Description { title, uf: :sp, amount: whole_reais(1_000), facts: facts_of(ticked) }
 }
 
 pub fn open_case(author: TestClient, title: Str, ticked: [FactorId]) -> CaseNumber {
