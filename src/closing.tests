@@ -155,6 +155,9 @@ test "a manager breaks a tie, but a governing decision breaks the next" with sce
     tab.click("Close the vote")
     expect tab.texts(css("dialog footer button"))
       == ["Cancel", "Approve the credit", "Refuse the credit"]
+    expect tab.has_text(css("dialog"), "The vote is tied")
+    tab.click("Refuse the credit")
+    expect tab.is_visible("Say why, for whoever meets this decision later.")
     tab.type("Reason", "Too risky.")
     tab.click("Refuse the credit")
     expect tab.texts(css(".decision h2, .decision .badge")) == ["Refused", "Manager broke a tie"]

@@ -31,6 +31,8 @@ test "a case's screen warns as its votes turn against an earlier decision"
     expect becomes_true(15s, () => tab.is_visible(upheld))
     expect tab.is_visible("The majority contradicts #1")
 
+    expect marta.open_tab("/").is_visible("Majority contradicts it")
+
     tab.click("Vote to refuse")
     expect tab.is_visible("This result would overrule #1")
     expect tab.is_visible(

@@ -74,6 +74,20 @@ test "a decision that's overruled, or has nothing in common, isn't even near" wi
   })
 }
 
+test "only the three nearest misses are offered, and of equals the newest" with scenarios {
+  play(() => {
+    marta = manager_with_factors()
+    for _ in 0..4 {
+      _ = decided(marta, "Near", [used_up, report], :approve)
+      scenarios.wait(1s)
+    }
+
+    _ = decided(marta, "Less near", [used_up, report, late], :approve)
+    found = marta.send(Server.precedents.search(facts_of([used_up])))
+    expect found.near.map(it => it.number) == [4, 3, 2]
+  })
+}
+
 test "the form says what governs a case while its factors are ticked" with scenarios, test_tabs {
   play(() => {
     marta = manager_with_factors()

@@ -59,6 +59,12 @@ test "the screen shows each vote, the count, and who is still to vote" with scen
     expect tab.attribute("Vote to approve", "aria-pressed") == "true"
     expect tab.is_visible("Yet to vote: caio")
 
+    expect tab.is_visible("The majority is to refuse")
+
+    tab.reload()
+    expect tab.value("Why (optional)") == "The line stops without it."
+    tab.click("Vote to refuse")
+    expect tab.has_text(css(".votes"), "The line stops without it.")
     tab.click("Take back my vote")
     expect tab.is_visible("Yet to vote: ana and caio")
   })
@@ -75,6 +81,8 @@ test "the first screen marks the cases that wait for one's own vote" with scenar
     expect tab.texts(css(".tally p span"))
       == ["1 to approve", "0 to refuse", "0 to approve", "1 to refuse"]
     expect tab.is_visible("2 open, and 1 waiting for your vote")
+    _ = open_case(ana, "Diesel", [used_up])
+    expect becomes_true(15s, () => tab.is_visible("3 open, and 2 waiting for your vote"))
   })
 }
 
