@@ -93,14 +93,7 @@ fn overrule(
     )
   }
 
-  for done, overruled in numbers {
-    invariant every number: CaseNumber {
-      identical(
-        decisions.row(number),
-        marked_if(numbers[..done].has(number), (old decisions).row(number), by),
-      )
-    }
-
+  for overruled in numbers {
     _ = decisions.update(overruled, earlier => { earlier.overruled_by = by })
   }
 }
