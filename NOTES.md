@@ -42,7 +42,8 @@ Each has the answer that the app uses today.
   goes the other way.
 
 ### Votes
-- Each person has one vote on a case, which only they can change, and only while the case is open.
+- Each person has one vote on a case, which only they can change or take back, and only while the
+  case is open.
 - A vote only counts for the facts that it was cast on. Changing a case's factors, state or amount
   clears its votes.
 - No case is decided without a vote, and a decision records the facts and the votes that the case
@@ -53,3 +54,27 @@ Each has the answer that the app uses today.
 ### Factors
 - A factor never changes sides and is never deleted, so earlier decisions keep their meaning.
 - A case's favorable factors are all favorable ones from the list, and likewise its unfavorable ones.
+
+## Other rules that a user would notice
+- Votes aren't secret. Everyone sees each vote and its reason as soon as it's cast.
+- A vote stays, and counts, if its voter's account is later disabled.
+- A vote that was cast before a governing decision was made still counts, and is marked until it's
+  cast again.
+- Nobody can vote from a screen that's missing an edit to the case, or a decision that governs it.
+- A vote that arrives while the manager is closing only stops them if it changes the result. They
+  then have to say that they've read the change, as they do for an edit or a new decision.
+- A case needs at least one factor, a state and an amount. An amount is typed as "12.500,00", and
+  one that could be misread, such as "12.50", is refused.
+- Rewording a case's title or background keeps its votes. Each edit and withdrawal is noted in its
+  discussion, with how many votes it cleared.
+- A withdrawn case governs nothing and can't be reopened. To ask a question again, open a new case.
+- Anyone can comment on a case, even a closed one. A comment can't be edited or deleted.
+- A factor that's added later counts as absent from earlier decisions.
+- A retired factor can't be newly ticked. It still counts in the cases and decisions that have it.
+- A reworded factor has its new name everywhere, and the list shows its earlier ones. No two factors
+  in use share a name.
+- A case shows up to three standing decisions that share a factor with it, and would govern it but
+  for one other.
+- The totals of approved and refused credits include overruled decisions, and ignore the table's
+  filters. The spreadsheet has just the rows that match them.
+- Nobody can change their name to a colleague's.
