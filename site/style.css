@@ -44,6 +44,7 @@
 .typed { white-space: pre-wrap; overflow-wrap: anywhere }
 
 h1 { overflow-wrap: anywhere }
+.alert { max-width: none }
 
 /* The frame */
 .brand { font-family: var(--font-heading); line-height: 1.15; white-space: normal }
