@@ -48,7 +48,8 @@ Each has the answer that the app uses today.
   clears its votes.
 - No case is decided without a vote, and a decision records the facts and the votes that the case
   had when it was closed.
-- Where no decision governs, a case is never decided against its majority.
+- Where no decision governs, a case is never decided against its majority. Even where one does, it's
+  never decided against two-thirds of its votes.
 - A case that's decided or withdrawn never changes again.
 
 ### Factors

@@ -51,6 +51,13 @@ fn majorities_decide(before: State, after: State) -> Bool {
   })
 }
 
+fn two_thirds_prevail(before: State, after: State) -> Bool {
+  all_new_decisions(before, after, (_, made) => {
+    (in_favor, against) = made.votes_for_and_against()
+    against < 2 * in_favor
+  })
+}
+
 fn Decision.votes_for_and_against(self) -> (Int, Int) {
   match @precedent.outcome {
     :approve => (@tally.approve, @tally.refuse)

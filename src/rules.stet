@@ -98,6 +98,12 @@ pub State is saved_state.Stored {
     )
     proved require kept_majority
 
+    kept_prevailing = tx.keeps_rule(
+      "no case is decided against two-thirds of its votes",
+      two_thirds_prevail(before, after),
+    )
+    proved require kept_prevailing
+
     kept_decisions = tx.keeps_rule(
       "a decision only changes by being overruled",
       decisions_are_final(before, after),

@@ -174,6 +174,12 @@ test "only an earlier decision outweighs a majority" {
   expect broken_by_deciding(1, :refuse, _ => {}) == "only an earlier decision outweighs a majority"
 }
 
+test "no case is decided against two-thirds of its votes" {
+  expect broken_by_deciding(4, :refuse, _ => {}) == ""
+  expect broken_by_deciding(3, :refuse, _ => {})
+    == "no case is decided against two-thirds of its votes"
+}
+
 test "a decision only changes by being overruled" {
   rule = "a decision only changes by being overruled"
   expect broken_rule("marta", db => db.decisions.remove(2)) == rule
