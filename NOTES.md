@@ -36,6 +36,7 @@ Each has the answer that the app uses today.
 - No case is decided against a decision that governs it, unless at least two-thirds of the votes say
   so and the manager writes down why.
 - A case can't be closed from a screen that's missing a decision that governs it.
+- A decision is only said to have followed or overruled those that governed it when it was made.
 - No two standing decisions contradict each other, so no case is ever told both to approve and to
   refuse.
 - A decision is never edited or deleted. It only stops standing when a later one that it governed

@@ -91,6 +91,25 @@ test "a case can't be closed or voted on from a screen that's missing a new deci
   })
 }
 
+test "a case can't be closed from a screen that reports a decision which doesn't govern it"
+    with scenarios {
+  play(() => {
+    marta = manager_with_factors()
+    weak = decided(marta, "Weak", [used_up], :approve)
+    overruled = decided(marta, "Overruled", [report], :approve)
+    unrelated = decided(marta, "Unrelated", [report], :refuse)
+    oil = open_case(marta, "Oil", [used_up, report])
+    vote(marta, oil, :approve)
+
+    var padded = review_of(marta, oil)
+    expect padded.ballot.governing == [weak]
+    padded.ballot.governing.push(each(weak, overruled, unrelated, 99))
+    expect marta.send(Server.closing.close(Seen.of(padded), :approve, "")) fails e
+      and e.code == "changed_elsewhere"
+    close_as(marta, oil, :approve)
+  })
+}
+
 test "a late vote or a new decision only stops the manager if it matters" with scenarios {
   play(() => {
     (marta, ana) = (manager_with_factors(), joined("ana"))

@@ -31,9 +31,20 @@ fn decisions_match_cases(before: State, after: State) -> Bool {
   })
 }
 
+// A change that closed two cases would make one decision that the other's screen couldn't have had.
 fn governing_were_shown(before: State, after: State) -> Bool {
+  all_new_decisions(before, after, (number, made) => {
+    facts = made.precedent.facts
+    before.governing(facts).all(earlier => made.shown.has(earlier))
+      and after.governing(facts).all(other => other == number or made.shown.has(other))
+  })
+}
+
+// The record says that a decision followed or overruled all that it has as `shown`.
+fn only_governing_are_cited(before: State, after: State) -> Bool {
   all_new_decisions(before, after, (_, made) => {
-    before.governing(made.precedent.facts).all(number => made.shown.has(number))
+    governing = before.governing(made.precedent.facts)
+    made.shown.all(cited => governing.has(cited)) and made.shown.size <= governing.size
   })
 }
 

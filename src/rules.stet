@@ -86,6 +86,12 @@ pub State is saved_state.Stored {
     )
     proved require kept_shown
 
+    kept_cited = tx.keeps_rule(
+      "a decision cites only those that governed it, once each",
+      only_governing_are_cited(before, after),
+    )
+    proved require kept_cited
+
     kept_two_thirds = tx.keeps_rule(
       "overruling takes two-thirds and a reason",
       overruling_has_two_thirds(before, after),

@@ -163,6 +163,20 @@ test "the manager was shown every governing decision" {
     == "the manager was shown every governing decision"
 }
 
+test "two cases can't be closed together if one would govern the other" {
+  expect broken_rule("marta", db => {
+    force_decision(edit db, 3, :approve, _ => {})
+    force_decision(edit db, 1, :approve, made => { made.shown = [] })
+  }) == "the manager was shown every governing decision"
+}
+
+test "a decision cites only those that governed it, once each" {
+  rule = "a decision cites only those that governed it, once each"
+  extra = each(2, 4, 99)
+  expect broken_by_deciding(1, :approve, made => made.shown.push(extra)) == rule
+  expect broken_by_deciding(4, :refuse, made => made.shown.push(extra)) == rule
+}
+
 test "overruling takes two-thirds and a reason" {
   rule = "overruling takes two-thirds and a reason"
   expect broken_by_deciding(3, :approve, _ => {}) == ""
