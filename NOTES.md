@@ -51,6 +51,12 @@ Each has the answer that the app uses today.
   had when it was closed.
 - Where no decision governs, a case is never decided against its majority. Even where one does, it's
   never decided against two-thirds of its votes.
+- A decision's basis is true of its votes and of what governed it:
+  - *By majority:* nothing governed, and most voted its way.
+  - *Manager broke a tie:* nothing governed, the votes were level, and the manager wrote down why.
+  - *Followed precedent:* it went the way of all that governed it, and so did at least half the votes.
+  - *Precedent held:* it went their way against a majority that was short of two-thirds.
+  - *Overruled precedent:* it went against them, with at least two-thirds of the votes.
 - A case that's decided or withdrawn never changes again.
 
 ### Factors

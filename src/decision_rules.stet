@@ -69,6 +69,27 @@ fn two_thirds_prevail(before: State, after: State) -> Bool {
   })
 }
 
+fn bases_are_true(before: State, after: State) -> Bool {
+  all_new_decisions(before, after, (_, made) => {
+    (in_favor, against) = made.votes_for_and_against()
+    is_governed = not before.governing(made.precedent.facts).is_empty()
+    is_unopposed = before.is_unopposed(made.precedent)
+    match made.basis {
+      :majority => not is_governed and in_favor > against
+      :tie_break => not is_governed and in_favor == against
+      :followed => is_governed and is_unopposed and in_favor >= against
+      :upheld => is_governed and is_unopposed and in_favor < against
+      :overruling => not is_unopposed and in_favor >= 2 * against
+    }
+  })
+}
+
+fn broken_ties_have_reasons(before: State, after: State) -> Bool {
+  all_new_decisions(before, after, (_, made) => {
+    made.basis != :tie_break or not made.reason.is_blank()
+  })
+}
+
 fn Decision.votes_for_and_against(self) -> (Int, Int) {
   match @precedent.outcome {
     :approve => (@tally.approve, @tally.refuse)

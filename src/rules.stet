@@ -116,6 +116,16 @@ pub State is saved_state.Stored {
     )
     proved require kept_decisions
 
+    kept_bases = tx.keeps_rule(
+      "a decision's basis is true of its votes and of what governed it",
+      bases_are_true(before, after),
+    )
+    proved require kept_bases
+
+    kept_ties =
+      tx.keeps_rule("breaking a tie takes a reason", broken_ties_have_reasons(before, after))
+    proved require kept_ties
+
     // The invariant below looks at the decisions that change. This says that it holds of them all.
     if not tx.skips_proof {
       proved require if before.is_consistent() { after.is_consistent() }

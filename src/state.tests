@@ -37,6 +37,7 @@ const both_factors = Facts { favorable: [1], unfavorable: [2] }
 // - Case 1 has only her vote to approve, and nothing governs it.
 // - Case 2 was refused.
 // - Cases 3 and 4 have the same facts as case 2, and votes of 2 to 1 and 3 to 2 to approve.
+// - Cases 5 and 6 are tied. Nothing governs case 5, and case 6 has the same facts as case 2.
 fn sample_state() -> State {
   var sample = State {}
   for side in Side.all { _ = sample.add_factor(factor_on(side)) }
@@ -48,13 +49,17 @@ fn sample_state() -> State {
   sample.cases.put(2, Case { ..case_by("ana", both_factors), status: :decided })
   sample.decisions.put(2, decision_on(both_factors, :refuse))
 
-  for number in [3, 4] {
-    sample.cases.put(number, case_by("ana", both_factors))
-    for voter in 0..number - 1 { force_vote(edit sample, number, "for {voter}", :approve) }
-    for voter in 0..number - 2 { force_vote(edit sample, number, "against {voter}", :refuse) }
-  }
-
+  put_voted_case(edit sample, 3, both_factors, Tally { approve: 2, refuse: 1 })
+  put_voted_case(edit sample, 4, both_factors, Tally { approve: 3, refuse: 2 })
+  put_voted_case(edit sample, 5, Facts { favorable: [1] }, Tally { approve: 1, refuse: 1 })
+  put_voted_case(edit sample, 6, both_factors, Tally { approve: 1, refuse: 1 })
   sample
+}
+
+fn put_voted_case(edit db: State, number: CaseNumber, facts: Facts, tally: Tally) {
+  db.cases.put(number, case_by("ana", facts))
+  for voter in 0..tally.approve { force_vote(edit db, number, "for {voter}", :approve) }
+  for voter in 0..tally.refuse { force_vote(edit db, number, "against {voter}", :refuse) }
 }
 
 // Decides a case as Marta would, but with none of `decide`'s checks, and then lets the test spoil
@@ -65,6 +70,7 @@ fn force_decision(edit db: State, number: CaseNumber, outcome: Outcome, spoil: f
   var made = Decision {
     ..decision_on(facts, outcome),
     tally: case.tally(),
+    basis: voting.basis_for(outcome, case.tally(), db.pointed_to(facts)) else :majority,
     shown: db.governing(facts),
   }
 
@@ -192,6 +198,28 @@ test "no case is decided against two-thirds of its votes" {
   expect broken_by_deciding(4, :refuse, _ => {}) == ""
   expect broken_by_deciding(3, :refuse, _ => {})
     == "no case is decided against two-thirds of its votes"
+}
+
+test "a decision's basis is true of its votes and of what governed it" {
+  rule = "a decision's basis is true of its votes and of what governed it"
+  (number, outcome, true_basis) = each(
+    (1, Outcome.approve, Basis.majority),
+    (5, Outcome.refuse, Basis.tie_break),
+    (6, Outcome.refuse, Basis.followed),
+    (4, Outcome.refuse, Basis.upheld),
+    (3, Outcome.approve, Basis.overruling),
+  )
+
+  for basis in Basis.all {
+    expect broken_by_deciding(number, outcome, made => { made.basis = basis })
+      == if basis == true_basis { "" } else { rule }
+  }
+}
+
+test "breaking a tie takes a reason" {
+  expect broken_by_deciding(5, each(:approve, :refuse), made => { made.reason = " " })
+    == "breaking a tie takes a reason"
+  expect broken_by_deciding(6, :refuse, made => { made.reason = "" }) == ""
 }
 
 test "a decision only changes by being overruled" {
