@@ -67,6 +67,7 @@ pub fn State.decide(
     fail calls.invalid("Say why, for whoever meets this decision later.", field: "reason")
   }
 
+  proof no_case_is_governed_both_ways(self, precedent.facts)
   overrule(edit @decisions, @opposing(precedent), number)
   @decisions.insert(number, Decision {
     precedent,

@@ -97,6 +97,10 @@ fn Decision.votes_for_and_against(self) -> (Int, Int) {
   }
 }
 
+fn new_decisions_stand(before: State, after: State) -> Bool {
+  all_new_decisions(before, after, (_, made) => made.overruled_by is none)
+}
+
 // All that can happen to a decision is that a new one which contradicts it is marked on it, once.
 fn decisions_are_final(before: State, after: State) -> Bool {
   after.decisions.all_changes(before.decisions, (_, was, now) => {
@@ -117,6 +121,23 @@ fn decisions_agree(before: State, after: State) -> Bool {
   })
 }
 
+// What the rules above come to, for someone who reads the record. A decision's screen lists its
+// `shown` as what it overruled, or else as what it followed.
+spec fn record_is_true(before: State, after: State) -> Bool {
+  every number: CaseNumber {
+    if before.decisions.row(number) is none and after.decisions.row(number) is some(made) {
+      every other: CaseNumber {
+        if before.decisions.row(other) is some(earlier) and earlier.overruled_by is none {
+          is_ended = after.decisions.row(other)?.overruled_by == number
+          is_alike = earlier.precedent.outcome == made.precedent.outcome
+          is_ended == (made.shown.has(other) and made.basis is :overruling)
+            and (not made.shown.has(other) or is_alike != is_ended)
+        }
+      }
+    }
+  }
+}
+
 spec fn State.is_consistent(self) -> Bool {
   every one: CaseNumber {
     if @decisions.row(one) is some(a) and a.overruled_by is none {
@@ -130,3 +151,15 @@ spec fn State.is_consistent(self) -> Bool {
 }
 
 pub proof fn new_state_is_consistent() { claim State {}.is_consistent() }
+
+pub proof fn no_case_is_governed_both_ways(db: State, facts: Facts) {
+  claim if db.is_consistent() {
+    every one: CaseNumber {
+      every other: CaseNumber {
+        if db.decisions.row(one) is some(a) and db.decisions.row(other) is some(b) {
+          if a.governs(facts) and b.governs(facts) { a.precedent.outcome == b.precedent.outcome }
+        }
+      }
+    }
+  }
+}

@@ -110,6 +110,9 @@ pub State is saved_state.Stored {
     )
     proved require kept_prevailing
 
+    kept_standing = tx.keeps_rule("a new decision stands", new_decisions_stand(before, after))
+    proved require kept_standing
+
     kept_decisions = tx.keeps_rule(
       "a decision only changes by being overruled",
       decisions_are_final(before, after),
@@ -129,6 +132,7 @@ pub State is saved_state.Stored {
     // The invariant below looks at the decisions that change. This says that it holds of them all.
     if not tx.skips_proof {
       proved require if before.is_consistent() { after.is_consistent() }
+      proved require if before.is_consistent() { record_is_true(before, after) }
     }
   }
 

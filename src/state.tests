@@ -236,6 +236,11 @@ test "a decision only changes by being overruled" {
   }) == rule
 }
 
+test "a new decision stands" {
+  expect broken_by_deciding(1, :approve, made => { made.overruled_by = each(1, 2, 99) })
+    == "a new decision stands"
+}
+
 test "no two standing decisions contradict each other" {
   expect broken_rule("marta", db => {
     force_decision(edit db, 3, :approve, _ => {})
