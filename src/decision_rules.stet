@@ -114,7 +114,22 @@ fn decisions_are_final(before: State, after: State) -> Bool {
   })
 }
 
+fn State.all_decisions_agree(self) -> Bool {
+  claim result == @is_consistent()
+
+  for number in @decisions.all().keys() {
+    if @decisions.get(number) is some(made) and made.overruled_by is none {
+      if not @is_unopposed(made.precedent) { return false }
+    }
+  }
+
+  true
+}
+
 fn decisions_agree(before: State, after: State) -> Bool {
+  // A start goes from no rows to all the saved ones, and its proof can only follow a plain walk.
+  if before.decisions.size() == 0 { return after.all_decisions_agree() }
+
   after.decisions.all_changes(before.decisions, (_, _, now) => {
     made = now else return true
     made.overruled_by is not none or after.is_unopposed(made.precedent)

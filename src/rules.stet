@@ -143,5 +143,8 @@ pub State is saved_state.Stored {
       decisions_agree(before, after),
     )
     proved require kept_agreement
+
+    // So whatever rows were saved, a server that starts on them is consistent.
+    proved require if before.is_consistent() and checks.have_passed() { after.is_consistent() }
   }
 }

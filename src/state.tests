@@ -248,6 +248,19 @@ test "no two standing decisions contradict each other" {
   }) == "no two standing decisions contradict each other"
 }
 
+// A start runs the invariant from an empty State, on rows that any other release may have saved.
+test "a start refuses saved decisions that contradict each other, unless one was overruled" {
+  var saved = sample_state()
+  saved.decisions.put(1, decision_on(Facts { favorable: [1] }, :approve))
+  expect decisions_agree(State {}, saved)
+
+  saved.decisions.put(3, decision_on(each(both_factors, Facts { unfavorable: [2] }), :approve))
+  expect not decisions_agree(State {}, saved)
+
+  mark_overruled(edit saved, each(2, 3), 4)
+  expect decisions_agree(State {}, saved)
+}
+
 fn force_edit(edit db: State, change: fn(edit Case)) { _ = db.cases.update(1, change) }
 
 test "only its author or a manager edits or withdraws a case" {
