@@ -35,6 +35,9 @@ fn State.find_case(self, number: CaseNumber) -> Case {
   @cases.get(number) else fail calls.not_found("There's no case #{number}.")
 }
 
+// For other modules' claims, which never run.
+pub spec fn State.saved_case(self, number: CaseNumber) -> Case? { @cases.row(number) }
+
 pub fn State.open_cases(self, _user: User) -> Map<CaseNumber, Case> {
   @cases.all_by(it => it.open).to_map()
 }
@@ -92,6 +95,8 @@ pub fn State.all_decisions(self, _user: User) -> Map<CaseNumber, Decision> {
 pub fn State.decisions_governing(self, _user: User, facts: Facts) -> List<CaseNumber> {
   @governing(facts)
 }
+
+pub spec fn State.saved_governing(self, facts: Facts) -> [CaseNumber] { @governing(facts) }
 
 pub fn State.outcomes_pointed_to(self, _user: User, facts: Facts) -> List<Outcome> {
   @pointed_to(facts)

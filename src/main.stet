@@ -14,6 +14,10 @@ import server/saved_state
 import ./people
 import ./routes
 import ./state { database }
+import ./votes
+
+// `cast` is proved to refuse a screen that's out of date, so no other mutation may add a vote.
+claim never uses state.State.put_vote except [votes.cast]
 
 fn main() {
   system.private_file_modes()  // so that this machine's other users can't read what it saves

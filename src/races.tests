@@ -1,14 +1,15 @@
 // What happens when several people act at once, or the server fails in the middle of a change.
-import calls { Seen }
+import calls { Edit, Seen }
 import tasks
 import server/scenarios { kill, start }
 import ./account { joined }
 import ./cases
 import ./closing { decided, review_of }
 import ./decisions
+import ./discussion
 import ./main { play }
 import ./people { invited }
-import ./team { manager_with_factors, open_case, report, used_up }
+import ./team { described, manager_with_factors, open_case, report, used_up }
 import ./votes { vote }
 
 with scenarios
@@ -55,6 +56,27 @@ test "each vote that races a close is either counted in the decision or refused"
     expect replies.count(reply => reply.contains("already been decided")) == 4 - accepted
     file = marta.send(Server.cases.one(oil))
     expect file.ruling?.tally.approve == accepted and file.votes.size == accepted
+  })
+}
+
+test "no vote that races an edit of the facts is left on the new ones" {
+  play(() => {
+    (marta, ana) = (manager_with_factors(), joined("ana"))
+    oil = open_case(ana, "Oil", [used_up])
+    ballot = review_of(marta, oil).ballot
+    editing = Server.cases.update(oil, Edit.of(ballot.description, described("Oil", [report])))
+
+    replies = simulate(only: [], () => tasks.map_index(2, i => {
+      if i == 0 { return ana.post_call(editing) }
+      marta.post_call(Server.votes.cast(Seen.of(ballot), :approve, ""))
+    }))
+
+    // The vote was either cleared, which the discussion notes, or refused.
+    is_cleared = replies[1].status() == 200
+    expect is_cleared or replies[1].contains("changed_elsewhere")
+    expect marta.send(Server.discussion.list(oil)).map(it => it.content)
+      == [:edited(if is_cleared { 1 } else { 0 })]
+    expect marta.send(Server.cases.one(oil)).votes.is_empty()
   })
 }
 

@@ -133,12 +133,28 @@ pub fn State.put_factor(edit self, id: FactorId, take factor: Factor) { @factors
 
 // Cases are numbered from 1 too.
 pub fn State.add_case(edit self, take case: Case) -> CaseNumber {
+  proved require case.votes.is_empty()
+
   number = @cases.size() + 1
   @cases.insert(number, case)
   number
 }
 
-pub fn State.put_case(edit self, number: CaseNumber, take case: Case) { @cases.put(number, case) }
+pub fn State.put_case(edit self, number: CaseNumber, take case: Case) {
+  // This may remove votes, and only `put_vote` adds or changes one.
+  proved require every voter_id, vote in case.votes {
+    @cases.row(number)?.votes.get(voter_id) == vote
+  }
+
+  @cases.put(number, case)
+}
+
+// A rule can't see what was on the voter's screen, so main.stet lets only `votes.cast` call this.
+pub fn State.put_vote(edit self, tx: Tx, number: CaseNumber, take vote: Vote) {
+  var case = @find_open_case(number)
+  case.votes[tx.user_id] = vote
+  @cases.put(number, case)
+}
 
 pub fn State.add_remark(edit self, edit tx: Tx, number: CaseNumber, take content: Content) {
   @remarks.insert((number, tx.new_id()), Remark { author_id: tx.user_id, at: tx.now, content })

@@ -20,6 +20,15 @@ pub fn ballot_for(db: State, user: User, number: CaseNumber, case: Case) -> Ball
   }
 }
 
+// Whether the case is open, and this is just how it stands. It doesn't call `ballot_for`, so that a
+// slip there is caught.
+pub spec fn Ballot.is_current(self, db: State) -> Bool {
+  db.saved_case(@number) is some(case)
+    and case.status is :open
+    and @description == case.description
+    and @governing == db.saved_governing(case.description.facts)
+}
+
 // `missed` has the governing decisions that were made after the vote was cast.
 pub data ShownVote {
   key voter_id: Text,
@@ -49,12 +58,19 @@ export mutation cast(
   outcome: Outcome,
   reason: Reason = "",
 ) {
+  // A vote is taken from any screen that's up to date, and from no other.
+  claim succeeds == seen.value.is_current(old db)
+  claim if succeeds {
+    db.saved_case(seen.value.number) is some(saved)
+      and saved.description == seen.value.description
+      and saved.votes.get(tx.user_id) == Vote { outcome, reason, shown: seen.value.governing }
+  }
+
   number = seen.value.number
-  var case = db.case_to_vote_on(user, number)
+  case = db.case_to_vote_on(user, number)
   db.check_all_shown(case.description.facts, seen.value.governing)
   seen.check_unchanged(ballot_for(db, user, number, case))
-  case.votes[tx.user_id] = Vote { outcome, reason, shown: seen.value.governing }
-  db.put_case(number, case)
+  db.put_vote(tx, number, Vote { outcome, reason, shown: seen.value.governing })
 }
 
 export mutation take_back(user: User, edit db: State, edit tx: Tx, number: CaseNumber) {

@@ -2,10 +2,11 @@ import test_tabs { css }
 import server/scenarios { TestClient, anonymous, becomes_true, wait }
 import ../share/voting { Tally }
 import ./account { joined, manager }
-import ./cases
+import ./cases { revise }
+import ./closing { close_as }
 import ./main { play }
 import ./people { invited }
-import ./team { manager_with_factors, open_case, used_up }
+import ./team { manager_with_factors, late, open_case, used_up }
 
 // Votes from a screen that's up to date.
 pub fn vote(voter: TestClient, number: CaseNumber, outcome: Outcome) {
@@ -23,6 +24,18 @@ test "voting again replaces a vote, and taking one back leaves the others" with 
     ana.send(Server.votes.take_back(number))
     ana.send(Server.votes.take_back(number))
     expect ana.send(Server.cases.one(number)).tally == Tally { approve: 1, refuse: 0 }
+  })
+}
+
+test "a vote still counts once its voter's account is disabled" with scenarios {
+  play(() => {
+    (marta, (ana, ana_id)) = (manager_with_factors(), invited("ana"))
+    oil = open_case(marta, "Oil", [used_up])
+    vote(ana, oil, :refuse)
+    marta.send(Server.people.set_disabled(ana_id, true))
+    close_as(marta, oil, :refuse)
+    file = marta.send(Server.cases.one(oil))
+    expect file.ruling?.tally == Tally { refuse: 1 } and file.votes.map(it => it.voter) == ["ana"]
   })
 }
 
@@ -95,5 +108,25 @@ test "a vote counts once, whatever the network does" with scenarios, test_tabs {
     wait(45s)
     expect tab.is_visible("Take back my vote")
     expect marta.send(Server.cases.one(1)).tally == Tally { approve: 0, refuse: 1 }
+  })
+}
+
+test "a vote that's overtaken by new facts is refused, and can be cast once they've been shown"
+    with scenarios, test_tabs {
+  play(() => {
+    (marta, ana) = (manager_with_factors(), joined("ana"))
+    oil = open_case(ana, "Oil", [used_up])
+    tab = marta.open_tab("/cases/{oil}")
+    tab.set_network(:late_request(2s))
+    tab.click("Vote to approve")
+    revise(ana, oil, it => { it.facts.unfavorable = [late] })
+    wait(15s)
+    expect ana.send(Server.cases.one(oil)).votes.is_empty()
+    expect tab.texts(css(".facts li")) == ["Used up", "Late"]
+    expect tab.has_text(css("aside form"), "changed")
+
+    tab.set_network(:ok)
+    tab.click("Vote to refuse")
+    expect ana.send(Server.cases.one(oil)).tally == Tally { refuse: 1 }
   })
 }
