@@ -35,9 +35,6 @@ fn State.find_case(self, number: CaseNumber) -> Case {
   @cases.get(number) else fail calls.not_found("There's no case #{number}.")
 }
 
-// For other modules' claims, which never run.
-pub spec fn State.saved_case(self, number: CaseNumber) -> Case? { @cases.row(number) }
-
 pub fn State.open_cases(self, _user: User) -> Map<CaseNumber, Case> {
   @cases.all_by(it => it.open).to_map()
 }
@@ -96,8 +93,16 @@ pub fn State.decisions_governing(self, _user: User, facts: Facts) -> List<CaseNu
   @governing(facts)
 }
 
-pub spec fn State.saved_governing(self, facts: Facts) -> [CaseNumber] { @governing(facts) }
-
 pub fn State.outcomes_pointed_to(self, _user: User, facts: Facts) -> List<Outcome> {
   @pointed_to(facts)
 }
+
+// ## For other modules' claims, which never run
+
+pub spec fn State.saved_case(self, number: CaseNumber) -> Case? { @cases.row(number) }
+
+pub spec fn State.saved_decision(self, number: CaseNumber) -> Decision? { @decisions.row(number) }
+
+pub spec fn State.saved_governing(self, facts: Facts) -> [CaseNumber] { @governing(facts) }
+
+pub spec fn State.saved_pointed_to(self, facts: Facts) -> [Outcome] { @pointed_to(facts) }

@@ -49,7 +49,8 @@ fn State.pointed_to(self, facts: Facts) -> List<Outcome> {
   outcomes
 }
 
-// Closes the vote on a case. `shown` has the decisions that were on the manager's screen.
+// Closes the vote on a case. `shown` has the decisions that were on the manager's screen, and
+// main.stet lets only `closing.close` call this.
 pub fn State.decide(
   edit self,
   tx: Tx,

@@ -2,7 +2,7 @@
 import calls { Seen }
 import server/backend { Tx, User }
 import ../share/description { CaseNumber }
-import ../share/precedent { Outcome }
+import ../share/precedent { Outcome, Precedent }
 import ../share/voting { Closing }
 import ./state { Case, State }
 import ./votes { Ballot, Reason }
@@ -10,6 +10,12 @@ import ./votes { Ballot, Reason }
 // What the manager had in front of them. It has what the votes come to, and not the votes, so one
 // that arrives at the last moment only stops them if it changes the result.
 pub data Review { ballot: Ballot, closings: List<Closing> }
+
+pub spec fn Review.is_current(self, db: State) -> Bool {
+  @ballot.is_current(db)
+    and db.saved_case(@ballot.number) is some(case)
+    and @closings == voting.closings(case.tally(), db.saved_pointed_to(case.description.facts))
+}
 
 pub fn review_for(db: State, user: User, number: CaseNumber, case: Case) -> Review {
   Review {
@@ -26,6 +32,25 @@ export mutation close(
   outcome: Outcome,
   reason: Reason = "",
 ) {
+  spec ballot = seen.value.ballot
+
+  // The rules ask that `shown` has every governing decision. This says that it's from the screen.
+  claim if succeeds { ballot.is_current(old db) }
+  claim if succeeds {
+    db.saved_decision(ballot.number) is some(made)
+      and made.shown == ballot.governing
+      and made.precedent == Precedent { outcome, facts: ballot.description.facts }
+      and made.reason == reason
+      and seen.value.closings.has(Closing { outcome, basis: made.basis })
+  }
+
+  // A manager who is up to date can always close a vote in a way that their screen offers.
+  claim if state.is_manager(tx.role) and seen.value.is_current(old db) {
+    succeeds == any way in seen.value.closings {
+      way.outcome == outcome and not (way.basis is :tie_break | :overruling and reason.is_blank())
+    }
+  }
+
   Ballot { number, governing, .. } = seen.value.ballot
   case = db.case_to_close(tx, number)
 

@@ -11,13 +11,15 @@ import server/config
 import server/earlier_pages
 import server/http
 import server/saved_state
+import ./closing
 import ./people
 import ./routes
 import ./state { database }
 import ./votes
 
-// `cast` is proved to refuse a screen that's out of date, so no other mutation may add a vote.
+// `cast` and `close` are proved to refuse a screen that's out of date, so nothing may bypass them.
 claim never uses state.State.put_vote except [votes.cast]
+claim never uses state.State.decide except [closing.close]
 
 fn main() {
   system.private_file_modes()  // so that this machine's other users can't read what it saves
