@@ -30,13 +30,25 @@ pub data CaseFile {
 }
 
 export query one(user: User, db: State, number: CaseNumber) -> CaseFile {
+  // The page sends `review` back to say what it showed, which is `description` and `findings`.
+  claim if succeeds and result.is_open {
+    result.review.is_current(db)
+      and result.review.ballot.number == number
+      and result.review.ballot.description == result.description
+      and result.findings.facts == result.description.facts
+  }
+
+  claim if succeeds and result.is_open {
+    is_permutation(result.findings.governing.map(it => it.number), result.review.ballot.governing)
+  }
+
   case = db.case(user, number)
   is_open = case.status is :open
   decision = db.decision(user, number)
   facts = case.description.facts
   findings = match decision {
+    _ if is_open => precedents.findings(db, user, facts)
     some(made) => precedents.as_shown(db, user, made)
-    none if is_open => precedents.findings(db, user, facts)
     none => Findings { facts, governing: [], near: [] }
   }
 

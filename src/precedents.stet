@@ -25,6 +25,11 @@ const max_near = 3
 export query search(user: User, db: State, facts: Facts) -> Findings { findings(db, user, facts) }
 
 pub fn findings(db: State, user: User, facts: Facts) -> Findings {
+  claim if succeeds { result.facts == facts }
+  claim if succeeds {
+    is_permutation(result.governing.map(it => it.number), db.saved_governing(facts))
+  }
+
   var near = List<CaseNumber>()
   for number, decision in db.all_decisions(user) {
     if is_near(decision, facts) { near.push(number) }
@@ -58,9 +63,11 @@ fn closest_first(
   numbers: [CaseNumber],
   facts: Facts,
 ) -> List<EarlierDecision> {
-  numbers.map(number => earlier_decision(db, user, number)).sorted_by(it => {
-    (it.precedent.count_lines(facts, :reinforces), -it.closed_at.ms())
-  })
+  claim if succeeds { is_permutation(result.map(it => it.number), numbers) }
+
+  found = numbers.map(number => earlier_decision(db, user, number))
+  prove found.map(it => it.number) == numbers
+  found.sorted_by(it => (it.precedent.count_lines(facts, :reinforces), -it.closed_at.ms()))
 }
 
 fn earlier_decision(db: State, user: User, number: CaseNumber) -> EarlierDecision {
