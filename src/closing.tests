@@ -1,10 +1,12 @@
 import test_tabs { css }
-import server/scenarios { TestClient, becomes_true }
+import server/scenarios { TestClient, becomes_true, wait }
 import ./account { joined }
 import ./cases
 import ./docket
 import ./main { play }
-import ./team { bad_invoice, late, manager_with_factors, open_case, report, ruling, used_up }
+import ./team {
+  assessed, bad_invoice, late, manager_with_factors, open_case, report, ruling, used_up,
+}
 import ./votes { vote }
 import ../share/factor { FactorId }
 
@@ -161,6 +163,43 @@ test "a manager overrules a decision, and both cases say so" with scenarios, tes
   })
 }
 
+// There are more of them than any summary names, or than the near misses that a case shows.
+test "the dialog lists every governing decision, and the record has just those"
+    with scenarios, test_tabs {
+  outcome = each(Outcome.approve, Outcome.refuse)
+  play(() => {
+    marta = manager_with_factors()
+    _ = decided(marta, "Weakest", [used_up, bad_invoice, assessed, late], :approve)
+    for _ in 0..4 {
+      _ = decided(marta, "Weak", [used_up, late], :approve)
+      wait(1s)
+    }
+
+    _ = decided(marta, "Twin", [used_up, report], :approve)
+    near = decided(marta, "Near", [used_up, ruling], :approve)
+    oil = open_case(marta, "Oil", [used_up, report])
+    vote(marta, oil, outcome)
+    closest_first: List<Text> = [
+      "#6 Twin", "#5 Weak", "#4 Weak", "#3 Weak", "#2 Weak", "#1 Weakest",
+    ]
+
+    tab = marta.open_tab("/cases/{oil}")
+    tab.click("Close the vote")
+    expect tab.texts(css("dialog .earlier a")) == closest_first
+    tab.type(css("dialog textarea"), "The STF has ruled.")
+    tab.click(if outcome is :approve { "Approve the credit" } else { "Overrule and refuse" })
+
+    expect tab.texts(css(".governing h2"))
+      == [if outcome is :approve { "What it followed" } else { "What it overruled" }]
+    expect tab.texts(css(".earlier a")) == closest_first
+    for earlier in 1..=near {
+      file = marta.send(Server.cases.one(earlier))
+      expect file.followed_by.has(oil) == (earlier != near and outcome is :approve)
+      expect (file.ruling?.overruled_by == oil) == (earlier != near and outcome is :refuse)
+    }
+  })
+}
+
 test "a manager breaks a tie, but a governing decision breaks the next" with scenarios, test_tabs {
   play(() => {
     (marta, ana) = (manager_with_factors(), joined("ana"))
@@ -204,6 +243,29 @@ test "a decision that appears in an open dialog has to be acknowledged" with sce
     tab.click("I've read it")
     tab.click("Approve the credit")
     expect tab.is_visible("Followed precedent")
+  })
+}
+
+test "decisions that join others in an open dialog are listed, and acknowledged each time"
+    with scenarios, test_tabs {
+  play(() => {
+    marta = manager_with_factors()
+    _ = decided(marta, "Twin", [used_up, report], :approve)
+    oil = open_case(marta, "Oil", [used_up, report])
+    vote(marta, oil, :approve)
+    tab = marta.open_tab("/cases/{oil}")
+    tab.click("Close the vote")
+
+    _ = decided(marta, "Weak", [used_up], :approve)
+    _ = decided(marta, "Weaker", [used_up, late], :approve)
+    expect becomes_true(15s, () => tab.count(css("dialog .earlier")) == 3)
+    expect tab.is_visible("While this was open, #3 and #4 began to govern the case.")
+    tab.click("I've read it")
+
+    _ = decided(marta, "Weakest", [used_up, bad_invoice, late], :approve)
+    expect becomes_true(15s, () => tab.is_disabled("Approve the credit"))
+    expect tab.is_visible("While this was open, #5 began to govern the case.")
+    expect tab.texts(css("dialog .earlier a")) == ["#1 Twin", "#3 Weak", "#4 Weaker", "#5 Weakest"]
   })
 }
 
