@@ -1,12 +1,13 @@
 import server/access_test { Customer }
-import server/scenarios { anonymous }
+import server/scenarios { anonymous, checkpoint }
 import server/two_worlds
-import ./account { joined, manager }
+import ./account { joined, mailed_code, manager }
 import ./cases { revise, withdraw_case }
 import ./discussion
 import ./closing { close_as, decided }
 import ./main { play }
 import ./people { invited }
+import ./reset
 import ./team { described, manager_with_factors, open_case, used_up }
 
 // This fails if a user can see or change what's another's, or use what's only for managers. It
@@ -50,27 +51,36 @@ test "only a manager can tell what a member's email address is" with scenarios {
 test "a visitor can't tell that anything has been decided" with scenarios {
   set_time_limit(5m)
   two_worlds.run(play, worlds => {
-    marta = manager_with_factors()
-    _ = worlds.secretly(owner: marta, outsiders: [anonymous()], () => {
+    (marta, visitor, since) = (manager_with_factors(), anonymous(), checkpoint())
+    marta.send(Server.people.invite("Ann", "ann@example.com", :specialist))
+    code = mailed_code("ann", since)
+    _ = worlds.secretly(owner: marta, outsiders: [copy visitor], () => {
       oil = decided(marta, "Oil", [used_up], :approve)
       marta.post_call(Server.discussion.comment(oil, "The state has assessed us."))
     })
+
+    // The test can't make up a link's code. Using one doesn't sign the visitor in.
+    expect visitor.send(Server.reset.set_password("a-guess", "a-password")) fails _
+    visitor.send(Server.reset.set_password(code, "a-password"))
   })
 }
+
+const members_only = "/_calls/* except /_calls/account/sign_in /_calls/reset/* /_calls/sign_out"
 
 // This is called for each of two users, on one server. If the test can't make an export work, it
 // prints a line to add here, and a release waits for that.
 fn set_up_users(name: Str) -> Customer {
   (user, signed_out, marta) = (joined(name), joined("old-{name}"), manager())
   expect signed_out.post("/_calls/sign_out", "").status() == 204
-  (leaver, leaver_id) = invited("left-{name}")
+
+  // `leavers` wouldn't try the routes that are `:shared`, which is nearly all of them. So this
+  // manager has already left, and is `refused`. people.tests follows someone as they leave.
+  (leaver, leaver_id) = invited("left-{name}", :manager)
+  marta.send(Server.people.set_disabled(leaver_id, true))
   Customer {
     people: [user],
     staff: [copy marta],  // She may see every user's data.
     staff_only: ["/_calls/closing/*", "/_calls/people/* except /_calls/people/team"],
-    refused: [
-      (signed_out, "/_calls/* except /_calls/account/sign_in /_calls/reset/* /_calls/sign_out"),
-    ],
-    leavers: [(leaver, marta.new_call(Server.people.set_disabled(leaver_id, true)))],
+    refused: [(signed_out, members_only), (leaver, members_only)],
   }
 }

@@ -1,10 +1,16 @@
+import calls { Edit, Seen }
 import test_tabs { open_tab }
-import server/scenarios { TestClient, anonymous, checkpoint }
+import server/scenarios { TestClient, anonymous, becomes_true, checkpoint, wait }
 import ./account { mailed_code, manager, signed_in }
+import ./cases
+import ./closing { review_of }
+import ./discussion
 import ./main { play }
 import ./people
 import ./reset
 import ./roles { Role }
+import ./team { manager_with_factors, open_case, used_up }
+import ./votes { vote }
 
 // Returns someone whom Marta has invited, and their account's id.
 pub fn invited(name: Str, role: Role = :specialist) -> (TestClient, Text) {
@@ -54,5 +60,83 @@ test "a manager can disable another, even the first, but not themselves" with sc
     ann.send(Server.people.set_disabled(id_of(ann, "marta"), true))
     expect first.send(Server.people.list()) fails e and e.kind is :signed_out
     expect ann.send(Server.people.set_disabled(ann_id, true)) fails e and e.kind is :forbidden
+  })
+}
+
+test "someone who has left can't use the ids of their own case, or of a colleague" with scenarios {
+  play(() => {
+    (marta, (rui, rui_id), (_, ana_id)) =
+      (manager_with_factors(), invited("rui", :manager), invited("ana"))
+    oil = open_case(rui, "Oil", [used_up])
+    vote(rui, oil, :approve)
+    (file, review) = (marta.send(Server.cases.one(oil)), review_of(rui, oil))
+    marta.send(Server.people.set_disabled(rui_id, true))
+
+    replies = [
+      rui.post_call(Server.cases.one(oil)),
+      rui.post_call(Server.cases.update(oil, Edit.of(file.description, file.description))),
+      rui.post_call(Server.cases.withdraw(oil, Seen.of(file.description))),
+      rui.post_call(Server.discussion.list(oil)),
+      rui.post_call(Server.discussion.comment(oil, "Goodbye")),
+      rui.post_call(Server.votes.cast(Seen.of(review.ballot), :refuse, "")),
+      rui.post_call(Server.votes.take_back(oil)),
+      rui.post_call(Server.closing.close(Seen.of(review), :approve, "")),
+      rui.post_call(Server.people.set_role(ana_id, :manager)),
+      rui.post_call(Server.people.set_disabled(rui_id, false)),
+    ]
+
+    for reply in replies { expect reply.status() == 401 }
+    expect marta.send(Server.cases.one(oil)) == file
+  })
+}
+
+test "a tab that someone left open shows nothing that's written after they've left"
+    with scenarios, test_tabs {
+  play(() => {
+    (marta, (ana, ana_id)) = (manager_with_factors(), invited("ana"))
+    oil = open_case(ana, "Oil", [used_up])
+    tab = ana.open_tab("/cases/{oil}")
+    marta.send(Server.discussion.comment(oil, "While she's here"))
+    expect becomes_true(15s, () => tab.is_visible("While she's here"))
+
+    marta.send(Server.people.set_disabled(ana_id, true))
+    marta.send(Server.discussion.comment(oil, "Now she's gone"))
+    wait(90s)
+    expect not tab.is_visible("Now she's gone")
+    tab.reload()
+    expect tab.is_visible("Sign in") and not tab.is_visible("Oil")
+  })
+}
+
+test "someone who has left can't get back in by their password or by a link" with scenarios {
+  play(() => {
+    (_, ana_id) = invited("ana")
+    before_leaving = checkpoint()
+    anonymous().send(Server.reset.send_link("ana@example.com"))
+    code = mailed_code("ana", before_leaving)
+    manager().send(Server.people.set_disabled(ana_id, true))
+
+    expect anonymous().send(Server.reset.set_password(code, "another-password")) fails _
+    for password in ["a-password", "another-password"] {
+      expect anonymous().send(Server.account.sign_in("ana@example.com", password)) fails _
+    }
+
+    wait(2h)
+    since = checkpoint()
+    anonymous().send(Server.reset.send_link("ana@example.com"))
+    wait(90s)
+    expect since.outgoing_calls("MAIL ana@example.com").is_empty()
+  })
+}
+
+test "a manager who has been demoted can't close a vote that they had on their screen"
+    with scenarios {
+  play(() => {
+    (marta, (rui, rui_id)) = (manager_with_factors(), invited("rui", :manager))
+    oil = open_case(marta, "Oil", [used_up])
+    vote(rui, oil, :approve)
+    closing_oil = Server.closing.close(Seen.of(review_of(rui, oil)), :approve, "")
+    marta.send(Server.people.set_role(rui_id, :specialist))
+    expect rui.send(closing_oil) fails e and e.message == "Only a manager can close a vote."
   })
 }
