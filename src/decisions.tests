@@ -75,6 +75,40 @@ test "a download has the rows that match, and no cell that would run as a formul
   })
 }
 
+test "a download gives each basis its own name, beside the votes that it rests on"
+    with scenarios, test_tabs {
+  play(() => {
+    marta = manager_with_factors()
+    team = [copy marta, joined("ana"), joined("bruno"), joined("caio"), joined("duda")]
+    for (factor, yes, no, outcome) in [
+      (ruling, 3, 2, Outcome.approve),
+      (used_up, 1, 1, Outcome.approve),
+      (used_up, 2, 2, Outcome.approve),
+      (used_up, 2, 3, Outcome.approve),
+      (used_up, 1, 2, Outcome.refuse),
+    ] {
+      number = open_case(marta, "Oil", [factor])
+      for i in 0..yes + no {
+        vote(team[i], number, if i < yes { :approve } else { :refuse })
+      }
+
+      close_as(marta, number, outcome, reason: "Because")
+      wait(1s)
+    }
+
+    tab = marta.open_tab("/decisions")
+    tab.click("Download CSV")
+    lines = tab.downloads()[0].text().replace(`"`, "").lines().map(line => Text(line))
+    expect lines[1..].map(line => line.split(';').list()[4..9].join(";")) == [
+      "Refused;Overruled precedent;1;2;Stands",
+      "Approved;Precedent held;2;3;Overruled by #5",
+      "Approved;Followed precedent;2;2;Overruled by #5",
+      "Approved;Manager broke a tie;1;1;Overruled by #5",
+      "Approved;By majority;3;2;Stands",
+    ]
+  })
+}
+
 test "the table says when nothing has been closed" with scenarios, test_tabs {
   play(() => {
     tab = manager().open_tab("/decisions")

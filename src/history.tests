@@ -1,7 +1,7 @@
 // Plays a long random history against the real server, beside a plain model that's written from the
 // spec and shares no code with it.
 import random
-import server/scenarios { TestClient }
+import server/scenarios { TestClient, kill, start }
 import ./account { joined }
 import ./cases
 import ./closing { close_as }
@@ -11,6 +11,14 @@ import ./votes { vote }
 
 // Each side's three factors are the bits of a number.
 data ModelCase { number: Int, pros: Int, cons: Int, is_approved: Bool = false }
+
+// What a decided case's screen should say about it.
+data ModelRecord {
+  basis: Text,
+  cited: List<Int>,
+  followed_by: List<Int> = [],
+  overruled_by: Int? = none,
+}
 
 fn ModelCase.ticked(self) -> List<Int> {
   bits = @pros | (@cons << 3)
@@ -34,6 +42,24 @@ fn model_approves(binding: [ModelCase], yes: Int, no: Int) -> Bool {
   if 3 * against >= 2 * (yes + no) { not earlier.is_approved } else { earlier.is_approved }
 }
 
+fn model_basis(binding: [ModelCase], is_approved: Bool, yes: Int, no: Int) -> Text {
+  earlier = binding.first()
+    else return if yes == no { "Manager broke a tie" } else { "By majority" }
+  if earlier.is_approved != is_approved { return "Overruled precedent" }
+  if yes != no and is_approved != (yes > no) { "Precedent held" } else { "Followed precedent" }
+}
+
+fn record_of(reader: TestClient, number: Int) -> ModelRecord {
+  file = reader.send(Server.cases.one(number))
+  ruling = file.ruling else panic("it has been decided")
+  ModelRecord {
+    basis: ruling.basis.label,
+    cited: file.findings.governing.map(it => it.number).sorted(),
+    followed_by: file.followed_by,
+    overruled_by: ruling.overruled_by,
+  }
+}
+
 // Has from one to all of the team vote, and returns the votes to approve and to refuse.
 fn cast_votes(team: [TestClient], number: Int, count: Int, pattern: Int) -> (Int, Int) {
   var yes = 0
@@ -46,13 +72,14 @@ fn cast_votes(team: [TestClient], number: Int, count: Int, pattern: Int) -> (Int
   (yes, count - yes)
 }
 
-test "over a long history, the server finds and overrules what a plain model does" with scenarios {
+test "over a long history, the server finds, overrules and records what a plain model does"
+    with scenarios {
   set_time_limit(2m)
   seed = each(1, 2, 3)
   play(() => {
     marta = manager_with_factors()
     team = [copy marta, joined("ana"), joined("bruno"), joined("caio"), joined("duda")]
-    var rng = random.new(seed), standing = List<ModelCase>(), overruled = 0, held = 0
+    var rng = random.new(seed), standing = List<ModelCase>(), records = Map<Int, ModelRecord>()
     for number in 1..=60 {
       bits = 1 + rng.below(63)
       var case = ModelCase { number, pros: bits & 7, cons: bits >> 3 }
@@ -75,13 +102,29 @@ test "over a long history, the server finds and overrules what a plain model doe
 
       close_as(marta, number, if case.is_approved { :approve } else { :refuse }, reason: "Yes")
 
-      if yes != no and case.is_approved != (yes > no) { held += 1 }
-      overruled += binding.count(earlier => earlier.is_approved != case.is_approved)
+      records[number] = ModelRecord {
+        basis: model_basis(binding, case.is_approved, yes, no),
+        cited: binding.map(it => it.number),
+      }
+
+      for earlier in binding {
+        edit record = records[earlier.number]
+        if earlier.is_approved == case.is_approved {
+          record.followed_by.push(number)
+        } else {
+          record.overruled_by = number
+        }
+      }
+
       standing.retain(earlier => earlier.is_approved == case.is_approved or not earlier.binds(case))
       standing.push(case)
     }
 
-    // A history with neither of these would show little.
-    expect overruled > 0 and held > 0
+    kill()
+    start([])
+    for number, record in records { expect record_of(marta, number) == record }
+
+    // A history that lacked one of the five bases would show less.
+    expect Set.of(records.values().map(it => it.basis)).size == 5
   })
 }
