@@ -1,4 +1,5 @@
 // What a specialist says about a case.
+import ./factor { FactorId }
 import ./precedent { Facts }
 import ./reais { Reais }
 
@@ -20,6 +21,12 @@ pub data Description {
 
 // Has each factor once, in the order of the list, so that the same ticks are always equal.
 pub fn Description.in_order(self) -> Description {
+  // The case that's compared with earlier decisions has just the factors that were ticked.
+  claim every id: FactorId {
+    result.facts.favorable.has(id) == @facts.favorable.has(id)
+      and result.facts.unfavorable.has(id) == @facts.unfavorable.has(id)
+  }
+
   facts = Facts {
     favorable: Set.of(@facts.favorable).into_list().sorted(),
     unfavorable: Set.of(@facts.unfavorable).into_list().sorted(),

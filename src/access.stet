@@ -99,6 +99,8 @@ pub fn State.outcomes_pointed_to(self, _user: User, facts: Facts) -> List<Outcom
 
 // ## For other modules' claims, which never run
 
+pub spec fn State.saved_factor(self, id: FactorId) -> Factor? { @factors.row(id) }
+
 pub spec fn State.saved_case(self, number: CaseNumber) -> Case? { @cases.row(number) }
 
 pub spec fn State.saved_decision(self, number: CaseNumber) -> Decision? { @decisions.row(number) }

@@ -43,6 +43,14 @@ fn State.is_unopposed(self, proposed: Precedent) -> Bool {
 // The outcomes that standing decisions point to. They never contradict each other, so there's at
 // most one.
 fn State.pointed_to(self, facts: Facts) -> List<Outcome> {
+  claim every outcome: Outcome {
+    result.has(outcome) == any number: CaseNumber {
+      @decisions.row(number) is some(earlier)
+        and earlier.governs(facts)
+        and earlier.precedent.outcome == outcome
+    }
+  }
+
   var outcomes = List<Outcome>()
   if not @is_unopposed(Precedent { outcome: :refuse, facts }) { outcomes.push(:approve) }
   if not @is_unopposed(Precedent { outcome: :approve, facts }) { outcomes.push(:refuse) }
@@ -59,6 +67,23 @@ pub fn State.decide(
   reason: Reason,
   shown: [CaseNumber],
 ) {
+  // It overrules all that it contradicts, and leaves the rest alone.
+  claim if succeeds {
+    @decisions.row(number) is some(made) and every other: CaseNumber {
+      if other != number
+          and @decisions.row(other) is some(earlier)
+          and earlier.overruled_by is none {
+        identical(@decisions.row(other), (old self).decisions.row(other))
+          and not earlier.precedent.contradicts(made.precedent)
+      }
+    }
+  }
+
+  spec facts = (old self).cases.row(number)?.description.facts else Facts {}
+  claim if succeeds and (old self).is_consistent() and shown == (old self).governing(facts) {
+    record_is_true(old self, self)
+  }
+
   case = @case_to_close(tx, number)
   precedent = Precedent { outcome, facts: case.description.facts }
   @check_all_shown(precedent.facts, shown)
@@ -68,7 +93,11 @@ pub fn State.decide(
     fail calls.invalid("Say why, for whoever meets this decision later.", field: "reason")
   }
 
+  // The basis agrees with what governs the case, and all of that points one way.
+  prove (basis is :majority | :tie_break) == @governing(precedent.facts).is_empty()
+  prove (basis is :overruling) != @is_unopposed(precedent)
   proof no_case_is_governed_both_ways(self, precedent.facts)
+
   overrule(edit @decisions, @opposing(precedent), number)
   @decisions.insert(number, Decision {
     precedent,

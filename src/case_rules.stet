@@ -20,6 +20,25 @@ fn facts_are_listed(before: State, after: State) -> Bool {
   )
 }
 
+// A decision on no factors would govern every case that has nothing against its outcome.
+fn cases_have_factors(before: State, after: State) -> Bool {
+  after.cases.all_new_values(
+    before.cases,
+    case => case.description.facts,
+    facts => facts.favorable.size + facts.unfavorable.size > 0,
+  )
+}
+
+fn retired_factors_stay_unticked(before: State, after: State) -> Bool {
+  after.cases.all_changes(before.cases, (_, was, now) => {
+    (had, has) = (was?.description.facts else Facts {}, now?.description.facts else Facts {})
+    has.favorable.all(id => had.favorable.has(id) or after.is_in_use(id))
+      and has.unfavorable.all(id => had.unfavorable.has(id) or after.is_in_use(id))
+  })
+}
+
+fn State.is_in_use(self, id: FactorId) -> Bool { @factors.get(id)?.is_retired == false }
+
 fn cases_are_changed_by_authors(before: State, after: State, tx: Tx) -> Bool {
   after.cases.all_changes(before.cases, (_, was, now) => {
     is_untouched = was?.description == now?.description and now?.status != :withdrawn

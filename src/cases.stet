@@ -2,6 +2,7 @@
 import calls { Edit, Seen }
 import server/backend { Tx, User }
 import ../share/description { CaseNumber, Description }
+import ../share/factor { FactorId }
 import ../share/precedent { Facts }
 import ../share/voting { Tally }
 import ./account
@@ -105,6 +106,14 @@ export mutation withdraw(edit db: State, edit tx: Tx, number: CaseNumber, seen: 
 
 // A case may keep a retired factor that it already `had`.
 fn check_facts(db: State, user: User, facts: Facts, had: Facts = Facts {}) {
+  claim if succeeds {
+    every id: FactorId {
+      if db.saved_factor(id) is some(factor) and factor.is_retired {
+        had.on(factor.side).has(id) or not facts.on(factor.side).has(id)
+      }
+    }
+  }
+
   if facts.is_empty() {
     fail calls.invalid("Tick at least one factor, so that the case can be compared with others.")
   }

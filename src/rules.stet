@@ -37,6 +37,15 @@ pub State is saved_state.Stored {
     )
     proved require kept_listed
 
+    kept_ticked = tx.keeps_rule("a case has at least one factor", cases_have_factors(before, after))
+    proved require kept_ticked
+
+    kept_retired = tx.keeps_rule(
+      "a retired factor isn't newly ticked",
+      retired_factors_stay_unticked(before, after),
+    )
+    proved require kept_retired
+
     kept_edits = tx.keeps_rule(
       "only its author or a manager edits or withdraws a case",
       cases_are_changed_by_authors(before, after, tx),

@@ -130,6 +130,31 @@ test "a case's factors are on the list, each on its own side" {
     == "a case's factors are on the list, each on its own side"
 }
 
+test "a case has at least one factor" {
+  expect broken_rule("ana", db => db.cases.put(9, case_by("ana", Facts {})))
+    == "a case has at least one factor"
+  expect broken_rule("ana", db => db.cases.put(9, case_by("ana", Facts { unfavorable: [2] }))) == ""
+}
+
+fn retire(edit db: State, id: FactorId) {
+  _ = db.factors.update(id, factor => { factor.is_retired = true })
+}
+
+test "a retired factor isn't newly ticked" {
+  expect broken_rule("marta", db => {
+    retire(edit db, each(1, 2))
+    db.cases.put(9, case_by("marta", both_factors))
+  }) == "a retired factor isn't newly ticked"
+
+  // Case 1 already has factor 1, and gains factor 2.
+  for retired in [1, 2] {
+    expect broken_rule("marta", db => {
+      retire(edit db, retired)
+      db.cases.put(1, case_by("ana", both_factors))
+    }) == if retired == 1 { "" } else { "a retired factor isn't newly ticked" }
+  }
+}
+
 test "nobody casts or changes another's vote" {
   rule = "nobody casts or changes another's vote"
   expect broken_rule("ana", db => force_vote(edit db, 1, "ana", :refuse)) == ""
