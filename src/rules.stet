@@ -13,7 +13,9 @@ pub State is saved_state.Stored {
     State { names, factors, cases, decisions: _, remarks } = after
 
     own_name = names.all_changes(before.names, (member_id, _, _) => member_id == tx.user_id)
-    tx.guard_rule("only a manager can set someone else's name", own_name or is_manager(tx.role))
+    kept_names =
+      tx.keeps_rule("only a manager can set someone else's name", own_name or is_manager(tx.role))
+    proved require kept_names
 
     by_manager = factors.all_changes(before.factors, (_, _, _) => is_manager(tx.role))
     kept_by_manager = tx.keeps_rule("only a manager keeps the list of factors", by_manager)
