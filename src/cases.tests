@@ -125,6 +125,18 @@ test "only its author or a manager changes a case, and only while it's open" wit
   })
 }
 
+test "a case isn't withdrawn from a screen that's missing an edit" with scenarios {
+  play(() => {
+    (marta, ana) = (manager_with_factors(), joined("ana"))
+    oil = open_case(ana, "Oil", [used_up])
+    behind = marta.send(Server.cases.one(oil)).description
+    revise(ana, oil, it => { it.facts.favorable = [report] })
+    expect marta.send(Server.cases.withdraw(oil, Seen.of(behind))) fails e
+      and e.code == "changed_elsewhere"
+    expect marta.send(Server.cases.one(oil)).is_open
+  })
+}
+
 // ## Through the page
 
 test "a specialist describes a case, and a colleague finds it" with scenarios, test_tabs {

@@ -140,3 +140,14 @@ test "a manager who has been demoted can't close a vote that they had on their s
     expect rui.send(closing_oil) fails e and e.message == "Only a manager can close a vote."
   })
 }
+
+test "a member's name and account can't be taken away by inviting or withdrawing them"
+    with scenarios {
+  play(() => {
+    (marta, (ana, ana_id)) = (manager(), invited("ana"))
+    expect marta.send(Server.people.invite("Other", "ana@example.com", :manager)) fails _
+    expect marta.send(Server.people.withdraw(ana_id)) fails _
+    me = ana.send(Server.account.me())
+    expect me.name == "ana" and not me.is_manager
+  })
+}
