@@ -22,6 +22,7 @@ Each has the answer that the app uses today.
 
 ### Who may do what
 - A visitor sees nothing and changes nothing. Nobody gets an account without a manager's invitation.
+- Someone whose account is disabled is signed out, and can't get back in by a password or a link.
 - A specialist sees every factor, case, vote and decision. They can open a case, vote and comment,
   and can edit or withdraw an open case of their own.
 - A manager can do all of that, and can edit or withdraw anyone's open case. Only a manager keeps the
@@ -85,4 +86,5 @@ Each has the answer that the app uses today.
   for one other.
 - The totals of approved and refused credits include overruled decisions, and ignore the table's
   filters. The spreadsheet has just the rows that match them.
+- A mailed link works once. An invitation's lasts a week, and one for a forgotten password an hour.
 - Nobody can change their name to a colleague's.

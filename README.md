@@ -13,23 +13,42 @@ Open http://127.0.0.1:8081 and sign in. That account is the first manager. Put y
     stet test --scripts     # runs the tests, and those that start the built server
 
 ## What's proved
-These hold for every mutation, including any that's added later (src/rules.stet). The proofs take Stet's store on trust.
-- No case is decided against a standing decision that governs it, unless at least two-thirds of its votes agree and a reason is given. Where none governs, no case is decided against its majority.
+These hold for every mutation, including any that's added later (src/rules.stet).
+- No case is decided against a standing decision that governs it, unless at least two-thirds of its votes agree and a reason is given. No case is decided against two-thirds of its votes, and where none governs, none is decided against its majority.
 - No two standing decisions contradict each other, so no case is governed both ways.
-- A vote is only closed by a manager, in their own name, and only if their screen reports every decision that governs the case. That the page reports just what it shows is only tested.
-- A decision has its case's facts and votes, and at least one vote. It never changes, except to be marked as overruled by a new decision that contradicts it.
+- A decision's basis is true of its votes and of what governed it, as NOTES.md defines each of the five. Breaking a tie takes a reason.
+- A decision cites every decision that governed its case, and no other. If it's an overruling, it ended just those, and otherwise it went their way and ended none.
+- A vote is only closed by a manager, in their own name.
+- A decision has its case's facts and votes, and at least one vote. It begins as standing, and never changes, except to be marked as overruled by a new decision that contradicts it.
 - Nobody casts or changes another's vote, except that changing a case's factors, state or amount clears them all. Only its author or a manager can edit or withdraw a case, and a closed one never changes.
-- A case or a comment stays in the name of whoever wrote it.
-- Only a manager changes the factors, none changes sides or is deleted, and a case has each on its own side.
+- A case or a comment stays in the name of whoever wrote it, and only a manager can set someone else's name.
+- Only a manager changes the factors, and none changes sides or is deleted. A case has at least one, each on its own side, and never gains one that's retired.
+
+These are proved of what passes between a screen and the server (src/cases.stet, src/votes.stet and src/closing.stet).
+- An open case's screen is sent every decision that governs it, once each, and those are the ones that it's given to report back.
+- A vote is accepted exactly when the case is open, and its voter's screen reports the case and its governing decisions as they now are. So it's refused if the facts have changed since they saw them.
+- A close is refused on the same terms, and a decision records the facts and the governing decisions that the manager's screen reported. A manager who is up to date can close in any way that their screen offers, given a reason if that way needs one.
+- No other mutation can call the functions that add a vote or a decision.
 
 These are proved of the functions in share/.
 - A decision governs exactly the cases that the spec says. A comparison has a factor that sets the case apart exactly when the decision doesn't govern it.
-- Two-thirds of the votes are always enough to overrule. A case with a vote always has an outcome that's allowed, and has two only in a tie that no decision governs. That closing it then succeeds is only tested.
+- Two-thirds of the votes are always enough to overrule. A case with a vote always has an outcome that's allowed, and has two only in a tie that no decision governs.
+- Putting a case's factors in order neither adds one nor drops one.
+
+### Where the proofs stop
+- **At the page.** The server only knows what a screen reports. That the page draws all of it, and reports nothing that it hasn't drawn, is only tested.
+- **At rows that were already saved.** The rules are about changes, so they say nothing of rows from another release or a backup. The exception is that standing decisions agree. A start checks that, and it's proved that any rows which pass the check do agree. But the store only runs it if another build may have saved the rows, and an operator can skip it in an emergency. The proofs that no case is governed both ways, and that an overruling ended all that it cites, rest on it.
+- **At the state module.** Code that's added to src/state.stet or its parts could write a vote or a decision without looking at a screen. The rules in src/rules.stet would still hold.
+- **At Stet's libraries.** The proofs trust the store, and that sign-in gives the right user and role. They say nothing of a call that panics, or whose save fails.
+
+## What's checked at run time
+Each change is also checked against the rules in src/rules.stet, and saves nothing if it breaks one. A release doesn't start on saved decisions that contradict each other.
 
 ## What's only tested
-- Everything that the page shows, including the warnings, the near misses, the totals and the spreadsheet.
-- That a visitor sees nothing, and that only a manager sees email addresses, invites people and gives roles.
-- That a vote or an edit from a screen that's out of date is refused, that a tie needs a reason, and that a retired factor can't be newly ticked.
+- Everything that the page shows, including the warnings, the closing dialog, the near misses, "Followed by", the totals and the spreadsheet.
+- That a visitor, or someone whose account is disabled, sees nothing and changes nothing, and that only a manager sees email addresses, invites people and gives roles.
+- That an account takes an invitation, and that a mailed link works once, for its own person and for a limited time.
+- That a valid case, edit, comment or factor is accepted and saved as it was typed, that an edit or a withdrawal from a screen that's out of date is refused, and that nobody renames themselves or a factor to a name that's in use.
 - Races, lost replies, crashes and restarts, random histories against a plain model, and 1,000 decisions in the built server.
 
 ## Where things are
