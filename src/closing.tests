@@ -1,11 +1,12 @@
 import test_tabs { css }
 import server/scenarios { TestClient, becomes_true, wait }
 import ./account { joined }
-import ./cases
+import ./cases { revise }
 import ./docket
 import ./main { play }
 import ./team {
   assessed, bad_invoice, late, manager_with_factors, open_case, report, ruling, used_up,
+  whole_reais,
 }
 import ./votes { vote }
 import ../share/factor { FactorId }
@@ -299,5 +300,26 @@ test "a close that's overtaken by a decision is refused, and the screen catches 
     expect becomes_true(15s, () => tab.is_visible("Overrule and refuse"))
     expect tab.is_disabled("Overrule and refuse")
     expect marta.send(Server.cases.one(oil)).ruling is none
+  })
+}
+
+test "an edit that brings a decision to an open dialog isn't hidden behind it"
+    with scenarios, test_tabs {
+  play(() => {
+    (marta, ana) = (manager_with_factors(), joined("ana"))
+    _ = decided(marta, "Bricks", [ruling], :approve)
+    oil = open_case(ana, "Oil", [used_up])
+    vote(ana, oil, :approve)
+    tab = marta.open_tab("/cases/{oil}")
+    tab.click("Close the vote")
+    revise(ana, oil, it => {
+      it.facts.favorable.push(ruling)
+      it.amount = whole_reais(9_000_000)
+    })
+
+    vote(ana, oil, :approve)
+    expect becomes_true(15s, () => tab.has_text(css("dialog"), "following #1"))
+    expect tab.has_text(css("dialog .changed"), "The case was edited")
+    expect tab.has_text(css("dialog"), "R$ 9.000.000,00")
   })
 }
