@@ -323,3 +323,49 @@ test "an edit that brings a decision to an open dialog isn't hidden behind it"
     expect tab.has_text(css("dialog"), "R$ 9.000.000,00")
   })
 }
+
+// The manager's "I've read it" covers everything that has changed, so the dialog has to tell it
+// all.
+test "an open dialog names each change in any mix of them, and shows an edited case"
+    with scenarios, test_tabs {
+  set_time_limit(2m)
+  edited = each("", "Cutting oil", "Bought in 2026.", "Bahia", "R$ 9.000,00", "Report")
+  (gains_decision, loses_decision, turns) =
+    (each(false, true), each(false, true), each(false, true))
+  play(() => {
+    marta = manager_with_factors()
+    _ = decided(marta, "Bricks", [ruling], :approve)
+    oil = open_case(marta, "Oil", [used_up, ruling])
+    vote(marta, oil, :approve)
+    tab = marta.open_tab("/cases/{oil}")
+    tab.click("Close the vote")
+
+    var expected = List<Text>()
+    if edited != "" { expected.push("The case was edited, and is shown above.") }
+    revise(marta, oil, it => match edited {
+      "Cutting oil" => it.title = "Cutting oil"
+      "Bought in 2026." => it.summary = edited
+      "Bahia" => it.uf = :ba
+      "R$ 9.000,00" => it.amount = whole_reais(9_000)
+      "Report" => it.facts.favorable.push(report)
+      else => {}
+    })
+
+    if gains_decision {
+      expected.push("#{decided(marta, "Gloves", [used_up], :approve)} began to govern the case.")
+    }
+
+    if loses_decision {
+      _ = decided(marta, "More bricks", [ruling], :refuse)
+      expected.push("#1 no longer governs the case.")
+    }
+
+    vote(marta, oil, if turns { :refuse } else { :approve })
+    if turns or (loses_decision and not gains_decision) { expected.push("The result changed.") }
+
+    wait(15s)
+    expect tab.texts(css("dialog .changed li")) == expected
+    expect tab.count(css("dialog .edited-case")) == if edited == "" { 0 } else { 1 }
+    expect edited == "" or tab.has_text(css("dialog .edited-case"), edited)
+  })
+}
