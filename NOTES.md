@@ -71,7 +71,8 @@ Each has the answer that the app uses today.
   cast again.
 - Nobody can vote from a screen that's missing an edit to the case, or a decision that governs it.
 - A vote that arrives while the manager is closing only stops them if it changes the result. They
-  then have to say that they've read the change, as they do for an edit or a new decision.
+  then have to say that they've read the change, as they do for an edit, or a decision that begins or
+  stops governing. The dialog names each change, and shows an edited case in full.
 - A case needs at least one factor, a state and an amount. An amount is typed as "12.500,00", and
   one that could be misread, such as "12.50", is refused.
 - Rewording a case's title or background keeps its votes. Each edit and withdrawal is noted in its

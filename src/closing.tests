@@ -239,7 +239,7 @@ test "a decision that appears in an open dialog has to be acknowledged" with sce
     _ = decided(marta, "Weak", [used_up], :approve)
     expect becomes_true(15s, () => tab.texts(css("dialog .earlier a")) == ["#2 Weak"])
 
-    expect tab.is_visible("While this was open, #2 began to govern the case.")
+    expect tab.is_visible("#2 began to govern the case.")
     expect tab.is_disabled("Approve the credit")
     tab.click("I've read it")
     tab.click("Approve the credit")
@@ -260,12 +260,12 @@ test "decisions that join others in an open dialog are listed, and acknowledged 
     _ = decided(marta, "Weak", [used_up], :approve)
     _ = decided(marta, "Weaker", [used_up, late], :approve)
     expect becomes_true(15s, () => tab.count(css("dialog .earlier")) == 3)
-    expect tab.is_visible("While this was open, #3 and #4 began to govern the case.")
+    expect tab.is_visible("#3 and #4 began to govern the case.")
     tab.click("I've read it")
 
     _ = decided(marta, "Weakest", [used_up, bad_invoice, late], :approve)
     expect becomes_true(15s, () => tab.is_disabled("Approve the credit"))
-    expect tab.is_visible("While this was open, #5 began to govern the case.")
+    expect tab.is_visible("#5 began to govern the case.")
     expect tab.texts(css("dialog .earlier a")) == ["#1 Twin", "#3 Weak", "#4 Weaker", "#5 Weakest"]
   })
 }
@@ -280,7 +280,7 @@ test "a late vote can't swap the button under the manager's pointer" with scenar
     vote(ana, oil, :approve)
     expect becomes_true(15s, () => tab.is_visible("Approve the credit"))
     expect tab.is_disabled("Approve the credit")
-    expect tab.is_visible("The case or its result changed while this was open.")
+    expect tab.is_visible("The result changed.")
   })
 }
 

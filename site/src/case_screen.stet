@@ -2,7 +2,7 @@
 import calls
 import locale
 import widgets/dialog
-import ../../share/description { CaseNumber, Description }
+import ../../share/description { CaseNumber }
 import ../../src/cases { CaseFile }
 import ../../src/discussion
 import ../../src/factors { ListedFactor }
@@ -10,7 +10,7 @@ import ../../src/people
 import ./close_dialog { CloseButton }
 import ./decision_card { DecisionCard }
 import ./discussion_panel { Discussion }
-import ./facts { FactLists }
+import ./facts { FactsCard }
 import ./layout { Shell }
 import ./outlook { Outlook }
 import ./precedent_panel { PastPanel, PrecedentPanel }
@@ -93,11 +93,4 @@ view Substance(file: CaseFile, listed: List<ListedFactor>) {
     <FactsCard about={file.description} listed={listed}/>
     <PrecedentPanel findings={file.findings} listed={listed}/>
   }
-}
-
-view FactsCard(about: Description, listed: List<ListedFactor>) {
-  <div class="card stack">
-    if not about.summary.is_blank() { <p class="typed">{about.summary}</p> }
-    <FactLists facts={about.facts} listed={listed}/>
-  </div>
 }

@@ -3,11 +3,14 @@ import calls { Seen }
 import icons { Icon }
 import locale
 import widgets/dialog
+import ../../share/description { Description }
 import ../../share/voting { Closing }
 import ../../src/cases { CaseFile }
 import ../../src/closing { Review }
 import ../../src/factors { ListedFactor }
 import ../../src/people { Colleague }
+import ../../src/votes { Ballot }
+import ./facts { FactsCard }
 import ./layout { LongField }
 import ./outlook { Outlook, numbered }
 import ./precedent_panel { DecisionList }
@@ -50,6 +53,9 @@ view CloseDialog(file: CaseFile, team: List<Colleague>, listed: List<ListedFacto
     <h2>"Close the vote on #{file.number}"</h2>
     // allow(unchecked-edit): a refresh doesn't change `acknowledged`, which only the manager does.
     <form on.submit={await Server.closing.close(Seen.of(@acknowledged), form)}>
+      if @acknowledged.ballot.description != file.description {
+        <EditedCase about={file.description} listed={listed}/>
+      }
       <Briefing file={file} team={team} listed={listed}/>
       <LongField
         label={if @needs_reason { "Reason" } else { "Reason (optional)" }}
@@ -62,7 +68,12 @@ view CloseDialog(file: CaseFile, team: List<Colleague>, listed: List<ListedFacto
       <footer>
         if @has_changed {
           <div class="alert warning row changed" role="alert">
-            <span>{what_changed(@acknowledged, file.review)}</span>
+            <div>
+              <strong>"While this was open:"</strong>
+              <ul>
+                for change in changes(@acknowledged, file.review) { <li>{change}</li> }
+              </ul>
+            </div>
             <button type="button" on.click={@acknowledged = file.review}>"I've read it"</button>
           </div>
         }
@@ -97,10 +108,38 @@ view Briefing(file: CaseFile, team: List<Colleague>, listed: List<ListedFactor>)
   />
 }
 
-fn what_changed(was: Review, now: Review) -> Text {
-  added = now.ballot.governing.filter(number => not was.ballot.governing.has(number))
-  if added.is_empty() { return "The case or its result changed while this was open." }
-  "While this was open, {numbered(added)} began to govern the case."
+// The dialog covers the case's own screen, so an edit can't be read there.
+view EditedCase(about: Description, listed: List<ListedFactor>) {
+  <div class="stack edited-case">
+    <hgroup>
+      <h3>{about.title}</h3>
+      <p>"{about.uf.label} · R$ {about.amount}"</p>
+    </hgroup>
+    <FactsCard about={about} listed={listed}/>
+  </div>
+}
+
+// One press acknowledges the whole Review, so each part of it that has changed gets a sentence.
+fn changes(was: Review, now: Review) -> List<Text> {
+  // A new field won't compile until it's listed here.
+  Review { ballot, closings } = now
+  Ballot { number: _, description, governing } = ballot
+  added = governing.filter(number => not was.ballot.governing.has(number))
+  ended = was.ballot.governing.filter(number => not governing.has(number))
+
+  var sentences = List<Text>()
+  if description != was.ballot.description {
+    sentences.push("The case was edited, and is shown above.")
+  }
+
+  if not added.is_empty() { sentences.push("{numbered(added)} began to govern the case.") }
+  if not ended.is_empty() {
+    verb = if ended.size == 1 { "governs" } else { "govern" }
+    sentences.push("{numbered(ended)} no longer {verb} the case.")
+  }
+
+  if closings != was.closings { sentences.push("The result changed.") }
+  sentences
 }
 
 view ConfirmButton(closing: Closing, is_disabled: Bool) {

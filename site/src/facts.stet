@@ -1,5 +1,6 @@
-// A case's factors, by name.
+// A case's background, and its factors by name.
 import icons { Icon }
+import ../../share/description { Description }
 import ../../share/factor { FactorId, Side }
 import ../../share/precedent { Facts }
 import ../../src/factors { ListedFactor }
@@ -9,7 +10,14 @@ pub fn factor_name(listed: [ListedFactor], id: FactorId) -> Text {
   listed.first_where(it => it.id == id)?.wording.name else "Factor {id}"
 }
 
-pub view FactLists(facts: Facts, listed: List<ListedFactor>) {
+pub view FactsCard(about: Description, listed: List<ListedFactor>) {
+  <div class="card stack">
+    if not about.summary.is_blank() { <p class="typed">{about.summary}</p> }
+    <FactLists facts={about.facts} listed={listed}/>
+  </div>
+}
+
+view FactLists(facts: Facts, listed: List<ListedFactor>) {
   <div class="sides">
     for side in Side.all {
       <div class="facts {side.name}">
