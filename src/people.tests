@@ -1,6 +1,6 @@
 import calls { Edit, Seen }
-import test_tabs { open_tab }
-import server/scenarios { TestClient, anonymous, becomes_true, checkpoint, wait }
+import test_tabs { css, open_tab }
+import server/scenarios { TestClient, anonymous, becomes_true, checkpoint, kill, start, wait }
 import ./account { mailed_code, manager, signed_in }
 import ./cases
 import ./closing { review_of }
@@ -149,5 +149,36 @@ test "a member's name and account can't be taken away by inviting or withdrawing
     expect marta.send(Server.people.withdraw(ana_id)) fails _
     me = ana.send(Server.account.me())
     expect me.name == "ana" and not me.is_manager
+  })
+}
+
+test "nobody is invited under a colleague's name, but one can be invited again under their own"
+    with scenarios, test_tabs {
+  play(() => {
+    (marta, _) = (manager(), invited("ana"))
+    (tab, since) = (marta.open_tab("/people"), checkpoint())
+    tab.type("Their name", "Ana")
+    tab.type("Their email", "bo@example.com")
+    tab.click("Invite")
+    wait(30s)
+    expect marta.send(Server.people.list()).map(it => it.name) == ["Manager", "ana"]
+    expect since.outgoing_calls("MAIL bo@example.com").is_empty()
+    expect tab.texts(css(".field-error")) == ["A colleague already goes by that name."]
+
+    for _ in 0..2 {
+      marta.send(Server.people.invite("Bo", "bo@example.com", :specialist))
+    }
+  })
+}
+
+test "each manager whom the settings add has a name of their own" with scenarios {
+  play(() => {
+    for name in ["rui", "vera"] {
+      kill()
+      start(["ADMIN_EMAIL={name}@example.com"])
+    }
+
+    expect signed_in("vera").send(Server.people.list()).map(it => it.name)
+      == ["Manager", "Manager 2", "Manager 3"]
   })
 }
