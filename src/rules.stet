@@ -17,6 +17,14 @@ pub State is saved_state.Stored {
       tx.keeps_rule("only a manager can set someone else's name", own_name or is_manager(tx.role))
     proved require kept_names
 
+    are_free = names.all_changes(before.names, (member_id, was, now) => {
+      name = now else return true
+      was == name or after.is_free_name(member_id, name)
+    })
+
+    kept_apart = tx.keeps_rule("nobody is given a colleague's name", are_free)
+    proved require kept_apart
+
     by_manager = factors.all_changes(before.factors, (_, _, _) => is_manager(tx.role))
     kept_by_manager = tx.keeps_rule("only a manager keeps the list of factors", by_manager)
     proved require kept_by_manager

@@ -8,6 +8,7 @@ part decision_rules
 part rules
 
 import calls
+import unicode
 import server/backend { User }
 import server/members
 import server/saved_state { Tx }
@@ -118,6 +119,19 @@ pub fn State.lists_all(self, facts: Facts) -> Bool {
 
   facts.favorable.all(id => @factors.get(id)?.side == :favorable)
     and facts.unfavorable.all(id => @factors.get(id)?.side == :unfavorable)
+}
+
+// Whether nobody but this member goes by the name.
+pub fn State.is_free_name(self, member_id: Str, name: Str) -> Bool {
+  // The rules and the code both call this, so only this claim would notice a mistake in it.
+  claim result == every other: Text {
+    if other != member_id and @names.row(other) is some(taken) {
+      unicode.name_key(taken) != unicode.name_key(name)
+    }
+  }
+
+  wanted = unicode.name_key(name)
+  @names.all().to_map().all((id, taken) => id == member_id or unicode.name_key(taken) != wanted)
 }
 
 // ## Changing rows

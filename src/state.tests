@@ -40,6 +40,7 @@ const both_factors = Facts { favorable: [1], unfavorable: [2] }
 // - Cases 5 and 6 are tied. Nothing governs case 5, and case 6 has the same facts as case 2.
 fn sample_state() -> State {
   var sample = State {}
+  sample.names.put("bruno", "Bruno")
   for side in Side.all { _ = sample.add_factor(factor_on(side)) }
   sample.cases.put(1, case_by("ana"))
   force_vote(edit sample, 1, "ana", :approve)
@@ -102,6 +103,15 @@ test "only a manager can set someone else's name" {
   expect broken_rule(each("ana", "marta"), db => db.names.put("ana", "Ana")) == ""
   expect broken_rule("bruno", db => db.names.put("ana", "Ana"))
     == "only a manager can set someone else's name"
+}
+
+test "nobody is given a colleague's name" {
+  rule = "nobody is given a colleague's name"
+  expect broken_rule(each("ana", "marta"), db => db.names.put("ana", "BRUNO")) == rule
+  expect broken_rule("bruno", db => db.names.put("bruno", "BRUNO")) == ""
+  expect broken_rule("marta", db => {
+    for id in ["caio", "duda"] { db.names.put(id, "New") }
+  }) == rule
 }
 
 test "only a manager keeps the list of factors" {
