@@ -28,6 +28,7 @@ Each has the answer that the app uses today.
 - A manager can do all of that, and can edit or withdraw anyone's open case. Only a manager keeps the
   list of factors, closes a vote, invites people and gives out roles.
 - Nobody opens a case, votes, comments or decides in someone else's name.
+- Nobody is given a colleague's name, or takes it, even if that colleague has left.
 
 ### Earlier decisions
 - An approval governs any case that has all of its favorable factors and no additional unfavorable
@@ -88,4 +89,5 @@ Each has the answer that the app uses today.
 - The totals of approved and refused credits include overruled decisions, and ignore the table's
   filters. The spreadsheet has just the rows that match them.
 - A mailed link works once. An invitation's lasts a week, and one for a forgotten password an hour.
-- Nobody can change their name to a colleague's.
+- A manager whom the server's settings add is called "Manager", or "Manager 2" and so on if that's
+  taken, until they choose a name.

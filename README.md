@@ -21,7 +21,7 @@ These hold for every mutation, including any that's added later (src/rules.stet)
 - A vote is only closed by a manager, in their own name.
 - A decision has its case's facts and votes, and at least one vote. It begins as standing, and never changes, except to be marked as overruled by a new decision that contradicts it.
 - Nobody casts or changes another's vote, except that changing a case's factors, state or amount clears them all. Only its author or a manager can edit or withdraw a case, and a closed one never changes.
-- A case or a comment stays in the name of whoever wrote it, and only a manager can set someone else's name.
+- A case or a comment stays in the name of whoever wrote it, only a manager can set someone else's name, and nobody is given one that a colleague has.
 - Only a manager changes the factors, and none changes sides or is deleted. A case has at least one, each on its own side, and never gains one that's retired.
 
 These are proved of what passes between a screen and the server (src/cases.stet, src/votes.stet and src/closing.stet).
@@ -48,7 +48,7 @@ Each change is also checked against the rules in src/rules.stet, and saves nothi
 - Everything that the page shows, including the warnings, the closing dialog, the near misses, "Followed by", the totals and the spreadsheet.
 - That a visitor, or someone whose account is disabled, sees nothing and changes nothing, and that only a manager sees email addresses, invites people and gives roles.
 - That an account takes an invitation, and that a mailed link works once, for its own person and for a limited time.
-- That a valid case, edit, comment or factor is accepted and saved as it was typed, that an edit or a withdrawal from a screen that's out of date is refused, and that nobody renames themselves or a factor to a name that's in use.
+- That a valid case, edit, comment or factor is accepted and saved as it was typed, that an edit or a withdrawal from a screen that's out of date is refused, and that no two factors in use share a name.
 - Races, lost replies, crashes and restarts, random histories against a plain model, and 1,000 decisions in the built server.
 
 ## Where things are

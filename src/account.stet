@@ -1,6 +1,5 @@
 // Signing in, and a user's own account. Nobody joins by themselves: see people.stet.
 import calls { Edit }
-import unicode
 import server/backend { Password, Session, User }
 import ./state { database, State }
 
@@ -16,18 +15,8 @@ export query me(user: User, db: State) -> Me {
 
 export mutation rename(user: User, edit db: State, name: Edit<UserName>) -> UserName {
   new_name = name.over(name_of(db, user.id))
-  if is_anothers_name(db, user.id, new_name) {
-    fail calls.invalid("A colleague already goes by that name.")
-  }
-
-  db.names.put(user.id, new_name)
+  db.set_name(user.id, new_name)
   new_name
-}
-
-// Votes and comments are shown by name, so nobody may take a colleague's.
-fn is_anothers_name(db: State, user_id: Str, name: Str) -> Bool {
-  wanted = unicode.name_key(name)
-  db.names.all().to_map().any((id, taken) => id != user_id and unicode.name_key(taken) == wanted)
 }
 
 export mutation sign_in(edit session: Session, email: Text, password: Password) by anyone {

@@ -50,6 +50,10 @@ test "the first manager puts her own name in place of the default" with scenario
   play(() => {
     tab = manager().open_tab("/account")
     expect tab.value("Your name") == "Manager"
+    _ = joined("ana")
+    tab.type("Your name", "Ana")
+    tab.click("Change name")
+    expect tab.is_visible("A colleague already goes by that name.")
     tab.type("Your name", "Marta Reis")
     tab.click("Change name")
     expect manager().send(Server.account.me()).name == "Marta Reis"

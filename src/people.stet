@@ -21,8 +21,19 @@ pub fn add_first_manager() {
     "ADMIN_PASSWORD",
     database,
     Role.manager.rank(),
-    (draft, manager) => { draft.state.names.insert(manager.id, "Manager") },
+    (draft, manager) => { name_manager(edit draft.state, manager.id) },
   )
+}
+
+// They can choose a better name once they've signed in.
+fn name_manager(edit db: State, id: Str) {
+  var name: UserName = "Manager", count = 1
+  while not db.is_free_name(id, name) {
+    count += 1
+    name = "Manager {count}"
+  }
+
+  db.names.insert(id, name)
 }
 
 pub data Person {
@@ -72,7 +83,7 @@ Invitation is backend.Change {
   fn save(self, staff: Staff, edit db: State, edit tx: Tx) {
     member = password_reset.invite(edit tx, @email, members.as_staff(staff), database)
     members.set_role(edit tx, member.id, @role.rank(), members.as_staff(staff), database)
-    db.names.put(member.id, @name)
+    db.set_name(member.id, @name)
   }
 }
 

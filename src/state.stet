@@ -136,6 +136,15 @@ pub fn State.is_free_name(self, member_id: Str, name: Str) -> Bool {
 
 // ## Changing rows
 
+// Votes, comments and decisions are shown by name, so nobody may have a colleague's.
+pub fn State.set_name(edit self, member_id: Str, name: UserName) {
+  if not @is_free_name(member_id, name) {
+    fail calls.invalid("A colleague already goes by that name.", field: "name")
+  }
+
+  @names.put(member_id, name)
+}
+
 // Factors are numbered from 1, and none is ever removed.
 pub fn State.add_factor(edit self, take factor: Factor) -> FactorId {
   id = @factors.size() + 1
