@@ -132,7 +132,10 @@ fn changes(was: Review, now: Review) -> List<Text> {
     sentences.push("The case was edited, and is shown above.")
   }
 
-  if not added.is_empty() { sentences.push("{numbered(added)} began to govern the case.") }
+  if not added.is_empty() {
+    sentences.push("{numbered(added)} began to govern the case.")
+  }
+
   if not ended.is_empty() {
     verb = if ended.size == 1 { "governs" } else { "govern" }
     sentences.push("{numbered(ended)} no longer {verb} the case.")
