@@ -68,3 +68,12 @@ test "nobody can take a colleague's name" with scenarios {
     expect ana.send(Server.account.rename(Edit.of("ana", "Ana"))) == "Ana"
   })
 }
+
+test "a second space doesn't make a colleague's name another one" with scenarios {
+  play(() => {
+    (ana, bo) = (joined("ana"), joined("bo"))
+    _ = ana.send(Server.account.rename(Edit.of("ana", "Ana Silva")))
+    expect bo.send(Server.account.rename(Edit.of("bo", "Ana  Silva"))) fails e
+      and e.message == "A colleague already goes by that name."
+  })
+}

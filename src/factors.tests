@@ -35,6 +35,15 @@ test "two factors can't share a name, even on different sides" with scenarios, t
   })
 }
 
+test "a name that was pasted with a no-break space is still the same factor's" with scenarios {
+  play(() => {
+    marta = manager()
+    _ = marta.send(Server.factors.add(:favorable, Wording { name: "Used up" }))
+    expect marta.send(Server.factors.add(:favorable, Wording { name: "Used\u{a0}up" })) fails e
+      and e.message == "There's already a factor with that name."
+  })
+}
+
 test "a reworded factor shows what it was once called" with scenarios, test_tabs {
   play(() => {
     marta = manager()
