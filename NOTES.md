@@ -89,5 +89,7 @@ Each has the answer that the app uses today.
 - The totals of approved and refused credits include overruled decisions, and ignore the table's
   filters. The spreadsheet has just the rows that match them.
 - A mailed link works once. An invitation's lasts a week, and one for a forgotten password an hour.
+- Two people's names, or two factors', are the same if they differ only in case, spacing or
+  invisible characters. Accents count.
 - A manager whom the server's settings add is called "Manager", or "Manager 2" and so on if that's
   taken, until they choose a name.

@@ -1,8 +1,8 @@
 // The manager's list of factors.
 import calls { Edit }
-import unicode
 import server/backend { Tx, User }
 import ../share/factor { FactorId, Side, Wording }
+import ./names { name_key }
 import ./state { Factor, State }
 
 pub data ListedFactor {
@@ -63,9 +63,9 @@ export mutation set_retired(
 // With two factors of one name, like cases could be ticked differently, and never be compared. A
 // retired factor's name is free, so that one that was put on the wrong side can be replaced.
 fn check_name_is_free(db: State, user: User, name: Str, except: FactorId? = none) {
-  wanted = unicode.name_key(name)
+  wanted = name_key(name)
   for id, other in db.factor_list(user) {
-    if id != except and not other.is_retired and unicode.name_key(other.wording.name) == wanted {
+    if id != except and not other.is_retired and name_key(other.wording.name) == wanted {
       fail calls.invalid("There's already a factor with that name.", field: "name")
     }
   }

@@ -33,6 +33,11 @@ fn Spelling.typed(self) -> Text {
   if @is_upper { name.upper_ascii() } else { name }
 }
 
+// The scene below is too slow to try many spellings.
+test "every spelling of a name has its key" (spelling: Spelling) {
+  expect name_key(spelling.typed()) == "ana maria"
+}
+
 test "no person or factor can be given a name that looks like another's" (spelling: Spelling)
     with scenarios {
   set_time_limit(2m)

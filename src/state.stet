@@ -8,7 +8,6 @@ part decision_rules
 part rules
 
 import calls
-import unicode
 import server/backend { User }
 import server/members
 import server/saved_state { Tx }
@@ -17,6 +16,7 @@ import ../share/description { CaseNumber, Description }
 import ../share/factor { FactorId, Side, Wording }
 import ../share/precedent { Facts, Outcome, Precedent }
 import ../share/voting { Basis, Tally }
+import ./names { name_key }
 import ./roles { Role }
 
 pub type UserName = Text
@@ -125,13 +125,11 @@ pub fn State.lists_all(self, facts: Facts) -> Bool {
 pub fn State.is_free_name(self, member_id: Str, name: Str) -> Bool {
   // The rules and the code both call this, so only this claim would notice a mistake in it.
   claim result == every other: Text {
-    if other != member_id and @names.row(other) is some(taken) {
-      unicode.name_key(taken) != unicode.name_key(name)
-    }
+    if other != member_id and @names.row(other) is some(taken) { name_key(taken) != name_key(name) }
   }
 
-  wanted = unicode.name_key(name)
-  @names.all().to_map().all((id, taken) => id == member_id or unicode.name_key(taken) != wanted)
+  wanted = name_key(name)
+  @names.all().to_map().all((id, taken) => id == member_id or name_key(taken) != wanted)
 }
 
 // ## Changing rows
