@@ -87,6 +87,17 @@ test "a retired factor goes last, and comes back unless its name has been taken"
   })
 }
 
+test "a retired factor's guidance can be changed once another has its name" with scenarios {
+  play(() => {
+    (marta, wording) = (manager(), Wording { name: "Report" })
+    misplaced = marta.send(Server.factors.add(:unfavorable, wording))
+    marta.send(Server.factors.set_retired(misplaced, true))
+    _ = marta.send(Server.factors.add(:favorable, wording))
+    explained = Wording { ..wording, guidance: "This was put on the wrong side." }
+    expect marta.send(Server.factors.reword(misplaced, Edit.of(wording, explained))) == explained
+  })
+}
+
 test "a specialist can't change the list, and a visitor can't see it" with scenarios {
   play(() => {
     (ana, wording) = (joined("ana"), Wording { name: "Report" })
