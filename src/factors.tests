@@ -98,6 +98,26 @@ test "a retired factor's guidance can be changed once another has its name" with
   })
 }
 
+test "a rewording is refused just when it takes a new name that's in use" with scenarios {
+  (name, is_refused) = each(("Report", false), ("New", false), ("Retired", false), ("Ruling", true))
+  stage = each("in use", "retired", "replaced")
+  play(() => {
+    (marta, was) = (manager(), Wording { name: "Report" })
+    for listed in ["Report", "Ruling", "Retired"] {
+      _ = marta.send(Server.factors.add(:favorable, Wording { name: listed }))
+    }
+
+    marta.send(Server.factors.set_retired(3, true))
+    if stage != "in use" { marta.send(Server.factors.set_retired(1, true)) }
+    if stage == "replaced" { _ = marta.send(Server.factors.add(:unfavorable, was)) }
+
+    now = Wording { name, guidance: "Tick it if…" }
+    reply = marta.post_call(Server.factors.reword(1, Edit.of(was, now)))
+    expect reply.status() == if is_refused { 400 } else { 200 }
+    expect marta.send(Server.factors.list())[0].wording == if is_refused { was } else { now }
+  })
+}
+
 test "a specialist can't change the list, and a visitor can't see it" with scenarios {
   play(() => {
     (ana, wording) = (joined("ana"), Wording { name: "Report" })
