@@ -41,8 +41,11 @@ export mutation reword(
 ) -> Wording {
   var saved = db.factor_to_change(tx, id)
   wording = change.over(saved.wording)
-  check_name_is_free(db, user, wording.name, except: id)
-  if wording.name != saved.wording.name { saved.earlier_names.push(saved.wording.name) }
+  if wording.name != saved.wording.name {
+    check_name_is_free(db, user, wording.name, except: id)
+    saved.earlier_names.push(saved.wording.name)
+  }
+
   saved.wording = wording
   db.put_factor(id, saved)
   wording
