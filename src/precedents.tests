@@ -115,3 +115,16 @@ test "a comparison of many factors leaves none out" with scenarios, test_tabs {
     expect comparison(tab).size == 38
   })
 }
+
+test "a case isn't said to lack a factor that it shows as ticked" with scenarios, test_tabs {
+  play(() => {
+    marta = manager_with_factors()
+    _ = decided(marta, "Oil", [used_up, report], :approve)
+    marta.send(Server.factors.set_retired(report, true))
+    _ = marta.send(Server.factors.add(:favorable, factor.Wording { name: "Report" }))
+    tab = marta.open_tab("/new-case")
+    for name in ["Used up", "Report"] { tab.click(name) }
+    expect tab.texts(css(".explanation"))
+      == ["It would govern, but this case lacks “Report (retired)”."]
+  })
+}
