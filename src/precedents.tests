@@ -128,3 +128,27 @@ test "a case isn't said to lack a factor that it shows as ticked" with scenarios
       == ["It would govern, but this case lacks “Report (retired)”."]
   })
 }
+
+test "wherever a case's factors are named, just the retired ones say so" with scenarios, test_tabs {
+  is_retired = each(false, true)
+  play(() => {
+    marta = manager_with_factors()
+    _ = decided(marta, "Oil", [used_up, report, late], :approve)
+    gloves = open_case(marta, "Gloves", [used_up, report, late])
+    for id in [report, late] { marta.send(Server.factors.set_retired(id, is_retired)) }
+    mark = if is_retired { " (retired)" } else { "" }
+    names: List<Text> = ["Used up", "Report{mark}", "Late{mark}"]
+
+    tab = marta.open_tab("/cases/{gloves}")
+    expect tab.texts(css(".facts li")) == names
+    expect tab.texts(css(".comparison .factor")) == names
+    tab.click("Edit")
+    expect tab.texts(css(".ticks input:checked + span")) == names
+    tab.click(names[1])
+    expect tab.texts(css(".explanation")) == ["It would govern, but this case lacks “{names[1]}”."]
+
+    tab.visit("/decisions")
+    tab.click("Download CSV")
+    expect tab.downloads()[0].text().replace(`"`, "").contains("Used up; {names[1]};{names[2]};")
+  })
+}
