@@ -81,7 +81,8 @@ Each has the answer that the app uses today.
 - A withdrawn case governs nothing and can't be reopened. To ask a question again, open a new case.
 - Anyone can comment on a case, even a closed one. A comment can't be edited or deleted.
 - A factor that's added later counts as absent from earlier decisions.
-- A retired factor can't be newly ticked. It still counts in the cases and decisions that have it.
+- A retired factor can't be newly ticked. It still counts in the cases and decisions that have it,
+  where it's marked "(retired)". A new factor may take its name, and is a different one.
 - A reworded factor has its new name everywhere, and the list shows its earlier ones. No two factors
   in use share a name.
 - A case shows up to three standing decisions that share a factor with it, and would govern it but

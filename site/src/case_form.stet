@@ -8,6 +8,7 @@ import ../../share/precedent { Facts }
 import ../../src/cases { CaseFile }
 import ../../src/factors { ListedFactor }
 import ../../src/precedents
+import ./facts { factor_label }
 import ./layout { Field, LongField, Shell }
 import ./precedent_panel { PrecedentPanel }
 
@@ -130,13 +131,12 @@ view FactorTicks(side: Side, listed: List<ListedFactor>, edit ticked: Draft<List
       <label>
         <input
           type="checkbox"
-          aria-label={factor.wording.name}
+          aria-label={factor_label(factor)}
           value={factor.id}
           checked={edit @ticked}
         />
         <span>
-          {factor.wording.name}
-          if factor.is_retired { " (retired)" }
+          {factor_label(factor)}
           <small>{factor.wording.guidance}</small>
         </span>
       </label>

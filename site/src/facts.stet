@@ -5,9 +5,14 @@ import ../../share/factor { FactorId, Side }
 import ../../share/precedent { Facts }
 import ../../src/factors { ListedFactor }
 
+// Another factor may have taken a retired one's name.
+pub fn factor_label(factor: ListedFactor) -> Text {
+  "{factor.wording.name}{if factor.is_retired { " (retired)" } else { "" }}"
+}
+
 // The list and a case come from separate queries, so for a moment a new factor may be missing.
 pub fn factor_name(listed: [ListedFactor], id: FactorId) -> Text {
-  listed.first_where(it => it.id == id)?.wording.name else "Factor {id}"
+  listed.first_where(it => it.id == id).map(it => factor_label(it)) else "Factor {id}"
 }
 
 pub view FactsCard(about: Description, listed: List<ListedFactor>) {
