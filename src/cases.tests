@@ -233,3 +233,18 @@ test "an edit doesn't overwrite the manager's until the author says so" with sce
     expect marta.send(Server.cases.one(oil)).description.title == "Lubricant"
   })
 }
+
+test "a retired factor that's unticked by mistake can be ticked again" with scenarios, test_tabs {
+  play(() => {
+    marta = manager_with_factors()
+    oil = open_case(marta, "Oil", [used_up, late])
+    vote(marta, oil, :approve)
+    marta.send(Server.factors.set_retired(late, true))
+    tab = marta.open_tab("/cases/{oil}/edit")
+    tab.type("Title", "Cutting oil")
+    for _ in 0..2 { tab.click("Late (retired)") }
+    tab.click("Save")
+    file = marta.send(Server.cases.one(oil))
+    expect file.description == described("Cutting oil", [used_up, late]) and file.votes.size == 1
+  })
+}
