@@ -248,3 +248,28 @@ test "a retired factor that's unticked by mistake can be ticked again" with scen
     expect file.description == described("Cutting oil", [used_up, late]) and file.votes.size == 1
   })
 }
+
+test "whatever is clicked, an edit offers just the factors that the server would accept"
+    with scenarios, test_tabs {
+  (id, name) = each((report, "Report"), (late, "Late"))
+  (is_retired, has_it) = (each(false, true), each(false, true))
+  play(() => {
+    marta = manager_with_factors()
+    ticked: List<FactorId> = if has_it { [used_up, id] } else { [used_up] }
+    oil = open_case(marta, "Oil", ticked)
+    marta.send(Server.factors.set_retired(id, is_retired))
+    label = "{name}{if is_retired { " (retired)" } else { "" }}"
+
+    tab = marta.open_tab("/cases/{oil}/edit")
+    is_offered = tab.is_visible(label)
+    if is_offered {
+      for _ in 0..2 {
+        tab.click(label)
+        expect tab.is_visible(label)
+      }
+    }
+
+    change = Edit.of(described("Oil", ticked), described("Cutting oil", [used_up, id]))
+    expect is_offered == (marta.post_call(Server.cases.update(oil, change)).status() == 200)
+  })
+}
