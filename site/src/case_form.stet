@@ -27,7 +27,7 @@ view NewCaseScreen() at "/new-case" in Shell {
       router.push("/cases/{number}")
     }
   >
-    <CaseFields draft={edit @draft} listed={@listed}/>
+    <CaseFields draft={edit @draft} listed={@listed} had={Facts {}}/>
     <footer><button class="primary">"Open the vote"</button></footer>
   </form>
 }
@@ -60,7 +60,7 @@ view EditForm(file: CaseFile, listed: List<ListedFactor>) {
       router.push("/cases/{file.number}")
     }
   >
-    <CaseFields draft={edit @draft} listed={listed}/>
+    <CaseFields draft={edit @draft} listed={listed} had={file.description.facts}/>
     if @clears_votes and not file.votes.is_empty() {
       <p class="alert warning">
         "The facts are different now, so saving clears {file.votes.size.with_noun("vote", "votes")}."
@@ -73,7 +73,8 @@ view EditForm(file: CaseFile, listed: List<ListedFactor>) {
   </form>
 }
 
-view CaseFields(edit draft: Draft<Description>, listed: List<ListedFactor>) {
+// `had` has the factors that the case is saved with.
+view CaseFields(edit draft: Draft<Description>, listed: List<ListedFactor>, had: Facts) {
   <div class="card stack">
     <Field label="Title" value={edit @draft.title} required autocomplete="off"/>
     <div class="sides">
@@ -97,8 +98,13 @@ view CaseFields(edit draft: Draft<Description>, listed: List<ListedFactor>) {
     <LongField label="Background" value={edit @draft.summary} rows="3"/>
   </div>
   <div class="sides">
-    <FactorTicks side={:favorable} listed={listed} ticked={edit @draft.facts.favorable}/>
-    <FactorTicks side={:unfavorable} listed={listed} ticked={edit @draft.facts.unfavorable}/>
+    <FactorTicks side={:favorable} listed={listed} had={had} ticked={edit @draft.facts.favorable}/>
+    <FactorTicks
+      side={:unfavorable}
+      listed={listed}
+      had={had}
+      ticked={edit @draft.facts.unfavorable}
+    />
   </div>
   if @draft.facts.value() is some(facts) and not facts.is_empty() {
     <Preview facts={facts} listed={listed}/>
@@ -119,9 +125,15 @@ view Preview(facts: Facts, listed: List<ListedFactor>) {
   }
 }
 
-// A retired factor is only drawn while it's ticked, so that it can be unticked.
-view FactorTicks(side: Side, listed: List<ListedFactor>, edit ticked: Draft<List<FactorId>>) {
-  live ids = @ticked.value() else []
+// A case may keep a retired factor that it had. Any other is only drawn while it's ticked, so that
+// it can be unticked.
+view FactorTicks(
+  side: Side,
+  listed: List<ListedFactor>,
+  had: Facts,
+  edit ticked: Draft<List<FactorId>>,
+) {
+  live ids = (@ticked.value() else []) + had.on(side)
   live offered = listed.filter(it => it.side == side and (not it.is_retired or @ids.has(it.id)))
 
   <div class="card ticks {side.name}" role="group" aria-label="{side.label} factors">
