@@ -12,7 +12,8 @@ pub fn factor_label(factor: ListedFactor) -> Text {
 
 // The list and a case come from separate queries, so for a moment a new factor may be missing.
 pub fn factor_name(listed: [ListedFactor], id: FactorId) -> Text {
-  listed.first_where(it => it.id == id).map(it => factor_label(it)) else "Factor {id}"
+  factor = listed.first_where(it => it.id == id) else return "Factor {id}"
+  factor_label(factor)
 }
 
 pub view FactsCard(about: Description, listed: List<ListedFactor>) {
