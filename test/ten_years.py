@@ -83,6 +83,10 @@ def read_back(marta):
     shown = sorted(earlier["number"] for earlier in file["findings"]["governing"])
     assert shown == file["review"]["ballot"]["governing"]
 
+    # As many ticks as fit in a request mustn't each be compared with every decision.
+    search = lambda ticks: marta.timed("precedents/search", facts={"favorable": ticks, "unfavorable": []})
+    assert search([1] * 600_000) == search([1]), "a factor counted more than once"
+
 
 random.seed(1)
 with tempfile.TemporaryDirectory() as folder:
