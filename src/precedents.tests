@@ -3,9 +3,12 @@ import server/scenarios
 import ./closing { decided }
 import ./main { play }
 import ./team {
-  assessed, bad_invoice, facts_of, late, manager_with_factors, open_case, report, ruling, used_up,
+  assessed, bad_invoice, described, facts_of, late, manager_with_factors, open_case, report, ruling,
+  used_up,
 }
 import ./factors
+import ./cases
+import ../share/description { Description }
 import ../share/factor
 
 // The comparison's rows, each as its cells' text.
@@ -150,5 +153,34 @@ test "wherever a case's factors are named, just the retired ones say so" with sc
     tab.visit("/decisions")
     tab.click("Download CSV")
     expect tab.downloads()[0].text().replace(`"`, "").contains("Used up; {names[1]};{names[2]};")
+  })
+}
+
+type AnyId = Int where 0 <= it <= 7  // The first and the last aren't on the list.
+
+// A search can then cost no more than a case does, however many ids it's sent.
+test "any ticks are searched as a case would have them, or refused as it would be" (
+  ticks: List<(Bool, AnyId)>,
+) with scenarios {
+  set_time_limit(2m)
+  var facts = Facts { favorable: [used_up] }
+  for (is_misplaced, id) in ticks {
+    if (id <= ruling) != is_misplaced {
+      facts.favorable.push(id)
+    } else {
+      facts.unfavorable.push(id)
+    }
+  }
+
+  play(() => {
+    marta = manager_with_factors()
+    _ = decided(marta, "Oil", [used_up, late], :approve)
+    _ = decided(marta, "Gloves", [report, late, assessed], :refuse)
+    opening = marta.post_call(Server.cases.open(Description { ..described("A case", []), facts }))
+    if opening.status() == 200 {
+      expect marta.send(Server.precedents.search(facts)) == marta.send(Server.cases.one(3)).findings
+    } else {
+      expect marta.send(Server.precedents.search(facts)) fails e and opening.contains(e.message)
+    }
   })
 }
