@@ -19,7 +19,6 @@ pub data Description {
   facts: Facts = Facts {},
 }
 
-// Has each factor once, in the order of the list, so that the same ticks are always equal.
 pub fn Description.in_order(self) -> Description {
   // The case that's compared with earlier decisions has just the factors that were ticked.
   claim every id: FactorId {
@@ -27,12 +26,7 @@ pub fn Description.in_order(self) -> Description {
       and result.facts.unfavorable.has(id) == @facts.unfavorable.has(id)
   }
 
-  facts = Facts {
-    favorable: Set.of(@facts.favorable).into_list().sorted(),
-    unfavorable: Set.of(@facts.unfavorable).into_list().sorted(),
-  }
-
-  Description { ..self, facts }
+  Description { ..self, facts: @facts.in_order() }
 }
 
 // Whether a vote that was cast on one of these would be a vote on the other. Only their wording may

@@ -21,6 +21,14 @@ pub fn Facts.on(self, side: Side) -> [FactorId] {
 
 pub fn Facts.is_empty(self) -> Bool { @favorable.is_empty() and @unfavorable.is_empty() }
 
+// Has each factor once, in the order of the list, so that the same ticks are always equal.
+pub fn Facts.in_order(self) -> Facts {
+  Facts {
+    favorable: Set.of(@favorable).into_list().sorted(),
+    unfavorable: Set.of(@unfavorable).into_list().sorted(),
+  }
+}
+
 // Whether these facts make at least as good an argument for claiming the credit as the others do.
 fn Facts.is_as_strong_as(self, other: Facts) -> Bool {
   other.favorable.all(id => @favorable.has(id))

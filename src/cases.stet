@@ -118,10 +118,7 @@ fn check_facts(db: State, user: User, facts: Facts, had: Facts = Facts {}) {
     fail calls.invalid("Tick at least one factor, so that the case can be compared with others.")
   }
 
-  if not db.lists_all(facts) {
-    fail calls.invalid("One of those factors isn't on the list.")
-  }
-
+  db.check_listed(facts)
   for id, factor in db.factor_list(user) {
     if factor.is_retired and facts.on(factor.side).has(id) and not had.on(factor.side).has(id) {
       fail calls.invalid("“{factor.wording.name}” has been retired. Untick it to go on.")

@@ -21,8 +21,13 @@ pub data Findings { facts: Facts, governing: List<EarlierDecision>, near: List<E
 
 const max_near = 3
 
-// A form asks this while its factors are being ticked.
-export query search(user: User, db: State, facts: Facts) -> Findings { findings(db, user, facts) }
+// A form asks this while its factors are being ticked. Each factor is compared with every decision,
+// so they're limited to those on the list, once each.
+export query search(user: User, db: State, facts: Facts) -> Findings {
+  ticked = facts.in_order()
+  db.check_listed(ticked)
+  findings(db, user, ticked)
+}
 
 pub fn findings(db: State, user: User, facts: Facts) -> Findings {
   claim if succeeds { result.facts == facts }

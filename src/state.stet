@@ -121,6 +121,12 @@ pub fn State.lists_all(self, facts: Facts) -> Bool {
     and facts.unfavorable.all(id => @factors.get(id)?.side == :unfavorable)
 }
 
+pub fn State.check_listed(self, facts: Facts) {
+  if not @lists_all(facts) {
+    fail calls.invalid("One of those factors isn't on the list.")
+  }
+}
+
 // Whether nobody but this member goes by the name.
 pub fn State.is_free_name(self, member_id: Str, name: Str) -> Bool {
   // The rules and the code both call this, so only this claim would notice a mistake in it.
