@@ -11,6 +11,10 @@ test "an amount that could be misread is refused" {
   expect centavos_in(each("-5", "+5", "1,-5", "1 500", "99999999999999999999")) is none
 }
 
+test "a dot after a zero isn't taken to mark thousands" {
+  expect centavos_in(each("0.500", "00.500", "012.500")) is none
+}
+
 test "an amount is read back from what it prints" (centavos: Size) {
   expect centavos_in("{Reais { centavos }}") == centavos
 }
