@@ -15,6 +15,17 @@ test "a dot after a zero isn't taken to mark thousands" {
   expect centavos_in(each("0.500", "00.500", "012.500")) is none
 }
 
+// Tries every text of up to eight of these characters.
+test "dots are only accepted just where the amount would be printed with them" {
+  var texts: List<Text> = [""]
+  for _ in 0..8 {
+    texts = texts.flat_map(text => ["{text}0", "{text}5", "{text}."])
+    for text in texts {
+      if text.has('.') and Reais.read(text) is some(amount) { expect "{amount}" == "{text},00" }
+    }
+  }
+}
+
 test "an amount is read back from what it prints" (centavos: Size) {
   expect centavos_in("{Reais { centavos }}") == centavos
 }
