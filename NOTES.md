@@ -75,7 +75,7 @@ Each has the answer that the app uses today.
   then have to say that they've read the change, as they do for an edit, or a decision that begins or
   stops governing. The dialog names each change, and shows an edited case in full.
 - A case needs at least one factor, a state and an amount. An amount is typed as "12.500,00", and
-  one that could be misread, such as "12.50", is refused.
+  one that could be misread, such as "12.50" or "0.500", is refused.
 - Rewording a case's title or background keeps its votes. Each edit and withdrawal is noted in its
   discussion, with how many votes it cleared.
 - A withdrawn case governs nothing and can't be reopened. To ask a question again, open a new case.

@@ -25,6 +25,7 @@ fn written(centavos: i128) -> Text {
   "{whole}{groups},{Int(centavos % 100).zero_pad(2)}"
 }
 
+// An amount is saved as it prints, so this has to go on reading whatever `written` has ever given.
 pub Reais is FromText {
   misfit = "must be an amount in reais, such as 12.500,00"
 
@@ -38,11 +39,13 @@ pub Reais is FromText {
   }
 }
 
-// Dots are optional, but have to mark thousands, so that "12.50" is refused and not misread.
+// Dots are optional, but have to mark thousands, so that "12.50" and "0.500" are refused and not
+// misread.
 fn read_whole(text: Str) -> Int? {
   groups = text.split('.').list()
-  if groups.size > 1 and not (1 <= groups[0].size <= 3 and groups[1..].all(it => it.size == 3)) {
-    return none
+  if groups.size > 1 {
+    is_grouped = 1 <= groups[0].size <= 3 and groups[1..].all(it => it.size == 3)
+    if not is_grouped or text.starts_with("0") { return none }
   }
 
   text.replace(".", "").parse_digits(10)
