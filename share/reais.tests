@@ -6,6 +6,10 @@ test "an amount is read with or without its dots, centavos and sign" {
   expect centavos_in("0,5") == 50 and centavos_in("0,05") == 5
 }
 
+test "an amount is read as browsers and spreadsheets write it, with a no-break space" {
+  expect centavos_in(each("R$\u{a0}1.500,00", "\u{a0}R$ 1.500,00\u{a0}")) == 150_000
+}
+
 test "an amount that could be misread is refused" {
   expect centavos_in(each("12.50", "1,500", "1,500.00", "1234.567", ".500", "1,", ",5", "")) is none
   expect centavos_in(each("-5", "+5", "1,-5", "1 500", "99999999999999999999")) is none
