@@ -1,5 +1,6 @@
 // An amount of money, as it's written in Brazil. The page's own number fields go by the reader's
 // language, where "1.500" could be taken for one and a half.
+import unicode
 
 pub type Reais { pub readonly centavos: Size }
 
@@ -30,7 +31,7 @@ pub Reais is FromText {
   misfit = "must be an amount in reais, such as 12.500,00"
 
   fn read(text: Str) -> Reais? {
-    amount = (text.trim().strip_prefix("R$") else text).trim()
+    amount = unicode.trim(unicode.trim(text).strip_prefix("R$") else text)
     (whole, decimals) = amount.cut(',')
     reais = try read_whole(whole)
     centavos = try read_centavos(decimals else "00")
