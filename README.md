@@ -25,7 +25,7 @@ These hold for every mutation, including any that's added later (src/rules.stet)
 - Only a manager changes the factors, and none changes sides or is deleted. A case has at least one, each on its own side, and never gains one that's retired.
 
 These are proved of what passes between a screen and the server (src/cases.stet, src/votes.stet and src/closing.stet).
-- An open case's screen is sent just the decisions that govern it, and those are the ones that it's given to report back.
+- An open case's screen is sent just the decisions that govern it, each with the outcome and the factors that are on record, and those are the ones that it's given to report back. Their titles, votes and reasons are only tested.
 - A vote is accepted exactly when the case is open, and its voter's screen reports the case and its governing decisions as they now are. So it's refused if the facts have changed since they saw them.
 - A close is refused on the same terms, and a decision records the facts and the governing decisions that the manager's screen reported. A manager who is up to date can close in any way that their screen offers, given a reason if that way needs one.
 - No other mutation can call the functions that add a vote or a decision.

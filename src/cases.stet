@@ -43,6 +43,10 @@ export query one(user: User, db: State, number: CaseNumber) -> CaseFile {
     is_permutation(result.findings.governing.map(it => it.number), result.review.ballot.governing)
   }
 
+  claim if succeeds {
+    every earlier in result.findings.governing { earlier.is_on_record(db) }
+  }
+
   case = db.case(user, number)
   is_open = case.status is :open
   decision = db.decision(user, number)

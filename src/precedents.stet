@@ -15,6 +15,11 @@ pub data EarlierDecision {
   precedent: Precedent,
 }
 
+// Whether a comparison with this would be one with the decision that's on record.
+pub spec fn EarlierDecision.is_on_record(self, db: State) -> Bool {
+  db.saved_decision(@number) is some(saved) and saved.precedent == @precedent
+}
+
 // `governing` has every decision that governs these facts. `near` has a few that would, but for one
 // factor. Both begin with the one that's most like the case.
 pub data Findings { facts: Facts, governing: List<EarlierDecision>, near: List<EarlierDecision> }
@@ -33,6 +38,10 @@ pub fn findings(db: State, user: User, facts: Facts) -> Findings {
   claim if succeeds { result.facts == facts }
   claim if succeeds {
     is_permutation(result.governing.map(it => it.number), db.saved_governing(facts))
+  }
+
+  claim if succeeds {
+    every earlier in result.governing { earlier.is_on_record(db) }
   }
 
   var near = List<CaseNumber>()
@@ -69,6 +78,9 @@ fn closest_first(
   facts: Facts,
 ) -> List<EarlierDecision> {
   claim if succeeds { is_permutation(result.map(it => it.number), numbers) }
+  claim if succeeds {
+    every earlier in result { earlier.is_on_record(db) }
+  }
 
   found = numbers.map(number => earlier_decision(db, user, number))
   prove found.map(it => it.number) == numbers
