@@ -38,7 +38,9 @@ These are proved of the functions in share/.
 ### Where the proofs stop
 - **At the page.** The server only knows what a screen reports. That the page draws all of it, and reports nothing that it hasn't drawn, is only tested.
 - **At rows that were already saved.** The rules are about changes, so they say nothing of rows from another release or a backup. The exception is that standing decisions agree. A start checks that, and it's proved that any rows which pass the check do agree. But the store only runs it if another build may have saved the rows, and an operator can skip it in an emergency. The proofs that no case is governed both ways, and that an overruling ended all that it cites, rest on it.
+- **At what counts as the same name.** The rule about names takes that from src/names.stet, which is only tested. It judges a name as it's given, so two people who already had one name keep it.
 - **At the state module.** Code that's added to src/state.stet or its parts could write a vote or a decision without looking at a screen. The rules in src/rules.stet would still hold.
+- **At what the team knew.** Two-thirds means of the votes that were cast, however few, and it includes any that were cast before the decision which they overrule. NOTES.md asks about both.
 - **At Stet's libraries.** The proofs trust the store, and that sign-in gives the right user and role. They say nothing of a call that panics, or whose save fails.
 
 ## What's checked at run time
@@ -49,6 +51,7 @@ Each change is also checked against the rules in src/rules.stet, and saves nothi
 - That a visitor, or someone whose account is disabled, sees nothing and changes nothing, and that only a manager sees email addresses, invites people and gives roles.
 - That an account takes an invitation, and that a mailed link works once, for its own person and for a limited time.
 - That a valid case, edit, comment or factor is accepted and saved as it was typed, that an edit or a withdrawal from a screen that's out of date is refused, and that no two factors in use share a name.
+- That names which differ only in case, spacing or invisible characters count as the same, and that the form's search finds what a case with its ticks would.
 - Races, lost replies, crashes and restarts, random histories against a plain model, and 1,000 decisions in the built server.
 
 ## Where things are

@@ -49,8 +49,8 @@ pub fn basis_for(outcome: Outcome, tally: Tally, governing: [Outcome]) -> Basis?
 
   claim if result is not none { (result == :overruling) == is_contrary }
 
-  // Nothing is decided without a vote, against two-thirds of the team, or against a plain majority
-  // that no earlier decision stands in the way of.
+  // Nothing is decided without a vote, against two-thirds of the votes, or against a plain
+  // majority that no earlier decision stands in the way of.
   claim if result is not none { cast > 0 and 3 * (cast - support) < 2 * cast }
   claim if result is not none and governing.is_empty() { 2 * support >= cast }
 

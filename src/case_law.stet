@@ -67,7 +67,7 @@ pub fn State.decide(
   reason: Reason,
   shown: [CaseNumber],
 ) {
-  // It overrules all that it contradicts, and leaves the rest alone.
+  // Each earlier decision that still stands is unchanged, and isn't contradicted.
   claim if succeeds {
     @decisions.row(number) is some(made) and every other: CaseNumber {
       if other != number
