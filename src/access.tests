@@ -1,12 +1,16 @@
 import server/access_test { Customer }
 import server/scenarios { anonymous, checkpoint }
 import server/two_worlds
+import ../share/factor { Wording }
+import ../share/precedent { Facts }
 import ./account { joined, mailed_code, manager }
 import ./cases { revise, withdraw_case }
 import ./discussion
 import ./closing { close_as, decided }
+import ./factors
 import ./main { play }
 import ./people { invited }
+import ./precedents
 import ./reset
 import ./team { described, manager_with_factors, open_case, used_up }
 
@@ -72,6 +76,10 @@ const members_only = "/_calls/* except /_calls/account/sign_in /_calls/reset/* /
 fn set_up_users(name: Str) -> Customer {
   (user, signed_out, marta) = (joined(name), joined("old-{name}"), manager())
   expect signed_out.post("/_calls/sign_out", "").status() == 204
+
+  // A search is refused unless its factors are on the list, and the test can't make one up.
+  risk = marta.send(Server.factors.add(:unfavorable, Wording { name: "Risk for {name}" }))
+  _ = user.send(Server.precedents.search(Facts { unfavorable: [risk] }))
 
   // `leavers` wouldn't try the routes that are `:shared`, which is nearly all of them. So this
   // manager has already left, and is `refused`. people.tests follows someone as they leave.
