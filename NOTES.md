@@ -1,26 +1,12 @@
 # Notes
 
 ## Open questions about the spec
-Each has the answer that the app uses today. The answers to 1, 3, 8, 9 and 10 allow a harm, so the
-owner should settle those before a release.
+The owner has settled these in TICKET.md, and each has the answer that the app still uses.
 
 1. **Two-thirds of which votes?** Of those that were cast, and exactly two-thirds is enough. The spec
    sets no quorum, so one vote can decide a case, or overrule a decision. The manager is shown who
    hasn't voted before closing, but can open a case, vote and overrule the whole team's decision
    alone. The alternative is a quorum, or two-thirds of the whole team.
-2. **What if most vote against an earlier decision, but fewer than two-thirds?** The earlier decision
-   holds, and the case is decided its way. The record says that it was upheld against the majority.
-3. **What is left of an overruled decision?** It stays on record with its outcome, and no longer
-   governs any case. Decisions that once followed it still stand, unless they were overruled too.
-   So one that was only upheld against its majority goes on governing after the decision that forced
-   it has gone. The alternative is that an upheld decision governs nothing by itself.
-4. **Who settles a tie?** An earlier decision that governs the case. If there's none, the manager
-   does, and has to say why.
-5. **Do a case's author and the manager vote?** Yes, once each, like everyone else.
-6. **Does a decision about one state govern a case in another?** Yes. The spec says "any case", so
-   only factors count. If a state's law matters, the manager can make it a factor.
-7. **Which language?** The app is in English, as the spec is. Amounts are in reais, written the
-   Brazilian way.
 8. **Can votes overrule a decision that was made after they were cast?** Yes. They still count, and
    are marked until they're cast again, and the manager is warned. So a decision can be overruled
    though no voter has seen the comparison. The alternative is to have those people vote again.
@@ -31,9 +17,6 @@ owner should settle those before a release.
 10. **What outlasts someone who has left?** Their votes stay, and count. The invitations that they
     sent still work, so a manager who has invited a second address of their own can come back by it,
     unless it's deleted under People. The alternative is that disabling someone ends both.
-11. **Should a name be refused if it only looks like a colleague's?** Case, spacing and invisible
-    characters are ignored, but a Cyrillic "а" or text that's set right to left makes another name.
-    The alternative is that only a manager sets names.
 
 ## Rules that must always hold
 
@@ -83,6 +66,16 @@ owner should settle those before a release.
 - A case's favorable factors are all favorable ones from the list, and likewise its unfavorable ones.
 
 ## Other rules that a user would notice
+- If most vote against a governing decision, but fewer than two-thirds, it holds and the case is
+  decided its way. The record says that it was upheld against the majority.
+- An overruled decision stays on record with its outcome, and no longer governs any case. Decisions
+  that once followed it still stand and govern, even one that was only upheld against its majority,
+  unless they were overruled too.
+- A governing decision settles a tie. If there's none, the manager does, and has to say why.
+- A case's author and the managers vote, once each, like everyone else.
+- Only factors count, so a decision about one state governs a case in another. If a state's law
+  matters, the manager can make it a factor.
+- The app is in English. Amounts are in reais, written the Brazilian way.
 - Votes aren't secret. Everyone sees each vote and its reason as soon as it's cast.
 - Nobody can vote from a screen that's missing an edit to the case, or a decision that governs it.
 - A vote that arrives while the manager is closing only stops them if it changes the result. They
@@ -105,6 +98,7 @@ owner should settle those before a release.
   filters. The spreadsheet has just the rows that match them.
 - A mailed link works once. An invitation's lasts a week, and one for a forgotten password an hour.
 - Two people's names, or two factors', are the same if they differ only in case, spacing or
-  invisible characters. Accents count.
+  invisible characters. Accents count, and a Cyrillic "а" or text that's set right to left makes
+  another name.
 - A manager whom the server's settings add is called "Manager", or "Manager 2" and so on if that's
   taken, until they choose a name.

@@ -1,6 +1,10 @@
 # Consistent With Last Time
 
-A web app in which a manufacturer's state tax specialists vote on doubtful credits. A specialist describes a case by ticking the manager's factors. The app finds the earlier decisions that govern it, compares them factor by factor, and warns when the votes go against them. The manager then closes the vote, and the team either follows those decisions or overrules them by two-thirds. [NOTES.md](NOTES.md) has the rules, and the questions that [SPEC.md](SPEC.md) left open.
+A web app in which a manufacturer's state tax specialists vote on doubtful credits. A specialist describes a case by ticking the manager's factors. The app finds the earlier decisions that govern it, compares them factor by factor, and warns when the votes go against them. The manager then closes the vote, and the team either follows those decisions or overrules them by two-thirds. [NOTES.md](NOTES.md) has the rules, including those that [SPEC.md](SPEC.md) left open.
+
+## Limits
+- There's no quota. Colleagues are invited, and any of them can add as many cases and comments as the server holds.
+- Names can still look alike, as when one has a Cyrillic "а" in place of a Latin one.
 
 ## Starting it
 It's written in Stet, and needs Node 22.15 or later.
