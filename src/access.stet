@@ -12,6 +12,15 @@ pub fn is_manager(role: Int) -> Bool {
   role >= Role.manager.rank()
 }
 
+// The ids of everyone who has joined and isn't disabled, including the managers.
+pub fn team_in(accounts: members.Members) -> List<Text> {
+  // The rules and the code both call this, so only this claim would notice a mistake in it.
+  claim result
+    == accounts.list().items.filter(it => not it.invited and not it.disabled).map(it => it.id)
+
+  accounts.list().items.filter(member => not (member.invited or member.disabled)).map(it => it.id)
+}
+
 // ## Factors
 
 pub fn State.factor_list(self, _user: User) -> Map<FactorId, Factor> { @factors.all().to_map() }

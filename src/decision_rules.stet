@@ -55,6 +55,31 @@ fn overruling_has_two_thirds(before: State, after: State) -> Bool {
   })
 }
 
+fn overruling_has_quorum(before: State, after: State, tx: Tx) -> Bool {
+  all_new_decisions(before, after, (number, made) => {
+    if before.is_unopposed(made.precedent) { return true }
+    case = before.cases.get(number) else return false
+    team = team_in(tx.members)
+    took_part = team.count(id => case.votes.get(id) is some(vote) and not is_early(vote, made))
+    2 * took_part > team.size
+  })
+}
+
+fn overruling_needs_no_early_votes(before: State, after: State) -> Bool {
+  all_new_decisions(before, after, (number, made) => {
+    if before.is_unopposed(made.precedent) { return true }
+    case = before.cases.get(number) else return false
+    (in_favor, against) = made.votes_for_and_against()
+    in_favor - case.votes.values().count(vote => is_early(vote, made)) >= 2 * against
+  })
+}
+
+// Whether a vote is for the overruling, and was cast before one of the decisions that it ends.
+fn is_early(vote: Vote, overruling: Decision) -> Bool {
+  vote.outcome == overruling.precedent.outcome
+    and overruling.shown.any(ended => not vote.shown.has(ended))
+}
+
 fn majorities_decide(before: State, after: State) -> Bool {
   all_new_decisions(before, after, (_, made) => {
     (in_favor, against) = made.votes_for_and_against()

@@ -117,6 +117,18 @@ pub State is saved_state.Stored {
     )
     proved require kept_two_thirds
 
+    kept_quorum = tx.keeps_rule(
+      "overruling takes more than half of the team",
+      overruling_has_quorum(before, after, tx),
+    )
+    proved require kept_quorum
+
+    kept_informed = tx.keeps_rule(
+      "the two-thirds stands without the votes that predate a governing decision",
+      overruling_needs_no_early_votes(before, after),
+    )
+    proved require kept_informed
+
     kept_majority = tx.keeps_rule(
       "only an earlier decision outweighs a majority",
       majorities_decide(before, after),

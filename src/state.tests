@@ -1,7 +1,27 @@
 // These tests break each rule in rules.stet on purpose. The mutations never do, so nothing else
 // would notice if a rule were weakened or removed.
 
+import system
 import ./team { whole_reais }
+
+with Fs, Disk, FileInfo, FileControl = system.FakeDisk.new()
+
+// Four people who have joined, one who is disabled, and one who has only been invited.
+fn sample_accounts() -> members.Members {
+  var tx = saved_state.fake_tx("marta", Moment.epoch(), Role.manager.rank())
+  with saved_state.Store = database.open_in("data") {
+    password = members.hash_password("a-password", database)
+    for name in ["ana", "bia", "caio", "duda"] {
+      _ = members.add_account(edit tx, name, password, database)
+    }
+
+    leaver = members.add_account(edit tx, "eva", password, database)
+    members.disable(edit tx, leaver.id, members.allowed_by_app(), database)
+    _ = members.add_account(edit tx, "fabio", members.no_password(), database)
+  }
+
+  tx.members
+}
 
 fn factor_on(side: Side) -> Factor { Factor { side, wording: Wording { name: "A factor" } } }
 
@@ -38,7 +58,7 @@ const both_factors = Facts { favorable: [1], unfavorable: [2] }
 // - Case 2 was refused.
 // - Cases 3 and 4 have the same facts as case 2, and votes of 2 to 1 and 3 to 2 to approve.
 // - Cases 5 and 6 are tied. Nothing governs case 5, and case 6 has the same facts as case 2.
-fn sample_state() -> State {
+fn sample_state(voters: [Text]) -> State {
   var sample = State {}
   sample.names.put("bruno", "Bruno")
   for side in Side.all { _ = sample.add_factor(factor_on(side)) }
@@ -50,17 +70,22 @@ fn sample_state() -> State {
   sample.cases.put(2, Case { ..case_by("ana", both_factors), status: :decided })
   sample.decisions.put(2, decision_on(both_factors, :refuse))
 
-  put_voted_case(edit sample, 3, both_factors, Tally { approve: 2, refuse: 1 })
-  put_voted_case(edit sample, 4, both_factors, Tally { approve: 3, refuse: 2 })
-  put_voted_case(edit sample, 5, Facts { favorable: [1] }, Tally { approve: 1, refuse: 1 })
-  put_voted_case(edit sample, 6, both_factors, Tally { approve: 1, refuse: 1 })
+  put_voted_case(edit sample, 3, both_factors, Tally { approve: 2, refuse: 1 }, voters)
+  put_voted_case(edit sample, 4, both_factors, Tally { approve: 3, refuse: 2 }, voters)
+  put_voted_case(edit sample, 5, Facts { favorable: [1] }, Tally { approve: 1, refuse: 1 }, voters)
+  put_voted_case(edit sample, 6, both_factors, Tally { approve: 1, refuse: 1 }, voters)
   sample
 }
 
-fn put_voted_case(edit db: State, number: CaseNumber, facts: Facts, tally: Tally) {
-  db.cases.put(number, case_by("ana", facts))
-  for voter in 0..tally.approve { force_vote(edit db, number, "for {voter}", :approve) }
-  for voter in 0..tally.refuse { force_vote(edit db, number, "against {voter}", :refuse) }
+// Each vote is cast in sight of what governs the case, and those to approve come first.
+fn put_voted_case(edit db: State, number: CaseNumber, facts: Facts, tally: Tally, voters: [Text]) {
+  var case = case_by("ana", facts)
+  for i in 0..tally.total() {
+    outcome: Outcome = if i < tally.approve { :approve } else { :refuse }
+    case.votes[voters[i]] = Vote { outcome, shown: db.governing(facts) }
+  }
+
+  db.cases.put(number, case)
 }
 
 // Decides a case as Marta would, but with none of `decide`'s checks, and then lets the test spoil
@@ -91,12 +116,27 @@ fn broken_by_deciding(number: CaseNumber, outcome: Outcome, spoil: fn(edit Decis
 
 // Returns the name of the rule that this edit breaks, or "" if it's allowed. Marta is the manager.
 fn broken_rule(user_id: Str, make_edit: fn(edit State)) -> Text {
+  accounts = sample_accounts()
+  broken_from(sample_state(ids_in(accounts)), accounts, user_id, make_edit)
+}
+
+fn broken_from(
+  before: State,
+  accounts: members.Members,
+  user_id: Str,
+  make_edit: fn(edit State),
+) -> Text {
   role = if user_id == "marta" { Role.manager } else { Role.specialist }
-  before = sample_state()
   var after = copy before, tx = saved_state.fake_tx(user_id, Moment.epoch(), role.rank())
+  tx.members = copy accounts
   make_edit(edit after)
   saved_state.run_rules(before, after, edit tx)
   if tx.broken_rule is some(rule) { "{rule.text()}" } else { "" }
+}
+
+// In the order in which `sample_accounts` names them.
+fn ids_in(accounts: members.Members) -> List<Text> {
+  accounts.list().items.sorted_by(it => it.name).map(it => it.id)
 }
 
 test "only a manager can set someone else's name" {
@@ -225,6 +265,36 @@ test "overruling takes two-thirds and a reason" {
   expect broken_by_deciding(4, :approve, _ => {}) == rule
 }
 
+// Has Marta overrule case 2 on these votes, which are by the sample's accounts in order. "A" is a
+// vote to approve and "R" one to refuse, in lower case if it was cast before case 2 was decided.
+fn broken_by_overruling(pattern: Str) -> Text {
+  accounts = sample_accounts()
+  ids = ids_in(accounts)
+  var before = sample_state(ids), case = case_by("ana", both_factors)
+  for i, letter in pattern.bytes {
+    if letter == '-' { continue }
+    case.votes[ids[i]] = Vote {
+      outcome: if letter is 'A' | 'a' { :approve } else { :refuse },
+      shown: if letter is 'A' | 'R' { [2] } else { [] },
+    }
+  }
+
+  before.cases.put(3, case)
+  broken_from(before, accounts, "marta", db => force_decision(edit db, 3, :approve, _ => {}))
+}
+
+test "overruling takes more than half of the team" {
+  expect broken_by_overruling(each("AAA---", "AAr---")) == ""
+  expect broken_by_overruling(each("A-----", "AA----", "AA--AA", "AAaa--"))
+    == "overruling takes more than half of the team"
+}
+
+test "the two-thirds stands without the votes that predate a governing decision" {
+  expect broken_by_overruling(each("AAAa--", "AARa--", "AARRAA")) == ""
+  expect broken_by_overruling(each("AARRaa", "AArraa"))
+    == "the two-thirds stands without the votes that predate a governing decision"
+}
+
 test "only an earlier decision outweighs a majority" {
   expect broken_by_deciding(1, :refuse, _ => {}) == "only an earlier decision outweighs a majority"
 }
@@ -285,7 +355,7 @@ test "no two standing decisions contradict each other" {
 
 // A start runs the invariant from an empty State, on rows that any other release may have saved.
 test "a start refuses saved decisions that contradict each other, unless one was overruled" {
-  var saved = sample_state()
+  var saved = sample_state(ids_in(sample_accounts()))
   saved.decisions.put(1, decision_on(Facts { favorable: [1] }, :approve))
   expect decisions_agree(State {}, saved)
 
