@@ -3,13 +3,6 @@
 ## Open questions about the spec
 The owner has settled these in TICKET.md, and each has the answer that the app still uses.
 
-1. **Two-thirds of which votes?** Of those that were cast, and exactly two-thirds is enough. The spec
-   sets no quorum, so one vote can decide a case, or overrule a decision. The manager is shown who
-   hasn't voted before closing, but can open a case, vote and overrule the whole team's decision
-   alone. The alternative is a quorum, or two-thirds of the whole team.
-8. **Can votes overrule a decision that was made after they were cast?** Yes. They still count, and
-   are marked until they're cast again, and the manager is warned. So a decision can be overruled
-   though no voter has seen the comparison. The alternative is to have those people vote again.
 9. **What may an author do once others have voted?** Rewrite the title and the background, which
    keeps the votes and doesn't keep the old words. Change the amount by a centavo, which clears the
    votes and their reasons. Or withdraw a case that's losing. The discussion notes each of those.
@@ -36,7 +29,13 @@ The owner has settled these in TICKET.md, and each has the answer that the app s
 - A refusal governs any case that has all of its unfavorable factors and no additional favorable
   ones.
 - No case is decided against a decision that governs it, unless at least two-thirds of the votes say
-  so and the manager writes down why.
+  so and the manager writes down why. That's of the votes that were cast, and exactly two-thirds is
+  enough.
+- An overruling has a further test. Each vote to overrule is set aside if it was cast before one of
+  the governing decisions was made, and hasn't been cast again. At least two-thirds of the remaining
+  votes have to be to overrule, and more than half of the team has to have a vote among them.
+- The team is everyone, managers included, who at closing has joined and isn't disabled. A disabled
+  person's vote counts in every tally, but not toward that half.
 - A case can't be closed from a screen that's missing a decision that governs it.
 - A decision is only said to have followed or overruled those that governed it when it was made.
 - No two standing decisions contradict each other, so no case is ever told both to approve and to
@@ -66,6 +65,9 @@ The owner has settled these in TICKET.md, and each has the answer that the app s
 - A case's favorable factors are all favorable ones from the list, and likewise its unfavorable ones.
 
 ## Other rules that a user would notice
+- A case waits if two-thirds of its votes are to overrule, but they fail the further test. It can't be
+  closed either way. No other way of closing needs a quorum, and a decision records all of its votes,
+  even those that were set aside.
 - If most vote against a governing decision, but fewer than two-thirds, it holds and the case is
   decided its way. The record says that it was upheld against the majority.
 - An overruled decision stays on record with its outcome, and no longer governs any case. Decisions
@@ -78,9 +80,10 @@ The owner has settled these in TICKET.md, and each has the answer that the app s
 - The app is in English. Amounts are in reais, written the Brazilian way.
 - Votes aren't secret. Everyone sees each vote and its reason as soon as it's cast.
 - Nobody can vote from a screen that's missing an edit to the case, or a decision that governs it.
-- A vote that arrives while the manager is closing only stops them if it changes the result. They
-  then have to say that they've read the change, as they do for an edit, or a decision that begins or
-  stops governing. The dialog names each change, and shows an edited case in full.
+- A vote that arrives while the manager is closing only stops them if it changes the result, and so
+  does someone who joins or leaves. They then have to say that they've read the change, as they do
+  for an edit, or a decision that begins or stops governing. The dialog names each change, and shows
+  an edited case in full.
 - A case needs at least one factor, a state and an amount. An amount is typed as "12.500,00", and
   one that could be misread, such as "12.50" or "0.500", is refused.
 - Rewording a case's title or background keeps its votes. Each edit and withdrawal is noted in its

@@ -1,9 +1,10 @@
 # Consistent With Last Time
 
-A web app in which a manufacturer's state tax specialists vote on doubtful credits. A specialist describes a case by ticking the manager's factors. The app finds the earlier decisions that govern it, compares them factor by factor, and warns when the votes go against them. The manager then closes the vote, and the team either follows those decisions or overrules them by two-thirds. [NOTES.md](NOTES.md) has the rules, including those that [SPEC.md](SPEC.md) left open.
+A web app in which a manufacturer's state tax specialists vote on doubtful credits. A specialist describes a case by ticking the manager's factors. The app finds the earlier decisions that govern it, compares them factor by factor, and warns when the votes go against them. The manager then closes the vote, and the team either follows those decisions or overrules them by two-thirds, with more than half of the team taking part. [NOTES.md](NOTES.md) has the rules, including those that [SPEC.md](SPEC.md) left open.
 
 ## Limits
 - There's no quota. Colleagues are invited, and any of them can add as many cases and comments as the server holds.
+- A manager controls who is on the team, and so the size of the quorum. One who disables colleagues or invites more addresses can change what an overruling needs.
 - Names can still look alike, as when one has a Cyrillic "а" in place of a Latin one.
 
 ## Starting it
@@ -19,6 +20,7 @@ Open http://127.0.0.1:8081 and sign in. That account is the first manager. Put y
 ## What's proved
 These hold for every mutation, including any that's added later (src/rules.stet).
 - No case is decided against a standing decision that governs it, unless at least two-thirds of its votes agree and a reason is given. No case is decided against two-thirds of its votes, and where none governs, none is decided against its majority.
+- No decision is newly overruled unless more than half of the team took part, and the two-thirds stands without any vote to overrule that predates a governing decision.
 - No two standing decisions contradict each other, so no case is governed both ways.
 - A decision's basis is true of its votes and of what governed it, as NOTES.md defines each of the five. Breaking a tie takes a reason.
 - A decision cites every decision that governed its case, and no other. If it's an overruling, it ended just those, and otherwise it went their way and ended none.
@@ -36,7 +38,7 @@ These are proved of what passes between a screen and the server (src/cases.stet,
 
 These are proved of the functions in share/.
 - A decision governs exactly the cases that the spec says. A comparison has a factor that sets the case apart exactly when the decision doesn't govern it.
-- Two-thirds of the votes are always enough to overrule. A case with a vote always has an outcome that's allowed, and has two only in a tie that no decision governs.
+- Two-thirds of the votes are always enough to overrule, if they pass the further test. A case with a vote has an outcome that's allowed unless it fails that test, and has two only in a tie that no decision governs.
 - Putting a case's factors in order neither adds one nor drops one.
 
 ### Where the proofs stop
@@ -44,8 +46,8 @@ These are proved of the functions in share/.
 - **At rows that were already saved.** The rules are about changes, so they say nothing of rows from another release or a backup. The exception is that standing decisions agree. A start checks that, and it's proved that any rows which pass the check do agree. But the store only runs it if another build may have saved the rows, and an operator can skip it in an emergency. The proofs that no case is governed both ways, and that an overruling ended all that it cites, rest on it.
 - **At what counts as the same name.** The rule about names takes that from src/names.stet, which is only tested. It judges a name as it's given, so two people who already had one name keep it.
 - **At the state module.** Code that's added to src/state.stet or its parts could write a vote or a decision without looking at a screen. The rules in src/rules.stet would still hold.
-- **At what the team knew.** Two-thirds means of the votes that were cast, however few, and it includes any that were cast before the decision which they overrule. NOTES.md asks about both.
-- **At Stet's libraries.** The proofs trust the store, and that sign-in gives the right user and role. They say nothing of a call that panics, or whose save fails.
+- **At counting who took part.** It's proved that the count never lets an overruling through too soon. That it never keeps a case waiting too long is only tested, and so is that a screen is worked out from today's team.
+- **At Stet's libraries.** The proofs trust the store, and that the accounts give the right user, role and team. They say nothing of a call that panics, or whose save fails.
 
 ## What's checked at run time
 Each change is also checked against the rules in src/rules.stet, and saves nothing if it breaks one. A release doesn't start on saved decisions that contradict each other.

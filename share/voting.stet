@@ -25,6 +25,27 @@ fn Tally.can_overrule(self, outcome: Outcome) -> Bool {
   @votes_to(outcome) >= two_thirds_of(@total())
 }
 
+// What an overruling is also judged on. A vote to overrule is `set_aside` if it was cast before one
+// of the governing decisions was made. `voters` is how many of the `team` have a vote that remains,
+// so it doesn't include someone who is disabled.
+pub data Turnout { set_aside: Size, voters: Size, team: Size }
+
+// How many of the team it takes to be more than half.
+pub fn Turnout.quorum(self) -> Int { @team / 2 + 1 }
+
+pub fn Turnout.has_quorum(self) -> Bool { @voters >= @quorum() }
+
+// Whether two-thirds of the votes that remain are to overrule with this outcome.
+pub fn Turnout.has_two_thirds(self, tally: Tally, outcome: Outcome) -> Bool {
+  tally.votes_to(outcome) - @set_aside >= two_thirds_of(tally.total() - @set_aside)
+}
+
+spec fn Turnout.backs(self, tally: Tally, outcome: Outcome) -> Bool {
+  support = if outcome is :approve { tally.approve } else { tally.refuse }
+  2 * @voters > @team
+    and 3 * (support - @set_aside) >= 2 * (tally.approve + tally.refuse - @set_aside)
+}
+
 // Why a case comes out as it does. It's `upheld` if most voted against the earlier decisions, but
 // too few to overrule them.
 pub table Basis | label: Str            | needs_reason: Bool {
@@ -37,14 +58,15 @@ pub table Basis | label: Str            | needs_reason: Bool {
 
 // Returns the basis on which a case may be given this outcome, or none if it may not. `governing`
 // has the outcome of each decision that governs the case.
-pub fn basis_for(outcome: Outcome, tally: Tally, governing: [Outcome]) -> Basis? {
+pub fn basis_for(outcome: Outcome, tally: Tally, governing: [Outcome], turnout: Turnout) -> Basis? {
   spec cast = tally.approve + tally.refuse
   spec support = if outcome is :approve { tally.approve } else { tally.refuse }
   spec is_contrary = any earlier in governing { earlier != outcome }
 
-  // Overruling takes two-thirds of the votes, and two-thirds are always enough.
+  // Overruling takes two-thirds of the votes and a turnout that backs it, and those are always
+  // enough.
   claim if is_contrary {
-    (result is not none) == (cast > 0 and 3 * support >= 2 * cast)
+    (result is not none) == (cast > 0 and 3 * support >= 2 * cast and turnout.backs(tally, outcome))
   }
 
   claim if result is not none { (result == :overruling) == is_contrary }
@@ -58,7 +80,8 @@ pub fn basis_for(outcome: Outcome, tally: Tally, governing: [Outcome]) -> Basis?
   if tally.total() == 0 or tally.can_overrule(outcome.opposite()) { return none }
 
   if governing.has(outcome.opposite()) {
-    if tally.can_overrule(outcome) { :overruling } else { none }
+    is_backed = turnout.has_quorum() and turnout.has_two_thirds(tally, outcome)
+    if tally.can_overrule(outcome) and is_backed { :overruling } else { none }
   } else if governing.has(outcome) {
     if in_favor >= against { :followed } else { :upheld }
   } else if in_favor == against {
@@ -71,22 +94,25 @@ pub fn basis_for(outcome: Outcome, tally: Tally, governing: [Outcome]) -> Basis?
 // One way in which a vote may be closed.
 pub data Closing { outcome: Outcome, basis: Basis }
 
-pub fn closings(tally: Tally, governing: [Outcome]) -> List<Closing> {
+pub fn closings(tally: Tally, governing: [Outcome], turnout: Turnout) -> List<Closing> {
   spec agree = not (governing.has(:approve) and governing.has(:refuse))
   spec is_open_tie = governing.is_empty() and tally.approve == tally.refuse
+  spec waits = any earlier in governing {
+    tally.can_overrule(earlier.opposite()) and not turnout.backs(tally, earlier.opposite())
+  }
 
-  // A case with a vote can always be closed, and the manager only has a choice in a tie that no
-  // earlier decision settles.
+  // A case with a vote can be closed unless it waits, and the manager only has a choice in a tie
+  // that no earlier decision settles.
   claim if agree and tally.approve + tally.refuse > 0 {
-    result.size == if is_open_tie { 2 } else { 1 }
+    result.size == if waits { 0 } else if is_open_tie { 2 } else { 1 }
   }
 
   var ways = List<Closing>()
-  if basis_for(:approve, tally, governing) is some(basis) {
+  if basis_for(:approve, tally, governing, turnout) is some(basis) {
     ways.push(Closing { outcome: :approve, basis })
   }
 
-  if basis_for(:refuse, tally, governing) is some(basis) {
+  if basis_for(:refuse, tally, governing, turnout) is some(basis) {
     ways.push(Closing { outcome: :refuse, basis })
   }
 

@@ -1,5 +1,8 @@
+// The whole team has voted, and no vote is set aside.
 fn ways(approve: Size, refuse: Size, governing: [Outcome]) -> List<(Outcome, Basis)> {
-  closings(Tally { approve, refuse }, governing).map(way => (way.outcome, way.basis))
+  tally = Tally { approve, refuse }
+  turnout = Turnout { set_aside: 0, voters: tally.total(), team: tally.total() }
+  closings(tally, governing, turnout).map(way => (way.outcome, way.basis))
 }
 
 test "a case with no votes can't be closed, even if a decision governs it" {
@@ -23,4 +26,9 @@ test "exactly two-thirds is enough to overrule" {
   expect ways(2, 1, [:refuse]) == [(:approve, :overruling)]
   expect ways(2, 4, [:approve, :approve]) == [(:refuse, :overruling)]
   expect [1, 2, 3, 4, 5, 6].map(two_thirds_of) == [1, 2, 2, 3, 4, 4]
+}
+
+test "a quorum is more than half of the team" {
+  quorums = [1, 2, 3, 4, 5, 6].map(team => Turnout { set_aside: 0, voters: 0, team }.quorum())
+  expect quorums == [1, 2, 2, 3, 3, 4]
 }

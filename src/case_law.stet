@@ -84,10 +84,18 @@ pub fn State.decide(
     record_is_true(old self, self)
   }
 
+  claim if succeeds and @decisions.row(number) is some(made) and made.basis is :overruling {
+    (old self).cases.row(number) is some(voted_on)
+      and most_took_part(voted_on, made, team_in(tx.members))
+      and stands_without_early_votes(voted_on, made)
+  }
+
   case = @case_to_close(tx, number)
   precedent = Precedent { outcome, facts: case.description.facts }
   @check_all_shown(precedent.facts, shown)
-  basis = voting.basis_for(outcome, case.tally(), @pointed_to(precedent.facts))
+  pointed_to = @pointed_to(precedent.facts)
+  turnout = case.turnout(shown, pointed_to, team_in(tx.members))
+  basis = voting.basis_for(outcome, case.tally(), pointed_to, turnout)
     else fail calls.invalid("The votes don't allow that outcome.")
   if basis.needs_reason and reason.is_blank() {
     fail calls.invalid("Say why, for whoever meets this decision later.", field: "reason")
@@ -98,8 +106,7 @@ pub fn State.decide(
   prove (basis is :overruling) != @is_unopposed(precedent)
   proof no_case_is_governed_both_ways(self, precedent.facts)
 
-  overrule(edit @decisions, @opposing(precedent), number)
-  @decisions.insert(number, Decision {
+  decision = Decision {
     precedent,
     tally: case.tally(),
     basis,
@@ -107,8 +114,11 @@ pub fn State.decide(
     shown,
     closed_by: tx.user_id,
     closed_at: tx.now,
-  })
+  }
 
+  proof turnout_meets_the_rules(case, decision, pointed_to, team_in(tx.members))
+  overrule(edit @decisions, @opposing(precedent), number)
+  @decisions.insert(number, decision)
   @cases.put(number, Case { ..case, status: :decided })
 }
 

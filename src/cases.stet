@@ -1,6 +1,6 @@
 // Opening a case, reading it, editing it and withdrawing it.
 import calls { Edit, Seen }
-import server/backend { Tx, User }
+import server/backend { Request, Tx, User }
 import ../share/description { CaseNumber, Description }
 import ../share/factor { FactorId }
 import ../share/precedent { Facts }
@@ -9,7 +9,7 @@ import ./account
 import ./closing { Review }
 import ./decisions { Ruling }
 import ./precedents { Findings }
-import ./state { Case, State }
+import ./state { Case, database, State }
 import ./votes { ShownVote }
 
 // All that a case's screen shows. Once it's decided it has a `ruling`, and its `findings` are those
@@ -30,10 +30,16 @@ pub data CaseFile {
   may_close: Bool,
 }
 
-export query one(user: User, db: State, number: CaseNumber) -> CaseFile {
+// A query that takes `db` can't see the accounts, which say who is on the team.
+export query one(user: User, request: Request, number: CaseNumber) -> CaseFile {
+  team = state.team_in(database.members())
+  database.read(request, db => file_for(db, user, team, number))
+}
+
+fn file_for(db: State, user: User, team: [Text], number: CaseNumber) -> CaseFile {
   // The page sends `review` back to say what it showed, which is `description` and `findings`.
   claim if succeeds and result.is_open {
-    result.review.is_current(db)
+    result.review.is_current(db, team)
       and result.review.ballot.number == number
       and result.review.ballot.description == result.description
       and result.findings.facts == result.description.facts
@@ -65,7 +71,7 @@ export query one(user: User, db: State, number: CaseNumber) -> CaseFile {
     tally: case.tally(),
     votes: votes.shown_votes(db, user, case, findings.governing.map(it => it.number)),
     findings,
-    review: closing.review_for(db, user, number, case),
+    review: closing.review_for(db, user, team, number, case),
     ruling: decision.map(made => decisions.ruling_of(db, made)),
     followed_by: decisions.followers(db, user, number),
     is_open,

@@ -8,20 +8,22 @@ import ./state { Case, State }
 import ./votes { Ballot, Reason }
 
 // What the manager had in front of them. It has what the votes come to, and not the votes, so one
-// that arrives at the last moment only stops them if it changes the result.
+// that arrives at the last moment only stops them if it changes the result. So does someone who
+// joins or leaves the team.
 pub data Review { ballot: Ballot, closings: List<Closing> }
 
-pub spec fn Review.is_current(self, db: State) -> Bool {
-  @ballot.is_current(db)
-    and db.saved_case(@ballot.number) is some(case)
-    and @closings == voting.closings(case.tally(), db.saved_pointed_to(case.description.facts))
+pub spec fn Review.is_current(self, db: State, team: [Text]) -> Bool {
+  case = db.saved_case(@ballot.number) else return false
+  pointed_to = db.saved_pointed_to(case.description.facts)
+  turnout = case.turnout(@ballot.governing, pointed_to, team)
+  @ballot.is_current(db) and @closings == voting.closings(case.tally(), pointed_to, turnout)
 }
 
-pub fn review_for(db: State, user: User, number: CaseNumber, case: Case) -> Review {
-  Review {
-    ballot: votes.ballot_for(db, user, number, case),
-    closings: voting.closings(case.tally(), db.outcomes_pointed_to(user, case.description.facts)),
-  }
+pub fn review_for(db: State, user: User, team: [Text], number: CaseNumber, case: Case) -> Review {
+  ballot = votes.ballot_for(db, user, number, case)
+  pointed_to = db.outcomes_pointed_to(user, case.description.facts)
+  turnout = case.turnout(ballot.governing, pointed_to, team)
+  Review { ballot, closings: voting.closings(case.tally(), pointed_to, turnout) }
 }
 
 export mutation close(
@@ -45,7 +47,8 @@ export mutation close(
   }
 
   // A manager who is up to date can always close a vote in a way that their screen offers.
-  claim if state.is_manager(tx.role) and seen.value.is_current(old db) {
+  claim if state.is_manager(tx.role)
+      and seen.value.is_current(old db, state.team_in(old tx.members)) {
     succeeds == any way in seen.value.closings {
       way.outcome == outcome and not (way.basis is :tie_break | :overruling and reason.is_blank())
     }
@@ -57,7 +60,7 @@ export mutation close(
   // The next check would refuse this too, but couldn't say which decision is new.
   db.check_all_shown(case.description.facts, governing)
   seen.check_unchanged(
-    review_for(db, user, number, case),
+    review_for(db, user, state.team_in(tx.members), number, case),
     message: "The case or its result has changed since you saw it. Look again before you close it.",
   )
   db.decide(tx, number, outcome, reason, governing)

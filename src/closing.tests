@@ -90,6 +90,7 @@ test "a case can't be closed or voted on from a screen that's missing a new deci
       and e.message.starts_with(refusal)
     expect marta.send(Server.votes.cast(Seen.of(behind.ballot), :refuse, "")) fails e
       and e.message.starts_with(refusal)
+    vote(marta, oil, :approve)
     close_as(marta, oil, :approve, reason: "Now I've seen it.")
   })
 }
@@ -297,6 +298,8 @@ test "a close that's overtaken by a decision is refused, and the screen catches 
     _ = decided(marta, "Weak", [used_up], :approve)
 
     expect becomes_true(15s, () => tab.has_text(css("body"), "Decision #2 now governs this case"))
+    expect becomes_true(15s, () => tab.is_visible("#2 began to govern the case."))
+    vote(marta, oil, :refuse)
     expect becomes_true(15s, () => tab.is_visible("Overrule and refuse"))
     expect tab.is_disabled("Overrule and refuse")
     expect marta.send(Server.cases.one(oil)).ruling is none

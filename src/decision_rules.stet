@@ -57,27 +57,40 @@ fn overruling_has_two_thirds(before: State, after: State) -> Bool {
 
 fn overruling_has_quorum(before: State, after: State, tx: Tx) -> Bool {
   all_new_decisions(before, after, (number, made) => {
-    if before.is_unopposed(made.precedent) { return true }
     case = before.cases.get(number) else return false
-    team = team_in(tx.members)
-    took_part = team.count(id => case.votes.get(id) is some(vote) and not is_early(vote, made))
-    2 * took_part > team.size
+    before.is_unopposed(made.precedent) or most_took_part(case, made, team_in(tx.members))
   })
+}
+
+fn most_took_part(case: Case, overruling: Decision, team: [Text]) -> Bool {
+  took_part = team.count(id => case.votes.get(id) is some(vote) and not is_early(vote, overruling))
+  2 * took_part > team.size
 }
 
 fn overruling_needs_no_early_votes(before: State, after: State) -> Bool {
   all_new_decisions(before, after, (number, made) => {
-    if before.is_unopposed(made.precedent) { return true }
     case = before.cases.get(number) else return false
-    (in_favor, against) = made.votes_for_and_against()
-    in_favor - case.votes.values().count(vote => is_early(vote, made)) >= 2 * against
+    before.is_unopposed(made.precedent) or stands_without_early_votes(case, made)
   })
+}
+
+fn stands_without_early_votes(case: Case, overruling: Decision) -> Bool {
+  (in_favor, against) = overruling.votes_for_and_against()
+  in_favor - case.votes.values().count(vote => is_early(vote, overruling)) >= 2 * against
 }
 
 // Whether a vote is for the overruling, and was cast before one of the decisions that it ends.
 fn is_early(vote: Vote, overruling: Decision) -> Bool {
   vote.outcome == overruling.precedent.outcome
     and overruling.shown.any(ended => not vote.shown.has(ended))
+}
+
+// The code's test of a turnout asks for all that these rules do.
+proof fn turnout_meets_the_rules(case: Case, made: Decision, pointed_to: [Outcome], team: [Text]) {
+  spec (outcome, turnout) = (made.precedent.outcome, case.turnout(made.shown, pointed_to, team))
+  claim if voting.basis_for(outcome, made.tally, pointed_to, turnout) == :overruling {
+    most_took_part(case, made, team) and stands_without_early_votes(case, made)
+  }
 }
 
 fn majorities_decide(before: State, after: State) -> Bool {

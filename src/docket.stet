@@ -1,13 +1,13 @@
 // The list of open cases, which is the first screen.
-import server/backend { User }
+import server/backend { Request, User }
 import ../share/description { CaseNumber, Uf }
 import ../share/precedent { Outcome }
 import ../share/reais { Reais }
 import ../share/voting { Basis, Tally }
 import ./account
-import ./state { Case, State }
+import ./state { Case, database, State }
 
-// `basis` is the one on which it would be decided now, and is none until it has a vote.
+// `basis` is the one on which it would be decided now, and is none if it has no vote or is waiting.
 pub data OpenCase {
   key number: CaseNumber,
   title: Text,
@@ -24,14 +24,18 @@ pub data OpenCase {
 }
 
 // The case that has waited longest comes first.
-export query open_cases(user: User, db: State) -> List<OpenCase> {
-  db.open_cases(user).map((number, case) => summarize(db, user, number, case))
+export query open_cases(user: User, request: Request) -> List<OpenCase> {
+  team = state.team_in(database.members())
+  database.read(request, db => {
+    db.open_cases(user).map((number, case) => summarize(db, user, team, number, case))
+  })
 }
 
-fn summarize(db: State, user: User, number: CaseNumber, case: Case) -> OpenCase {
+fn summarize(db: State, user: User, team: [Text], number: CaseNumber, case: Case) -> OpenCase {
   about = case.description
   governing = db.decisions_governing(user, about.facts)
   outcomes = db.outcomes_pointed_to(user, about.facts)
+  turnout = case.turnout(governing, outcomes, team)
   my_vote = case.votes.get(user.id)
   OpenCase {
     number,
@@ -45,6 +49,6 @@ fn summarize(db: State, user: User, number: CaseNumber, case: Case) -> OpenCase 
     is_my_vote_behind: my_vote is some(vote) and not vote.missed(governing).is_empty(),
     governing,
     pointed_to: outcomes.first(),
-    basis: voting.closings(case.tally(), outcomes).first()?.basis,
+    basis: voting.closings(case.tally(), outcomes, turnout).first()?.basis,
   }
 }

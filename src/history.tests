@@ -2,6 +2,7 @@
 // spec and shares no code with it.
 import random
 import server/scenarios { TestClient, kill, start }
+import ../share/precedent { Outcome }
 import ./account { joined }
 import ./cases
 import ./closing { close_as }
@@ -40,6 +41,12 @@ fn model_approves(binding: [ModelCase], yes: Int, no: Int) -> Bool {
   earlier = binding.first() else return yes >= no
   against = if earlier.is_approved { no } else { yes }
   if 3 * against >= 2 * (yes + no) { not earlier.is_approved } else { earlier.is_approved }
+}
+
+// Nobody leaves this team of five, and nobody votes early.
+fn model_waits(binding: [ModelCase], yes: Int, no: Int) -> Bool {
+  earlier = binding.first() else return false
+  model_approves(binding, yes, no) != earlier.is_approved and yes + no < 3
 }
 
 fn model_basis(binding: [ModelCase], is_approved: Bool, yes: Int, no: Int) -> Text {
@@ -84,11 +91,21 @@ test "over a long history, the server finds, overrules and records what a plain 
       bits = 1 + rng.below(63)
       var case = ModelCase { number, pros: bits & 7, cons: bits >> 3 }
       expect open_case(marta, "A case", case.ticked()) == number
-      (yes, no) = cast_votes(team, number, 1 + rng.below(5), rng.below(32))
+      (count, pattern) = (1 + rng.below(5), rng.below(32))
+      var (yes, no) = cast_votes(team, number, count, pattern)
 
       binding = standing.filter(earlier => earlier.binds(case))
       found = marta.send(Server.cases.one(number)).findings.governing
       expect found.map(it => it.number).sorted() == binding.map(it => it.number)
+
+      if model_waits(binding, yes, no) {
+        for outcome in Outcome.all {
+          expect close_as(marta, number, outcome, reason: "Not yet") fails e
+            and e.message == "The votes don't allow that outcome."
+        }
+
+        (yes, no) = cast_votes(team, number, 3, pattern)
+      }
 
       case.is_approved = model_approves(binding, yes, no)
       if yes != no or not binding.is_empty() {

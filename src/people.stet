@@ -62,11 +62,8 @@ pub data Colleague { key id: Text, name: Text }
 
 // Those who can vote today. Anyone on the team may ask, since it has no email addresses.
 export query team(_user: User) -> List<Colleague> {
-  active = database.members().list().items.filter(member => not (member.invited or member.disabled))
-  active.map(member => Colleague {
-    id: member.id,
-    name: account.name_of(database.state(), member.id),
-  })
+  db = database.state()
+  state.team_in(database.members()).map(id => Colleague { id, name: account.name_of(db, id) })
 }
 
 // Adds a member, and mails them a link. Until they've used it, inviting them again sends a new one.

@@ -1,13 +1,17 @@
 // An overruling needs more than half of the team, and votes that were cast knowing what they'd end.
+import calls { Seen }
+import random
 import server/scenarios { TestClient }
 import ../share/description { CaseNumber }
 import ../share/precedent { Outcome }
+import ../share/voting { Basis }
 import ./account { joined }
 import ./cases
-import ./closing { close_as }
+import ./closing { close_as, decided, review_of }
+import ./docket
 import ./main { play }
-import ./people { invited }
-import ./team { manager_with_factors, open_case, used_up }
+import ./people { id_of, invited }
+import ./team { manager_with_factors, open_case, report, used_up }
 import ./votes { vote }
 
 // Marta and Rui are the managers.
@@ -104,5 +108,87 @@ test "the two-thirds has to stand without the early votes" with scenarios {
 
     vote_on_second([six.bia], :refuse)
     expect six.close(2, :refuse) == "Overruled precedent, 4–2"
+  })
+}
+
+test "no other way of closing needs a quorum, or minds when its votes were cast" with scenarios {
+  (is_contested, is_early) = (each(false, true), each(false, true))
+  play(() => {
+    six = six_with_twin_cases()
+    if not is_early { six.approve_first() }
+    vote_on_second([six.ana], :approve)
+    if is_contested {
+      vote_on_second([six.bia], :approve)
+      vote_on_second([six.caio, six.duda, six.rui], :refuse)
+    }
+
+    if is_early { six.approve_first() }
+    expect six.close(2, :approve)
+      == if is_contested { "Precedent held, 2–3" } else { "Followed precedent, 1–0" }
+
+    ungoverned = open_case(six.ana, "Third", [report])
+    vote(six.ana, ungoverned, :refuse)
+    expect six.close(ungoverned, :refuse) == "By majority, 1–0"
+  })
+}
+
+// What someone does about a case while two decisions that govern it are made, one after the other.
+type Timing = never_votes | before_both | between | after_both
+data Voter { timing: Timing, overrules: Bool, is_disabled: Bool }
+
+// This is written from the ticket, and gives the basis, or none if the case can't be closed.
+fn model_basis(voters: [Voter]) -> Basis? {
+  cast = voters.filter(it => it.timing != :never_votes)
+  against = cast.count(it => it.overrules)
+  if cast.is_empty() { return none }
+  if 3 * against < 2 * cast.size {
+    return if 2 * against > cast.size { :upheld } else { :followed }
+  }
+
+  remaining = cast.filter(it => it.timing == :after_both or not it.overrules)
+  has_two_thirds = 3 * remaining.count(it => it.overrules) >= 2 * remaining.size
+  has_most = 2 * remaining.count(it => not it.is_disabled) > voters.count(it => not it.is_disabled)
+  if has_two_thirds and has_most { :overruling } else { none }
+}
+
+test "whoever votes, whenever, and whoever leaves, a case closes or waits as a plain model says"
+    with scenarios {
+  set_time_limit(2m)
+  (earlier, seed) = (each(Outcome.approve, Outcome.refuse), each(0..30))
+
+  // Most are for overruling and vote late, or few cases would come near the limits.
+  var rng = random.new(seed)
+  voters = List.filled_by(6, i => Voter {
+    timing: Timing.all[min(rng.below(7), 3)],
+    overrules: rng.below(5) > 0,
+    is_disabled: i > 0 and rng.below(5) == 0,
+  })
+
+  play(() => {
+    six = six_with_twin_cases()
+    clients = [six.marta, six.rui, six.ana, six.bia, six.caio, six.duda]
+    for timing in [Timing.before_both, :between, :after_both] {
+      if timing != :before_both { _ = decided(six.marta, "Twin", [used_up], earlier) }
+      for i, voter in voters {
+        outcome = if voter.overrules { earlier.opposite() } else { earlier }
+        if voter.timing == timing { vote(clients[i], 2, outcome) }
+      }
+    }
+
+    for i, name in ["marta", "rui", "ana", "bia", "caio", "duda"] {
+      if voters[i].is_disabled {
+        six.marta.send(Server.people.set_disabled(id_of(six.marta, name), true))
+      }
+    }
+
+    basis = model_basis(voters)
+    review = review_of(six.marta, 2)
+    expect review.closings.map(it => some(it.basis)) == if basis is none { [] } else { [basis] }
+    expect six.marta.send(Server.docket.open_cases())[1].basis == basis
+    for outcome in Outcome.all {
+      _ = six.marta.post_call(Server.closing.close(Seen.of(review), outcome, "Because"))
+    }
+
+    expect six.marta.send(Server.cases.one(2)).ruling?.basis == basis
   })
 }

@@ -15,7 +15,7 @@ import server/store
 import ../share/description { CaseNumber, Description }
 import ../share/factor { FactorId, Side, Wording }
 import ../share/precedent { Facts, Outcome, Precedent }
-import ../share/voting { Basis, Tally }
+import ../share/voting { Basis, Tally, Turnout }
 import ./names { name_key }
 import ./roles { Role }
 
@@ -41,6 +41,12 @@ pub fn Vote.missed(self, governing: [CaseNumber]) -> List<CaseNumber> {
   governing.filter(number => not @shown.has(number))
 }
 
+// Whether it's to overrule, and missed one of the decisions that it would end. `pointed_to` has
+// their outcome.
+pub fn Vote.is_set_aside(self, governing: [CaseNumber], pointed_to: [Outcome]) -> Bool {
+  pointed_to.has(@outcome.opposite()) and governing.any(number => not @shown.has(number))
+}
+
 pub type Status = open | decided | withdrawn
 
 pub data Case {
@@ -58,6 +64,16 @@ pub fn Case.tally(self) -> Tally {
 
   refusals = @votes.values().count(vote => vote.outcome == :refuse)
   Tally { approve: @votes.size - refusals, refuse: refusals }
+}
+
+pub fn Case.turnout(self, governing: [CaseNumber], pointed_to: [Outcome], team: [Text]) -> Turnout {
+  Turnout {
+    set_aside: @votes.values().count(vote => vote.is_set_aside(governing, pointed_to)),
+    voters: team.count(
+      id => @votes.get(id) is some(vote) and not vote.is_set_aside(governing, pointed_to)
+    ),
+    team: team.size,
+  }
 }
 
 pub data CaseIndexes { open: store.Index<CaseNumber> }

@@ -93,10 +93,11 @@ fn put_voted_case(edit db: State, number: CaseNumber, facts: Facts, tally: Tally
 fn force_decision(edit db: State, number: CaseNumber, outcome: Outcome, spoil: fn(edit Decision)) {
   case = db.cases.get(number) else panic("the sample has it")
   facts = case.description.facts
+  everyone = Turnout { set_aside: 0, voters: 1, team: 1 }
   var made = Decision {
     ..decision_on(facts, outcome),
     tally: case.tally(),
-    basis: voting.basis_for(outcome, case.tally(), db.pointed_to(facts)) else :majority,
+    basis: voting.basis_for(outcome, case.tally(), db.pointed_to(facts), everyone) else :majority,
     shown: db.governing(facts),
   }
 
