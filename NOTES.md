@@ -68,6 +68,8 @@ The owner has settled these in TICKET.md, and each has the answer that the app s
 - A case waits if two-thirds of its votes are to overrule, but they fail the further test. It can't be
   closed either way. No other way of closing needs a quorum, and a decision records all of its votes,
   even those that were set aside.
+- The list of open cases marks one that's waiting. Its screen says why, who on the team hasn't voted,
+  and who should vote again. Someone who is disabled isn't asked to.
 - If most vote against a governing decision, but fewer than two-thirds, it holds and the case is
   decided its way. The record says that it was upheld against the majority.
 - An overruled decision stays on record with its outcome, and no longer governs any case. Decisions

@@ -53,7 +53,7 @@ These are proved of the functions in share/.
 Each change is also checked against the rules in src/rules.stet, and saves nothing if it breaks one. A release doesn't start on saved decisions that contradict each other.
 
 ## What's only tested
-- Everything that the page shows, including the warnings, the closing dialog, the near misses, "Followed by", the totals and the spreadsheet.
+- Everything that the page shows, including the warnings, why a case is waiting, the closing dialog, the near misses, "Followed by", the totals and the spreadsheet.
 - That a visitor, or someone whose account is disabled, sees nothing and changes nothing, and that only a manager sees email addresses, invites people and gives roles.
 - That an account takes an invitation, and that a mailed link works once, for its own person and for a limited time.
 - That a valid case, edit, comment or factor is accepted and saved as it was typed, that an edit or a withdrawal from a screen that's out of date is refused, and that no two factors in use share a name.

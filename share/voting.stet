@@ -118,3 +118,6 @@ pub fn closings(tally: Tally, governing: [Outcome], turnout: Turnout) -> List<Cl
 
   ways
 }
+
+// A case waits if it has votes, and still can't be closed either way.
+pub fn is_waiting(tally: Tally, ways: [Closing]) -> Bool { tally.total() > 0 and ways.is_empty() }

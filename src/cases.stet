@@ -6,7 +6,7 @@ import ../share/factor { FactorId }
 import ../share/precedent { Facts }
 import ../share/voting { Tally }
 import ./account
-import ./closing { Review }
+import ./closing { Review, Wait }
 import ./decisions { Ruling }
 import ./precedents { Findings }
 import ./state { Case, database, State }
@@ -23,6 +23,7 @@ pub data CaseFile {
   votes: List<ShownVote>,
   findings: Findings,
   review: Review,
+  wait: Wait?,
   ruling: Ruling?,
   followed_by: List<CaseNumber>,
   is_open: Bool,
@@ -63,6 +64,7 @@ fn file_for(db: State, user: User, team: [Text], number: CaseNumber) -> CaseFile
     none => Findings { facts, governing: [], near: [] }
   }
 
+  review = closing.review_for(db, user, team, number, case)
   CaseFile {
     number,
     description: case.description,
@@ -71,7 +73,8 @@ fn file_for(db: State, user: User, team: [Text], number: CaseNumber) -> CaseFile
     tally: case.tally(),
     votes: votes.shown_votes(db, user, case, findings.governing.map(it => it.number)),
     findings,
-    review: closing.review_for(db, user, team, number, case),
+    review,
+    wait: closing.wait_for(db, user, team, case, review),
     ruling: decision.map(made => decisions.ruling_of(db, made)),
     followed_by: decisions.followers(db, user, number),
     is_open,

@@ -3,7 +3,8 @@ import calls { Seen }
 import server/backend { Tx, User }
 import ../share/description { CaseNumber }
 import ../share/precedent { Outcome, Precedent }
-import ../share/voting { Closing }
+import ../share/voting { Closing, Turnout }
+import ./account
 import ./state { Case, State }
 import ./votes { Ballot, Reason }
 
@@ -24,6 +25,31 @@ pub fn review_for(db: State, user: User, team: [Text], number: CaseNumber, case:
   pointed_to = db.outcomes_pointed_to(user, case.description.facts)
   turnout = case.turnout(ballot.governing, pointed_to, team)
   Review { ballot, closings: voting.closings(case.tally(), pointed_to, turnout) }
+}
+
+// Why votes to overrule with this outcome can't do so yet. The names are all of people on the team,
+// since nobody else can vote.
+pub data Wait {
+  outcome: Outcome,
+  turnout: Turnout,
+  yet_to_vote: List<Text>,
+  to_vote_again: List<Text>,
+}
+
+pub fn wait_for(db: State, user: User, team: [Text], case: Case, review: Review) -> Wait? {
+  if case.status != :open or not voting.is_waiting(case.tally(), review.closings) { return none }
+
+  governing = review.ballot.governing
+  pointed_to = db.outcomes_pointed_to(user, case.description.facts)
+  earlier = pointed_to.first() else panic("only an overruling waits")
+  absent = team.filter(id => not case.votes.has(id))
+  early = team.filter(id => case.votes.get(id)?.is_set_aside(governing, pointed_to) == true)
+  Wait {
+    outcome: earlier.opposite(),
+    turnout: case.turnout(governing, pointed_to, team),
+    yet_to_vote: absent.map(id => account.name_of(db, id)),
+    to_vote_again: early.map(id => account.name_of(db, id)),
+  }
 }
 
 export mutation close(

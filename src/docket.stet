@@ -21,6 +21,7 @@ pub data OpenCase {
   governing: List<CaseNumber>,
   pointed_to: Outcome?,
   basis: Basis?,
+  is_waiting: Bool,
 }
 
 // The case that has waited longest comes first.
@@ -35,7 +36,7 @@ fn summarize(db: State, user: User, team: [Text], number: CaseNumber, case: Case
   about = case.description
   governing = db.decisions_governing(user, about.facts)
   outcomes = db.outcomes_pointed_to(user, about.facts)
-  turnout = case.turnout(governing, outcomes, team)
+  closings = voting.closings(case.tally(), outcomes, case.turnout(governing, outcomes, team))
   my_vote = case.votes.get(user.id)
   OpenCase {
     number,
@@ -49,6 +50,7 @@ fn summarize(db: State, user: User, team: [Text], number: CaseNumber, case: Case
     is_my_vote_behind: my_vote is some(vote) and not vote.missed(governing).is_empty(),
     governing,
     pointed_to: outcomes.first(),
-    basis: voting.closings(case.tally(), outcomes, turnout).first()?.basis,
+    basis: closings.first()?.basis,
+    is_waiting: voting.is_waiting(case.tally(), closings),
   }
 }

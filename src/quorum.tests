@@ -1,16 +1,18 @@
 // An overruling needs more than half of the team, and votes that were cast knowing what they'd end.
 import calls { Seen }
 import random
-import server/scenarios { TestClient }
+import test_tabs { BrowserTab, css }
+import server/scenarios { TestClient, anonymous, becomes_true, checkpoint, wait }
 import ../share/description { CaseNumber }
 import ../share/precedent { Outcome }
 import ../share/voting { Basis }
-import ./account { joined }
+import ./account { joined, mailed_code }
 import ./cases
 import ./closing { close_as, decided, review_of }
 import ./docket
 import ./main { play }
 import ./people { id_of, invited }
+import ./reset
 import ./team { manager_with_factors, open_case, report, used_up }
 import ./votes { vote }
 
@@ -184,11 +186,110 @@ test "whoever votes, whenever, and whoever leaves, a case closes or waits as a p
     basis = model_basis(voters)
     review = review_of(six.marta, 2)
     expect review.closings.map(it => some(it.basis)) == if basis is none { [] } else { [basis] }
-    expect six.marta.send(Server.docket.open_cases())[1].basis == basis
+    listed = six.marta.send(Server.docket.open_cases())[1]
+    expect listed.basis == basis
+      and listed.is_waiting == (basis is none and listed.tally.total() > 0)
     for outcome in Outcome.all {
       _ = six.marta.post_call(Server.closing.close(Seen.of(review), outcome, "Because"))
     }
 
     expect six.marta.send(Server.cases.one(2)).ruling?.basis == basis
+  })
+}
+
+// ## Through the page
+
+// Why the case is waiting, once the tab has caught up.
+fn reasons_to_wait(tab: BrowserTab) -> List<Text> {
+  wait(3s)
+  expect tab.texts(css("main .with-aside .outlook strong"))
+    == ["Waiting: these votes can't overrule #1 yet"]
+  expect tab.is_disabled("Close the vote")
+  lines = tab.texts(css("main .with-aside .outlook p"))
+  expect lines[0] == "The case can't be closed either way."
+  lines[1..]
+}
+
+test "a waiting case says why, who hasn't voted, and who should vote again"
+    with scenarios, test_tabs {
+  play(() => {
+    six = six_with_twin_cases()
+    vote_on_second([six.ana, six.bia, six.caio, six.duda], :refuse)
+    six.approve_first()
+    tab = six.marta.open_tab("/")
+    expect tab.texts(css(".pointer .badge"))
+      == ["Precedent says approve: #1", "Waiting: can't overrule yet"]
+    tab.click("Second")
+    expect reasons_to_wait(tab) == [
+      "4 votes to refuse are set aside, for being cast before the latest decision that governs the case.",
+      "Overruling takes votes from 4 of the team of 6, and has 0.",
+      "ana, bia, caio, and duda should vote again.",
+      "Manager and rui haven't voted.",
+    ]
+
+    six.ana.open_tab("/cases/2").click("Vote to refuse")
+    vote_on_second([six.bia, six.caio], :refuse)
+    expect reasons_to_wait(tab)[1..3]
+      == ["Overruling takes votes from 4 of the team of 6, and has 3.", "duda should vote again."]
+
+    tab.click("Vote to approve")
+    expect tab.texts(css(".outlook strong")) == ["This result would overrule #1"]
+    tab.click("Open cases")
+    expect tab.texts(css(".pointer .badge"))
+      == ["Precedent says approve: #1", "Votes would overrule"]
+  })
+}
+
+test "only someone whose vote is set aside, and who can vote, is asked to vote again"
+    with scenarios, test_tabs {
+  play(() => {
+    six = six_with_twin_cases()
+    vote_on_second([six.ana, six.bia], :refuse)
+    vote_on_second([six.rui], :approve)
+    six.approve_first()
+    vote_on_second([six.caio, six.duda], :refuse)
+    vote_on_second([six.marta], :approve)
+    six.marta.send(Server.people.set_disabled(id_of(six.marta, "bia"), true))
+    expect reasons_to_wait(six.marta.open_tab("/cases/2")) == [
+      "2 votes to refuse are set aside, for being cast before the latest decision that governs the case.",
+      "Overruling takes 3 of 4 remaining votes, and has 2.",
+      "ana should vote again.",
+    ]
+  })
+}
+
+test "the team is whoever has joined and isn't disabled when the vote is closed"
+    with scenarios, test_tabs {
+  is_screen_behind = each(false, true)
+  play(() => {
+    (six, since) = (six_with_twin_cases(), checkpoint())
+    six.approve_first()
+    vote_on_second([six.ana, six.bia, six.duda], :refuse)
+    six.marta.send(Server.people.set_disabled(id_of(six.marta, "duda"), true))
+    six.marta.send(Server.people.invite("eva", "eva@example.com", :specialist))
+    accepting = Server.reset.set_password(mailed_code("eva", since), "a-password")
+    six.expect_second_to_wait()
+    tab = six.marta.open_tab("/cases/2")
+    expect reasons_to_wait(tab) == [
+      "Overruling takes votes from 3 of the team of 5, and has 2.",
+      "A disabled person's vote doesn't count toward that.",
+      "Manager, rui, and caio haven't voted.",
+    ]
+
+    tab.click("Vote to approve")
+    tab.click("Close the vote")
+    tab.type("Reason", "The STF has ruled.")
+    expect tab.texts(css("dialog footer button")) == ["Cancel", "Overrule and refuse"]
+    if is_screen_behind {
+      tab.set_network(:late_request(5s))
+      tab.click("Overrule and refuse")
+    }
+
+    anonymous().send(accepting)
+    wait(15s)
+    expect tab.has_text(css("dialog"), "has changed since you saw it") == is_screen_behind
+    expect tab.has_text(css("dialog"), "Overruling takes votes from 4 of the team of 6, and has 3.")
+    expect tab.texts(css("dialog footer button")) == ["I've read it", "Cancel"]
+    six.expect_second_to_wait()
   })
 }

@@ -75,8 +75,6 @@ view ChangeButtons(file: CaseFile) {
 
 // Where the case stands, its facts, and the earlier decisions that bear on it.
 view Substance(file: CaseFile, listed: List<ListedFactor>) {
-  live review = file.review
-
   if file.ruling is some(ruling) {
     <DecisionCard ruling={ruling} followed_by={file.followed_by}/>
     <FactsCard about={file.description} listed={listed}/>
@@ -89,7 +87,7 @@ view Substance(file: CaseFile, listed: List<ListedFactor>) {
     <p class="alert">"This case was withdrawn without a decision, so it governs nothing."</p>
     <FactsCard about={file.description} listed={listed}/>
   } else {
-    <Outlook closings={@review.closings} tally={file.tally} governing={@review.ballot.governing}/>
+    <Outlook file={file}/>
     <FactsCard about={file.description} listed={listed}/>
     <PrecedentPanel findings={file.findings} listed={listed}/>
   }

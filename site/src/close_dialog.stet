@@ -99,7 +99,7 @@ view Briefing(file: CaseFile, team: List<Colleague>, listed: List<ListedFactor>)
       "{locale.list(@uninformed)} voted before the latest decision that governs this case."
     </p>
   }
-  <Outlook closings={@closings} tally={file.tally} governing={file.review.ballot.governing}/>
+  <Outlook file={file}/>
   <DecisionList
     decisions={file.findings.governing}
     facts={file.findings.facts}

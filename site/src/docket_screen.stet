@@ -73,5 +73,8 @@ view Pointer(case: OpenCase) {
     }
     if case.basis == :upheld { <span class="badge warning">"Majority contradicts it"</span> }
     if case.basis == :overruling { <span class="badge danger">"Votes would overrule"</span> }
+    if case.is_waiting {
+      <span class="badge warning">"Waiting: can't overrule yet"</span>
+    }
   </div>
 }

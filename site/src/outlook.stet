@@ -1,7 +1,10 @@
-// What closing a vote now would do, and the warning if that goes against an earlier decision.
+// What closing a vote now would do, with a warning if that goes against an earlier decision, or
+// else why the case is waiting.
 import locale
 import ../../share/description { CaseNumber }
 import ../../share/voting { Closing, Tally, two_thirds_of }
+import ../../src/cases { CaseFile }
+import ../../src/closing { Wait }
 
 const max_named = 4
 
@@ -39,9 +42,61 @@ fn words_for(closing: Closing, tally: Tally, governing: [CaseNumber]) -> Words {
   }
 }
 
-pub view Outlook(closings: List<Closing>, tally: Tally, governing: List<CaseNumber>) {
-  if closings.first() is some(closing) {
-    words = words_for(closing, tally, governing)
+// What the votes lack, and then who can make that up.
+fn sentences_for(wait: Wait, tally: Tally) -> List<Text> {
+  Wait { outcome, turnout, yet_to_vote, to_vote_again } = wait
+  remaining = tally.total() - turnout.set_aside
+
+  var sentences = List<Text>()
+  if turnout.set_aside > 0 {
+    early = turnout.set_aside.with_noun("vote to {outcome.name} is", "votes to {outcome.name} are")
+    sentences.push(
+      "{early} set aside, for being cast before the latest decision that governs the case."
+    )
+  }
+
+  if not turnout.has_quorum() {
+    sentences.push(
+      "Overruling takes votes from {turnout.quorum()} of the team of {turnout.team}, and has {turnout.voters}."
+    )
+    if remaining > turnout.voters {
+      sentences.push("A disabled person's vote doesn't count toward that.")
+    }
+  }
+
+  if not turnout.has_two_thirds(tally, outcome) {
+    support = tally.votes_to(outcome) - turnout.set_aside
+    needed =
+      "{two_thirds_of(remaining)} of {remaining.with_noun("remaining vote", "remaining votes")}"
+    sentences.push("Overruling takes {needed}, and has {support}.")
+  }
+
+  if not to_vote_again.is_empty() {
+    sentences.push("{locale.list(to_vote_again)} should vote again.")
+  }
+
+  if not yet_to_vote.is_empty() {
+    sentences.push(
+      "{locale.list(yet_to_vote)} {if yet_to_vote.size == 1 { "hasn't" } else { "haven't" }} voted."
+    )
+  }
+
+  sentences
+}
+
+pub view Outlook(file: CaseFile) {
+  live governing = file.review.ballot.governing
+
+  if file.wait is some(wait) {
+    <div class="alert outlook warning" role="status">
+      <div>
+        <strong>"Waiting: these votes can't overrule {numbered(@governing)} yet"</strong>
+        <p>"The case can't be closed either way."</p>
+        for sentence in sentences_for(wait, file.tally) { <p>{sentence}</p> }
+      </div>
+    </div>
+  } else if file.review.closings.first() is some(closing) {
+    words = words_for(closing, file.tally, @governing)
     <div
       class="alert outlook"
       class.primary={closing.basis is :followed}

@@ -1,0 +1,1 @@
+.outlook p + p { margin-top: 0.25rem }
