@@ -2,6 +2,7 @@ import test_tabs { css }
 import server/scenarios { TestClient, anonymous, becomes_true, kill, start }
 import ./account { joined, manager }
 import ./closing { close_as, decided, review_of }
+import ./discussion
 import ./main { play }
 import ./team {
   bad_invoice, described, late, manager_with_factors, open_case, report, used_up, whole_reais,
@@ -122,6 +123,37 @@ test "only its author or a manager changes a case, and only while it's open" wit
     too_late = "This case has already been decided."
     expect revise(marta, freight, it => { it.title = "Other" }) fails e and e.message == too_late
     expect withdraw_case(marta, freight) fails e and e.message == too_late
+  })
+}
+
+test "an author can't edit or withdraw a case while a colleague has a vote on it" with scenarios {
+  play(() => {
+    (marta, ana, bia) = (manager_with_factors(), joined("ana"), joined("bia"))
+    oil = open_case(ana, "Oil", [used_up])
+    vote(ana, oil, :approve)
+    revise(ana, oil, it => { it.title = "Cutting oil" })
+
+    seen = ana.send(Server.cases.one(oil)).description
+    vote(bia, oil, :refuse)
+    for typed in [
+      Description { ..seen, amount: whole_reais(999) },
+      Description { ..seen, title: "Other" },
+    ] {
+      expect ana.send(Server.cases.update(oil, Edit.of(seen, typed))) fails e
+        and e.kind is :forbidden
+    }
+
+    expect ana.send(Server.cases.withdraw(oil, Seen.of(seen))) fails e and e.kind is :forbidden
+    file = ana.send(Server.cases.one(oil))
+    expect file.is_open and file.description == seen and file.votes.size == 2
+
+    bia.send(Server.votes.take_back(oil))
+    revise(ana, oil, it => { it.title = "Lubricant" })
+    vote(bia, oil, :refuse)
+    revise(marta, oil, it => { it.amount = whole_reais(999) })
+    expect ana.send(Server.cases.one(oil)).votes.is_empty()
+    expect ana.send(Server.discussion.list(oil)).map(it => it.content)
+      == [:edited(0), :edited(0), :edited(2)]
   })
 }
 
