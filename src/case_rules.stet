@@ -46,6 +46,19 @@ fn cases_are_changed_by_authors(before: State, after: State, tx: Tx) -> Bool {
   })
 }
 
+fn specialists_respect_votes(before: State, after: State, tx: Tx) -> Bool {
+  is_manager(tx.role) or after.cases.all_changes(before.cases, (_, was, now) => {
+    earlier = was else return true
+    earlier.votes.all((voter_id, vote) => {
+      voter_id == tx.user_id
+        or (now is some(later)
+          and later.votes.get(voter_id) == vote
+          and later.description == earlier.description
+          and later.status == earlier.status)
+    })
+  })
+}
+
 fn votes_are_own(before: State, after: State, tx: Tx) -> Bool {
   after.cases.all_changes(before.cases, (_, was, now) => {
     asks_something_else(was, now)

@@ -72,6 +72,12 @@ pub State is saved_state.Stored {
       tx.keeps_rule("nobody casts or changes another's vote", votes_are_own(before, after, tx))
     proved require kept_own_votes
 
+    kept_voted_on = tx.keeps_rule(
+      "a specialist leaves a colleague's vote and its case as they are",
+      specialists_respect_votes(before, after, tx),
+    )
+    proved require kept_voted_on
+
     only_open = cases.all_old_rows(before.cases, case => case.status is :open)
     kept_closed = tx.keeps_rule("a case that's closed never changes", only_open)
     proved require kept_closed

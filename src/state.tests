@@ -379,6 +379,27 @@ test "only its author or a manager edits or withdraws a case" {
     == expected
 }
 
+test "a specialist leaves a colleague's vote and its case as they are" {
+  (user_id, change) = (each("ana", "marta"), each("title", "amount", "withdrawal"))
+
+  // Ana opened case 5, and two colleagues have voted on it.
+  expect broken_rule(user_id, db => {
+    _ = db.cases.update(5, case => match change {
+      "title" => case.description.title = "New"
+      "amount" => {
+        case.description.amount = whole_reais(1)
+        case.votes = Map()
+      }
+      else => case.status = :withdrawn
+    })
+  })
+    == if user_id == "ana" {
+      "a specialist leaves a colleague's vote and its case as they are"
+    } else {
+      ""
+    }
+}
+
 test "a vote only counts for the facts that it was cast on" {
   rule = "a vote only counts for the facts that it was cast on"
   expect broken_rule("ana", db => force_edit(edit db, case => {
