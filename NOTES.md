@@ -3,10 +3,6 @@
 ## Open questions about the spec
 The owner has settled these in TICKET.md, and each has the answer that the app still uses.
 
-9. **What may an author do once others have voted?** Rewrite the title and the background, which
-   keeps the votes and doesn't keep the old words. Change the amount by a centavo, which clears the
-   votes and their reasons. Or withdraw a case that's losing. The discussion notes each of those.
-   The alternative is that only a manager may, once a colleague has voted.
 10. **What outlasts someone who has left?** Their votes stay, and count. The invitations that they
     sent still work, so a manager who has invited a second address of their own can come back by it,
     unless it's deleted under People. The alternative is that disabling someone ends both.
@@ -17,7 +13,9 @@ The owner has settled these in TICKET.md, and each has the answer that the app s
 - A visitor sees nothing and changes nothing. Nobody gets an account without a manager's invitation.
 - Someone whose account is disabled is signed out, and can't get back in by a password or a link.
 - A specialist sees every factor, case, vote and decision. They can open a case, vote and comment,
-  and can edit or withdraw an open case of their own.
+  and can edit or withdraw an open case of their own while nobody else has a vote on it.
+- A specialist can never remove a colleague's vote, change the case under it, or withdraw that case,
+  even from a screen that was opened before the vote arrived.
 - A manager can do all of that, and can edit or withdraw anyone's open case. Only a manager keeps the
   list of factors, closes a vote, invites people and gives out roles.
 - Nobody opens a case, votes, comments or decides in someone else's name.
@@ -90,6 +88,8 @@ The owner has settled these in TICKET.md, and each has the answer that the app s
   one that could be misread, such as "12.50" or "0.500", is refused.
 - Rewording a case's title or background keeps its votes. Each edit and withdrawal is noted in its
   discussion, with how many votes it cleared.
+- While a colleague has a vote on a specialist's case, the author's screen says that only a manager
+  can change it, and suggests asking in a comment. An edit form that's open keeps what was typed.
 - A withdrawn case governs nothing and can't be reopened. To ask a question again, open a new case.
 - Anyone can comment on a case, even a closed one. A comment can't be edited or deleted.
 - A factor that's added later counts as absent from earlier decisions.

@@ -27,6 +27,7 @@ These hold for every mutation, including any that's added later (src/rules.stet)
 - A vote is only closed by a manager, in their own name.
 - A decision has its case's facts and votes, and at least one vote. It begins as standing, and never changes, except to be marked as overruled by a new decision that contradicts it.
 - Nobody casts or changes another's vote, except that changing a case's factors, state or amount clears them all. Only its author or a manager can edit or withdraw a case, and a closed one never changes.
+- A specialist never removes a colleague's vote, changes the case under it, or withdraws that case.
 - A case or a comment stays in the name of whoever wrote it, only a manager can set someone else's name, and nobody is given one that a colleague has.
 - Only a manager changes the factors, and none changes sides or is deleted. A case has at least one, each on its own side, and never gains one that's retired.
 

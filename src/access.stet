@@ -64,11 +64,20 @@ fn State.find_open_case(self, number: CaseNumber) -> Case {
 }
 
 pub fn Case.is_in_hands_of(self, user_id: Str, role: Int) -> Bool {
-  @author_id == user_id or is_manager(role)
+  is_manager(role) or (@author_id == user_id and @votes.all((voter_id, _) => voter_id == user_id))
+}
+
+// Whether it's their own case, and only a colleague's vote keeps them from changing it.
+pub fn Case.is_locked_for(self, user_id: Str, role: Int) -> Bool {
+  @author_id == user_id and not @is_in_hands_of(user_id, role)
 }
 
 pub fn State.case_to_change(self, tx: Tx, number: CaseNumber) -> Case {
   case = @find_open_case(number)
+  if case.is_locked_for(tx.user_id, tx.role) {
+    fail calls.forbidden("A colleague has voted, so only a manager can edit or withdraw this case.")
+  }
+
   if not case.is_in_hands_of(tx.user_id, tx.role) {
     fail calls.forbidden("Only its author or a manager can edit or withdraw a case.")
   }

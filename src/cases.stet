@@ -28,6 +28,7 @@ pub data CaseFile {
   followed_by: List<CaseNumber>,
   is_open: Bool,
   may_edit: Bool,
+  is_locked: Bool,  // for its author, by a colleague's vote
   may_close: Bool,
 }
 
@@ -79,6 +80,7 @@ fn file_for(db: State, user: User, team: [Text], number: CaseNumber) -> CaseFile
     followed_by: decisions.followers(db, user, number),
     is_open,
     may_edit: is_open and case.is_in_hands_of(user.id, user.role),
+    is_locked: is_open and case.is_locked_for(user.id, user.role),
     may_close: is_open and state.is_manager(user.role),
   }
 }

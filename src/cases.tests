@@ -1,5 +1,5 @@
 import test_tabs { css }
-import server/scenarios { TestClient, anonymous, becomes_true, kill, start }
+import server/scenarios { TestClient, anonymous, becomes_true, kill, start, wait }
 import ./account { joined, manager }
 import ./closing { close_as, decided, review_of }
 import ./discussion
@@ -74,7 +74,7 @@ test "new wording keeps a case's votes, and new facts clear them and any on thei
     oil = open_case(ana, "Oil", [used_up, report, late])
     vote(marta, oil, :approve)
     marta.send(Server.factors.set_retired(late, true))
-    revise(ana, oil, it => {
+    revise(marta, oil, it => {
       it.title = "Cutting oil"
       it.facts.favorable.reverse()
     })
@@ -83,7 +83,7 @@ test "new wording keeps a case's votes, and new facts clear them and any on thei
 
     behind = review_of(marta, oil)
     changed = each(0..3)
-    revise(ana, oil, it => match changed {
+    revise(marta, oil, it => match changed {
       0 => it.facts.unfavorable = []
       1 => it.uf = :ba
       else => it.amount = whole_reais(9_000_000)
@@ -227,9 +227,9 @@ test "until there are factors, the first screen says to list them" with scenario
 test "an author is warned that new facts clear the votes, and can withdraw a case"
     with scenarios, test_tabs {
   play(() => {
-    (marta, ana) = (manager_with_factors(), joined("ana"))
+    (_, ana) = (manager_with_factors(), joined("ana"))
     oil = open_case(ana, "Oil", [used_up, report])
-    vote(marta, oil, :approve)
+    vote(ana, oil, :approve)
     tab = ana.open_tab("/cases/{oil}")
     tab.click("Edit")
     expect tab.value("Credit at stake (R$)") == "1.000,00" and tab.is_checked("Report")
@@ -303,5 +303,55 @@ test "whatever is clicked, an edit offers just the factors that the server would
 
     change = Edit.of(described("Oil", ticked), described("Cutting oil", [used_up, id]))
     expect is_offered == (marta.post_call(Server.cases.update(oil, change)).status() == 200)
+  })
+}
+
+const locked = "A colleague has voted, so only a manager can edit or withdraw this case."
+
+test "only its author is told that a vote has locked a case, and only while that vote is there"
+    with scenarios, test_tabs {
+  play(() => {
+    (marta, ana, bia) = (manager_with_factors(), joined("ana"), joined("bia"))
+    oil = open_case(ana, "Oil", [used_up])
+    vote(bia, oil, :refuse)
+    notice = "{locked} To have it changed, ask in a comment."
+    for other in [marta, bia] { expect not other.open_tab("/cases/{oil}").is_visible(notice) }
+
+    tab = ana.open_tab("/cases/{oil}/edit")
+    expect tab.is_visible(notice) and not tab.is_visible("Save")
+    tab.click("Back to the case")
+    expect tab.is_visible(notice) and not tab.is_visible("Edit") and not tab.is_visible("Withdraw")
+    bia.send(Server.votes.take_back(oil))
+    expect becomes_true(15s, () => tab.is_visible("Edit") and not tab.is_visible(notice))
+  })
+}
+
+test "an edit that was begun before a vote is refused, and what was typed stays"
+    with scenarios, test_tabs {
+  play(() => {
+    (marta, ana) = (manager_with_factors(), joined("ana"))
+    oil = open_case(ana, "Oil", [used_up])
+    tab = ana.open_tab("/cases/{oil}/edit")
+    tab.type("Credit at stake (R$)", "999")
+    vote(marta, oil, :refuse)
+    wait(15s)
+    expect not tab.has_text(css("form"), "saving clears")
+    tab.click("Save")
+    expect tab.has_text(css(".form-error"), locked) and tab.value("Credit at stake (R$)") == "999"
+    file = ana.send(Server.cases.one(oil))
+    expect file.description == described("Oil", [used_up]) and file.votes.size == 1
+  })
+}
+
+test "a vote ends a withdrawal that its author has yet to confirm" with scenarios, test_tabs {
+  play(() => {
+    (marta, ana) = (manager_with_factors(), joined("ana"))
+    oil = open_case(ana, "Oil", [used_up])
+    tab = ana.open_tab("/cases/{oil}")
+    tab.click("Withdraw")
+    vote(marta, oil, :refuse)
+    wait(15s)
+    expect not tab.is_visible("Withdraw it")
+    expect tab.has_text(css("main"), locked) and ana.send(Server.cases.one(oil)).is_open
   })
 }

@@ -13,10 +13,11 @@ test "a discussion has its own case's comments, edits and withdrawal, in order"
     (oil, freight) = (open_case(ana, "Oil", [used_up]), open_case(ana, "Freight", [used_up]))
     marta.send(Server.discussion.comment(oil, "Is there a report?"))
     marta.send(Server.discussion.comment(freight, "This is about freight."))
-    for voter in [copy marta, copy ana] { vote(voter, oil, :refuse) }
+    vote(ana, oil, :refuse)
     revise(ana, oil, _ => {})
     revise(ana, oil, it => { it.title = "Cutting oil" })
-    revise(ana, oil, it => { it.facts.unfavorable = [late] })
+    vote(marta, oil, :refuse)
+    revise(marta, oil, it => { it.facts.unfavorable = [late] })
     withdraw_case(marta, oil)
 
     tab = ana.open_tab("/cases/{oil}")
@@ -24,7 +25,7 @@ test "a discussion has its own case's comments, edits and withdrawal, in order"
     tab.set_network(:lost_reply(1))
     tab.click("Comment")
     wait(45s)
-    expect tab.texts(css(".remarks strong")) == ["Manager", "ana", "ana", "Manager", "ana"]
+    expect tab.texts(css(".remarks strong")) == ["Manager", "ana", "Manager", "Manager", "ana"]
     expect tab.texts(css(".remarks p")) == [
       "Is there a report?",
       "Edited the case.",

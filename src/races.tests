@@ -67,8 +67,8 @@ test "no vote that races an edit of the facts is left on the new ones" {
     editing = Server.cases.update(oil, Edit.of(ballot.description, described("Oil", [report])))
 
     replies = simulate(only: [], () => tasks.map_index(2, i => {
-      if i == 0 { return ana.post_call(editing) }
-      marta.post_call(Server.votes.cast(Seen.of(ballot), :approve, ""))
+      if i == 0 { return marta.post_call(editing) }
+      ana.post_call(Server.votes.cast(Seen.of(ballot), :approve, ""))
     }))
 
     // The vote was either cleared, which the discussion notes, or refused.
@@ -77,6 +77,30 @@ test "no vote that races an edit of the facts is left on the new ones" {
     expect marta.send(Server.discussion.list(oil)).map(it => it.content)
       == [:edited(if is_cleared { 1 } else { 0 })]
     expect marta.send(Server.cases.one(oil)).votes.is_empty()
+  })
+}
+
+test "of a colleague's vote and an author's edit or withdrawal that race, just one is saved" {
+  withdraws = each(false, true)
+  play(() => {
+    (marta, ana) = (manager_with_factors(), joined("ana"))
+    oil = open_case(ana, "Oil", [used_up])
+    ballot = review_of(marta, oil).ballot
+    editing = Server.cases.update(oil, Edit.of(ballot.description, described("Oil", [report])))
+    withdrawing = Server.cases.withdraw(oil, Seen.of(ballot.description))
+
+    replies = simulate(only: [], () => tasks.map_index(2, i => {
+      if i == 1 {
+        return marta.post_call(Server.votes.cast(Seen.of(ballot), :approve, ""))
+      }
+
+      if withdraws { ana.post_call(withdrawing) } else { ana.post_call(editing) }
+    }))
+
+    (file, has_voted) = (marta.send(Server.cases.one(oil)), replies[1].status() == 200)
+    expect replies[0].status() == if has_voted { 403 } else { 200 }
+    expect file.votes.size == if has_voted { 1 } else { 0 }
+    expect (file.is_open and file.description == ballot.description) == has_voted
   })
 }
 

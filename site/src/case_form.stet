@@ -36,14 +36,26 @@ view EditCaseScreen(number: CaseNumber) at "/cases/{number}/edit" in Shell {
   live file = await Server.cases.one(number)
   live listed = await Server.factors.list()
 
+  // If a vote arrives meanwhile the form stays, so that what was typed can be copied to a comment.
+  var was_offered = @file.may_edit
+
   <title>"Edit #{number}"</title>
   <h1>"Edit #{number}"</h1>
-  if @file.may_edit {
+  if @file.is_locked { <LockedNotice/> }
+  if @file.may_edit or (@file.is_locked and @was_offered) {
     <EditForm file={@file} listed={@listed}/>
   } else {
-    <p class="alert">"A case can only be edited while it's open, by its author or a manager."</p>
+    if not @file.is_locked {
+      <p class="alert">"A case can only be edited while it's open, by its author or a manager."</p>
+    }
     <a href="/cases/{number}">"Back to the case"</a>
   }
+}
+
+pub view LockedNotice() {
+  <p class="alert" role="status">
+    "A colleague has voted, so only a manager can edit or withdraw this case. To have it changed, ask in a comment."
+  </p>
 }
 
 view EditForm(file: CaseFile, listed: List<ListedFactor>) {
@@ -61,7 +73,7 @@ view EditForm(file: CaseFile, listed: List<ListedFactor>) {
     }
   >
     <CaseFields draft={edit @draft} listed={listed} had={file.description.facts}/>
-    if @clears_votes and not file.votes.is_empty() {
+    if @clears_votes and file.may_edit and not file.votes.is_empty() {
       <p class="alert warning">
         "The facts are different now, so saving clears {file.votes.size.with_noun("vote", "votes")}."
       </p>

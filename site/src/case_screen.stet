@@ -7,6 +7,7 @@ import ../../src/cases { CaseFile }
 import ../../src/discussion
 import ../../src/factors { ListedFactor }
 import ../../src/people
+import ./case_form { LockedNotice }
 import ./close_dialog { CloseButton }
 import ./decision_card { DecisionCard }
 import ./discussion_panel { Discussion }
@@ -41,6 +42,7 @@ view CaseScreen(number: CaseNumber) at "/cases/{number}" in Shell {
       </div>
     }
   </header>
+  if @file.is_locked { <LockedNotice/> }
   <div class="with-aside">
     <div class="stack"><Substance file={@file} listed={@listed}/></div>
     <aside class="stack">
