@@ -2,7 +2,7 @@
 import server/scenarios { TestClient, anonymous, checkpoint, wait }
 import ./account { mailed_code, manager, signed_in }
 import ./main { play }
-import ./people { invited }
+import ./people { id_of, invited }
 import ./reset
 import ./roles { Role }
 
@@ -52,5 +52,71 @@ test "dismissing a manager ends their unused invitations for good, and no others
     set_dismissed(marta, rui_id, how, false)
     expect not joins_by(eva_code) and not is_mailed_on_request("eva")
     expect joins_by(invite(marta, "eva"))
+  })
+}
+
+type Sender = marta | rui
+type Guest = eva | fabio
+
+// Only Rui is ever dismissed. He may be restored when he hasn't been, which changes nothing.
+type Step =
+  | invites(Sender, Guest, Role)
+  | accepts(Guest)
+  | is_deleted(Guest)
+  | dismiss_rui(Dismissal)
+  | restore_rui(Dismissal)
+
+// `sender` is none once the invitation has ended.
+data Link { code: Text, sender: Sender? }
+
+test "in any history, a link works just if its last sender has been an active manager ever since" (
+  steps: [Step; 8],
+) with scenarios {
+  set_time_limit(2m)
+  play(() => {
+    (marta, (rui, rui_id)) = (manager(), invited("rui", :manager))
+    var links = Map<Guest, Link>(), dismissals = Set<Dismissal>()
+    for guest in Guest.all {
+      links[guest] = Link { code: invite(rui, guest.name), sender: :rui }
+    }
+
+    var joined = Set<Guest>()
+    for step in steps + Guest.all.map(guest => Step.accepts(guest)) {
+      match step {
+        :invites(sender, guest, role) => {
+          if joined.has(guest) or (sender is :rui and not dismissals.is_empty()) { continue }
+          links[guest] = Link { code: invite(signed_in(sender.name), guest.name, role), sender }
+        }
+        :accepts(guest) => {
+          if joined.has(guest) { continue }
+          expect joins_by(links[guest].code) == (links[guest].sender is not none)
+          if links[guest].sender is none {
+            expect not is_mailed_on_request(guest.name)
+          } else {
+            joined.add(guest)
+          }
+        }
+        :is_deleted(guest) => {
+          if joined.has(guest) or links[guest].sender is none { continue }
+          marta.send(Server.people.withdraw(id_of(marta, guest.name)))
+          links[guest].sender = none
+        }
+        :dismiss_rui(how) => {
+          set_dismissed(marta, rui_id, how, true)
+          dismissals.add(how)
+          for guest in Guest.all {
+            if links[guest].sender == :rui { links[guest].sender = none }
+          }
+        }
+        :restore_rui(how) => {
+          set_dismissed(marta, rui_id, how, false)
+          _ = dismissals.swap_remove(how)
+        }
+      }
+    }
+
+    for guest in joined {
+      expect signed_in(guest.name).send(Server.account.me()).name == guest.name
+    }
   })
 }
