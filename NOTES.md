@@ -1,17 +1,17 @@
 # Notes
 
 ## Open questions about the spec
-The owner has settled these in TICKET.md, and each has the answer that the app still uses.
-
-10. **What outlasts someone who has left?** Their votes stay, and count. The invitations that they
-    sent still work, so a manager who has invited a second address of their own can come back by it,
-    unless it's deleted under People. The alternative is that disabling someone ends both.
+None.
 
 ## Rules that must always hold
 
 ### Who may do what
 - A visitor sees nothing and changes nothing. Nobody gets an account without a manager's invitation.
 - Someone whose account is disabled is signed out, and can't get back in by a password or a link.
+- Nobody joins by an invitation whose sender has since stopped being an active manager. Disabling or
+  demoting a manager ends, for good, every unused invitation that they were the last to send, and a
+  forgotten-password link doesn't get round that. People who have already joined are unaffected. One
+  that was sent before the app saved senders may run out its week.
 - A specialist sees every factor, case, vote and decision. They can open a case, vote and comment,
   and can edit or withdraw an open case of their own while nobody else has a vote on it.
 - A specialist can never remove a colleague's vote, change the case under it, or withdraw that case,
@@ -102,6 +102,8 @@ The owner has settled these in TICKET.md, and each has the answer that the app s
 - The totals of approved and refused credits include overruled decisions, and ignore the table's
   filters. The spreadsheet has just the rows that match them.
 - A mailed link works once. An invitation's lasts a week, and one for a forgotten password an hour.
+- When an invitation ends with its sender's dismissal, the invitee goes from the list under People.
+  Another manager can invite the address again.
 - Two people's names, or two factors', are the same if they differ only in case, spacing or
   invisible characters. Accents count, and a Cyrillic "а" or text that's set right to left makes
   another name.

@@ -51,12 +51,12 @@ These are proved of the functions in share/.
 - **At Stet's libraries.** The proofs trust the store, and that the accounts give the right user, role and team. They say nothing of a call that panics, or whose save fails.
 
 ## What's checked at run time
-Each change is also checked against the rules in src/rules.stet, and saves nothing if it breaks one. A release doesn't start on saved decisions that contradict each other.
+Each change is also checked against the rules in src/rules.stet, and saves nothing if it breaks one. Two of those are only checked, and aren't proved: that each unused invitation's sender is an active manager, and that its sender isn't forgotten while it can be used. A release doesn't start on saved decisions that contradict each other.
 
 ## What's only tested
 - Everything that the page shows, including the warnings, why a case is waiting, the closing dialog, the near misses, "Followed by", the totals and the spreadsheet.
 - That a visitor, or someone whose account is disabled, sees nothing and changes nothing, and that only a manager sees email addresses, invites people and gives roles.
-- That an account takes an invitation, and that a mailed link works once, for its own person and for a limited time.
+- That an account takes an invitation, and that a mailed link works once, for its own person and for a limited time. That ending an invitation ends its link, and that every invitation is saved with its sender.
 - That a valid case, edit, comment or factor is accepted and saved as it was typed, that an edit or a withdrawal from a screen that's out of date is refused, and that no two factors in use share a name.
 - That names which differ only in case, spacing or invisible characters count as the same, and that the form's search finds what a case with its ticks would.
 - Races, lost replies, crashes and restarts, random histories against a plain model, and 1,000 decisions in the built server.

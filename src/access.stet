@@ -21,6 +21,15 @@ pub fn team_in(accounts: members.Members) -> List<Text> {
   accounts.list().items.filter(member => not (member.invited or member.disabled)).map(it => it.id)
 }
 
+fn is_active_manager(accounts: members.Members, id: Str) -> Bool {
+  accounts.get(id) is some(member) and is_manager(member.role) and not member.disabled
+}
+
+// The ids of those whose unused invitation was last sent by this manager.
+pub fn State.invited_by(self, _staff: Staff, sender_id: Str) -> List<Text> {
+  @inviters.all().keys().filter(invitee_id => @inviters.get(invitee_id) == sender_id)
+}
+
 // ## Factors
 
 pub fn State.factor_list(self, _user: User) -> Map<FactorId, Factor> { @factors.all().to_map() }

@@ -1,5 +1,6 @@
 // An invitation lasts only while whoever sent it last is an active manager.
-import server/scenarios { TestClient, anonymous, checkpoint, wait }
+import tasks
+import server/scenarios { TestClient, anonymous, checkpoint, kill, start, wait }
 import ./account { mailed_code, manager, signed_in }
 import ./main { play }
 import ./people { id_of, invited }
@@ -52,6 +53,30 @@ test "dismissing a manager ends their unused invitations for good, and no others
     set_dismissed(marta, rui_id, how, false)
     expect not joins_by(eva_code) and not is_mailed_on_request("eva")
     expect joins_by(invite(marta, "eva"))
+  })
+}
+
+test "an invitation that races its sender's dismissal, or its use, doesn't outlast them"
+    with scenarios {
+  set_time_limit(2m)
+  how = each(Dismissal.disabling, Dismissal.demotion)
+  play(() => {
+    (marta, (rui, rui_id)) = (manager(), invited("rui", :manager))
+    eva_code = invite(rui, "eva")
+    kill()
+    start([])
+
+    are_done = simulate(only: [], () => tasks.map_index(3, i => match i {
+      0 => joins_by(eva_code)
+      1 => rui.post_call(Server.people.invite("gil", "gil@example.com", :manager)).status() == 200
+      else => {
+        set_dismissed(marta, rui_id, how, true)
+        true
+      }
+    }))
+
+    others = marta.send(Server.people.list())[2..].map(it => (it.name, it.is_invited))
+    expect others == if are_done[0] { [("eva", false)] } else { [] }
   })
 }
 

@@ -10,6 +10,7 @@ import server/compression
 import server/config
 import server/earlier_pages
 import server/http
+import server/password_reset
 import server/saved_state
 import ./closing
 import ./people
@@ -20,6 +21,9 @@ import ./votes
 // `cast` and `close` are proved to refuse a screen that's out of date, so nothing may bypass them.
 claim never uses state.State.put_vote except [votes.cast]
 claim never uses state.State.decide except [closing.close]
+
+// An invitation that was sent any other way would have no sender, and so would outlast them.
+claim never uses password_reset.invite except [people.Invitation.save]
 
 fn main() {
   system.private_file_modes()  // so that this machine's other users can't read what it saves

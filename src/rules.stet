@@ -1,6 +1,6 @@
 // The rules that every change has to follow, whichever mutation made it. Each is guarded as the
-// server runs, and its `proved require` has `stet prove` show that no mutation can break it. The
-// longer ones are spelled out in case_rules.stet and decision_rules.stet.
+// server runs, and where it has a `proved require`, that has `stet prove` show that no mutation can
+// break it. The longer ones are spelled out in case_rules.stet and decision_rules.stet.
 part of state
 
 pub State is saved_state.Stored {
@@ -10,7 +10,7 @@ pub State is saved_state.Stored {
 
   fn rules(before: State, after: State, edit tx: Tx) {
     // A new table won't compile until it's listed here.
-    State { names, factors, cases, decisions: _, remarks } = after
+    State { names, factors, cases, decisions: _, remarks, inviters } = after
 
     own_name = names.all_changes(before.names, (member_id, _, _) => member_id == tx.user_id)
     kept_names =
@@ -24,6 +24,24 @@ pub State is saved_state.Stored {
 
     kept_apart = tx.keeps_rule("nobody is given a colleague's name", are_free)
     proved require kept_apart
+
+    in_own_name = inviters.all_new_values(
+      before.inviters,
+      sender_id => sender_id,
+      sender_id => sender_id == tx.user_id,
+    )
+    kept_senders = tx.keeps_rule("an invitation belongs to whoever sent it last", in_own_name)
+    proved require kept_senders
+
+    // A proof can't follow changes to the accounts, so these two are only guarded.
+    are_backed = inviters.all().values().all(sender_id => is_active_manager(tx.members, sender_id))
+    tx.guard_rule("an unused invitation's sender is an active manager", are_backed)
+
+    are_noted = inviters.all_changes(before.inviters, (invitee_id, _, now) => {
+      now is not none or tx.members.get(invitee_id)?.invited != true
+    })
+
+    tx.guard_rule("an invitation's sender isn't forgotten while it can be used", are_noted)
 
     by_manager = factors.all_changes(before.factors, (_, _, _) => is_manager(tx.role))
     kept_by_manager = tx.keeps_rule("only a manager keeps the list of factors", by_manager)

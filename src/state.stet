@@ -8,7 +8,7 @@ part decision_rules
 part rules
 
 import calls
-import server/backend { User }
+import server/backend { Staff, User }
 import server/members
 import server/saved_state { Tx }
 import server/store
@@ -111,6 +111,10 @@ pub type State {
   cases: store.Table<CaseNumber, Case, store.InMemory, CaseIndexes> = store.Table(),
   decisions: store.Table<CaseNumber, Decision> = store.Table(),      // by its case's number
   remarks: store.Table<(CaseNumber, Text), Remark> = store.Table(),  // by case, and then in order
+
+  // The id of whoever last sent each unused invitation, by the invitee's. One that was sent before
+  // senders were saved has no row.
+  inviters: store.Table<Text, Text> = store.Table(),
 }
 
 pub State is store.Tables
@@ -164,6 +168,12 @@ pub fn State.set_name(edit self, member_id: Str, name: UserName) {
 
   @names.put(member_id, name)
 }
+
+pub fn State.note_invitation(edit self, tx: Tx, invitee_id: Str) {
+  @inviters.put(invitee_id, tx.user_id)
+}
+
+pub fn State.forget_invitation(edit self, invitee_id: Str) { @inviters.remove(invitee_id) }
 
 // Factors are numbered from 1, and none is ever removed.
 pub fn State.add_factor(edit self, take factor: Factor) -> FactorId {

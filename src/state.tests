@@ -6,7 +6,8 @@ import ./team { whole_reais }
 
 with Fs, Disk, FileInfo, FileControl = system.FakeDisk.new()
 
-// Four people who have joined, one who is disabled, and one who has only been invited.
+// Four people who have joined, one who is disabled, and one who has only been invited. Ana is a
+// manager, and so was Eva.
 fn sample_accounts() -> members.Members {
   var tx = saved_state.fake_tx("marta", Moment.epoch(), Role.manager.rank())
   with saved_state.Store = database.open_in("data") {
@@ -16,6 +17,11 @@ fn sample_accounts() -> members.Members {
     }
 
     leaver = members.add_account(edit tx, "eva", password, database)
+    for name in ["ana", "eva"] {
+      id = tx.members.by_name(name)?.id else panic("they were just added")
+      members.set_role(edit tx, id, Role.manager.rank(), members.allowed_by_app(), database)
+    }
+
     members.disable(edit tx, leaver.id, members.allowed_by_app(), database)
     _ = members.add_account(edit tx, "fabio", members.no_password(), database)
   }
@@ -153,6 +159,31 @@ test "nobody is given a colleague's name" {
   expect broken_rule("marta", db => {
     for id in ["caio", "duda"] { db.names.put(id, "New") }
   }) == rule
+}
+
+// Has Marta make an edit while Fabio has an invitation from this sender.
+fn broken_by_inviter(sender: Str, make_edit: fn(edit State, Str)) -> Text {
+  accounts = sample_accounts()
+  var before = sample_state(ids_in(accounts))
+  invitee_id = accounts.by_name("fabio")?.id else panic("the sample has him")
+  before.inviters.put(invitee_id, accounts.by_name(sender)?.id else sender)
+  broken_from(before, accounts, "marta", db => make_edit(edit db, invitee_id))
+}
+
+test "an invitation belongs to whoever sent it last" {
+  expect broken_by_inviter("ana", (db, id) => db.inviters.put(id, "rui"))
+    == "an invitation belongs to whoever sent it last"
+}
+
+test "an unused invitation's sender is an active manager" {
+  expect broken_by_inviter("ana", (_, _) => {}) == ""
+  expect broken_by_inviter(each("bia", "eva", "nobody"), (_, _) => {})
+    == "an unused invitation's sender is an active manager"
+}
+
+test "an invitation's sender isn't forgotten while it can be used" {
+  expect broken_by_inviter("ana", (db, id) => db.inviters.remove(id))
+    == "an invitation's sender isn't forgotten while it can be used"
 }
 
 test "only a manager keeps the list of factors" {

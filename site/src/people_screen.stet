@@ -42,7 +42,9 @@ view InviteForm() {
         for role in Role.all { <option value={role}>{role.name}</option> }
       </select>
     </label>
-    <small class="muted">"A manager can demote or disable any other manager, including you."</small>
+    <small class="muted">
+      "A manager can demote or disable any other manager, including you. That ends the unused invitations that they sent."
+    </small>
     <button class="primary">"Invite"</button>
   </form>
 }
