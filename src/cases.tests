@@ -5,7 +5,8 @@ import ./closing { close_as, decided, review_of }
 import ./discussion
 import ./main { play }
 import ./team {
-  bad_invoice, described, late, manager_with_factors, open_case, report, used_up, whole_reais,
+  bad_invoice, described, late, manager_with_factors, open_case, report, ruling, used_up,
+  whole_reais,
 }
 import ./votes { vote }
 import ./factors
@@ -263,6 +264,20 @@ test "an edit doesn't overwrite the manager's until the author says so" with sce
     tab.click("Save")
     expect tab.has_text(css("form"), "This changed to “Lubricant” while you were editing")
     expect marta.send(Server.cases.one(oil)).description.title == "Lubricant"
+  })
+}
+
+test "when two edits of the ticks clash, the form says what the case now has"
+    with scenarios, test_tabs {
+  play(() => {
+    (marta, ana) = (manager_with_factors(), joined("ana"))
+    oil = open_case(ana, "Oil", [used_up])
+    tab = ana.open_tab("/cases/{oil}/edit")
+    tab.click("Report")
+    revise(marta, oil, it => it.facts.favorable.push(ruling))
+    tab.click("Save")
+    expect tab.is_visible("Use theirs")
+      and tab.is_visible("The case now has “Used up” and “Ruling”.")
   })
 }
 
