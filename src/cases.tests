@@ -5,7 +5,7 @@ import ./closing { close_as, decided, review_of }
 import ./discussion
 import ./main { play }
 import ./team {
-  bad_invoice, described, late, manager_with_factors, open_case, report, ruling, used_up,
+  bad_invoice, described, facts_of, late, manager_with_factors, open_case, report, ruling, used_up,
   whole_reais,
 }
 import ./votes { vote }
@@ -278,6 +278,41 @@ test "when two edits of the ticks clash, the form says what the case now has"
     tab.click("Save")
     expect tab.is_visible("Use theirs")
       and tab.is_visible("The case now has “Used up” and “Ruling”.")
+  })
+}
+
+// Theirs may be on either side, leave a side empty, or be what the case had when the form opened.
+test "whatever the clash, the form names just the factors that choosing theirs would leave"
+    with scenarios, test_tabs {
+  set_time_limit(2m)
+  (mine, theirs) = each(
+    ("Report", facts_of([ruling, late])),
+    ("Report", facts_of([late])),
+    ("Assessed", facts_of([used_up])),
+    ("Assessed", facts_of([used_up, bad_invoice])),
+  )
+
+  (is_as_it_began, is_screen_behind) = (each(false, true), each(false, true))
+  play(() => {
+    (marta, ana) = (manager_with_factors(), joined("ana"))
+    meanwhile = facts_of([used_up, late])
+    facts = if is_as_it_began { theirs } else { meanwhile }
+    oil = ana.send(Server.cases.open(Description { ..described("Oil", []), facts }))
+    tab = ana.open_tab("/cases/{oil}/edit")
+    revise(marta, oil, it => { it.facts = meanwhile })
+    wait(5s)
+    tab.click(mine)
+    expect not tab.screen().contains("The case now has")
+
+    if is_screen_behind { tab.set_network(:hold_streams) }
+    revise(marta, oil, it => { it.facts = theirs })
+    wait(5s)
+    tab.click("Save")
+    told = tab.texts(css(".saved-ticks"))
+    tab.click("Use theirs")
+    ticked = tab.texts(css(".ticks input:checked + span"))
+    expect ticked.size == theirs.favorable.size + theirs.unfavorable.size
+    expect told == ["The case now has {ticked.map(name => "“{name}”").join(" and ")}."]
   })
 }
 
