@@ -90,6 +90,8 @@ None.
   discussion, with how many votes it cleared.
 - While a colleague has a vote on a specialist's case, the author's screen says that only a manager
   can change it, and suggests asking in a comment. An edit form that's open keeps what was typed.
+- When two edits of a case's ticks clash, the form names the factors that are now saved, beside the
+  choice between them.
 - A withdrawn case governs nothing and can't be reopened. To ask a question again, open a new case.
 - Anyone can comment on a case, even a closed one. A comment can't be edited or deleted.
 - A factor that's added later counts as absent from earlier decisions.

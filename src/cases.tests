@@ -304,10 +304,14 @@ test "whatever the clash, the form names just the factors that choosing theirs w
     tab.click(mine)
     expect not tab.screen().contains("The case now has")
 
-    if is_screen_behind { tab.set_network(:hold_streams) }
+    if is_screen_behind {
+      tab.set_network(:late_request(2s))
+      tab.click("Save")
+    }
+
     revise(marta, oil, it => { it.facts = theirs })
     wait(5s)
-    tab.click("Save")
+    if not is_screen_behind { tab.click("Save") }
     told = tab.texts(css(".saved-ticks"))
     tab.click("Use theirs")
     ticked = tab.texts(css(".ticks input:checked + span"))

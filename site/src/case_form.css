@@ -18,4 +18,8 @@
 .ticks input { flex: none; margin-top: 0.15rem; accent-color: var(--side) }
 .ticks small { display: block; color: var(--muted-foreground); font-weight: normal }
 
+/* Stet's message about two edits that clash can't quote a list of ticks, so this is shown with it. */
+.ticks .saved-ticks { display: none }
+.ticks:has(:global(.field-error)) .saved-ticks { display: block; color: inherit; font-weight: 600 }
+
 [aria-busy="true"] { opacity: 0.6 }

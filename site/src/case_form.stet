@@ -1,6 +1,7 @@
 // The screens on which a specialist describes a case, and edits it.
 import calls
 import editing { Draft }
+import locale
 import router
 import ../../share/description { CaseNumber, Description, Uf }
 import ../../share/factor { FactorId, Side }
@@ -8,7 +9,7 @@ import ../../share/precedent { Facts }
 import ../../src/cases { CaseFile }
 import ../../src/factors { ListedFactor }
 import ../../src/precedents
-import ./facts { factor_label }
+import ./facts { factor_label, factor_name }
 import ./layout { Field, LongField, Shell }
 import ./precedent_panel { PrecedentPanel }
 
@@ -164,6 +165,10 @@ view FactorTicks(
           <small>{factor.wording.guidance}</small>
         </span>
       </label>
+    }
+    if not had.is_empty() {
+      names = (had.favorable + had.unfavorable).map(id => "“{factor_name(listed, id)}”")
+      <small class="saved-ticks">"The case now has {locale.list(names)}."</small>
     }
   </div>
 }
