@@ -2,6 +2,10 @@ import test_tabs { css }
 import server/scenarios { anonymous }
 import ./account { joined, manager }
 import ./main { play }
+import ./team { described, manager_with_factors, report }
+import ./cases
+import ../share/description { Description }
+import ../share/precedent { Facts }
 
 test "a manager adds a factor to each side, and a specialist reads them" with scenarios, test_tabs {
   play(() => {
@@ -128,5 +132,17 @@ test "a specialist can't change the list, and a visitor can't see it" with scena
     expect ana.send(Server.factors.reword(id, Edit.of(wording, wording))) fails e
       and e.message == refusal
     expect anonymous().send(Server.factors.list()) fails e and e.kind is :signed_out
+  })
+}
+
+test "a second retired factor of one name is numbered" with scenarios, test_tabs {
+  play(() => {
+    marta = manager_with_factors()
+    marta.send(Server.factors.set_retired(report, true))
+    second = marta.send(Server.factors.add(:favorable, Wording { name: "Report" }))
+    facts = Facts { favorable: [second] }
+    oil = marta.send(Server.cases.open(Description { ..described("Oil", []), facts }))
+    marta.send(Server.factors.set_retired(second, true))
+    expect marta.open_tab("/cases/{oil}").texts(css(".facts li")) == ["Report (retired 2)"]
   })
 }
