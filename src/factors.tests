@@ -4,6 +4,8 @@ import ./account { joined, manager }
 import ./main { play }
 import ./team { described, manager_with_factors, report }
 import ./cases
+import ./closing { close_as }
+import ./votes { vote }
 import ../share/description { Description }
 import ../share/precedent { Facts }
 
@@ -144,5 +146,59 @@ test "a second retired factor of one name is numbered" with scenarios, test_tabs
     oil = marta.send(Server.cases.open(Description { ..described("Oil", []), facts }))
     marta.send(Server.factors.set_retired(second, true))
     expect marta.open_tab("/cases/{oil}").texts(css(".facts li")) == ["Report (retired 2)"]
+  })
+}
+
+// All three are retired in the end, unless one is brought back. Each is ticked on one case while
+// it has a name of its own, and they take one name, in one spelling or another, in any order.
+test "wherever retired factors of one name are named, they're numbered in the order they were added"
+    with scenarios, test_tabs {
+  set_time_limit(2m)
+  order = each([1, 2, 3], [3, 1, 2], [2, 3, 1])
+  (back, labels) = each(
+    (0, ["Report (retired)", "REPORT (retired 2)", "report (retired 3)"]),
+    (1, ["Report", "REPORT (retired)", "report (retired 2)"]),
+    (2, ["Report (retired)", "REPORT", "report (retired 2)"]),
+  )
+
+  play(() => {
+    marta = manager()
+    for id, side in [Side.favorable, :favorable, :unfavorable] {
+      _ = marta.send(Server.factors.add(side, Wording { name: "Factor {id + 1}" }))
+    }
+
+    facts = Facts { favorable: [1, 2], unfavorable: [3] }
+    opening = Server.cases.open(Description { ..described("Oil", []), facts })
+    for _ in 0..2 { _ = marta.send(opening) }
+    vote(marta, 1, :approve)
+    close_as(marta, 1, :approve)
+    for id in order {
+      name = ["Report", "REPORT", "report"][id - 1]
+      _ = marta.send(
+        Server.factors.reword(id, Edit.of(Wording { name: "Factor {id}" }, Wording { name }))
+      )
+      marta.send(Server.factors.set_retired(id, true))
+    }
+
+    if back > 0 { marta.send(Server.factors.set_retired(back, false)) }
+
+    names = labels.map(it => Text(it))
+    tab = marta.open_tab("/cases/2")
+    expect tab.texts(css(".facts li")) == names and tab.texts(css(".comparison .factor")) == names
+    tab.click("Edit")
+    expect tab.texts(css(".ticks input:checked + span")) == names
+    tab.click(names[1])
+    expect tab.texts(css(".explanation")) == ["It would govern, but this case lacks “{names[1]}”."]
+
+    tab.visit("/factors")
+    expect tab.texts(css("li strong")).sorted() == names.sorted()
+    for name in names { expect tab.is_visible("Change {name}") }
+    tab.visit("/decisions")
+    tab.click("Download CSV")
+    expect tab.downloads()[0].text().replace(`"`, "").contains("{names[0]}; {names[1]};{names[2]};")
+
+    reticking = Description { ..described("Gloves", []), facts: Facts { unfavorable: [3] } }
+    expect marta.send(Server.cases.open(reticking)) fails e
+      and e.message.starts_with("“{names[2]}”")
   })
 }
