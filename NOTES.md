@@ -97,6 +97,9 @@ None.
 - A factor that's added later counts as absent from earlier decisions.
 - A retired factor can't be newly ticked. It still counts in the cases and decisions that have it,
   where it's marked "(retired)". A new factor may take its name, and is a different one.
+- Of retired factors that have the same name, the one that was added first is "Report (retired)", the
+  next "Report (retired 2)", and so on, wherever they're named. One that's brought back or renamed
+  leaves the count.
 - A reworded factor has its new name everywhere, and the list shows its earlier ones. No two factors
   in use share a name.
 - A case shows up to three standing decisions that share a factor with it, and would govern it but

@@ -8,6 +8,7 @@ import ../share/voting { Tally }
 import ./account
 import ./closing { Review, Wait }
 import ./decisions { Ruling }
+import ./factors
 import ./precedents { Findings }
 import ./state { Case, database, State }
 import ./votes { ShownVote }
@@ -136,7 +137,9 @@ fn check_facts(db: State, user: User, facts: Facts, had: Facts = Facts {}) {
   db.check_listed(facts)
   for id, factor in db.factor_list(user) {
     if factor.is_retired and facts.on(factor.side).has(id) and not had.on(factor.side).has(id) {
-      fail calls.invalid("“{factor.wording.name}” has been retired. Untick it to go on.")
+      retired =
+        factors.listed(db, user).first_where(it => it.id == id) else panic("it's on the list")
+      fail calls.invalid("“{retired.short_label}” has been retired. Untick it to go on.")
     }
   }
 }

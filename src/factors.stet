@@ -5,18 +5,43 @@ import ../share/factor { FactorId, Side, Wording }
 import ./names { name_key }
 import ./state { Factor, State }
 
+// `label` tells a factor from any other of its name, as in "Report (retired 2)". `short_label` is
+// for where it's already plain that a factor is retired, and is just the name unless another
+// retired one has it too.
 pub data ListedFactor {
   key id: FactorId,
   side: Side,
   wording: Wording,
+  label: Text,
+  short_label: Text,
   is_retired: Bool,
   earlier_names: List<Text>,
 }
 
-export query list(user: User, db: State) -> List<ListedFactor> {
-  db.factor_list(user).map((id, saved) => {
+export query list(user: User, db: State) -> List<ListedFactor> { listed(db, user) }
+
+pub fn listed(db: State, user: User) -> List<ListedFactor> {
+  all = db.factor_list(user)
+
+  // Factors are numbered as they're added, so each name's are in that order.
+  var retired = Map<Text, List<FactorId>>()
+  for id, saved in all {
+    if saved.is_retired {
+      retired.get_or_insert(name_key(saved.wording.name), []).push(id)
+    }
+  }
+
+  all.map((id, saved) => {
     Factor { side, wording, is_retired, earlier_names } = saved
-    ListedFactor { id, side, wording, is_retired, earlier_names }
+    namesakes = retired.get(name_key(wording.name)) else []
+    label: Text = match namesakes.find(id) {
+      none => wording.name
+      some(0) => "{wording.name} (retired)"
+      some(place) => "{wording.name} (retired {place + 1})"
+    }
+
+    short_label: Text = if namesakes.size > 1 { label } else { wording.name }
+    ListedFactor { id, side, wording, label, short_label, is_retired, earlier_names }
   })
 }
 

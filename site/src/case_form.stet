@@ -9,7 +9,7 @@ import ../../share/precedent { Facts }
 import ../../src/cases { CaseFile }
 import ../../src/factors { ListedFactor }
 import ../../src/precedents
-import ./facts { factor_label, factor_name }
+import ./facts { factor_name }
 import ./layout { Field, LongField, Shell }
 import ./precedent_panel { PrecedentPanel }
 
@@ -154,14 +154,9 @@ view FactorTicks(
     if @offered.is_empty() { <p class="muted">"There are none on the list."</p> }
     for factor in @offered {
       <label>
-        <input
-          type="checkbox"
-          aria-label={factor_label(factor)}
-          value={factor.id}
-          checked={edit @ticked}
-        />
+        <input type="checkbox" aria-label={factor.label} value={factor.id} checked={edit @ticked}/>
         <span>
-          {factor_label(factor)}
+          {factor.label}
           <small>{factor.wording.guidance}</small>
         </span>
       </label>

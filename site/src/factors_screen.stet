@@ -54,7 +54,7 @@ view SideList(side: Side, listed: List<ListedFactor>, may_edit: Bool) {
 view FactorRow(factor: ListedFactor, may_edit: Bool) {
   <li class.muted={factor.is_retired} tabindex="-1">
     <div>
-      <strong>{factor.wording.name}</strong>
+      <strong>{factor.short_label}</strong>
       <small>{factor.wording.guidance}</small>
       if not factor.earlier_names.is_empty() {
         <small>"Once called {locale.list(factor.earlier_names.map(name => "“{name}”"))}"</small>
@@ -79,7 +79,7 @@ view FactorMenu(factor: ListedFactor) {
     }
   }
 
-  <menus.Menu class="ghost icon small" aria-label="Change {factor.wording.name}">
+  <menus.Menu class="ghost icon small" aria-label="Change {factor.short_label}">
     view label() { <Icon name={icons.ellipsis}/> }
     <menus.MenuItem on.click={@is_rewording = true}>"Reword"</menus.MenuItem>
     if factor.is_retired {

@@ -5,15 +5,9 @@ import ../../share/factor { FactorId, Side }
 import ../../share/precedent { Facts }
 import ../../src/factors { ListedFactor }
 
-// Another factor may have taken a retired one's name.
-pub fn factor_label(factor: ListedFactor) -> Text {
-  "{factor.wording.name}{if factor.is_retired { " (retired)" } else { "" }}"
-}
-
 // The list and a case come from separate queries, so for a moment a new factor may be missing.
 pub fn factor_name(listed: [ListedFactor], id: FactorId) -> Text {
-  factor = listed.first_where(it => it.id == id) else return "Factor {id}"
-  factor_label(factor)
+  listed.first_where(it => it.id == id)?.label else "Factor {id}"
 }
 
 pub view FactsCard(about: Description, listed: List<ListedFactor>) {
