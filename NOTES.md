@@ -112,5 +112,6 @@ None.
 - Two people's names, or two factors', are the same if they differ only in case, spacing or
   invisible characters. Accents count, and a Cyrillic "а" or text that's set right to left makes
   another name.
+- A long name wraps within its space, on every screen.
 - A manager whom the server's settings add is called "Manager", or "Manager 2" and so on if that's
   taken, until they choose a name.

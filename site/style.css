@@ -41,9 +41,12 @@
 .side-heading { color: var(--side); font-size: 1.05rem }
 
 /* What someone has written keeps its line breaks. */
-.typed { white-space: pre-wrap; overflow-wrap: anywhere }
+.typed { white-space: pre-wrap }
 
-h1 { overflow-wrap: anywhere }
+/* A name or a title may be one long word, so any word breaks if it must. Controls and columns would shrink to a letter if theirs could. */
+body { overflow-wrap: anywhere }
+button, .button, .badge, nav, table { overflow-wrap: normal }
+
 .alert { max-width: none }
 
 /* The frame */

@@ -3,7 +3,6 @@ import calls { Edit }
 import test_tabs { BrowserTab, css }
 import server/scenarios
 import ./account { joined }
-import ./cases
 import ./closing { decided }
 import ./discussion
 import ./factors

@@ -9,4 +9,3 @@
 .changed { flex-basis: 100%; align-items: center; justify-content: space-between }
 .changed ul { margin: 0; padding: 0; list-style: none }
 .changed li { margin: 0 }
-.edited-case h3 { overflow-wrap: anywhere }

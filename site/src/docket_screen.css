@@ -10,7 +10,7 @@
 
 .docket > li:hover { border-color: var(--primary) }
 .docket > li > div { display: grid; justify-items: start; gap: 0.35rem }
-.docket h2 { font-size: 1.15rem; overflow-wrap: anywhere }
+.docket h2 { font-size: 1.15rem }
 .docket h2 a { color: inherit; text-decoration: none }
 
 /* The title's link covers its whole card. */
@@ -21,4 +21,4 @@
 }
 
 .pointer { --gap: 0.4rem; margin-top: 0.25rem }
-.pointer .badge { white-space: normal }
+.pointer .badge { max-width: 100%; white-space: normal }

@@ -12,5 +12,5 @@
 .earlier p { margin: 0 }
 .earlier-heading { display: flex; align-items: start; justify-content: space-between; gap: 0.5rem }
 .earlier-heading > div { display: grid; justify-items: start; gap: 0.1rem }
-.earlier-heading a { font-weight: 600; overflow-wrap: anywhere }
+.earlier-heading a { font-weight: 600 }
 .earlier-heading button { flex: none }
