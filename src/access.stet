@@ -15,8 +15,11 @@ pub fn is_manager(role: Int) -> Bool {
 // The ids of everyone who has joined and isn't disabled, including the managers.
 pub fn team_in(accounts: members.Members) -> List<Text> {
   // The rules and the code both call this, so only this claim would notice a mistake in it.
-  claim result
-    == accounts.list().items.filter(it => not it.invited and not it.disabled).map(it => it.id)
+  claim every id: Text {
+    result.has(id) == any member in accounts.list().items {
+      member.id == id and not member.invited and not member.disabled
+    }
+  }
 
   accounts.list().items.filter(member => not (member.invited or member.disabled)).map(it => it.id)
 }

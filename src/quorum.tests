@@ -1,6 +1,7 @@
 // An overruling needs more than half of the team, and votes that were cast knowing what they'd end.
 import calls { Seen }
 import random
+import tasks
 import test_tabs { BrowserTab, css }
 import server/scenarios { TestClient, anonymous, becomes_true, checkpoint, wait }
 import ../share/description { CaseNumber }
@@ -131,6 +132,27 @@ test "no other way of closing needs a quorum, or minds when its votes were cast"
     ungoverned = open_case(six.ana, "Third", [report])
     vote(six.ana, ungoverned, :refuse)
     expect six.close(ungoverned, :refuse) == "By majority, 1–0"
+  })
+}
+
+test "of an overruling and the loss of its quorum that race, just one is saved" with scenarios {
+  set_time_limit(2m)
+  play(() => {
+    six = six_with_twin_cases()
+    six.approve_first()
+    vote_on_second([six.marta, six.rui, six.ana, six.bia], :refuse)
+    overruling = Server.closing.close(Seen.of(review_of(six.marta, 2)), :refuse, "Because")
+
+    replies = simulate(only: [], () => tasks.map_index(2, i => {
+      if i == 0 {
+        six.marta.post_call(overruling)
+      } else {
+        six.bia.post_call(Server.votes.take_back(2))
+      }
+    }))
+
+    expect replies.count(reply => reply.status() == 200) == 1
+    expect (six.overruler_of_first() == 2) == (replies[0].status() == 200)
   })
 }
 

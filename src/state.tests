@@ -398,6 +398,16 @@ test "a start refuses saved decisions that contradict each other, unless one was
   expect decisions_agree(State {}, saved)
 }
 
+test "an overruling that was saved without a quorum still stands, and breaks no rule" {
+  accounts = sample_accounts()
+  var saved = sample_state(ids_in(accounts))
+  put_voted_case(edit saved, 3, both_factors, Tally { approve: 1 }, ids_in(accounts))
+  force_decision(edit saved, 3, :approve, _ => {})
+  expect decisions_agree(State {}, saved) and saved.governing(both_factors) == [3]
+  expect broken_from(saved, accounts, "marta", db => force_decision(edit db, 4, :approve, _ => {}))
+    == ""
+}
+
 fn force_edit(edit db: State, change: fn(edit Case)) { _ = db.cases.update(1, change) }
 
 test "only its author or a manager edits or withdraws a case" {
