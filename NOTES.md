@@ -1,7 +1,11 @@
 # Notes
 
 ## Open questions about the spec
-None.
+- **Should a disabled person's early vote keep a case waiting?** As the rule is written, it can. Say
+  that all five of the team vote 3–2 to overrule, and someone who has left voted to overrule before
+  the governing decision was made. That's 4–2, and 3–2 without the early vote, so the case waits, and
+  the leaver can't vote again. It stays so until a vote changes, or a manager clears the votes or
+  withdraws it. The alternative is to let it close as "Precedent held".
 
 ## Rules that must always hold
 
@@ -14,10 +18,10 @@ None.
   that was sent before the app saved senders may run out its week.
 - A specialist sees every factor, case, vote and decision. They can open a case, vote and comment,
   and can edit or withdraw an open case of their own while nobody else has a vote on it.
-- A specialist can never remove a colleague's vote, change the case under it, or withdraw that case,
-  even from a screen that was opened before the vote arrived.
 - A manager can do all of that, and can edit or withdraw anyone's open case. Only a manager keeps the
   list of factors, closes a vote, invites people and gives out roles.
+- A specialist can never remove a colleague's vote, change the case under it, or withdraw that case,
+  even from a screen that was opened before the vote arrived.
 - Nobody opens a case, votes, comments or decides in someone else's name.
 - Nobody is given a colleague's name, or takes it, even if that colleague has left.
 
@@ -112,6 +116,6 @@ None.
 - Two people's names, or two factors', are the same if they differ only in case, spacing or
   invisible characters. Accents count, and a Cyrillic "а" or text that's set right to left makes
   another name.
-- A long name wraps within its space, on every screen.
+- A long name stays within its space, on every screen.
 - A manager whom the server's settings add is called "Manager", or "Manager 2" and so on if that's
   taken, until they choose a name.

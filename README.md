@@ -20,7 +20,7 @@ Open http://127.0.0.1:8081 and sign in. That account is the first manager. Put y
 ## What's proved
 These hold for every mutation, including any that's added later (src/rules.stet).
 - No case is decided against a standing decision that governs it, unless at least two-thirds of its votes agree and a reason is given. No case is decided against two-thirds of its votes, and where none governs, none is decided against its majority.
-- No decision is newly overruled unless more than half of the team took part, and the two-thirds stands without any vote to overrule that predates a governing decision.
+- No decision is newly overruled unless more than half of the team took part, and the two-thirds stands without any vote to overrule that predates a governing decision. A vote predates one that wasn't on its voter's screen.
 - No two standing decisions contradict each other, so no case is governed both ways.
 - A decision's basis is true of its votes and of what governed it, as NOTES.md defines each of the five. Breaking a tie takes a reason.
 - A decision cites every decision that governed its case, and no other. If it's an overruling, it ended just those, and otherwise it went their way and ended none.
@@ -39,7 +39,7 @@ These are proved of what passes between a screen and the server (src/cases.stet,
 
 These are proved of the functions in share/.
 - A decision governs exactly the cases that the spec says. A comparison has a factor that sets the case apart exactly when the decision doesn't govern it.
-- Two-thirds of the votes are always enough to overrule, if they pass the further test. A case with a vote has an outcome that's allowed unless it fails that test, and has two only in a tie that no decision governs.
+- Two-thirds of the votes are always enough to overrule, if more than half of the team took part and the two-thirds stands without the early votes. A case with a vote has an outcome that's allowed unless it's waiting for those, and has two only in a tie that no decision governs.
 - Putting a case's factors in order neither adds one nor drops one.
 
 ### Where the proofs stop
@@ -54,7 +54,7 @@ These are proved of the functions in share/.
 Each change is also checked against the rules in src/rules.stet, and saves nothing if it breaks one. Two of those are only checked, and aren't proved: that each unused invitation's sender is an active manager, and that its sender isn't forgotten while it can be used. A release doesn't start on saved decisions that contradict each other.
 
 ## What's only tested
-- Everything that the page shows, including the warnings, why a case is waiting, the closing dialog, the near misses, "Followed by", the totals and the spreadsheet.
+- Everything that the page shows, including the warnings, why a case is waiting, the closing dialog, the near misses, "Followed by", the totals and the spreadsheet. That includes how retired factors are numbered, and that long names stay in their space.
 - That a visitor, or someone whose account is disabled, sees nothing and changes nothing, and that only a manager sees email addresses, invites people and gives roles.
 - That an account takes an invitation, and that a mailed link works once, for its own person and for a limited time. That ending an invitation ends its link, and that every invitation is saved with its sender.
 - That a valid case, edit, comment or factor is accepted and saved as it was typed, that an edit or a withdrawal from a screen that's out of date is refused, and that no two factors in use share a name.
