@@ -1,11 +1,7 @@
 # Notes
 
 ## Open questions about the spec
-- **Should a disabled person's early vote keep a case waiting?** As the rule is written, it can. Say
-  that all five of the team vote 3–2 to overrule, and someone who has left voted to overrule before
-  the governing decision was made. That's 4–2, and 3–2 without the early vote, so the case waits, and
-  the leaver can't vote again. It stays so until a vote changes, or a manager clears the votes or
-  withdraws it. The alternative is to let it close as "Precedent held".
+None.
 
 ## Rules that must always hold
 
@@ -16,8 +12,9 @@
   demoting a manager ends, for good, every unused invitation that they were the last to send, and a
   forgotten-password link doesn't get round that. People who have already joined are unaffected. One
   that was sent before the app saved senders may run out its week.
-- A specialist sees every factor, case, vote and decision. They can open a case, vote and comment,
-  and can edit or withdraw an open case of their own while nobody else has a vote on it.
+- A specialist sees every factor, case, vote and decision. They can open a case, reconsider a
+  decision, vote and comment, and can edit or withdraw an open case of their own while nobody else
+  has a vote on it.
 - A manager can do all of that, and can edit or withdraw anyone's open case. Only a manager keeps the
   list of factors, closes a vote, invites people and gives out roles.
 - A specialist can never remove a colleague's vote, change the case under it, or withdraw that case,
@@ -45,6 +42,25 @@
 - A decision is never edited or deleted. It only stops standing when a later one that it governed
   goes the other way.
 
+### Credits
+A case and its reconsiderations are one credit.
+- A reconsideration always has the state, amount and factors of the decision that it reconsiders.
+- Only a credit's latest decision can be reconsidered, and only while no reconsideration of it is
+  open. So no credit has two open cases, and no decision is replaced twice.
+- A decision is replaced once a reconsideration of it is decided, either way. That doesn't alter it
+  or stop it governing. A withdrawn reconsideration replaces nothing.
+- Every decided credit counts exactly once in the totals, under its latest decision.
+
+### Doubt
+- A decision begins sound, and is undermined, for good, when either of these first happens. It still
+  governs for as long as it stands.
+  - It's overruled.
+  - It was closed as "Followed precedent" or "Precedent held", and the last sound one of the decisions
+    that it cites is undermined. This doesn't apply if they were all undermined when it was closed.
+- A credit is in doubt while its latest decision is undermined. That goes for refusals too, and for
+  decisions that an earlier release saved.
+- No overruling puts a credit in doubt that wasn't listed on the manager's screen.
+
 ### Votes
 - Each person has one vote on a case, which only they can change or take back, and only while the
   case is open.
@@ -71,7 +87,9 @@
   closed either way. No other way of closing needs a quorum, and a decision records all of its votes,
   even those that were set aside.
 - The list of open cases marks one that's waiting. Its screen says why, who on the team hasn't voted,
-  and who should vote again. Someone who is disabled isn't asked to.
+  and who should vote again. Someone who is disabled isn't asked to, though their early vote can keep
+  the case waiting. When nobody is left to vote or vote again, the screen says that a manager can
+  withdraw the case, so that it can be opened afresh.
 - If most vote against a governing decision, but fewer than two-thirds, it holds and the case is
   decided its way. The record says that it was upheld against the majority.
 - An overruled decision stays on record with its outcome, and no longer governs any case. Decisions
@@ -86,8 +104,11 @@
 - Nobody can vote from a screen that's missing an edit to the case, or a decision that governs it.
 - A vote that arrives while the manager is closing only stops them if it changes the result, and so
   does someone who joins or leaves. They then have to say that they've read the change, as they do
-  for an edit, or a decision that begins or stops governing. The dialog names each change, and shows
-  an edited case in full.
+  for an edit, a decision that begins or stops governing, or a change in the credits that would be
+  put in doubt. The dialog names each change, and shows an edited case in full.
+- Before an overruling, the dialog lists the credits that it would newly put in doubt, each under its
+  latest decision's number and title, with their amounts and total. The credit that's being
+  reconsidered isn't among them.
 - A case needs at least one factor, a state and an amount. An amount is typed as "12.500,00", and
   one that could be misread, such as "12.50" or "0.500", is refused.
 - Rewording a case's title or background keeps its votes. Each edit and withdrawal is noted in its
@@ -97,10 +118,22 @@
 - When two edits of a case's ticks clash, the form names the factors that are now saved, beside the
   choice between them.
 - A withdrawn case governs nothing and can't be reopened. To ask a question again, open a new case.
+- Anyone can reconsider a decision, standing or overruled, and has to give grounds. That opens a case
+  in their name with no votes, the grounds as its background, and the earlier one's title, state,
+  amount and factors. Its title and background can be reworded like any case's.
+- A refused request to reconsider names the case that's in the way. If the decision was replaced, it
+  names the replacement, and the credit's latest case if that's another.
+- A reconsideration says "Reconsiders #1" on its screen and in both lists, even once it's withdrawn.
+  The earlier screen links to each one, and says "Replaced by #4" of the one that was decided. It
+  only offers "Reconsider" while that's allowed, but a dialog that's open keeps what was typed.
+- An undermined decision's screen, its row and every comparison with it say "Undermined by #4", naming
+  the overruling that did it, or "Overruled by #4" once it no longer stands. Which of two overrulings
+  from an earlier release came last is taken from their times.
 - Anyone can comment on a case, even a closed one. A comment can't be edited or deleted.
 - A factor that's added later counts as absent from earlier decisions.
-- A retired factor can't be newly ticked. It still counts in the cases and decisions that have it,
-  where it's marked "(retired)". A new factor may take its name, and is a different one.
+- A retired factor can't be newly ticked, though a reconsideration copies it. It still counts in the
+  cases and decisions that have it, where it's marked "(retired)". A new factor may take its name, and
+  is a different one.
 - Of retired factors that have the same name, the one that was added first is "Report (retired)", the
   next "Report (retired 2)", and so on, wherever they're named. One that's brought back or renamed
   leaves the count.
@@ -108,8 +141,13 @@
   in use share a name.
 - A case shows up to three standing decisions that share a factor with it, and would govern it but
   for one other.
-- The totals of approved and refused credits include overruled decisions, and ignore the table's
-  filters. The spreadsheet has just the rows that match them.
+- The totals of approved and refused credits each say how much is in doubt. They include an overruled
+  decision until it's replaced, and ignore the table's filters. "Standing decisions" counts decisions,
+  replaced or not.
+- The table has a row for every closed case. It marks a credit that's in doubt on its latest decision
+  alone, and can be filtered to those.
+- The spreadsheet has just the rows that match the filters. Its last columns are "Reconsiders" and
+  "Replaced by", each a number or blank, and "In doubt", which is "Yes" or blank.
 - A mailed link works once. An invitation's lasts a week, and one for a forgotten password an hour.
 - When an invitation ends with its sender's dismissal, the invitee goes from the list under People.
   Another manager can invite the address again.
