@@ -280,6 +280,24 @@ test "only someone whose vote is set aside, and who can vote, is asked to vote a
   })
 }
 
+test "a case that waits with nobody left to vote says that a manager can withdraw it"
+    with scenarios, test_tabs {
+  play(() => {
+    six = six_with_twin_cases()
+    vote_on_second([six.duda], :refuse)
+    six.approve_first()
+    six.marta.send(Server.people.set_disabled(id_of(six.marta, "duda"), true))
+    vote_on_second([six.ana, six.bia, six.caio], :refuse)
+    vote_on_second([six.marta, six.rui], :approve)
+    six.expect_second_to_wait()
+    expect reasons_to_wait(six.marta.open_tab("/cases/2")) == [
+      "1 vote to refuse is set aside, for being cast before the latest decision that governs the case.",
+      "Overruling takes 4 of 5 remaining votes, and has 3.",
+      "Nobody is left to vote or vote again. A manager can withdraw the case, so that it can be opened afresh.",
+    ]
+  })
+}
+
 test "the team is whoever has joined and isn't disabled when the vote is closed"
     with scenarios, test_tabs {
   is_screen_behind = each(false, true)

@@ -81,6 +81,12 @@ fn sentences_for(wait: Wait, tally: Tally) -> List<Text> {
     )
   }
 
+  if to_vote_again.is_empty() and yet_to_vote.is_empty() {
+    sentences.push(
+      "Nobody is left to vote or vote again. A manager can withdraw the case, so that it can be opened afresh."
+    )
+  }
+
   sentences
 }
 
