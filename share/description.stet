@@ -11,6 +11,11 @@ pub type Title = Text
 
 pub type Summary = Text where it.char_count() <= 5_000, "Keep the background to 5,000 characters."
 
+// Why a decision should be reconsidered. They become the new case's background.
+pub type Grounds = Text
+  where not it.is_blank() and it.char_count() <= 5_000,
+    "Give the grounds, in up to 5,000 characters."
+
 pub data Description {
   title: Title,
   uf: Uf,

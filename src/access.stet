@@ -102,6 +102,18 @@ pub fn State.case_to_vote_on(self, _user: User, number: CaseNumber) -> Case {
   @find_open_case(number)
 }
 
+// Anyone on the team may reconsider a credit's latest decision.
+pub fn State.case_to_reconsider(self, _user: User, number: CaseNumber) -> Case {
+  case = @find_case(number)
+  if not @decisions.has(number) {
+    how = if case.status is :open { "is still open" } else { "was withdrawn" }
+    fail calls.invalid("#{number} {how}, so it has no decision to reconsider.")
+  }
+
+  @check_is_latest(number)
+  case
+}
+
 pub fn State.case_to_close(self, tx: Tx, number: CaseNumber) -> Case {
   if not is_manager(tx.role) { fail calls.forbidden("Only a manager can close a vote.") }
   @find_open_case(number)

@@ -12,6 +12,7 @@ import ./main { play }
 import ./people { invited }
 import ./precedents
 import ./reset
+import ./six { reconsider }
 import ./team { described, manager_with_factors, open_case, used_up }
 
 // This fails if a user can see or change what's another's, or use what's only for managers. It
@@ -49,6 +50,9 @@ test "only a manager can tell what a member's email address is" with scenarios {
     revise(bo, oil, it => { it.title = "Cutting oil" })
     expect close_as(bo, oil, :approve) fails e and e.kind is :forbidden
     withdraw_case(bo, oil)
+
+    // Nor can it make a decision to reconsider.
+    _ = reconsider(bo, decided(marta, "Gloves", [used_up], :approve))
   })
 }
 

@@ -29,9 +29,16 @@ fn cases_have_factors(before: State, after: State) -> Bool {
   )
 }
 
+// A reconsideration begins with the factors of the case before it.
 fn retired_factors_stay_unticked(before: State, after: State) -> Bool {
   after.cases.all_changes(before.cases, (_, was, now) => {
-    (had, has) = (was?.description.facts else Facts {}, now?.description.facts else Facts {})
+    source = if was is none and now?.reconsiders is some(earlier) {
+      before.cases.get(earlier)
+    } else {
+      was
+    }
+
+    (had, has) = (source?.description.facts else Facts {}, now?.description.facts else Facts {})
     has.favorable.all(id => had.favorable.has(id) or after.is_in_use(id))
       and has.unfavorable.all(id => had.unfavorable.has(id) or after.is_in_use(id))
   })
@@ -80,4 +87,28 @@ fn asks_something_else(was: Case?, now: Case?) -> Bool {
 fn leaves_others_votes(was: Map<Text, Vote>, now: Map<Text, Vote>, user_id: Str) -> Bool {
   now.all((voter_id, vote) => voter_id == user_id or was.get(voter_id) == vote)
     and was.all((voter_id, _) => voter_id == user_id or now.has(voter_id))
+}
+
+fn reconsiderations_keep_facts(before: State, after: State) -> Bool {
+  after.cases.all_changes(before.cases, (_, was, now) => {
+    if was is some(case) {
+      return now?.reconsiders == case.reconsiders
+        and (case.reconsiders is none or not asks_something_else(was, now))
+    }
+
+    earlier = now?.reconsiders else return true
+    before.decisions.has(earlier)
+      and before.cases.has(earlier)
+      and not asks_something_else(before.cases.get(earlier), now)
+  })
+}
+
+// A closed case never changes, so one that was withdrawn can't come back to be a second.
+fn credits_never_fork(before: State, after: State) -> Bool {
+  after.cases.all_changes(before.cases, (number, was, now) => {
+    earlier = now?.reconsiders else return true
+    was is not none or after.reconsiderations(earlier).all(other => {
+      other == number or after.cases.get(other)?.status == :withdrawn
+    })
+  })
 }

@@ -1,7 +1,7 @@
-// Opening a case, reading it, editing it and withdrawing it.
+// Opening a case, reading it, editing it, withdrawing it and reconsidering it.
 import calls { Edit, Seen }
 import server/backend { Request, Tx, User }
-import ../share/description { CaseNumber, Description }
+import ../share/description { CaseNumber, Description, Grounds }
 import ../share/factor { FactorId }
 import ../share/precedent { Facts }
 import ../share/voting { Tally }
@@ -92,6 +92,19 @@ export mutation open(user: User, edit db: State, edit tx: Tx, typed: Description
   db.add_case(Case { author_id: tx.user_id, opened_at: tx.now, description })
 }
 
+export mutation reconsider(
+  user: User,
+  edit db: State,
+  edit tx: Tx,
+  number: CaseNumber,
+  grounds: Grounds,
+) -> CaseNumber {
+  earlier = db.case_to_reconsider(user, number).description
+  check_facts(db, user, earlier.facts, had: earlier.facts)
+  description = Description { ..earlier, summary: grounds }
+  db.add_case(Case { author_id: tx.user_id, opened_at: tx.now, description, reconsiders: number })
+}
+
 export mutation update(
   user: User,
   edit db: State,
@@ -101,11 +114,15 @@ export mutation update(
 ) -> Description {
   var case = db.case_to_change(tx, number)
   description = change.over(case.description).in_order()
+  keeps_votes = description.asks_the_same_as(case.description)
+  if case.reconsiders is some(earlier) and not keeps_votes {
+    fail calls.invalid("A reconsideration keeps the state, amount and factors of #{earlier}.")
+  }
+
   check_facts(db, user, description.facts, had: case.description.facts)
   if description == case.description { return description }
 
   // Everyone can see who cleared their votes, so it can't be done quietly.
-  keeps_votes = description.asks_the_same_as(case.description)
   db.add_remark(edit tx, number, :edited(if keeps_votes { 0 } else { case.votes.size }))
   if not keeps_votes { case.votes = Map() }
   case.description = description

@@ -7,43 +7,26 @@ import server/scenarios { TestClient, anonymous, becomes_true, checkpoint, wait 
 import ../share/description { CaseNumber }
 import ../share/precedent { Outcome }
 import ../share/voting { Basis }
-import ./account { joined, mailed_code }
+import ./account { mailed_code }
 import ./cases
 import ./closing { close_as, decided, review_of }
 import ./docket
 import ./main { play }
-import ./people { id_of, invited }
+import ./people { id_of }
 import ./reset
-import ./team { manager_with_factors, open_case, report, used_up }
+import ./six { Six }
+import ./team { open_case, report, used_up }
 import ./votes { vote }
-
-// Marta and Rui are the managers.
-data Six {
-  marta: TestClient,
-  rui: TestClient,
-  ana: TestClient,
-  bia: TestClient,
-  caio: TestClient,
-  duda: TestClient,
-}
 
 // They have opened #1 and #2, which have the same factors.
 fn six_with_twin_cases() -> Six {
-  six = Six {
-    marta: manager_with_factors(),
-    rui: invited("rui", :manager).0,
-    ana: joined("ana"),
-    bia: joined("bia"),
-    caio: joined("caio"),
-    duda: joined("duda"),
-  }
-
+  six = Six()
   for title in ["First", "Second"] { _ = open_case(six.ana, title, [used_up]) }
   six
 }
 
 fn Six.approve_first(self) {
-  for voter in [@marta, @rui, @ana, @bia, @caio, @duda] { vote(voter, 1, :approve) }
+  @all_vote(1, :approve)
   close_as(@marta, 1, :approve)
 }
 

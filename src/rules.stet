@@ -96,6 +96,18 @@ pub State is saved_state.Stored {
     )
     proved require kept_voted_on
 
+    kept_copies = tx.keeps_rule(
+      "a reconsideration has the state, amount and factors of a decision",
+      reconsiderations_keep_facts(before, after),
+    )
+    proved require kept_copies
+
+    kept_chains = tx.keeps_rule(
+      "a decision has at most one reconsideration that wasn't withdrawn",
+      credits_never_fork(before, after),
+    )
+    proved require kept_chains
+
     only_open = cases.all_old_rows(before.cases, case => case.status is :open)
     kept_closed = tx.keeps_rule("a case that's closed never changes", only_open)
     proved require kept_closed

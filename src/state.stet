@@ -4,6 +4,7 @@
 part access
 part case_law
 part case_rules
+part credits
 part decision_rules
 part rules
 
@@ -55,6 +56,7 @@ pub data Case {
   description: Description,
   status: Status = :open,
   votes: Map<Text, Vote> = Map(),  // by the voter's id, so nobody has two
+  reconsiders: CaseNumber? = none,
 }
 
 pub fn Case.tally(self) -> Tally {
@@ -76,11 +78,12 @@ pub fn Case.turnout(self, governing: [CaseNumber], pointed_to: [Outcome], team: 
   }
 }
 
-pub data CaseIndexes { open: store.Index<CaseNumber> }
+pub data CaseIndexes { open: store.Index<CaseNumber>, reconsiders: store.Index<CaseNumber> }
 
 pub CaseIndexes is store.Indexes<CaseNumber, Case> {
   fn add_keys(edit self, number: CaseNumber, case: Case) {
     if case.status is :open { @open.add(number) }
+    if case.reconsiders is some(earlier) { @reconsiders.add(earlier) }
   }
 }
 

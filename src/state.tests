@@ -463,3 +463,53 @@ test "a remark is in its writer's name, and never changes" {
   expect broken_rule("marta", db => db.remarks.put((1, "a"), remark_by("marta"))) == rule
   expect broken_rule("ana", db => db.remarks.remove((1, "a"))) == rule
 }
+
+// Ana's reconsideration of case 2.
+fn second_look() -> Case { Case { ..case_by("ana", both_factors), reconsiders: 2 } }
+
+// Has Ana make an edit while case 7 is a reconsideration of case 2, with this status.
+fn broken_beside_second_look(status: Status, make_edit: fn(edit State)) -> Text {
+  accounts = sample_accounts()
+  var before = sample_state(ids_in(accounts))
+  before.cases.put(7, Case { ..second_look(), status })
+  broken_from(before, accounts, "ana", make_edit)
+}
+
+test "a reconsideration has the state, amount and factors of a decision" {
+  change = each("title", "state", "amount", "factors", "an open case", "no case")
+  var spoiled = second_look()
+  match change {
+    "title" => spoiled.description.title = "New"
+    "state" => spoiled.description.uf = :ba
+    "amount" => spoiled.description.amount = whole_reais(1)
+    "factors" => spoiled.description.facts.unfavorable = []
+    "an open case" => spoiled.reconsiders = 3
+    else => spoiled.reconsiders = 99
+  }
+
+  rule = "a reconsideration has the state, amount and factors of a decision"
+  expected = if change == "title" { "" } else { rule }
+  expect broken_rule("ana", db => db.cases.put(7, spoiled)) == expected
+  expect broken_beside_second_look(:open, db => db.cases.put(7, spoiled)) == expected
+  expect broken_beside_second_look(:open, db => db.cases.put(7, case_by("ana", both_factors)))
+    == rule
+}
+
+test "a decision has at most one reconsideration that wasn't withdrawn" {
+  rule = "a decision has at most one reconsideration that wasn't withdrawn"
+  for status in Status.all {
+    expect broken_beside_second_look(status, db => db.cases.put(8, second_look()))
+      == if status is :withdrawn { "" } else { rule }
+  }
+
+  expect broken_rule("ana", db => {
+    for number in [7, 8] { db.cases.put(number, second_look()) }
+  }) == rule
+}
+
+test "a reconsideration may copy a retired factor" {
+  expect broken_rule("marta", db => {
+    retire(edit db, each(1, 2))
+    db.cases.put(7, Case { ..second_look(), author_id: "marta" })
+  }) == ""
+}

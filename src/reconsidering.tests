@@ -1,0 +1,110 @@
+// Reconsidering a decided credit.
+import tasks
+import server/scenarios { TestClient, anonymous }
+import ../share/description { CaseNumber, Description }
+import ../share/voting { Tally }
+import ./cases { revise, withdraw_case }
+import ./closing { close_as, review_of }
+import ./docket
+import ./factors
+import ./main { play }
+import ./six { reconsider, six_with_history }
+import ./team { facts_of, late, open_case, report, used_up, whole_reais }
+import ./votes { vote }
+
+fn refusal_to_reconsider(asker: TestClient, number: CaseNumber) -> Text {
+  opened = reconsider(asker, number) catch e { return e.message }
+  "It opened #{opened}."
+}
+
+test "a reconsideration is a copy in the asker's name, with their grounds and no votes"
+    with scenarios {
+  play(() => {
+    six = six_with_history()
+    expect anonymous().send(Server.cases.reconsider(1, "Why not")) fails e and e.kind is :signed_out
+    expect six.ana.send(Server.cases.reconsider(1, "The STF has ruled.")) == 4
+
+    (earlier, later) = (six.bia.send(Server.cases.one(1)), six.bia.send(Server.cases.one(4)))
+    expect later.description == Description { ..earlier.description, summary: "The STF has ruled." }
+    expect later.author == "ana" and later.is_open and later.tally == Tally {}
+    expect later.review.ballot.governing == [1]
+  })
+}
+
+test "reversing a standing decision is an overruling, with all that this takes" with scenarios {
+  play(() => {
+    six = six_with_history()
+    vote(six.marta, reconsider(six.ana, 1), :refuse)
+    expect six.marta.send(Server.cases.one(4)).wait is not none
+    expect close_as(six.marta, 4, :refuse, reason: "Because") fails e and e.kind is :invalid
+
+    six.all_vote(4, :refuse)
+    expect close_as(six.marta, 4, :refuse) fails e and e.field == "reason"
+    close_as(six.marta, 4, :refuse, reason: "Because")
+    expect six.ruling_on(4).basis is :overruling and six.ruling_on(1).overruled_by == 4
+  })
+}
+
+test "only a credit's latest decision can be reconsidered, and a refusal names what's in the way"
+    with scenarios {
+  play(() => {
+    six = six_with_history()
+    expect refusal_to_reconsider(six.ana, 4) == "There's no case #4."
+    expect reconsider(six.ana, 2) == 4
+    expect refusal_to_reconsider(six.bia, 2) == "#2 is already being reconsidered, in #4."
+    expect refusal_to_reconsider(six.bia, 4)
+      == "#4 is still open, so it has no decision to reconsider."
+
+    withdraw_case(six.marta, 4)
+    expect refusal_to_reconsider(six.bia, 4)
+      == "#4 was withdrawn, so it has no decision to reconsider."
+    expect reconsider(six.bia, 2) == 5
+
+    six.decide(5, :approve)
+    replaced =
+      "#2 has been replaced by #5, and only a credit's latest decision can be reconsidered."
+    expect refusal_to_reconsider(six.bia, 2) == replaced
+    expect reconsider(six.caio, 5) == 6
+    expect refusal_to_reconsider(six.bia, 2) == "{replaced} Its latest case is #6."
+
+    // Being replaced hasn't stopped #2 from governing.
+    expect review_of(six.ana, 6).ballot.governing == [1, 2, 5]
+  })
+}
+
+test "a reconsideration keeps a retired factor, and only its wording can change" with scenarios {
+  play(() => {
+    six = six_with_history()
+    six.marta.send(Server.factors.set_retired(report, true))
+    vote(six.bia, reconsider(six.ana, 2), :refuse)
+    revise(six.marta, 4, it => { it.title = "Safety gloves" })
+    for change in ["amount", "state", "more factors", "fewer factors"] {
+      expect revise(six.marta, 4, it => match change {
+        "amount" => it.amount = whole_reais(20_001)
+        "state" => it.uf = :ba
+        "more factors" => it.facts.unfavorable = [late]
+        else => it.facts.favorable = [used_up]
+      }) fails e and e.message == "A reconsideration keeps the state, amount and factors of #2."
+    }
+
+    file = six.ana.send(Server.cases.one(4))
+    expect file.description.title == "Safety gloves" and file.tally == Tally { refuse: 1 }
+    expect file.description.facts == facts_of([used_up, report])
+    expect open_case(six.ana, "Boots", [used_up, report]) fails e
+      and e.message == "“Report” has been retired. Untick it to go on."
+  })
+}
+
+test "of two people who ask at once, one opens a case and the other is told of it" with scenarios {
+  set_time_limit(2m)
+  play(() => {
+    six = six_with_history()
+    askers = [six.ana, six.bia]
+    asking = Server.cases.reconsider(2, "The STF has ruled.")
+    replies = simulate(only: [], () => tasks.map_index(2, i => askers[i].post_call(asking)))
+    expect replies.count(reply => reply.status() == 200) == 1
+    expect replies.count(reply => reply.contains("already being reconsidered, in #4.")) == 1
+    expect six.marta.send(Server.docket.open_cases()).map(it => (it.number, it.author[..]))
+      == [(4, if replies[0].status() == 200 { "ana" } else { "bia" })]
+  })
+}
