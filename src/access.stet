@@ -127,6 +127,14 @@ pub fn State.remarks_on(self, _user: User, number: CaseNumber) -> Map<(CaseNumbe
 
 pub fn State.decision(self, _user: User, number: CaseNumber) -> Decision? { @decisions.get(number) }
 
+pub fn State.reconsiderations_of(self, _user: User, number: CaseNumber) -> List<CaseNumber> {
+  @reconsiderations(number)
+}
+
+pub fn State.replacement_of(self, _user: User, number: CaseNumber) -> CaseNumber? {
+  @replacement(number)
+}
+
 pub fn State.all_decisions(self, _user: User) -> Map<CaseNumber, Decision> {
   @decisions.all().to_map()
 }

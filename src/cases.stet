@@ -13,6 +13,10 @@ import ./precedents { Findings }
 import ./state { Case, database, State }
 import ./votes { ShownVote }
 
+pub type Status = state.Status
+
+pub data Reconsideration { key number: CaseNumber, status: Status }
+
 // All that a case's screen shows. Once it's decided it has a `ruling`, and its `findings` are those
 // that the manager saw. One that was withdrawn has neither.
 pub data CaseFile {
@@ -27,10 +31,13 @@ pub data CaseFile {
   wait: Wait?,
   ruling: Ruling?,
   followed_by: List<CaseNumber>,
+  reconsiders: CaseNumber?,
+  reconsiderations: List<Reconsideration>,
   is_open: Bool,
   may_edit: Bool,
   is_locked: Bool,  // for its author, by a colleague's vote
   may_close: Bool,
+  may_reconsider: Bool,
 }
 
 // A query that takes `db` can't see the accounts, which say who is on the team.
@@ -66,6 +73,9 @@ fn file_for(db: State, user: User, team: [Text], number: CaseNumber) -> CaseFile
     none => Findings { facts, governing: [], near: [] }
   }
 
+  reconsiderations = db.reconsiderations_of(user, number)
+    .map(later => Reconsideration { number: later, status: db.case(user, later).status })
+
   review = closing.review_for(db, user, team, number, case)
   CaseFile {
     number,
@@ -77,12 +87,15 @@ fn file_for(db: State, user: User, team: [Text], number: CaseNumber) -> CaseFile
     findings,
     review,
     wait: closing.wait_for(db, user, team, case, review),
-    ruling: decision.map(made => decisions.ruling_of(db, made)),
+    ruling: decision.map(made => decisions.ruling_of(db, user, number, made)),
     followed_by: decisions.followers(db, user, number),
+    reconsiders: case.reconsiders,
+    reconsiderations,
     is_open,
     may_edit: is_open and case.is_in_hands_of(user.id, user.role),
     is_locked: is_open and case.is_locked_for(user.id, user.role),
     may_close: is_open and state.is_manager(user.role),
+    may_reconsider: decision is not none and reconsiderations.all(it => it.status is :withdrawn),
   }
 }
 

@@ -17,6 +17,10 @@ fn State.successor(self, number: CaseNumber) -> CaseNumber? {
   @reconsiderations(number).first_where(later => @cases.get(later)?.status != :withdrawn)
 }
 
+fn State.replacement(self, number: CaseNumber) -> CaseNumber? {
+  @reconsiderations(number).first_where(later => @decisions.has(later))
+}
+
 // A refusal names the case that's in the way.
 fn State.check_is_latest(self, number: CaseNumber) {
   next = @successor(number) else return

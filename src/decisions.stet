@@ -16,12 +16,21 @@ pub data Ruling {
   closed_by: Text,
   closed_at: Moment,
   overruled_by: CaseNumber?,
+  replaced_by: CaseNumber?,
 }
 
-pub fn ruling_of(db: State, decision: Decision) -> Ruling {
+pub fn ruling_of(db: State, user: User, number: CaseNumber, decision: Decision) -> Ruling {
   Decision { precedent, basis, tally, reason, closed_at, overruled_by, .. } = decision
-  closed_by = account.name_of(db, decision.closed_by)
-  Ruling { outcome: precedent.outcome, basis, tally, reason, closed_by, closed_at, overruled_by }
+  Ruling {
+    outcome: precedent.outcome,
+    basis,
+    tally,
+    reason,
+    closed_by: account.name_of(db, decision.closed_by),
+    closed_at,
+    overruled_by,
+    replaced_by: db.replacement_of(user, number),
+  }
 }
 
 // The later cases that this decision governed, and that went its way.
@@ -41,13 +50,14 @@ pub data ClosedCase {
   uf: Uf,
   amount: Reais,
   facts: Facts,
+  reconsiders: CaseNumber?,
   ruling: Ruling?,
 }
 
 export query list(user: User, db: State) -> List<ClosedCase> {
   db.closed_cases(user).map((number, case) => {
     Description { title, uf, amount, facts, .. } = case.description
-    ruling = db.decision(user, number).map(decision => ruling_of(db, decision))
-    ClosedCase { number, title, uf, amount, facts, ruling }
+    ruling = db.decision(user, number).map(decision => ruling_of(db, user, number, decision))
+    ClosedCase { number, title, uf, amount, facts, reconsiders: case.reconsiders, ruling }
   })
 }

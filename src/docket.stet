@@ -15,6 +15,7 @@ pub data OpenCase {
   amount: Reais,
   author: Text,
   opened_at: Moment,
+  reconsiders: CaseNumber?,
   tally: Tally,
   my_vote: Outcome?,
   is_my_vote_behind: Bool,
@@ -45,6 +46,7 @@ fn summarize(db: State, user: User, team: [Text], number: CaseNumber, case: Case
     amount: about.amount,
     author: account.name_of(db, case.author_id),
     opened_at: case.opened_at,
+    reconsiders: case.reconsiders,
     tally: case.tally(),
     my_vote: my_vote?.outcome,
     is_my_vote_behind: my_vote is some(vote) and not vote.missed(governing).is_empty(),

@@ -1,7 +1,9 @@
 // Reconsidering a decided credit.
 import tasks
-import server/scenarios { TestClient, anonymous }
+import test_tabs { css }
+import server/scenarios { TestClient, anonymous, becomes_true }
 import ../share/description { CaseNumber, Description }
+import ../share/precedent { Outcome }
 import ../share/voting { Tally }
 import ./cases { revise, withdraw_case }
 import ./closing { close_as, review_of }
@@ -106,5 +108,78 @@ test "of two people who ask at once, one opens a case and the other is told of i
     expect replies.count(reply => reply.contains("already being reconsidered, in #4.")) == 1
     expect six.marta.send(Server.docket.open_cases()).map(it => (it.number, it.author[..]))
       == [(4, if replies[0].status() == 200 { "ana" } else { "bia" })]
+  })
+}
+
+// ## Through the page
+
+test "a specialist reconsiders a decision, and both screens and both lists say so"
+    with scenarios, test_tabs {
+  outcome = each(Outcome.approve, Outcome.refuse)
+  play(() => {
+    six = six_with_history()
+    tab = six.ana.open_tab("/cases/1")
+    tab.click("Reconsider")
+    tab.type("Grounds", "The STF has ruled.")
+    tab.click("Open the vote")
+    expect tab.address() == "/cases/4" and tab.is_visible("The STF has ruled.")
+    expect tab.texts(css(".reconsiders")) == ["Reconsiders #1"] and not tab.is_visible("Reconsider")
+
+    tab.click(css(".reconsiders a"))
+    expect tab.texts(css(".sequel")) == ["Being reconsidered in #4"]
+    expect not tab.is_visible("Reconsider")
+    tab.click("Open cases")
+    expect tab.texts(css(".pointer .badge")) == ["Reconsiders #1", "Precedent says approve: #1"]
+
+    six.decide(4, outcome)
+    tab.visit("/decisions?sort=title")
+    expect tab.texts(css(".row-link, .row-link ~ .note"))
+      == ["#3 Bricks", "#2 Gloves", "#1 Oil", "Replaced by #4", "#4 Oil", "Reconsiders #1"]
+    tab.click("#1 Oil")
+    expect tab.texts(css(".sequel")) == ["Replaced by #4"] and not tab.is_visible("Reconsider")
+    tab.click(css(".sequel a"))
+    expect tab.address() == "/cases/4" and tab.is_visible("Reconsider")
+  })
+}
+
+test "the dialog refuses blank grounds, and keeps those of someone who asks too late"
+    with scenarios, test_tabs {
+  play(() => {
+    six = six_with_history()
+    tab = six.ana.open_tab("/cases/2")
+    tab.click("Reconsider")
+    tab.type("Grounds", "  ")
+    tab.click("Open the vote")
+    expect tab.is_visible("Give the grounds, in up to 5,000 characters.")
+    expect six.ana.post("/_calls/cases/reconsider", `{"number":2,"grounds":" "}`)
+      .contains("grounds")
+
+    tab.type("Grounds", "The report was wrong.")
+    expect reconsider(six.bia, 2) == 4
+    expect becomes_true(15s, () => tab.count(css(".sequel")) == 1)
+    tab.click("Open the vote")
+    expect tab.is_visible("#2 is already being reconsidered, in #4.")
+    expect tab.value("Grounds") == "The report was wrong."
+  })
+}
+
+test "a reconsideration's form only offers its wording, and withdrawing it replaces nothing"
+    with scenarios, test_tabs {
+  play(() => {
+    six = six_with_history()
+    six.marta.send(Server.factors.set_retired(report, true))
+    tab = six.marta.open_tab("/cases/{reconsider(six.ana, 2)}/edit")
+    expect tab.count(css("form input, form select, form textarea")) == 2
+    tab.type("Title", "Safety gloves")
+    tab.click("Save")
+    expect tab.texts(css("h1")) == ["Safety gloves"]
+    expect tab.texts(css(".facts li")) == ["Used up", "Report (retired)"]
+
+    tab.click("Withdraw")
+    tab.click("Withdraw it")
+    expect not tab.is_visible("Reconsider")
+    tab.click(css(".reconsiders a"))
+    expect tab.texts(css(".sequel")) == ["A reconsideration was withdrawn: #4"]
+    expect tab.is_visible("Reconsider") and six.ruling_on(2).replaced_by is none
   })
 }

@@ -9,7 +9,7 @@ import ../../share/precedent { Facts }
 import ../../src/cases { CaseFile }
 import ../../src/factors { ListedFactor }
 import ../../src/precedents
-import ./facts { factor_name }
+import ./facts { FactLists, factor_name }
 import ./layout { Field, LongField, Shell }
 import ./precedent_panel { PrecedentPanel }
 
@@ -73,7 +73,16 @@ view EditForm(file: CaseFile, listed: List<ListedFactor>) {
       router.push("/cases/{file.number}")
     }
   >
-    <CaseFields draft={edit @draft} listed={listed} had={file.description.facts}/>
+    if file.reconsiders is some(earlier) {
+      <WordingFields
+        draft={edit @draft}
+        about={file.description}
+        earlier={earlier}
+        listed={listed}
+      />
+    } else {
+      <CaseFields draft={edit @draft} listed={listed} had={file.description.facts}/>
+    }
     if @clears_votes and file.may_edit and not file.votes.is_empty() {
       <p class="alert warning">
         "The facts are different now, so saving clears {file.votes.size.with_noun("vote", "votes")}."
@@ -84,6 +93,24 @@ view EditForm(file: CaseFile, listed: List<ListedFactor>) {
       <button class="primary">"Save"</button>
     </footer>
   </form>
+}
+
+// All that can change in a reconsideration of `earlier`.
+view WordingFields(
+  edit draft: Draft<Description>,
+  about: Description,
+  earlier: CaseNumber,
+  listed: List<ListedFactor>,
+) {
+  <div class="card stack">
+    <Field label="Title" value={edit @draft.title} required autocomplete="off"/>
+    <LongField label="Background" value={edit @draft.summary} rows="3"/>
+  </div>
+  <div class="card stack">
+    <p class="muted">"A reconsideration keeps the state, amount and factors of #{earlier}."</p>
+    <p>"{about.uf.label} · R$ {about.amount}"</p>
+    <FactLists facts={about.facts} listed={listed}/>
+  </div>
 }
 
 // `had` has the factors that the case is saved with.

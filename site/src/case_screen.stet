@@ -15,6 +15,7 @@ import ./facts { FactsCard }
 import ./layout { Shell }
 import ./outlook { Outlook }
 import ./precedent_panel { PastPanel, PrecedentPanel }
+import ./reconsider_dialog { ReconsiderButton }
 import ./vote_panel { VoteForm, VoteList }
 
 view CaseScreen(number: CaseNumber) at "/cases/{number}" in Shell {
@@ -32,6 +33,9 @@ view CaseScreen(number: CaseNumber) at "/cases/{number}" in Shell {
         "#{number} · {@about.uf.label} · R$ {@about.amount} · "
         "opened by {@file.author} on {locale.moment_date(@file.opened_at)}"
       </p>
+      if @file.reconsiders is some(earlier) {
+        <p class="reconsiders">"Reconsiders " <a href="/cases/{earlier}">"#{earlier}"</a></p>
+      }
     </hgroup>
     if @file.may_edit {
       <div class="row">
@@ -41,6 +45,7 @@ view CaseScreen(number: CaseNumber) at "/cases/{number}" in Shell {
         }
       </div>
     }
+    <ReconsiderButton file={@file}/>
   </header>
   if @file.is_locked { <LockedNotice/> }
   <div class="with-aside">
@@ -78,7 +83,11 @@ view ChangeButtons(file: CaseFile) {
 // Where the case stands, its facts, and the earlier decisions that bear on it.
 view Substance(file: CaseFile, listed: List<ListedFactor>) {
   if file.ruling is some(ruling) {
-    <DecisionCard ruling={ruling} followed_by={file.followed_by}/>
+    <DecisionCard
+      ruling={ruling}
+      followed_by={file.followed_by}
+      reconsiderations={file.reconsiderations}
+    />
     <FactsCard about={file.description} listed={listed}/>
     <PastPanel
       findings={file.findings}

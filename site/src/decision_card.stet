@@ -1,9 +1,14 @@
 // How a case was decided, and what has become of that decision.
 import locale
 import ../../share/description { CaseNumber }
+import ../../src/cases { Reconsideration }
 import ../../src/decisions { Ruling }
 
-pub view DecisionCard(ruling: Ruling, followed_by: List<CaseNumber>) {
+pub view DecisionCard(
+  ruling: Ruling,
+  followed_by: List<CaseNumber>,
+  reconsiderations: List<Reconsideration>,
+) {
   <div class="card stack decision {ruling.outcome.name}">
     <div class="row">
       <h2>{ruling.outcome.past}</h2>
@@ -22,6 +27,7 @@ pub view DecisionCard(ruling: Ruling, followed_by: List<CaseNumber>) {
         </span>
       </p>
     }
+    for later in reconsiderations { <Sequel later={later}/> }
     if not followed_by.is_empty() {
       <p class="row followers">
         "Followed by"
@@ -29,4 +35,15 @@ pub view DecisionCard(ruling: Ruling, followed_by: List<CaseNumber>) {
       </p>
     }
   </div>
+}
+
+view Sequel(later: Reconsideration) {
+  <p class="sequel" class.muted={later.status is :withdrawn}>
+    match later.status {
+      :open => "Being reconsidered in "
+      :decided => "Replaced by "
+      :withdrawn => "A reconsideration was withdrawn: "
+    }
+    <a href="/cases/{later.number}">"#{later.number}"</a>
+  </p>
 }

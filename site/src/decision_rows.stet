@@ -18,6 +18,7 @@ pub data Row {
   centavos: Int,
   favorable: Text,
   unfavorable: Text,
+  reconsiders: CaseNumber?,
   result: Text = "Withdrawn",
   outcome: Outcome? = none,
   basis: Text = "",
@@ -25,6 +26,7 @@ pub data Row {
   reason: Text = "",
   standing: Text = "",
   overruled_by: Text = "",
+  replaced_by: CaseNumber? = none,
   closed_at: Moment? = none,
 }
 
@@ -40,6 +42,7 @@ pub fn Row.new(case: ClosedCase, listed: [ListedFactor]) -> Row {
     centavos: case.amount.centavos,
     favorable: names(case.facts.favorable, listed),
     unfavorable: names(case.facts.unfavorable, listed),
+    reconsiders: case.reconsiders,
   }
 
   ruling = case.ruling else return row
@@ -52,6 +55,7 @@ pub fn Row.new(case: ClosedCase, listed: [ListedFactor]) -> Row {
     reason: ruling.reason,
     standing: if ruling.overruled_by is none { "Stands" } else { "Overruled" },
     overruled_by: if ruling.overruled_by is some(later) { " by #{later}" } else { "" },
+    replaced_by: ruling.replaced_by,
     closed_at: ruling.closed_at,
   }
 }

@@ -63,7 +63,7 @@ view DecisionsScreen(
     }
     view cell(row, field) {
       match field {
-        "title" => <a class="row-link" href="/cases/{row.number}">"{row.label} {row.title}"</a>
+        "title" => <TitleCell row={row}/>
         "centavos" => "{row.amount}"
         "result" => <ResultCell row={row}/>
         "standing" => <span class.warning={row.overruled_by != ""}>
@@ -74,6 +74,12 @@ view DecisionsScreen(
       }
     }
   </DataTable>
+}
+
+view TitleCell(row: Row) {
+  <a class="row-link" href="/cases/{row.number}">"{row.label} {row.title}"</a>
+  if row.reconsiders is some(earlier) { <small class="note muted">"Reconsiders #{earlier}"</small> }
+  if row.replaced_by is some(later) { <small class="note muted">"Replaced by #{later}"</small> }
 }
 
 view ResultCell(row: Row) {

@@ -64,6 +64,7 @@ view CaseCard(case: OpenCase) {
 // Which way earlier decisions point, and whether the votes agree.
 view Pointer(case: OpenCase) {
   <div class="row pointer">
+    if case.reconsiders is some(earlier) { <span class="badge">"Reconsiders #{earlier}"</span> }
     if case.pointed_to is some(outcome) {
       <span class="badge outcome {outcome.name}">
         "Precedent says {outcome.name}: {numbered(case.governing)}"

@@ -17,7 +17,7 @@ pub view FactsCard(about: Description, listed: List<ListedFactor>) {
   </div>
 }
 
-view FactLists(facts: Facts, listed: List<ListedFactor>) {
+pub view FactLists(facts: Facts, listed: List<ListedFactor>) {
   <div class="sides">
     for side in Side.all {
       <div class="facts {side.name}">
