@@ -1,9 +1,10 @@
-import test_tabs { css }
+import test_tabs { BrowserTab, css }
 import server/scenarios { TestClient, wait }
 import ./account { joined, manager }
 import ./cases { revise, withdraw_case }
 import ./closing { close_as, decided }
 import ./main { play }
+import ./six { reconsider, six_with_history }
 import ./team { late, manager_with_factors, open_case, report, ruling, used_up, whole_reais }
 import ./votes { vote }
 
@@ -46,7 +47,7 @@ test "the table has each closed case, latest first, and the totals add up"
       == ["Overruled precedent, 2–1", "By majority, 1–0", "By majority, 1–0"]
     expect tab.texts(css("tbody td:nth-child(5)")) == ["Stands", "Stands", "Overruled by #1", ""]
     expect tab.texts(css(".stats dd"))
-      == ["R$ 21.000,00", "in 2 cases", "R$ 9.500,00", "in 1 case", "2", "and 1 overruled"]
+      == ["R$ 21.000,00", "in 2 credits", "R$ 9.500,00", "in 1 credit", "2", "and 1 overruled"]
   })
 }
 
@@ -69,8 +70,8 @@ test "a download has the rows that match, and no cell that would run as a formul
     lines = tab.downloads()[0].text().replace(`"`, "").lines().map(line => Text(line))
     expect lines[0].contains("Number;Case;State;Credit (R$);Result;Basis;Votes to approve;")
     expect lines[1..] == [
-      "1;Oil;MG;9.500,00;Refused;Overruled precedent;1;2;Stands;2027-03-01;Used up; Report;;'=The STF has ruled.",
-      "2;Gloves;SP;1.000,00;Approved;By majority;1;0;Overruled by #1;2027-03-01;Used up;Late;The law has changed.",
+      "1;Oil;MG;9.500,00;Refused;Overruled precedent;1;2;Stands;2027-03-01;Used up; Report;;'=The STF has ruled.;;",
+      "2;Gloves;SP;1.000,00;Approved;By majority;1;0;Overruled by #1;2027-03-01;Used up;Late;The law has changed.;;",
     ]
   })
 }
@@ -113,6 +114,49 @@ test "the table says when nothing has been closed" with scenarios, test_tabs {
   play(() => {
     tab = manager().open_tab("/decisions")
     expect tab.is_visible("No case has been closed yet.")
-    expect tab.texts(css(".stats dd"))[..2] == ["R$ 0,00", "in 0 cases"]
+    expect tab.texts(css(".stats dd"))[..2] == ["R$ 0,00", "in 0 credits"]
+  })
+}
+
+// The Approved total, and then the Refused one.
+pub fn totals(tab: BrowserTab) -> List<Text> {
+  tab.visit("/decisions")
+  [1, 2].map(place => tab.texts(css(".stats > :nth-child({place}) dd")).join(" "))
+}
+
+// Each line of the spreadsheet, as its first cell and then those that follow the reason.
+pub fn last_columns(tab: BrowserTab) -> List<Text> {
+  tab.click("Download CSV")
+  sheet = tab.downloads().last() else panic("one was just downloaded")
+  sheet.text()
+    .replace("; ", ", ")
+    .replace(`"`, "")
+    .replace("\u{feff}", "")
+    .lines()
+    .map(line => {
+      cells = line.split(';').list()
+      "{cells[0]}: {cells[13..].join(";")}"
+    })
+    .sorted()
+}
+
+test "the totals take a credit once, under its latest decision, and the table has every case"
+    with scenarios, test_tabs {
+  play(() => {
+    six = six_with_history()
+    tab = six.ana.open_tab("/")
+    untouched = totals(tab)
+    expect untouched == ["R$ 123.000,00 in 3 credits", "R$ 0,00 in 0 credits"]
+    expect reconsider(six.ana, 1) == 4 and totals(tab) == untouched
+    withdraw_case(six.ana, 4)
+    expect totals(tab) == untouched
+
+    six.decide(reconsider(six.ana, 1), :approve)
+    expect totals(tab) == untouched
+    six.decide(reconsider(six.ana, 5), :refuse)
+    expect totals(tab) == ["R$ 23.000,00 in 2 credits", "R$ 100.000,00 in 1 credit"]
+    expect tab.count(css(".row-link")) == 6
+    expect last_columns(tab)
+      == ["1: ;5", "2: ;", "3: ;", "4: 1;", "5: 1;6", "6: 5;", "Number: Reconsiders;Replaced by"]
   })
 }

@@ -98,17 +98,19 @@ view ResultCell(row: Row) {
   </span>
 }
 
-// An overruled decision still settled its own case, so it counts in these.
+// A credit counts once, under its latest decision. One that was overruled still settled its own
+// case, so it counts until it's replaced.
 view Totals(closed: List<ClosedCase>) {
+  live latest = closed.filter(case => case.ruling?.replaced_by is none)
   live overruled = closed.count(case => case.ruling?.overruled_by is not none)
 
   <dl class="stats">
     for outcome in Outcome.all {
-      amounts = closed.filter(case => case.ruling?.outcome == outcome).map(case => case.amount)
+      amounts = @latest.filter(case => case.ruling?.outcome == outcome).map(case => case.amount)
       <div>
         <dt>{outcome.past}</dt>
         <dd>"R$ {reais.total(amounts)}"</dd>
-        <dd>"in {amounts.size.with_noun("case", "cases")}"</dd>
+        <dd>"in {amounts.size.with_noun("credit", "credits")}"</dd>
       </div>
     }
     <div>

@@ -18,6 +18,8 @@ const headings: List<Text> = [
   "Favorable factors",
   "Unfavorable factors",
   "Reason",
+  "Reconsiders",
+  "Replaced by",
 ]
 
 // In Brazil a spreadsheet has a comma for its decimal mark, and so expects semicolons between
@@ -47,5 +49,7 @@ fn cells(row: Row) -> List<Text> {
     row.favorable,
     row.unfavorable,
     row.reason,
+    row.reconsiders.map(it => "{it}") else "",
+    row.replaced_by.map(it => "{it}") else "",
   ]
 }
