@@ -77,6 +77,13 @@ pub proof fn only_a_contradiction_pulls_both_ways(one: Precedent, other: Precede
   }
 }
 
+// So whatever governed a decision that followed it also governs every case that this one does.
+pub proof fn governing_is_inherited(earlier: Precedent, follower: Precedent, case: Facts) {
+  claim if earlier.outcome == follower.outcome and earlier.governs(follower.facts) {
+    earlier.governs(case) or not follower.governs(case)
+  }
+}
+
 // ## Comparing a case with a decision
 
 // A factor that the earlier decision has, or the case, or both.

@@ -147,6 +147,24 @@ pub fn State.outcomes_pointed_to(self, _user: User, facts: Facts) -> List<Outcom
   @pointed_to(facts)
 }
 
+// ## Doubt
+
+// This reads every decision, so a query asks once, and passes it on.
+pub fn State.all_footings(self, _user: User) -> Footings { @footings() }
+
+pub fn State.underminer_of(
+  self,
+  _user: User,
+  footings: Footings,
+  number: CaseNumber,
+) -> CaseNumber? {
+  @underminer(footings, number)
+}
+
+pub fn State.is_doubted(self, _user: User, footings: Footings, number: CaseNumber) -> Bool {
+  @is_in_doubt(footings, number)
+}
+
 // ## For other modules' claims, which never run
 
 pub spec fn State.saved_factor(self, id: FactorId) -> Factor? { @factors.row(id) }

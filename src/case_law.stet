@@ -114,6 +114,7 @@ pub fn State.decide(
     shown,
     closed_by: tx.user_id,
     closed_at: tx.now,
+    place: @decisions.size() + 1,
   }
 
   proof turnout_meets_the_rules(case, decision, pointed_to, team_in(tx.members))

@@ -67,9 +67,10 @@ fn file_for(db: State, user: User, team: [Text], number: CaseNumber) -> CaseFile
   is_open = case.status is :open
   decision = db.decision(user, number)
   facts = case.description.facts
+  footings = db.all_footings(user)
   findings = match decision {
-    _ if is_open => precedents.findings(db, user, facts)
-    some(made) => precedents.as_shown(db, user, made)
+    _ if is_open => precedents.findings(db, user, footings, facts)
+    some(made) => precedents.as_shown(db, user, footings, made)
     none => Findings { facts, governing: [], near: [] }
   }
 
@@ -87,7 +88,7 @@ fn file_for(db: State, user: User, team: [Text], number: CaseNumber) -> CaseFile
     findings,
     review,
     wait: closing.wait_for(db, user, team, case, review),
-    ruling: decision.map(made => decisions.ruling_of(db, user, number, made)),
+    ruling: decision.map(made => decisions.ruling_of(db, user, footings, number, made)),
     followed_by: decisions.followers(db, user, number),
     reconsiders: case.reconsiders,
     reconsiderations,

@@ -5,9 +5,10 @@ import ../share/precedent { Facts, Outcome }
 import ../share/reais { Reais }
 import ../share/voting { Basis, Tally }
 import ./account
-import ./state { Decision, State }
+import ./state { Decision, Footings, State }
 
-// How a case was decided.
+// How a case was decided, and what has become of that. Only a credit's latest decision can be
+// `is_in_doubt`.
 pub data Ruling {
   outcome: Outcome,
   basis: Basis,
@@ -16,10 +17,18 @@ pub data Ruling {
   closed_by: Text,
   closed_at: Moment,
   overruled_by: CaseNumber?,
+  undermined_by: CaseNumber?,
   replaced_by: CaseNumber?,
+  is_in_doubt: Bool,
 }
 
-pub fn ruling_of(db: State, user: User, number: CaseNumber, decision: Decision) -> Ruling {
+pub fn ruling_of(
+  db: State,
+  user: User,
+  footings: Footings,
+  number: CaseNumber,
+  decision: Decision,
+) -> Ruling {
   Decision { precedent, basis, tally, reason, closed_at, overruled_by, .. } = decision
   Ruling {
     outcome: precedent.outcome,
@@ -29,7 +38,9 @@ pub fn ruling_of(db: State, user: User, number: CaseNumber, decision: Decision) 
     closed_by: account.name_of(db, decision.closed_by),
     closed_at,
     overruled_by,
+    undermined_by: db.underminer_of(user, footings, number),
     replaced_by: db.replacement_of(user, number),
+    is_in_doubt: db.is_doubted(user, footings, number),
   }
 }
 
@@ -55,9 +66,11 @@ pub data ClosedCase {
 }
 
 export query list(user: User, db: State) -> List<ClosedCase> {
+  footings = db.all_footings(user)
   db.closed_cases(user).map((number, case) => {
     Description { title, uf, amount, facts, .. } = case.description
-    ruling = db.decision(user, number).map(decision => ruling_of(db, user, number, decision))
+    ruling =
+      db.decision(user, number).map(decision => ruling_of(db, user, footings, number, decision))
     ClosedCase { number, title, uf, amount, facts, reconsiders: case.reconsiders, ruling }
   })
 }

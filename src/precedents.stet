@@ -3,7 +3,7 @@ import server/backend { User }
 import ../share/description { CaseNumber, Uf }
 import ../share/precedent { Facts, Precedent }
 import ../share/voting { Tally }
-import ./state { Decision, State }
+import ./state { Decision, Footings, State }
 
 pub data EarlierDecision {
   key number: CaseNumber,
@@ -13,6 +13,8 @@ pub data EarlierDecision {
   tally: Tally,
   reason: Text,
   precedent: Precedent,
+  overruled_by: CaseNumber?,
+  undermined_by: CaseNumber?,
 }
 
 // Whether a comparison with this would be one with the decision that's on record.
@@ -31,10 +33,10 @@ const max_near = 3
 export query search(user: User, db: State, facts: Facts) -> Findings {
   ticked = facts.in_order()
   db.check_listed(ticked)
-  findings(db, user, ticked)
+  findings(db, user, db.all_footings(user), ticked)
 }
 
-pub fn findings(db: State, user: User, facts: Facts) -> Findings {
+pub fn findings(db: State, user: User, footings: Footings, facts: Facts) -> Findings {
   claim if succeeds { result.facts == facts }
   claim if succeeds {
     is_permutation(result.governing.map(it => it.number), db.saved_governing(facts))
@@ -49,19 +51,19 @@ pub fn findings(db: State, user: User, facts: Facts) -> Findings {
     if is_near(decision, facts) { near.push(number) }
   }
 
-  var nearest = closest_first(db, user, near, facts)
+  var nearest = closest_first(db, user, footings, near, facts)
   nearest.truncate(max_near)
   Findings {
     facts,
-    governing: closest_first(db, user, db.decisions_governing(user, facts), facts),
+    governing: closest_first(db, user, footings, db.decisions_governing(user, facts), facts),
     near: nearest,
   }
 }
 
 // What governed a case when it was closed, whatever has been decided since.
-pub fn as_shown(db: State, user: User, decision: Decision) -> Findings {
+pub fn as_shown(db: State, user: User, footings: Footings, decision: Decision) -> Findings {
   facts = decision.precedent.facts
-  Findings { facts, governing: closest_first(db, user, decision.shown, facts), near: [] }
+  Findings { facts, governing: closest_first(db, user, footings, decision.shown, facts), near: [] }
 }
 
 fn is_near(decision: Decision, facts: Facts) -> Bool {
@@ -74,6 +76,7 @@ fn is_near(decision: Decision, facts: Facts) -> Bool {
 fn closest_first(
   db: State,
   user: User,
+  footings: Footings,
   numbers: [CaseNumber],
   facts: Facts,
 ) -> List<EarlierDecision> {
@@ -82,14 +85,29 @@ fn closest_first(
     every earlier in result { earlier.is_on_record(db) }
   }
 
-  found = numbers.map(number => earlier_decision(db, user, number))
+  found = numbers.map(number => earlier_decision(db, user, footings, number))
   prove found.map(it => it.number) == numbers
   found.sorted_by(it => (it.precedent.count_lines(facts, :reinforces), -it.closed_at.ms()))
 }
 
-fn earlier_decision(db: State, user: User, number: CaseNumber) -> EarlierDecision {
-  Decision { precedent, tally, reason, closed_at, .. } =
+fn earlier_decision(
+  db: State,
+  user: User,
+  footings: Footings,
+  number: CaseNumber,
+) -> EarlierDecision {
+  Decision { precedent, tally, reason, closed_at, overruled_by, .. } =
     db.decision(user, number) else panic("a decision is never deleted")
   about = db.case(user, number).description
-  EarlierDecision { number, title: about.title, uf: about.uf, closed_at, tally, reason, precedent }
+  EarlierDecision {
+    number,
+    title: about.title,
+    uf: about.uf,
+    closed_at,
+    tally,
+    reason,
+    precedent,
+    overruled_by,
+    undermined_by: db.underminer_of(user, footings, number),
+  }
 }

@@ -6,6 +6,7 @@ part case_law
 part case_rules
 part credits
 part decision_rules
+part doubt
 part rules
 
 import calls
@@ -87,7 +88,8 @@ pub CaseIndexes is store.Indexes<CaseNumber, Case> {
   }
 }
 
-// `shown` has the governing decisions that were on the manager's screen.
+// `shown` has the governing decisions that were on the manager's screen. `place` counts from 1 in
+// the order of closing, and is 0 in a decision that was made before it was saved.
 pub data Decision {
   precedent: Precedent,
   tally: Tally,
@@ -97,6 +99,7 @@ pub data Decision {
   closed_by: Text,
   closed_at: Moment,
   overruled_by: CaseNumber? = none,
+  place: Int = 0,
 }
 
 pub type Comment = Text

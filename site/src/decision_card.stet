@@ -13,17 +13,26 @@ pub view DecisionCard(
     <div class="row">
       <h2>{ruling.outcome.past}</h2>
       <span class="badge">{ruling.basis.label}</span>
+      if ruling.is_in_doubt { <span class="badge warning">"In doubt"</span> }
       <small class="muted end">
         "Closed by {ruling.closed_by} on {locale.moment_date(ruling.closed_at)}"
       </small>
     </div>
     if not ruling.reason.is_blank() { <p class="typed">{ruling.reason}</p> }
     if ruling.overruled_by is some(later) {
-      <p class="alert warning">
+      <p class="alert warning setback">
         <span>
           "Overruled by "
           <a href="/cases/{later}">"#{later}"</a>
           ", so it no longer governs other cases."
+        </span>
+      </p>
+    } else if ruling.undermined_by is some(later) {
+      <p class="alert warning setback">
+        <span>
+          "Undermined by "
+          <a href="/cases/{later}">"#{later}"</a>
+          ", though it still governs other cases."
         </span>
       </p>
     }

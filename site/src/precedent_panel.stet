@@ -117,6 +117,11 @@ view DecisionRow(
           "{@outcome.past} {earlier.tally.score(@outcome)} "
           "on {locale.moment_date(earlier.closed_at)} · {earlier.uf.label}"
         </small>
+        if earlier.overruled_by is some(later) {
+          <span class="badge warning setback">"Overruled by #{later}"</span>
+        } else if earlier.undermined_by is some(later) {
+          <span class="badge warning setback">"Undermined by #{later}"</span>
+        }
       </div>
       <button
         type="button"
