@@ -46,8 +46,16 @@ test "the table has each closed case, latest first, and the totals add up"
     expect tab.texts(css(".result small"))
       == ["Overruled precedent, 2–1", "By majority, 1–0", "By majority, 1–0"]
     expect tab.texts(css("tbody td:nth-child(5)")) == ["Stands", "Stands", "Overruled by #1", ""]
-    expect tab.texts(css(".stats dd"))
-      == ["R$ 21.000,00", "in 2 credits", "R$ 9.500,00", "in 1 credit", "2", "and 1 overruled"]
+    expect tab.texts(css(".stats dd")) == [
+      "R$ 21.000,00",
+      "in 2 credits",
+      "R$ 1.000,00 in doubt",
+      "R$ 9.500,00",
+      "in 1 credit",
+      "R$ 0,00 in doubt",
+      "2",
+      "and 1 overruled",
+    ]
   })
 }
 
@@ -70,8 +78,8 @@ test "a download has the rows that match, and no cell that would run as a formul
     lines = tab.downloads()[0].text().replace(`"`, "").lines().map(line => Text(line))
     expect lines[0].contains("Number;Case;State;Credit (R$);Result;Basis;Votes to approve;")
     expect lines[1..] == [
-      "1;Oil;MG;9.500,00;Refused;Overruled precedent;1;2;Stands;2027-03-01;Used up; Report;;'=The STF has ruled.;;",
-      "2;Gloves;SP;1.000,00;Approved;By majority;1;0;Overruled by #1;2027-03-01;Used up;Late;The law has changed.;;",
+      "1;Oil;MG;9.500,00;Refused;Overruled precedent;1;2;Stands;2027-03-01;Used up; Report;;'=The STF has ruled.;;;",
+      "2;Gloves;SP;1.000,00;Approved;By majority;1;0;Overruled by #1;2027-03-01;Used up;Late;The law has changed.;;;Yes",
     ]
   })
 }
@@ -121,7 +129,7 @@ test "the table says when nothing has been closed" with scenarios, test_tabs {
 // The Approved total, and then the Refused one.
 pub fn totals(tab: BrowserTab) -> List<Text> {
   tab.visit("/decisions")
-  [1, 2].map(place => tab.texts(css(".stats > :nth-child({place}) dd")).join(" "))
+  [1, 2].map(place => tab.texts(css(".stats > :nth-child({place}) dd")).join(", "))
 }
 
 // Each line of the spreadsheet, as its first cell and then those that follow the reason.
@@ -146,7 +154,10 @@ test "the totals take a credit once, under its latest decision, and the table ha
     six = six_with_history()
     tab = six.ana.open_tab("/")
     untouched = totals(tab)
-    expect untouched == ["R$ 123.000,00 in 3 credits", "R$ 0,00 in 0 credits"]
+    expect untouched == [
+      "R$ 123.000,00, in 3 credits, R$ 0,00 in doubt",
+      "R$ 0,00, in 0 credits, R$ 0,00 in doubt",
+    ]
     expect reconsider(six.ana, 1) == 4 and totals(tab) == untouched
     withdraw_case(six.ana, 4)
     expect totals(tab) == untouched
@@ -154,9 +165,46 @@ test "the totals take a credit once, under its latest decision, and the table ha
     six.decide(reconsider(six.ana, 1), :approve)
     expect totals(tab) == untouched
     six.decide(reconsider(six.ana, 5), :refuse)
-    expect totals(tab) == ["R$ 23.000,00 in 2 credits", "R$ 100.000,00 in 1 credit"]
+    expect totals(tab) == [
+      "R$ 23.000,00, in 2 credits, R$ 23.000,00 in doubt",
+      "R$ 100.000,00, in 1 credit, R$ 0,00 in doubt",
+    ]
     expect tab.count(css(".row-link")) == 6
-    expect last_columns(tab)
-      == ["1: ;5", "2: ;", "3: ;", "4: 1;", "5: 1;6", "6: 5;", "Number: Reconsiders;Replaced by"]
+    expect last_columns(tab) == [
+      "1: ;5;",
+      "2: ;;Yes",
+      "3: ;;Yes",
+      "4: 1;;",
+      "5: 1;6;",
+      "6: 5;;",
+      "Number: Reconsiders;Replaced by;In doubt",
+    ]
+  })
+}
+
+test "the table marks a credit that's in doubt on its latest decision, and is filtered to those"
+    with scenarios, test_tabs {
+  play(() => {
+    six = six_with_history()
+    six.decide(reconsider(six.ana, 1), :refuse)
+    tab = six.ana.open_tab("/")
+    whole = totals(tab)
+    expect last_columns(tab)[..4] == ["1: ;4;", "2: ;;Yes", "3: ;;Yes", "4: 1;;"]
+
+    tab.click("Filter by Doubt")
+    tab.click("In doubt")
+    tab.press("escape")
+    expect tab.texts(css(".row-link")).sorted() == ["#2 Gloves", "#3 Bricks"]
+    expect tab.texts(css("tbody td:nth-child(5) > span > *"))
+      == ["Stands", "Undermined by #4", "Stands", "Undermined by #4"]
+    expect tab.texts(css("tbody td:nth-child(6)")) == ["In doubt", "In doubt"]
+    expect last_columns(tab).size == 3 and whole[0].starts_with(tab.texts(css(".stats dd"))[0])
+
+    // #2 stays undermined, but is no longer its credit's latest decision.
+    six.decide(reconsider(six.bia, 2), :approve)
+    tab.reload()
+    expect tab.texts(css(".row-link")) == ["#3 Bricks"]
+    expect totals(tab)[0] == "R$ 23.000,00, in 2 credits, R$ 3.000,00 in doubt"
+    expect tab.count(css("tbody .badge.warning")) == 1 and tab.count(css(".note.warning")) == 2
   })
 }

@@ -26,7 +26,9 @@ pub data Row {
   reason: Text = "",
   standing: Text = "",
   overruled_by: Text = "",
+  undermined_by: Text = "",
   replaced_by: CaseNumber? = none,
+  doubt: Text = "",
   closed_at: Moment? = none,
 }
 
@@ -55,7 +57,12 @@ pub fn Row.new(case: ClosedCase, listed: [ListedFactor]) -> Row {
     reason: ruling.reason,
     standing: if ruling.overruled_by is none { "Stands" } else { "Overruled" },
     overruled_by: if ruling.overruled_by is some(later) { " by #{later}" } else { "" },
+    undermined_by: match (ruling.overruled_by, ruling.undermined_by) {
+      (none, some(later)) => "Undermined by #{later}"
+      else => ""
+    },
     replaced_by: ruling.replaced_by,
+    doubt: if ruling.is_in_doubt { "In doubt" } else { "" },
     closed_at: ruling.closed_at,
   }
 }

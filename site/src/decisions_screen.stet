@@ -1,7 +1,7 @@
 // Every case that has been closed, to search, sort and filter.
 import icons { Icon }
 import locale
-import extra/data_table { DataTable, Query }
+import extra/data_table { DataTable, FilterOption, Query }
 import ../../share/precedent { Outcome }
 import ../../share/reais
 import ../../src/decisions { ClosedCase }
@@ -35,7 +35,8 @@ view DecisionsScreen(
     data_table.column("uf", "State", filter: true),
     data_table.column("centavos", "Credit (R$)", searchable: false),
     data_table.column("result", "Result", filter: true, also_shows: ["basis"]),
-    data_table.column("standing", "Standing", filter: true, also_shows: ["overruled_by"]),
+    data_table.column("standing", "Standing", filter: true, also_shows: ["overruled_by", "undermined_by"]),
+    data_table.column("doubt", "Doubt", options: [FilterOption { value: "In doubt", label: "In doubt" }]),
     data_table.column("closed_at", "Decided"),
   ]
   live table = data_table.table(
@@ -66,9 +67,8 @@ view DecisionsScreen(
         "title" => <TitleCell row={row}/>
         "centavos" => "{row.amount}"
         "result" => <ResultCell row={row}/>
-        "standing" => <span class.warning={row.overruled_by != ""}>
-          "{row.standing}{row.overruled_by}"
-        </span>
+        "standing" => <StandingCell row={row}/>
+        "doubt" => if row.doubt != "" { <span class="badge warning">{row.doubt}</span> }
         "closed_at" => if row.closed_at is some(at) { "{locale.moment_date(at)}" }
         else => "{@table.cell_text(row, field)}"
       }
@@ -80,6 +80,13 @@ view TitleCell(row: Row) {
   <a class="row-link" href="/cases/{row.number}">"{row.label} {row.title}"</a>
   if row.reconsiders is some(earlier) { <small class="note muted">"Reconsiders #{earlier}"</small> }
   if row.replaced_by is some(later) { <small class="note muted">"Replaced by #{later}"</small> }
+}
+
+view StandingCell(row: Row) {
+  <span>
+    <span class.warning={row.overruled_by != ""}>"{row.standing}{row.overruled_by}"</span>
+    if row.undermined_by != "" { <small class="note warning">{row.undermined_by}</small> }
+  </span>
 }
 
 view ResultCell(row: Row) {
@@ -106,11 +113,13 @@ view Totals(closed: List<ClosedCase>) {
 
   <dl class="stats">
     for outcome in Outcome.all {
-      amounts = @latest.filter(case => case.ruling?.outcome == outcome).map(case => case.amount)
+      credits = @latest.filter(case => case.ruling?.outcome == outcome)
+      doubted = credits.filter(case => case.ruling?.is_in_doubt == true)
       <div>
         <dt>{outcome.past}</dt>
-        <dd>"R$ {reais.total(amounts)}"</dd>
-        <dd>"in {amounts.size.with_noun("credit", "credits")}"</dd>
+        <dd>"R$ {reais.total(credits.map(it => it.amount))}"</dd>
+        <dd>"in {credits.size.with_noun("credit", "credits")}"</dd>
+        <dd class.warning={not doubted.is_empty()}>"R$ {reais.total(doubted.map(it => it.amount))} in doubt"</dd>
       </div>
     }
     <div>

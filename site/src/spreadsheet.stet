@@ -20,6 +20,7 @@ const headings: List<Text> = [
   "Reason",
   "Reconsiders",
   "Replaced by",
+  "In doubt",
 ]
 
 // In Brazil a spreadsheet has a comma for its decimal mark, and so expects semicolons between
@@ -51,5 +52,6 @@ fn cells(row: Row) -> List<Text> {
     row.reason,
     row.reconsiders.map(it => "{it}") else "",
     row.replaced_by.map(it => "{it}") else "",
+    if row.doubt == "" { "" } else { "Yes" },
   ]
 }
