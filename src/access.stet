@@ -165,6 +165,15 @@ pub fn State.is_doubted(self, _user: User, footings: Footings, number: CaseNumbe
   @is_in_doubt(footings, number)
 }
 
+pub fn State.credits_at_risk(
+  self,
+  _user: User,
+  case: Case,
+  ended: [CaseNumber],
+) -> List<CaseNumber> {
+  @would_doubt(case, ended)
+}
+
 // ## For other modules' claims, which never run
 
 pub spec fn State.saved_factor(self, id: FactorId) -> Factor? { @factors.row(id) }
@@ -176,3 +185,7 @@ pub spec fn State.saved_decision(self, number: CaseNumber) -> Decision? { @decis
 pub spec fn State.saved_governing(self, facts: Facts) -> [CaseNumber] { @governing(facts) }
 
 pub spec fn State.saved_pointed_to(self, facts: Facts) -> [Outcome] { @pointed_to(facts) }
+
+pub spec fn State.saved_at_risk(self, case: Case, ended: [CaseNumber]) -> [CaseNumber] {
+  @would_doubt(case, ended)
+}

@@ -57,7 +57,7 @@ fn State.pointed_to(self, facts: Facts) -> List<Outcome> {
   outcomes
 }
 
-// Closes the vote on a case. `shown` has the decisions that were on the manager's screen, and
+// Closes the vote on a case. `shown` and `doubted` are from the manager's screen, and
 // main.stet lets only `closing.close` call this.
 pub fn State.decide(
   edit self,
@@ -66,6 +66,7 @@ pub fn State.decide(
   outcome: Outcome,
   reason: Reason,
   shown: [CaseNumber],
+  doubted: [CaseNumber],
 ) {
   // Each earlier decision that still stands is unchanged, and isn't contradicted.
   claim if succeeds {
@@ -115,6 +116,7 @@ pub fn State.decide(
     closed_by: tx.user_id,
     closed_at: tx.now,
     place: @decisions.size() + 1,
+    doubted,
   }
 
   proof turnout_meets_the_rules(case, decision, pointed_to, team_in(tx.members))

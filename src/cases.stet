@@ -6,7 +6,7 @@ import ../share/factor { FactorId }
 import ../share/precedent { Facts }
 import ../share/voting { Tally }
 import ./account
-import ./closing { Review, Wait }
+import ./closing { Credit, Review, Wait }
 import ./decisions { Ruling }
 import ./factors
 import ./precedents { Findings }
@@ -28,6 +28,7 @@ pub data CaseFile {
   votes: List<ShownVote>,
   findings: Findings,
   review: Review,
+  doubted: List<Credit>,
   wait: Wait?,
   ruling: Ruling?,
   followed_by: List<CaseNumber>,
@@ -47,12 +48,14 @@ export query one(user: User, request: Request, number: CaseNumber) -> CaseFile {
 }
 
 fn file_for(db: State, user: User, team: [Text], number: CaseNumber) -> CaseFile {
-  // The page sends `review` back to say what it showed, which is `description` and `findings`.
+  // The page sends `review` back to say what it showed, which is `description`, `findings` and
+  // `doubted`.
   claim if succeeds and result.is_open {
     result.review.is_current(db, team)
       and result.review.ballot.number == number
       and result.review.ballot.description == result.description
       and result.findings.facts == result.description.facts
+      and result.doubted.map(it => it.number) == result.review.doubted
   }
 
   claim if succeeds and result.is_open {
@@ -87,6 +90,7 @@ fn file_for(db: State, user: User, team: [Text], number: CaseNumber) -> CaseFile
     votes: votes.shown_votes(db, user, case, findings.governing.map(it => it.number)),
     findings,
     review,
+    doubted: review.doubted.map(it => closing.credit_for(db, user, it)),
     wait: closing.wait_for(db, user, team, case, review),
     ruling: decision.map(made => decisions.ruling_of(db, user, footings, number, made)),
     followed_by: decisions.followers(db, user, number),

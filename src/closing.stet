@@ -3,6 +3,7 @@ import calls { Seen }
 import server/backend { Tx, User }
 import ../share/description { CaseNumber }
 import ../share/precedent { Outcome, Precedent }
+import ../share/reais { Reais }
 import ../share/voting { Closing, Turnout }
 import ./account
 import ./state { Case, State }
@@ -10,21 +11,40 @@ import ./votes { Ballot, Reason }
 
 // What the manager had in front of them. It has what the votes come to, and not the votes, so one
 // that arrives at the last moment only stops them if it changes the result. So does someone who
-// joins or leaves the team.
-pub data Review { ballot: Ballot, closings: List<Closing> }
+// joins or leaves the team. `doubted` has the credits that closing would newly put in doubt, by
+// number alone, since a decided case's title and amount never change.
+pub data Review { ballot: Ballot, closings: List<Closing>, doubted: List<CaseNumber> }
 
 pub spec fn Review.is_current(self, db: State, team: [Text]) -> Bool {
   case = db.saved_case(@ballot.number) else return false
   pointed_to = db.saved_pointed_to(case.description.facts)
   turnout = case.turnout(@ballot.governing, pointed_to, team)
-  @ballot.is_current(db) and @closings == voting.closings(case.tally(), pointed_to, turnout)
+  overrules = any way in @closings { way.basis is :overruling }
+  @ballot.is_current(db)
+    and @closings == voting.closings(case.tally(), pointed_to, turnout)
+    and if overrules {
+      @doubted == db.saved_at_risk(case, @ballot.governing)
+    } else {
+      @doubted.is_empty()
+    }
 }
 
 pub fn review_for(db: State, user: User, team: [Text], number: CaseNumber, case: Case) -> Review {
   ballot = votes.ballot_for(db, user, number, case)
   pointed_to = db.outcomes_pointed_to(user, case.description.facts)
   turnout = case.turnout(ballot.governing, pointed_to, team)
-  Review { ballot, closings: voting.closings(case.tally(), pointed_to, turnout) }
+  closings = voting.closings(case.tally(), pointed_to, turnout)
+  overrules = case.status is :open and closings.any(it => it.basis is :overruling)
+  doubted = if overrules { db.credits_at_risk(user, case, ballot.governing) } else { [] }
+  Review { ballot, closings, doubted }
+}
+
+// It goes by its latest decision's number and title.
+pub data Credit { key number: CaseNumber, title: Text, amount: Reais }
+
+pub fn credit_for(db: State, user: User, number: CaseNumber) -> Credit {
+  about = db.case(user, number).description
+  Credit { number, title: about.title, amount: about.amount }
 }
 
 // Why votes to overrule with this outcome can't do so yet. The names are all of people on the team,
@@ -67,6 +87,7 @@ export mutation close(
   claim if succeeds {
     db.saved_decision(ballot.number) is some(made)
       and made.shown == ballot.governing
+      and made.doubted == seen.value.doubted
       and made.precedent == Precedent { outcome, facts: ballot.description.facts }
       and made.reason == reason
       and seen.value.closings.has(Closing { outcome, basis: made.basis })
@@ -85,9 +106,12 @@ export mutation close(
 
   // The next check would refuse this too, but couldn't say which decision is new.
   db.check_all_shown(case.description.facts, governing)
+  current = review_for(db, user, state.team_in(tx.members), number, case)
+  is_same_result = current.ballot == seen.value.ballot and current.closings == seen.value.closings
+  what = if is_same_result { "What this would put in doubt" } else { "The case or its result" }
   seen.check_unchanged(
-    review_for(db, user, state.team_in(tx.members), number, case),
-    message: "The case or its result has changed since you saw it. Look again before you close it.",
+    current,
+    message: "{what} has changed since you saw it. Look again before you close it.",
   )
-  db.decide(tx, number, outcome, reason, governing)
+  db.decide(tx, number, outcome, reason, governing, seen.value.doubted)
 }

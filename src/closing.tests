@@ -366,6 +366,13 @@ test "an open dialog names each change in any mix of them, and shows an edited c
     vote(marta, oil, if turns { :refuse } else { :approve })
     if turns or (loses_decision and not gains_decision) { expected.push("The result changed.") }
 
+    // Overruling would end #1 if that still stands, and #3 if it's the new approval.
+    doubted =
+      [(not loses_decision, "#1"), (gains_decision, "#3")].filter(it => it.0).map(it => it.1)
+    if turns and not doubted.is_empty() {
+      expected.push("{doubted.join(" and ")} would now be put in doubt.")
+    }
+
     wait(15s)
     expect tab.texts(css("dialog .changed li")) == expected
     expect tab.count(css("dialog .edited-case")) == if edited == "" { 0 } else { 1 }

@@ -93,6 +93,20 @@ proof fn turnout_meets_the_rules(case: Case, made: Decision, pointed_to: [Outcom
   }
 }
 
+// This looks at what the overruling did, and doesn't ask `would_doubt`, which made the list.
+fn doubted_were_listed(before: State, after: State) -> Bool {
+  all_new_decisions(before, after, (_, made) => {
+    made.basis != :overruling or doubts_only(before, after, made.doubted)
+  })
+}
+
+fn doubts_only(before: State, after: State, listed: [CaseNumber]) -> Bool {
+  (was, now) = (before.footings(), after.footings())
+  after.decisions.all().keys().all(number => {
+    not after.is_in_doubt(now, number) or before.is_in_doubt(was, number) or listed.has(number)
+  })
+}
+
 fn majorities_decide(before: State, after: State) -> Bool {
   all_new_decisions(before, after, (_, made) => {
     (in_favor, against) = made.votes_for_and_against()

@@ -69,3 +69,15 @@ fn State.underminer(self, footings: Footings, number: CaseNumber) -> CaseNumber?
 fn State.is_in_doubt(self, footings: Footings, number: CaseNumber) -> Bool {
   @is_undermined(footings, number) and @replacement(number) is none
 }
+
+// The credits that would newly be in doubt if this case overruled the `ended` decisions. Its own
+// wouldn't be, since it would then have a new and sound decision.
+fn State.would_doubt(self, case: Case, ended: [CaseNumber]) -> List<CaseNumber> {
+  footings = @footings()
+  @decisions.all().keys().filter(number => {
+    footings.by_number[number].all(it => ended.has(it) or @overruler(it) is not none)
+      and not @is_undermined(footings, number)
+      and @replacement(number) is none
+      and case.reconsiders != number
+  })
+}

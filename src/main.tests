@@ -1,6 +1,6 @@
 // Scenes run the real main on a simulated network, disk and clock.
 import server/scenarios
-import ./account { joined, manager }  // so that stet eval has them
+import ./account { joined, manager }           // so that stet eval has them
 import ./six { reconsider, six_with_history }  // and these
 
 // Starts the server and runs a scene. Put any settings that the server needs here, as in "LIMIT=5".

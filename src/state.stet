@@ -88,8 +88,9 @@ pub CaseIndexes is store.Indexes<CaseNumber, Case> {
   }
 }
 
-// `shown` has the governing decisions that were on the manager's screen. `place` counts from 1 in
-// the order of closing, and is 0 in a decision that was made before it was saved.
+// `shown` has the governing decisions that were on the manager's screen, and `doubted` the credits
+// that it said would be put in doubt. `place` counts from 1 in the order of closing. A decision
+// that was made before those last two were saved has their defaults.
 pub data Decision {
   precedent: Precedent,
   tally: Tally,
@@ -100,6 +101,7 @@ pub data Decision {
   closed_at: Moment,
   overruled_by: CaseNumber? = none,
   place: Int = 0,
+  doubted: List<CaseNumber> = [],
 }
 
 pub type Comment = Text

@@ -105,6 +105,7 @@ fn force_decision(edit db: State, number: CaseNumber, outcome: Outcome, spoil: f
     tally: case.tally(),
     basis: voting.basis_for(outcome, case.tally(), db.pointed_to(facts), everyone) else :majority,
     shown: db.governing(facts),
+    doubted: db.would_doubt(case, db.opposing(Precedent { outcome, facts })),
   }
 
   for overruled in db.opposing(made.precedent) { mark_overruled(edit db, overruled, number) }
@@ -325,6 +326,24 @@ test "the two-thirds stands without the votes that predate a governing decision"
   expect broken_by_overruling(each("AAAa--", "AARa--", "AARRAA")) == ""
   expect broken_by_overruling(each("AARRaa", "AArraa"))
     == "the two-thirds stands without the votes that predate a governing decision"
+}
+
+test "an overruling only puts in doubt the credits that the manager was shown" {
+  // Case 6 has followed case 2.
+  accounts = sample_accounts()
+  var before = sample_state(ids_in(accounts))
+  force_decision(edit before, 6, :refuse, _ => {})
+  put_voted_case(edit before, 3, both_factors, Tally { approve: 3 }, ids_in(accounts))
+
+  left_out = each(2, 6, 99)
+  expect broken_from(before, accounts, "marta", db => force_decision(edit db, 3, :approve, made => {
+    made.doubted = [2, 6].filter(number => number != left_out)
+  }))
+    == if left_out == 99 {
+      ""
+    } else {
+      "an overruling only puts in doubt the credits that the manager was shown"
+    }
 }
 
 test "only an earlier decision outweighs a majority" {

@@ -1,12 +1,15 @@
 // What an overruling does to the decisions that followed the one that it ends.
-import test_tabs { css }
-import server/scenarios { move_clock }
+import calls { Seen }
+import tasks
+import test_tabs { BrowserTab, css }
+import server/scenarios { becomes_true, kill, move_clock, start }
 import ../share/description { CaseNumber }
-import ./closing { review_of }
-import ./decisions
+import ./closing { close_as, review_of }
+import ./decisions { totals }
 import ./main { play }
 import ./six { Six, reconsider, six_with_history }
 import ./team { late, report, ruling, used_up }
+import ./votes { vote }
 
 fn Six.in_doubt(self) -> List<CaseNumber> {
   closed = @marta.send(Server.decisions.list())
@@ -53,7 +56,150 @@ test "a decision that follows only undermined ones is sound, until it's overrule
   })
 }
 
+test "an overruling that races a new follower either stops it, or is refused itself"
+    with scenarios {
+  set_time_limit(2m)
+  play(() => {
+    six = six_with_history()
+    six.all_vote(reconsider(six.ana, 1), :refuse)
+    vote(six.rui, six.open("Freight", [used_up, ruling], 500), :approve)
+    managers = [six.marta, six.rui]
+    closes = [
+      Server.closing.close(Seen.of(review_of(six.marta, 4)), :refuse, "Because"),
+      Server.closing.close(Seen.of(review_of(six.rui, 5)), :approve, ""),
+    ]
+
+    replies = simulate(only: [], () => tasks.map_index(2, i => managers[i].post_call(closes[i])))
+    expect replies.count(reply => reply.status() == 200) == 1
+    expect replies.count(reply => reply.contains("changed_elsewhere")) == 1
+    expect six.in_doubt() == if replies[0].status() == 200 { [2, 3] } else { [] }
+  })
+}
+
 // ## Through the page
+
+// Has everyone vote to refuse a case, and opens Marta's dialog for it.
+fn Six.begin_to_overrule(self, number: CaseNumber) -> BrowserTab {
+  @all_vote(number, :refuse)
+  tab = @marta.open_tab("/cases/{number}")
+  tab.click("Close the vote")
+  tab.type("Reason", "Because")
+  tab
+}
+
+fn doubt_list(tab: BrowserTab) -> List<Text> {
+  tab.texts(css("dialog .doubted :is(p, h3, a, .number)"))
+}
+
+test "overruling by a reconsideration lists what followed it, and each credit can be settled again"
+    with scenarios, test_tabs {
+  play(() => {
+    six = six_with_history()
+    first = six.begin_to_overrule(reconsider(six.ana, 1))
+    expect doubt_list(first) == [
+      "Overruling would put 2 credits in doubt, for R$ 23.000,00",
+      "#2 Gloves",
+      "R$ 20.000,00",
+      "#3 Bricks",
+      "R$ 3.000,00",
+    ]
+    first.click("Overrule and refuse")
+    expect totals(first) == [
+      "R$ 23.000,00, in 2 credits, R$ 23.000,00 in doubt",
+      "R$ 100.000,00, in 1 credit, R$ 0,00 in doubt",
+    ]
+    expect six.ruling_on(1).overruled_by == 4 and six.ruling_on(1).replaced_by == 4
+
+    expect review_of(six.bia, reconsider(six.bia, 2)).ballot.governing == [2]
+    six.decide(5, :approve)
+    expect six.ruling_on(5).basis is :followed
+
+    second = six.begin_to_overrule(reconsider(six.caio, 5))
+    expect review_of(six.caio, 6).ballot.governing == [2, 5]
+    expect doubt_list(second) == ["Overruling would put no credit newly in doubt."]
+    second.click("Overrule and refuse")
+    expect [2, 5].all(number => six.ruling_on(number).overruled_by == 6)
+
+    record = six.ana.send(Server.decisions.list())
+    kill()
+    start([])
+    expect six.ana.send(Server.decisions.list()) == record
+    expect totals(second) == [
+      "R$ 3.000,00, in 1 credit, R$ 3.000,00 in doubt",
+      "R$ 120.000,00, in 2 credits, R$ 0,00 in doubt",
+    ]
+  })
+}
+
+test "overruling by an ordinary case lists the overruled credits too, until they're reconsidered"
+    with scenarios, test_tabs {
+  play(() => {
+    six = six_with_history()
+    tab = six.begin_to_overrule(six.open("Boots", [used_up, report], 400))
+    expect doubt_list(tab) == [
+      "Overruling would put 3 credits in doubt, for R$ 123.000,00",
+      "#1 Oil",
+      "R$ 100.000,00",
+      "#2 Gloves",
+      "R$ 20.000,00",
+      "#3 Bricks",
+      "R$ 3.000,00",
+    ]
+    tab.click("Overrule and refuse")
+    expect [1, 2, 3].map(number => six.ruling_on(number).overruled_by) == [4, 4, none]
+    expect six.in_doubt() == [1, 2, 3]
+
+    vote(six.ana, reconsider(six.ana, 1), :refuse)
+    expect review_of(six.ana, 5).ballot.governing == [4]
+    tab.visit("/cases/5")
+    tab.click("Close the vote")
+    expect doubt_list(tab).is_empty()
+    tab.click("Refuse the credit")
+    expect six.ruling_on(5).basis is :followed
+    expect totals(tab) == [
+      "R$ 23.000,00, in 2 credits, R$ 23.000,00 in doubt",
+      "R$ 100.400,00, in 2 credits, R$ 0,00 in doubt",
+    ]
+    expect six.ruling_on(1).overruled_by == 4 and six.ruling_on(1).replaced_by == 5
+    expect six.in_doubt() == [2, 3]
+  })
+}
+
+test "a credit that joins the list stops the manager until she has read it"
+    with scenarios, test_tabs {
+  play(() => {
+    six = six_with_history()
+    tab = six.begin_to_overrule(reconsider(six.ana, 1))
+    behind = review_of(six.marta, 4)
+    six.all_vote(six.open("Freight", [used_up, ruling], 500), :approve)
+    close_as(six.rui, 5, :approve)
+    expect review_of(six.marta, 4).ballot == behind.ballot
+
+    expect six.marta.send(Server.closing.close(Seen.of(behind), :refuse, "Because")) fails e
+      and e.message.starts_with("What this would put in doubt has changed since you saw it.")
+    expect six.ruling_on(1).overruled_by is none
+
+    expect becomes_true(15s, () => tab.is_disabled("Overrule and refuse"))
+    expect tab.texts(css("dialog .changed li")) == ["#5 would now be put in doubt."]
+    expect doubt_list(tab)[5..] == ["#5 Freight", "R$ 500,00"]
+    tab.click("I've read it")
+    tab.click("Overrule and refuse")
+    expect totals(tab)[0] == "R$ 23.500,00, in 3 credits, R$ 23.500,00 in doubt"
+  })
+}
+
+test "a credit that's replaced while the dialog is open is named as leaving and as joining"
+    with scenarios, test_tabs {
+  play(() => {
+    six = six_with_history()
+    tab = six.begin_to_overrule(reconsider(six.ana, 1))
+    expect reconsider(six.bia, 3) == 5 and review_of(six.marta, 4).doubted == [2, 3]
+    six.decide(5, :approve)
+    expect becomes_true(15s, () => tab.is_disabled("Overrule and refuse"))
+    expect tab.texts(css("dialog .changed li"))
+      == ["#5 would now be put in doubt.", "#3 would no longer be put in doubt by this."]
+  })
+}
 
 test "an undermined decision says so on its screen and in every comparison, until it's overruled"
     with scenarios, test_tabs {

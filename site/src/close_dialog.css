@@ -7,5 +7,5 @@
 .closing-dialog footer { position: sticky; bottom: 0; z-index: 2; padding-bottom: 1.25rem; background: var(--popover) }
 .closing-dialog :global(.form-error) { margin-bottom: 1.25rem }
 .changed { flex-basis: 100%; align-items: center; justify-content: space-between }
-.changed ul { margin: 0; padding: 0; list-style: none }
+.changed ul { max-height: 25dvh; overflow-y: auto; margin: 0; padding: 0; list-style: none }
 .changed li { margin: 0 }

@@ -3,13 +3,14 @@ import calls { Seen }
 import icons { Icon }
 import locale
 import widgets/dialog
-import ../../share/description { Description }
+import ../../share/description { CaseNumber, Description }
 import ../../share/voting { Closing }
 import ../../src/cases { CaseFile }
 import ../../src/closing { Review }
 import ../../src/factors { ListedFactor }
 import ../../src/people { Colleague }
 import ../../src/votes { Ballot }
+import ./doubt_list { DoubtList }
 import ./facts { FactsCard }
 import ./layout { LongField }
 import ./outlook { Outlook, numbered }
@@ -86,9 +87,11 @@ view CloseDialog(file: CaseFile, team: List<Colleague>, listed: List<ListedFacto
   </dialog.Dialog>
 }
 
-// All that the manager should know before closing, including every decision that governs the case.
+// All that the manager should know before closing, including every decision that governs the case,
+// and every credit that overruling those would put in doubt.
 view Briefing(file: CaseFile, team: List<Colleague>, listed: List<ListedFactor>) {
   live closings = file.review.closings
+  live overrules = @closings.any(it => it.basis is :overruling)
   live uninformed = file.votes.filter(vote => not vote.missed.is_empty()).map(vote => vote.voter)
   live awaited = yet_to_vote(file, team)
 
@@ -100,11 +103,15 @@ view Briefing(file: CaseFile, team: List<Colleague>, listed: List<ListedFactor>)
     </p>
   }
   <Outlook file={file}/>
+  if @overrules {
+    <DoubtList credits={file.doubted}/>
+    <h3>"What it would overrule"</h3>
+  }
   <DecisionList
     decisions={file.findings.governing}
     facts={file.findings.facts}
     listed={listed}
-    opens_first={@closings.any(it => it.basis is :overruling)}
+    opens_first={@overrules}
   />
 }
 
@@ -122,7 +129,7 @@ view EditedCase(about: Description, listed: List<ListedFactor>) {
 // One press acknowledges the whole Review, so each part of it that has changed gets a sentence.
 fn changes(was: Review, now: Review) -> List<Text> {
   // A new field won't compile until it's listed here.
-  Review { ballot, closings } = now
+  Review { ballot, closings, doubted } = now
   Ballot { number: _, description, governing } = ballot
   added = governing.filter(number => not was.ballot.governing.has(number))
   ended = was.ballot.governing.filter(number => not governing.has(number))
@@ -142,7 +149,21 @@ fn changes(was: Review, now: Review) -> List<Text> {
   }
 
   if closings != was.closings { sentences.push("The result changed.") }
+  if only_in(doubted, was.doubted) is some(joined) {
+    sentences.push("{joined} would now be put in doubt.")
+  }
+
+  if only_in(was.doubted, doubted) is some(left) {
+    sentences.push("{left} would no longer be put in doubt by this.")
+  }
+
   sentences
+}
+
+// Names them all, since the list of credits doesn't show which have joined or left it.
+fn only_in(these: [CaseNumber], others: [CaseNumber]) -> Text? {
+  named = these.filter(number => not others.has(number)).map(number => "#{number}")
+  if named.is_empty() { none } else { locale.list(named) }
 }
 
 view ConfirmButton(closing: Closing, is_disabled: Bool) {

@@ -35,8 +35,12 @@ view DecisionsScreen(
     data_table.column("uf", "State", filter: true),
     data_table.column("centavos", "Credit (R$)", searchable: false),
     data_table.column("result", "Result", filter: true, also_shows: ["basis"]),
-    data_table.column("standing", "Standing", filter: true, also_shows: ["overruled_by", "undermined_by"]),
-    data_table.column("doubt", "Doubt", options: [FilterOption { value: "In doubt", label: "In doubt" }]),
+    data_table.column("standing", "Standing", filter: true, also_shows: [
+      "overruled_by", "undermined_by",
+    ]),
+    data_table.column("doubt", "Doubt", options: [
+      FilterOption { value: "In doubt", label: "In doubt" },
+    ]),
     data_table.column("closed_at", "Decided"),
   ]
   live table = data_table.table(
@@ -119,7 +123,9 @@ view Totals(closed: List<ClosedCase>) {
         <dt>{outcome.past}</dt>
         <dd>"R$ {reais.total(credits.map(it => it.amount))}"</dd>
         <dd>"in {credits.size.with_noun("credit", "credits")}"</dd>
-        <dd class.warning={not doubted.is_empty()}>"R$ {reais.total(doubted.map(it => it.amount))} in doubt"</dd>
+        <dd class.warning={not doubted.is_empty()}>
+          "R$ {reais.total(doubted.map(it => it.amount))} in doubt"
+        </dd>
       </div>
     }
     <div>

@@ -1,0 +1,2 @@
+.doubted { --gap: 0.4rem }
+.doubted .number { flex: none; white-space: nowrap }
