@@ -4,9 +4,11 @@ import random
 import server/scenarios { TestClient, kill, start }
 import ../share/precedent { Outcome }
 import ./account { joined }
-import ./cases
-import ./closing { close_as }
+import ./cases { withdraw_case }
+import ./closing { close_as, review_of }
+import ./decisions
 import ./main { play }
+import ./six { reconsider }
 import ./team { manager_with_factors, open_case }
 import ./votes { vote }
 
@@ -19,6 +21,27 @@ data ModelRecord {
   cited: List<Int>,
   followed_by: List<Int> = [],
   overruled_by: Int? = none,
+  undermined_by: Int? = none,
+}
+
+// A decision, and those that it cited which were sound when it was closed.
+data ModelLink { number: Int, sound_cited: List<Int> }
+
+// `links` is in the order of closing, and `undermined` has the overruling that did each.
+data ModelDoubt { links: List<ModelLink> = [], undermined: Map<Int, Int> = Map() }
+
+fn ModelDoubt.close(edit self, number: Int, cited: [Int], is_overruling: Bool) {
+  if is_overruling {
+    for link in @links {
+      has_lost_all =
+        not link.sound_cited.is_empty() and link.sound_cited.all(it => @undermined.has(it))
+      if not @undermined.has(link.number) and (cited.has(link.number) or has_lost_all) {
+        @undermined[link.number] = number
+      }
+    }
+  }
+
+  @links.push(ModelLink { number, sound_cited: cited.filter(it => not @undermined.has(it)) })
 }
 
 fn ModelCase.ticked(self) -> List<Int> {
@@ -64,6 +87,7 @@ fn record_of(reader: TestClient, number: Int) -> ModelRecord {
     cited: file.findings.governing.map(it => it.number).sorted(),
     followed_by: file.followed_by,
     overruled_by: ruling.overruled_by,
+    undermined_by: ruling.undermined_by,
   }
 }
 
@@ -87,6 +111,7 @@ test "over a long history, the server finds, overrules and records what a plain 
     marta = manager_with_factors()
     team = [copy marta, joined("ana"), joined("bruno"), joined("caio"), joined("duda")]
     var rng = random.new(seed), standing = List<ModelCase>(), records = Map<Int, ModelRecord>()
+    var doubt = ModelDoubt {}
     for number in 1..=60 {
       bits = 1 + rng.below(63)
       var case = ModelCase { number, pros: bits & 7, cons: bits >> 3 }
@@ -133,15 +158,126 @@ test "over a long history, the server finds, overrules and records what a plain 
         }
       }
 
+      doubt.close(number, records[number].cited, records[number].basis == "Overruled precedent")
       standing.retain(earlier => earlier.is_approved == case.is_approved or not earlier.binds(case))
       standing.push(case)
     }
 
     kill()
     start([])
-    for number, record in records { expect record_of(marta, number) == record }
+    for number, record in records {
+      expect record_of(marta, number)
+        == ModelRecord { ..record, undermined_by: doubt.undermined.get(number) }
+    }
 
     // A history that lacked one of the five bases would show less.
     expect Set.of(records.values().map(it => it.basis)).size == 5
+  })
+}
+
+// ## Credits
+
+// `credit_of` has the first case of each one's credit, and `latest` each credit's latest decision.
+data ModelDocket {
+  open: List<ModelCase> = [],
+  decided: List<ModelCase> = [],
+  standing: List<ModelCase> = [],
+  credit_of: Map<Int, Int> = Map(),
+  latest: Map<Int, Int> = Map(),
+  doubt: ModelDoubt = ModelDoubt {},
+}
+
+fn ModelDocket.in_doubt(self) -> List<Int> {
+  @latest.values().filter(number => @doubt.undermined.has(number)).sorted()
+}
+
+fn ModelDocket.may_reconsider(self, number: Int) -> Bool {
+  credit = @credit_of[number]
+  @latest[credit] == number and not @open.any(case => @credit_of[case.number] == credit)
+}
+
+fn ModelDocket.close(edit self, case: ModelCase) {
+  binding = @standing.filter(earlier => earlier.binds(case))
+  is_overruling = binding.any(earlier => earlier.is_approved != case.is_approved)
+  @doubt.close(case.number, binding.map(it => it.number), is_overruling)
+  @standing.retain(earlier => not (is_overruling and earlier.binds(case)))
+  @standing.push(case)
+  @decided.push(case)
+  @latest[@credit_of[case.number]] = case.number
+}
+
+// Marta is the whole team, so her vote decides. She mostly follows precedent, so that there's
+// something to undermine.
+fn close_beside(edit model: ModelDocket, marta: TestClient, case: ModelCase, roll: Int) {
+  earlier = model.standing.first_where(it => it.binds(case))
+  is_approved = if earlier is some(it) { it.is_approved != (roll < 2) } else { roll < 5 }
+  outcome: Outcome = if is_approved { :approve } else { :refuse }
+  vote(marta, case.number, outcome)
+  listed = review_of(marta, case.number).doubted
+  close_as(marta, case.number, outcome, reason: "Because")
+
+  already = model.in_doubt()
+  model.close(ModelCase { ..case, is_approved })
+  expect listed == model.in_doubt().filter(number => not already.has(number))
+}
+
+fn expect_same_record(model: ModelDocket, reader: TestClient) {
+  var counted = List<Int>(), in_doubt = List<Int>()
+  for case in reader.send(Server.decisions.list()) {
+    ruling = case.ruling else continue
+    expect ruling.undermined_by == model.doubt.undermined.get(case.number)
+    if ruling.replaced_by is none { counted.push(case.number) }
+    if ruling.is_in_doubt { in_doubt.push(case.number) }
+  }
+
+  expect counted == model.latest.values().sorted() and in_doubt == model.in_doubt()
+}
+
+test "as credits are reconsidered and closed in any order, the record and each list match a model"
+    with scenarios {
+  set_time_limit(2m)
+  seed = each(0..10)
+  play(() => {
+    marta = manager_with_factors()
+    var rng = random.new(seed), model = ModelDocket {}, has_undermined_standing = false
+    for _ in 0..200 {
+      number = model.credit_of.size + 1
+      match rng.below(10) {
+        0..=4 if not model.open.is_empty() => {
+          case = model.open.remove(rng.below(model.open.size))
+          if rng.below(10) == 0 {
+            withdraw_case(marta, case.number)
+          } else {
+            close_beside(edit model, marta, case, rng.below(10))
+          }
+
+          expect_same_record(model, marta)
+          if model.standing.any(it => model.doubt.undermined.has(it.number)) {
+            has_undermined_standing = true
+          }
+        }
+        5 | 6 if not model.decided.is_empty() => {
+          earlier = model.decided[rng.below(model.decided.size)]
+          if model.may_reconsider(earlier.number) {
+            expect reconsider(marta, earlier.number) == number
+            model.credit_of[number] = model.credit_of[earlier.number]
+            model.open.push(ModelCase { ..earlier, number })
+          } else {
+            expect reconsider(marta, earlier.number) fails e and e.kind is :invalid
+          }
+        }
+        else => {
+          bits = 1 + rng.below(if seed % 2 == 0 { 15 } else { 31 })
+          case = ModelCase { number, pros: bits & 7, cons: bits >> 3 }
+          expect open_case(marta, "A case", case.ticked()) == number
+          model.credit_of[number] = number
+          model.open.push(case)
+        }
+      }
+    }
+
+    // A history would show less if no credit were replaced, or none undermined as it stood.
+    expect model.latest.size < model.decided.size
+    expect has_undermined_standing
   })
 }
