@@ -1,0 +1,2 @@
+
+2324347062 15112 25 2 5672
