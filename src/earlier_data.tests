@@ -9,7 +9,7 @@ import server/scenarios
 import ./account { manager }
 import ./closing { close_as }
 import ./decisions { totals }
-import ./main { play }
+import ./main { play_on }
 import ./six { reconsider }
 import ./votes { vote }
 
@@ -18,7 +18,7 @@ const saved = embed "earlier_data/"
 test "decisions that an earlier release saved are in doubt too, and can be reconsidered"
     with scenarios, test_tabs {
   files = saved.map(((name, bytes)) => (Text("data/{name}"), bytes))
-  play(files: files.map(it => (it.0[..], it.1[..])), () => {
+  play_on(files.map(it => (it.0[..], it.1[..])), () => {
     marta = manager()
     tab = marta.open_tab("/")
     expect totals(tab) == [

@@ -3,8 +3,12 @@ import server/scenarios
 import ./account { joined, manager }           // so that stet eval has them
 import ./six { reconsider, six_with_history }  // and these
 
-// Starts the server and runs a scene. Put any settings that the server needs here, as in "LIMIT=5".
-pub fn play(files: [(Str, [u8])] = [], scene: fn()) {
+// Starts the server and runs a scene. stet eval calls this, and only if it takes nothing else.
+pub fn play(scene: fn()) { play_on([], scene) }
+
+// The same, on a disk that has these files. Put any settings that the server needs here, as in
+// "LIMIT=5".
+pub fn play_on(files: [(Str, [u8])], scene: fn()) {
   settings: [Str] = [
     "ADMIN_EMAIL=marta@example.com",
     "ADMIN_PASSWORD=a-password",
