@@ -8,6 +8,7 @@ import ./discussion
 import ./factors
 import ./main { play }
 import ./people
+import ./six { Six }
 import ./votes { vote }
 import ../share/factor { Wording }
 import ./team { manager_with_factors, open_case, report, used_up }
@@ -92,5 +93,23 @@ test "the longest names of people and factors stay in their boxes on every scree
     }
 
     expect found.join(", ") == ""
+  })
+}
+
+test "the longest title and amount stay within the list of credits that would be put in doubt"
+    with scenarios, test_tabs {
+  set_time_limit(2m)
+  width = each(1280, 390)
+  play(() => {
+    six = Six()
+    six.decide(six.open("W".repeat(120), [used_up], 90_000_000_000_000), :approve)
+    six.all_vote(six.open("Oil", [used_up], 1), :refuse)
+    tab = six.marta.open_tab("/cases/2")
+    tab.resize(width, 800)
+    tab.click("Close the vote")
+
+    // An open comparison reaches into the dialog's padding, whatever is in it.
+    tab.click(css("dialog .earlier-heading button"))
+    expect tab.count(css(".doubted li")) == 1 and overflowing(tab).is_empty()
   })
 }

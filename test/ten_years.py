@@ -1,6 +1,6 @@
 #!/usr/bin/env python3
 # Gives the built server ten years of decisions, restarts it, and checks that the screens'
-# queries still answer promptly and in full.
+# queries still answer promptly and in full. Then it overrules as many decisions as one case can.
 import http.client, json, os, random, subprocess, tempfile, time, uuid
 
 DECISIONS, OPEN_CASES, FACTORS_A_SIDE = 1000, 30, 12
@@ -58,8 +58,7 @@ def open_case(marta):
     return marta.call("cases/open", typed=typed)
 
 
-def decide(marta, number):
-    outcome = random.choice(["approve", "refuse"])
+def decide(marta, number, outcome):
     review = marta.call("cases/one", number=number)["review"]
     marta.call("votes/cast", seen=review["ballot"], outcome=outcome, reason="")
     review = marta.call("cases/one", number=number)["review"]
@@ -71,7 +70,7 @@ def fill(marta):
         for i in range(FACTORS_A_SIDE):
             marta.call("factors/add", side=side, wording={"name": f"{side} {i}", "guidance": ""})
     for _ in range(DECISIONS):
-        decide(marta, open_case(marta))
+        decide(marta, open_case(marta), random.choice(["approve", "refuse"]))
     for _ in range(OPEN_CASES):
         open_case(marta)
 
@@ -88,10 +87,29 @@ def read_back(marta):
     assert search([1] * 600_000) == search([1]), "a factor counted more than once"
 
 
+# Each of these follows all that came before it, so one reconsideration overrules them all.
+def overrule_everything(marta):
+    marta.call("factors/add", side="favorable", wording={"name": "Used up", "guidance": ""})
+    facts = {"favorable": [1], "unfavorable": []}
+    typed = {"title": "é" * 120, "uf": "sp", "amount": "1.000,00", "summary": "", "facts": facts}
+    for _ in range(DECISIONS):
+        decide(marta, marta.call("cases/open", typed=typed), "approve")
+
+    number = marta.timed("cases/reconsider", number=1, grounds="é" * 5000)
+    ballot = marta.call("cases/one", number=number)["review"]["ballot"]
+    marta.call("votes/cast", seen=ballot, outcome="refuse", reason="")
+    file = marta.timed("cases/one", number=number)
+    followers = list(range(2, DECISIONS + 1))
+    assert [credit["number"] for credit in file["doubted"]] == followers
+    marta.timed("closing/close", seen=file["review"], outcome="refuse", reason="Because")
+    closed = marta.timed("decisions/list")
+    assert [case["number"] for case in closed if case["ruling"]["is_in_doubt"]] == followers
+
+
 random.seed(1)
 with tempfile.TemporaryDirectory() as folder:
-    for step in [fill, read_back]:
-        server = start(f"{folder}/data")
+    for step, data in [(fill, "varied"), (read_back, "varied"), (overrule_everything, "alike")]:
+        server = start(f"{folder}/{data}")
         try:
             step(Manager())
         finally:
