@@ -91,6 +91,11 @@ pub fn State.decide(
       and stands_without_early_votes(voted_on, made)
   }
 
+  claim if succeeds and @decisions.row(number)?.basis == :overruling {
+    (old self).cases.row(number) is some(voted_on)
+      and doubts_only(old self, self, (old self).would_doubt(voted_on, shown))
+  }
+
   case = @case_to_close(tx, number)
   precedent = Precedent { outcome, facts: case.description.facts }
   @check_all_shown(precedent.facts, shown)
@@ -120,9 +125,13 @@ pub fn State.decide(
   }
 
   proof turnout_meets_the_rules(case, decision, pointed_to, team_in(tx.members))
+  spec (closed, ended) = (case, @opposing(precedent))
   overrule(edit @decisions, @opposing(precedent), number)
   @decisions.insert(number, decision)
   @cases.put(number, Case { ..case, status: :decided })
+  if basis is :overruling {
+    proof overruling_doubts_only_those_listed(old self, self, number, closed, shown, ended)
+  }
 }
 
 fn overrule(

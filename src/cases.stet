@@ -90,7 +90,7 @@ fn file_for(db: State, user: User, team: [Text], number: CaseNumber) -> CaseFile
     votes: votes.shown_votes(db, user, case, findings.governing.map(it => it.number)),
     findings,
     review,
-    doubted: review.doubted.map(it => closing.credit_for(db, user, it)),
+    doubted: closing.credits_for(db, user, review.doubted),
     wait: closing.wait_for(db, user, team, case, review),
     ruling: decision.map(made => decisions.ruling_of(db, user, footings, number, made)),
     followed_by: decisions.followers(db, user, number),

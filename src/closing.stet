@@ -42,9 +42,20 @@ pub fn review_for(db: State, user: User, team: [Text], number: CaseNumber, case:
 // It goes by its latest decision's number and title.
 pub data Credit { key number: CaseNumber, title: Text, amount: Reais }
 
-pub fn credit_for(db: State, user: User, number: CaseNumber) -> Credit {
-  about = db.case(user, number).description
-  Credit { number, title: about.title, amount: about.amount }
+pub fn credits_for(db: State, user: User, numbers: [CaseNumber]) -> List<Credit> {
+  claim if succeeds { result.map(it => it.number) == numbers }
+  claim if succeeds {
+    every credit in result {
+      db.saved_case(credit.number) is some(case)
+        and credit.title == case.description.title
+        and credit.amount == case.description.amount
+    }
+  }
+
+  numbers.map(number => {
+    about = db.case(user, number).description
+    Credit { number, title: about.title, amount: about.amount }
+  })
 }
 
 // Why votes to overrule with this outcome can't do so yet. The names are all of people on the team,

@@ -18,7 +18,15 @@ fn State.successor(self, number: CaseNumber) -> CaseNumber? {
 }
 
 fn State.replacement(self, number: CaseNumber) -> CaseNumber? {
+  claim (result is not none) == @is_replaced(number)
+
   @reconsiderations(number).first_where(later => @decisions.has(later))
+}
+
+pub spec fn State.is_replaced(self, number: CaseNumber) -> Bool {
+  any later: CaseNumber {
+    @cases.row(later)?.reconsiders == number and @decisions.row(later) is not none
+  }
 }
 
 // A refusal names the case that's in the way.

@@ -65,7 +65,25 @@ pub data ClosedCase {
   ruling: Ruling?,
 }
 
+spec fn ClosedCase.is_on_record(self, db: State) -> Bool {
+  db.saved_case(@number)?.description.amount == @amount
+    and db.saved_decision(@number)?.precedent.outcome == @ruling?.outcome
+    and (@ruling is none or (@ruling?.replaced_by is not none) == db.is_replaced(@number))
+}
+
 export query list(user: User, db: State) -> List<ClosedCase> {
+  // The totals take the rows that have a decision and weren't replaced.
+  claim if succeeds {
+    every number: CaseNumber {
+      is_closed = db.saved_case(number) is some(case) and case.status != :open
+      result.count(row => row.number == number) == if is_closed { 1 } else { 0 }
+    }
+  }
+
+  claim if succeeds {
+    every row in result { row.is_on_record(db) }
+  }
+
   footings = db.all_footings(user)
   db.closed_cases(user).map((number, case) => {
     Description { title, uf, amount, facts, .. } = case.description

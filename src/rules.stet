@@ -196,10 +196,11 @@ pub State is saved_state.Stored {
       tx.keeps_rule("breaking a tie takes a reason", broken_ties_have_reasons(before, after))
     proved require kept_ties
 
-    tx.guard_rule(
+    kept_doubts = tx.keeps_rule(
       "an overruling only puts in doubt the credits that the manager was shown",
       doubted_were_listed(before, after),
     )
+    proved require kept_doubts
 
     // The invariant below looks at the decisions that change. This says that it holds of them all.
     if not tx.skips_proof {
