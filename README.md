@@ -1,10 +1,11 @@
 # Consistent With Last Time
 
-A web app in which a manufacturer's state tax specialists vote on doubtful credits. A specialist describes a case by ticking the manager's factors. The app finds the earlier decisions that govern it, compares them factor by factor, and warns when the votes go against them. The manager then closes the vote, and the team either follows those decisions or overrules them by two-thirds, with more than half of the team taking part. [NOTES.md](NOTES.md) has the rules, including those that [SPEC.md](SPEC.md) left open.
+A web app in which a manufacturer's state tax specialists vote on doubtful credits. A specialist describes a case by ticking the manager's factors. The app finds the earlier decisions that govern it, compares them factor by factor, and warns when the votes go against them. The manager then closes the vote, and the team either follows those decisions or overrules them by two-thirds, with more than half of the team taking part. When the law changes, anyone can have a decided credit reconsidered, and the record shows which credits an overruling has put in doubt. [NOTES.md](NOTES.md) has the rules, including those that [SPEC.md](SPEC.md) left open.
 
 ## Limits
 - There's no quota. Colleagues are invited, and any of them can add as many cases and comments as the server holds.
 - A manager controls who is on the team, and so the size of the quorum. One who disables colleagues or invites more addresses can change what an overruling needs.
+- A credit stops being in doubt once a reconsideration of it is decided, even on one vote that only follows the undermined decision. Only an overruling needs a quorum.
 - Names can still look alike, as when one has a Cyrillic "а" in place of a Latin one.
 
 ## Starting it
@@ -29,16 +30,20 @@ These hold for every mutation, including any that's added later (src/rules.stet)
 - Nobody casts or changes another's vote, except that changing a case's factors, state or amount clears them all. Only its author or a manager can edit or withdraw a case, and a closed one never changes.
 - A specialist never removes a colleague's vote, changes the case under it, or withdraws that case.
 - A case or a comment stays in the name of whoever wrote it, only a manager can set someone else's name, and nobody is given one that a colleague has.
-- Only a manager changes the factors, and none changes sides or is deleted. A case has at least one, each on its own side, and never gains one that's retired.
+- Only a manager changes the factors, and none changes sides or is deleted. A case has at least one, each on its own side, and never gains one that's retired, unless it's a reconsideration that copies it.
+- A reconsideration is of a decided case, and always has that one's state, amount and factors. A decision has at most one that wasn't withdrawn, so no credit has two open cases, and no decision is replaced twice.
+- An overruling puts no credit in doubt that isn't on the list that's saved with it. Working out which decisions are undermined is only tested.
 
-These are proved of what passes between a screen and the server (src/cases.stet, src/votes.stet and src/closing.stet).
-- An open case's screen is sent just the decisions that govern it, each with the outcome and the factors that are on record, and those are the ones that it's given to report back. Their titles, votes and reasons are only tested.
+These are proved of what passes between a screen and the server (src/cases.stet, src/votes.stet, src/closing.stet and src/decisions.stet).
+- An open case's screen is sent just the decisions that govern it, each with the outcome and the factors that are on record, and those are the ones that it's given to report back. Their titles, votes and reasons, and whether they're undermined, are only tested. It's also sent the title and amount of just those credits that it's given to report as being put in doubt.
 - A vote is accepted exactly when the case is open, and its voter's screen reports the case and its governing decisions as they now are. So it's refused if the facts have changed since they saw them.
-- A close is refused on the same terms, and a decision records the facts and the governing decisions that the manager's screen reported. A manager who is up to date can close in any way that their screen offers, given a reason if that way needs one.
+- A close is refused on the same terms, and a decision records the facts, the governing decisions and the list of credits that the manager's screen reported. So no overruling puts a credit in doubt that the screen didn't report. A manager who is up to date can close in any way that their screen offers, given a reason if that way needs one.
+- The Decisions screen is sent each closed case exactly once, with the amount and outcome that are on record. A decision is sent as replaced exactly when a reconsideration of it has been decided. Adding up the rest is only tested.
 - No other mutation can call the functions that add a vote or a decision.
 
 These are proved of the functions in share/.
 - A decision governs exactly the cases that the spec says. A comparison has a factor that sets the case apart exactly when the decision doesn't govern it.
+- A decision governs every case that one which followed it does.
 - Two-thirds of the votes are always enough to overrule, if more than half of the team took part and the two-thirds stands without the early votes. A case with a vote has an outcome that's allowed unless it's waiting for those, and has two only in a tie that no decision governs.
 - Putting a case's factors in order neither adds one nor drops one.
 
@@ -46,6 +51,7 @@ These are proved of the functions in share/.
 - **At the page.** The server only knows what a screen reports. That the page draws all of it, and reports nothing that it hasn't drawn, is only tested.
 - **At rows that were already saved.** The rules are about changes, so they say nothing of rows from another release or a backup. The exception is that standing decisions agree. A start checks that, and it's proved that any rows which pass the check do agree. But the store only runs it if another build may have saved the rows, and an operator can skip it in an emergency. The proofs that no case is governed both ways, and that an overruling ended all that it cites, rest on it.
 - **At what counts as the same name.** The rule about names takes that from src/names.stet, which is only tested. It judges a name as it's given, so two people who already had one name keep it.
+- **At what's undermined.** The rule about an overruling's list takes that from src/doubt.stet, as the screens do. That it agrees with NOTES.md, that it names the right overruling, and that the list has no credit too many are tested against a plain model.
 - **At the state module.** Code that's added to src/state.stet or its parts could write a vote or a decision without looking at a screen. The rules in src/rules.stet would still hold.
 - **At counting who took part.** It's proved that the count never lets an overruling through too soon. That it never keeps a case waiting too long is only tested, and so is that a screen is worked out from today's team.
 - **At Stet's libraries.** The proofs trust the store, and that the accounts give the right user, role and team. They say nothing of a call that panics, or whose save fails.
@@ -54,19 +60,21 @@ These are proved of the functions in share/.
 Each change is also checked against the rules in src/rules.stet, and saves nothing if it breaks one. Two of those are only checked, and aren't proved: that each unused invitation's sender is an active manager, and that its sender isn't forgotten while it can be used. A release doesn't start on saved decisions that contradict each other.
 
 ## What's only tested
-- Everything that the page shows, including the warnings, why a case is waiting, the closing dialog, the near misses, "Followed by", the totals and the spreadsheet. That includes how retired factors are numbered, and that long names stay in their space.
+- Everything that the page shows, including the warnings, why a case is waiting, the closing dialog, the near misses, "Followed by", the links between a credit's cases, the totals, the marks and the filter for doubt, and the spreadsheet. That includes how retired factors are numbered, and that long names stay in their space.
 - That a visitor, or someone whose account is disabled, sees nothing and changes nothing, and that only a manager sees email addresses, invites people and gives roles.
 - That an account takes an invitation, and that a mailed link works once, for its own person and for a limited time. That ending an invitation ends its link, and that every invitation is saved with its sender.
-- That a valid case, edit, comment or factor is accepted and saved as it was typed, that an edit or a withdrawal from a screen that's out of date is refused, and that no two factors in use share a name.
+- That a reconsideration needs grounds, that a refused one names the case that's in the way, and that decisions which the last release saved can be in doubt.
+- That a valid case, reconsideration, edit, comment or factor is accepted and saved as it was typed, that an edit or a withdrawal from a screen that's out of date is refused, and that no two factors in use share a name.
 - That names which differ only in case, spacing or invisible characters count as the same, and that the form's search finds what a case with its ticks would.
 - Races, lost replies, crashes and restarts, random histories against a plain model, and 1,000 decisions in the built server.
 
 ## Where things are
-Start with share/precedent.stet and share/voting.stet, which are the spec's rules as plain functions. src/state.stet has the saved data, src/case_law.stet makes a decision, and src/access.stet says who may do what. The other files in src/ export what the screens in site/src/ call.
+Start with share/precedent.stet and share/voting.stet, which are the spec's rules as plain functions. src/state.stet has the saved data, src/case_law.stet makes a decision, src/credits.stet follows a credit's cases, src/doubt.stet works out what's undermined, and src/access.stet says who may do what. The other files in src/ export what the screens in site/src/ call.
 
 Both tables are Stet's data_table, and the dialogs, menus and toasts are its widgets. These parts might have fitted, and were left:
 - MultiSelect, because a specialist should read every factor and its guidance before ticking, and a search hides most of them. The 27 states fit in a plain select.
 - diff_view, because it compares texts, and can't say which way a factor points.
+- data_table for the credits in the closing dialog, because that's a plain list, which mustn't hide a row behind a page or a filter.
 - sortable, because a factor's place in the list means nothing.
 
 ## Putting it online
