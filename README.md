@@ -38,7 +38,7 @@ These are proved of what passes between a screen and the server (src/cases.stet,
 - An open case's screen is sent just the decisions that govern it, each with the outcome and the factors that are on record, and those are the ones that it's given to report back. Their titles, votes and reasons, and whether they're undermined, are only tested. It's also sent the title and amount of just those credits that it's given to report as being put in doubt.
 - A vote is accepted exactly when the case is open, and its voter's screen reports the case and its governing decisions as they now are. So it's refused if the facts have changed since they saw them.
 - A close is refused on the same terms, and a decision records the facts, the governing decisions and the list of credits that the manager's screen reported. So no overruling puts a credit in doubt that the screen didn't report. A manager who is up to date can close in any way that their screen offers, given a reason if that way needs one.
-- The Decisions screen is sent each closed case exactly once, with the amount and outcome that are on record. A decision is sent as replaced exactly when a reconsideration of it has been decided. Adding up the rest is only tested.
+- The Decisions screen is sent each closed case exactly once, with the amount and outcome that are on record. A decision is sent as replaced exactly when a reconsideration of it has been decided. That the totals add up just those that weren't replaced is only tested.
 - No other mutation can call the functions that add a vote or a decision.
 
 These are proved of the functions in share/.
