@@ -1,7 +1,10 @@
 # Notes
 
 ## Open questions about the spec
-None.
+- One routine case can govern another once it's closed, as when two have the same factors. The ticket
+  has both closed, and the spec forbids closing from a screen that's missing a governing decision. So
+  the dialog shows beforehand that the second will follow the first too, with their comparison, and
+  both are closed. Is that enough, or should the second wait for another confirmation?
 
 ## Rules that must always hold
 
@@ -41,6 +44,21 @@ None.
   refuse.
 - A decision is never edited or deleted. It only stops standing when a later one that it governed
   goes the other way.
+
+### Routine cases
+An open case is routine when a sound decision governs it, more than half of the team has voted, and
+every vote goes that decision's way. A disabled person's vote counts as a vote, but not toward that
+half.
+- Only a manager closes cases in one go, and only those that they ticked and that are routine at that
+  moment.
+- Every ticked case is either closed, or named to the manager as not closed. One that can't be closed
+  is left as it is, and doesn't stop the rest.
+- A case that becomes routine, or is edited, while the dialog is open isn't closed unless the manager
+  then ticks it. That goes for an edit that's undone, too.
+- Each is closed as "Followed precedent", in that manager's name, with their one reason and its own
+  votes, and is an ordinary decision from then on.
+- They're closed lowest number first, so one can follow another of the same go. The dialog has to
+  have shown that, like any other decision that governs it, or the case is left open.
 
 ### Credits
 A case and its reconsiderations are one credit.
@@ -109,6 +127,11 @@ A case and its reconsiderations are one credit.
 - Before an overruling, the dialog lists the credits that it would newly put in doubt, each under its
   latest decision's number and title, with their amounts and total. The credit that's being
   reconsidered isn't among them.
+- The dialog for routine cases follows other people's changes. A case loses its tick if it's edited,
+  stops being routine, or a decision begins or stops governing it. The dialog says why, and so does
+  the result. A vote that leaves it routine changes nothing.
+- That dialog names every decision that a case follows by its number, which opens the comparison. It
+  stays open until the result has been read, even when no case is routine any more.
 - A case needs at least one factor, a state and an amount. An amount is typed as "12.500,00", and
   one that could be misread, such as "12.50" or "0.500", is refused.
 - Rewording a case's title or background keeps its votes. Each edit and withdrawal is noted in its
