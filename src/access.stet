@@ -123,6 +123,10 @@ pub fn State.remarks_on(self, _user: User, number: CaseNumber) -> Map<(CaseNumbe
   @remarks.all().under(number).to_map()
 }
 
+pub fn State.edits_to(self, _user: User, number: CaseNumber) -> Int {
+  @remarks.all().under(number).values().count(remark => remark.content is :edited(_))
+}
+
 // ## Decisions
 
 pub fn State.decision(self, _user: User, number: CaseNumber) -> Decision? { @decisions.get(number) }
@@ -172,6 +176,18 @@ pub fn State.credits_at_risk(
   ended: [CaseNumber],
 ) -> List<CaseNumber> {
   @would_doubt(case, ended)
+}
+
+// ## Routine cases
+
+pub fn State.routine_outcome_of(
+  self,
+  _user: User,
+  footings: Footings,
+  team: [Text],
+  case: Case,
+) -> Outcome? {
+  @routine_outcome(footings, team, case)
 }
 
 // ## For other modules' claims, which never run

@@ -27,6 +27,7 @@ test "each route keeps users apart" with scenarios {
     :shared("/_calls/discussion/*"),
     :shared("/_calls/docket/*"),
     :shared("/_calls/precedents/*"),
+    :shared("/_calls/routine/list"),
     :shared("/_calls/votes/*"),
     :shared("/_calls/people/team"),
   ])

@@ -90,7 +90,7 @@ fn closest_first(
   found.sorted_by(it => (it.precedent.count_lines(facts, :reinforces), -it.closed_at.ms()))
 }
 
-fn earlier_decision(
+pub fn earlier_decision(
   db: State,
   user: User,
   footings: Footings,

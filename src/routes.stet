@@ -12,6 +12,7 @@ import ./factors
 import ./people
 import ./precedents
 import ./reset
+import ./routine
 import ./state { database }
 import ./votes
 
@@ -34,6 +35,7 @@ pub fn add(edit router: backend.Router) {
   people.add_routes(edit router)
   precedents.add_routes(edit router)
   reset.add_routes(edit router)
+  routine.add_routes(edit router)
   votes.add_routes(edit router)
   backend.add_sign_out(edit router, database)
   router.background(() => account_mail.send_links(database))
