@@ -31,20 +31,35 @@ fn decisions_match_cases(before: State, after: State) -> Bool {
   })
 }
 
-// A change that closed two cases would make one decision that the other's screen couldn't have had.
+// Whether this change closed both cases as "Followed precedent", and in this order.
+fn followed_in_turn(before: State, after: State, first: CaseNumber, second: CaseNumber) -> Bool {
+  not before.decisions.has(first)
+    and not before.decisions.has(second)
+    and after.decisions.get(first) is some(earlier)
+    and after.decisions.get(second) is some(later)
+    and earlier.basis is :followed
+    and later.basis is :followed
+    and earlier.place < later.place
+}
+
+// If a change closes several cases, each one's screen had to have those that came before it too.
 fn governing_were_shown(before: State, after: State) -> Bool {
   all_new_decisions(before, after, (number, made) => {
     facts = made.precedent.facts
     before.governing(facts).all(earlier => made.shown.has(earlier))
-      and after.governing(facts).all(other => other == number or made.shown.has(other))
+      and after.governing(facts).all(other => {
+        other == number or made.shown.has(other) or followed_in_turn(before, after, number, other)
+      })
   })
 }
 
 // The record says that a decision followed or overruled all that it has as `shown`.
 fn only_governing_are_cited(before: State, after: State) -> Bool {
-  all_new_decisions(before, after, (_, made) => {
-    governing = before.governing(made.precedent.facts)
-    made.shown.all(cited => governing.has(cited)) and made.shown.size <= governing.size
+  all_new_decisions(before, after, (number, made) => {
+    (had, has) = (before.governing(made.precedent.facts), after.governing(made.precedent.facts))
+    Set.of(made.shown).size == made.shown.size and made.shown.all(cited => {
+      had.has(cited) or (has.has(cited) and followed_in_turn(before, after, cited, number))
+    })
   })
 }
 

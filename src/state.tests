@@ -105,6 +105,7 @@ fn force_decision(edit db: State, number: CaseNumber, outcome: Outcome, spoil: f
     tally: case.tally(),
     basis: voting.basis_for(outcome, case.tally(), db.pointed_to(facts), everyone) else :majority,
     shown: db.governing(facts),
+    place: db.decisions.size() + 1,
     doubted: db.would_doubt(case, db.opposing(Precedent { outcome, facts })),
   }
 
@@ -277,11 +278,35 @@ test "the manager was shown every governing decision" {
     == "the manager was shown every governing decision"
 }
 
-test "two cases can't be closed together if one would govern the other" {
+test "two cases can't be closed together if one would govern the other unseen" {
   expect broken_rule("marta", db => {
     force_decision(edit db, 3, :approve, _ => {})
     force_decision(edit db, 1, :approve, made => { made.shown = [] })
   }) == "the manager was shown every governing decision"
+}
+
+// Has Marta refuse case 6 and then case 7 in one change. Both have the same facts as case 2.
+fn broken_by_closing_two(spoil_first: fn(edit Decision), spoil_second: fn(edit Decision)) -> Text {
+  accounts = sample_accounts()
+  var before = sample_state(ids_in(accounts))
+  put_voted_case(edit before, 7, both_factors, Tally { refuse: 3 }, ids_in(accounts))
+  broken_from(before, accounts, "marta", db => {
+    force_decision(edit db, 6, :refuse, spoil_first)
+    force_decision(edit db, 7, :refuse, spoil_second)
+  })
+}
+
+test "of two followers that are closed together, the second cites the first, and not the reverse" {
+  unseen = "the manager was shown every governing decision"
+  miscited = "a decision cites only those that governed it, once each"
+  expect broken_by_closing_two(_ => {}, _ => {}) == ""
+  expect broken_by_closing_two(_ => {}, made => { made.shown = [2] }) == unseen
+  expect broken_by_closing_two(_ => {}, made => { made.shown = [6] }) == unseen
+  expect broken_by_closing_two(_ => {}, made => { made.place -= 1 }) == unseen
+  expect broken_by_closing_two(_ => {}, made => { made.basis = :upheld }) == unseen
+  expect broken_by_closing_two(made => { made.basis = :upheld }, _ => {}) == unseen
+  expect broken_by_closing_two(made => made.shown.push(7), _ => {}) == miscited
+  expect broken_by_closing_two(_ => {}, made => made.shown.push(6)) == miscited
 }
 
 test "a decision cites only those that governed it, once each" {
