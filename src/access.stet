@@ -52,6 +52,8 @@ pub fn State.factor_to_change(self, tx: Tx, id: FactorId) -> Factor {
 
 pub fn State.case(self, _user: User, number: CaseNumber) -> Case { @find_case(number) }
 
+pub fn State.case_if_any(self, _user: User, number: CaseNumber) -> Case? { @cases.get(number) }
+
 fn State.find_case(self, number: CaseNumber) -> Case {
   @cases.get(number) else fail calls.not_found("There's no case #{number}.")
 }
@@ -114,8 +116,12 @@ pub fn State.case_to_reconsider(self, _user: User, number: CaseNumber) -> Case {
   case
 }
 
-pub fn State.case_to_close(self, tx: Tx, number: CaseNumber) -> Case {
+pub fn check_may_close(tx: Tx) {
   if not is_manager(tx.role) { fail calls.forbidden("Only a manager can close a vote.") }
+}
+
+pub fn State.case_to_close(self, tx: Tx, number: CaseNumber) -> Case {
+  check_may_close(tx)
   @find_open_case(number)
 }
 

@@ -93,7 +93,11 @@ fn set_up_users(name: Str) -> Customer {
   Customer {
     people: [user],
     staff: [copy marta],  // She may see every user's data.
-    staff_only: ["/_calls/closing/*", "/_calls/people/* except /_calls/people/team"],
+    staff_only: [
+      "/_calls/closing/*",
+      "/_calls/routine/close",
+      "/_calls/people/* except /_calls/people/team",
+    ],
     refused: [(signed_out, members_only), (leaver, members_only)],
   }
 }

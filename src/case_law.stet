@@ -58,7 +58,7 @@ fn State.pointed_to(self, facts: Facts) -> List<Outcome> {
 }
 
 // Closes the vote on a case. `shown` and `doubted` are from the manager's screen, and
-// main.stet lets only `closing.close` call this.
+// main.stet lets only `closing.close` and `routine.close` call this.
 pub fn State.decide(
   edit self,
   tx: Tx,

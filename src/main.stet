@@ -15,12 +15,13 @@ import server/saved_state
 import ./closing
 import ./people
 import ./routes
+import ./routine
 import ./state { database }
 import ./votes
 
-// `cast` and `close` are proved to refuse a screen that's out of date, so nothing may bypass them.
+// `cast` and each `close` are proved to refuse a screen that's out of date, so nothing may bypass them.
 claim never uses state.State.put_vote except [votes.cast]
-claim never uses state.State.decide except [closing.close]
+claim never uses state.State.decide except [closing.close, routine.close]
 
 // An invitation that was sent any other way would have no sender, and so would outlast them.
 claim never uses password_reset.invite except [people.Invitation.save]
