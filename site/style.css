@@ -49,6 +49,16 @@ button, .button, .badge, nav, table { overflow-wrap: normal }
 
 .alert { max-width: none }
 
+/* The dialogs that close cases */
+.closing-dialog { width: 44rem }
+.closing-dialog form { grid-template-columns: minmax(0, 1fr); gap: 0.9rem; max-width: none }
+.closing-dialog p { max-width: none; margin: 0 }
+
+/* The buttons stay in view, however many decisions there are to scroll through. */
+.closing-dialog { padding-bottom: 0 }
+.closing-dialog footer { position: sticky; bottom: 0; z-index: 2; padding-bottom: 1.25rem; background: var(--popover) }
+.closing-dialog .form-error { margin-bottom: 1.25rem }
+
 /* The frame */
 .brand { font-family: var(--font-heading); line-height: 1.15; white-space: normal }
 .me { flex-wrap: nowrap; justify-content: space-between }

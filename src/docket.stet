@@ -5,7 +5,7 @@ import ../share/precedent { Outcome }
 import ../share/reais { Reais }
 import ../share/voting { Basis, Tally }
 import ./account
-import ./state { Case, database, State }
+import ./state { Case, database, Footings, State }
 
 // `basis` is the one on which it would be decided now, and is none if it has no vote or is waiting.
 pub data OpenCase {
@@ -23,17 +23,26 @@ pub data OpenCase {
   pointed_to: Outcome?,
   basis: Basis?,
   is_waiting: Bool,
+  may_close_as_routine: Bool,
 }
 
 // The case that has waited longest comes first.
 export query open_cases(user: User, request: Request) -> List<OpenCase> {
   team = state.team_in(database.members())
   database.read(request, db => {
-    db.open_cases(user).map((number, case) => summarize(db, user, team, number, case))
+    footings = db.all_footings(user)
+    db.open_cases(user).map((number, case) => summarize(db, user, footings, team, number, case))
   })
 }
 
-fn summarize(db: State, user: User, team: [Text], number: CaseNumber, case: Case) -> OpenCase {
+fn summarize(
+  db: State,
+  user: User,
+  footings: Footings,
+  team: [Text],
+  number: CaseNumber,
+  case: Case,
+) -> OpenCase {
   about = case.description
   governing = db.decisions_governing(user, about.facts)
   outcomes = db.outcomes_pointed_to(user, about.facts)
@@ -54,5 +63,7 @@ fn summarize(db: State, user: User, team: [Text], number: CaseNumber, case: Case
     pointed_to: outcomes.first(),
     basis: closings.first()?.basis,
     is_waiting: voting.is_waiting(case.tally(), closings),
+    may_close_as_routine: state.is_manager(user.role)
+      and db.routine_outcome_of(user, footings, team, case) is not none,
   }
 }

@@ -19,7 +19,8 @@ import ./routine
 import ./state { database }
 import ./votes
 
-// `cast` and each `close` are proved to refuse a screen that's out of date, so nothing may bypass them.
+// `cast` and each `close` are proved to refuse a screen that's out of date, so nothing may bypass
+// them.
 claim never uses state.State.put_vote except [votes.cast]
 claim never uses state.State.decide except [closing.close, routine.close]
 

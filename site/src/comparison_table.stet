@@ -2,29 +2,34 @@
 import fields
 import icons { Icon }
 import extra/data_table { Query }
+import ../../share/description { CaseNumber }
 import ../../share/factor { FactorId, Side }
-import ../../share/precedent { Effect, Facts, Line }
+import ../../share/precedent { Effect, Facts, Line, Precedent }
 import ../../src/factors { ListedFactor }
-import ../../src/precedents { EarlierDecision }
 import ./facts { SideIcon, factor_name }
 
 data Row { id: FactorId, name: Text, side: Side, in_decision: Bool, in_case: Bool, effect: Effect }
 
 Row is fields.Fields
 
-fn rows_for(earlier: EarlierDecision, facts: Facts, listed: [ListedFactor]) -> List<Row> {
-  earlier.precedent.compare(facts).map(line => {
+fn rows_for(earlier: Precedent, facts: Facts, listed: [ListedFactor]) -> List<Row> {
+  earlier.compare(facts).map(line => {
     Line { factor, side, in_decision, in_case } = line
-    effect = line.effect(earlier.precedent.outcome)
+    effect = line.effect(earlier.outcome)
     Row { id: factor, name: factor_name(listed, factor), side, in_decision, in_case, effect }
   })
 }
 
-pub view ComparisonTable(earlier: EarlierDecision, facts: Facts, listed: List<ListedFactor>) {
+pub view ComparisonTable(
+  number: CaseNumber,
+  earlier: Precedent,
+  facts: Facts,
+  listed: List<ListedFactor>,
+) {
   live rows = rows_for(earlier, facts, listed)
   live columns = [
     data_table.column("name", "Factor", sortable: false, cell_class: "wrap"),
-    data_table.column("in_decision", "#{earlier.number}", sortable: false),
+    data_table.column("in_decision", "#{number}", sortable: false),
     data_table.column("in_case", "This case", sortable: false),
     data_table.column("effect", "Effect", sortable: false, cell_class: "wrap"),
   ]
@@ -35,7 +40,7 @@ pub view ComparisonTable(earlier: EarlierDecision, facts: Facts, listed: List<Li
 
   <data_table.Table
     table={@table}
-    label="Comparison with #{earlier.number}"
+    label="Comparison with #{number}"
     cards={false}
     class="comparison"
   >

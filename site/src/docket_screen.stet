@@ -5,6 +5,7 @@ import ../../src/docket { OpenCase }
 import ../../src/factors
 import ./layout { Shell }
 import ./outlook { numbered }
+import ./routine_dialog { RoutineButton }
 import ./tally_bar { TallyBar }
 
 view DocketScreen() at "/" in Shell {
@@ -20,7 +21,10 @@ view DocketScreen() at "/" in Shell {
       </p>
     </hgroup>
     if not @listed.is_empty() {
-      <a class="button primary" href="/new-case"><Icon name={icons.plus}/>"New case"</a>
+      <div class="row">
+        <RoutineButton count={@cases.count(it => it.may_close_as_routine)} listed={@listed}/>
+        <a class="button primary" href="/new-case"><Icon name={icons.plus}/>"New case"</a>
+      </div>
     }
   </header>
   if @listed.is_empty() {

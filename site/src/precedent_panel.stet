@@ -19,7 +19,7 @@ fn headline(governing: [EarlierDecision]) -> Text {
 }
 
 // Says in a sentence why a decision governs these facts, or why it doesn't.
-fn explanation(earlier: Precedent, facts: Facts, listed: [ListedFactor]) -> Text {
+pub fn explanation(earlier: Precedent, facts: Facts, listed: [ListedFactor]) -> Text {
   apart = earlier.compare(facts).first_where(line => line.effect(earlier.outcome) is :distinguishes)
   if apart is some(line) {
     has = if line.in_case { "also has" } else { "lacks" }
@@ -136,7 +136,12 @@ view DecisionRow(
     </div>
     <p class="explanation">{explanation(earlier.precedent, facts, listed)}</p>
     if @is_open {
-      <ComparisonTable earlier={earlier} facts={facts} listed={listed}/>
+      <ComparisonTable
+        number={earlier.number}
+        earlier={earlier.precedent}
+        facts={facts}
+        listed={listed}
+      />
       if not earlier.reason.is_blank() {
         <p class="typed muted">"The reason given for #{earlier.number}: “{earlier.reason}”"</p>
       }

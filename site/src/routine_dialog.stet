@@ -1,0 +1,118 @@
+// The dialog in which a manager closes the routine cases in one go.
+import icons { Icon }
+import widgets/dialog
+import ../../share/description { CaseNumber }
+import ../../share/precedent { Outcome }
+import ../../share/reais
+import ../../src/factors { ListedFactor }
+import ../../src/routine { Agenda, Proposal, Tick, Verdict }
+import ../../src/votes { Reason }
+import ./layout { LongField }
+import ./routine_row { RoutineRow }
+import ./routine_verdicts { VerdictDialog }
+
+// The dialogs stay when the button goes, so that the manager can read what happened.
+pub view RoutineButton(count: Int, listed: List<ListedFactor>) {
+  var is_open = false
+  var verdicts: List<Verdict>? = none
+
+  if count > 0 {
+    <button on.click={@is_open = true}>
+      <Icon name={icons.gavel}/>
+      "Close routine cases ({count})"
+    </button>
+  }
+  if @is_open {
+    <RoutineDialog
+      listed={listed}
+      on.close={@is_open = false}
+      on.done={
+        @is_open = false
+        @verdicts = value
+      }
+    />
+  }
+  if @verdicts is some(verdicts) {
+    <VerdictDialog verdicts={verdicts} on.close={@verdicts = none}/>
+  }
+}
+
+view RoutineDialog(listed: List<ListedFactor>, on.close, on.done: List<Verdict>) {
+  live agenda = Server.routine.list()
+
+  <dialog.Dialog class="closing-dialog" aria-label="Close routine cases" on.close={on.close()}>
+    <h2>"Close routine cases"</h2>
+    if @agenda is some(agenda) {
+      <RoutineForm
+        agenda={agenda}
+        listed={listed}
+        on.close={on.close()}
+        on.done={await on.done(value)}
+      />
+    } else {
+      <p class="muted" role="status">{@agenda.failure?.message else "Finding them…"}</p>
+      <footer><button type="button" on.click={on.close()}>"Cancel"</button></footer>
+    }
+  </dialog.Dialog>
+}
+
+// The ticked cases that will be closed before this one, and will then govern it. The same list is
+// drawn and sent.
+fn alongside(case: Proposal, ticked: [Proposal]) -> List<Proposal> {
+  ticked.filter(it => it.number < case.number and it.precedent.governs(case.precedent.facts))
+}
+
+view RoutineForm(agenda: Agenda, listed: List<ListedFactor>, on.close, on.done: List<Verdict>) {
+  // Each is as the manager saw it when it was ticked, and the lowest number comes first.
+  var ticked: List<Proposal> = agenda.cases.map(it => it.proposal)
+
+  fn set_tick(case: Proposal, is_ticked: Bool) {
+    @ticked.retain(it => it.number != case.number)
+    if is_ticked {
+      @ticked.insert(@ticked.count(it => it.number < case.number), case)
+    }
+  }
+
+  fn confirm(reason: Reason) {
+    ticks = @ticked.map(proposal => Tick {
+      proposal,
+      alongside: alongside(proposal, @ticked).map(it => it.number),
+    })
+
+    await on.done(await Server.routine.close(ticks, reason))
+  }
+
+  <form on.submit={await confirm(form)}>
+    <p class="muted">
+      "A sound decision governs each of these, more than half of the team has voted, and every vote goes its way. Press a decision's number to compare."
+    </p>
+    <ul class="routine">
+      for case in agenda.cases key case.proposal.number {
+        <RoutineRow
+          case={case}
+          decisions={agenda.decisions}
+          alongside={alongside(case.proposal, @ticked)}
+          listed={listed}
+          is_ticked={@ticked.has(case.proposal)}
+          on.tick={set_tick(case.proposal, value)}
+        />
+      }
+    </ul>
+    <LongField label="Reason (optional)" name="reason" rows="2"/>
+    <p class="muted">"A decision can't be edited, and governs later cases until it's overruled."</p>
+    <footer>
+      <Totals ticked={@ticked}/>
+      <button type="button" on.click={on.close()}>"Cancel"</button>
+      <button class="primary" disabled={@ticked.is_empty()}>"Close the ticked cases"</button>
+    </footer>
+  </form>
+}
+
+view Totals(ticked: List<Proposal>) {
+  <p class="row totals">
+    for outcome in Outcome.all {
+      amounts = ticked.filter(it => it.precedent.outcome == outcome).map(it => it.amount)
+      <strong class="{outcome.name}">"R$ {reais.total(amounts)} to {outcome.name}"</strong>
+    }
+  </p>
+}

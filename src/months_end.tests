@@ -1,0 +1,149 @@
+// Closing the routine cases through the page.
+import test_tabs { BrowserTab, css }
+import server/scenarios { TestClient }
+import ./decisions { totals }
+import ./main { play }
+import ./routine { cited_by, routine_numbers, six_at_months_end }
+import ./six { Six, reconsider }
+import ./team { report, ruling, used_up }
+import ./votes { vote }
+import ./cases
+
+with scenarios, test_tabs
+
+const confirm = "Close the ticked cases"
+
+fn open_dialog(manager: TestClient, count: Int) -> BrowserTab {
+  tab = manager.open_tab("/")
+  tab.click("Close routine cases ({count})")
+  tab
+}
+
+fn has_button(tab: BrowserTab) -> Bool { tab.screen().contains("Close routine cases") }
+
+// All that the dialog says of the case in this place, counting from 1.
+fn row(tab: BrowserTab, place: Int) -> Text {
+  tab.texts(css(".routine > li:nth-child({place}) :is(span, button)")).join(" | ")
+}
+
+fn ticked_totals(tab: BrowserTab) -> List<Text> { tab.texts(css(".totals strong")) }
+
+fn result(tab: BrowserTab) -> List<Text> { tab.texts(css("dialog :is(h2, h3, span, p)")) }
+
+const as_followed = "Closed as “Followed precedent”"
+
+test "a manager sees the routine cases all ticked, and closes them with one reason" {
+  play(() => {
+    six = six_at_months_end()
+    expect not has_button(six.ana.open_tab("/"))
+
+    tab = open_dialog(six.marta, 3)
+    expect [1, 2, 3].map(place => row(tab, place)) == [
+      "#3 Gloves | R$ 20.000,00 | Approve 6–0 | Follows | #1",
+      "#4 Bricks | R$ 3.000,00 | Approve 4–0 | Follows | #1",
+      "#5 Diesel | R$ 500,00 | Refuse 6–0 | Follows | #2",
+    ]
+    expect ["#3 Gloves", "#4 Bricks", "#5 Diesel"].all(label => tab.is_checked(label))
+    expect ticked_totals(tab) == ["R$ 23.000,00 to approve", "R$ 500,00 to refuse"]
+
+    tab.type("Reason (optional)", "January")
+    tab.click(confirm)
+    expect result(tab)
+      == ["Closed 3 of 3 cases", as_followed, "#3 Gloves", "#4 Bricks", "#5 Diesel"]
+    tab.click("Done")
+    expect not has_button(tab) and tab.count(css("dialog[open]")) == 0
+    expect [3, 4, 5].all(number => six.ruling_on(number).reason == "January")
+    expect totals(tab) == [
+      "R$ 123.000,00, in 3 credits, R$ 0,00 in doubt",
+      "R$ 50.500,00, in 2 credits, R$ 0,00 in doubt",
+    ]
+  })
+}
+
+test "only the ticked cases are totalled and closed, and it takes at least one" {
+  play(() => {
+    six = six_at_months_end()
+    tab = open_dialog(six.marta, 3)
+    for label in ["#3 Gloves", "#4 Bricks", "#5 Diesel"] { tab.click(label) }
+    expect tab.is_disabled(confirm)
+    expect ticked_totals(tab) == ["R$ 0,00 to approve", "R$ 0,00 to refuse"]
+
+    for label in ["#5 Diesel", "#3 Gloves"] { tab.click(label) }
+    expect ticked_totals(tab) == ["R$ 20.000,00 to approve", "R$ 500,00 to refuse"]
+    tab.click(confirm)
+    expect result(tab) == ["Closed 2 of 2 cases", as_followed, "#3 Gloves", "#5 Diesel"]
+    tab.click("Done")
+    expect tab.is_visible("Close routine cases (1)") and six.ruling_on(3).reason == ""
+    bricks = six.ana.send(Server.cases.one(4))
+    expect bricks.is_open and bricks.votes.size == 4
+  })
+}
+
+test "a decision's number opens its comparison with the case, and closes it again" {
+  play(() => {
+    tab = open_dialog(six_at_months_end().marta, 3)
+    expect tab.count(css("dialog table")) == 0
+    tab.click("Compare #5 with #2")
+    expect tab.is_visible("#2 Freight")
+    expect tab.is_visible("This case is weaker by 1 factor, and the same in the rest.")
+    expect tab.texts(css("dialog .factor")) == ["Late", "Assessed"]
+    tab.click("Compare #5 with #2")
+    expect tab.count(css("dialog table")) == 0
+  })
+}
+
+test "a case is shown to follow the ticked ones before it that will govern it, and cites just those" {
+  play(() => {
+    six = six_at_months_end()
+    six.all_vote(six.open("Mittens", [used_up, report], 1), :approve)
+    six.all_vote(six.open("Tiles", [used_up, report, ruling], 1), :approve)
+    six.all_vote(six.open("Paint", [used_up], 1), :approve)
+    tab = open_dialog(six.marta, 6)
+    follows = "R$ 1,00 | Approve 6–0 | Follows | #1"
+    also = "Also follows, from this list"
+    expect row(tab, 1) == "#3 Gloves | R$ 20.000,00 | Approve 6–0 | Follows | #1"
+    expect row(tab, 4) == "#6 Mittens | {follows} | {also} | #3"
+    expect row(tab, 5) == "#7 Tiles | {follows} | {also} | #3 | #4 | #6"
+    expect row(tab, 6) == "#8 Paint | {follows}"
+
+    tab.click("#4 Bricks")
+    expect row(tab, 5) == "#7 Tiles | {follows} | {also} | #3 | #6"
+    tab.click("Compare #7 with #6")
+    expect tab.texts(css("dialog .factor")) == ["Used up", "Report", "Ruling"]
+    expect tab.is_visible("This case is stronger by 1 factor, and the same in the rest.")
+
+    tab.click(confirm)
+    expect tab.is_visible("Closed 5 of 5 cases") and routine_numbers(six.marta) == [4]
+    expect [3, 6, 7, 8].map(number => cited_by(six.ana, number)) == [[1], [1, 3], [1, 3, 6], [1]]
+  })
+}
+
+test "there's no button for a case that only an undermined decision governs" {
+  play(() => {
+    six = Six()
+    six.decide(six.open("Oil", [used_up], 1_000), :approve)
+    six.decide(six.open("Gloves", [used_up, report], 1_000), :approve)
+    six.decide(reconsider(six.ana, 1), :refuse)
+    six.all_vote(reconsider(six.ana, 2), :approve)
+    expect not has_button(six.marta.open_tab("/"))
+  })
+}
+
+test "a routine reconsideration says what it reconsiders, and takes its credit out of doubt" {
+  play(() => {
+    six = Six()
+    six.decide(six.open("Oil", [used_up], 100_000), :approve)
+    six.decide(six.open("Gloves", [used_up], 400), :refuse)
+    again = reconsider(six.ana, 1)
+    for voter in [six.ana, six.bia, six.caio, six.duda] { vote(voter, again, :refuse) }
+
+    tab = open_dialog(six.marta, 1)
+    expect row(tab, 1) == "#3 Oil | R$ 100.000,00 | Refuse 4–0 | Reconsiders #1 | Follows | #2"
+    tab.click(confirm)
+    expect six.ruling_on(1).replaced_by == 3
+    expect totals(tab) == [
+      "R$ 0,00, in 0 credits, R$ 0,00 in doubt",
+      "R$ 100.400,00, in 2 credits, R$ 0,00 in doubt",
+    ]
+  })
+}
