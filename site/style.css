@@ -58,6 +58,9 @@ button, .button, .badge, nav, table { overflow-wrap: normal }
 .closing-dialog { padding-bottom: 0 }
 .closing-dialog footer { position: sticky; bottom: 0; z-index: 2; padding-bottom: 1.25rem; background: var(--popover) }
 .closing-dialog .form-error { margin-bottom: 1.25rem }
+.changed { flex-basis: 100%; align-items: center; justify-content: space-between }
+.changed ul { max-height: 25dvh; overflow-y: auto; margin: 0; padding: 0; list-style: none }
+.changed li { margin: 0 }
 
 /* The frame */
 .brand { font-family: var(--font-heading); line-height: 1.15; white-space: normal }

@@ -1,13 +1,14 @@
 // Closing the routine cases through the page.
 import test_tabs { BrowserTab, css }
-import server/scenarios { TestClient }
+import server/scenarios { TestClient, wait }
+import ./cases { revise, withdraw_case }
+import ./closing { close_as }
 import ./decisions { totals }
 import ./main { play }
-import ./routine { cited_by, routine_numbers, six_at_months_end }
+import ./routine { all_ticks, cited_by, routine_numbers, six_at_months_end }
 import ./six { Six, reconsider }
-import ./team { report, ruling, used_up }
+import ./team { bad_invoice, late, report, ruling, used_up }
 import ./votes { vote }
-import ./cases
 
 with scenarios, test_tabs
 
@@ -145,5 +146,135 @@ test "a routine reconsideration says what it reconsiders, and takes its credit o
       "R$ 0,00, in 0 credits, R$ 0,00 in doubt",
       "R$ 100.400,00, in 2 credits, R$ 0,00 in doubt",
     ]
+  })
+}
+
+// ## While the dialog is open
+
+// Lets the dialog catch up, and returns what it says has lost its tick.
+fn unticked(tab: BrowserTab) -> List<Text> {
+  wait(5s)
+  tab.texts(css("dialog .changed li"))
+}
+
+test "a case that stops being routine or is withdrawn is named, however late the dialog hears" {
+  has_heard = each(true, false)
+  play(() => {
+    six = six_at_months_end()
+    tab = open_dialog(six.marta, 3)
+    if not has_heard { tab.set_network(:offline) }
+    vote(six.duda, 3, :refuse)
+    withdraw_case(six.rui, 5)
+    if has_heard {
+      expect unticked(tab) == ["#3: It's no longer routine.", "#5: It was withdrawn."]
+      expect ticked_totals(tab) == ["R$ 3.000,00 to approve", "R$ 0,00 to refuse"]
+    } else {
+      expect ticked_totals(tab) == ["R$ 23.000,00 to approve", "R$ 500,00 to refuse"]
+    }
+
+    tab.click(confirm)
+    tab.set_network(:ok)
+    wait(10s)
+    expect result(tab) == [
+      "Closed 1 of 3 cases",
+      "Not closed",
+      "#3 Gloves",
+      "It's no longer routine.",
+      "#5 Diesel",
+      "It was withdrawn.",
+      as_followed,
+      "#4 Bricks",
+    ]
+  })
+}
+
+test "a case that's edited or becomes routine is only closed if the manager then ticks it" {
+  ticks_them = each(false, true)
+  play(() => {
+    six = six_at_months_end()
+    tab = open_dialog(six.marta, 3)
+    revise(six.rui, 3, it => { it.title = "Mittens" })
+    six.all_vote(six.open("Tiles", [late, bad_invoice], 1), :refuse)
+    expect unticked(tab) == ["#3: It was edited after it was ticked."]
+    expect row(tab, 4) == "#6 Tiles | R$ 1,00 | Refuse 6–0 | Newly routine | Follows | #2"
+    for label in ["#3 Mittens", "#6 Tiles"] {
+      expect not tab.is_checked(label)
+      if ticks_them { tab.click(label) }
+    }
+
+    tab.click(confirm)
+    if ticks_them {
+      expect tab.is_visible("Closed 4 of 4 cases") and routine_numbers(six.marta).is_empty()
+    } else {
+      expect tab.is_visible("Closed 2 of 3 cases") and routine_numbers(six.marta) == [3, 6]
+      expect tab.is_visible("It was edited after it was ticked.")
+    }
+  })
+}
+
+test "a case that's routine again has to be ticked again, but a vote that agrees keeps its tick" {
+  play(() => {
+    six = six_at_months_end()
+    tab = open_dialog(six.marta, 3)
+    vote(six.duda, 3, :refuse)
+    vote(six.rui, 4, :approve)
+    expect unticked(tab) == ["#3: It's no longer routine."]
+    vote(six.duda, 3, :approve)
+    expect unticked(tab) == ["#3: It changed after it was ticked."]
+    expect not tab.is_checked("#3 Gloves") and row(tab, 2).contains("Approve 5–0")
+    tab.click(confirm)
+    expect tab.is_visible("Closed 2 of 3 cases") and routine_numbers(six.marta) == [3]
+  })
+}
+
+test "a case that a new decision governs loses its tick, and can be compared and ticked again" {
+  play(() => {
+    six = six_at_months_end()
+    tab = open_dialog(six.marta, 3)
+    six.decide(six.open("Paint", [report], 1), :approve)
+    expect unticked(tab) == ["#3: Decision #6 began to govern it after it was ticked."]
+    tab.click("Compare #3 with #6")
+    expect tab.is_visible("#6 Paint")
+    tab.click("#3 Gloves")
+    expect unticked(tab).is_empty()
+    tab.click(confirm)
+    expect tab.is_visible("Closed 3 of 3 cases") and cited_by(six.ana, 3) == [1, 6]
+  })
+}
+
+test "if another manager closes them all first, the dialog stays and says so" {
+  play(() => {
+    six = six_at_months_end()
+    tab = open_dialog(six.marta, 3)
+    _ = six.rui.send(Server.routine.close(all_ticks(six.rui), ""))
+    expect unticked(tab) == [3, 4, 5].map(number => "#{number}: It was already closed, by rui.")
+    expect tab.is_disabled(confirm) and tab.is_visible("No case is routine now.")
+  })
+}
+
+test "a dialog that's opened again starts over, with every routine case ticked" {
+  play(() => {
+    six = six_at_months_end()
+    tab = open_dialog(six.marta, 3)
+    tab.click("#4 Bricks")
+    tab.click("Cancel")
+    six.all_vote(six.open("Tiles", [late, bad_invoice], 1), :refuse)
+    close_as(six.rui, 3, :approve)
+    six.all_vote(six.open("Paint", [used_up], 1), :approve)
+    wait(5s)
+    tab.click("Close routine cases (4)")
+    expect unticked(tab).is_empty()
+    expect ticked_totals(tab) == ["R$ 3.001,00 to approve", "R$ 501,00 to refuse"]
+  })
+}
+
+test "the manager is told what was closed even if the first reply is lost" {
+  play(() => {
+    tab = open_dialog(six_at_months_end().marta, 3)
+    tab.set_network(:lost_reply(1))
+    tab.click(confirm)
+    wait(10s)
+    expect result(tab)
+      == ["Closed 3 of 3 cases", as_followed, "#3 Gloves", "#4 Bricks", "#5 Diesel"]
   })
 }

@@ -78,6 +78,7 @@ pub type Obstacle =
   | already_closed(by: Text)
   | not_routine
   | edited
+  | changed
   | began_to_govern(CaseNumber)
   | ceased_to_govern(CaseNumber)
 
@@ -112,6 +113,19 @@ export mutation close(
   verdicts
 }
 
+// The page takes a tick away as soon as its case changes, and asks this for the reason. One that
+// has changed back has still lost its tick.
+export query why_unticked(user: User, request: Request, seen: List<Proposal>) -> List<Verdict> {
+  team = state.team_in(database.members())
+  database.read(request, db => {
+    footings = db.all_footings(user)
+    seen.map(it => {
+      obstacle = obstacle_to(db, user, footings, team, it) else :changed
+      Verdict { number: it.number, title: it.title, obstacle }
+    })
+  })
+}
+
 // Returns none if the case is routine, and just as the manager saw it.
 fn obstacle_to(
   db: State,
@@ -130,7 +144,7 @@ fn obstacle_to(
     return :ceased_to_govern(gone)
   }
 
-  if current == seen { none } else { :edited }
+  if current == seen { none } else { :changed }
 }
 
 // What the cases before this one have put in its way.

@@ -218,7 +218,7 @@ test "a tick that's made up or repeated closes nothing, and stops nothing else" 
     cheaper.proposal.amount = real[2].proposal.amount
     by_marta = Obstacle.already_closed("Manager")
     expect obstacles(six.marta, [unknown, decided, opposite, cheaper, real[1], real[1]])
-      == [:missing, by_marta, :edited, :edited, none, by_marta]
+      == [:missing, by_marta, :changed, :changed, none, by_marta]
     expect routine_numbers(six.marta) == [3, 5]
   })
 }

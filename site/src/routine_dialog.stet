@@ -1,7 +1,6 @@
 // The dialog in which a manager closes the routine cases in one go.
 import icons { Icon }
 import widgets/dialog
-import ../../share/description { CaseNumber }
 import ../../share/precedent { Outcome }
 import ../../share/reais
 import ../../src/factors { ListedFactor }
@@ -9,7 +8,7 @@ import ../../src/routine { Agenda, Proposal, Tick, Verdict }
 import ../../src/votes { Reason }
 import ./layout { LongField }
 import ./routine_row { RoutineRow }
-import ./routine_verdicts { VerdictDialog }
+import ./routine_verdicts { VerdictDialog, in_words }
 
 // The dialogs stay when the button goes, so that the manager can read what happened.
 pub view RoutineButton(count: Int, listed: List<ListedFactor>) {
@@ -65,8 +64,23 @@ fn alongside(case: Proposal, ticked: [Proposal]) -> List<Proposal> {
 view RoutineForm(agenda: Agenda, listed: List<ListedFactor>, on.close, on.done: List<Verdict>) {
   // Each is as the manager saw it when it was ticked, and the lowest number comes first.
   var ticked: List<Proposal> = agenda.cases.map(it => it.proposal)
+  var at_first = @ticked.map(it => it.number)
+
+  // These lost their ticks to someone else's change. They aren't sent, but are named in the result.
+  var unticked = List<Proposal>()
+  live reasons = Server.routine.why_unticked(@unticked)
+  live notices = @reasons
+    else @unticked.map(it => Verdict { number: it.number, title: it.title, obstacle: :changed })
+
+  task untick_what_changed {
+    restart on agenda
+
+    @unticked.append(@ticked.filter(seen => not agenda.cases.any(it => it.proposal == seen)))
+    @ticked.retain(seen => not @unticked.has(seen))
+  }
 
   fn set_tick(case: Proposal, is_ticked: Bool) {
+    @unticked.retain(it => it.number != case.number)
     @ticked.retain(it => it.number != case.number)
     if is_ticked {
       @ticked.insert(@ticked.count(it => it.number < case.number), case)
@@ -79,13 +93,17 @@ view RoutineForm(agenda: Agenda, listed: List<ListedFactor>, on.close, on.done: 
       alongside: alongside(proposal, @ticked).map(it => it.number),
     })
 
-    await on.done(await Server.routine.close(ticks, reason))
+    not_sent = copy @notices
+    verdicts = await Server.routine.close(ticks, reason)
+    await on.done((verdicts + not_sent).sorted_by(it => it.number))
   }
 
+  // allow(unchecked-edit): the reason starts blank, and the server checks each tick that's sent.
   <form on.submit={await confirm(form)}>
     <p class="muted">
       "A sound decision governs each of these, more than half of the team has voted, and every vote goes its way. Press a decision's number to compare."
     </p>
+    if agenda.cases.is_empty() { <p class="empty">"No case is routine now."</p> }
     <ul class="routine">
       for case in agenda.cases key case.proposal.number {
         <RoutineRow
@@ -93,6 +111,7 @@ view RoutineForm(agenda: Agenda, listed: List<ListedFactor>, on.close, on.done: 
           decisions={agenda.decisions}
           alongside={alongside(case.proposal, @ticked)}
           listed={listed}
+          is_new={not @at_first.has(case.proposal.number)}
           is_ticked={@ticked.has(case.proposal)}
           on.tick={set_tick(case.proposal, value)}
         />
@@ -101,11 +120,26 @@ view RoutineForm(agenda: Agenda, listed: List<ListedFactor>, on.close, on.done: 
     <LongField label="Reason (optional)" name="reason" rows="2"/>
     <p class="muted">"A decision can't be edited, and governs later cases until it's overruled."</p>
     <footer>
+      if not @notices.is_empty() { <Unticked notices={@notices}/> }
       <Totals ticked={@ticked}/>
       <button type="button" on.click={on.close()}>"Cancel"</button>
       <button class="primary" disabled={@ticked.is_empty()}>"Close the ticked cases"</button>
     </footer>
   </form>
+}
+
+view Unticked(notices: List<Verdict>) {
+  <div class="alert warning changed" role="alert">
+    <div>
+      <strong>"No longer ticked:"</strong>
+      <ul>
+        for notice in notices key notice.number {
+          obstacle = notice.obstacle else continue
+          <li>"#{notice.number}: {in_words(obstacle)}"</li>
+        }
+      </ul>
+    </div>
+  </div>
 }
 
 view Totals(ticked: List<Proposal>) {

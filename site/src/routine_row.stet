@@ -13,6 +13,7 @@ pub view RoutineRow(
   decisions: List<EarlierDecision>,
   alongside: List<Proposal>,
   listed: List<ListedFactor>,
+  is_new: Bool,
   is_ticked: Bool,
   on.tick: Bool,
 ) {
@@ -33,6 +34,7 @@ pub view RoutineRow(
         "{@outcome.verb} {case.tally.score(@outcome)}"
       </span>
       if case.reconsiders is some(earlier) { <span class="badge">"Reconsiders #{earlier}"</span> }
+      if is_new { <span class="badge warning">"Newly routine"</span> }
       <span>"Follows"</span>
       <CompareButtons case={@about.number} others={@about.governing} compared={edit @compared}/>
     </div>
