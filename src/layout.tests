@@ -1,7 +1,7 @@
 // Names stay within their space. These measure the page, so they run in Chromium.
 import calls { Edit }
 import test_tabs { BrowserTab, css }
-import server/scenarios
+import server/scenarios { becomes_true, wait }
 import ./account { joined }
 import ./closing { decided }
 import ./discussion
@@ -111,5 +111,31 @@ test "the longest title and amount stay within the list of credits that would be
     // An open comparison reaches into the dialog's padding, whatever is in it.
     tab.click(css("dialog .earlier-heading button"))
     expect tab.count(css(".doubted li")) == 1 and overflowing(tab).is_empty()
+  })
+}
+
+test "the longest title and amount stay within the dialog for routine cases, and its result"
+    with scenarios, test_tabs {
+  set_time_limit(2m)
+  width = each(1280, 390)
+  play(() => {
+    six = Six()
+    six.decide(six.open("Oil", [used_up], 1), :approve)
+    for _ in 0..3 {
+      six.all_vote(six.open("W".repeat(120), [used_up], 90_000_000_000_000), :approve)
+    }
+
+    tab = six.marta.open_tab("/")
+    tab.resize(width, 800)
+    expect overflowing(tab).is_empty()
+
+    tab.click("Close routine cases (3)")
+    vote(six.ana, 4, :refuse)
+    expect becomes_true(10s, () => tab.is_visible("#4: It's no longer routine."))
+    expect tab.count(css(".routine > li")) == 2 and overflowing(tab).is_empty()
+
+    wait(1s)
+    tab.click("Close the ticked cases")
+    expect tab.is_visible("Closed 2 of 3 cases") and overflowing(tab).is_empty()
   })
 }

@@ -49,12 +49,14 @@ pub view RoutineRow(
       </div>
     }
     if @compared is some(number) and @about.governing.has(number) {
-      <DecisionList
-        decisions={decisions.filter(it => it.number == number)}
-        facts={@about.precedent.facts}
-        listed={listed}
-        opens_first={true}
-      />
+      <div class="opened">
+        <DecisionList
+          decisions={decisions.filter(it => it.number == number)}
+          facts={@about.precedent.facts}
+          listed={listed}
+          opens_first={true}
+        />
+      </div>
     } else if alongside.first_where(it => it.number == @compared) is some(earlier) {
       <ComparisonWithTicked earlier={earlier} case={@about} listed={listed}/>
     }
@@ -76,7 +78,7 @@ view CompareButtons(case: CaseNumber, others: List<CaseNumber>, edit compared: C
 }
 
 view ComparisonWithTicked(earlier: Proposal, case: Proposal, listed: List<ListedFactor>) {
-  <div class="stack to-be-decided">
+  <div class="stack opened">
     <strong>"#{earlier.number} {earlier.title}"</strong>
     <small class="muted">"It's closed first, and then governs this case."</small>
     <p class="explanation">{explanation(earlier.precedent, case.precedent.facts, listed)}</p>

@@ -25,7 +25,7 @@ pub view VerdictDialog(verdicts: List<Verdict>, on.close) {
     <div class="stack">
       <VerdictList heading="Not closed" verdicts={@left}/>
       <VerdictList heading="Closed as “Followed precedent”" verdicts={@closed}/>
-      <footer><button class="primary" on.click={on.close()}>"Done"</button></footer>
+      <footer class="row"><button class="primary end" on.click={on.close()}>"Done"</button></footer>
     </div>
   </dialog.Dialog>
 }
