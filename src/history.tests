@@ -8,9 +8,11 @@ import ./cases { withdraw_case }
 import ./closing { close_as, review_of }
 import ./decisions
 import ./main { play }
+import ./routine { Tick, cited_by }
 import ./six { reconsider }
 import ./team { manager_with_factors, open_case }
 import ./votes { vote }
+import ./docket
 
 // Each side's three factors are the bits of a number.
 data ModelCase { number: Int, pros: Int, cons: Int, is_approved: Bool = false }
@@ -279,5 +281,80 @@ test "as credits are reconsidered and closed in any order, the record and each l
     // A history would show less if no credit were replaced, or none undermined as it stood.
     expect model.latest.size < model.decided.size
     expect has_undermined_standing
+  })
+}
+
+// ## Routine cases
+
+// In this team of two, both have to vote. `votes` has those to approve and to refuse.
+fn ModelDocket.is_routine(self, case: ModelCase, votes: (Int, Int)) -> Bool {
+  @standing.any(earlier => {
+    earlier.binds(case)
+      and not @doubt.undermined.has(earlier.number)
+      and votes == if earlier.is_approved { (2, 0) } else { (0, 2) }
+  })
+}
+
+// Has Marta close some of the routine cases in one go, while the model closes them one at a time.
+// Returns how many followed another of them.
+fn close_routine_beside(
+  edit model: ModelDocket,
+  marta: TestClient,
+  votes: Map<Int, (Int, Int)>,
+  skipped: Int,
+) -> Int {
+  expected = model.open.filter(case => model.is_routine(case, votes[case.number]))
+  listed = marta.send(Server.routine.list()).cases.map(it => it.proposal)
+  expect listed.map(it => it.number) == expected.map(it => it.number)
+  expect marta.send(Server.docket.open_cases()).count(it => it.may_close_as_routine) == listed.size
+
+  var ticks = List<Tick>(), citations = List<List<Int>>()
+  for i, case in expected {
+    if case.number % 4 == skipped { continue }
+    cited = model.standing.filter(it => it.binds(case)).map(it => it.number).sorted()
+    alongside = cited.filter(number => ticks.any(it => it.proposal.number == number))
+    ticks.push(Tick { proposal: listed[i], alongside })
+    citations.push(cited)
+    model.close(ModelCase { ..case, is_approved: votes[case.number].0 > 0 })
+    model.open.retain(it => it.number != case.number)
+  }
+
+  expect marta.send(Server.routine.close(ticks, "")).all(it => it.obstacle is none)
+  expect ticks.map(it => cited_by(marta, it.proposal.number)) == citations
+  ticks.count(it => not it.alongside.is_empty())
+}
+
+test "the routine cases are those that a model finds, and closing them is like closing each in turn"
+    with scenarios {
+  set_time_limit(2m)
+  seed = each(0..4)
+  play(() => {
+    team = [manager_with_factors(), joined("ana")]
+    var rng = random.new(seed), model = ModelDocket {}, votes = Map<Int, (Int, Int)>(), chained = 0
+    for number in 1..=120 {
+      bits = 1 + rng.below(15)
+      case = ModelCase { number, pros: bits & 7, cons: bits >> 3 }
+      expect open_case(team[0], "A case", case.ticked()) == number
+      model.credit_of[number] = number
+      if rng.below(4) == 0 {
+        // Both agree, so this one may overrule.
+        is_approved = rng.below(2) == 0
+        _ = cast_votes(team, number, 2, if is_approved { 3 } else { 0 })
+        close_as(team[0], number, if is_approved { :approve } else { :refuse }, reason: "Because")
+        model.close(ModelCase { ..case, is_approved })
+      } else {
+        votes[number] =
+          cast_votes(team, number, min(2, rng.below(8)), [0, 0, 1, 3, 3][rng.below(5)])
+        model.open.push(case)
+      }
+
+      if number % 10 == 0 {
+        chained += close_routine_beside(edit model, team[0], votes, rng.below(4))
+        expect_same_record(model, team[0])
+      }
+    }
+
+    // A history would show less if none had followed another of the same go.
+    expect chained > 0
   })
 }

@@ -9,6 +9,8 @@ import ./decisions
 import ./discussion
 import ./main { play }
 import ./people { invited }
+import ./routine { Obstacle, all_ticks, routine_numbers, six_at_months_end }
+import ./six { reconsider }
 import ./team { described, manager_with_factors, open_case, report, used_up }
 import ./votes { vote }
 
@@ -121,5 +123,76 @@ test "an overruling is saved whole and once, even if the server crashes or its d
     kill()
     start([])
     expect marta.send(Server.decisions.list()).map(it => it.ruling?.overruled_by) == [oil, none]
+  })
+}
+
+test "of two managers who close the routine cases at once, one decides each, and the other is told" {
+  set_time_limit(2m)
+  play(() => {
+    six = six_at_months_end()
+    (managers, names) = ([six.marta, six.rui], ["Manager", "rui"])
+    closing_all = Server.routine.close(all_ticks(six.marta), "")
+
+    told = simulate(only: [], () => tasks.map_index(2, i => managers[i].send(closing_all)))
+    for at, number in [3, 4, 5] {
+      first = if told[0][at].obstacle is none { 0 } else { 1 }
+      expect told[first][at].obstacle is none and six.ruling_on(number).closed_by == names[first]
+      expect told[1 - first][at].obstacle == Obstacle.already_closed(names[first])
+    }
+  })
+}
+
+test "a vote against a routine case either stops just that one being closed, or comes too late" {
+  set_time_limit(2m)
+  play(() => {
+    six = six_at_months_end()
+    closing_all = Server.routine.close(all_ticks(six.marta), "")
+    objecting = Server.votes.cast(Seen.of(review_of(six.duda, 3).ballot), :refuse, "")
+
+    replies = simulate(only: [], () => tasks.map_index(2, i => {
+      if i == 0 { six.marta.post_call(closing_all) } else { six.duda.post_call(objecting) }
+    }))
+
+    (file, has_objected) = (six.ana.send(Server.cases.one(3)), replies[1].status() == 200)
+    expect replies[0].contains("not_routine") == has_objected and file.is_open == has_objected
+    expect file.tally.refuse == if has_objected { 1 } else { 0 }
+    expect [4, 5].all(number => six.ruling_on(number).basis is :followed)
+  })
+}
+
+test "an overruling that races the routine cases either stops them, or is refused itself" {
+  set_time_limit(2m)
+  play(() => {
+    six = six_at_months_end()
+    six.all_vote(reconsider(six.ana, 1), :refuse)
+    closing_all = Server.routine.close(all_ticks(six.marta), "")
+    overruling = Server.closing.close(Seen.of(review_of(six.rui, 6)), :refuse, "Because")
+
+    replies = simulate(only: [], () => tasks.map_index(2, i => {
+      if i == 0 { six.marta.post_call(closing_all) } else { six.rui.post_call(overruling) }
+    }))
+
+    // The overruling has no unfavorable factor, so it begins to govern #5 too.
+    closed = six.ana.send(Server.decisions.list())
+    expect closed.map(it => it.number)
+      == if replies[1].status() == 200 { [1, 2, 6][..] } else { [1, 2, 3, 4, 5][..] }
+    expect closed.all(it => it.ruling?.is_in_doubt == false)
+  })
+}
+
+test "the routine cases are closed all together and once, even if the server crashes" {
+  set_time_limit(2m)
+  play(() => {
+    six = six_at_months_end()
+    closing_all = Server.routine.close(all_ticks(six.marta), "January")
+    same_call = six.marta.with_header("idempotency-key", "january")
+
+    _ = simulate(() => same_call.post_call(closing_all))
+    expect routine_numbers(six.marta).size is 0 | 3
+
+    expect same_call.send(closing_all).map(it => it.obstacle) == [none, none, none]
+    kill()
+    start([])
+    expect six.marta.send(Server.decisions.list()).size == 5
   })
 }

@@ -1,9 +1,10 @@
 #!/usr/bin/env python3
 # Gives the built server ten years of decisions, restarts it, and checks that the screens'
-# queries still answer promptly and in full. Then it overrules as many decisions as one case can.
+# queries still answer promptly and in full. Then it overrules as many decisions as one case can,
+# and closes as many again in heavy months of routine cases.
 import http.client, json, os, random, subprocess, tempfile, time, uuid
 
-DECISIONS, OPEN_CASES, FACTORS_A_SIDE = 1000, 30, 12
+DECISIONS, OPEN_CASES, ROUTINE_CASES, FACTORS_A_SIDE = 1000, 30, 200, 12
 PORT = int(os.environ["PORT"])
 EMAIL, PASSWORD = "marta@example.com", "a-long-password"
 
@@ -106,9 +107,32 @@ def overrule_everything(marta):
     assert [case["number"] for case in closed if case["ruling"]["is_in_doubt"]] == followers
 
 
+# Each of these follows every decision so far, and all that come before it in the same go.
+def close_routine(marta):
+    marta.call("factors/add", side="favorable", wording={"name": "Used up", "guidance": ""})
+    facts = {"favorable": [1], "unfavorable": []}
+    typed = {"title": "é" * 120, "uf": "sp", "amount": "1.000,00", "summary": "é" * 5000, "facts": facts}
+    decide(marta, marta.call("cases/open", typed=typed), "approve")
+    for first in range(2, DECISIONS + ROUTINE_CASES, ROUTINE_CASES):
+        for _ in range(ROUTINE_CASES):
+            number = marta.call("cases/open", typed=typed)
+            ballot = {"number": number, "description": typed, "governing": list(range(1, first))}
+            marta.call("votes/cast", seen=ballot, outcome="approve", reason="")
+
+        assert all(case["may_close_as_routine"] for case in marta.timed("docket/open_cases"))
+        proposals = [case["proposal"] for case in marta.timed("routine/list")["cases"]]
+        assert len(marta.timed("routine/why_unticked", seen=proposals)) == ROUTINE_CASES
+        ticks = [{"proposal": it, "alongside": list(range(first, it["number"]))} for it in proposals]
+        verdicts = marta.timed("routine/close", ticks=ticks, reason="é" * 2000)
+        assert [verdict.get("obstacle") for verdict in verdicts] == [None] * ROUTINE_CASES
+        assert len(marta.call("cases/one", number=number)["findings"]["governing"]) == number - 1
+
+
 random.seed(1)
 with tempfile.TemporaryDirectory() as folder:
-    for step, data in [(fill, "varied"), (read_back, "varied"), (overrule_everything, "alike")]:
+    for step, data in [
+        (fill, "varied"), (read_back, "varied"), (overrule_everything, "alike"), (close_routine, "routine"),
+    ]:
         server = start(f"{folder}/{data}")
         try:
             step(Manager())
