@@ -190,10 +190,12 @@ pub fn State.routine_outcome_of(
   self,
   _user: User,
   footings: Footings,
-  team: [Text],
   case: Case,
+  governing: [CaseNumber],
+  pointed_to: [Outcome],
+  team: [Text],
 ) -> Outcome? {
-  @routine_outcome(footings, team, case)
+  @routine_outcome(footings, case, governing, pointed_to, team)
 }
 
 // ## For other modules' claims, which never run

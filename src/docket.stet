@@ -64,6 +64,6 @@ fn summarize(
     basis: closings.first()?.basis,
     is_waiting: voting.is_waiting(case.tally(), closings),
     may_close_as_routine: state.is_manager(user.role)
-      and db.routine_outcome_of(user, footings, team, case) is not none,
+      and db.routine_outcome_of(user, footings, case, governing, outcomes, team) is not none,
   }
 }

@@ -30,14 +30,16 @@ fn proposal_for(
   number: CaseNumber,
   case: Case,
 ) -> Proposal? {
-  outcome = try db.routine_outcome_of(user, footings, team, case)
   about = case.description
+  governing = db.decisions_governing(user, about.facts)
+  pointed_to = db.outcomes_pointed_to(user, about.facts)
+  outcome = try db.routine_outcome_of(user, footings, case, governing, pointed_to, team)
   Proposal {
     number,
     title: about.title,
     amount: about.amount,
     precedent: Precedent { outcome, facts: about.facts },
-    governing: db.decisions_governing(user, about.facts),
+    governing,
     edits: db.edits_to(user, number),
   }
 }

@@ -1,14 +1,19 @@
 // Which open cases simply follow precedent.
 part of state
 
-// The outcome that an open case would be given if it's routine, and otherwise none.
-fn State.routine_outcome(self, footings: Footings, team: [Text], case: Case) -> Outcome? {
-  tally = case.tally()
-  outcome: Outcome = if tally.refuse == 0 { :approve } else { :refuse }
-  voters = team.count(id => case.votes.has(id))
-  if tally.votes_to(outcome.opposite()) > 0 or 2 * voters <= team.size { return none }
-
-  facts = case.description.facts
-  has_sound_one = @governing(facts).any(number => not @is_undermined(footings, number))
-  if has_sound_one and @is_unopposed(Precedent { outcome, facts }) { outcome } else { none }
+// The outcome that an open case would be given if it's routine, and otherwise none. `pointed_to`
+// has the outcome of the decisions that govern it.
+fn State.routine_outcome(
+  self,
+  footings: Footings,
+  case: Case,
+  governing: [CaseNumber],
+  pointed_to: [Outcome],
+  team: [Text],
+) -> Outcome? {
+  [outcome] = pointed_to else return none
+  is_unanimous = case.tally().votes_to(outcome.opposite()) == 0
+  most_voted = 2 * team.count(id => case.votes.has(id)) > team.size
+  has_sound_one = governing.any(number => not @is_undermined(footings, number))
+  if is_unanimous and most_voted and has_sound_one { outcome } else { none }
 }
