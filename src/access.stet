@@ -210,6 +210,8 @@ pub spec fn State.saved_governing(self, facts: Facts) -> [CaseNumber] { @governi
 
 pub spec fn State.saved_pointed_to(self, facts: Facts) -> [Outcome] { @pointed_to(facts) }
 
+pub spec fn State.saved_footings(self) -> Footings { @footings() }
+
 pub spec fn State.saved_at_risk(self, case: Case, ended: [CaseNumber]) -> [CaseNumber] {
   @would_doubt(case, ended)
 }

@@ -14,6 +14,8 @@ fn State.governing(self, facts: Facts) -> List<CaseNumber> {
         and earlier.precedent.governs(facts))
   }
 
+  claim result.all_distinct(it => it)
+
   @decisions.all().keys().filter(number => @decisions.get(number) is some(it) and it.governs(facts))
 }
 
@@ -139,6 +141,7 @@ fn overrule(
   numbers: [CaseNumber],
   by: CaseNumber,
 ) {
+  claim decisions.size() == (old decisions).size()
   claim every number: CaseNumber {
     identical(
       decisions.row(number),

@@ -57,10 +57,20 @@ fn governing_were_shown(before: State, after: State) -> Bool {
 fn only_governing_are_cited(before: State, after: State) -> Bool {
   all_new_decisions(before, after, (number, made) => {
     (had, has) = (before.governing(made.precedent.facts), after.governing(made.precedent.facts))
-    Set.of(made.shown).size == made.shown.size and made.shown.all(cited => {
+    has_no_repeats(made.shown) and made.shown.all(cited => {
       had.has(cited) or (has.has(cited) and followed_in_turn(before, after, cited, number))
     })
   })
+}
+
+fn has_no_repeats(numbers: [CaseNumber]) -> Bool {
+  claim result == numbers.all_distinct(it => it)
+
+  for i, number in numbers {
+    if numbers[..i].has(number) { return false }
+  }
+
+  true
 }
 
 fn overruling_has_two_thirds(before: State, after: State) -> Bool {

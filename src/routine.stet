@@ -21,6 +21,16 @@ pub data Proposal {
   edits: Int,
 }
 
+// Whether the case is routine, and this is just how it stands.
+spec fn Proposal.is_current(self, db: State, team: [Text]) -> Bool {
+  db.saved_case(@number) is some(case)
+    and db.is_routine(case, @precedent.outcome, team)
+    and @title == case.description.title
+    and @amount == case.description.amount
+    and @precedent.facts == case.description.facts
+    and @governing == db.saved_governing(case.description.facts)
+}
+
 // Returns none unless this open case is routine.
 fn proposal_for(
   db: State,
@@ -30,6 +40,12 @@ fn proposal_for(
   number: CaseNumber,
   case: Case,
 ) -> Proposal? {
+  proved require identical(footings, db.saved_footings())
+  proved require identical(db.saved_case(number), some(case)) and case.status is :open
+  claim if result is some(it) {
+    it.number == number and it.is_current(db, team) and db.agrees_with(case, it.precedent)
+  }
+
   about = case.description
   governing = db.decisions_governing(user, about.facts)
   pointed_to = db.outcomes_pointed_to(user, about.facts)
@@ -87,7 +103,37 @@ pub type Obstacle =
 // It was closed if it met no obstacle.
 pub data Verdict { number: CaseNumber, title: Text, obstacle: Obstacle? }
 
-// Returns a verdict for each tick, in the same order.
+// Whether each tick has a verdict, those that say so were closed as the manager saw them, and no
+// other case was.
+spec fn is_true_report(
+  before: State,
+  after: State,
+  team: [Text],
+  ticks: [Tick],
+  reason: Str,
+  verdicts: [Verdict],
+) -> Bool {
+  verdicts.size == ticks.size
+    and (every i in 0..ticks.size {
+      verdicts[i].number == ticks[i].proposal.number
+        and (verdicts[i].obstacle is not none
+          or ticks[i].was_carried_out(before, after, team, reason))
+    })
+    and every number: CaseNumber {
+      identical(after.saved_decision(number), before.saved_decision(number))
+        or any verdict in verdicts { verdict.number == number and verdict.obstacle is none }
+    }
+}
+
+spec fn Tick.was_carried_out(self, before: State, after: State, team: [Text], reason: Str) -> Bool {
+  @proposal.is_current(before, team)
+    and before.saved_decision(@proposal.number) is none
+    and after.saved_decision(@proposal.number) is some(made)
+    and made.precedent == @proposal.precedent
+    and made.reason == reason
+    and every cited in made.shown { @proposal.governing.has(cited) or @alongside.has(cited) }
+}
+
 export mutation close(
   user: User,
   edit db: State,
@@ -95,23 +141,40 @@ export mutation close(
   ticks: List<Tick>,
   reason: Reason = "",
 ) -> List<Verdict> {
+  spec todays_team = state.team_in(old tx.members)
+  claim succeeds == state.is_manager(tx.role)
+  claim if succeeds {
+    state.only_followed(old db, db, tx) and state.all_fit_in(old db, db)
+  }
+
+  claim if succeeds {
+    is_true_report(old db, db, todays_team, ticks, reason, result)
+  }
+
   state.check_may_close(tx)
 
   // Closing one routine case never makes another routine, or stops it being so.
   (at_first, team, footings) = (copy db, state.team_in(tx.members), db.all_footings(user))
   var verdicts = List<Verdict>()
-  for tick in ticks {
+  for done, tick in ticks {
+    invariant state.only_followed(at_first, db, tx)
+    invariant is_true_report(at_first, db, team, ticks[..done], reason, verdicts)
+
     Proposal { number, title, precedent, .. } = tick.proposal
     governing = db.decisions_governing(user, precedent.facts)
     obstacle = obstacle_to(at_first, user, footings, team, tick.proposal)
       else obstacle_in_turn(db, user, tick, governing)
     if obstacle is none {
-      db.decide(tx, number, precedent.outcome, reason, governing, [])
+      spec between = db
+      proof state.followers_point_nowhere_new(at_first, between, tx)
+      db.follow(tx, number, precedent, reason, governing)
+      proof state.followers_add_up(at_first, between, db, tx)
     }
 
     verdicts.push(Verdict { number, title, obstacle })
   }
 
+  proof state.followers_fit_in(at_first, db, tx)
   verdicts
 }
 
@@ -136,6 +199,13 @@ fn obstacle_to(
   team: [Text],
   seen: Proposal,
 ) -> Obstacle? {
+  proved require identical(footings, db.saved_footings())
+  claim if result is none {
+    seen.is_current(db, team)
+      and db.saved_case(seen.number) is some(case)
+      and db.agrees_with(case, seen.precedent)
+  }
+
   case = db.case_if_any(user, seen.number) else return :missing
   if case.status != :open { return how_it_ended(db, user, seen.number) }
 
