@@ -129,7 +129,9 @@ pub fn State.remarks_on(self, _user: User, number: CaseNumber) -> Map<(CaseNumbe
   @remarks.all().under(number).to_map()
 }
 
-pub fn State.edits_to(self, _user: User, number: CaseNumber) -> Int {
+pub fn State.edits_to(self, _user: User, number: CaseNumber) -> Int { @edits(number) }
+
+fn State.edits(self, number: CaseNumber) -> Int {
   @remarks.all().under(number).values().count(remark => remark.content is :edited(_))
 }
 
@@ -195,6 +197,11 @@ pub fn State.routine_outcome_of(
   pointed_to: [Outcome],
   team: [Text],
 ) -> Outcome? {
+  spec facts = case.description.facts
+  proved require case.status is :open and identical(footings, @footings())
+  proved require @governing(facts) returns _ and governing == @governing(facts)
+  proved require @pointed_to(facts) returns _ and pointed_to == @pointed_to(facts)
+
   @routine_outcome(footings, case, governing, pointed_to, team)
 }
 
@@ -209,6 +216,8 @@ pub spec fn State.saved_decision(self, number: CaseNumber) -> Decision? { @decis
 pub spec fn State.saved_governing(self, facts: Facts) -> [CaseNumber] { @governing(facts) }
 
 pub spec fn State.saved_pointed_to(self, facts: Facts) -> [Outcome] { @pointed_to(facts) }
+
+pub spec fn State.saved_edits(self, number: CaseNumber) -> Int { @edits(number) }
 
 pub spec fn State.saved_footings(self) -> Footings { @footings() }
 

@@ -53,6 +53,8 @@ fn State.pointed_to(self, facts: Facts) -> List<Outcome> {
     }
   }
 
+  claim (result.size == 1) == (result.has(:approve) != result.has(:refuse))
+
   var outcomes = List<Outcome>()
   if not @is_unopposed(Precedent { outcome: :refuse, facts }) { outcomes.push(:approve) }
   if not @is_unopposed(Precedent { outcome: :approve, facts }) { outcomes.push(:refuse) }

@@ -230,7 +230,7 @@ spec fn record_is_true(before: State, after: State) -> Bool {
   }
 }
 
-spec fn State.is_consistent(self) -> Bool {
+pub spec fn State.is_consistent(self) -> Bool {
   every one: CaseNumber {
     if @decisions.row(one) is some(a) and a.overruled_by is none {
       every other: CaseNumber {

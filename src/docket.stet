@@ -43,6 +43,8 @@ fn summarize(
   number: CaseNumber,
   case: Case,
 ) -> OpenCase {
+  proved require case.status is :open and identical(footings, db.saved_footings())
+
   about = case.description
   governing = db.decisions_governing(user, about.facts)
   outcomes = db.outcomes_pointed_to(user, about.facts)

@@ -1,7 +1,7 @@
 // Closing the routine cases in one go.
 import server/backend { Request, Tx, User }
 import ../share/description { CaseNumber, Title }
-import ../share/precedent { Precedent }
+import ../share/precedent { Outcome, Precedent }
 import ../share/reais { Reais }
 import ../share/voting { Tally }
 import ./account
@@ -29,6 +29,10 @@ spec fn Proposal.is_current(self, db: State, team: [Text]) -> Bool {
     and @amount == case.description.amount
     and @precedent.facts == case.description.facts
     and @governing == db.saved_governing(case.description.facts)
+    and (every number: CaseNumber {
+      @governing.has(number) == (db.saved_decision(number)?.governs(case.description.facts) == true)
+    })
+    and @edits == db.saved_edits(@number)
 }
 
 // Returns none unless this open case is routine.
@@ -44,6 +48,12 @@ fn proposal_for(
   proved require identical(db.saved_case(number), some(case)) and case.status is :open
   claim if result is some(it) {
     it.number == number and it.is_current(db, team) and db.agrees_with(case, it.precedent)
+  }
+
+  claim every outcome: Outcome {
+    if db.is_consistent() and db.is_routine(case, outcome, team) {
+      result?.precedent.outcome == outcome
+    }
   }
 
   about = case.description
@@ -71,9 +81,30 @@ export query list(user: User, request: Request) -> Agenda {
 }
 
 fn agenda_for(db: State, user: User, team: [Text]) -> Agenda {
+  claim if succeeds {
+    every listed in result.cases { listed.proposal.is_current(db, team) }
+  }
+
+  claim every number: CaseNumber {
+    if succeeds and db.is_consistent() and db.saved_case(number) is some(case) {
+      (any outcome: Outcome { db.is_routine(case, outcome, team) })
+        == any listed in result.cases { listed.proposal.number == number }
+    }
+  }
+
   footings = db.all_footings(user)
+  open = db.open_cases(user)
   var cases = List<RoutineCase>()
-  for number, case in db.open_cases(user) {
+  for number, case in open {
+    invariant every listed in cases { listed.proposal.is_current(db, team) }
+    invariant every other: CaseNumber {
+      if db.is_consistent() and not _rest.has(other) and db.saved_case(other) is some(earlier) {
+        if (any outcome: Outcome { db.is_routine(earlier, outcome, team) }) {
+          any listed in cases { listed.proposal.number == other }
+        }
+      }
+    }
+
     proposal = proposal_for(db, user, footings, team, number, case) else continue
     cases.push(RoutineCase { proposal, tally: case.tally(), reconsiders: case.reconsiders })
   }
@@ -125,6 +156,30 @@ spec fn is_true_report(
     }
 }
 
+// Whether each tick that's up to date was closed, whatever became of the others.
+spec fn stops_none_needlessly(
+  before: State,
+  team: [Text],
+  ticks: [Tick],
+  verdicts: [Verdict],
+) -> Bool {
+  verdicts.size <= ticks.size and every i in 0..verdicts.size {
+    verdicts[i].obstacle is none or not ticks[i].is_up_to_date(before, team, ticks[..i])
+  }
+}
+
+// It has to name each of the `earlier` ticks that would govern its case.
+spec fn Tick.is_up_to_date(self, db: State, team: [Text], earlier: [Tick]) -> Bool {
+  db.is_consistent()
+    and db.saved_decision(@proposal.number) is none
+    and @proposal.is_current(db, team)
+    and every other in earlier {
+      would_govern = other.proposal.precedent.governs(@proposal.precedent.facts)
+      other.proposal.number != @proposal.number
+        and (@alongside.has(other.proposal.number) or not would_govern)
+    }
+}
+
 spec fn Tick.was_carried_out(self, before: State, after: State, team: [Text], reason: Str) -> Bool {
   @proposal.is_current(before, team)
     and before.saved_decision(@proposal.number) is none
@@ -151,6 +206,8 @@ export mutation close(
     is_true_report(old db, db, todays_team, ticks, reason, result)
   }
 
+  claim if succeeds { stops_none_needlessly(old db, todays_team, ticks, result) }
+
   state.check_may_close(tx)
 
   // Closing one routine case never makes another routine, or stops it being so.
@@ -159,11 +216,26 @@ export mutation close(
   for done, tick in ticks {
     invariant state.only_followed(at_first, db, tx)
     invariant is_true_report(at_first, db, team, ticks[..done], reason, verdicts)
+    invariant stops_none_needlessly(at_first, team, ticks, verdicts)
 
     Proposal { number, title, precedent, .. } = tick.proposal
     governing = db.decisions_governing(user, precedent.facts)
+    prove every other: CaseNumber {
+      if at_first.saved_decision(other) is none and db.saved_decision(other) is some(made) {
+        any j in 0..done {
+          ticks[j].proposal.number == other and ticks[j].proposal.precedent == made.precedent
+        }
+      }
+    }
+
     obstacle = obstacle_to(at_first, user, footings, team, tick.proposal)
       else obstacle_in_turn(db, user, tick, governing)
+    prove if tick.is_up_to_date(at_first, team, ticks[..done]) { db.saved_decision(number) is none }
+    prove if tick.is_up_to_date(at_first, team, ticks[..done]) {
+      every it in governing { tick.proposal.governing.has(it) or tick.alongside.has(it) }
+    }
+
+    prove if tick.is_up_to_date(at_first, team, ticks[..done]) { obstacle is none }
     if obstacle is none {
       spec between = db
       proof state.followers_point_nowhere_new(at_first, between, tx)
@@ -206,6 +278,8 @@ fn obstacle_to(
       and db.agrees_with(case, seen.precedent)
   }
 
+  claim if db.is_consistent() and seen.is_current(db, team) { result is none }
+
   case = db.case_if_any(user, seen.number) else return :missing
   if case.status != :open { return how_it_ended(db, user, seen.number) }
 
@@ -221,6 +295,10 @@ fn obstacle_to(
 
 // What the cases before this one have put in its way.
 fn obstacle_in_turn(db: State, user: User, tick: Tick, governing: [CaseNumber]) -> Obstacle? {
+  claim (result is none)
+    == (db.saved_decision(tick.proposal.number) is none
+      and every it in governing { tick.proposal.governing.has(it) or tick.alongside.has(it) })
+
   number = tick.proposal.number
   if db.decision(user, number) is not none { return how_it_ended(db, user, number) }
 

@@ -11,10 +11,40 @@ fn State.routine_outcome(
   pointed_to: [Outcome],
   team: [Text],
 ) -> Outcome? {
+  spec facts = case.description.facts
+  proved require case.status is :open and identical(footings, @footings())
+  proved require @governing(facts) returns _ and governing == @governing(facts)
+  proved require @pointed_to(facts) returns _ and pointed_to == @pointed_to(facts)
+  claim if result is some(outcome) {
+    @is_routine(case, outcome, team) and @agrees_with(case, Precedent { outcome, facts })
+  }
+
+  claim every outcome: Outcome {
+    if @is_consistent() and @is_routine(case, outcome, team) { result == outcome }
+  }
+
+  proof no_case_is_governed_both_ways(self, facts)
+  prove every outcome: Outcome { pointed_to.has(outcome) == @is_pointed_to(facts, outcome) }
+  prove if @is_consistent() {
+    not (@is_pointed_to(facts, :approve) and @is_pointed_to(facts, :refuse))
+  }
+
+  prove every outcome: Outcome {
+    if @is_routine(case, outcome, team) { pointed_to.has(outcome) }
+  }
+
   [outcome] = pointed_to else return none
   is_unanimous = case.tally().votes_to(outcome.opposite()) == 0
+  prove is_unanimous == every _, vote in case.votes { vote.outcome == outcome }
   most_voted = 2 * team.count(id => case.votes.has(id)) > team.size
   has_sound_one = governing.any(number => not @is_undermined(footings, number))
+  prove if most_voted {
+    any id in team { case.votes.has(id) }
+  }
+
+  prove if most_voted { case.votes.size > 0 }
+  prove @is_routine(case, outcome, team) == (is_unanimous and most_voted and has_sound_one)
+    or pointed_to.has(outcome.opposite())
   if is_unanimous and most_voted and has_sound_one { outcome } else { none }
 }
 
