@@ -21,20 +21,6 @@ pub data Proposal {
   edits: Int,
 }
 
-// Whether the case is routine, and this is just how it stands.
-spec fn Proposal.is_current(self, db: State, team: [Text]) -> Bool {
-  db.saved_case(@number) is some(case)
-    and db.is_routine(case, @precedent.outcome, team)
-    and @title == case.description.title
-    and @amount == case.description.amount
-    and @precedent.facts == case.description.facts
-    and @governing == db.saved_governing(case.description.facts)
-    and (every number: CaseNumber {
-      @governing.has(number) == (db.saved_decision(number)?.governs(case.description.facts) == true)
-    })
-    and @edits == db.saved_edits(@number)
-}
-
 // Returns none unless this open case is routine.
 fn proposal_for(
   db: State,
@@ -96,7 +82,6 @@ fn agenda_for(db: State, user: User, team: [Text]) -> Agenda {
   open = db.open_cases(user)
   var cases = List<RoutineCase>()
   for number, case in open {
-    invariant every listed in cases { listed.proposal.is_current(db, team) }
     invariant every other: CaseNumber {
       if db.is_consistent() and not _rest.has(other) and db.saved_case(other) is some(earlier) {
         if (any outcome: Outcome { db.is_routine(earlier, outcome, team) }) {
@@ -134,61 +119,7 @@ pub type Obstacle =
 // It was closed if it met no obstacle.
 pub data Verdict { number: CaseNumber, title: Text, obstacle: Obstacle? }
 
-// Whether each tick has a verdict, those that say so were closed as the manager saw them, and no
-// other case was.
-spec fn is_true_report(
-  before: State,
-  after: State,
-  team: [Text],
-  ticks: [Tick],
-  reason: Str,
-  verdicts: [Verdict],
-) -> Bool {
-  verdicts.size == ticks.size
-    and (every i in 0..ticks.size {
-      verdicts[i].number == ticks[i].proposal.number
-        and (verdicts[i].obstacle is not none
-          or ticks[i].was_carried_out(before, after, team, reason))
-    })
-    and every number: CaseNumber {
-      identical(after.saved_decision(number), before.saved_decision(number))
-        or any verdict in verdicts { verdict.number == number and verdict.obstacle is none }
-    }
-}
-
-// Whether each tick that's up to date was closed, whatever became of the others.
-spec fn stops_none_needlessly(
-  before: State,
-  team: [Text],
-  ticks: [Tick],
-  verdicts: [Verdict],
-) -> Bool {
-  verdicts.size <= ticks.size and every i in 0..verdicts.size {
-    verdicts[i].obstacle is none or not ticks[i].is_up_to_date(before, team, ticks[..i])
-  }
-}
-
-// It has to name each of the `earlier` ticks that would govern its case.
-spec fn Tick.is_up_to_date(self, db: State, team: [Text], earlier: [Tick]) -> Bool {
-  db.is_consistent()
-    and db.saved_decision(@proposal.number) is none
-    and @proposal.is_current(db, team)
-    and every other in earlier {
-      would_govern = other.proposal.precedent.governs(@proposal.precedent.facts)
-      other.proposal.number != @proposal.number
-        and (@alongside.has(other.proposal.number) or not would_govern)
-    }
-}
-
-spec fn Tick.was_carried_out(self, before: State, after: State, team: [Text], reason: Str) -> Bool {
-  @proposal.is_current(before, team)
-    and before.saved_decision(@proposal.number) is none
-    and after.saved_decision(@proposal.number) is some(made)
-    and made.precedent == @proposal.precedent
-    and made.reason == reason
-    and every cited in made.shown { @proposal.governing.has(cited) or @alongside.has(cited) }
-}
-
+// Closes each ticked case that it can, in the order given, and returns a verdict for each.
 export mutation close(
   user: User,
   edit db: State,
@@ -216,21 +147,12 @@ export mutation close(
   for done, tick in ticks {
     invariant state.only_followed(at_first, db, tx)
     invariant is_true_report(at_first, db, team, ticks[..done], reason, verdicts)
-    invariant stops_none_needlessly(at_first, team, ticks, verdicts)
 
     Proposal { number, title, precedent, .. } = tick.proposal
     governing = db.decisions_governing(user, precedent.facts)
-    prove every other: CaseNumber {
-      if at_first.saved_decision(other) is none and db.saved_decision(other) is some(made) {
-        any j in 0..done {
-          ticks[j].proposal.number == other and ticks[j].proposal.precedent == made.precedent
-        }
-      }
-    }
-
     obstacle = obstacle_to(at_first, user, footings, team, tick.proposal)
       else obstacle_in_turn(db, user, tick, governing)
-    prove if tick.is_up_to_date(at_first, team, ticks[..done]) { db.saved_decision(number) is none }
+    proof only_ticked_are_decided(at_first, db, team, ticks[..done], reason, verdicts)
     prove if tick.is_up_to_date(at_first, team, ticks[..done]) {
       every it in governing { tick.proposal.governing.has(it) or tick.alongside.has(it) }
     }
@@ -313,4 +235,94 @@ fn how_it_ended(db: State, user: User, number: CaseNumber) -> Obstacle {
 
 fn first_missing(these: [CaseNumber], others: [CaseNumber]) -> CaseNumber? {
   these.first_where(number => not others.has(number))
+}
+
+// ## For the claims above
+
+// Whether the case is routine, and this is just how it stands.
+spec fn Proposal.is_current(self, db: State, team: [Text]) -> Bool {
+  db.saved_case(@number) is some(case)
+    and db.is_routine(case, @precedent.outcome, team)
+    and @title == case.description.title
+    and @amount == case.description.amount
+    and @precedent.facts == case.description.facts
+    and @governing == db.saved_governing(case.description.facts)
+    and (every number: CaseNumber {
+      @governing.has(number) == (db.saved_decision(number)?.governs(case.description.facts) == true)
+    })
+    and @edits == db.saved_edits(@number)
+}
+
+// Whether each tick has a verdict, those that say so were closed as the manager saw them, and no
+// other case was.
+spec fn is_true_report(
+  before: State,
+  after: State,
+  team: [Text],
+  ticks: [Tick],
+  reason: Str,
+  verdicts: [Verdict],
+) -> Bool {
+  verdicts.size == ticks.size
+    and (every i in 0..ticks.size {
+      verdicts[i].number == ticks[i].proposal.number
+        and (verdicts[i].obstacle is not none
+          or ticks[i].was_carried_out(before, after, team, reason))
+    })
+    and every number: CaseNumber {
+      identical(after.saved_decision(number), before.saved_decision(number))
+        or any verdict in verdicts { verdict.number == number and verdict.obstacle is none }
+    }
+}
+
+// Whether each tick that's up to date was closed, whatever became of the others.
+spec fn stops_none_needlessly(
+  before: State,
+  team: [Text],
+  ticks: [Tick],
+  verdicts: [Verdict],
+) -> Bool {
+  verdicts.size <= ticks.size and every i in 0..verdicts.size {
+    verdicts[i].obstacle is none or not ticks[i].is_up_to_date(before, team, ticks[..i])
+  }
+}
+
+// It has to name each of the `earlier` ticks that would govern its case.
+spec fn Tick.is_up_to_date(self, db: State, team: [Text], earlier: [Tick]) -> Bool {
+  db.is_consistent()
+    and db.saved_decision(@proposal.number) is none
+    and @proposal.is_current(db, team)
+    and every other in earlier {
+      would_govern = other.proposal.precedent.governs(@proposal.precedent.facts)
+      other.proposal.number != @proposal.number
+        and (@alongside.has(other.proposal.number) or not would_govern)
+    }
+}
+
+spec fn Tick.was_carried_out(self, before: State, after: State, team: [Text], reason: Str) -> Bool {
+  @proposal.is_current(before, team)
+    and before.saved_decision(@proposal.number) is none
+    and after.saved_decision(@proposal.number) is some(made)
+    and made.precedent == @proposal.precedent
+    and made.reason == reason
+    and every cited in made.shown { @proposal.governing.has(cited) or @alongside.has(cited) }
+}
+
+proof fn only_ticked_are_decided(
+  before: State,
+  after: State,
+  team: [Text],
+  ticks: [Tick],
+  reason: Str,
+  verdicts: [Verdict],
+) {
+  claim if is_true_report(before, after, team, ticks, reason, verdicts) {
+    every number: CaseNumber {
+      if before.saved_decision(number) is none and after.saved_decision(number) is some(made) {
+        any tick in ticks {
+          tick.proposal.number == number and tick.proposal.precedent == made.precedent
+        }
+      }
+    }
+  }
 }

@@ -1,6 +1,19 @@
 // Which open cases simply follow precedent, and what closing them does.
 part of state
 
+// The rule as NOTES.md gives it. It doesn't call `routine_outcome`, so that a slip there is caught.
+pub spec fn State.is_routine(self, case: Case, outcome: Outcome, team: [Text]) -> Bool {
+  case.status is :open
+    and 2 * team.count(id => case.votes.has(id)) > team.size
+    and (every _, vote in case.votes { vote.outcome == outcome })
+    and any number: CaseNumber {
+      @decisions.row(number) is some(earlier)
+        and earlier.governs(case.description.facts)
+        and earlier.precedent.outcome == outcome
+        and not @is_undermined(@footings(), number)
+    }
+}
+
 // The outcome that an open case would be given if it's routine, and otherwise none. `pointed_to`
 // has the outcome of the decisions that govern it.
 fn State.routine_outcome(
@@ -24,14 +37,6 @@ fn State.routine_outcome(
   }
 
   proof no_case_is_governed_both_ways(self, facts)
-  prove every outcome: Outcome { pointed_to.has(outcome) == @is_pointed_to(facts, outcome) }
-  prove if @is_consistent() {
-    not (@is_pointed_to(facts, :approve) and @is_pointed_to(facts, :refuse))
-  }
-
-  prove every outcome: Outcome {
-    if @is_routine(case, outcome, team) { pointed_to.has(outcome) }
-  }
 
   [outcome] = pointed_to else return none
   is_unanimous = case.tally().votes_to(outcome.opposite()) == 0
@@ -42,7 +47,6 @@ fn State.routine_outcome(
     any id in team { case.votes.has(id) }
   }
 
-  prove if most_voted { case.votes.size > 0 }
   prove @is_routine(case, outcome, team) == (is_unanimous and most_voted and has_sound_one)
     or pointed_to.has(outcome.opposite())
   if is_unanimous and most_voted and has_sound_one { outcome } else { none }
@@ -78,6 +82,8 @@ pub fn State.follow(
   prove @decisions.row(number) is some(made) and closes_as_voted(old self, self, tx, number, made)
   prove @decisions.row(number) is some(made) and cites_in_turn(old self, self, number, made)
 }
+
+// ## What closing several comes to, from which the rules in rules.stet are proved
 
 // Whether the case is open on these facts, and its votes and what governs it are all for this
 // outcome.
@@ -152,6 +158,15 @@ pub proof fn followers_point_nowhere_new(before: State, after: State, tx: Tx) {
       after.is_pointed_to(facts, outcome) == before.is_pointed_to(facts, outcome)
     }
   }
+
+  // A decision that governed the follower had its outcome, and governs all that it does.
+  prove every number: CaseNumber {
+    if before.decisions.row(number) is none and after.decisions.row(number) is some(made) {
+      every facts: Facts {
+        if made.precedent.governs(facts) { before.is_pointed_to(facts, made.precedent.outcome) }
+      }
+    }
+  }
 }
 
 pub proof fn followers_add_up(first: State, between: State, last: State, tx: Tx) {
@@ -179,17 +194,4 @@ pub proof fn followers_fit_in(before: State, after: State, tx: Tx) {
   claim all_fit_in(before, after)
 
   followers_point_nowhere_new(before, after, tx)
-}
-
-// For other modules' claims. This doesn't call `routine_outcome`, so that a slip there is caught.
-pub spec fn State.is_routine(self, case: Case, outcome: Outcome, team: [Text]) -> Bool {
-  case.status is :open
-    and 2 * team.count(id => case.votes.has(id)) > team.size
-    and (every _, vote in case.votes { vote.outcome == outcome })
-    and any number: CaseNumber {
-      @decisions.row(number) is some(earlier)
-        and earlier.governs(case.description.facts)
-        and earlier.precedent.outcome == outcome
-        and not @is_undermined(@footings(), number)
-    }
 }
