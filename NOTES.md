@@ -131,7 +131,7 @@ A case and its reconsiderations are one credit.
   stops being routine, or a decision begins or stops governing it. The dialog says why, and so does
   the result. A vote that leaves it routine changes nothing.
 - That dialog names every decision that a case follows by its number, which opens the comparison. It
-  stays open until the result has been read, even when no case is routine any more.
+  stays open even if no case is routine any more, and its result stays until it's dismissed.
 - A case needs at least one factor, a state and an amount. An amount is typed as "12.500,00", and
   one that could be misread, such as "12.50" or "0.500", is refused.
 - Rewording a case's title or background keeps its votes. Each edit and withdrawal is noted in its

@@ -1,11 +1,12 @@
 # Consistent With Last Time
 
-A web app in which a manufacturer's state tax specialists vote on doubtful credits. A specialist describes a case by ticking the manager's factors. The app finds the earlier decisions that govern it, compares them factor by factor, and warns when the votes go against them. The manager then closes the vote, and the team either follows those decisions or overrules them by two-thirds, with more than half of the team taking part. When the law changes, anyone can have a decided credit reconsidered, and the record shows which credits an overruling has put in doubt. [NOTES.md](NOTES.md) has the rules, including those that [SPEC.md](SPEC.md) left open.
+A web app in which a manufacturer's state tax specialists vote on doubtful credits. A specialist describes a case by ticking the manager's factors. The app finds the earlier decisions that govern it, compares them factor by factor, and warns when the votes go against them. The manager then closes the vote, and the team either follows those decisions or overrules them by two-thirds, with more than half of the team taking part. Routine cases, in which most of the team has voted and every vote follows a sound decision, can be closed in one go. When the law changes, anyone can have a decided credit reconsidered, and the record shows which credits an overruling has put in doubt. [NOTES.md](NOTES.md) has the rules, including those that [SPEC.md](SPEC.md) left open.
 
 ## Limits
 - There's no quota. Colleagues are invited, and any of them can add as many cases and comments as the server holds.
 - A manager controls who is on the team, and so the size of the quorum. One who disables colleagues or invites more addresses can change what an overruling needs.
-- A credit stops being in doubt once a reconsideration of it is decided, even on one vote that only follows the undermined decision. Only an overruling needs a quorum.
+- A credit stops being in doubt once a reconsideration of it is decided. From the case's own screen, that can be on one vote that only follows the undermined decision, since only an overruling needs a quorum there.
+- A confirmation of routine cases has to fit in the server's 2 MB for a request. That's about 300 cases if 1,000 decisions govern each. A larger one is refused whole, and the manager has to untick some.
 - Names can still look alike, as when one has a Cyrillic "а" in place of a Latin one.
 
 ## Starting it
@@ -24,7 +25,7 @@ These hold for every mutation, including any that's added later (src/rules.stet)
 - No decision is newly overruled unless more than half of the team took part, and the two-thirds stands without any vote to overrule that predates a governing decision. A vote predates one that wasn't on its voter's screen.
 - No two standing decisions contradict each other, so no case is governed both ways.
 - A decision's basis is true of its votes and of what governed it, as NOTES.md defines each of the five. Breaking a tie takes a reason.
-- A decision cites every decision that governed its case, and no other. If it's an overruling, it ended just those, and otherwise it went their way and ended none.
+- A decision cites every decision that governed its case, and no other. That includes one that was closed just before it in the same go, which is only allowed if both are "Followed precedent". If it's an overruling, it ended just those, and otherwise it went their way and ended none.
 - A vote is only closed by a manager, in their own name.
 - A decision has its case's facts and votes, and at least one vote. It begins as standing, and never changes, except to be marked as overruled by a new decision that contradicts it.
 - Nobody casts or changes another's vote, except that changing a case's factors, state or amount clears them all. Only its author or a manager can edit or withdraw a case, and a closed one never changes.
@@ -34,10 +35,13 @@ These hold for every mutation, including any that's added later (src/rules.stet)
 - A reconsideration is of a decided case, and always has that one's state, amount and factors. A decision has at most one that wasn't withdrawn, so no credit has two open cases, and no decision is replaced twice.
 - An overruling puts no credit in doubt that isn't on the list that's saved with it. Working out which decisions are undermined is only tested.
 
-These are proved of what passes between a screen and the server (src/cases.stet, src/votes.stet, src/closing.stet and src/decisions.stet).
+These are proved of what passes between a screen and the server (src/cases.stet, src/votes.stet, src/closing.stet, src/routine.stet and src/decisions.stet).
 - An open case's screen is sent just the decisions that govern it, each with the outcome and the factors that are on record, and those are the ones that it's given to report back. Their titles, votes and reasons, and whether they're undermined, are only tested. It's also sent the title and amount of just those credits that it's given to report as being put in doubt.
 - A vote is accepted exactly when the case is open, and its voter's screen reports the case and its governing decisions as they now are. So it's refused if the facts have changed since they saw them.
 - A close is refused on the same terms, and a decision records the facts, the governing decisions and the list of credits that the manager's screen reported. So no overruling puts a credit in doubt that the screen didn't report. A manager who is up to date can close in any way that their screen offers, given a reason if that way needs one.
+- The dialog for routine cases is sent just the cases that are routine, each with its title, amount, factors, outcome and the numbers of all that governs it. Their order, their votes, what they reconsider and the earlier decisions' comparisons are only tested.
+- Only a manager can close routine cases in one go. A case is only closed if it was ticked, is routine at that moment, and still has the title, amount, factors, governing decisions and count of edits that the screen reported. It's then "Followed precedent", in that manager's name, with their reason and its own votes, and cites nothing that the screen didn't report. No other case or decision changes.
+- Each tick gets an answer, which only says "closed" if that confirmation closed its case, and no case is closed without one that says so. A tick that's up to date, and names the earlier ones that will govern its case, is closed whatever becomes of the rest. The reason that's given for leaving a case open is only tested.
 - The Decisions screen is sent each closed case exactly once, with the amount and outcome that are on record. A decision is sent as replaced exactly when a reconsideration of it has been decided. That the totals add up just those that weren't replaced is only tested.
 - No other mutation can call the functions that add a vote or a decision.
 
@@ -48,10 +52,11 @@ These are proved of the functions in share/.
 - Putting a case's factors in order neither adds one nor drops one.
 
 ### Where the proofs stop
-- **At the page.** The server only knows what a screen reports. That the page draws all of it, and reports nothing that it hasn't drawn, is only tested.
-- **At rows that were already saved.** The rules are about changes, so they say nothing of rows from another release or a backup. The exception is that standing decisions agree. A start checks that, and it's proved that any rows which pass the check do agree. But the store only runs it if another build may have saved the rows, and an operator can skip it in an emergency. The proofs that no case is governed both ways, and that an overruling ended all that it cites, rest on it.
+- **At the page.** The server only knows what a screen reports. That the page draws all of it, and reports nothing that it hasn't drawn, is only tested. So is that a routine case loses its tick when it changes, and is then named in the result.
+- **At rows that were already saved.** The rules are about changes, so they say nothing of rows from another release or a backup. The exception is that standing decisions agree. A start checks that, and it's proved that any rows which pass the check do agree. But the store only runs it if another build may have saved the rows, and an operator can skip it in an emergency. The proofs that no case is governed both ways, that an overruling ended all that it cites, and that every routine case is listed and can be closed, rest on it.
 - **At what counts as the same name.** The rule about names takes that from src/names.stet, which is only tested. It judges a name as it's given, so two people who already had one name keep it.
-- **At what's undermined.** The rule about an overruling's list takes that from src/doubt.stet, as the screens do. That it agrees with NOTES.md, that it names the right overruling, and that the list has no credit too many are tested against a plain model.
+- **At what's undermined.** The rule about an overruling's list and the claims about routine cases take that from src/doubt.stet, as the screens do. That it agrees with NOTES.md, that it names the right overruling, and that the list has no credit too many are tested against a plain model.
+- **At counting edits.** A routine case's edits are counted from the notes in its discussion. That each edit leaves one, even if it only rewords the background, is only tested.
 - **At the state module.** Code that's added to src/state.stet or its parts could write a vote or a decision without looking at a screen. The rules in src/rules.stet would still hold.
 - **At counting who took part.** It's proved that the count never lets an overruling through too soon. That it never keeps a case waiting too long is only tested, and so is that a screen is worked out from today's team.
 - **At Stet's libraries.** The proofs trust the store, and that the accounts give the right user, role and team. They say nothing of a call that panics, or whose save fails.
@@ -60,21 +65,22 @@ These are proved of the functions in share/.
 Each change is also checked against the rules in src/rules.stet, and saves nothing if it breaks one. Two of those are only checked, and aren't proved: that each unused invitation's sender is an active manager, and that its sender isn't forgotten while it can be used. A release doesn't start on saved decisions that contradict each other.
 
 ## What's only tested
-- Everything that the page shows, including the warnings, why a case is waiting, the closing dialog, the near misses, "Followed by", the links between a credit's cases, the totals, the marks and the filter for doubt, and the spreadsheet. That includes how retired factors are numbered, and that long names stay in their space.
+- Everything that the page shows, including the warnings, why a case is waiting, the closing dialog, the button and dialog for routine cases, the near misses, "Followed by", the links between a credit's cases, the totals, the marks and the filter for doubt, and the spreadsheet. That includes how retired factors are numbered, and that long names stay in their space.
 - That a visitor, or someone whose account is disabled, sees nothing and changes nothing, and that only a manager sees email addresses, invites people and gives roles.
 - That an account takes an invitation, and that a mailed link works once, for its own person and for a limited time. That ending an invitation ends its link, and that every invitation is saved with its sender.
 - That a reconsideration needs grounds, that a refused one names the case that's in the way, and that decisions which the last release saved can be in doubt.
 - That a valid case, reconsideration, edit, comment or factor is accepted and saved as it was typed, that an edit or a withdrawal from a screen that's out of date is refused, and that no two factors in use share a name.
 - That names which differ only in case, spacing or invisible characters count as the same, and that the form's search finds what a case with its ticks would.
-- Races, lost replies, crashes and restarts, random histories against a plain model, and 1,000 decisions in the built server.
+- Races, lost replies, crashes and restarts, random histories against a plain model, and 1,000 decisions in the built server, with 200 routine cases closed at once.
 
 ## Where things are
-Start with share/precedent.stet and share/voting.stet, which are the spec's rules as plain functions. src/state.stet has the saved data, src/case_law.stet makes a decision, src/credits.stet follows a credit's cases, src/doubt.stet works out what's undermined, and src/access.stet says who may do what. The other files in src/ export what the screens in site/src/ call.
+Start with share/precedent.stet and share/voting.stet, which are the spec's rules as plain functions. src/state.stet has the saved data, src/case_law.stet makes a decision, src/credits.stet follows a credit's cases, src/doubt.stet works out what's undermined, src/routine_law.stet says which cases are routine, and src/access.stet says who may do what. The other files in src/ export what the screens in site/src/ call.
 
 Both tables are Stet's data_table, and the dialogs, menus and toasts are its widgets. These parts might have fitted, and were left:
 - MultiSelect, because a specialist should read every factor and its guidance before ticking, and a search hides most of them. The 27 states fit in a plain select.
 - diff_view, because it compares texts, and can't say which way a factor points.
-- data_table for the credits in the closing dialog, because that's a plain list, which mustn't hide a row behind a page or a filter.
+- data_table for the credits in the closing dialog and for the routine cases, because those are plain lists, which mustn't hide a row behind a page or a filter. A routine case also opens out into a comparison.
+- toasts for the result of closing routine cases, because it has to stay until it's been read.
 - sortable, because a factor's place in the list means nothing.
 
 ## Putting it online
