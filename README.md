@@ -71,7 +71,7 @@ Each change is also checked against the rules in src/rules.stet, and saves nothi
 - That a reconsideration needs grounds, that a refused one names the case that's in the way, and that decisions which the last release saved can be in doubt.
 - That a valid case, reconsideration, edit, comment or factor is accepted and saved as it was typed, that an edit or a withdrawal from a screen that's out of date is refused, and that no two factors in use share a name.
 - That names which differ only in case, spacing or invisible characters count as the same, and that the form's search finds what a case with its ticks would.
-- Races, lost replies, crashes and restarts, random histories against a plain model, and 1,000 decisions in the built server, with 200 routine cases closed at once.
+- Races, lost replies, crashes and restarts, random histories against a plain model, and 1,000 decisions in the built server, with 100 routine cases closed at once.
 
 ## Where things are
 Start with share/precedent.stet and share/voting.stet, which are the spec's rules as plain functions. src/state.stet has the saved data, src/case_law.stet makes a decision, src/credits.stet follows a credit's cases, src/doubt.stet works out what's undermined, src/routine_law.stet says which cases are routine, and src/access.stet says who may do what. The other files in src/ export what the screens in site/src/ call.

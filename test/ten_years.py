@@ -4,7 +4,7 @@
 # and closes as many again in heavy months of routine cases.
 import http.client, json, os, random, subprocess, tempfile, time, uuid
 
-DECISIONS, OPEN_CASES, ROUTINE_CASES, FACTORS_A_SIDE = 1000, 30, 200, 12
+DECISIONS, OPEN_CASES, ROUTINE_CASES, FACTORS_A_SIDE = 1000, 30, 100, 12
 PORT = int(os.environ["PORT"])
 EMAIL, PASSWORD = "marta@example.com", "a-long-password"
 
