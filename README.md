@@ -20,46 +20,78 @@ Open http://127.0.0.1:8081 and sign in. That account is the first manager. Put y
     stet test --scripts     # runs the tests, and those that start the built server
 
 ## What's proved
-These hold for every mutation, including any that's added later (src/rules.stet).
-- No case is decided against a standing decision that governs it, unless at least two-thirds of its votes agree and a reason is given. No case is decided against two-thirds of its votes, and where none governs, none is decided against its majority.
-- No decision is newly overruled unless more than half of the team took part, and the two-thirds stands without any vote to overrule that predates a governing decision. A vote predates one that wasn't on its voter's screen.
+The proofs are about the server. What the page shows and sends is only tested, and [the other gaps](#where-the-proofs-stop) are listed below.
+
+### Of every change to the saved data
+These hold for any feature that's added later, too (src/rules.stet).
+
+Deciding a case:
+- Only a manager closes a vote, in their own name. The decision has its case's facts and votes, and at least one vote.
+- No case is decided against two-thirds of its votes. Where no decision governs it, it isn't decided against its majority.
+- Going against a standing decision that governs the case takes two-thirds of the votes, and a reason.
+- It also takes votes from more than half of the team. A vote to overrule is early if one of the governing decisions wasn't on its voter's screen. Early votes don't count toward that half, and the two-thirds has to hold without them.
+- A decision's basis, such as "By majority", is true of its votes and of what governed it, as NOTES.md defines each one. Breaking a tie takes a reason.
+
+The record:
 - No two standing decisions contradict each other, so no case is governed both ways.
-- A decision's basis is true of its votes and of what governed it, as NOTES.md defines each of the five. Breaking a tie takes a reason.
-- A decision cites every decision that governed its case, and no other. That includes one that was closed just before it in the same go, which is only allowed if both are "Followed precedent". If it's an overruling, it ended just those, and otherwise it went their way and ended none.
-- A vote is only closed by a manager, in their own name.
-- A decision has its case's facts and votes, and at least one vote. It begins as standing, and never changes, except to be marked as overruled by a new decision that contradicts it.
-- Nobody casts or changes another's vote, except that changing a case's factors, state or amount clears them all. Only its author or a manager can edit or withdraw a case, and a closed one never changes.
+- A decision cites every decision that governed its case, and no other. An overruling ends just those that it cites. Any other decision goes their way, and ends none.
+- When several cases are closed in one go, one can only govern a later one if both are "Followed precedent". The later one then cites it.
+- A decision begins as standing. It never changes, except to be marked as overruled by a new one that contradicts it.
+- An overruling puts no credit in doubt that isn't on the list that's saved with it.
+- A reconsideration is of a decided case, and always has that one's state, amount and factors.
+- A decision has at most one reconsideration that wasn't withdrawn. So no credit has two open cases, and no decision is replaced twice.
+
+Who may change what:
+- Nobody casts or changes another's vote. Changing a case's factors, state or amount clears all of its votes.
+- Only its author or a manager can edit or withdraw a case, and a closed one never changes.
 - A specialist never removes a colleague's vote, changes the case under it, or withdraws that case.
-- A case or a comment stays in the name of whoever wrote it, only a manager can set someone else's name, and nobody is given one that a colleague has.
-- Only a manager changes the factors, and none changes sides or is deleted. A case has at least one, each on its own side, and never gains one that's retired, unless it's a reconsideration that copies it.
-- A reconsideration is of a decided case, and always has that one's state, amount and factors. A decision has at most one that wasn't withdrawn, so no credit has two open cases, and no decision is replaced twice.
-- An overruling puts no credit in doubt that isn't on the list that's saved with it. Working out which decisions are undermined is only tested.
+- A case or a comment stays in the name of whoever wrote it.
+- Only a manager can set someone else's name, and nobody is given one that a colleague has.
+- Only a manager changes the factors, and none changes sides or is deleted.
+- A case has at least one factor, each on its own side. It never gains a retired one, though a reconsideration may copy one.
 
-These are proved of what passes between a screen and the server (src/cases.stet, src/votes.stet, src/closing.stet, src/routine.stet and src/decisions.stet).
-- An open case's screen is sent just the decisions that govern it, each with the outcome and the factors that are on record, and those are the ones that it's given to report back. Their titles, votes and reasons, and whether they're undermined, are only tested. It's also sent the title and amount of just those credits that it's given to report as being put in doubt.
-- A vote is accepted exactly when the case is open, and its voter's screen reports the case and its governing decisions as they now are. So it's refused if the facts have changed since they saw them.
-- A close is refused on the same terms, and a decision records the facts, the governing decisions and the list of credits that the manager's screen reported. So no overruling puts a credit in doubt that the screen didn't report. A manager who is up to date can close in any way that their screen offers, given a reason if that way needs one.
-- The dialog for routine cases is sent just the cases that are routine, each with its title, amount, factors, outcome and the numbers of all that governs it. Their order, their votes, what they reconsider and the earlier decisions' comparisons are only tested.
-- Only a manager can close routine cases in one go. A case is only closed if it was ticked, is routine at that moment, and still has the title, amount, factors, governing decisions and count of edits that the screen reported. It's then "Followed precedent", in that manager's name, with their reason and its own votes, and cites nothing that the screen didn't report. No other case or decision changes.
-- Each tick gets an answer, which only says "closed" if that confirmation closed its case, and no case is closed without one that says so. A tick that's up to date, and names the earlier ones that will govern its case, is closed whatever becomes of the rest. The reason that's given for leaving a case open is only tested.
-- The Decisions screen is sent each closed case exactly once, with the amount and outcome that are on record. A decision is sent as replaced exactly when a reconsideration of it has been decided. That the totals add up just those that weren't replaced is only tested.
-- No other mutation can call the functions that add a vote or a decision.
+### Of what a screen is sent, and what it sends back
+With a vote or a close, the page reports what it had on its screen, and the server checks that report. The three ways below are the only ones that add a vote or a decision (src/main.stet).
 
-These are proved of the functions in share/.
-- A decision governs exactly the cases that the spec says. A comparison has a factor that sets the case apart exactly when the decision doesn't govern it.
-- A decision governs every case that one which followed it does.
-- Two-thirds of the votes are always enough to overrule, if more than half of the team took part and the two-thirds stands without the early votes. A case with a vote has an outcome that's allowed unless it's waiting for those, and has two only in a tie that no decision governs.
+Voting (src/cases.stet and src/votes.stet):
+- An open case's screen is sent just the decisions that govern it, each with its true outcome and factors. Those are the ones that it's given to report.
+- A vote is accepted exactly when the case is open, and the screen reports the case and its governing decisions as they now are.
+
+Closing one case (src/closing.stet):
+- A close is refused unless the screen reports the case and its governing decisions as they now are. The decision records what was reported.
+- No overruling puts a credit in doubt that the screen didn't report. The screen is sent the title and amount of each credit that it's given to report.
+- A manager whose screen is up to date can close in any way that it offers, with a reason if that way needs one.
+
+Closing routine cases in one go (src/routine.stet):
+- The dialog is sent every routine case and no other, each with its true title, amount, factors and outcome, and the numbers of all that governs it.
+- Only a manager can close cases this way, and only those that were sent as ticked and are routine at that moment. No other case or decision changes.
+- A case is left open unless its title, amount, factors, governing decisions and count of edits are as the screen reported.
+- Each is closed as "Followed precedent", in that manager's name, with their reason and its own votes. It cites nothing that the screen didn't report.
+- A ticked routine case is closed whatever happens to the rest, if the screen reported it correctly and named any earlier ones in the same go that will govern it.
+- The server's reply says truly, for each tick that it was sent, whether this confirmation closed the case. Showing that reply to the manager is only tested, and so is the reason that it gives for leaving a case open.
+
+The record of decisions (src/decisions.stet):
+- The Decisions screen is sent each closed case exactly once, with its true amount and outcome. A decision is sent as replaced exactly when a reconsideration of it has been decided. Adding up the totals is only tested.
+
+### Of the rules themselves
+These are about the functions in share/.
+- A standing decision governs exactly the cases that the spec says.
+- A comparison has a factor that sets the case apart exactly when, by those factors, the decision doesn't govern it.
+- For as long as a decision stands, it governs every case that its followers do.
+- Two-thirds of the votes are always enough to overrule, if more than half of the team took part and the two-thirds holds without the early votes.
+- A case that has a vote can be closed, unless it's an overruling that's waiting for those two things. The manager only has a choice of outcome in a tie that no decision governs.
 - Putting a case's factors in order neither adds one nor drops one.
 
 ### Where the proofs stop
-- **At the page.** The server only knows what a screen reports. That the page draws all of it, and reports nothing that it hasn't drawn, is only tested. So is that a routine case loses its tick when it changes, and is then named in the result.
-- **At rows that were already saved.** The rules are about changes, so they say nothing of rows from another release or a backup. The exception is that standing decisions agree. A start checks that, and it's proved that any rows which pass the check do agree. But the store only runs it if another build may have saved the rows, and an operator can skip it in an emergency. The proofs that no case is governed both ways, that an overruling ended all that it cites, and that every routine case is listed and can be closed, rest on it.
-- **At what counts as the same name.** The rule about names takes that from src/names.stet, which is only tested. It judges a name as it's given, so two people who already had one name keep it.
-- **At what's undermined.** The rule about an overruling's list and the claims about routine cases take that from src/doubt.stet, as the screens do. That it agrees with NOTES.md, that it names the right overruling, and that the list has no credit too many are tested against a plain model.
-- **At counting edits.** A routine case's edits are counted from the notes in its discussion. That each edit leaves one, even if it only rewords the background, is only tested.
-- **At the state module.** Code that's added to src/state.stet or its parts could write a vote or a decision without looking at a screen. The rules in src/rules.stet would still hold.
+- **At the page.** The server only knows what a screen reports. It's only tested that the page draws all of it, reports nothing that it hasn't drawn, and takes a routine case's tick away when the case changes. [REVIEWS.md](REVIEWS.md) has bugs that were found there.
+- **At the rest of what a screen is sent.** Anything that isn't named above is only tested, such as an earlier decision's title, votes and reason. So are the routine cases' order, votes and comparisons, and what they reconsider.
+- **At what's undermined.** Which decisions are sound, and so which credits are in doubt and which cases are routine, comes from src/doubt.stet. The proofs take its word. It's tested against a plain model of NOTES.md, as is that it names the right overruling, and that an overruling's list has no credit too many.
 - **At counting who took part.** It's proved that the count never lets an overruling through too soon. That it never keeps a case waiting too long is only tested, and so is that a screen is worked out from today's team.
-- **At Stet's libraries.** The proofs trust the store, and that the accounts give the right user, role and team. They say nothing of a call that panics, or whose save fails.
+- **At counting edits.** A routine case's edits are counted from the notes in its discussion. That each edit leaves one, even if it only rewords the background, is only tested.
+- **At what counts as the same name.** That comes from src/names.stet, which is only tested. A name is checked when it's given, so two people who already had the same one keep it.
+- **At data that was already saved.** The rules are about changes, so they say nothing of data from another release or a backup. The exception is that standing decisions agree, which a start checks, by a check that's proved right. The store only runs it if another build may have saved the data, and an operator can skip it in an emergency. Three proofs rest on it: that no case is governed both ways, that an overruling ends all that it cites, and that every routine case is listed and can be closed.
+- **At the state module.** Code that's added to src/state.stet or its parts could write a vote or a decision without looking at a screen. The rules about every change would still hold.
+- **At Stet's libraries.** The proofs trust the store, and that the accounts give the right user, role and team. They say nothing of a call that doesn't arrive, is too large, panics or fails to save.
 
 ## What's checked at run time
 Each change is also checked against the rules in src/rules.stet, and saves nothing if it breaks one. Two of those are only checked, and aren't proved: that each unused invitation's sender is an active manager, and that its sender isn't forgotten while it can be used. A release doesn't start on saved decisions that contradict each other.
@@ -71,7 +103,7 @@ Each change is also checked against the rules in src/rules.stet, and saves nothi
 - That a reconsideration needs grounds, that a refused one names the case that's in the way, and that decisions which the last release saved can be in doubt.
 - That a valid case, reconsideration, edit, comment or factor is accepted and saved as it was typed, that an edit or a withdrawal from a screen that's out of date is refused, and that no two factors in use share a name.
 - That names which differ only in case, spacing or invisible characters count as the same, and that the form's search finds what a case with its ticks would.
-- Races, lost replies, crashes and restarts, random histories against a plain model, and 1,000 decisions in the built server, with 100 routine cases closed at once.
+- Races, lost replies, crashes and restarts, random histories against a plain model, and 1,000 decisions in the built server, with 100 routine cases closed at once. That last test doesn't use the page.
 
 ## Where things are
 Start with share/precedent.stet and share/voting.stet, which are the spec's rules as plain functions. src/state.stet has the saved data, src/case_law.stet makes a decision, src/credits.stet follows a credit's cases, src/doubt.stet works out what's undermined, src/routine_law.stet says which cases are routine, and src/access.stet says who may do what. The other files in src/ export what the screens in site/src/ call.
