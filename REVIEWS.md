@@ -67,3 +67,49 @@ The first three are under Limits in README.md. I tried each.
   say that a decision is being reconsidered. Should it?
 
 I couldn't reach the 2 MB limit on a confirmation from the page, because bug 1 comes first.
+
+## 2027-01-09, of c5c7861
+
+This looked where the review above didn't. It found no new bug, only another way into bug 2. The code
+hasn't changed, so those three bugs still stand.
+
+### What I tried
+- An upgrade from data that the first release saved, going back to that release, a journal that was cut
+  short, two servers on one folder, and ADMIN_EMAIL naming a disabled, invited or existing person.
+- Invitations through a relay that was slow, refused an address or was down across a kill, one link
+  used four times at once, and dismissing the sender of an invitee who was disabled.
+- The screens that the server draws, as a visitor, a specialist and someone who is disabled, and a
+  vote taken back from another site.
+- In scenes, a tie that another manager broke first, one person voting from two devices, an edit under
+  a withdrawal or another edit, and half-filled forms through Back, a reload and a retired factor.
+- In Chromium, a case's screen, its closing dialog, the new case form and the table under 1,000
+  decisions. Each step took under a second, but for one stall of 12 s that I couldn't repeat.
+- In Chromium, Portuguese and other time zones, the largest amounts, markup in a title, odd addresses,
+  Back after signing out, changing a name and a password, and random steps by three people.
+- I couldn't try out/backup or the Dockerfile, since `stet deploy docker` needs a tool that I lacked.
+
+### More on bug 2: a reload loses the result too
+- *Input:* the ticket's history, in a scene. Marta opens the dialog, and her requests then take 3 s to
+  arrive. Duda changes her vote on #3 to refuse. Marta confirms, and reloads while she's waiting.
+- *Right answer:* she's told that #4 and #5 were closed, and that #3 wasn't, since "Every ticked case is
+  either closed, or named to the manager as not closed."
+- *What it did:* #4 and #5 were closed, and nothing named #3 as not closed. This is milder than Back,
+  since she's told "Your last change may not have been saved before you left. Please check.", and #3
+  is on the list in front of her.
+
+### For the owner to decide
+I tried each. NOTES.md or README.md names the gaps behind the second and the last.
+- **Enter on a tick closes every ticked case.** In the dialog for routine cases, the first Tab goes to
+  the first case's box. Pressing Enter there, as someone might to untick it, closed all three cases for
+  good, that one included. Forms usually work that way. Should this one need its button?
+- **An invitation from before senders were saved lets a dismissed manager back in.** On the first
+  release, Rui invited a second address of his as a manager. After the upgrade, Marta disabled him. He
+  used the link, signed in as a manager, and enabled his own account again. It only works for a week
+  from the invitation. Should an upgrade end such invitations, or README.md say to delete them?
+- **A manager isn't told that an invitation couldn't be mailed.** The relay refused one address, and
+  couldn't take "joão@example.com". The server gave up on both and logged it, but People listed them as
+  invited, like one that was sent. Should it say so?
+- **One specialist can make the first screen unusable, and it's slow to put right.** With 1,000
+  decisions that govern them, a script opened 10,000 cases in about 10 s. The list of open cases then
+  took the server 11 s, and was 41 MB. Cases can only be withdrawn one at a time, and comments can't be
+  removed at all. Should there be a quota?
