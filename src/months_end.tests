@@ -278,3 +278,27 @@ test "the manager is told what was closed even if the first reply is lost" {
       == ["Closed 3 of 3 cases", as_followed, "#3 Gloves", "#4 Bricks", "#5 Diesel"]
   })
 }
+
+// ## Only the button confirms
+
+// As at month's end, but all six have voted on #4 too.
+pub fn six_all_agreed() -> Six {
+  six = six_at_months_end()
+  six.all_vote(4, :approve)
+  six
+}
+
+test "Enter on a tick closes nothing, and Enter on the button closes the ticked cases" {
+  play(() => {
+    six = six_all_agreed()
+    tab = open_dialog(six.marta, 3)
+    tab.press_in("#3 Gloves", "enter")
+    wait(5s)
+    expect routine_numbers(six.marta) == [3, 4, 5]
+    expect ["#3 Gloves", "#4 Bricks", "#5 Diesel"].all(label => tab.is_checked(label))
+
+    tab.press_in(confirm, "enter")
+    expect result(tab)
+      == ["Closed 3 of 3 cases", as_followed, "#3 Gloves", "#4 Bricks", "#5 Diesel"]
+  })
+}
