@@ -302,3 +302,30 @@ test "Enter on a tick closes nothing, and Enter on the button closes the ticked 
       == ["Closed 3 of 3 cases", as_followed, "#3 Gloves", "#4 Bricks", "#5 Diesel"]
   })
 }
+
+// Tab finds the controls, so this tries any that are added later too.
+test "a key confirms on the button, and on no other control in the dialog" {
+  set_time_limit(2m)
+  key = each("enter", "space", "shift+enter", "ctrl+enter")
+  play(() => {
+    six = six_all_agreed()
+    six.all_vote(six.open("Mittens", [used_up, report], 1), :approve)
+    tab = open_dialog(six.marta, 4)
+    for tabs in 0..50 {
+      tab.click("Compare #5 with #2")
+      tab.focus("#3 Gloves")
+      for _ in 0..tabs { tab.press("tab") }
+      if tab.is_focused(confirm) { break }
+
+      tab.press(key)
+      wait(1s)
+      expect routine_numbers(six.marta) == [3, 4, 5, 6]
+      tab.visit("/")
+      tab.click("Close routine cases (4)")
+    }
+
+    expect tab.is_focused(confirm)
+    tab.press(if key == "space" { key } else { "enter" })
+    expect tab.is_visible("Closed 4 of 4 cases")
+  })
+}
