@@ -2,54 +2,10 @@
 # Gives the built server ten years of decisions, restarts it, and checks that the screens'
 # queries still answer promptly and in full. Then it overrules as many decisions as one case can,
 # and closes as many again in heavy months of routine cases.
-import http.client, json, os, random, subprocess, tempfile, time, uuid
+import random, tempfile
+from built_server import running
 
 DECISIONS, OPEN_CASES, ROUTINE_CASES, FACTORS_A_SIDE = 1000, 30, 100, 12
-PORT = int(os.environ["PORT"])
-EMAIL, PASSWORD = "marta@example.com", "a-long-password"
-
-
-def start(data):
-    settings = {"DATA": data, "ADMIN_EMAIL": EMAIL, "ADMIN_PASSWORD": PASSWORD}
-    server = subprocess.Popen(
-        [os.environ["PROGRAM"]], env=os.environ | settings,
-        stdout=subprocess.DEVNULL, stderr=subprocess.DEVNULL,
-    )
-    for _ in range(600):
-        try:
-            http.client.HTTPConnection("127.0.0.1", PORT).connect()
-            return server
-        except OSError:
-            time.sleep(0.1)
-    server.kill()
-    raise SystemExit("the server didn't start")
-
-
-class Manager:
-    def __init__(self):
-        self.connection = http.client.HTTPConnection("127.0.0.1", PORT, timeout=60)
-        self.cookie = ""
-        self.call("account/sign_in", email=EMAIL, password=PASSWORD)
-
-    def call(self, export, **arguments):
-        headers = {
-            "Content-Type": "application/json", "Cookie": self.cookie,
-            "Origin": f"http://127.0.0.1:{PORT}", "Idempotency-Key": str(uuid.uuid4()),
-        }
-        self.connection.request("POST", f"/_calls/{export}", json.dumps(arguments), headers)
-        reply = self.connection.getresponse()
-        body = reply.read()
-        assert reply.status == 200, (export, reply.status, body)
-        self.cookie = (reply.getheader("Set-Cookie") or self.cookie).split(";")[0]
-        return json.loads(body)
-
-    def timed(self, export, **arguments):
-        began = time.monotonic()
-        result = self.call(export, **arguments)
-        seconds = time.monotonic() - began
-        print(f"{export}: {seconds * 1000:.0f} ms")
-        assert seconds < 5, "too slow to use"
-        return result
 
 
 def open_case(marta):
@@ -133,9 +89,5 @@ with tempfile.TemporaryDirectory() as folder:
     for step, data in [
         (fill, "varied"), (read_back, "varied"), (overrule_everything, "alike"), (close_routine, "routine"),
     ]:
-        server = start(f"{folder}/{data}")
-        try:
-            step(Manager())
-        finally:
-            server.terminate()
-            server.wait()
+        with running(f"{folder}/{data}") as marta:
+            step(marta)
