@@ -1,0 +1,68 @@
+#!/usr/bin/env python3
+# Closes routine cases through the page, in Chromium, when 1,000 decisions govern each of them.
+import contextlib, tempfile, time
+import chromium
+from built_server import PORT, running
+
+FACTS = {"favorable": [1], "unfavorable": []}
+TYPED = {"title": "Oil", "uf": "sp", "amount": "1.000,00", "summary": "", "facts": FACTS}
+
+
+def add_routine_cases(marta, count, decided):
+    for _ in range(count):
+        number = marta.call("cases/open", typed=TYPED)
+        ballot = {"number": number, "description": TYPED, "governing": list(range(1, decided + 1))}
+        marta.call("votes/cast", seen=ballot, outcome="approve", reason="")
+
+
+def approve_in_order(marta, count):
+    add_routine_cases(marta, 1, decided=0)
+    marta.call("closing/close", seen=marta.call("cases/one", number=1)["review"], outcome="approve", reason="")
+    for decided in range(1, count, 100):
+        add_routine_cases(marta, min(100, count - decided), decided)
+        proposals = [case["proposal"] for case in marta.call("routine/list")["cases"]]
+        ticks = [{"proposal": it, "alongside": list(range(decided + 1, it["number"]))} for it in proposals]
+        marta.call("routine/close", ticks=ticks, reason="")
+
+
+@contextlib.contextmanager
+def promptly(step):
+    began = time.monotonic()
+    yield
+    seconds = time.monotonic() - began
+    print(f"{step}: {seconds * 1000:.0f} ms")
+    assert seconds < 5, f"{step} is too slow to use"
+
+
+# Marta is the whole team, and every case has just Used up. This gives her tab, with the dialog open.
+@contextlib.contextmanager
+def dialog_for(decisions, cases):
+    print(f"{cases} routine cases under {decisions} decisions")
+    with tempfile.TemporaryDirectory() as folder, running(f"{folder}/data") as marta:
+        marta.call("factors/add", side="favorable", wording={"name": "Used up", "guidance": ""})
+        approve_in_order(marta, decisions)
+        add_routine_cases(marta, cases, decisions)
+        with chromium.Tab(f"http://127.0.0.1:{PORT}/", marta.cookie) as tab:
+            tab.wait_for("button", f"Close routine cases ({cases})")
+            time.sleep(2)  # for the page's script to take over
+            with promptly("opening the dialog"):
+                tab.click("button", f"Close routine cases ({cases})")
+                tab.wait_for(".routine label", f"#{decisions + cases} {TYPED['title']}")
+            yield marta, tab
+
+
+def confirm(tab, cases):
+    with promptly("confirming"):
+        tab.click("button", "Close the ticked cases")
+        tab.wait_for("dialog h2", f"Closed {cases} of {cases} cases")
+
+
+def close_fifty():
+    with dialog_for(decisions=1000, cases=50) as (marta, tab):
+        confirm(tab, 50)
+        assert len(marta.call("cases/one", number=1050)["findings"]["governing"]) == 1049
+
+
+if __name__ == "__main__":
+    chromium.skip_if_missing()
+    close_fifty()
