@@ -1,5 +1,6 @@
 #!/usr/bin/env python3
-# Closes routine cases through the page, in Chromium, when 1,000 decisions govern each of them.
+# Closes routine cases through the page, in Chromium, and times it. The dialog grows with both the
+# history and the list, so this tries each. slow/at_the_limit.py has both at their largest.
 import contextlib, tempfile, time
 import chromium
 from built_server import PORT, running
@@ -63,6 +64,14 @@ def close_fifty():
         assert len(marta.call("cases/one", number=1050)["findings"]["governing"]) == 1049
 
 
+def close_all(decisions, cases):
+    with dialog_for(decisions, cases) as (marta, tab):
+        confirm(tab, cases)
+        assert marta.call("docket/open_cases") == []
+
+
 if __name__ == "__main__":
     chromium.skip_if_missing()
+    close_all(decisions=300, cases=100)
+    close_all(decisions=1, cases=300)
     close_fifty()
