@@ -49,8 +49,8 @@
 An open case is routine when a sound decision governs it, more than half of the team has voted, and
 every vote goes that decision's way. A disabled person's vote counts as a vote, but not toward that
 half.
-- Only a manager closes cases in one go, and only those that they ticked and that are routine at that
-  moment.
+- Only a manager's press of the button, by mouse or keyboard, closes cases in one go. It closes only
+  those that are ticked and routine at that moment.
 - Every ticked case is either closed, or named to the manager as not closed. One that can't be closed
   is left as it is, and doesn't stop the rest.
 - A case that becomes routine, or is edited, while the dialog is open isn't closed unless the manager

@@ -329,3 +329,13 @@ test "a key confirms on the button, and on no other control in the dialog" {
     expect tab.is_visible("Closed 4 of 4 cases")
   })
 }
+
+test "the ticks can't be changed while a confirmation is on its way" {
+  play(() => {
+    tab = open_dialog(six_all_agreed().marta, 3)
+    expect tab.count(css(".routine[inert]")) == 0
+    tab.set_network(:offline)
+    tab.click(confirm)
+    expect tab.count(css(".routine[inert]")) == 1
+  })
+}

@@ -65,6 +65,7 @@ view RoutineForm(agenda: Agenda, listed: List<ListedFactor>, on.close, on.done: 
   // Each is as the manager saw it when it was ticked, and the lowest number comes first.
   var ticked: List<Proposal> = agenda.cases.map(it => it.proposal)
   var at_first = @ticked.map(it => it.number)
+  var is_waiting = false
 
   // These lost their ticks to someone else's change. They aren't sent, but are named in the result.
   var unticked = List<Proposal>()
@@ -94,17 +95,21 @@ view RoutineForm(agenda: Agenda, listed: List<ListedFactor>, on.close, on.done: 
     })
 
     not_sent = copy @notices
+    @is_waiting = true
+    on_exit(() => { @is_waiting = false })
     verdicts = await Server.routine.close(ticks, reason)
     await on.done((verdicts + not_sent).sorted_by(it => it.number))
   }
 
-  // allow(unchecked-edit): the reason starts blank, and the server checks each tick that's sent.
-  <form on.submit={await confirm(form)}>
+  <div class="routine-body">
     <p class="muted">
       "A sound decision governs each of these, more than half of the team has voted, and every vote goes its way. Press a decision's number to compare."
     </p>
     if agenda.cases.is_empty() { <p class="empty">"No case is routine now."</p> }
-    <ul class="routine">
+
+    // This stays out of the form. There, Enter on a tick would send it, and sending it would take
+    // minutes with a long history, since the page first goes over each of a form's controls.
+    <ul class="routine" inert={@is_waiting}>
       for case in agenda.cases key case.proposal.number {
         <RoutineRow
           case={case}
@@ -117,15 +122,19 @@ view RoutineForm(agenda: Agenda, listed: List<ListedFactor>, on.close, on.done: 
         />
       }
     </ul>
-    <LongField label="Reason (optional)" name="reason" rows="2"/>
-    <p class="muted">"A decision can't be edited, and governs later cases until it's overruled."</p>
-    <footer>
-      if not @notices.is_empty() { <Unticked notices={@notices}/> }
-      <Totals ticked={@ticked}/>
-      <button type="button" on.click={on.close()}>"Cancel"</button>
-      <button class="primary" disabled={@ticked.is_empty()}>"Close the ticked cases"</button>
-    </footer>
-  </form>
+
+    // allow(unchecked-edit): the reason starts blank, and the server checks each tick that's sent.
+    <form on.submit={await confirm(form)}>
+      <LongField label="Reason (optional)" name="reason" rows="2"/>
+      <p class="muted">"A decision can't be edited, and governs later cases until it's overruled."</p>
+      <footer>
+        if not @notices.is_empty() { <Unticked notices={@notices}/> }
+        <Totals ticked={@ticked}/>
+        <button type="button" on.click={on.close()}>"Cancel"</button>
+        <button class="primary" disabled={@ticked.is_empty()}>"Close the ticked cases"</button>
+      </footer>
+    </form>
+  </div>
 }
 
 view Unticked(notices: List<Verdict>) {
