@@ -2,12 +2,12 @@
 import test_tabs { BrowserTab, css }
 import server/scenarios { TestClient, wait }
 import ./cases { revise, withdraw_case }
-import ./closing { close_as }
+import ./closing { close_as, decided }
 import ./decisions { totals }
 import ./main { play }
 import ./routine { all_ticks, cited_by, routine_numbers, six_at_months_end }
 import ./six { Six, reconsider }
-import ./team { bad_invoice, late, report, ruling, used_up }
+import ./team { bad_invoice, late, manager_with_factors, open_case, report, ruling, used_up }
 import ./votes { vote }
 
 with scenarios, test_tabs
@@ -337,5 +337,26 @@ test "the ticks can't be changed while a confirmation is on its way" {
     tab.set_network(:offline)
     tab.click(confirm)
     expect tab.count(css(".routine[inert]")) == 1
+  })
+}
+
+// ## The closest decisions
+
+// Marta is the whole team. She has approved #1, and voted to approve this many more like it.
+fn marta_with_routine(count: Int) -> TestClient {
+  marta = manager_with_factors()
+  _ = decided(marta, "Oil", [used_up], :approve)
+  for _ in 0..count { vote(marta, open_case(marta, "Oil", [used_up]), :approve) }
+  marta
+}
+
+test "a case's screen lists the decisions of one go newest first" {
+  play(() => {
+    tab = open_dialog(marta_with_routine(12), 12)
+    tab.click(confirm)
+    tab.click("Done")
+    tab.visit("/cases/13")
+    expect tab.texts(css(".governing .earlier a"))
+      == [12, 11, 10, 9, 8, 7, 6, 5, 4, 3, 2, 1].map(number => "#{number} Oil")
   })
 }
