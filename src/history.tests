@@ -1,14 +1,14 @@
 // Plays a long random history against the real server, beside a plain model that's written from the
 // spec and shares no code with it.
 import random
-import server/scenarios { TestClient, kill, start }
+import server/scenarios { TestClient, kill, move_clock, start }
 import ../share/precedent { Outcome }
 import ./account { joined }
 import ./cases { withdraw_case }
 import ./closing { close_as, review_of }
 import ./decisions
 import ./main { play }
-import ./routine { Tick, cited_by }
+import ./routine { Tick }
 import ./six { reconsider }
 import ./team { manager_with_factors, open_case }
 import ./votes { vote }
@@ -198,6 +198,20 @@ fn ModelDocket.may_reconsider(self, number: Int) -> Bool {
   @latest[credit] == number and not @open.any(case => @credit_of[case.number] == credit)
 }
 
+fn ModelCase.distance_to(self, other: ModelCase) -> Int {
+  [1, 2, 3, 4, 5, 6].count(id => @ticked().has(id) != other.ticked().has(id))
+}
+
+// Those of these that bind the case. They're given in the order of closing.
+fn closest_then_newest(decided: [ModelCase], case: ModelCase) -> List<Int> {
+  binding = decided.filter(it => it.binds(case))
+  binding.reversed().sorted_by(it => it.distance_to(case)).map(it => it.number)
+}
+
+fn listed_on(reader: TestClient, number: Int) -> List<Int> {
+  reader.send(Server.cases.one(number)).findings.governing.map(it => it.number)
+}
+
 fn ModelDocket.close(edit self, case: ModelCase) {
   binding = @standing.filter(earlier => earlier.binds(case))
   is_overruling = binding.any(earlier => earlier.is_approved != case.is_approved)
@@ -215,7 +229,11 @@ fn close_beside(edit model: ModelDocket, marta: TestClient, case: ModelCase, rol
   is_approved = if earlier is some(it) { it.is_approved != (roll < 2) } else { roll < 5 }
   outcome: Outcome = if is_approved { :approve } else { :refuse }
   vote(marta, case.number, outcome)
+  expect listed_on(marta, case.number) == closest_then_newest(model.standing, case)
   listed = review_of(marta, case.number).doubted
+
+  // The order of closing is what counts, whatever the clock says.
+  if roll == 9 { move_clock(-1m) }
   close_as(marta, case.number, outcome, reason: "Because")
 
   already = model.in_doubt()
@@ -311,7 +329,7 @@ fn close_routine_beside(
   var ticks = List<Tick>(), citations = List<List<Int>>()
   for i, case in expected {
     if case.number % 4 == skipped { continue }
-    cited = model.standing.filter(it => it.binds(case)).map(it => it.number).sorted()
+    cited = closest_then_newest(model.standing, case)
     alongside = cited.filter(number => ticks.any(it => it.proposal.number == number))
     ticks.push(Tick { proposal: listed[i], alongside })
     citations.push(cited)
@@ -320,7 +338,7 @@ fn close_routine_beside(
   }
 
   expect marta.send(Server.routine.close(ticks, "")).all(it => it.obstacle is none)
-  expect ticks.map(it => cited_by(marta, it.proposal.number)) == citations
+  expect ticks.map(it => listed_on(marta, it.proposal.number)) == citations
   ticks.count(it => not it.alongside.is_empty())
 }
 
