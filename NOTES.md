@@ -162,6 +162,8 @@ A case and its reconsiderations are one credit.
   leaves the count.
 - A reworded factor has its new name everywhere, and the list shows its earlier ones. No two factors
   in use share a name.
+- Decisions are listed closest first, which is by how few factors they differ from the case in. Of
+  equally close ones, the one that was closed last comes first, even within one go.
 - A case shows up to three standing decisions that share a factor with it, and would govern it but
   for one other.
 - The totals of approved and refused credits each say how much is in doubt. They include an overruled

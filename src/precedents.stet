@@ -51,11 +51,11 @@ pub fn findings(db: State, user: User, footings: Footings, facts: Facts) -> Find
     if is_near(decision, facts) { near.push(number) }
   }
 
-  var nearest = closest_first(db, user, footings, near, facts)
+  var nearest = in_full(db, user, footings, near, facts)
   nearest.truncate(max_near)
   Findings {
     facts,
-    governing: closest_first(db, user, footings, db.decisions_governing(user, facts), facts),
+    governing: in_full(db, user, footings, db.decisions_governing(user, facts), facts),
     near: nearest,
   }
 }
@@ -63,7 +63,7 @@ pub fn findings(db: State, user: User, footings: Footings, facts: Facts) -> Find
 // What governed a case when it was closed, whatever has been decided since.
 pub fn as_shown(db: State, user: User, footings: Footings, decision: Decision) -> Findings {
   facts = decision.precedent.facts
-  Findings { facts, governing: closest_first(db, user, footings, decision.shown, facts), near: [] }
+  Findings { facts, governing: in_full(db, user, footings, decision.shown, facts), near: [] }
 }
 
 fn is_near(decision: Decision, facts: Facts) -> Bool {
@@ -72,8 +72,26 @@ fn is_near(decision: Decision, facts: Facts) -> Bool {
     and decision.precedent.count_lines(facts, :same) > 0
 }
 
-// Of two that are equally close, the newer comes first.
-fn closest_first(
+// Of two that are equally close, the one that was closed later comes first. The time only tells
+// that for an earlier release's, which have no place, since those of one go share theirs.
+pub fn closest_first(
+  db: State,
+  user: User,
+  numbers: [CaseNumber],
+  facts: Facts,
+) -> List<CaseNumber> {
+  claim if succeeds { is_permutation(result, numbers) }
+
+  ranked = numbers.map(number => {
+    made = db.decision(user, number) else panic("a decision is never deleted")
+    (made.precedent.count_lines(facts, :reinforces), -made.place, -made.closed_at.ms(), number)
+  })
+
+  prove ranked.map(it => it.3) == numbers
+  ranked.sorted().map(it => it.3)
+}
+
+fn in_full(
   db: State,
   user: User,
   footings: Footings,
@@ -85,9 +103,10 @@ fn closest_first(
     every earlier in result { earlier.is_on_record(db) }
   }
 
-  found = numbers.map(number => earlier_decision(db, user, footings, number))
-  prove found.map(it => it.number) == numbers
-  found.sorted_by(it => (it.precedent.count_lines(facts, :reinforces), -it.closed_at.ms()))
+  in_order = closest_first(db, user, numbers, facts)
+  found = in_order.map(number => earlier_decision(db, user, footings, number))
+  prove found.map(it => it.number) == in_order
+  found
 }
 
 pub fn earlier_decision(
