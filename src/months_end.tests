@@ -360,3 +360,25 @@ test "a case's screen lists the decisions of one go newest first" {
       == [12, 11, 10, 9, 8, 7, 6, 5, 4, 3, 2, 1].map(number => "#{number} Oil")
   })
 }
+
+test "a case names its five closest decisions, and its five closest from the same list" {
+  play(() => {
+    marta = marta_with_routine(0)
+    for ticked in [[used_up, report][..], [report], [report], [report], [report], [report]] {
+      _ = decided(marta, "Gloves", ticked, :approve)
+    }
+
+    for ticked in [[used_up, report][..], [report], [report], [report], [report], [report]] {
+      vote(marta, open_case(marta, "Bricks", ticked), :approve)
+    }
+
+    vote(marta, open_case(marta, "Tiles", [used_up, report]), :approve)
+    tab = open_dialog(marta, 7)
+    expect row(tab, 7)
+      == "#14 Tiles | R$ 1.000,00 | Approve 1–0 | Follows | #2 | #7 | #6 | #5 | #4 | 2 more | "
+        + "Also follows, from this list | #8 | #13 | #12 | #11 | #10 | 1 more"
+
+    tab.click(confirm)
+    expect tab.is_visible("Closed 7 of 7 cases") and cited_by(marta, 14).size == 13
+  })
+}

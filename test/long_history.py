@@ -60,6 +60,12 @@ def confirm(tab, cases):
 
 def close_fifty():
     with dialog_for(decisions=1000, cases=50) as (marta, tab):
+        first = ".routine > li:first-child"
+        assert tab.texts(f"{first} button") == ["#1000", "#999", "#998", "#997", "#996", "995 more"]
+        with promptly("comparing with the oldest"):
+            tab.click(f"{first} button", "995 more")
+            tab.click(f"{first} button", "#1")
+            tab.wait_for(f"{first} .earlier a", "#1 Oil")
         confirm(tab, 50)
         assert len(marta.call("cases/one", number=1050)["findings"]["governing"]) == 1049
 
