@@ -382,3 +382,31 @@ test "a case names its five closest decisions, and its five closest from the sam
     expect tab.is_visible("Closed 7 of 7 cases") and cited_by(marta, 14).size == 13
   })
 }
+
+test "however many a case follows, it names up to five, counts the rest, and can open each" {
+  set_time_limit(2m)
+  count = each(1, 5, 6, 12)
+  play(() => {
+    marta = marta_with_routine(0)
+    for _ in 1..count { _ = decided(marta, "Oil", [used_up], :approve) }
+    for _ in 0..=count { vote(marta, open_case(marta, "Oil", [used_up]), :approve) }
+
+    // The last case follows `count` decisions, and as many from the list.
+    (tab, last) = (open_dialog(marta, count + 1), 2 * count + 1)
+    for (group, newest) in [(".follows:not(.alongside)", count), (".alongside", 2 * count)] {
+      buttons = css(".routine > li:last-child {group} button")
+      followed = List.filled_by(count, i => newest - i)
+      named = followed[..min(5, count)].map(number => "#{number}")
+      if count > 5 {
+        expect tab.texts(buttons) == named + ["{count - 5} more"]
+        tab.click(css(".routine > li:last-child {group} button", text: "{count - 5} more"))
+      }
+
+      expect tab.texts(buttons).filter(it => it.starts_with("#")) == followed.map(it => "#{it}")
+      for number in followed {
+        tab.click("Compare #{last} with #{number}")
+        expect tab.texts(css(".opened :is(a, strong)")) == ["#{number} Oil"]
+      }
+    }
+  })
+}
