@@ -58,7 +58,9 @@ half.
 - Each is closed as "Followed precedent", in that manager's name, with their one reason and its own
   votes, and is an ordinary decision from then on.
 - They're closed lowest number first, so one can follow another of the same go. The dialog has to
-  have shown that, like any other decision that governs it, or the case is left open.
+  have shown that, like any other decision that governs it, or the case is left open. One that's
+  counted among those that can be opened is on the screen.
+- A decision cites everything that governed it, however few the dialog names.
 
 ### Credits
 A case and its reconsiderations are one credit.
@@ -130,8 +132,10 @@ A case and its reconsiderations are one credit.
 - The dialog for routine cases follows other people's changes. A case loses its tick if it's edited,
   stops being routine, or a decision begins or stops governing it. The dialog says why, and so does
   the result. A vote that leaves it routine changes nothing.
-- That dialog names every decision that a case follows by its number, which opens the comparison. It
-  stays open even if no case is routine any more, and its result stays until it's dismissed.
+- That dialog names the five closest decisions that a case follows, each by a number that opens the
+  comparison. It says how many more there are, and those can all be opened. So too for those from the
+  same list. It stays open even if no case is routine any more, and its result stays until it's
+  dismissed.
 - A case needs at least one factor, a state and an amount. An amount is typed as "12.500,00", and
   one that could be misread, such as "12.50" or "0.500", is refused.
 - Rewording a case's title or background keeps its votes. Each edit and withdrawal is noted in its

@@ -104,11 +104,11 @@ test "a case is shown to follow the ticked ones before it that will govern it, a
     also = "Also follows, from this list"
     expect row(tab, 1) == "#3 Gloves | R$ 20.000,00 | Approve 6–0 | Follows | #1"
     expect row(tab, 4) == "#6 Mittens | {follows} | {also} | #3"
-    expect row(tab, 5) == "#7 Tiles | {follows} | {also} | #3 | #4 | #6"
+    expect row(tab, 5) == "#7 Tiles | {follows} | {also} | #6 | #4 | #3"
     expect row(tab, 6) == "#8 Paint | {follows}"
 
     tab.click("#4 Bricks")
-    expect row(tab, 5) == "#7 Tiles | {follows} | {also} | #3 | #6"
+    expect row(tab, 5) == "#7 Tiles | {follows} | {also} | #6 | #3"
     tab.click("Compare #7 with #6")
     expect tab.texts(css("dialog .factor")) == ["Used up", "Report", "Ruling"]
     expect tab.is_visible("This case is stronger by 1 factor, and the same in the rest.")

@@ -56,7 +56,13 @@ fn proposal_for(
   }
 }
 
-pub data RoutineCase { proposal: Proposal, tally: Tally, reconsiders: CaseNumber? }
+// `follows` has all that governs it, closest first.
+pub data RoutineCase {
+  proposal: Proposal,
+  follows: List<CaseNumber>,
+  tally: Tally,
+  reconsiders: CaseNumber?,
+}
 
 // The lowest number comes first. `decisions` has each one that any of the cases follows, once.
 pub data Agenda { cases: List<RoutineCase>, decisions: List<EarlierDecision> }
@@ -69,6 +75,10 @@ export query list(user: User, request: Request) -> Agenda {
 fn agenda_for(db: State, user: User, team: [Text]) -> Agenda {
   claim if succeeds {
     every listed in result.cases { listed.proposal.is_current(db, team) }
+  }
+
+  claim if succeeds {
+    every listed in result.cases { is_permutation(listed.follows, listed.proposal.governing) }
   }
 
   claim every number: CaseNumber {
@@ -91,7 +101,8 @@ fn agenda_for(db: State, user: User, team: [Text]) -> Agenda {
     }
 
     proposal = proposal_for(db, user, footings, team, number, case) else continue
-    cases.push(RoutineCase { proposal, tally: case.tally(), reconsiders: case.reconsiders })
+    follows = precedents.closest_first(db, user, proposal.governing, case.description.facts)
+    cases.push(RoutineCase { proposal, follows, tally: case.tally(), reconsiders: case.reconsiders })
   }
 
   followed = Set.of(cases.flat_map(it => it.proposal.governing)).into_list()

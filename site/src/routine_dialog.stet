@@ -56,9 +56,11 @@ view RoutineDialog(listed: List<ListedFactor>, on.close, on.done: List<Verdict>)
 }
 
 // The ticked cases that will be closed before this one, and will then govern it. The same list is
-// drawn and sent.
+// drawn and sent. The closest comes first, and of equally close ones, the last to be closed.
 fn alongside(case: Proposal, ticked: [Proposal]) -> List<Proposal> {
-  ticked.filter(it => it.number < case.number and it.precedent.governs(case.precedent.facts))
+  facts = case.precedent.facts
+  earlier = ticked.filter(it => it.number < case.number and it.precedent.governs(facts))
+  earlier.reversed().sorted_by(it => it.precedent.count_lines(facts, :reinforces))
 }
 
 view RoutineForm(agenda: Agenda, listed: List<ListedFactor>, on.close, on.done: List<Verdict>) {

@@ -3,6 +3,9 @@
 .heading label { flex: 1 1 12rem; min-width: 0; font-weight: 600 }
 .follows button[aria-expanded="true"] { border-color: var(--primary); color: var(--primary-text) }
 
+/* These scroll, so that the comparison which one of them opens is in sight. */
+.rest { flex-basis: 100%; max-height: 8.5rem; overflow-y: auto; padding: 0.25rem }
+
 /* An open comparison is set in, so that it isn't taken for another case. */
 .opened { --gap: 0.4rem; margin-top: 0.4rem; padding-inline-start: 1rem; border-inline-start: 3px solid var(--border) }
 .opened :global(.earlier) { padding-top: 0; border-top: 0 }

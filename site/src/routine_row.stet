@@ -6,8 +6,10 @@ import ../../src/routine { Proposal, RoutineCase }
 import ./comparison_table { ComparisonTable }
 import ./precedent_panel { DecisionList, explanation }
 
-// Dozens of decisions may govern each of dozens of cases, so each is just a number until it's
-// pressed.
+const max_named = 5
+
+// Hundreds of decisions may govern each of hundreds of cases, so only the closest are named at
+// first, and each is just a number until it's pressed.
 pub view RoutineRow(
   case: RoutineCase,
   decisions: List<EarlierDecision>,
@@ -36,7 +38,7 @@ pub view RoutineRow(
       if case.reconsiders is some(earlier) { <span class="badge">"Reconsiders #{earlier}"</span> }
       if is_new { <span class="badge warning">"Newly routine"</span> }
       <span>"Follows"</span>
-      <CompareButtons case={@about.number} others={@about.governing} compared={edit @compared}/>
+      <CompareButtons case={@about.number} others={case.follows} compared={edit @compared}/>
     </div>
     if not alongside.is_empty() {
       <div class="row follows alongside">
@@ -64,17 +66,42 @@ pub view RoutineRow(
 }
 
 view CompareButtons(case: CaseNumber, others: List<CaseNumber>, edit compared: CaseNumber?) {
-  for other in others {
+  var shows_all = false
+  live named = min(max_named, others.size)
+
+  for other in others[..@named] {
+    <CompareButton case={case} other={other} compared={edit @compared}/>
+  }
+  if others.size > @named {
     <button
       type="button"
       class="small"
-      aria-label="Compare #{case} with #{other}"
-      aria-expanded={@compared == other}
-      on.click={@compared = if @compared == other { none } else { other }}
+      aria-label="{others.size - @named} more to compare #{case} with"
+      aria-expanded={@shows_all}
+      on.click={@shows_all = not @shows_all}
     >
-      "#{other}"
+      "{others.size - @named} more"
     </button>
+    if @shows_all {
+      <div class="row rest">
+        for other in others[@named..] {
+          <CompareButton case={case} other={other} compared={edit @compared}/>
+        }
+      </div>
+    }
   }
+}
+
+view CompareButton(case: CaseNumber, other: CaseNumber, edit compared: CaseNumber?) {
+  <button
+    type="button"
+    class="small"
+    aria-label="Compare #{case} with #{other}"
+    aria-expanded={@compared == other}
+    on.click={@compared = if @compared == other { none } else { other }}
+  >
+    "#{other}"
+  </button>
 }
 
 view ComparisonWithTicked(earlier: Proposal, case: Proposal, listed: List<ListedFactor>) {
