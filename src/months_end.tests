@@ -12,9 +12,9 @@ import ./votes { vote }
 
 with scenarios, test_tabs
 
-const confirm = "Close the ticked cases"
+pub const confirm = "Close the ticked cases"
 
-fn open_dialog(manager: TestClient, count: Int) -> BrowserTab {
+pub fn open_dialog(manager: TestClient, count: Int) -> BrowserTab {
   tab = manager.open_tab("/")
   tab.click("Close routine cases ({count})")
   tab
@@ -29,9 +29,9 @@ fn row(tab: BrowserTab, place: Int) -> Text {
 
 fn ticked_totals(tab: BrowserTab) -> List<Text> { tab.texts(css(".totals strong")) }
 
-fn result(tab: BrowserTab) -> List<Text> { tab.texts(css("dialog :is(h2, h3, span, p)")) }
+pub fn result(tab: BrowserTab) -> List<Text> { tab.texts(css("dialog :is(h2, h3, span, p)")) }
 
-const as_followed = "Closed as “Followed precedent”"
+pub const as_followed = "Closed as “Followed precedent”"
 
 test "a manager sees the routine cases all ticked, and closes them with one reason" {
   play(() => {
