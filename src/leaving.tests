@@ -4,6 +4,7 @@ import server/scenarios { TestClient, wait }
 import ./main { play }
 import ./months_end { as_followed, confirm, result, six_all_agreed }
 import ./votes { vote }
+import ./cases
 
 with scenarios, test_tabs
 
@@ -65,5 +66,61 @@ test "after a reload, each ticked case is named as closed or still open, until t
     tab.reload()
     wait(15s)
     expect tab.count(css("dialog[open]")) == 0
+  })
+}
+
+// Each case that the result names, and whether it's under a heading that says it's closed.
+fn told(tab: BrowserTab) -> List<(Text, Bool)> {
+  var named = List<(Text, Bool)>(), is_closed = false
+  for line in tab.texts(css("dialog :is(h3, .verdicts span)")) {
+    if line.starts_with("#") {
+      named.push((line, is_closed))
+    } else {
+      is_closed = line.starts_with("Closed")
+    }
+  }
+
+  named.sorted()
+}
+
+fn in_truth(reader: TestClient) -> List<(Text, Bool)> {
+  files = [3, 4, 5].map(number => reader.send(Server.cases.one(number)))
+  files.map(it => ("#{it.number} {it.description.title}", it.ruling is not none))
+}
+
+type Trouble = no_trouble | short_outage | long_outage | late_request | late_reply | lost_replies
+type Exit = stay | back | reload | back_and_reload | no_such_address
+
+test "whatever the network does and wherever she goes, she's told the truth of each ticked case" {
+  set_time_limit(2m)
+  (trouble, exit) = (each(Trouble.all), each(Exit.all))
+  play(() => {
+    six = six_all_agreed()
+    tab = dialog_after_factors(six.marta)
+    match trouble {
+      :no_trouble => {}
+      :short_outage | :long_outage => tab.set_network(:offline)
+      :late_request => tab.set_network(:late_request(8s))
+      :late_reply => tab.set_network(:late_reply(8s))
+      :lost_replies => tab.set_network(:lost_reply(100))
+    }
+
+    vote(six.duda, 3, :refuse)
+    wait(2s)
+    tab.click(confirm)
+    if exit is :back | :back_and_reload { tab.back() }
+    if exit is :reload | :back_and_reload { tab.reload() }
+    if exit is :no_such_address { tab.visit("/nowhere") }
+    wait(if trouble is :short_outage { 7s } else { 1m })
+    tab.set_network(:ok)
+    wait(1m)
+    expect told(tab) == in_truth(six.ana)
+
+    // Only she ends it.
+    tab.visit("/decisions")
+    expect told(tab) == in_truth(six.ana)
+    tab.click("Done")
+    tab.reload()
+    expect told(tab).is_empty()
   })
 }
