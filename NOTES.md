@@ -51,8 +51,8 @@ every vote goes that decision's way. A disabled person's vote counts as a vote, 
 half.
 - Only a manager's press of the button, by mouse or keyboard, closes cases in one go. It closes only
   those that are ticked and routine at that moment.
-- Every ticked case is either closed, or named to the manager as not closed. One that can't be closed
-  is left as it is, and doesn't stop the rest.
+- Every ticked case is either closed, or named to the manager as not closed, even after Back or a
+  reload. One that can't be closed is left as it is, and doesn't stop the rest.
 - A case that becomes routine, or is edited, while the dialog is open isn't closed unless the manager
   then ticks it. That goes for an edit that's undone, too.
 - Each is closed as "Followed precedent", in that manager's name, with their one reason and its own
@@ -134,8 +134,11 @@ A case and its reconsiderations are one credit.
   the result. A vote that leaves it routine changes nothing.
 - That dialog names the five closest decisions that a case follows, each by a number that opens the
   comparison. It says how many more there are, and those can all be opened. So too for those from the
-  same list. It stays open even if no case is routine any more, and its result stays until it's
-  dismissed.
+  same list. It stays open even if no case is routine any more.
+- The result is shown on whichever screen the manager is on in that tab, until she presses Done or
+  Escape. If the whole confirmation fails, it names every case as not closed, and the dialog keeps
+  its ticks. After a reload, or if the answer is lost, it names each case as it stands now: still
+  open, withdrawn, or closed, with how and by whom.
 - A case needs at least one factor, a state and an amount. An amount is typed as "12.500,00", and
   one that could be misread, such as "12.50" or "0.500", is refused.
 - Rewording a case's title or background keeps its votes. Each edit and withdrawal is noted in its

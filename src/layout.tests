@@ -26,9 +26,24 @@ test "an author's long name doesn't run under a button or leave the window"
   })
 }
 
+// The routine dialog's form has no box, and shares `.routine-body`.
 const boxes = [
-  "html", "header", "hgroup", "main", "dialog", "form", "li", "label", "p", "h1", "h2", ".card",
-  ".alert", ".row", "td",
+  "html",
+  "header",
+  "hgroup",
+  "main",
+  "dialog",
+  "form:not(.routine-body > *)",
+  ".routine-body",
+  "li",
+  "label",
+  "p",
+  "h1",
+  "h2",
+  ".card",
+  ".alert",
+  ".row",
+  "td",
 ]
 
 // Names the kinds of box that hold something wider than themselves.
@@ -137,5 +152,7 @@ test "the longest title and amount stay within the dialog for routine cases, and
     wait(1s)
     tab.click("Close the ticked cases")
     expect tab.is_visible("Closed 2 of 3 cases") and overflowing(tab).is_empty()
+    tab.reload()
+    expect tab.is_visible("2 of 3 cases closed") and overflowing(tab).is_empty()
   })
 }

@@ -4,13 +4,15 @@ import server/scenarios { TestClient, wait }
 import ./main { play }
 import ./months_end { as_followed, confirm, result, six_all_agreed }
 import ./votes { vote }
-import ./cases
+import ./cases { withdraw_case }
+import ./closing { close_as }
+import ./people { id_of }
 
 with scenarios, test_tabs
 
 // She comes from Factors, so that Back leads there.
-fn dialog_after_factors(marta: TestClient) -> BrowserTab {
-  tab = marta.open_tab("/factors")
+fn dialog_after_factors(manager: TestClient) -> BrowserTab {
+  tab = manager.open_tab("/factors")
   tab.click("Open cases")
   tab.click("Close routine cases (3)")
   tab
@@ -49,7 +51,12 @@ test "after a reload, each ticked case is named as closed or still open, until t
     tab.click(confirm)
     vote(six.duda, 3, :refuse)
     tab.reload()
+    expect tab.is_visible("0 of 3 cases closed") and tab.has_text(css("dialog"), "may yet close")
     wait(5s)
+    expect tab.is_visible("2 of 3 cases closed")
+
+    // By then the page has taken back its own warning, that the change may have been lost.
+    wait(10s)
     expect result(tab) == [
       "2 of 3 cases closed",
       "This is how each case that you ticked stands now.",
@@ -66,6 +73,86 @@ test "after a reload, each ticked case is named as closed or still open, until t
     tab.reload()
     wait(15s)
     expect tab.count(css("dialog[open]")) == 0
+  })
+}
+
+test "after a reload, a case that a colleague withdrew or decided isn't taken for one of hers" {
+  play(() => {
+    six = six_all_agreed()
+    tab = dialog_after_factors(six.marta)
+    withdraw_case(six.rui, 3)
+    six.all_vote(5, :approve)
+    close_as(six.rui, 5, :approve, reason: "Because")
+    wait(5s)
+    tab.click("#4 Bricks")  // That overruling governs it too, so it has lost its tick.
+    tab.click(confirm)
+    tab.reload()
+    expect result(tab)[2..] == [
+      "Withdrawn",
+      "#3 Gloves",
+      "Closed",
+      "#4 Bricks",
+      "Approved, and closed by Manager.",
+      "#5 Diesel",
+      "Approved, and closed by rui.",
+    ]
+  })
+}
+
+test "a confirmation that fails names every case as not closed, and can be sent again" {
+  play(() => {
+    six = six_all_agreed()
+    tab = dialog_after_factors(six.marta)
+    tab.click("#4 Bricks")
+    tab.type("Reason (optional)", "January")
+    tab.set_network(:offline)
+    tab.click(confirm)
+    wait(1m)
+    expect tab.is_visible("Closed 0 of 2 cases")
+    expect told(tab) == [("#3 Gloves", false), ("#5 Diesel", false)]
+    expect tab.texts(css(".verdicts p")).all(it => it.contains("server can't be reached"))
+
+    tab.set_network(:ok)
+    wait(10s)
+    tab.click("Done")
+    wait(1s)
+    tab.click(confirm)
+    expect tab.is_visible("Closed 2 of 2 cases") and six.ruling_on(5).reason == "January"
+  })
+}
+
+test "keys that were meant for another screen don't dismiss the result, and Escape does" {
+  play(() => {
+    tab = dialog_after_factors(six_all_agreed().marta)
+    tab.click(confirm)
+    for key in ["space", "enter"] { tab.press(key) }
+    expect tab.is_visible("Closed 3 of 3 cases")
+    tab.press("escape")
+    expect tab.count(css("dialog[open]")) == 0
+  })
+}
+
+test "the result is shown even if the browser won't store anything" {
+  play(() => {
+    six = six_all_agreed()
+    tab = dialog_after_factors(six.marta)
+    tab.set_storage_full(true)
+    tab.click(confirm)
+    expect told(tab) == in_truth(six.ana)
+    tab.click("Done")
+    expect tab.count(css("dialog[open]")) == 0
+  })
+}
+
+test "the result is hidden once her session has ended" {
+  play(() => {
+    six = six_all_agreed()
+    tab = dialog_after_factors(six.rui)
+    tab.click(confirm)
+    expect told(tab) == in_truth(six.ana)
+    six.marta.send(Server.people.set_disabled(id_of(six.marta, "rui"), true))
+    wait(10s)
+    expect tab.is_visible("Sign in") and told(tab).is_empty()
   })
 }
 

@@ -116,7 +116,7 @@ fn agenda_for(db: State, user: User, team: [Text]) -> Agenda {
 // each of those governs it as soon as it's closed.
 pub data Tick { proposal: Proposal, alongside: List<CaseNumber> = [] }
 
-// Why a ticked case isn't closed.
+// Why a ticked case isn't closed. Only the page gives the last, if the whole confirmation fails.
 pub type Obstacle =
   | missing
   | withdrawn
@@ -126,6 +126,7 @@ pub type Obstacle =
   | changed
   | began_to_govern(CaseNumber)
   | ceased_to_govern(CaseNumber)
+  | not_saved(why: Text)
 
 // It was closed if it met no obstacle.
 pub data Verdict { number: CaseNumber, title: Text, obstacle: Obstacle? }
@@ -248,7 +249,38 @@ fn first_missing(these: [CaseNumber], others: [CaseNumber]) -> CaseNumber? {
   these.first_where(number => not others.has(number))
 }
 
+// ## If the page has lost the verdicts
+
+pub type Fate = open | withdrawn | decided(outcome: Outcome, by: Text)
+
+pub data Standing { key number: CaseNumber, title: Text, fate: Fate }
+
+export query standings(user: User, db: State, numbers: List<CaseNumber>) -> List<Standing> {
+  claim if succeeds { result.map(it => it.number) == numbers }
+  claim if succeeds {
+    every told in result { told.is_on_record(db) }
+  }
+
+  numbers.map(number => {
+    case = db.case(user, number)
+    fate: Fate = match db.decision(user, number) {
+      some(made) => :decided(made.precedent.outcome, account.name_of(db, made.closed_by))
+      none => if case.status is :open { :open } else { :withdrawn }
+    }
+
+    Standing { number, title: case.description.title, fate }
+  })
+}
+
 // ## For the claims above
+
+spec fn Standing.is_on_record(self, db: State) -> Bool {
+  match @fate {
+    :decided(outcome, _) => db.saved_decision(@number)?.precedent.outcome == outcome
+    :open => db.saved_decision(@number) is none and db.saved_case(@number)?.status == :open
+    :withdrawn => db.saved_decision(@number) is none and db.saved_case(@number)?.status != :open
+  }
+}
 
 // Whether the case is routine, and this is just how it stands.
 spec fn Proposal.is_current(self, db: State, team: [Text]) -> Bool {

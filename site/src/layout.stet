@@ -5,12 +5,13 @@ import router
 import widgets/dialog
 import widgets/toasts
 import ../../src/account
+import ./routine_verdicts { RoutineResult }
 import ./sign_in { SignInAgain }
 
 // Goes around every screen.
 pub view Layout(children: view()) {
   <title>"Consistent With Last Time"</title>
-  if Server.session_ended { <SignInAgain/> }
+  if Server.session_ended { <SignInAgain/> } else { <RoutineResult/> }
 
   // An invisible screen keeps its typing and its scroll position.
   <div class.signed-out={Server.session_ended}>children()</div>

@@ -8,35 +8,22 @@ import ../../src/routine { Agenda, Proposal, Tick, Verdict }
 import ../../src/votes { Reason }
 import ./layout { LongField }
 import ./routine_row { RoutineRow }
-import ./routine_verdicts { VerdictDialog, in_words }
+import ./routine_verdicts { close_and_report, in_words }
 
-// The dialogs stay when the button goes, so that the manager can read what happened.
+// The dialog stays when the button goes, so that the manager can read what happened.
 pub view RoutineButton(count: Int, listed: List<ListedFactor>) {
   var is_open = false
-  var verdicts: List<Verdict>? = none
 
   if count > 0 {
-    <button on.click={@is_open = true}>
+    <button disabled={routine_verdicts.is_waiting} on.click={@is_open = true}>
       <Icon name={icons.gavel}/>
       "Close routine cases ({count})"
     </button>
   }
-  if @is_open {
-    <RoutineDialog
-      listed={listed}
-      on.close={@is_open = false}
-      on.done={
-        @is_open = false
-        @verdicts = value
-      }
-    />
-  }
-  if @verdicts is some(verdicts) {
-    <VerdictDialog verdicts={verdicts} on.close={@verdicts = none}/>
-  }
+  if @is_open { <RoutineDialog listed={listed} on.close={@is_open = false}/> }
 }
 
-view RoutineDialog(listed: List<ListedFactor>, on.close, on.done: List<Verdict>) {
+view RoutineDialog(listed: List<ListedFactor>, on.close) {
   live agenda = Server.routine.list()
 
   <dialog.Dialog class="closing-dialog" aria-label="Close routine cases" on.close={on.close()}>
@@ -46,7 +33,6 @@ view RoutineDialog(listed: List<ListedFactor>, on.close, on.done: List<Verdict>)
         agenda={agenda}
         listed={listed}
         on.close={on.close()}
-        on.done={await on.done(value)}
       />
     } else {
       <p class="muted" role="status">{@agenda.failure?.message else "Finding them…"}</p>
@@ -63,11 +49,11 @@ fn alongside(case: Proposal, ticked: [Proposal]) -> List<Proposal> {
   earlier.reversed().sorted_by(it => it.precedent.count_lines(facts, :reinforces))
 }
 
-view RoutineForm(agenda: Agenda, listed: List<ListedFactor>, on.close, on.done: List<Verdict>) {
+view RoutineForm(agenda: Agenda, listed: List<ListedFactor>, on.close) {
   // Each is as the manager saw it when it was ticked, and the lowest number comes first.
   var ticked: List<Proposal> = agenda.cases.map(it => it.proposal)
   var at_first = @ticked.map(it => it.number)
-  var is_waiting = false
+  var is_answered = false
 
   // These lost their ticks to someone else's change. They aren't sent, but are named in the result.
   var unticked = List<Proposal>()
@@ -96,11 +82,16 @@ view RoutineForm(agenda: Agenda, listed: List<ListedFactor>, on.close, on.done: 
       alongside: alongside(proposal, @ticked).map(it => it.number),
     })
 
-    not_sent = copy @notices
-    @is_waiting = true
-    on_exit(() => { @is_waiting = false })
-    verdicts = await Server.routine.close(ticks, reason)
-    await on.done((verdicts + not_sent).sorted_by(it => it.number))
+    await close_and_report(ticks, reason, @notices)
+    @is_answered = true
+  }
+
+  // If `confirm` called this handler itself, a reloaded page couldn't take back its own warning that
+  // the change may have been lost.
+  task close_when_answered {
+    run while @is_answered
+
+    on.close()
   }
 
   <div class="routine-body">
@@ -111,7 +102,7 @@ view RoutineForm(agenda: Agenda, listed: List<ListedFactor>, on.close, on.done: 
 
     // This stays out of the form. There, Enter on a tick would send it, and sending it would take
     // minutes with a long history, since the page first goes over each of a form's controls.
-    <ul class="routine" inert={@is_waiting}>
+    <ul class="routine" inert={routine_verdicts.is_waiting}>
       for case in agenda.cases key case.proposal.number {
         <RoutineRow
           case={case}
