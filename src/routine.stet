@@ -102,7 +102,12 @@ fn agenda_for(db: State, user: User, team: [Text]) -> Agenda {
 
     proposal = proposal_for(db, user, footings, team, number, case) else continue
     follows = precedents.closest_first(db, user, proposal.governing, case.description.facts)
-    cases.push(RoutineCase { proposal, follows, tally: case.tally(), reconsiders: case.reconsiders })
+    cases.push(RoutineCase {
+      proposal,
+      follows,
+      tally: case.tally(),
+      reconsiders: case.reconsiders,
+    })
   }
 
   followed = Set.of(cases.flat_map(it => it.proposal.governing)).into_list()

@@ -20,7 +20,9 @@ pub view RoutineButton(count: Int, listed: List<ListedFactor>) {
       "Close routine cases ({count})"
     </button>
   }
-  if @is_open { <RoutineDialog listed={listed} on.close={@is_open = false}/> }
+  if @is_open {
+    <RoutineDialog listed={listed} on.close={@is_open = false}/>
+  }
 }
 
 view RoutineDialog(listed: List<ListedFactor>, on.close) {
@@ -29,11 +31,7 @@ view RoutineDialog(listed: List<ListedFactor>, on.close) {
   <dialog.Dialog class="closing-dialog" aria-label="Close routine cases" on.close={on.close()}>
     <h2>"Close routine cases"</h2>
     if @agenda is some(agenda) {
-      <RoutineForm
-        agenda={agenda}
-        listed={listed}
-        on.close={on.close()}
-      />
+      <RoutineForm agenda={agenda} listed={listed} on.close={on.close()}/>
     } else {
       <p class="muted" role="status">{@agenda.failure?.message else "Finding them…"}</p>
       <footer><button type="button" on.click={on.close()}>"Cancel"</button></footer>
@@ -86,8 +84,8 @@ view RoutineForm(agenda: Agenda, listed: List<ListedFactor>, on.close) {
     @is_answered = true
   }
 
-  // If `confirm` called this handler itself, a reloaded page couldn't take back its own warning that
-  // the change may have been lost.
+  // If `confirm` called this handler itself, a reloaded page couldn't take back its own warning
+  // that the change may have been lost.
   task close_when_answered {
     run while @is_answered
 
@@ -119,7 +117,9 @@ view RoutineForm(agenda: Agenda, listed: List<ListedFactor>, on.close) {
     // allow(unchecked-edit): the reason starts blank, and the server checks each tick that's sent.
     <form on.submit={await confirm(form)}>
       <LongField label="Reason (optional)" name="reason" rows="2"/>
-      <p class="muted">"A decision can't be edited, and governs later cases until it's overruled."</p>
+      <p class="muted">
+        "A decision can't be edited, and governs later cases until it's overruled."
+      </p>
       <footer>
         if not @notices.is_empty() { <Unticked notices={@notices}/> }
         <Totals ticked={@ticked}/>

@@ -7,6 +7,8 @@ import ../../share/description { CaseNumber }
 import ../../src/routine { Obstacle, Standing, Tick, Verdict }
 import ../../src/votes { Reason }
 
+const too_many = "Too many cases were ticked. Untick some, and try again."
+
 // The cases that she ticked, from her press until she dismisses the result. These outlast a reload.
 live owed = storage.slot("ticked", List<CaseNumber>(), area: :session)
 
@@ -22,10 +24,11 @@ pub fn close_and_report(ticks: List<Tick>, reason: Reason, not_sent: List<Verdic
 
   answer = await Server.routine.close(ticks, reason) catch e {
     if e.kind is not :uncertain | :failed {
+      why = if e.status == 413 { too_many } else { e.message }
       @verdicts = not_sent + ticks.map(it => Verdict {
         number: it.proposal.number,
         title: it.proposal.title,
-        obstacle: :not_saved(e.message),
+        obstacle: :not_saved(why),
       })
     }
 
@@ -116,7 +119,9 @@ view StandingDialog(numbers: List<CaseNumber>) {
     if @standings is some(standings) {
       <p class="muted">
         "This is how each case that you ticked stands now."
-        if @closed?.size == 0 { " If your confirmation is still on its way, it may yet close them." }
+        if @closed?.size == 0 {
+          " If your confirmation is still on its way, it may yet close them."
+        }
       </p>
       <StandingList heading="Still open" cases={standings.filter(it => it.fate is :open)}/>
       <StandingList heading="Withdrawn" cases={standings.filter(it => it.fate is :withdrawn)}/>
