@@ -1,5 +1,6 @@
 // Sending a confirmation of routine cases, and saying which were closed, which weren't, and why.
 // The manager may leave while she waits, so none of this belongs to a screen.
+import json { Json }
 import locale
 import storage
 import widgets/dialog
@@ -10,7 +11,10 @@ import ../../src/votes { Reason }
 const too_many = "Too many cases were ticked. Untick some, and try again."
 
 // The cases that she ticked, from her press until she dismisses the result. These outlast a reload.
-live owed = storage.slot("ticked", List<CaseNumber>(), area: :session)
+data Owed { numbers: List<CaseNumber> = [] }
+Owed is Json
+
+live owed = storage.slot("owed", Owed {}, area: :session)
 
 // This is none while the answer is on its way, and if it's been lost.
 var verdicts: List<Verdict>? = none
@@ -18,7 +22,8 @@ pub var is_waiting = false
 
 // `not_sent` has the cases that lost their ticks while the dialog was open.
 pub fn close_and_report(ticks: List<Tick>, reason: Reason, not_sent: List<Verdict>) {
-  @owed.set((ticks.map(it => it.proposal.number) + not_sent.map(it => it.number)).sorted())
+  numbers = ticks.map(it => it.proposal.number) + not_sent.map(it => it.number)
+  @owed.set(Owed { numbers: numbers.sorted() })
   @is_waiting = true
   on_exit(() => { @is_waiting = false })
 
@@ -40,14 +45,14 @@ pub fn close_and_report(ticks: List<Tick>, reason: Reason, not_sent: List<Verdic
 
 fn dismiss() {
   @verdicts = none
-  @owed.set([])
+  @owed.set(Owed {})
 }
 
 pub view RoutineResult() {
   if @verdicts is some(verdicts) {
     <VerdictDialog verdicts={verdicts.sorted_by(it => it.number)}/>
-  } else if not @is_waiting and not @owed.value.is_empty() {
-    <StandingDialog numbers={@owed.value}/>
+  } else if not @is_waiting and not @owed.value.numbers.is_empty() {
+    <StandingDialog numbers={@owed.value.numbers}/>
   }
 }
 
