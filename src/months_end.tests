@@ -23,7 +23,7 @@ pub fn open_dialog(manager: TestClient, count: Int) -> BrowserTab {
 fn has_button(tab: BrowserTab) -> Bool { tab.screen().contains("Close routine cases") }
 
 // All that the dialog says of the case in this place, counting from 1.
-fn row(tab: BrowserTab, place: Int) -> Text {
+pub fn row(tab: BrowserTab, place: Int) -> Text {
   tab.texts(css(".routine > li:nth-child({place}) :is(span, button)")).join(" | ")
 }
 
