@@ -1,11 +1,15 @@
 // A routine case that's closed sets aside the votes to overrule on each open case that it governs.
+import random
 import test_tabs { BrowserTab, css }
 import server/scenarios { wait }
+import ../share/precedent { Outcome }
 import ./cases
+import ./docket
 import ./main { play }
 import ./months_end { confirm, open_dialog, row, six_all_agreed }
+import ./routine { routine_numbers }
 import ./six { Six, reconsider }
-import ./team { used_up }
+import ./team { assessed, bad_invoice, late, report, ruling, used_up }
 import ./votes { vote }
 
 with scenarios, test_tabs
@@ -63,4 +67,59 @@ test "a warning that arises while the dialog is open leaves the tick" {
     tab.click(confirm)
     expect tab.is_visible("Closed 4 of 4 cases")
   })
+}
+
+// This doesn't work out what governs what. It closes every routine case, and sees whose votes were
+// set aside.
+test "the dialog warns of just the overrulings that closing turns out to stall" {
+  set_time_limit(2m)
+  seed = each(0..6)
+  play(() => {
+    six = six_all_agreed()
+    voters = [six.marta, six.rui, six.ana, six.bia, six.caio, six.duda]
+    var rng = random.new(seed)
+    for _ in 0..24 {
+      // #1 governs those that have Used up, and #2 those that have Late.
+      is_favorable = rng.below(2) == 0
+      factors = if is_favorable { [used_up, report, ruling] } else { [late, assessed, bad_invoice] }
+      ticked = factors.filter(id => id == factors[0] or rng.below(2) == 0)
+      number = six.open("Tiles", ticked, 1)
+      along: Outcome = if is_favorable { :approve } else { :refuse }
+      (cast, against) = if rng.below(3) == 0 { (6, 0) } else { (rng.below(7), rng.below(7)) }
+      for i in 0..cast {
+        vote(voters[i], number, if i < against { along.opposite() } else { along })
+      }
+    }
+
+    routine = routine_numbers(six.marta)
+    tab = open_dialog(six.marta, routine.size)
+    labels = tab.texts(css(".routine label"))
+    warned = List.filled_by(routine.size, i => warnings(tab, i + 1))
+    for i, label in labels {
+      expect tab.is_checked(label) == warned[i].is_empty()
+      if not warned[i].is_empty() { tab.click(label) }
+    }
+
+    tab.click(confirm)
+    expect routine_numbers(six.marta).is_empty()
+    overrulings = six.ana.send(Server.docket.open_cases()).filter(case => {
+      against = case.tally.votes_to(case.pointed_to?.opposite() else return false)
+      against > 0 and against >= 2 * (case.tally.total() - against)
+    })
+
+    files = overrulings.map(case => six.ana.send(Server.cases.one(case.number)))
+    for i, number in routine {
+      stalled = files.filter(file => file.votes.any(it => it.missed.has(number)))
+      named = listed(stalled.map(it => "#{it.number}"))
+      expect warned[i] == if stalled.is_empty() { [] } else { [warning_about(named)] }
+    }
+
+    // A history would show less if no case were warned of.
+    expect warned.any(it => not it.is_empty())
+  })
+}
+
+fn listed(names: [Text]) -> Text {
+  if names.size <= 2 { return names.join(" and ") }
+  "{names[..names.size - 1].join(", ")}, and {names[names.size - 1]}"
 }
