@@ -135,6 +135,10 @@ A case and its reconsiderations are one credit.
 - That dialog names the five closest decisions that a case follows, each by a number that opens the
   comparison. It says how many more there are, and those can all be opened. So too for those from the
   same list. It stays open even if no case is routine any more.
+- A routine case starts ticked, unless it would come to govern an open case that has at least
+  two-thirds of its votes to overrule, even one that's already waiting. Its row then names each such
+  case, and says that those votes would have to be cast again. The manager may still tick it. A
+  warning that comes or goes while the dialog is open leaves the tick as it is.
 - The result is shown on whichever screen the manager is on in that tab, until she presses Done or
   Escape. If the whole confirmation fails, it names every case as not closed, and the dialog keeps
   its ticks. After a reload, or if the answer is lost, it names each case as it stands now: still

@@ -21,7 +21,7 @@ pub fn two_thirds_of(total: Int) -> Int {
   total - total.floor_div(3)
 }
 
-fn Tally.can_overrule(self, outcome: Outcome) -> Bool {
+pub fn Tally.can_overrule(self, outcome: Outcome) -> Bool {
   @votes_to(outcome) >= two_thirds_of(@total())
 }
 

@@ -1,7 +1,7 @@
 // Closing the routine cases in one go.
 import server/backend { Request, Tx, User }
 import ../share/description { CaseNumber, Title }
-import ../share/precedent { Outcome, Precedent }
+import ../share/precedent { Facts, Outcome, Precedent }
 import ../share/reais { Reais }
 import ../share/voting { Tally }
 import ./account
@@ -56,10 +56,13 @@ fn proposal_for(
   }
 }
 
-// `follows` has all that governs it, closest first.
+// `follows` has all that governs it, closest first. `stalls` has the open cases whose votes to
+// overrule it would set aside. That isn't part of the proposal, so a change in it takes no tick
+// away.
 pub data RoutineCase {
   proposal: Proposal,
   follows: List<CaseNumber>,
+  stalls: List<CaseNumber>,
   tally: Tally,
   reconsiders: CaseNumber?,
 }
@@ -81,6 +84,14 @@ fn agenda_for(db: State, user: User, team: [Text]) -> Agenda {
     every listed in result.cases { is_permutation(listed.follows, listed.proposal.governing) }
   }
 
+  claim if succeeds {
+    every listed in result.cases {
+      every number: CaseNumber {
+        listed.stalls.has(number) == would_stall(db, listed.proposal.precedent, number)
+      }
+    }
+  }
+
   claim every number: CaseNumber {
     if succeeds and db.is_consistent() and db.saved_case(number) is some(case) {
       (any outcome: Outcome { db.is_routine(case, outcome, team) })
@@ -90,6 +101,7 @@ fn agenda_for(db: State, user: User, team: [Text]) -> Agenda {
 
   footings = db.all_footings(user)
   open = db.open_cases(user)
+  polls = open_polls(db, user)
   var cases = List<RoutineCase>()
   for number, case in open {
     invariant every other: CaseNumber {
@@ -102,9 +114,15 @@ fn agenda_for(db: State, user: User, team: [Text]) -> Agenda {
 
     proposal = proposal_for(db, user, footings, team, number, case) else continue
     follows = precedents.closest_first(db, user, proposal.governing, case.description.facts)
+    stalls = stalled_by(polls, proposal.precedent)
+    prove every other: CaseNumber {
+      stalls.has(other) == would_stall(db, proposal.precedent, other)
+    }
+
     cases.push(RoutineCase {
       proposal,
       follows,
+      stalls,
       tally: case.tally(),
       reconsiders: case.reconsiders,
     })
@@ -113,6 +131,42 @@ fn agenda_for(db: State, user: User, team: [Text]) -> Agenda {
   followed = Set.of(cases.flat_map(it => it.proposal.governing)).into_list()
   decisions = followed.map(number => precedents.earlier_decision(db, user, footings, number))
   Agenda { cases, decisions }
+}
+
+// How an open case's vote stands.
+data Poll { facts: Facts, tally: Tally }
+
+fn open_polls(db: State, user: User) -> Map<CaseNumber, Poll> {
+  claim every number: CaseNumber {
+    if db.saved_case(number) is some(case) and case.status is :open {
+      result.get(number) == Poll { facts: case.description.facts, tally: case.tally() }
+    } else {
+      not result.has(number)
+    }
+  }
+
+  var polls = Map<CaseNumber, Poll>()
+  for number, case in db.open_cases(user) {
+    polls[number] = Poll { facts: case.description.facts, tally: case.tally() }
+  }
+
+  polls
+}
+
+// What governs a routine case governs all that it would, so votes against it there are to overrule.
+fn stalled_by(polls: Map<CaseNumber, Poll>, routine: Precedent) -> List<CaseNumber> {
+  claim every number: CaseNumber {
+    result.has(number)
+      == (polls.get(number) is some(poll) and sets_aside(routine, poll.facts, poll.tally))
+  }
+
+  var stalled = List<CaseNumber>()
+  for number, poll in polls {
+    would_overrule = poll.tally.total() > 0 and poll.tally.can_overrule(routine.outcome.opposite())
+    if would_overrule and routine.governs(poll.facts) { stalled.push(number) }
+  }
+
+  stalled
 }
 
 // ## Closing them
@@ -278,6 +332,18 @@ export query standings(user: User, db: State, numbers: List<CaseNumber>) -> List
 }
 
 // ## For the claims above
+
+spec fn would_stall(db: State, made: Precedent, number: CaseNumber) -> Bool {
+  db.saved_case(number) is some(case)
+    and case.status is :open
+    and sets_aside(made, case.description.facts, case.tally())
+}
+
+// Whether this decision would govern a case that has two-thirds of its votes against it.
+spec fn sets_aside(made: Precedent, facts: Facts, tally: Tally) -> Bool {
+  against = if made.outcome is :approve { tally.refuse } else { tally.approve }
+  made.governs(facts) and against > 0 and 3 * against >= 2 * (tally.approve + tally.refuse)
+}
 
 spec fn Standing.is_on_record(self, db: State) -> Bool {
   match @fate {

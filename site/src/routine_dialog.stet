@@ -49,8 +49,9 @@ fn alongside(case: Proposal, ticked: [Proposal]) -> List<Proposal> {
 
 view RoutineForm(agenda: Agenda, listed: List<ListedFactor>, on.close) {
   // Each is as the manager saw it when it was ticked, and the lowest number comes first.
-  var ticked: List<Proposal> = agenda.cases.map(it => it.proposal)
-  var at_first = @ticked.map(it => it.number)
+  var ticked: List<Proposal> =
+    agenda.cases.filter(it => it.stalls.is_empty()).map(it => it.proposal)
+  var at_first = agenda.cases.map(it => it.proposal.number)
   var is_answered = false
 
   // These lost their ticks to someone else's change. They aren't sent, but are named in the result.

@@ -1,4 +1,5 @@
 // One routine case, with its tick and all that it would follow.
+import locale
 import ../../share/description { CaseNumber }
 import ../../src/factors { ListedFactor }
 import ../../src/precedents { EarlierDecision }
@@ -49,6 +50,12 @@ pub view RoutineRow(
           compared={edit @compared}
         />
       </div>
+    }
+    if not case.stalls.is_empty() {
+      stalled = locale.list(case.stalls.map(number => "#{number}"))
+      <p class="alert warning stalls" role="status">
+        "Closing this would stall an overruling. The votes to overrule on {stalled} would have to be cast again."
+      </p>
     }
     if @compared is some(number) and @about.governing.has(number) {
       <div class="opened">
