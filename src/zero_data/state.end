@@ -1,0 +1,2 @@
+
+343243457 9161 12 2 5830
