@@ -29,15 +29,22 @@ fn cases_have_factors(before: State, after: State) -> Bool {
   )
 }
 
-// A reconsideration begins with the factors of the case before it.
+// An earlier release saved some cases for 0,00. They keep that, and a reconsideration copies it.
+fn new_amounts_are_positive(before: State, after: State) -> Bool {
+  after.cases.all_changes(before.cases, (_, was, now) => {
+    amount = now?.description.amount else return true
+    amount.centavos > 0 or before.source_of(was, now)?.description.amount == amount
+  })
+}
+
+// What a changed case began from, which for a new reconsideration is the case before it.
+fn State.source_of(self, was: Case?, now: Case?) -> Case? {
+  if was is none and now?.reconsiders is some(earlier) { @cases.get(earlier) } else { was }
+}
+
 fn retired_factors_stay_unticked(before: State, after: State) -> Bool {
   after.cases.all_changes(before.cases, (_, was, now) => {
-    source = if was is none and now?.reconsiders is some(earlier) {
-      before.cases.get(earlier)
-    } else {
-      was
-    }
-
+    source = before.source_of(was, now)
     (had, has) = (source?.description.facts else Facts {}, now?.description.facts else Facts {})
     has.favorable.all(id => had.favorable.has(id) or after.is_in_use(id))
       and has.unfavorable.all(id => had.unfavorable.has(id) or after.is_in_use(id))

@@ -68,6 +68,10 @@ pub State is saved_state.Stored {
     kept_ticked = tx.keeps_rule("a case has at least one factor", cases_have_factors(before, after))
     proved require kept_ticked
 
+    kept_amounts =
+      tx.keeps_rule("a case isn't newly given 0,00", new_amounts_are_positive(before, after))
+    proved require kept_amounts
+
     kept_retired = tx.keeps_rule(
       "a retired factor isn't newly ticked",
       retired_factors_stay_unticked(before, after),

@@ -557,3 +557,21 @@ test "a reconsideration may copy a retired factor" {
     db.cases.put(7, Case { ..second_look(), author_id: "marta" })
   }) == ""
 }
+
+test "a case isn't newly given 0,00, but may keep it or copy it" {
+  rule = "a case isn't newly given 0,00"
+  var (worthless, second) = (case_by("ana", both_factors), second_look())
+  worthless.description.amount = whole_reais(0)
+  second.description.amount = whole_reais(0)
+  expect broken_rule("ana", db => db.cases.put(7, worthless)) == rule
+  expect broken_rule("ana", db => db.cases.put(1, worthless)) == rule
+
+  accounts = sample_accounts()
+  var before = sample_state(ids_in(accounts))
+  before.cases.put(1, worthless)
+  before.cases.put(2, Case { ..worthless, status: :decided })
+  expect broken_from(before, accounts, "ana", db => db.cases.put(7, second)) == ""
+  expect broken_from(before, accounts, "ana", db => force_edit(edit db, case => {
+    case.description.title = "New"
+  })) == ""
+}
