@@ -64,6 +64,8 @@ half.
 
 ### Credits
 A case and its reconsiderations are one credit.
+- A new case, or an edit that changes the amount, needs at least R$ 0,01. A case that was already
+  saved for 0,00 works like any other, and a reconsideration copies that amount.
 - A reconsideration always has the state, amount and factors of the decision that it reconsiders.
 - Only a credit's latest decision can be reconsidered, and only while no reconsideration of it is
   open. So no credit has two open cases, and no decision is replaced twice.

@@ -4,6 +4,7 @@ import server/backend { Request, Tx, User }
 import ../share/description { CaseNumber, Description, Grounds }
 import ../share/factor { FactorId }
 import ../share/precedent { Facts }
+import ../share/reais { Reais }
 import ../share/voting { Tally }
 import ./account
 import ./closing { Credit, Review, Wait }
@@ -106,6 +107,7 @@ fn file_for(db: State, user: User, team: [Text], number: CaseNumber) -> CaseFile
 
 export mutation open(user: User, edit db: State, edit tx: Tx, typed: Description) -> CaseNumber {
   description = typed.in_order()
+  check_amount(description.amount)
   check_facts(db, user, description.facts)
   db.add_case(Case { author_id: tx.user_id, opened_at: tx.now, description })
 }
@@ -137,6 +139,7 @@ export mutation update(
     fail calls.invalid("A reconsideration keeps the state, amount and factors of #{earlier}.")
   }
 
+  if description.amount != case.description.amount { check_amount(description.amount) }
   check_facts(db, user, description.facts, had: case.description.facts)
   if description == case.description { return description }
 
@@ -153,6 +156,13 @@ export mutation withdraw(edit db: State, edit tx: Tx, number: CaseNumber, seen: 
   seen.check_unchanged(case.description)
   db.put_case(number, Case { ..case, status: :withdrawn })
   db.add_remark(edit tx, number, :withdrew)
+}
+
+// This isn't part of the amount's type, since an earlier release saved some cases for 0,00.
+fn check_amount(amount: Reais) {
+  if amount.centavos == 0 {
+    fail calls.invalid("The credit has to be at least R$ 0,01.", field: "amount")
+  }
 }
 
 // A case may keep a retired factor that it already `had`.
