@@ -1,10 +1,7 @@
 # Notes
 
 ## Open questions about the spec
-- One routine case can govern another once it's closed, as when two have the same factors. The ticket
-  has both closed, and the spec forbids closing from a screen that's missing a governing decision. So
-  the dialog shows beforehand that the second will follow the first too, with their comparison, and
-  both are closed. Is that enough, or should the second wait for another confirmation?
+None.
 
 ## Rules that must always hold
 
@@ -14,7 +11,8 @@
 - Nobody joins by an invitation whose sender has since stopped being an active manager. Disabling or
   demoting a manager ends, for good, every unused invitation that they were the last to send, and a
   forgotten-password link doesn't get round that. People who have already joined are unaffected. One
-  that was sent before the app saved senders may run out its week.
+  that was sent before the app saved senders may run out its week, so after an upgrade a manager
+  should delete those.
 - A specialist sees every factor, case, vote and decision. They can open a case, reconsider a
   decision, vote and comment, and can edit or withdraw an open case of their own while nobody else
   has a vote on it.
@@ -54,12 +52,13 @@ half.
 - Every ticked case is either closed, or named to the manager as not closed, even after Back or a
   reload. One that can't be closed is left as it is, and doesn't stop the rest.
 - A case that becomes routine, or is edited, while the dialog is open isn't closed unless the manager
-  then ticks it. That goes for an edit that's undone, too.
+  then ticks it. That goes for an edit that's undone, too. But a ticked case that stops being routine
+  and becomes so again, unedited, may keep its tick if the dialog was hidden or offline throughout.
 - Each is closed as "Followed precedent", in that manager's name, with their one reason and its own
   votes, and is an ordinary decision from then on.
-- They're closed lowest number first, so one can follow another of the same go. The dialog has to
-  have shown that, like any other decision that governs it, or the case is left open. One that's
-  counted among those that can be opened is on the screen.
+- They're closed lowest number first, so one can follow another of the same go, with no second
+  confirmation. The dialog has to have shown that, like any other decision that governs it, or the
+  case is left open. A decision is on the screen if it's named, or counted among those to be opened.
 - A decision cites everything that governed it, however few the dialog names.
 
 ### Credits
@@ -132,8 +131,8 @@ A case and its reconsiderations are one credit.
   latest decision's number and title, with their amounts and total. The credit that's being
   reconsidered isn't among them.
 - The dialog for routine cases follows other people's changes. A case loses its tick if it's edited,
-  stops being routine, or a decision begins or stops governing it. The dialog says why, and so does
-  the result. A vote that leaves it routine changes nothing.
+  the dialog sees it stop being routine, or a decision begins or stops governing it. The dialog says
+  why, and so does the result. A vote that leaves it routine changes nothing.
 - That dialog names the five closest decisions that a case follows, each by a number that opens the
   comparison. It says how many more there are, and those can all be opened. So too for those from the
   same list. It stays open even if no case is routine any more.
@@ -141,10 +140,10 @@ A case and its reconsiderations are one credit.
   two-thirds of its votes to overrule, even one that's already waiting. Its row then names each such
   case, and says that those votes would have to be cast again. The manager may still tick it. A
   warning that comes or goes while the dialog is open leaves the tick as it is.
-- The result is shown on whichever screen the manager is on in that tab, until she presses Done or
+- The result is shown on whichever screen the manager is on in that tab, until they press Done or
   Escape. If the whole confirmation fails, it names every case as not closed, and the dialog keeps
   its ticks. After a reload, or if the answer is lost, it names each case as it stands now: still
-  open, withdrawn, or closed, with how and by whom.
+  open, withdrawn, or closed, with how and by whom. Closing the tab or signing out may lose it.
 - A case needs at least one factor, a state and an amount. An amount is typed as "12.500,00", and
   one that could be misread, such as "12.50" or "0.500", is refused.
 - Rewording a case's title or background keeps its votes. Each edit and withdrawal is noted in its
@@ -162,6 +161,8 @@ A case and its reconsiderations are one credit.
 - A reconsideration says "Reconsiders #1" on its screen and in both lists, even once it's withdrawn.
   The earlier screen links to each one, and says "Replaced by #4" of the one that was decided. It
   only offers "Reconsider" while that's allowed, but a dialog that's open keeps what was typed.
+- A reconsideration that's closed on one vote is sound like any new decision, even if all that it
+  followed was undermined. So it can make other cases routine.
 - An undermined decision's screen, its row and every comparison with it say "Undermined by #4", naming
   the overruling that did it, or "Overruled by #4" once it no longer stands. Which of two overrulings
   from an earlier release came last is taken from their times.
@@ -187,6 +188,7 @@ A case and its reconsiderations are one credit.
 - The spreadsheet has just the rows that match the filters. Its last columns are "Reconsiders" and
   "Replaced by", each a number or blank, and "In doubt", which is "Yes" or blank.
 - A mailed link works once. An invitation's lasts a week, and one for a forgotten password an hour.
+- Nobody is told when an invitation can't be mailed, and People lists it like any other.
 - When an invitation ends with its sender's dismissal, the invitee goes from the list under People.
   Another manager can invite the address again.
 - Two people's names, or two factors', are the same if they differ only in case, spacing or

@@ -5,8 +5,12 @@ A web app in which a manufacturer's state tax specialists vote on doubtful credi
 ## Limits
 - There's no quota. Colleagues are invited, and any of them can add as many cases and comments as the server holds.
 - A manager controls who is on the team, and so the size of the quorum. One who disables colleagues or invites more addresses can change what an overruling needs.
-- A credit stops being in doubt once a reconsideration of it is decided. From the case's own screen, that can be on one vote that only follows the undermined decision, since only an overruling needs a quorum there.
-- A confirmation of routine cases has to fit in the server's 2 MB for a request. That's about 300 cases if 1,000 decisions govern each. A larger one is refused whole, and the manager has to untick some.
+- A credit stops being in doubt once a reconsideration of it is decided. From the case's own screen, that can be on one vote that only follows the undermined decision, since only an overruling needs a quorum there. That decision is sound, and can make other cases routine.
+- A confirmation of routine cases has to fit in the server's 2 MB for a request. If 1,000 decisions govern each case, 300 cases fit, and the page opens and closes them in under five seconds each. One that's too large is refused whole, and the manager is told to untick some.
+- The result of a confirmation is kept in its tab, so closing the tab or signing out may lose it.
+- A ticked case that stops being routine and becomes so again, unedited, may keep its tick if the dialog was hidden or offline throughout.
+- Nobody is told when an invitation can't be mailed. The server only logs it.
+- An invitation from before the app saved senders outlasts its sender's dismissal, for up to its week. After an upgrade from such a release, a manager should delete those under People.
 - Names can still look alike, as when one has a Cyrillic "а" in place of a Latin one.
 
 ## Starting it
@@ -18,6 +22,8 @@ Open http://127.0.0.1:8081 and sign in. That account is the first manager. Put y
 
     stet prove              # proves the claims
     stet test --scripts     # runs the tests, and those that start the built server
+
+slow/at_the_limit.py checks the limit on a confirmation, and says how to run it.
 
 ## What's proved
 The proofs are about the server. What the page shows and sends is only tested, and [the other gaps](#where-the-proofs-stop) are listed below.
@@ -49,6 +55,7 @@ Who may change what:
 - Only a manager can set someone else's name, and nobody is given one that a colleague has.
 - Only a manager changes the factors, and none changes sides or is deleted.
 - A case has at least one factor, each on its own side. It never gains a retired one, though a reconsideration may copy one.
+- No case is given an amount of 0,00. One that has it may keep it, and a reconsideration may copy it.
 
 ### Of what a screen is sent, and what it sends back
 With a vote or a close, the page reports what it had on its screen, and the server checks that report. The three ways below are the only ones that add a vote or a decision (src/main.stet).
@@ -64,11 +71,13 @@ Closing one case (src/closing.stet):
 
 Closing routine cases in one go (src/routine.stet):
 - The dialog is sent every routine case and no other, each with its true title, amount, factors and outcome, and the numbers of all that governs it.
+- With each, it's sent just the open cases that it would govern and that have at least two-thirds of their votes against it. Warning of those, and leaving it unticked, is only tested.
 - Only a manager can close cases this way, and only those that were sent as ticked and are routine at that moment. No other case or decision changes.
 - A case is left open unless its title, amount, factors, governing decisions and count of edits are as the screen reported.
 - Each is closed as "Followed precedent", in that manager's name, with their reason and its own votes. It cites nothing that the screen didn't report.
 - A ticked routine case is closed whatever happens to the rest, if the screen reported it correctly and named any earlier ones in the same go that will govern it.
 - The server's reply says truly, for each tick that it was sent, whether this confirmation closed the case. Showing that reply to the manager is only tested, and so is the reason that it gives for leaving a case open.
+- A page that has lost that reply is told truly whether each case that it asks about is open, or was decided and which way. That it remembers which to ask about is only tested.
 
 The record of decisions (src/decisions.stet):
 - The Decisions screen is sent each closed case exactly once, with its true amount and outcome. A decision is sent as replaced exactly when a reconsideration of it has been decided. Adding up the totals is only tested.
@@ -83,8 +92,8 @@ These are about the functions in share/.
 - Putting a case's factors in order neither adds one nor drops one.
 
 ### Where the proofs stop
-- **At the page.** The server only knows what a screen reports. It's only tested that the page draws all of it, reports nothing that it hasn't drawn, and takes a routine case's tick away when the case changes. [REVIEWS.md](REVIEWS.md) has bugs that were found there.
-- **At the rest of what a screen is sent.** Anything that isn't named above is only tested, such as an earlier decision's title, votes and reason. So are the routine cases' order, votes and comparisons, and what they reconsider.
+- **At the page.** The server only knows what a screen reports. It's only tested that the page draws all of it or offers to open it, reports nothing else, takes a routine case's tick away when the case changes, and only confirms by its button.
+- **At the rest of what a screen is sent.** Anything that isn't named above is only tested, such as an earlier decision's title, votes and reason. So are the order of earlier decisions, and the routine cases' order, votes and comparisons, and what they reconsider.
 - **At what's undermined.** Which decisions are sound, and so which credits are in doubt and which cases are routine, comes from src/doubt.stet. The proofs take its word. It's tested against a plain model of NOTES.md, as is that it names the right overruling, and that an overruling's list has no credit too many.
 - **At counting who took part.** It's proved that the count never lets an overruling through too soon. That it never keeps a case waiting too long is only tested, and so is that a screen is worked out from today's team.
 - **At counting edits.** A routine case's edits are counted from the notes in its discussion. That each edit leaves one, even if it only rewords the background, is only tested.
@@ -97,13 +106,13 @@ These are about the functions in share/.
 Each change is also checked against the rules in src/rules.stet, and saves nothing if it breaks one. Two of those are only checked, and aren't proved: that each unused invitation's sender is an active manager, and that its sender isn't forgotten while it can be used. A release doesn't start on saved decisions that contradict each other.
 
 ## What's only tested
-- Everything that the page shows, including the warnings, why a case is waiting, the closing dialog, the button and dialog for routine cases, the near misses, "Followed by", the links between a credit's cases, the totals, the marks and the filter for doubt, and the spreadsheet. That includes how retired factors are numbered, and that long names stay in their space.
+- Everything that the page shows, including the warnings, why a case is waiting, the closing dialog, the button and dialog for routine cases, their result through Back, a reload and a bad network, the near misses, "Followed by", the links between a credit's cases, the totals, the marks and the filter for doubt, and the spreadsheet. That includes how retired factors are numbered, and that long names stay in their space.
 - That a visitor, or someone whose account is disabled, sees nothing and changes nothing, and that only a manager sees email addresses, invites people and gives roles.
 - That an account takes an invitation, and that a mailed link works once, for its own person and for a limited time. That ending an invitation ends its link, and that every invitation is saved with its sender.
-- That a reconsideration needs grounds, that a refused one names the case that's in the way, and that decisions which the last release saved can be in doubt.
+- That a reconsideration needs grounds, that a refused one names the case that's in the way, and that decisions which an earlier release saved can be in doubt. That a case which was saved for 0,00 still works.
 - That a valid case, reconsideration, edit, comment or factor is accepted and saved as it was typed, that an edit or a withdrawal from a screen that's out of date is refused, and that no two factors in use share a name.
 - That names which differ only in case, spacing or invisible characters count as the same, and that the form's search finds what a case with its ticks would.
-- Races, lost replies, crashes and restarts, random histories against a plain model, and 1,000 decisions in the built server, with 100 routine cases closed at once. That last test doesn't use the page.
+- Races, lost replies, crashes and restarts, random histories against a plain model, and 1,000 decisions in the built server, with 100 routine cases closed at once. The dialog for routine cases is timed in Chromium, with up to 1,000 decisions or 300 cases, and with both in slow/.
 
 ## Where things are
 Start with share/precedent.stet and share/voting.stet, which are the spec's rules as plain functions. src/state.stet has the saved data, src/case_law.stet makes a decision, src/credits.stet follows a credit's cases, src/doubt.stet works out what's undermined, src/routine_law.stet says which cases are routine, and src/access.stet says who may do what. The other files in src/ export what the screens in site/src/ call.
@@ -112,7 +121,7 @@ Both tables are Stet's data_table, and the dialogs, menus and toasts are its wid
 - MultiSelect, because a specialist should read every factor and its guidance before ticking, and a search hides most of them. The 27 states fit in a plain select.
 - diff_view, because it compares texts, and can't say which way a factor points.
 - data_table for the credits in the closing dialog and for the routine cases, because those are plain lists, which mustn't hide a row behind a page or a filter. A routine case also opens out into a comparison.
-- toasts for the result of closing routine cases, because it has to stay until it's been read.
+- toasts for the result of closing routine cases, because it can be hundreds of cases long, and has to stay until it's been read.
 - sortable, because a factor's place in the list means nothing.
 
 ## Putting it online

@@ -1,5 +1,9 @@
 # Reviews
 
+Each review is as it was written. Since the two below, bugs 1 and 2 have been fixed, Enter on a tick
+closes nothing, and the dialog warns of a stalled overruling. The owner has accepted bug 3, which is
+under Limits in README.md, as is what's left of the other questions.
+
 ## 2027-01-09, of 4280730
 
 ### What I tried
