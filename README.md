@@ -6,7 +6,7 @@ A web app in which a manufacturer's state tax specialists vote on doubtful credi
 - There's no quota. Colleagues are invited, and any of them can add as many cases and comments as the server holds.
 - A manager controls who is on the team, and so the size of the quorum. One who disables colleagues or invites more addresses can change what an overruling needs.
 - A credit stops being in doubt once a reconsideration of it is decided. From the case's own screen, that can be on one vote that only follows the undermined decision, since only an overruling needs a quorum there. That decision is sound, and can make other cases routine.
-- A confirmation of routine cases has to fit in the server's 2 MB for a request. If 1,000 decisions govern each case, 300 cases fit, and the page opens and closes them in under five seconds each. One that's too large is refused whole, and the manager is told to untick some.
+- A confirmation of routine cases has to fit in the server's 2 MB for a request. That's about 300 cases if 1,000 decisions govern each, and at that size, opening the dialog and confirming each take under five seconds. A larger one is refused whole, and the manager is told to untick some.
 - The result of a confirmation is kept in its tab, so closing the tab or signing out may lose it.
 - A ticked case that stops being routine and becomes so again, unedited, may keep its tick if the dialog was hidden or offline throughout.
 - Nobody is told when an invitation can't be mailed. The server only logs it.
