@@ -3,17 +3,16 @@ import server/scenarios { anonymous, checkpoint }
 import server/two_worlds
 import ../share/factor { Wording }
 import ../share/precedent { Facts }
-import ./account { joined, mailed_code, manager }
-import ./cases { revise, withdraw_case }
 import ./discussion
-import ./closing { close_as, decided }
 import ./factors
 import ./main { play }
-import ./people { invited }
+import ./people
 import ./precedents
 import ./reset
-import ./six { reconsider }
-import ./team { described, manager_with_factors, open_case, used_up }
+import ./helpers/team {
+  close_as, decided, invited, joined, mailed_code, manager, manager_with_factors, open_case,
+  reconsider, revise, used_up, withdraw_case,
+}
 
 // This fails if a user can see or change what's another's, or use what's only for managers. It
 // finds each export by itself. What the whole team shares is listed here.

@@ -1,15 +1,14 @@
 import test_tabs { css }
-import server/scenarios { TestClient, anonymous, becomes_true, kill, start, wait }
-import ./account { joined, manager }
-import ./closing { close_as, decided, review_of }
+import server/scenarios { anonymous, becomes_true, kill, start, wait }
+import ./closing
 import ./discussion
-import ./main { play }
-import ./team {
-  bad_invoice, described, facts_of, late, manager_with_factors, open_case, report, ruling, used_up,
-  whole_reais,
-}
-import ./votes { vote }
 import ./factors
+import ./main { play }
+import ./votes
+import ./helpers/team {
+  bad_invoice, close_as, decided, described, facts_of, joined, late, manager, manager_with_factors,
+  open_case, report, review_of, revise, ruling, used_up, vote, whole_reais, withdraw_case,
+}
 
 test "a case is saved in its author's name, with each factor once and in order" with scenarios {
   play(() => {
@@ -52,20 +51,6 @@ test "a case is opened once, even if it's sent again after the server is killed"
     expect open_case(same_call, "Lubricant", [used_up]) == 1
     expect open_case(marta, "Freight", [report]) == 2
   })
-}
-
-// Edits a case from a screen that's up to date.
-pub fn revise(editor: TestClient, number: CaseNumber, change: fn(edit Description)) {
-  saved = editor.send(Server.cases.one(number)).description
-  var typed = copy saved
-  change(edit typed)
-  _ = editor.send(Server.cases.update(number, Edit.of(saved, typed)))
-}
-
-pub fn withdraw_case(editor: TestClient, number: CaseNumber) {
-  editor.send(
-    Server.cases.withdraw(number, Seen.of(editor.send(Server.cases.one(number)).description))
-  )
 }
 
 test "new wording keeps a case's votes, and new facts clear them and any on their way"

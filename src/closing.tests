@@ -1,31 +1,13 @@
 import test_tabs { css }
 import server/scenarios { TestClient, becomes_true, wait }
-import ./account { joined }
-import ./cases { revise }
+import ../share/factor { FactorId }
+import ./cases
 import ./docket
 import ./main { play }
-import ./team {
-  assessed, bad_invoice, late, manager_with_factors, open_case, report, ruling, used_up,
-  whole_reais,
-}
-import ./votes { vote }
-import ../share/factor { FactorId }
-
-pub fn review_of(reader: TestClient, number: CaseNumber) -> Review {
-  reader.send(Server.cases.one(number)).review
-}
-
-// Closes a vote from a screen that's up to date.
-pub fn close_as(marta: TestClient, number: CaseNumber, outcome: Outcome, reason: Reason = "") {
-  marta.send(Server.closing.close(Seen.of(review_of(marta, number)), outcome, reason))
-}
-
-// Has the manager open a case and decide it by her own vote, as a precedent for a scene.
-pub fn decided(marta: TestClient, title: Str, ticked: [FactorId], outcome: Outcome) -> CaseNumber {
-  number = open_case(marta, title, ticked)
-  vote(marta, number, outcome)
-  close_as(marta, number, outcome, reason: "The law has changed.")
-  number
+import ./votes
+import ./helpers/team {
+  assessed, bad_invoice, close_as, decided, joined, late, manager_with_factors, open_case, report,
+  review_of, revise, ruling, used_up, vote, whole_reais,
 }
 
 fn governing(reader: TestClient, ticked: [FactorId]) -> List<CaseNumber> {

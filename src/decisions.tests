@@ -1,12 +1,12 @@
 import test_tabs { BrowserTab, css }
 import server/scenarios { TestClient, wait }
-import ./account { joined, manager }
-import ./cases { revise, withdraw_case }
-import ./closing { close_as, decided }
 import ./main { play }
-import ./six { reconsider, six_with_history }
-import ./team { late, manager_with_factors, open_case, report, ruling, used_up, whole_reais }
-import ./votes { vote }
+import ./helpers/screens { totals }
+import ./helpers/six { six_with_history }
+import ./helpers/team {
+  close_as, decided, joined, late, manager, manager_with_factors, open_case, reconsider, report,
+  revise, ruling, used_up, vote, whole_reais, withdraw_case,
+}
 
 // Closes four cases, and leaves one open. They're decided in another order than they were opened.
 fn manager_with_history() -> TestClient {
@@ -126,14 +126,8 @@ test "the table says when nothing has been closed" with scenarios, test_tabs {
   })
 }
 
-// The Approved total, and then the Refused one.
-pub fn totals(tab: BrowserTab) -> List<Text> {
-  tab.visit("/decisions")
-  [1, 2].map(place => tab.texts(css(".stats > :nth-child({place}) dd")).join(", "))
-}
-
 // Each line of the spreadsheet, as its first cell and then those that follow the reason.
-pub fn last_columns(tab: BrowserTab) -> List<Text> {
+fn last_columns(tab: BrowserTab) -> List<Text> {
   tab.click("Download CSV")
   sheet = tab.downloads().last() else panic("one was just downloaded")
   sheet.text()

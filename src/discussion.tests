@@ -1,10 +1,9 @@
 import test_tabs { css }
 import server/scenarios { anonymous, wait }
-import ./account { joined }
-import ./cases { revise, withdraw_case }
 import ./main { play }
-import ./team { late, manager_with_factors, open_case, used_up }
-import ./votes { vote }
+import ./helpers/team {
+  joined, late, manager_with_factors, open_case, revise, used_up, vote, withdraw_case,
+}
 
 test "a discussion has its own case's comments, edits and withdrawal, in order"
     with scenarios, test_tabs {

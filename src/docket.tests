@@ -1,10 +1,9 @@
 import test_tabs { css }
 import server/scenarios { becomes_true }
-import ./account { joined }
-import ./closing { decided }
 import ./main { play }
-import ./team { late, manager_with_factors, open_case, report, ruling, used_up }
-import ./votes { vote }
+import ./helpers/team {
+  decided, joined, late, manager_with_factors, open_case, report, ruling, used_up, vote,
+}
 
 test "a case's screen warns as its votes turn against an earlier decision"
     with scenarios, test_tabs {

@@ -6,12 +6,10 @@
 // - #4 has Late and Assessed, is for R$ 80,00, and is refused, following #2.
 import test_tabs
 import server/scenarios
-import ./account { manager }
-import ./closing { close_as }
-import ./decisions { totals }
+import ./decisions
 import ./main { play_on }
-import ./six { reconsider }
-import ./votes { vote }
+import ./helpers/screens { totals }
+import ./helpers/team { close_as, manager, reconsider, vote }
 
 const saved = embed "earlier_data/"
 

@@ -1,13 +1,10 @@
 import test_tabs { css }
 import server/scenarios { anonymous }
-import ./account { joined, manager }
-import ./main { play }
-import ./team { described, manager_with_factors, report }
-import ./cases
-import ./closing { close_as }
-import ./votes { vote }
 import ../share/description { Description }
 import ../share/precedent { Facts }
+import ./cases
+import ./main { play }
+import ./helpers/team { close_as, described, joined, manager, manager_with_factors, report, vote }
 
 test "a manager adds a factor to each side, and a specialist reads them" with scenarios, test_tabs {
   play(() => {

@@ -3,16 +3,14 @@
 import random
 import server/scenarios { TestClient, kill, move_clock, start }
 import ../share/precedent { Outcome }
-import ./account { joined }
-import ./cases { withdraw_case }
-import ./closing { close_as, review_of }
+import ./cases
 import ./decisions
+import ./docket
 import ./main { play }
 import ./routine { Tick }
-import ./six { reconsider }
-import ./team { manager_with_factors, open_case }
-import ./votes { vote }
-import ./docket
+import ./helpers/team {
+  close_as, joined, manager_with_factors, open_case, reconsider, review_of, vote, withdraw_case,
+}
 
 // Each side's three factors are the bits of a number.
 data ModelCase { number: Int, pros: Int, cons: Int, is_approved: Bool = false }

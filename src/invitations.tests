@@ -1,11 +1,12 @@
 // An invitation lasts only while whoever sent it last is an active manager.
 import tasks
 import server/scenarios { TestClient, anonymous, checkpoint, kill, start, wait }
-import ./account { mailed_code, manager, signed_in }
+import ./account
 import ./main { play }
-import ./people { id_of, invited }
+import ./people
 import ./reset
 import ./roles { Role }
+import ./helpers/team { id_of, invited, mailed_code, manager, signed_in }
 
 // Returns the code in their link.
 fn invite(sender: TestClient, name: Str, role: Role = :manager) -> Text {

@@ -2,16 +2,14 @@
 import calls { Edit }
 import test_tabs { BrowserTab, css }
 import server/scenarios { becomes_true, wait }
-import ./account { joined }
-import ./closing { decided }
+import ../share/factor { Wording }
+import ./account
 import ./discussion
 import ./factors
 import ./main { play }
 import ./people
-import ./six { Six }
-import ./votes { vote }
-import ../share/factor { Wording }
-import ./team { manager_with_factors, open_case, report, used_up }
+import ./helpers/six { Six }
+import ./helpers/team { decided, joined, manager_with_factors, open_case, report, used_up, vote }
 
 test "an author's long name doesn't run under a button or leave the window"
     with scenarios, test_tabs {

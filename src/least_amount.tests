@@ -1,13 +1,11 @@
 // A credit has to be for at least R$ 0,01, unless it was saved for 0,00 before that was so.
 import test_tabs { css }
 import server/scenarios
-import ./account { manager }
-import ./cases { revise }
-import ./closing { close_as }
+import ./cases
 import ./main { play, play_on }
-import ./six { reconsider }
-import ./team { manager_with_factors, whole_reais }
-import ./votes { vote }
+import ./helpers/team {
+  close_as, manager, manager_with_factors, reconsider, revise, vote, whole_reais,
+}
 
 with scenarios, test_tabs
 

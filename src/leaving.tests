@@ -1,12 +1,12 @@
 // What a manager is told if she leaves while her confirmation of routine cases is on its way.
 import test_tabs { BrowserTab, css }
 import server/scenarios { TestClient, wait }
+import ./cases
 import ./main { play }
-import ./months_end { as_followed, confirm, result, six_all_agreed }
-import ./votes { vote }
-import ./cases { withdraw_case }
-import ./closing { close_as }
-import ./people { id_of }
+import ./people
+import ./helpers/screens { as_followed, confirm, result }
+import ./helpers/six { six_all_agreed }
+import ./helpers/team { close_as, id_of, vote, withdraw_case }
 
 with scenarios, test_tabs
 

@@ -1,7 +1,7 @@
 // Scenes run the real main on a simulated network, disk and clock.
 import server/scenarios
-import ./account { joined, manager }           // so that stet eval has them
-import ./six { reconsider, six_with_history }  // and these
+import ./helpers/six { six_with_history }              // so that stet eval has it
+import ./helpers/team { joined, manager, reconsider }  // and these
 
 // Starts the server and runs a scene. stet eval calls this, and only if it takes nothing else.
 pub fn play(scene: fn()) { play_on([], scene) }

@@ -1,37 +1,21 @@
 // Closing the routine cases through the page.
 import test_tabs { BrowserTab, css }
 import server/scenarios { TestClient, wait }
-import ./cases { revise, withdraw_case }
-import ./closing { close_as, decided }
-import ./decisions { totals }
+import ./cases
 import ./main { play }
-import ./routine { all_ticks, cited_by, routine_numbers, six_at_months_end }
-import ./six { Six, reconsider }
-import ./team { bad_invoice, late, manager_with_factors, open_case, report, ruling, used_up }
-import ./votes { vote }
+import ./routine
+import ./helpers/screens { as_followed, confirm, open_dialog, result, row, totals }
+import ./helpers/six { Six, six_all_agreed, six_at_months_end }
+import ./helpers/team {
+  all_ticks, bad_invoice, cited_by, close_as, decided, late, manager_with_factors, open_case,
+  reconsider, report, revise, routine_numbers, ruling, used_up, vote, withdraw_case,
+}
 
 with scenarios, test_tabs
 
-pub const confirm = "Close the ticked cases"
-
-pub fn open_dialog(manager: TestClient, count: Int) -> BrowserTab {
-  tab = manager.open_tab("/")
-  tab.click("Close routine cases ({count})")
-  tab
-}
-
 fn has_button(tab: BrowserTab) -> Bool { tab.screen().contains("Close routine cases") }
 
-// All that the dialog says of the case in this place, counting from 1.
-pub fn row(tab: BrowserTab, place: Int) -> Text {
-  tab.texts(css(".routine > li:nth-child({place}) :is(span, button)")).join(" | ")
-}
-
 fn ticked_totals(tab: BrowserTab) -> List<Text> { tab.texts(css(".totals strong")) }
-
-pub fn result(tab: BrowserTab) -> List<Text> { tab.texts(css("dialog :is(h2, h3, span, p)")) }
-
-pub const as_followed = "Closed as “Followed precedent”"
 
 test "a manager sees the routine cases all ticked, and closes them with one reason" {
   play(() => {
@@ -280,13 +264,6 @@ test "the manager is told what was closed even if the first reply is lost" {
 }
 
 // ## Only the button confirms
-
-// As at month's end, but all six have voted on #4 too.
-pub fn six_all_agreed() -> Six {
-  six = six_at_months_end()
-  six.all_vote(4, :approve)
-  six
-}
 
 test "Enter on a tick closes nothing, and Enter on the button closes the ticked cases" {
   play(() => {

@@ -2,10 +2,11 @@
 import calls { Edit }
 import server/scenarios
 import ../share/factor { Wording }
-import ./account { joined, manager }
+import ./account
 import ./factors
 import ./main { play }
 import ./people
+import ./helpers/team { joined, manager }
 
 table Gap  | typed: Str {
   space    | " "

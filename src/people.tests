@@ -1,28 +1,17 @@
 import calls { Edit, Seen }
 import test_tabs { css, open_tab }
-import server/scenarios { TestClient, anonymous, becomes_true, checkpoint, kill, start, wait }
-import ./account { mailed_code, manager, signed_in }
+import server/scenarios { anonymous, becomes_true, checkpoint, kill, start, wait }
+import ./account
 import ./cases
-import ./closing { review_of }
+import ./closing
 import ./discussion
 import ./main { play }
 import ./people
 import ./reset
-import ./roles { Role }
-import ./team { manager_with_factors, open_case, used_up }
-import ./votes { vote }
-
-// Returns someone whom Marta has invited, and their account's id.
-pub fn invited(name: Str, role: Role = :specialist) -> (TestClient, Text) {
-  (marta, since) = (manager(), checkpoint())
-  marta.send(Server.people.invite(name, "{name}@example.com", role))
-  anonymous().send(Server.reset.set_password(mailed_code(name, since), "a-password"))
-  (signed_in(name), id_of(marta, name))
-}
-
-pub fn id_of(staff: TestClient, name: Str) -> Text {
-  everyone = staff.send(Server.people.list())
-  copy (everyone.first_where(it => it.email == "{name}@example.com") else panic("not listed")).id
+import ./votes
+import ./helpers/team {
+  id_of, invited, mailed_code, manager, manager_with_factors, open_case, review_of, signed_in,
+  used_up, vote,
 }
 
 test "a manager invites another, demotes them, and disables them" with scenarios, test_tabs {

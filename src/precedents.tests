@@ -1,18 +1,17 @@
 import test_tabs { BrowserTab, css }
 import server/scenarios
-import ./closing { decided }
-import ./main { play }
-import ./team {
-  assessed, bad_invoice, described, facts_of, late, manager_with_factors, open_case, report, ruling,
-  used_up,
-}
-import ./factors
-import ./cases
 import ../share/description { Description }
 import ../share/factor
+import ./cases
+import ./factors
+import ./main { play }
+import ./helpers/team {
+  assessed, bad_invoice, decided, described, facts_of, late, manager_with_factors, open_case,
+  report, ruling, used_up,
+}
 
 // The comparison's rows, each as its cells' text.
-pub fn comparison(tab: BrowserTab) -> List<Text> {
+fn comparison(tab: BrowserTab) -> List<Text> {
   tab.texts(css(".comparison td")).chunks(4).map(cells => cells.join(" | "))
 }
 

@@ -3,20 +3,21 @@ import calls { Seen }
 import random
 import tasks
 import test_tabs { BrowserTab, css }
-import server/scenarios { TestClient, anonymous, becomes_true, checkpoint, wait }
+import server/scenarios { TestClient, anonymous, checkpoint, wait }
 import ../share/description { CaseNumber }
 import ../share/precedent { Outcome }
 import ../share/voting { Basis }
-import ./account { mailed_code }
 import ./cases
-import ./closing { close_as, decided, review_of }
+import ./closing
 import ./docket
 import ./main { play }
-import ./people { id_of }
+import ./people
 import ./reset
-import ./six { Six }
-import ./team { open_case, report, used_up }
-import ./votes { vote }
+import ./votes
+import ./helpers/six { Six }
+import ./helpers/team {
+  close_as, decided, id_of, mailed_code, open_case, report, review_of, used_up, vote,
+}
 
 // They have opened #1 and #2, which have the same factors.
 fn six_with_twin_cases() -> Six {

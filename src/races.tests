@@ -2,17 +2,18 @@
 import calls { Edit, Seen }
 import tasks
 import server/scenarios { kill, start }
-import ./account { joined }
 import ./cases
-import ./closing { decided, review_of }
+import ./closing
 import ./decisions
 import ./discussion
 import ./main { play }
-import ./people { invited }
-import ./routine { Obstacle, all_ticks, routine_numbers, six_at_months_end }
-import ./six { reconsider }
-import ./team { described, manager_with_factors, open_case, report, used_up }
-import ./votes { vote }
+import ./routine { Obstacle }
+import ./votes
+import ./helpers/six { six_at_months_end }
+import ./helpers/team {
+  all_ticks, decided, described, invited, joined, manager_with_factors, open_case, reconsider,
+  report, review_of, routine_numbers, used_up, vote,
+}
 
 with scenarios
 

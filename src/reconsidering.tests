@@ -5,14 +5,15 @@ import server/scenarios { TestClient, anonymous, becomes_true }
 import ../share/description { CaseNumber, Description }
 import ../share/precedent { Outcome }
 import ../share/voting { Tally }
-import ./cases { revise, withdraw_case }
-import ./closing { close_as, review_of }
+import ./cases
 import ./docket
 import ./factors
 import ./main { play }
-import ./six { reconsider, six_with_history }
-import ./team { facts_of, late, open_case, report, used_up, whole_reais }
-import ./votes { vote }
+import ./helpers/six { six_with_history }
+import ./helpers/team {
+  close_as, facts_of, late, open_case, reconsider, report, review_of, revise, used_up, vote,
+  whole_reais, withdraw_case,
+}
 
 fn refusal_to_reconsider(asker: TestClient, number: CaseNumber) -> Text {
   opened = reconsider(asker, number) catch e { return e.message }

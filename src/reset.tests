@@ -1,8 +1,10 @@
 import test_tabs { open_tab }
 import server/scenarios { anonymous, checkpoint, wait }
-import ./account { joined, mailed_code, manager, sign_in_by_form }
+import ./account
 import ./main { play }
 import ./people
+import ./helpers/screens { sign_in_by_form }
+import ./helpers/team { joined, mailed_code, manager }
 
 test "a mailed link replaces a forgotten password, and works once" with scenarios, test_tabs {
   play(() => {

@@ -1,29 +1,15 @@
 import server/scenarios { TestClient, kill, start }
-import ./cases { revise, withdraw_case }
-import ./closing { close_as }
+import ./cases
 import ./main { play }
-import ./people { id_of, invited }
-import ./six { Six, reconsider }
-import ./team { assessed, bad_invoice, late, report, ruling, used_up }
-import ./votes { vote }
+import ./people
+import ./votes
+import ./helpers/six { Six, six_at_months_end }
+import ./helpers/team {
+  all_ticks, assessed, bad_invoice, cited_by, close_as, id_of, invited, late, reconsider, report,
+  revise, routine_numbers, ruling, used_up, vote, withdraw_case,
+}
 
 with scenarios
-
-// #1 is approved and #2 refused. #3 and #4, which has four votes, follow #1, and #5 follows #2.
-pub fn six_at_months_end() -> Six {
-  six = Six()
-  six.decide(six.open("Oil", [used_up], 100_000), :approve)
-  six.decide(six.open("Freight", [late], 50_000), :refuse)
-  six.all_vote(six.open("Gloves", [used_up, report], 20_000), :approve)
-  bricks = six.open("Bricks", [used_up, ruling], 3_000)
-  for voter in [six.ana, six.bia, six.caio, six.duda] { vote(voter, bricks, :approve) }
-  six.all_vote(six.open("Diesel", [late, assessed], 500), :refuse)
-  six
-}
-
-pub fn routine_numbers(reader: TestClient) -> List<CaseNumber> {
-  reader.send(Server.routine.list()).cases.map(it => it.proposal.number)
-}
 
 test "each routine case is listed with its outcome, its votes and what it follows" {
   play(() => {
@@ -85,19 +71,10 @@ test "a case that only an undermined decision governs isn't routine, but can be 
 
 // ## Closing them
 
-// Ticks every routine case, from a screen that doesn't say that any would follow another.
-pub fn all_ticks(reader: TestClient) -> List<Tick> {
-  reader.send(Server.routine.list()).cases.map(it => Tick { proposal: it.proposal })
-}
-
 fn obstacles(marta: TestClient, ticks: [Tick]) -> List<Obstacle?> {
   verdicts = marta.send(Server.routine.close(ticks, ""))
   expect verdicts.map(it => it.number) == ticks.map(it => it.proposal.number)
   verdicts.map(it => it.obstacle)
-}
-
-pub fn cited_by(reader: TestClient, number: CaseNumber) -> List<CaseNumber> {
-  reader.send(Server.cases.one(number)).findings.governing.map(it => it.number).sorted()
 }
 
 test "only a manager closes them, and each is then an ordinary decision, even after a restart" {

@@ -6,11 +6,11 @@ import ../share/precedent { Outcome }
 import ./cases
 import ./docket
 import ./main { play }
-import ./months_end { confirm, open_dialog, row, six_all_agreed }
-import ./routine { routine_numbers }
-import ./six { Six, reconsider }
-import ./team { assessed, bad_invoice, late, report, ruling, used_up }
-import ./votes { vote }
+import ./helpers/screens { confirm, open_dialog, row }
+import ./helpers/six { Six, six_all_agreed }
+import ./helpers/team {
+  assessed, bad_invoice, late, reconsider, report, routine_numbers, ruling, used_up, vote,
+}
 
 with scenarios, test_tabs
 

@@ -2,7 +2,7 @@
 // would notice if a rule were weakened or removed.
 
 import system
-import ./team { whole_reais }
+import ./helpers/team { whole_reais }
 
 with Fs, Disk, FileInfo, FileControl = system.FakeDisk.new()
 

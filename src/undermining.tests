@@ -4,12 +4,12 @@ import tasks
 import test_tabs { BrowserTab, css }
 import server/scenarios { becomes_true, kill, move_clock, start }
 import ../share/description { CaseNumber }
-import ./closing { close_as, review_of }
-import ./decisions { totals }
+import ./closing
+import ./decisions
 import ./main { play }
-import ./six { Six, reconsider, six_with_history }
-import ./team { late, report, ruling, used_up }
-import ./votes { vote }
+import ./helpers/screens { totals }
+import ./helpers/six { Six, six_with_history }
+import ./helpers/team { close_as, late, reconsider, report, review_of, ruling, used_up, vote }
 
 fn Six.in_doubt(self) -> List<CaseNumber> {
   closed = @marta.send(Server.decisions.list())

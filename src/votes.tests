@@ -1,17 +1,11 @@
 import test_tabs { css }
-import server/scenarios { TestClient, anonymous, becomes_true, wait }
+import server/scenarios { anonymous, becomes_true, wait }
 import ../share/voting { Tally }
-import ./account { joined, manager }
-import ./cases { revise }
-import ./closing { close_as }
+import ./cases
 import ./main { play }
-import ./people { invited }
-import ./team { manager_with_factors, late, open_case, used_up }
-
-// Votes from a screen that's up to date.
-pub fn vote(voter: TestClient, number: CaseNumber, outcome: Outcome) {
-  ballot = voter.send(Server.cases.one(number)).review.ballot
-  voter.send(Server.votes.cast(Seen.of(ballot), outcome, ""))
+import ./people
+import ./helpers/team {
+  close_as, invited, joined, late, manager, manager_with_factors, open_case, revise, used_up, vote,
 }
 
 test "voting again replaces a vote, and taking one back leaves the others" with scenarios {

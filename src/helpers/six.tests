@@ -1,15 +1,14 @@
 // A team of six, for the scenes in which it matters how many have voted.
 import server/scenarios { TestClient }
-import ../share/description { CaseNumber, Description }
-import ../share/factor { FactorId }
-import ../share/precedent { Outcome }
-import ./account { joined }
-import ./cases
-import ./closing { close_as }
-import ./decisions { Ruling }
-import ./people { invited }
-import ./team { described, manager_with_factors, report, ruling, used_up, whole_reais }
-import ./votes { vote }
+import ../../share/description { CaseNumber, Description }
+import ../../share/factor { FactorId }
+import ../../share/precedent { Outcome }
+import ../cases
+import ../decisions { Ruling }
+import ./team {
+  assessed, close_as, described, invited, joined, late, manager_with_factors, report, ruling,
+  used_up, vote, whole_reais,
+}
 
 // Marta and Rui are the managers.
 pub data Six {
@@ -50,10 +49,6 @@ pub fn Six.ruling_on(self, number: CaseNumber) -> Ruling {
   @marta.send(Server.cases.one(number)).ruling else panic("it has been decided")
 }
 
-pub fn reconsider(asker: TestClient, number: CaseNumber) -> CaseNumber {
-  asker.send(Server.cases.reconsider(number, "The law has changed."))
-}
-
 // They have approved #1 by majority, #2 because that precedent held, and #3 by following both.
 pub fn six_with_history() -> Six {
   six = Six()
@@ -65,5 +60,24 @@ pub fn six_with_history() -> Six {
   close_as(six.marta, gloves, :approve)
 
   six.decide(six.open("Bricks", [used_up, report, ruling], 3_000), :approve)
+  six
+}
+
+// #1 is approved and #2 refused. #3 and #4, which has four votes, follow #1, and #5 follows #2.
+pub fn six_at_months_end() -> Six {
+  six = Six()
+  six.decide(six.open("Oil", [used_up], 100_000), :approve)
+  six.decide(six.open("Freight", [late], 50_000), :refuse)
+  six.all_vote(six.open("Gloves", [used_up, report], 20_000), :approve)
+  bricks = six.open("Bricks", [used_up, ruling], 3_000)
+  for voter in [six.ana, six.bia, six.caio, six.duda] { vote(voter, bricks, :approve) }
+  six.all_vote(six.open("Diesel", [late, assessed], 500), :refuse)
+  six
+}
+
+// As at month's end, but all six have voted on #4 too.
+pub fn six_all_agreed() -> Six {
+  six = six_at_months_end()
+  six.all_vote(4, :approve)
   six
 }

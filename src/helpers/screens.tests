@@ -1,0 +1,36 @@
+// Working the screens that more than one file of scenes uses, and reading them back.
+import test_tabs { BrowserTab, css }
+import server/scenarios { TestClient }
+
+pub fn sign_in_by_form(tab: BrowserTab, name: Str, password: Str) {
+  tab.type("Email", "{name}@example.com")
+  tab.type("Password", password)
+  tab.click("Sign in")
+}
+
+// ## Decisions
+
+// The Approved total, and then the Refused one.
+pub fn totals(tab: BrowserTab) -> List<Text> {
+  tab.visit("/decisions")
+  [1, 2].map(place => tab.texts(css(".stats > :nth-child({place}) dd")).join(", "))
+}
+
+// ## The dialog for routine cases
+
+pub const confirm = "Close the ticked cases"
+
+pub const as_followed = "Closed as “Followed precedent”"
+
+pub fn open_dialog(manager: TestClient, count: Int) -> BrowserTab {
+  tab = manager.open_tab("/")
+  tab.click("Close routine cases ({count})")
+  tab
+}
+
+// All that the dialog says of the case in this place, counting from 1.
+pub fn row(tab: BrowserTab, place: Int) -> Text {
+  tab.texts(css(".routine > li:nth-child({place}) :is(span, button)")).join(" | ")
+}
+
+pub fn result(tab: BrowserTab) -> List<Text> { tab.texts(css("dialog :is(h2, h3, span, p)")) }
