@@ -1,5 +1,5 @@
 import server/access_test { Customer }
-import server/scenarios { anonymous, checkpoint }
+import server/scenarios { anonymous }
 import server/two_worlds
 import ../share/factor { Wording }
 import ../share/precedent { Facts }
@@ -10,8 +10,8 @@ import ./people
 import ./precedents
 import ./reset
 import ./helpers/team {
-  close_as, decided, invited, joined, mailed_code, manager, manager_with_factors, open_case,
-  reconsider, revise, used_up, withdraw_case,
+  close_as, decided, disable, invite, joined, manager, manager_with_factors, open_case, reconsider,
+  revise, used_up, withdraw_case,
 }
 
 // This fails if a user can see or change what's another's, or use what's only for managers. It
@@ -39,7 +39,7 @@ test "each route keeps users apart" with scenarios {
 test "only a manager can tell what a member's email address is" with scenarios {
   set_time_limit(5m)
   two_worlds.run(play, worlds => {
-    (marta, (bo, _)) = (manager_with_factors(), invited("bo"))
+    (marta, bo) = (manager_with_factors(), joined("bo"))
     _ = worlds.secretly_either(
       owner: marta,
       outsiders: [bo, anonymous()],
@@ -61,9 +61,8 @@ test "only a manager can tell what a member's email address is" with scenarios {
 test "a visitor can't tell that anything has been decided" with scenarios {
   set_time_limit(5m)
   two_worlds.run(play, worlds => {
-    (marta, visitor, since) = (manager_with_factors(), anonymous(), checkpoint())
-    marta.send(Server.people.invite("Ann", "ann@example.com", :specialist))
-    code = mailed_code("ann", since)
+    (marta, visitor) = (manager_with_factors(), anonymous())
+    code = invite(marta, "ann", :specialist)
     _ = worlds.secretly(owner: marta, outsiders: [copy visitor], () => {
       oil = decided(marta, "Oil", [used_up], :approve)
       marta.post_call(Server.discussion.comment(oil, "The state has assessed us."))
@@ -89,8 +88,8 @@ fn set_up_users(name: Str) -> Customer {
 
   // `leavers` wouldn't try the routes that are `:shared`, which is nearly all of them. So this
   // manager has already left, and is `refused`. people.tests follows someone as they leave.
-  (leaver, leaver_id) = invited("left-{name}", :manager)
-  marta.send(Server.people.set_disabled(leaver_id, true))
+  leaver = joined("left-{name}", :manager)
+  disable(marta, "left-{name}")
   Customer {
     people: [user],
     staff: [copy marta],  // She may see every user's data.

@@ -1,7 +1,7 @@
 import test_tabs { BrowserTab, css }
 import server/scenarios { TestClient, wait }
 import ./main { play }
-import ./helpers/screens { totals }
+import ./helpers/screens { spreadsheet, totals }
 import ./helpers/six { six_with_history }
 import ./helpers/team {
   close_as, decided, joined, late, manager, manager_with_factors, open_case, reconsider, report,
@@ -74,8 +74,7 @@ test "a download has the rows that match, and no cell that would run as a formul
     with scenarios, test_tabs {
   play(() => {
     tab = manager_with_history().open_tab("/decisions?search=used")
-    tab.click("Download CSV")
-    lines = tab.downloads()[0].text().replace(`"`, "").lines().map(line => Text(line))
+    lines = spreadsheet(tab).map(cells => cells.join(";"))
     expect lines[0].contains("Number;Case;State;Credit (R$);Result;Basis;Votes to approve;")
     expect lines[1..] == [
       "1;Oil;MG;9.500,00;Refused;Overruled precedent;1;2;Stands;2027-03-01;Used up; Report;;'=The STF has ruled.;;;",
@@ -106,9 +105,7 @@ test "a download gives each basis its own name, beside the votes that it rests o
     }
 
     tab = marta.open_tab("/decisions")
-    tab.click("Download CSV")
-    lines = tab.downloads()[0].text().replace(`"`, "").lines().map(line => Text(line))
-    expect lines[1..].map(line => line.split(';').list()[4..9].join(";")) == [
+    expect spreadsheet(tab)[1..].map(cells => cells[4..9].join(";")) == [
       "Refused;Overruled precedent;1;2;Stands",
       "Approved;Precedent held;2;3;Overruled by #5",
       "Approved;Followed precedent;2;2;Overruled by #5",
@@ -128,18 +125,7 @@ test "the table says when nothing has been closed" with scenarios, test_tabs {
 
 // Each line of the spreadsheet, as its first cell and then those that follow the reason.
 fn last_columns(tab: BrowserTab) -> List<Text> {
-  tab.click("Download CSV")
-  sheet = tab.downloads().last() else panic("one was just downloaded")
-  sheet.text()
-    .replace("; ", ", ")
-    .replace(`"`, "")
-    .replace("\u{feff}", "")
-    .lines()
-    .map(line => {
-      cells = line.split(';').list()
-      "{cells[0]}: {cells[13..].join(";")}"
-    })
-    .sorted()
+  spreadsheet(tab).map(cells => "{cells[0]}: {cells[13..].join(";")}").sorted()
 }
 
 test "the totals take a credit once, under its latest decision, and the table has every case"

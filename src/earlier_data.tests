@@ -15,8 +15,7 @@ const saved = embed "earlier_data/"
 
 test "decisions that an earlier release saved are in doubt too, and can be reconsidered"
     with scenarios, test_tabs {
-  files = saved.map(((name, bytes)) => (Text("data/{name}"), bytes))
-  play_on(files.map(it => (it.0[..], it.1[..])), () => {
+  play_on(saved, () => {
     marta = manager()
     tab = marta.open_tab("/")
     expect totals(tab) == [

@@ -4,6 +4,7 @@ import ../share/description { Description }
 import ../share/precedent { Facts }
 import ./cases
 import ./main { play }
+import ./helpers/screens { spreadsheet }
 import ./helpers/team { close_as, described, joined, manager, manager_with_factors, report, vote }
 
 test "a manager adds a factor to each side, and a specialist reads them" with scenarios, test_tabs {
@@ -191,8 +192,7 @@ test "wherever retired factors of one name are named, they're numbered in the or
     expect tab.texts(css("li strong")).sorted() == names.sorted()
     for name in names { expect tab.is_visible("Change {name}") }
     tab.visit("/decisions")
-    tab.click("Download CSV")
-    expect tab.downloads()[0].text().replace(`"`, "").contains("{names[0]}; {names[1]};{names[2]};")
+    expect spreadsheet(tab)[1][10..12] == ["{names[0]}; {names[1]}", names[2]]
 
     reticking = Description { ..described("Gloves", []), facts: Facts { unfavorable: [3] } }
     expect marta.send(Server.cases.open(reticking)) fails e

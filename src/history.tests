@@ -9,7 +9,8 @@ import ./docket
 import ./main { play }
 import ./routine { Tick }
 import ./helpers/team {
-  close_as, joined, manager_with_factors, open_case, reconsider, review_of, vote, withdraw_case,
+  close_as, joined, listed_on, manager_with_factors, open_case, reconsider, review_of, vote,
+  withdraw_case,
 }
 
 // Each side's three factors are the bits of a number.
@@ -120,8 +121,7 @@ test "over a long history, the server finds, overrules and records what a plain 
       var (yes, no) = cast_votes(team, number, count, pattern)
 
       binding = standing.filter(earlier => earlier.binds(case))
-      found = marta.send(Server.cases.one(number)).findings.governing
-      expect found.map(it => it.number).sorted() == binding.map(it => it.number)
+      expect listed_on(marta, number).sorted() == binding.map(it => it.number)
 
       if model_waits(binding, yes, no) {
         for outcome in Outcome.all {
@@ -204,10 +204,6 @@ fn ModelCase.distance_to(self, other: ModelCase) -> Int {
 fn closest_then_newest(decided: [ModelCase], case: ModelCase) -> List<Int> {
   binding = decided.filter(it => it.binds(case))
   binding.reversed().sorted_by(it => it.distance_to(case)).map(it => it.number)
-}
-
-fn listed_on(reader: TestClient, number: Int) -> List<Int> {
-  reader.send(Server.cases.one(number)).findings.governing.map(it => it.number)
 }
 
 fn ModelDocket.close(edit self, case: ModelCase) {

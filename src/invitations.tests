@@ -6,14 +6,7 @@ import ./main { play }
 import ./people
 import ./reset
 import ./roles { Role }
-import ./helpers/team { id_of, invited, mailed_code, manager, signed_in }
-
-// Returns the code in their link.
-fn invite(sender: TestClient, name: Str, role: Role = :manager) -> Text {
-  since = checkpoint()
-  sender.send(Server.people.invite(name, "{name}@example.com", role))
-  mailed_code(name, since)
-}
+import ./helpers/team { id_of, invite, joined, manager, signed_in }
 
 fn joins_by(code: Str) -> Bool {
   anonymous().post_call(Server.reset.set_password(code, "a-password")).status() == 200
@@ -41,11 +34,12 @@ fn set_dismissed(marta: TestClient, id: Str, how: Dismissal, is_dismissed: Bool)
 test "dismissing a manager ends their unused invitations for good, and no others" with scenarios {
   how = each(Dismissal.disabling, Dismissal.demotion)
   play(() => {
-    (marta, (rui, rui_id)) = (manager(), invited("rui", :manager))
-    eva_code = invite(rui, "eva")
-    _ = invite(rui, "fabio")
-    expect joins_by(invite(rui, "gil"))
-    fabio_code = invite(marta, "fabio")
+    (marta, rui) = (manager(), joined("rui", :manager))
+    rui_id = id_of(marta, "rui")
+    eva_code = invite(rui, "eva", :manager)
+    _ = invite(rui, "fabio", :manager)
+    expect joins_by(invite(rui, "gil", :manager))
+    fabio_code = invite(marta, "fabio", :manager)
     set_dismissed(marta, rui_id, how, true)
 
     expect signed_in("gil").send(Server.account.me()).name == "gil"
@@ -53,7 +47,7 @@ test "dismissing a manager ends their unused invitations for good, and no others
     expect not joins_by(eva_code) and not is_mailed_on_request("eva")
     set_dismissed(marta, rui_id, how, false)
     expect not joins_by(eva_code) and not is_mailed_on_request("eva")
-    expect joins_by(invite(marta, "eva"))
+    expect joins_by(invite(marta, "eva", :manager))
   })
 }
 
@@ -62,8 +56,9 @@ test "an invitation that races its sender's dismissal, or its use, doesn't outla
   set_time_limit(2m)
   how = each(Dismissal.disabling, Dismissal.demotion)
   play(() => {
-    (marta, (rui, rui_id)) = (manager(), invited("rui", :manager))
-    eva_code = invite(rui, "eva")
+    (marta, rui) = (manager(), joined("rui", :manager))
+    rui_id = id_of(marta, "rui")
+    eva_code = invite(rui, "eva", :manager)
     kill()
     start([])
 
@@ -100,30 +95,31 @@ test "in any history, a link works just if its last sender has been an active ma
 ) with scenarios {
   set_time_limit(2m)
   play(() => {
-    (marta, (rui, rui_id)) = (manager(), invited("rui", :manager))
+    (marta, rui) = (manager(), joined("rui", :manager))
+    rui_id = id_of(marta, "rui")
     var links = Map<Guest, Link>(), dismissals = Set<Dismissal>()
     for guest in Guest.all {
-      links[guest] = Link { code: invite(rui, guest.name), sender: :rui }
+      links[guest] = Link { code: invite(rui, guest.name, :manager), sender: :rui }
     }
 
-    var joined = Set<Guest>()
+    var members = Set<Guest>()
     for step in steps + Guest.all.map(guest => Step.accepts(guest)) {
       match step {
         :invites(sender, guest, role) => {
-          if joined.has(guest) or (sender is :rui and not dismissals.is_empty()) { continue }
+          if members.has(guest) or (sender is :rui and not dismissals.is_empty()) { continue }
           links[guest] = Link { code: invite(signed_in(sender.name), guest.name, role), sender }
         }
         :accepts(guest) => {
-          if joined.has(guest) { continue }
+          if members.has(guest) { continue }
           expect joins_by(links[guest].code) == (links[guest].sender is not none)
           if links[guest].sender is none {
             expect not is_mailed_on_request(guest.name)
           } else {
-            joined.add(guest)
+            members.add(guest)
           }
         }
         :is_deleted(guest) => {
-          if joined.has(guest) or links[guest].sender is none { continue }
+          if members.has(guest) or links[guest].sender is none { continue }
           marta.send(Server.people.withdraw(id_of(marta, guest.name)))
           links[guest].sender = none
         }
@@ -141,7 +137,7 @@ test "in any history, a link works just if its last sender has been an active ma
       }
     }
 
-    for guest in joined {
+    for guest in members {
       expect signed_in(guest.name).send(Server.account.me()).name == guest.name
     }
   })

@@ -41,15 +41,10 @@ test "a case can't be opened for nothing or edited to it, and the form keeps wha
 
 // The last release that allowed it saved this store. Its one factor is Used up, which both cases
 // have. #1 was approved and #2 is open, and each is for 0,00.
-const saved = embed "zero_data/"
-
-fn play_on_zeros(scene: fn()) {
-  files = saved.map(((name, bytes)) => (Text("data/{name}"), bytes))
-  play_on(files.map(it => (it.0[..], it.1[..])), scene)
-}
+const saved_for_zero = embed "zero_data/"
 
 test "a case that was saved for 0,00 can be retitled, voted on, closed and reconsidered" {
-  play_on_zeros(() => {
+  play_on(saved_for_zero, () => {
     marta = manager()
     tab = marta.open_tab("/cases/2/edit")
     tab.type("Title", "Mittens")
@@ -67,7 +62,7 @@ test "a case that was saved for 0,00 can be retitled, voted on, closed and recon
 }
 
 test "a case that was saved for 0,00 keeps it through other edits, but can't go back to it" {
-  play_on_zeros(() => {
+  play_on(saved_for_zero, () => {
     marta = manager()
     revise(marta, 2, it => { it.uf = :ba })
     revise(marta, 2, it => { it.amount = whole_reais(5) })

@@ -3,10 +3,9 @@ import test_tabs { BrowserTab, css }
 import server/scenarios { TestClient, wait }
 import ./cases
 import ./main { play }
-import ./people
 import ./helpers/screens { as_followed, confirm, result }
 import ./helpers/six { six_all_agreed }
-import ./helpers/team { close_as, id_of, vote, withdraw_case }
+import ./helpers/team { close_as, disable, vote, withdraw_case }
 
 with scenarios, test_tabs
 
@@ -150,7 +149,7 @@ test "the result is hidden once her session has ended" {
     tab = dialog_after_factors(six.rui)
     tab.click(confirm)
     expect told(tab) == in_truth(six.ana)
-    six.marta.send(Server.people.set_disabled(id_of(six.marta, "rui"), true))
+    disable(six.marta, "rui")
     wait(10s)
     expect tab.is_visible("Sign in") and told(tab).is_empty()
   })

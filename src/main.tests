@@ -6,9 +6,9 @@ import ./helpers/team { joined, manager, reconsider }  // and these
 // Starts the server and runs a scene. stet eval calls this, and only if it takes nothing else.
 pub fn play(scene: fn()) { play_on([], scene) }
 
-// The same, on a disk that has these files. Put any settings that the server needs here, as in
-// "LIMIT=5".
-pub fn play_on(files: [(Str, [u8])], scene: fn()) {
+// The same, with these saved files in its data folder. Put any settings that the server needs here,
+// as in "LIMIT=5".
+pub fn play_on(saved: [(Str, [u8])], scene: fn()) {
   settings: [Str] = [
     "ADMIN_EMAIL=marta@example.com",
     "ADMIN_PASSWORD=a-password",
@@ -17,5 +17,6 @@ pub fn play_on(files: [(Str, [u8])], scene: fn()) {
     "SITE_URL=https://app.example",
   ]
 
-  scenarios.run(main, settings: settings, files: files, scene)
+  files = saved.map(((name, bytes)) => (Text("data/{name}"), bytes))
+  scenarios.run(main, settings: settings, files: files.map(it => (it.0[..], it.1[..])), scene)
 }

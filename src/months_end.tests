@@ -7,7 +7,7 @@ import ./routine
 import ./helpers/screens { as_followed, confirm, open_dialog, result, row, totals }
 import ./helpers/six { Six, six_all_agreed, six_at_months_end }
 import ./helpers/team {
-  all_ticks, bad_invoice, cited_by, close_as, decided, late, manager_with_factors, open_case,
+  all_ticks, bad_invoice, close_as, decided, late, listed_on, manager_with_factors, open_case,
   reconsider, report, revise, routine_numbers, ruling, used_up, vote, withdraw_case,
 }
 
@@ -99,7 +99,8 @@ test "a case is shown to follow the ticked ones before it that will govern it, a
 
     tab.click(confirm)
     expect tab.is_visible("Closed 5 of 5 cases") and routine_numbers(six.marta) == [4]
-    expect [3, 6, 7, 8].map(number => cited_by(six.ana, number)) == [[1], [1, 3], [1, 3, 6], [1]]
+    expect [3, 6, 7, 8].map(number => listed_on(six.ana, number).sorted())
+      == [[1], [1, 3], [1, 3, 6], [1]]
   })
 }
 
@@ -222,7 +223,7 @@ test "a case that a new decision governs loses its tick, and can be compared and
     tab.click("#3 Gloves")
     expect unticked(tab).is_empty()
     tab.click(confirm)
-    expect tab.is_visible("Closed 3 of 3 cases") and cited_by(six.ana, 3) == [1, 6]
+    expect tab.is_visible("Closed 3 of 3 cases") and listed_on(six.ana, 3).sorted() == [1, 6]
   })
 }
 
@@ -356,7 +357,7 @@ test "a case names its five closest decisions, and its five closest from the sam
         + "Also follows, from this list | #8 | #13 | #12 | #11 | #10 | 1 more"
 
     tab.click(confirm)
-    expect tab.is_visible("Closed 7 of 7 cases") and cited_by(marta, 14).size == 13
+    expect tab.is_visible("Closed 7 of 7 cases") and listed_on(marta, 14).size == 13
   })
 }
 

@@ -10,8 +10,8 @@ import ./people
 import ./reset
 import ./votes
 import ./helpers/team {
-  id_of, invited, mailed_code, manager, manager_with_factors, open_case, review_of, signed_in,
-  used_up, vote,
+  disable, id_of, joined, mailed_code, manager, manager_with_factors, open_case, review_of,
+  signed_in, used_up, vote,
 }
 
 test "a manager invites another, demotes them, and disables them" with scenarios, test_tabs {
@@ -35,7 +35,8 @@ test "a manager invites another, demotes them, and disables them" with scenarios
 
 test "a specialist can't invite anyone, give a role or disable an account" with scenarios {
   play(() => {
-    ((ann, ann_id), (_, bo_id)) = (invited("ann"), invited("bo"))
+    (marta, ann, _) = (manager(), joined("ann"), joined("bo"))
+    (ann_id, bo_id) = (id_of(marta, "ann"), id_of(marta, "bo"))
     inviting = Server.people.invite("cy", "cy@example.com", :specialist)
     expect ann.send(inviting) fails e and e.kind is :forbidden
     expect ann.send(Server.people.set_role(ann_id, :manager)) fails e and e.kind is :forbidden
@@ -45,21 +46,22 @@ test "a specialist can't invite anyone, give a role or disable an account" with 
 
 test "a manager can disable another, even the first, but not themselves" with scenarios {
   play(() => {
-    ((ann, ann_id), first) = (invited("ann", :manager), manager())
-    ann.send(Server.people.set_disabled(id_of(ann, "marta"), true))
+    (ann, first) = (joined("ann", :manager), manager())
+    disable(ann, "marta")
     expect first.send(Server.people.list()) fails e and e.kind is :signed_out
+    ann_id = id_of(ann, "ann")
     expect ann.send(Server.people.set_disabled(ann_id, true)) fails e and e.kind is :forbidden
   })
 }
 
 test "someone who has left can't use the ids of their own case, or of a colleague" with scenarios {
   play(() => {
-    (marta, (rui, rui_id), (_, ana_id)) =
-      (manager_with_factors(), invited("rui", :manager), invited("ana"))
+    (marta, rui, _) = (manager_with_factors(), joined("rui", :manager), joined("ana"))
+    (rui_id, ana_id) = (id_of(marta, "rui"), id_of(marta, "ana"))
     oil = open_case(rui, "Oil", [used_up])
     vote(rui, oil, :approve)
     (file, review) = (marta.send(Server.cases.one(oil)), review_of(rui, oil))
-    marta.send(Server.people.set_disabled(rui_id, true))
+    disable(marta, "rui")
 
     replies = [
       rui.post_call(Server.cases.one(oil)),
@@ -82,13 +84,13 @@ test "someone who has left can't use the ids of their own case, or of a colleagu
 test "a tab that someone left open shows nothing that's written after they've left"
     with scenarios, test_tabs {
   play(() => {
-    (marta, (ana, ana_id)) = (manager_with_factors(), invited("ana"))
+    (marta, ana) = (manager_with_factors(), joined("ana"))
     oil = open_case(ana, "Oil", [used_up])
     tab = ana.open_tab("/cases/{oil}")
     marta.send(Server.discussion.comment(oil, "While she's here"))
     expect becomes_true(15s, () => tab.is_visible("While she's here"))
 
-    marta.send(Server.people.set_disabled(ana_id, true))
+    disable(marta, "ana")
     marta.send(Server.discussion.comment(oil, "Now she's gone"))
     wait(90s)
     expect not tab.is_visible("Now she's gone")
@@ -99,11 +101,11 @@ test "a tab that someone left open shows nothing that's written after they've le
 
 test "someone who has left can't get back in by their password or by a link" with scenarios {
   play(() => {
-    (_, ana_id) = invited("ana")
+    _ = joined("ana")
     before_leaving = checkpoint()
     anonymous().send(Server.reset.send_link("ana@example.com"))
     code = mailed_code("ana", before_leaving)
-    manager().send(Server.people.set_disabled(ana_id, true))
+    disable(manager(), "ana")
 
     expect anonymous().send(Server.reset.set_password(code, "another-password")) fails _
     for password in ["a-password", "another-password"] {
@@ -121,11 +123,11 @@ test "someone who has left can't get back in by their password or by a link" wit
 test "a manager who has been demoted can't close a vote that they had on their screen"
     with scenarios {
   play(() => {
-    (marta, (rui, rui_id)) = (manager_with_factors(), invited("rui", :manager))
+    (marta, rui) = (manager_with_factors(), joined("rui", :manager))
     oil = open_case(marta, "Oil", [used_up])
     vote(rui, oil, :approve)
     closing_oil = Server.closing.close(Seen.of(review_of(rui, oil)), :approve, "")
-    marta.send(Server.people.set_role(rui_id, :specialist))
+    marta.send(Server.people.set_role(id_of(marta, "rui"), :specialist))
     expect rui.send(closing_oil) fails e and e.message == "Only a manager can close a vote."
   })
 }
@@ -133,7 +135,8 @@ test "a manager who has been demoted can't close a vote that they had on their s
 test "a member's name and account can't be taken away by inviting or withdrawing them"
     with scenarios {
   play(() => {
-    (marta, (ana, ana_id)) = (manager(), invited("ana"))
+    (marta, ana) = (manager(), joined("ana"))
+    ana_id = id_of(marta, "ana")
     expect marta.send(Server.people.invite("Other", "ana@example.com", :manager)) fails _
     expect marta.send(Server.people.withdraw(ana_id)) fails _
     me = ana.send(Server.account.me())
@@ -144,7 +147,7 @@ test "a member's name and account can't be taken away by inviting or withdrawing
 test "nobody is invited under a colleague's name, but one can be invited again under their own"
     with scenarios, test_tabs {
   play(() => {
-    (marta, _) = (manager(), invited("ana"))
+    (marta, _) = (manager(), joined("ana"))
     (tab, since) = (marta.open_tab("/people"), checkpoint())
     tab.type("Their name", "Ana")
     tab.type("Their email", "bo@example.com")

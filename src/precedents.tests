@@ -5,6 +5,7 @@ import ../share/factor
 import ./cases
 import ./factors
 import ./main { play }
+import ./helpers/screens { spreadsheet }
 import ./helpers/team {
   assessed, bad_invoice, decided, described, facts_of, late, manager_with_factors, open_case,
   report, ruling, used_up,
@@ -150,8 +151,7 @@ test "wherever a case's factors are named, just the retired ones say so" with sc
     expect tab.texts(css(".explanation")) == ["It would govern, but this case lacks “{names[1]}”."]
 
     tab.visit("/decisions")
-    tab.click("Download CSV")
-    expect tab.downloads()[0].text().replace(`"`, "").contains("Used up; {names[1]};{names[2]};")
+    expect spreadsheet(tab)[1][10..12] == ["Used up; {names[1]}", names[2]]
   })
 }
 

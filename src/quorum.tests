@@ -3,7 +3,7 @@ import calls { Seen }
 import random
 import tasks
 import test_tabs { BrowserTab, css }
-import server/scenarios { TestClient, anonymous, checkpoint, wait }
+import server/scenarios { TestClient, anonymous, wait }
 import ../share/description { CaseNumber }
 import ../share/precedent { Outcome }
 import ../share/voting { Basis }
@@ -11,12 +11,11 @@ import ./cases
 import ./closing
 import ./docket
 import ./main { play }
-import ./people
 import ./reset
 import ./votes
 import ./helpers/six { Six }
 import ./helpers/team {
-  close_as, decided, id_of, mailed_code, open_case, report, review_of, used_up, vote,
+  close_as, decided, disable, invite, open_case, report, review_of, used_up, vote,
 }
 
 // They have opened #1 and #2, which have the same factors.
@@ -35,22 +34,18 @@ fn vote_on_second(voters: [TestClient], outcome: Outcome) {
   for voter in voters { vote(voter, 2, outcome) }
 }
 
-fn Six.overruler_of_first(self) -> CaseNumber? {
-  @marta.send(Server.cases.one(1)).ruling?.overruled_by
-}
-
 fn Six.expect_second_to_wait(self) {
   for outcome in Outcome.all {
     expect close_as(@marta, 2, outcome, reason: "Because") fails e and e.kind is :invalid
   }
 
-  expect @overruler_of_first() is none
+  expect @ruling_on(1).overruled_by is none
 }
 
 // Gives the basis and the score, as in "By majority, 1–0".
 fn Six.close(self, number: CaseNumber, outcome: Outcome) -> Text {
   close_as(@marta, number, outcome, reason: "Because")
-  ruling = @marta.send(Server.cases.one(number)).ruling else panic("it has been decided")
+  ruling = @ruling_on(number)
   "{ruling.basis.label}, {ruling.tally.score(outcome)}"
 }
 
@@ -64,7 +59,8 @@ test "a manager can't overrule the team alone, or with just half of it" with sce
     six.expect_second_to_wait()
 
     vote_on_second([six.bia], :approve)
-    expect six.close(2, :refuse) == "Overruled precedent, 3–1" and six.overruler_of_first() == 2
+    expect six.close(2, :refuse) == "Overruled precedent, 3–1"
+      and six.ruling_on(1).overruled_by == 2
   })
 }
 
@@ -78,7 +74,8 @@ test "votes that were cast before a decision can't overrule it, but are recorded
     six.expect_second_to_wait()
 
     vote_on_second([six.marta], :approve)
-    expect six.close(2, :refuse) == "Overruled precedent, 4–1" and six.overruler_of_first() == 2
+    expect six.close(2, :refuse) == "Overruled precedent, 4–1"
+      and six.ruling_on(1).overruled_by == 2
   })
 }
 
@@ -136,7 +133,7 @@ test "of an overruling and the loss of its quorum that race, just one is saved" 
     }))
 
     expect replies.count(reply => reply.status() == 200) == 1
-    expect (six.overruler_of_first() == 2) == (replies[0].status() == 200)
+    expect (six.ruling_on(1).overruled_by == 2) == (replies[0].status() == 200)
   })
 }
 
@@ -174,7 +171,7 @@ test "whoever votes, whenever, and whoever leaves, a case closes or waits as a p
 
   play(() => {
     six = six_with_twin_cases()
-    clients = [six.marta, six.rui, six.ana, six.bia, six.caio, six.duda]
+    clients = six.everyone()
     for timing in [Timing.before_both, :between, :after_both] {
       if timing != :before_both { _ = decided(six.marta, "Twin", [used_up], earlier) }
       for i, voter in voters {
@@ -184,9 +181,7 @@ test "whoever votes, whenever, and whoever leaves, a case closes or waits as a p
     }
 
     for i, name in ["marta", "rui", "ana", "bia", "caio", "duda"] {
-      if voters[i].is_disabled {
-        six.marta.send(Server.people.set_disabled(id_of(six.marta, name), true))
-      }
+      if voters[i].is_disabled { disable(six.marta, name) }
     }
 
     basis = model_basis(voters)
@@ -255,7 +250,7 @@ test "only someone whose vote is set aside, and who can vote, is asked to vote a
     six.approve_first()
     vote_on_second([six.caio, six.duda], :refuse)
     vote_on_second([six.marta], :approve)
-    six.marta.send(Server.people.set_disabled(id_of(six.marta, "bia"), true))
+    disable(six.marta, "bia")
     expect reasons_to_wait(six.marta.open_tab("/cases/2")) == [
       "2 votes to refuse are set aside, for being cast before the latest decision that governs the case.",
       "Overruling takes 3 of 4 remaining votes, and has 2.",
@@ -270,7 +265,7 @@ test "a case that waits with nobody left to vote says that a manager can withdra
     six = six_with_twin_cases()
     vote_on_second([six.duda], :refuse)
     six.approve_first()
-    six.marta.send(Server.people.set_disabled(id_of(six.marta, "duda"), true))
+    disable(six.marta, "duda")
     vote_on_second([six.ana, six.bia, six.caio], :refuse)
     vote_on_second([six.marta, six.rui], :approve)
     six.expect_second_to_wait()
@@ -286,12 +281,11 @@ test "the team is whoever has joined and isn't disabled when the vote is closed"
     with scenarios, test_tabs {
   is_screen_behind = each(false, true)
   play(() => {
-    (six, since) = (six_with_twin_cases(), checkpoint())
+    six = six_with_twin_cases()
     six.approve_first()
     vote_on_second([six.ana, six.bia, six.duda], :refuse)
-    six.marta.send(Server.people.set_disabled(id_of(six.marta, "duda"), true))
-    six.marta.send(Server.people.invite("eva", "eva@example.com", :specialist))
-    accepting = Server.reset.set_password(mailed_code("eva", since), "a-password")
+    disable(six.marta, "duda")
+    accepting = Server.reset.set_password(invite(six.marta, "eva", :specialist), "a-password")
     six.expect_second_to_wait()
     tab = six.marta.open_tab("/cases/2")
     expect reasons_to_wait(tab) == [

@@ -11,15 +11,15 @@ import ./routine { Obstacle }
 import ./votes
 import ./helpers/six { six_at_months_end }
 import ./helpers/team {
-  all_ticks, decided, described, invited, joined, manager_with_factors, open_case, reconsider,
-  report, review_of, routine_numbers, used_up, vote,
+  all_ticks, decided, described, joined, manager_with_factors, open_case, reconsider, report,
+  review_of, routine_numbers, used_up, vote,
 }
 
 with scenarios
 
 test "of two managers who close contradicting cases at once, the second is stopped" {
   play(() => {
-    managers = [manager_with_factors(), invited("rui", :manager).0]
+    managers = [manager_with_factors(), joined("rui", :manager)]
     (weak, strong) = (
       open_case(managers[0], "Weak", [used_up]),
       open_case(managers[1], "Strong", [used_up, report]),

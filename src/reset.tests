@@ -4,7 +4,7 @@ import ./account
 import ./main { play }
 import ./people
 import ./helpers/screens { sign_in_by_form }
-import ./helpers/team { joined, mailed_code, manager }
+import ./helpers/team { invite, joined, mailed_code, manager }
 
 test "a mailed link replaces a forgotten password, and works once" with scenarios, test_tabs {
   play(() => {
@@ -68,8 +68,7 @@ test "nobody gets an account without an invitation, or by one that was withdrawn
   play(() => {
     (marta, since) = (manager(), checkpoint())
     anonymous().send(Server.reset.send_link("stranger@example.com"))
-    marta.send(Server.people.invite("ann", "ann@example.com", :specialist))
-    code = mailed_code("ann", since)
+    code = invite(marta, "ann", :specialist)
     for person in marta.send(Server.people.list()) {
       if person.is_invited { marta.send(Server.people.withdraw(person.id)) }
     }

@@ -1,11 +1,10 @@
 import server/scenarios { TestClient, kill, start }
 import ./cases
 import ./main { play }
-import ./people
 import ./votes
 import ./helpers/six { Six, six_at_months_end }
 import ./helpers/team {
-  all_ticks, assessed, bad_invoice, cited_by, close_as, id_of, invited, late, reconsider, report,
+  all_ticks, assessed, bad_invoice, close_as, disable, joined, late, listed_on, reconsider, report,
   revise, routine_numbers, ruling, used_up, vote, withdraw_case,
 }
 
@@ -33,7 +32,7 @@ test "a case is routine only if it's governed, most of the team has voted, and n
     expect routine_numbers(six.marta) == [5]
 
     // Bia's vote still counts against #3, and doesn't count toward the half on #4.
-    six.marta.send(Server.people.set_disabled(id_of(six.marta, "bia"), true))
+    disable(six.marta, "bia")
     expect routine_numbers(six.marta) == [5]
 
     vote(six.caio, 4, :approve)
@@ -141,7 +140,7 @@ test "a vote that leaves a case routine is counted, and a new colleague can stop
     six = six_at_months_end()
     ticks = all_ticks(six.marta)
     six.ana.send(Server.votes.take_back(3))
-    for name in ["eva", "fabio"] { _ = invited(name) }
+    for name in ["eva", "fabio"] { _ = joined(name) }
     expect obstacles(six.marta, ticks) == [none, :not_routine, none]
     expect six.ruling_on(3).tally == Tally { approve: 5 }
   })
@@ -168,7 +167,7 @@ test "a case follows another of the same go only if the screen said that it woul
     expect obstacles(six.marta, ticks)
       == [none, none, none, if is_shown { none } else { :began_to_govern(3) }]
     expect (six.ana.send(Server.cases.one(6)).ruling is not none) == is_shown
-    expect cited_by(six.ana, 3) == [1] and cited_by(six.ana, 6) == [1, 3]
+    expect listed_on(six.ana, 3).sorted() == [1] and listed_on(six.ana, 6).sorted() == [1, 3]
   })
 }
 
@@ -180,7 +179,7 @@ test "a case doesn't cite one that it was to follow, if that wasn't closed" {
     ticks[3].alongside = [3]
     vote(six.duda, 3, :refuse)
     expect obstacles(six.marta, ticks) == [:not_routine, none, none, none]
-    expect cited_by(six.ana, 6) == [1]
+    expect listed_on(six.ana, 6).sorted() == [1]
   })
 }
 

@@ -26,7 +26,7 @@ fn warnings(tab: BrowserTab, place: Int) -> List<Text> {
 fn six_reconsidering(refusals: Int) -> Six {
   six = six_all_agreed()
   again = reconsider(six.ana, 1)
-  for i, voter in [six.marta, six.rui, six.ana, six.bia, six.caio, six.duda] {
+  for i, voter in six.everyone() {
     vote(voter, again, if i < refusals { :refuse } else { :approve })
   }
 
@@ -76,7 +76,7 @@ test "the dialog warns of just the overrulings that closing turns out to stall" 
   seed = each(0..6)
   play(() => {
     six = six_all_agreed()
-    voters = [six.marta, six.rui, six.ana, six.bia, six.caio, six.duda]
+    voters = six.everyone()
     var rng = random.new(seed)
     for _ in 0..24 {
       // #1 governs those that have Used up, and #2 those that have Late.

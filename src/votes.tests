@@ -5,7 +5,7 @@ import ./cases
 import ./main { play }
 import ./people
 import ./helpers/team {
-  close_as, invited, joined, late, manager, manager_with_factors, open_case, revise, used_up, vote,
+  close_as, disable, joined, late, manager, manager_with_factors, open_case, revise, used_up, vote,
 }
 
 test "voting again replaces a vote, and taking one back leaves the others" with scenarios {
@@ -23,10 +23,10 @@ test "voting again replaces a vote, and taking one back leaves the others" with 
 
 test "a vote still counts once its voter's account is disabled" with scenarios {
   play(() => {
-    (marta, (ana, ana_id)) = (manager_with_factors(), invited("ana"))
+    (marta, ana) = (manager_with_factors(), joined("ana"))
     oil = open_case(marta, "Oil", [used_up])
     vote(ana, oil, :refuse)
-    marta.send(Server.people.set_disabled(ana_id, true))
+    disable(marta, "ana")
     close_as(marta, oil, :refuse)
     file = marta.send(Server.cases.one(oil))
     expect file.ruling?.tally == Tally { refuse: 1 } and file.votes.map(it => it.voter) == ["ana"]
@@ -46,7 +46,8 @@ test "the screen shows each vote, the count, and who is still to vote" with scen
   play(() => {
     (marta, ana, bruno, _) =
       (manager_with_factors(), joined("ana"), joined("bruno"), joined("caio"))
-    marta.send(Server.people.set_disabled(invited("left").1, true))
+    _ = joined("left")
+    disable(marta, "left")
     marta.send(Server.people.invite("new", "new@example.com", :specialist))
     number = open_case(ana, "Oil", [used_up])
     vote(marta, number, :refuse)

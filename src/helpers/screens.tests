@@ -1,4 +1,5 @@
 // Working the screens that more than one file of scenes uses, and reading them back.
+import csv
 import test_tabs { BrowserTab, css }
 import server/scenarios { TestClient }
 
@@ -14,6 +15,14 @@ pub fn sign_in_by_form(tab: BrowserTab, name: Str, password: Str) {
 pub fn totals(tab: BrowserTab) -> List<Text> {
   tab.visit("/decisions")
   [1, 2].map(place => tab.texts(css(".stats > :nth-child({place}) dd")).join(", "))
+}
+
+// Downloads the spreadsheet from the Decisions screen, and returns its rows. The headings come
+// first.
+pub fn spreadsheet(tab: BrowserTab) -> List<List<Text>> {
+  tab.click("Download CSV")
+  sheet = tab.downloads().last() else panic("one was just downloaded")
+  csv.rows(sheet.text().replace("\u{feff}", ""), ';')
 }
 
 // ## The dialog for routine cases

@@ -6,8 +6,8 @@ import ../../share/precedent { Outcome }
 import ../cases
 import ../decisions { Ruling }
 import ./team {
-  assessed, close_as, described, invited, joined, late, manager_with_factors, report, ruling,
-  used_up, vote, whole_reais,
+  assessed, close_as, described, joined, late, manager_with_factors, report, ruling, used_up, vote,
+  whole_reais,
 }
 
 // Marta and Rui are the managers.
@@ -23,7 +23,7 @@ pub data Six {
 pub fn Six.new() -> Six {
   Six {
     marta: manager_with_factors(),
-    rui: invited("rui", :manager).0,
+    rui: joined("rui", :manager),
     ana: joined("ana"),
     bia: joined("bia"),
     caio: joined("caio"),
@@ -31,13 +31,15 @@ pub fn Six.new() -> Six {
   }
 }
 
+pub fn Six.everyone(self) -> List<TestClient> { [@marta, @rui, @ana, @bia, @caio, @duda] }
+
 pub fn Six.open(self, title: Str, ticked: [FactorId], reais: Int) -> CaseNumber {
   typed = Description { ..described(title, ticked), amount: whole_reais(reais) }
   @duda.send(Server.cases.open(typed))
 }
 
 pub fn Six.all_vote(self, number: CaseNumber, outcome: Outcome) {
-  for voter in [@marta, @rui, @ana, @bia, @caio, @duda] { vote(voter, number, outcome) }
+  for voter in @everyone() { vote(voter, number, outcome) }
 }
 
 pub fn Six.decide(self, number: CaseNumber, outcome: Outcome) {

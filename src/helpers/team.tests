@@ -31,19 +31,26 @@ pub fn signed_in(name: Str) -> TestClient {
   as_user(name).with_login(anonymous().post_call(signing_in))
 }
 
-pub fn joined(name: Str) -> TestClient { invited(name).0 }
+// Returns the code in their link.
+pub fn invite(sender: TestClient, name: Str, role: Role) -> Text {
+  since = checkpoint()
+  sender.send(Server.people.invite(name, "{name}@example.com", role))
+  mailed_code(name, since)
+}
 
-// Returns someone whom Marta has invited, and their account's id.
-pub fn invited(name: Str, role: Role = :specialist) -> (TestClient, Text) {
-  (marta, since) = (manager(), checkpoint())
-  marta.send(Server.people.invite(name, "{name}@example.com", role))
-  anonymous().send(Server.reset.set_password(mailed_code(name, since), "a-password"))
-  (signed_in(name), id_of(marta, name))
+// Returns someone who has accepted an invitation from Marta.
+pub fn joined(name: Str, role: Role = :specialist) -> TestClient {
+  anonymous().send(Server.reset.set_password(invite(manager(), name, role), "a-password"))
+  signed_in(name)
 }
 
 pub fn id_of(staff: TestClient, name: Str) -> Text {
   everyone = staff.send(Server.people.list())
   copy (everyone.first_where(it => it.email == "{name}@example.com") else panic("not listed")).id
+}
+
+pub fn disable(staff: TestClient, name: Str) {
+  staff.send(Server.people.set_disabled(id_of(staff, name), true))
 }
 
 // Returns the code in the newest mail to them, which starts with a link that ends in it.
@@ -134,8 +141,9 @@ pub fn decided(marta: TestClient, title: Str, ticked: [FactorId], outcome: Outco
   number
 }
 
-pub fn cited_by(reader: TestClient, number: CaseNumber) -> List<CaseNumber> {
-  reader.send(Server.cases.one(number)).findings.governing.map(it => it.number).sorted()
+// The governing decisions on a case's screen, in its order. Once it's decided, it cites these.
+pub fn listed_on(reader: TestClient, number: CaseNumber) -> List<CaseNumber> {
+  reader.send(Server.cases.one(number)).findings.governing.map(it => it.number)
 }
 
 pub fn routine_numbers(reader: TestClient) -> List<CaseNumber> {
