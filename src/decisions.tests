@@ -1,7 +1,7 @@
 import test_tabs { BrowserTab, css }
 import server/scenarios { TestClient, wait }
 import ./main { play }
-import ./helpers/screens { spreadsheet, totals }
+import ./helpers/screens { credit_totals, spreadsheet }
 import ./helpers/six { six_with_history }
 import ./helpers/team {
   close_as, decided, joined, late, manager, manager_with_factors, open_case, reconsider, report,
@@ -133,19 +133,19 @@ test "the totals take a credit once, under its latest decision, and the table ha
   play(() => {
     six = six_with_history()
     tab = six.ana.open_tab("/")
-    untouched = totals(tab)
+    untouched = credit_totals(tab)
     expect untouched == [
       "R$ 123.000,00, in 3 credits, R$ 0,00 in doubt",
       "R$ 0,00, in 0 credits, R$ 0,00 in doubt",
     ]
-    expect reconsider(six.ana, 1) == 4 and totals(tab) == untouched
+    expect reconsider(six.ana, 1) == 4 and credit_totals(tab) == untouched
     withdraw_case(six.ana, 4)
-    expect totals(tab) == untouched
+    expect credit_totals(tab) == untouched
 
     six.decide(reconsider(six.ana, 1), :approve)
-    expect totals(tab) == untouched
+    expect credit_totals(tab) == untouched
     six.decide(reconsider(six.ana, 5), :refuse)
-    expect totals(tab) == [
+    expect credit_totals(tab) == [
       "R$ 23.000,00, in 2 credits, R$ 23.000,00 in doubt",
       "R$ 100.000,00, in 1 credit, R$ 0,00 in doubt",
     ]
@@ -168,7 +168,7 @@ test "the table marks a credit that's in doubt on its latest decision, and is fi
     six = six_with_history()
     six.decide(reconsider(six.ana, 1), :refuse)
     tab = six.ana.open_tab("/")
-    whole = totals(tab)
+    whole = credit_totals(tab)
     expect last_columns(tab)[..4] == ["1: ;4;", "2: ;;Yes", "3: ;;Yes", "4: 1;;"]
 
     tab.click("Filter by Doubt")
@@ -184,7 +184,7 @@ test "the table marks a credit that's in doubt on its latest decision, and is fi
     six.decide(reconsider(six.bia, 2), :approve)
     tab.reload()
     expect tab.texts(css(".row-link")) == ["#3 Bricks"]
-    expect totals(tab)[0] == "R$ 23.000,00, in 2 credits, R$ 3.000,00 in doubt"
+    expect credit_totals(tab)[0] == "R$ 23.000,00, in 2 credits, R$ 3.000,00 in doubt"
     expect tab.count(css("tbody .badge.warning")) == 1 and tab.count(css(".note.warning")) == 2
   })
 }

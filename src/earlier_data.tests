@@ -8,7 +8,7 @@ import test_tabs
 import server/scenarios
 import ./decisions
 import ./main { play_on }
-import ./helpers/screens { totals }
+import ./helpers/screens { credit_totals }
 import ./helpers/team { close_as, manager, reconsider, vote }
 
 const saved = embed "earlier_data/"
@@ -18,7 +18,7 @@ test "decisions that an earlier release saved are in doubt too, and can be recon
   play_on(saved, () => {
     marta = manager()
     tab = marta.open_tab("/")
-    expect totals(tab) == [
+    expect credit_totals(tab) == [
       "R$ 700,00, in 1 credit, R$ 0,00 in doubt",
       "R$ 56.080,00, in 3 credits, R$ 56.000,00 in doubt",
     ]
@@ -28,6 +28,6 @@ test "decisions that an earlier release saved are in doubt too, and can be recon
     expect [1, 2, 3, 4].map(number => reconsider(marta, number)) == [5, 6, 7, 8]
     vote(marta, 6, :refuse)
     close_as(marta, 6, :refuse)
-    expect totals(tab)[1] == "R$ 56.080,00, in 3 credits, R$ 50.000,00 in doubt"
+    expect credit_totals(tab)[1] == "R$ 56.080,00, in 3 credits, R$ 50.000,00 in doubt"
   })
 }

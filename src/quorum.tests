@@ -141,7 +141,7 @@ test "of an overruling and the loss of its quorum that race, just one is saved" 
 type Timing = never_votes | before_both | between | after_both
 data Voter { timing: Timing, overrules: Bool, is_disabled: Bool }
 
-// This is written from the ticket, and gives the basis, or none if the case can't be closed.
+// This is written from NOTES.md, and gives the basis, or none if the case can't be closed.
 fn model_basis(voters: [Voter]) -> Basis? {
   cast = voters.filter(it => it.timing != :never_votes)
   against = cast.count(it => it.overrules)

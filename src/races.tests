@@ -9,7 +9,7 @@ import ./discussion
 import ./main { play }
 import ./routine { Obstacle }
 import ./votes
-import ./helpers/six { six_at_months_end }
+import ./helpers/six { six_with_routine_cases }
 import ./helpers/team {
   all_ticks, decided, described, joined, manager_with_factors, open_case, reconsider, report,
   review_of, routine_numbers, used_up, vote,
@@ -130,7 +130,7 @@ test "an overruling is saved whole and once, even if the server crashes or its d
 test "of two managers who close the routine cases at once, one decides each, and the other is told" {
   set_time_limit(2m)
   play(() => {
-    six = six_at_months_end()
+    six = six_with_routine_cases()
     (managers, names) = ([six.marta, six.rui], ["Manager", "rui"])
     closing_all = Server.routine.close(all_ticks(six.marta), "")
 
@@ -146,7 +146,7 @@ test "of two managers who close the routine cases at once, one decides each, and
 test "a vote against a routine case either stops just that one being closed, or comes too late" {
   set_time_limit(2m)
   play(() => {
-    six = six_at_months_end()
+    six = six_with_routine_cases()
     closing_all = Server.routine.close(all_ticks(six.marta), "")
     objecting = Server.votes.cast(Seen.of(review_of(six.duda, 3).ballot), :refuse, "")
 
@@ -164,7 +164,7 @@ test "a vote against a routine case either stops just that one being closed, or 
 test "an overruling that races the routine cases either stops them, or is refused itself" {
   set_time_limit(2m)
   play(() => {
-    six = six_at_months_end()
+    six = six_with_routine_cases()
     six.all_vote(reconsider(six.ana, 1), :refuse)
     closing_all = Server.routine.close(all_ticks(six.marta), "")
     overruling = Server.closing.close(Seen.of(review_of(six.rui, 6)), :refuse, "Because")
@@ -184,7 +184,7 @@ test "an overruling that races the routine cases either stops them, or is refuse
 test "the routine cases are closed all together and once, even if the server crashes" {
   set_time_limit(2m)
   play(() => {
-    six = six_at_months_end()
+    six = six_with_routine_cases()
     closing_all = Server.routine.close(all_ticks(six.marta), "January")
     same_call = six.marta.with_header("idempotency-key", "january")
 

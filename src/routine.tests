@@ -2,7 +2,7 @@ import server/scenarios { TestClient, kill, start }
 import ./cases
 import ./main { play }
 import ./votes
-import ./helpers/six { Six, six_at_months_end }
+import ./helpers/six { Six, six_with_routine_cases }
 import ./helpers/team {
   all_ticks, assessed, bad_invoice, close_as, disable, joined, late, listed_on, reconsider, report,
   revise, routine_numbers, ruling, used_up, vote, withdraw_case,
@@ -12,7 +12,7 @@ with scenarios
 
 test "each routine case is listed with its outcome, its votes and what it follows" {
   play(() => {
-    agenda = six_at_months_end().marta.send(Server.routine.list())
+    agenda = six_with_routine_cases().marta.send(Server.routine.list())
     proposals = agenda.cases.map(it => it.proposal)
     expect proposals.map(it => "#{it.number} {it.title} {it.amount} {it.precedent.outcome.name}")
       == ["#3 Gloves 20.000,00 approve", "#4 Bricks 3.000,00 approve", "#5 Diesel 500,00 refuse"]
@@ -25,7 +25,7 @@ test "each routine case is listed with its outcome, its votes and what it follow
 
 test "a case is routine only if it's governed, most of the team has voted, and nobody objects" {
   play(() => {
-    six = six_at_months_end()
+    six = six_with_routine_cases()
     vote(six.bia, 3, :refuse)
     six.caio.send(Server.votes.take_back(4))
     six.all_vote(six.open("Tiles", [report], 1), :approve)
@@ -42,7 +42,7 @@ test "a case is routine only if it's governed, most of the team has voted, and n
 
 test "a case isn't routine if it has no vote, or if every vote is to overrule" {
   play(() => {
-    six = six_at_months_end()
+    six = six_with_routine_cases()
     _ = six.open("Tiles", [used_up], 1)
     six.all_vote(3, :refuse)
     six.all_vote(5, :approve)
@@ -78,7 +78,7 @@ fn obstacles(marta: TestClient, ticks: [Tick]) -> List<Obstacle?> {
 
 test "only a manager closes them, and each is then an ordinary decision, even after a restart" {
   play(() => {
-    six = six_at_months_end()
+    six = six_with_routine_cases()
     ticks = all_ticks(six.marta)
     for sent in [ticks, []] {
       expect six.ana.send(Server.routine.close(sent, "")) fails e
@@ -103,7 +103,7 @@ test "only a manager closes them, and each is then an ordinary decision, even af
 
 test "a case that's no longer routine or was withdrawn is left as it is, and the rest are closed" {
   play(() => {
-    six = six_at_months_end()
+    six = six_with_routine_cases()
     ticks = all_ticks(six.marta)
     vote(six.duda, 3, :refuse)
     withdraw_case(six.rui, 5)
@@ -119,7 +119,7 @@ test "a case that's no longer routine or was withdrawn is left as it is, and the
 test "a case that was edited or has become routine isn't closed, even if the edit was undone" {
   change = each("title", "background", "undone")
   play(() => {
-    six = six_at_months_end()
+    six = six_with_routine_cases()
     ticks = all_ticks(six.marta)
     revise(six.rui, 3, it => {
       if change == "background" { it.summary = "Nitrile" } else { it.title = "Mittens" }
@@ -137,7 +137,7 @@ test "a case that was edited or has become routine isn't closed, even if the edi
 
 test "a vote that leaves a case routine is counted, and a new colleague can stop one" {
   play(() => {
-    six = six_at_months_end()
+    six = six_with_routine_cases()
     ticks = all_ticks(six.marta)
     six.ana.send(Server.votes.take_back(3))
     for name in ["eva", "fabio"] { _ = joined(name) }
@@ -148,7 +148,7 @@ test "a vote that leaves a case routine is counted, and a new colleague can stop
 
 test "a case isn't closed if a decision has begun or ceased to govern it" {
   play(() => {
-    six = six_at_months_end()
+    six = six_with_routine_cases()
     six.decide(six.open("Tiles", [report, assessed], 1), :refuse)
     ticks = all_ticks(six.marta)
     six.decide(reconsider(six.ana, 6), :approve)
@@ -160,7 +160,7 @@ test "a case isn't closed if a decision has begun or ceased to govern it" {
 test "a case follows another of the same go only if the screen said that it would" {
   is_shown = each(false, true)
   play(() => {
-    six = six_at_months_end()
+    six = six_with_routine_cases()
     six.all_vote(six.open("Mittens", [used_up, report], 1), :approve)
     var ticks = all_ticks(six.marta)
     if is_shown { ticks[3].alongside = [3] }
@@ -173,7 +173,7 @@ test "a case follows another of the same go only if the screen said that it woul
 
 test "a case doesn't cite one that it was to follow, if that wasn't closed" {
   play(() => {
-    six = six_at_months_end()
+    six = six_with_routine_cases()
     six.all_vote(six.open("Mittens", [used_up, report], 1), :approve)
     var ticks = all_ticks(six.marta)
     ticks[3].alongside = [3]
@@ -185,7 +185,7 @@ test "a case doesn't cite one that it was to follow, if that wasn't closed" {
 
 test "a tick that's made up or repeated closes nothing, and stops nothing else" {
   play(() => {
-    six = six_at_months_end()
+    six = six_with_routine_cases()
     real = all_ticks(six.marta)
     var (unknown, decided, opposite, cheaper) = (real[0], real[0], real[0], real[0])
     unknown.proposal.number = 99

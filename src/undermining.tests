@@ -7,7 +7,7 @@ import ../share/description { CaseNumber }
 import ./closing
 import ./decisions
 import ./main { play }
-import ./helpers/screens { totals }
+import ./helpers/screens { credit_totals }
 import ./helpers/six { Six, six_with_history }
 import ./helpers/team { close_as, late, reconsider, report, review_of, ruling, used_up, vote }
 
@@ -104,7 +104,7 @@ test "overruling by a reconsideration lists what followed it, and each credit ca
       "R$ 3.000,00",
     ]
     first.click("Overrule and refuse")
-    expect totals(first) == [
+    expect credit_totals(first) == [
       "R$ 23.000,00, in 2 credits, R$ 23.000,00 in doubt",
       "R$ 100.000,00, in 1 credit, R$ 0,00 in doubt",
     ]
@@ -124,7 +124,7 @@ test "overruling by a reconsideration lists what followed it, and each credit ca
     kill()
     start([])
     expect six.ana.send(Server.decisions.list()) == record
-    expect totals(second) == [
+    expect credit_totals(second) == [
       "R$ 3.000,00, in 1 credit, R$ 3.000,00 in doubt",
       "R$ 120.000,00, in 2 credits, R$ 0,00 in doubt",
     ]
@@ -156,7 +156,7 @@ test "overruling by an ordinary case lists the overruled credits too, until they
     expect doubt_list(tab).is_empty()
     tab.click("Refuse the credit")
     expect six.ruling_on(5).basis is :followed
-    expect totals(tab) == [
+    expect credit_totals(tab) == [
       "R$ 23.000,00, in 2 credits, R$ 23.000,00 in doubt",
       "R$ 100.400,00, in 2 credits, R$ 0,00 in doubt",
     ]
@@ -184,7 +184,7 @@ test "a credit that joins the list stops the manager until she has read it"
     expect doubt_list(tab)[5..] == ["#5 Freight", "R$ 500,00"]
     tab.click("I've read it")
     tab.click("Overrule and refuse")
-    expect totals(tab)[0] == "R$ 23.500,00, in 3 credits, R$ 23.500,00 in doubt"
+    expect credit_totals(tab)[0] == "R$ 23.500,00, in 3 credits, R$ 23.500,00 in doubt"
   })
 }
 

@@ -12,7 +12,7 @@ pub fn sign_in_by_form(tab: BrowserTab, name: Str, password: Str) {
 // ## Decisions
 
 // The Approved total, and then the Refused one.
-pub fn totals(tab: BrowserTab) -> List<Text> {
+pub fn credit_totals(tab: BrowserTab) -> List<Text> {
   tab.visit("/decisions")
   [1, 2].map(place => tab.texts(css(".stats > :nth-child({place}) dd")).join(", "))
 }
@@ -27,19 +27,22 @@ pub fn spreadsheet(tab: BrowserTab) -> List<List<Text>> {
 
 // ## The dialog for routine cases
 
-pub const confirm = "Close the ticked cases"
+pub const close_ticked_button = "Close the ticked cases"
 
-pub const as_followed = "Closed as “Followed precedent”"
+pub const followed_heading = "Closed as “Followed precedent”"
 
-pub fn open_dialog(manager: TestClient, count: Int) -> BrowserTab {
+pub fn open_routine_dialog(manager: TestClient, count: Int) -> BrowserTab {
   tab = manager.open_tab("/")
   tab.click("Close routine cases ({count})")
   tab
 }
 
 // All that the dialog says of the case in this place, counting from 1.
-pub fn row(tab: BrowserTab, place: Int) -> Text {
+pub fn routine_row(tab: BrowserTab, place: Int) -> Text {
   tab.texts(css(".routine > li:nth-child({place}) :is(span, button)")).join(" | ")
 }
 
-pub fn result(tab: BrowserTab) -> List<Text> { tab.texts(css("dialog :is(h2, h3, span, p)")) }
+// All that the result of a confirmation says.
+pub fn routine_result(tab: BrowserTab) -> List<Text> {
+  tab.texts(css("dialog :is(h2, h3, span, p)"))
+}

@@ -66,7 +66,7 @@ pub fn six_with_history() -> Six {
 }
 
 // #1 is approved and #2 refused. #3 and #4, which has four votes, follow #1, and #5 follows #2.
-pub fn six_at_months_end() -> Six {
+pub fn six_with_routine_cases() -> Six {
   six = Six()
   six.decide(six.open("Oil", [used_up], 100_000), :approve)
   six.decide(six.open("Freight", [late], 50_000), :refuse)
@@ -77,9 +77,9 @@ pub fn six_at_months_end() -> Six {
   six
 }
 
-// As at month's end, but all six have voted on #4 too.
+// The same, but all six have voted on #4 too.
 pub fn six_all_agreed() -> Six {
-  six = six_at_months_end()
+  six = six_with_routine_cases()
   six.all_vote(4, :approve)
   six
 }

@@ -1,11 +1,14 @@
-// Closing the routine cases through the page.
+// The dialog in which a manager closes the routine cases.
 import test_tabs { BrowserTab, css }
 import server/scenarios { TestClient, wait }
 import ./cases
 import ./main { play }
 import ./routine
-import ./helpers/screens { as_followed, confirm, open_dialog, result, row, totals }
-import ./helpers/six { Six, six_all_agreed, six_at_months_end }
+import ./helpers/screens {
+  close_ticked_button, credit_totals, followed_heading, open_routine_dialog, routine_result,
+  routine_row,
+}
+import ./helpers/six { Six, six_all_agreed, six_with_routine_cases }
 import ./helpers/team {
   all_ticks, bad_invoice, close_as, decided, late, listed_on, manager_with_factors, open_case,
   reconsider, report, revise, routine_numbers, ruling, used_up, vote, withdraw_case,
@@ -19,11 +22,11 @@ fn ticked_totals(tab: BrowserTab) -> List<Text> { tab.texts(css(".totals strong"
 
 test "a manager sees the routine cases all ticked, and closes them with one reason" {
   play(() => {
-    six = six_at_months_end()
+    six = six_with_routine_cases()
     expect not has_button(six.ana.open_tab("/"))
 
-    tab = open_dialog(six.marta, 3)
-    expect [1, 2, 3].map(place => row(tab, place)) == [
+    tab = open_routine_dialog(six.marta, 3)
+    expect [1, 2, 3].map(place => routine_row(tab, place)) == [
       "#3 Gloves | R$ 20.000,00 | Approve 6–0 | Follows | #1",
       "#4 Bricks | R$ 3.000,00 | Approve 4–0 | Follows | #1",
       "#5 Diesel | R$ 500,00 | Refuse 6–0 | Follows | #2",
@@ -32,13 +35,13 @@ test "a manager sees the routine cases all ticked, and closes them with one reas
     expect ticked_totals(tab) == ["R$ 23.000,00 to approve", "R$ 500,00 to refuse"]
 
     tab.type("Reason (optional)", "January")
-    tab.click(confirm)
-    expect result(tab)
-      == ["Closed 3 of 3 cases", as_followed, "#3 Gloves", "#4 Bricks", "#5 Diesel"]
+    tab.click(close_ticked_button)
+    expect routine_result(tab)
+      == ["Closed 3 of 3 cases", followed_heading, "#3 Gloves", "#4 Bricks", "#5 Diesel"]
     tab.click("Done")
     expect not has_button(tab) and tab.count(css("dialog[open]")) == 0
     expect [3, 4, 5].all(number => six.ruling_on(number).reason == "January")
-    expect totals(tab) == [
+    expect credit_totals(tab) == [
       "R$ 123.000,00, in 3 credits, R$ 0,00 in doubt",
       "R$ 50.500,00, in 2 credits, R$ 0,00 in doubt",
     ]
@@ -47,16 +50,17 @@ test "a manager sees the routine cases all ticked, and closes them with one reas
 
 test "only the ticked cases are totalled and closed, and it takes at least one" {
   play(() => {
-    six = six_at_months_end()
-    tab = open_dialog(six.marta, 3)
+    six = six_with_routine_cases()
+    tab = open_routine_dialog(six.marta, 3)
     for label in ["#3 Gloves", "#4 Bricks", "#5 Diesel"] { tab.click(label) }
-    expect tab.is_disabled(confirm)
+    expect tab.is_disabled(close_ticked_button)
     expect ticked_totals(tab) == ["R$ 0,00 to approve", "R$ 0,00 to refuse"]
 
     for label in ["#5 Diesel", "#3 Gloves"] { tab.click(label) }
     expect ticked_totals(tab) == ["R$ 20.000,00 to approve", "R$ 500,00 to refuse"]
-    tab.click(confirm)
-    expect result(tab) == ["Closed 2 of 2 cases", as_followed, "#3 Gloves", "#5 Diesel"]
+    tab.click(close_ticked_button)
+    expect routine_result(tab)
+      == ["Closed 2 of 2 cases", followed_heading, "#3 Gloves", "#5 Diesel"]
     tab.click("Done")
     expect tab.is_visible("Close routine cases (1)") and six.ruling_on(3).reason == ""
     bricks = six.ana.send(Server.cases.one(4))
@@ -66,7 +70,7 @@ test "only the ticked cases are totalled and closed, and it takes at least one" 
 
 test "a decision's number opens its comparison with the case, and closes it again" {
   play(() => {
-    tab = open_dialog(six_at_months_end().marta, 3)
+    tab = open_routine_dialog(six_with_routine_cases().marta, 3)
     expect tab.count(css("dialog table")) == 0
     tab.click("Compare #5 with #2")
     expect tab.is_visible("#2 Freight")
@@ -79,25 +83,25 @@ test "a decision's number opens its comparison with the case, and closes it agai
 
 test "a case is shown to follow the ticked ones before it that will govern it, and cites just those" {
   play(() => {
-    six = six_at_months_end()
+    six = six_with_routine_cases()
     six.all_vote(six.open("Mittens", [used_up, report], 1), :approve)
     six.all_vote(six.open("Tiles", [used_up, report, ruling], 1), :approve)
     six.all_vote(six.open("Paint", [used_up], 1), :approve)
-    tab = open_dialog(six.marta, 6)
+    tab = open_routine_dialog(six.marta, 6)
     follows = "R$ 1,00 | Approve 6–0 | Follows | #1"
     also = "Also follows, from this list"
-    expect row(tab, 1) == "#3 Gloves | R$ 20.000,00 | Approve 6–0 | Follows | #1"
-    expect row(tab, 4) == "#6 Mittens | {follows} | {also} | #3"
-    expect row(tab, 5) == "#7 Tiles | {follows} | {also} | #6 | #4 | #3"
-    expect row(tab, 6) == "#8 Paint | {follows}"
+    expect routine_row(tab, 1) == "#3 Gloves | R$ 20.000,00 | Approve 6–0 | Follows | #1"
+    expect routine_row(tab, 4) == "#6 Mittens | {follows} | {also} | #3"
+    expect routine_row(tab, 5) == "#7 Tiles | {follows} | {also} | #6 | #4 | #3"
+    expect routine_row(tab, 6) == "#8 Paint | {follows}"
 
     tab.click("#4 Bricks")
-    expect row(tab, 5) == "#7 Tiles | {follows} | {also} | #6 | #3"
+    expect routine_row(tab, 5) == "#7 Tiles | {follows} | {also} | #6 | #3"
     tab.click("Compare #7 with #6")
     expect tab.texts(css("dialog .factor")) == ["Used up", "Report", "Ruling"]
     expect tab.is_visible("This case is stronger by 1 factor, and the same in the rest.")
 
-    tab.click(confirm)
+    tab.click(close_ticked_button)
     expect tab.is_visible("Closed 5 of 5 cases") and routine_numbers(six.marta) == [4]
     expect [3, 6, 7, 8].map(number => listed_on(six.ana, number).sorted())
       == [[1], [1, 3], [1, 3, 6], [1]]
@@ -123,11 +127,12 @@ test "a routine reconsideration says what it reconsiders, and takes its credit o
     again = reconsider(six.ana, 1)
     for voter in [six.ana, six.bia, six.caio, six.duda] { vote(voter, again, :refuse) }
 
-    tab = open_dialog(six.marta, 1)
-    expect row(tab, 1) == "#3 Oil | R$ 100.000,00 | Refuse 4–0 | Reconsiders #1 | Follows | #2"
-    tab.click(confirm)
+    tab = open_routine_dialog(six.marta, 1)
+    expect routine_row(tab, 1)
+      == "#3 Oil | R$ 100.000,00 | Refuse 4–0 | Reconsiders #1 | Follows | #2"
+    tab.click(close_ticked_button)
     expect six.ruling_on(1).replaced_by == 3
-    expect totals(tab) == [
+    expect credit_totals(tab) == [
       "R$ 0,00, in 0 credits, R$ 0,00 in doubt",
       "R$ 100.400,00, in 2 credits, R$ 0,00 in doubt",
     ]
@@ -145,8 +150,8 @@ fn unticked(tab: BrowserTab) -> List<Text> {
 test "a case that stops being routine or is withdrawn is named, however late the dialog hears" {
   has_heard = each(true, false)
   play(() => {
-    six = six_at_months_end()
-    tab = open_dialog(six.marta, 3)
+    six = six_with_routine_cases()
+    tab = open_routine_dialog(six.marta, 3)
     if not has_heard { tab.set_network(:offline) }
     vote(six.duda, 3, :refuse)
     withdraw_case(six.rui, 5)
@@ -157,17 +162,17 @@ test "a case that stops being routine or is withdrawn is named, however late the
       expect ticked_totals(tab) == ["R$ 23.000,00 to approve", "R$ 500,00 to refuse"]
     }
 
-    tab.click(confirm)
+    tab.click(close_ticked_button)
     tab.set_network(:ok)
     wait(10s)
-    expect result(tab) == [
+    expect routine_result(tab) == [
       "Closed 1 of 3 cases",
       "Not closed",
       "#3 Gloves",
       "It's no longer routine.",
       "#5 Diesel",
       "It was withdrawn.",
-      as_followed,
+      followed_heading,
       "#4 Bricks",
     ]
   })
@@ -176,18 +181,18 @@ test "a case that stops being routine or is withdrawn is named, however late the
 test "a case that's edited or becomes routine is only closed if the manager then ticks it" {
   ticks_them = each(false, true)
   play(() => {
-    six = six_at_months_end()
-    tab = open_dialog(six.marta, 3)
+    six = six_with_routine_cases()
+    tab = open_routine_dialog(six.marta, 3)
     revise(six.rui, 3, it => { it.title = "Mittens" })
     six.all_vote(six.open("Tiles", [late, bad_invoice], 1), :refuse)
     expect unticked(tab) == ["#3: It was edited after it was ticked."]
-    expect row(tab, 4) == "#6 Tiles | R$ 1,00 | Refuse 6–0 | Newly routine | Follows | #2"
+    expect routine_row(tab, 4) == "#6 Tiles | R$ 1,00 | Refuse 6–0 | Newly routine | Follows | #2"
     for label in ["#3 Mittens", "#6 Tiles"] {
       expect not tab.is_checked(label)
       if ticks_them { tab.click(label) }
     }
 
-    tab.click(confirm)
+    tab.click(close_ticked_button)
     if ticks_them {
       expect tab.is_visible("Closed 4 of 4 cases") and routine_numbers(six.marta).is_empty()
     } else {
@@ -199,48 +204,48 @@ test "a case that's edited or becomes routine is only closed if the manager then
 
 test "a case that's routine again has to be ticked again, but a vote that agrees keeps its tick" {
   play(() => {
-    six = six_at_months_end()
-    tab = open_dialog(six.marta, 3)
+    six = six_with_routine_cases()
+    tab = open_routine_dialog(six.marta, 3)
     vote(six.duda, 3, :refuse)
     vote(six.rui, 4, :approve)
     expect unticked(tab) == ["#3: It's no longer routine."]
     vote(six.duda, 3, :approve)
     expect unticked(tab) == ["#3: It changed after it was ticked."]
-    expect not tab.is_checked("#3 Gloves") and row(tab, 2).contains("Approve 5–0")
-    tab.click(confirm)
+    expect not tab.is_checked("#3 Gloves") and routine_row(tab, 2).contains("Approve 5–0")
+    tab.click(close_ticked_button)
     expect tab.is_visible("Closed 2 of 3 cases") and routine_numbers(six.marta) == [3]
   })
 }
 
 test "a case that a new decision governs loses its tick, and can be compared and ticked again" {
   play(() => {
-    six = six_at_months_end()
-    tab = open_dialog(six.marta, 3)
+    six = six_with_routine_cases()
+    tab = open_routine_dialog(six.marta, 3)
     six.decide(six.open("Paint", [report], 1), :approve)
     expect unticked(tab) == ["#3: Decision #6 began to govern it after it was ticked."]
     tab.click("Compare #3 with #6")
     expect tab.is_visible("#6 Paint")
     tab.click("#3 Gloves")
     expect unticked(tab).is_empty()
-    tab.click(confirm)
+    tab.click(close_ticked_button)
     expect tab.is_visible("Closed 3 of 3 cases") and listed_on(six.ana, 3).sorted() == [1, 6]
   })
 }
 
 test "if another manager closes them all first, the dialog stays and says so" {
   play(() => {
-    six = six_at_months_end()
-    tab = open_dialog(six.marta, 3)
+    six = six_with_routine_cases()
+    tab = open_routine_dialog(six.marta, 3)
     _ = six.rui.send(Server.routine.close(all_ticks(six.rui), ""))
     expect unticked(tab) == [3, 4, 5].map(number => "#{number}: It was already closed, by rui.")
-    expect tab.is_disabled(confirm) and tab.is_visible("No case is routine now.")
+    expect tab.is_disabled(close_ticked_button) and tab.is_visible("No case is routine now.")
   })
 }
 
 test "a dialog that's opened again starts over, with every routine case ticked" {
   play(() => {
-    six = six_at_months_end()
-    tab = open_dialog(six.marta, 3)
+    six = six_with_routine_cases()
+    tab = open_routine_dialog(six.marta, 3)
     tab.click("#4 Bricks")
     tab.click("Cancel")
     six.all_vote(six.open("Tiles", [late, bad_invoice], 1), :refuse)
@@ -255,12 +260,12 @@ test "a dialog that's opened again starts over, with every routine case ticked" 
 
 test "the manager is told what was closed even if the first reply is lost" {
   play(() => {
-    tab = open_dialog(six_at_months_end().marta, 3)
+    tab = open_routine_dialog(six_with_routine_cases().marta, 3)
     tab.set_network(:lost_reply(1))
-    tab.click(confirm)
+    tab.click(close_ticked_button)
     wait(10s)
-    expect result(tab)
-      == ["Closed 3 of 3 cases", as_followed, "#3 Gloves", "#4 Bricks", "#5 Diesel"]
+    expect routine_result(tab)
+      == ["Closed 3 of 3 cases", followed_heading, "#3 Gloves", "#4 Bricks", "#5 Diesel"]
   })
 }
 
@@ -269,15 +274,15 @@ test "the manager is told what was closed even if the first reply is lost" {
 test "Enter on a tick closes nothing, and Enter on the button closes the ticked cases" {
   play(() => {
     six = six_all_agreed()
-    tab = open_dialog(six.marta, 3)
+    tab = open_routine_dialog(six.marta, 3)
     tab.press_in("#3 Gloves", "enter")
     wait(5s)
     expect routine_numbers(six.marta) == [3, 4, 5]
     expect ["#3 Gloves", "#4 Bricks", "#5 Diesel"].all(label => tab.is_checked(label))
 
-    tab.press_in(confirm, "enter")
-    expect result(tab)
-      == ["Closed 3 of 3 cases", as_followed, "#3 Gloves", "#4 Bricks", "#5 Diesel"]
+    tab.press_in(close_ticked_button, "enter")
+    expect routine_result(tab)
+      == ["Closed 3 of 3 cases", followed_heading, "#3 Gloves", "#4 Bricks", "#5 Diesel"]
   })
 }
 
@@ -288,12 +293,12 @@ test "a key confirms on the button, and on no other control in the dialog" {
   play(() => {
     six = six_all_agreed()
     six.all_vote(six.open("Mittens", [used_up, report], 1), :approve)
-    tab = open_dialog(six.marta, 4)
+    tab = open_routine_dialog(six.marta, 4)
     for tabs in 0..50 {
       tab.click("Compare #5 with #2")
       tab.focus("#3 Gloves")
       for _ in 0..tabs { tab.press("tab") }
-      if tab.is_focused(confirm) { break }
+      if tab.is_focused(close_ticked_button) { break }
 
       tab.press(key)
       wait(1s)
@@ -302,7 +307,7 @@ test "a key confirms on the button, and on no other control in the dialog" {
       tab.click("Close routine cases (4)")
     }
 
-    expect tab.is_focused(confirm)
+    expect tab.is_focused(close_ticked_button)
     tab.press(if key == "space" { key } else { "enter" })
     expect tab.is_visible("Closed 4 of 4 cases")
   })
@@ -310,10 +315,10 @@ test "a key confirms on the button, and on no other control in the dialog" {
 
 test "the ticks can't be changed while a confirmation is on its way" {
   play(() => {
-    tab = open_dialog(six_all_agreed().marta, 3)
+    tab = open_routine_dialog(six_all_agreed().marta, 3)
     expect tab.count(css(".routine[inert]")) == 0
     tab.set_network(:offline)
-    tab.click(confirm)
+    tab.click(close_ticked_button)
     expect tab.count(css(".routine[inert]")) == 1
   })
 }
@@ -330,8 +335,8 @@ fn marta_with_routine(count: Int) -> TestClient {
 
 test "a case's screen lists the decisions of one go newest first" {
   play(() => {
-    tab = open_dialog(marta_with_routine(12), 12)
-    tab.click(confirm)
+    tab = open_routine_dialog(marta_with_routine(12), 12)
+    tab.click(close_ticked_button)
     tab.click("Done")
     tab.visit("/cases/13")
     expect tab.texts(css(".governing .earlier a"))
@@ -351,12 +356,12 @@ test "a case names its five closest decisions, and its five closest from the sam
     }
 
     vote(marta, open_case(marta, "Tiles", [used_up, report]), :approve)
-    tab = open_dialog(marta, 7)
-    expect row(tab, 7)
+    tab = open_routine_dialog(marta, 7)
+    expect routine_row(tab, 7)
       == "#14 Tiles | R$ 1.000,00 | Approve 1–0 | Follows | #2 | #7 | #6 | #5 | #4 | 2 more | "
         + "Also follows, from this list | #8 | #13 | #12 | #11 | #10 | 1 more"
 
-    tab.click(confirm)
+    tab.click(close_ticked_button)
     expect tab.is_visible("Closed 7 of 7 cases") and listed_on(marta, 14).size == 13
   })
 }
@@ -370,7 +375,7 @@ test "however many a case follows, it names up to five, counts the rest, and can
     for _ in 0..=count { vote(marta, open_case(marta, "Oil", [used_up]), :approve) }
 
     // The last case follows `count` decisions, and as many from the list.
-    (tab, last) = (open_dialog(marta, count + 1), 2 * count + 1)
+    (tab, last) = (open_routine_dialog(marta, count + 1), 2 * count + 1)
     for (group, newest) in [(".follows:not(.alongside)", count), (".alongside", 2 * count)] {
       buttons = css(".routine > li:last-child {group} button")
       followed = List.filled_by(count, i => newest - i)

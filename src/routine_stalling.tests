@@ -6,7 +6,7 @@ import ../share/precedent { Outcome }
 import ./cases
 import ./docket
 import ./main { play }
-import ./helpers/screens { confirm, open_dialog, row }
+import ./helpers/screens { close_ticked_button, open_routine_dialog, routine_row }
 import ./helpers/six { Six, six_all_agreed }
 import ./helpers/team {
   assessed, bad_invoice, late, reconsider, report, routine_numbers, ruling, used_up, vote,
@@ -38,13 +38,13 @@ test "a case that would stall an overruling says so and starts unticked, but can
   ticks_it = each(false, true)
   play(() => {
     six = six_reconsidering(6)
-    tab = open_dialog(six.marta, 4)
+    tab = open_routine_dialog(six.marta, 4)
     expect [1, 2, 3, 4].map(place => warnings(tab, place)) == [[], [], [], [warning_about("#6")]]
     expect ["#3 Gloves", "#4 Bricks", "#5 Diesel"].all(label => tab.is_checked(label))
-    expect not tab.is_checked("#7 Paint") and not row(tab, 4).contains("Newly routine")
+    expect not tab.is_checked("#7 Paint") and not routine_row(tab, 4).contains("Newly routine")
 
     if ticks_it { tab.click("#7 Paint") }
-    tab.click(confirm)
+    tab.click(close_ticked_button)
     file = six.ana.send(Server.cases.one(6))
     if ticks_it {
       expect tab.is_visible("Closed 4 of 4 cases") and file.wait?.turnout.set_aside == 6
@@ -58,13 +58,13 @@ test "a case that would stall an overruling says so and starts unticked, but can
 test "a warning that arises while the dialog is open leaves the tick" {
   play(() => {
     six = six_reconsidering(3)
-    tab = open_dialog(six.marta, 4)
+    tab = open_routine_dialog(six.marta, 4)
     expect tab.is_checked("#7 Paint") and warnings(tab, 4).is_empty()
 
     vote(six.bia, 6, :refuse)
     wait(5s)
     expect tab.is_checked("#7 Paint") and warnings(tab, 4) == [warning_about("#6")]
-    tab.click(confirm)
+    tab.click(close_ticked_button)
     expect tab.is_visible("Closed 4 of 4 cases")
   })
 }
@@ -92,7 +92,7 @@ test "the dialog warns of just the overrulings that closing turns out to stall" 
     }
 
     routine = routine_numbers(six.marta)
-    tab = open_dialog(six.marta, routine.size)
+    tab = open_routine_dialog(six.marta, routine.size)
     labels = tab.texts(css(".routine label"))
     warned = List.filled_by(routine.size, i => warnings(tab, i + 1))
     for i, label in labels {
@@ -100,7 +100,7 @@ test "the dialog warns of just the overrulings that closing turns out to stall" 
       if not warned[i].is_empty() { tab.click(label) }
     }
 
-    tab.click(confirm)
+    tab.click(close_ticked_button)
     expect routine_numbers(six.marta).is_empty()
     overrulings = six.ana.send(Server.docket.open_cases()).filter(case => {
       against = case.tally.votes_to(case.pointed_to?.opposite() else return false)

@@ -1,9 +1,10 @@
-// What a manager is told if she leaves while her confirmation of routine cases is on its way.
+// What a manager is told of her confirmation of routine cases, through Back, a reload and a bad
+// network.
 import test_tabs { BrowserTab, css }
 import server/scenarios { TestClient, wait }
 import ./cases
 import ./main { play }
-import ./helpers/screens { as_followed, confirm, result }
+import ./helpers/screens { close_ticked_button, followed_heading, routine_result }
 import ./helpers/six { six_all_agreed }
 import ./helpers/team { close_as, disable, vote, withdraw_case }
 
@@ -23,19 +24,19 @@ test "after Back, the result is shown on the screen that she went to" {
     tab = dialog_after_factors(six.marta)
     tab.set_network(:offline)
     vote(six.duda, 3, :refuse)
-    tab.click(confirm)
+    tab.click(close_ticked_button)
     wait(5s)
     tab.back()
     wait(2s)
     tab.set_network(:ok)
     wait(10s)
     expect tab.texts(css("h1")) == ["Factors"]
-    expect result(tab) == [
+    expect routine_result(tab) == [
       "Closed 2 of 3 cases",
       "Not closed",
       "#3 Gloves",
       "It's no longer routine.",
-      as_followed,
+      followed_heading,
       "#4 Bricks",
       "#5 Diesel",
     ]
@@ -47,7 +48,7 @@ test "after a reload, each ticked case is named as closed or still open, until t
     six = six_all_agreed()
     tab = dialog_after_factors(six.marta)
     tab.set_network(:late_request(3s))
-    tab.click(confirm)
+    tab.click(close_ticked_button)
     vote(six.duda, 3, :refuse)
     tab.reload()
     expect tab.is_visible("0 of 3 cases closed") and tab.has_text(css("dialog"), "may yet close")
@@ -56,7 +57,7 @@ test "after a reload, each ticked case is named as closed or still open, until t
 
     // By then the page has taken back its own warning, that the change may have been lost.
     wait(10s)
-    expect result(tab) == [
+    expect routine_result(tab) == [
       "2 of 3 cases closed",
       "This is how each case that you ticked stands now.",
       "Still open",
@@ -84,9 +85,9 @@ test "after a reload, a case that a colleague withdrew or decided isn't taken fo
     close_as(six.rui, 5, :approve, reason: "Because")
     wait(5s)
     tab.click("#4 Bricks")  // That overruling governs it too, so it has lost its tick.
-    tab.click(confirm)
+    tab.click(close_ticked_button)
     tab.reload()
-    expect result(tab)[2..] == [
+    expect routine_result(tab)[2..] == [
       "Withdrawn",
       "#3 Gloves",
       "Closed",
@@ -105,7 +106,7 @@ test "a confirmation that fails names every case as not closed, and can be sent 
     tab.click("#4 Bricks")
     tab.type("Reason (optional)", "January")
     tab.set_network(:offline)
-    tab.click(confirm)
+    tab.click(close_ticked_button)
     wait(1m)
     expect tab.is_visible("Closed 0 of 2 cases")
     expect told(tab) == [("#3 Gloves", false), ("#5 Diesel", false)]
@@ -115,7 +116,7 @@ test "a confirmation that fails names every case as not closed, and can be sent 
     wait(10s)
     tab.click("Done")
     wait(1s)
-    tab.click(confirm)
+    tab.click(close_ticked_button)
     expect tab.is_visible("Closed 2 of 2 cases") and six.ruling_on(5).reason == "January"
   })
 }
@@ -123,7 +124,7 @@ test "a confirmation that fails names every case as not closed, and can be sent 
 test "keys that were meant for another screen don't dismiss the result, and Escape does" {
   play(() => {
     tab = dialog_after_factors(six_all_agreed().marta)
-    tab.click(confirm)
+    tab.click(close_ticked_button)
     for key in ["space", "enter"] { tab.press(key) }
     expect tab.is_visible("Closed 3 of 3 cases")
     tab.press("escape")
@@ -136,7 +137,7 @@ test "the result is shown even if the browser won't store anything" {
     six = six_all_agreed()
     tab = dialog_after_factors(six.marta)
     tab.set_storage_full(true)
-    tab.click(confirm)
+    tab.click(close_ticked_button)
     expect told(tab) == in_truth(six.ana)
     tab.click("Done")
     expect tab.count(css("dialog[open]")) == 0
@@ -147,7 +148,7 @@ test "the result is hidden once her session has ended" {
   play(() => {
     six = six_all_agreed()
     tab = dialog_after_factors(six.rui)
-    tab.click(confirm)
+    tab.click(close_ticked_button)
     expect told(tab) == in_truth(six.ana)
     disable(six.marta, "rui")
     wait(10s)
@@ -193,7 +194,7 @@ test "whatever the network does and wherever she goes, she's told the truth of e
 
     vote(six.duda, 3, :refuse)
     wait(2s)
-    tab.click(confirm)
+    tab.click(close_ticked_button)
     if exit is :back | :back_and_reload { tab.back() }
     if exit is :reload | :back_and_reload { tab.reload() }
     if exit is :no_such_address { tab.visit("/nowhere") }
