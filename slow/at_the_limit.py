@@ -5,7 +5,8 @@
 import pathlib, sys, time
 
 sys.path.append(str(pathlib.Path(__file__).parent.parent / "test"))
-from long_history import close_all, confirm, dialog_for, promptly
+from built_server import promptly
+from long_history import close_all, confirm, dialog_for
 
 close_all(decisions=1000, cases=300)
 

@@ -29,6 +29,15 @@ def wait_for_port():
     raise SystemExit("the server didn't start")
 
 
+@contextlib.contextmanager
+def promptly(step):
+    began = time.monotonic()
+    yield
+    seconds = time.monotonic() - began
+    print(f"{step}: {seconds * 1000:.0f} ms")
+    assert seconds < 5, f"{step} is too slow to use"
+
+
 class Manager:
     def __init__(self):
         self.connection = http.client.HTTPConnection("127.0.0.1", PORT, timeout=60)
@@ -48,9 +57,12 @@ class Manager:
         return json.loads(body)
 
     def timed(self, export, **arguments):
-        began = time.monotonic()
-        result = self.call(export, **arguments)
-        seconds = time.monotonic() - began
-        print(f"{export}: {seconds * 1000:.0f} ms")
-        assert seconds < 5, "too slow to use"
-        return result
+        with promptly(export):
+            return self.call(export, **arguments)
+
+    # She's the whole team, so her vote decides.
+    def decide(self, number, outcome):
+        review = self.call("cases/one", number=number)["review"]
+        self.call("votes/cast", seen=review["ballot"], outcome=outcome, reason="")
+        review = self.call("cases/one", number=number)["review"]
+        self.call("closing/close", seen=review, outcome=outcome, reason="y" * 300)

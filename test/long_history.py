@@ -2,37 +2,8 @@
 # Closes routine cases through the page, in Chromium, and times it. The dialog grows with both the
 # history and the list, so this tries each. slow/at_the_limit.py has both at their largest.
 import contextlib, tempfile, time
-import chromium
-from built_server import PORT, running
-
-FACTS = {"favorable": [1], "unfavorable": []}
-TYPED = {"title": "Oil", "uf": "sp", "amount": "1.000,00", "summary": "", "facts": FACTS}
-
-
-def add_routine_cases(marta, count, decided):
-    for _ in range(count):
-        number = marta.call("cases/open", typed=TYPED)
-        ballot = {"number": number, "description": TYPED, "governing": list(range(1, decided + 1))}
-        marta.call("votes/cast", seen=ballot, outcome="approve", reason="")
-
-
-def approve_in_order(marta, count):
-    add_routine_cases(marta, 1, decided=0)
-    marta.call("closing/close", seen=marta.call("cases/one", number=1)["review"], outcome="approve", reason="")
-    for decided in range(1, count, 100):
-        add_routine_cases(marta, min(100, count - decided), decided)
-        proposals = [case["proposal"] for case in marta.call("routine/list")["cases"]]
-        ticks = [{"proposal": it, "alongside": list(range(decided + 1, it["number"]))} for it in proposals]
-        marta.call("routine/close", ticks=ticks, reason="")
-
-
-@contextlib.contextmanager
-def promptly(step):
-    began = time.monotonic()
-    yield
-    seconds = time.monotonic() - began
-    print(f"{step}: {seconds * 1000:.0f} ms")
-    assert seconds < 5, f"{step} is too slow to use"
+import chromium, used_up
+from built_server import PORT, promptly, running
 
 
 # Marta is the whole team, and every case has just Used up. This gives her tab, with the dialog open.
@@ -40,15 +11,15 @@ def promptly(step):
 def dialog_for(decisions, cases):
     print(f"{cases} routine cases under {decisions} decisions")
     with tempfile.TemporaryDirectory() as folder, running(f"{folder}/data") as marta:
-        marta.call("factors/add", side="favorable", wording={"name": "Used up", "guidance": ""})
-        approve_in_order(marta, decisions)
-        add_routine_cases(marta, cases, decisions)
+        history = used_up.History(marta, title="Oil")
+        history.approve_many(decisions)
+        history.add_routine_cases(cases, decisions)
         with chromium.Tab(f"http://127.0.0.1:{PORT}/", marta.cookie) as tab:
             tab.wait_for("button", f"Close routine cases ({cases})")
             time.sleep(2)  # for the page's script to take over
             with promptly("opening the dialog"):
                 tab.click("button", f"Close routine cases ({cases})")
-                tab.wait_for(".routine label", f"#{decisions + cases} {TYPED['title']}")
+                tab.wait_for(".routine label", f"#{decisions + cases} Oil")
             yield marta, tab
 
 

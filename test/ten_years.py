@@ -3,6 +3,7 @@
 # queries still answer promptly and in full. Then it overrules as many decisions as one case can,
 # and closes as many again in heavy months of routine cases.
 import random, tempfile
+import used_up
 from built_server import running
 
 DECISIONS, OPEN_CASES, ROUTINE_CASES, FACTORS_A_SIDE = 1000, 30, 100, 12
@@ -15,19 +16,12 @@ def open_case(marta):
     return marta.call("cases/open", typed=typed)
 
 
-def decide(marta, number, outcome):
-    review = marta.call("cases/one", number=number)["review"]
-    marta.call("votes/cast", seen=review["ballot"], outcome=outcome, reason="")
-    review = marta.call("cases/one", number=number)["review"]
-    marta.call("closing/close", seen=review, outcome=outcome, reason="y" * 300)
-
-
 def fill(marta):
     for side in ["favorable", "unfavorable"]:
         for i in range(FACTORS_A_SIDE):
             marta.call("factors/add", side=side, wording={"name": f"{side} {i}", "guidance": ""})
     for _ in range(DECISIONS):
-        decide(marta, open_case(marta), random.choice(["approve", "refuse"]))
+        marta.decide(open_case(marta), random.choice(["approve", "refuse"]))
     for _ in range(OPEN_CASES):
         open_case(marta)
 
@@ -46,11 +40,9 @@ def read_back(marta):
 
 # Each of these follows all that came before it, so one reconsideration overrules them all.
 def overrule_everything(marta):
-    marta.call("factors/add", side="favorable", wording={"name": "Used up", "guidance": ""})
-    facts = {"favorable": [1], "unfavorable": []}
-    typed = {"title": "é" * 120, "uf": "sp", "amount": "1.000,00", "summary": "", "facts": facts}
+    history = used_up.History(marta, title="é" * 120)
     for _ in range(DECISIONS):
-        decide(marta, marta.call("cases/open", typed=typed), "approve")
+        history.approve_one()
 
     number = marta.timed("cases/reconsider", number=1, grounds="é" * 5000)
     ballot = marta.call("cases/one", number=number)["review"]["ballot"]
@@ -65,23 +57,18 @@ def overrule_everything(marta):
 
 # Each of these follows every decision so far, and all that come before it in the same go.
 def close_routine(marta):
-    marta.call("factors/add", side="favorable", wording={"name": "Used up", "guidance": ""})
-    facts = {"favorable": [1], "unfavorable": []}
-    typed = {"title": "é" * 120, "uf": "sp", "amount": "1.000,00", "summary": "é" * 5000, "facts": facts}
-    decide(marta, marta.call("cases/open", typed=typed), "approve")
-    for first in range(2, DECISIONS + ROUTINE_CASES, ROUTINE_CASES):
-        for _ in range(ROUTINE_CASES):
-            number = marta.call("cases/open", typed=typed)
-            ballot = {"number": number, "description": typed, "governing": list(range(1, first))}
-            marta.call("votes/cast", seen=ballot, outcome="approve", reason="")
-
+    history = used_up.History(marta, title="é" * 120, summary="é" * 5000)
+    history.approve_one()
+    for decided in range(1, DECISIONS + ROUTINE_CASES, ROUTINE_CASES):
+        history.add_routine_cases(ROUTINE_CASES, decided)
         assert all(case["may_close_as_routine"] for case in marta.timed("docket/open_cases"))
-        proposals = [case["proposal"] for case in marta.timed("routine/list")["cases"]]
+        ticks = used_up.all_ticks(marta.timed("routine/list"))
+        proposals = [tick["proposal"] for tick in ticks]
         assert len(marta.timed("routine/why_unticked", seen=proposals)) == ROUTINE_CASES
-        ticks = [{"proposal": it, "alongside": list(range(first, it["number"]))} for it in proposals]
         verdicts = marta.timed("routine/close", ticks=ticks, reason="é" * 2000)
         assert [verdict.get("obstacle") for verdict in verdicts] == [None] * ROUTINE_CASES
-        assert len(marta.call("cases/one", number=number)["findings"]["governing"]) == number - 1
+        last = decided + ROUTINE_CASES
+        assert len(marta.call("cases/one", number=last)["findings"]["governing"]) == last - 1
 
 
 random.seed(1)
