@@ -5,6 +5,7 @@ import ./discussion
 import ./factors
 import ./main { play }
 import ./votes
+import ./helpers/six { Six, six_after_overruling }
 import ./helpers/team {
   bad_invoice, close_as, decided, described, facts_of, joined, late, manager, manager_with_factors,
   open_case, report, review_of, revise, ruling, used_up, vote, whole_reais, withdraw_case,
@@ -198,6 +199,38 @@ test "a mistake in a new case is explained, and what was typed stays" with scena
     tab.click("Report")
     tab.click("Open the vote")
     expect tab.has_text(css("hgroup"), "#1 · Bahia · R$ 1.500,00")
+  })
+}
+
+test "a title can have 120 characters and no more, however many bytes they take"
+    with scenarios, test_tabs {
+  play(() => {
+    tab = Six().ana.open_tab("/new-case")
+    tab.type("Title", "é".repeat(121))
+    tab.type("State", "Bahia")
+    tab.type("Credit at stake (R$)", "1.500")
+    tab.click("Used up")
+    tab.click("Open the vote")
+    expect tab.address() == "/new-case"
+    expect tab.texts(css(".field-error")) == ["Give the case a title of up to 120 characters."]
+
+    tab.type("Title", "é".repeat(120))
+    tab.click("Open the vote")
+    expect tab.address() == "/cases/1" and tab.texts(css("h1")) == ["é".repeat(120)]
+  })
+}
+
+test "a screen that's missing or forbidden says so, and offers a way on" with scenarios, test_tabs {
+  play(() => {
+    tab = six_after_overruling().ana.open_tab("/cases/99")
+    expect tab.texts(css("main :is(h1, a)")) == ["There's no case #99.", "Go to the open cases"]
+    tab.visit("/people")
+    expect tab.texts(css("main :is(h1, a)"))
+      == ["You don't have permission to do that.", "Go to the open cases"]
+
+    tab.visit("/cases/1/edit")
+    expect tab.is_visible("A case can only be edited while it's open, by its author or a manager.")
+    expect tab.is_visible("Back to the case") and tab.count(css("form")) == 0
   })
 }
 

@@ -2,7 +2,7 @@ import test_tabs { BrowserTab, css }
 import server/scenarios { TestClient, wait }
 import ./main { play }
 import ./helpers/screens { credit_totals, spreadsheet }
-import ./helpers/six { six_with_history }
+import ./helpers/six { six_after_overruling, six_with_history }
 import ./helpers/team {
   close_as, decided, joined, late, manager, manager_with_factors, open_case, reconsider, report,
   revise, ruling, used_up, vote, whole_reais, withdraw_case,
@@ -186,5 +186,36 @@ test "the table marks a credit that's in doubt on its latest decision, and is fi
     expect tab.texts(css(".row-link")) == ["#3 Bricks"]
     expect credit_totals(tab)[0] == "R$ 23.000,00, in 2 credits, R$ 3.000,00 in doubt"
     expect tab.count(css("tbody .badge.warning")) == 1 and tab.count(css(".note.warning")) == 2
+  })
+}
+
+test "the table is searched by what became of each case" with scenarios, test_tabs {
+  play(() => {
+    tab = six_after_overruling().ana.open_tab("/decisions")
+    for (words, numbers) in [
+      ("undermined", "#2 #3"),
+      ("in doubt", "#2 #3"),
+      ("overruled by #4", "#1"),
+      ("by #4", "#1 #2 #3"),
+      ("withdrawn", "#5"),
+    ] {
+      tab.type("Search", words)
+      wait(1s)
+      expect tab.texts(css(".row-link")).map(it => Text(it.cut(' ').0)).sorted().join(" ")
+        == numbers
+    }
+  })
+}
+
+test "a download leaves a withdrawn case's decision blank, and says that an undermined one stands"
+    with scenarios, test_tabs {
+  play(() => {
+    sheet = spreadsheet(six_after_overruling().ana.open_tab("/decisions"))
+    expect sheet[0][8] == "Standing" and sheet[0][11] == "Unfavorable factors"
+    rows = sheet[1..].sorted()
+    expect rows.map(cells => cells[8]) == ["Overruled by #4", "Stands", "Stands", "Stands", ""]
+    expect rows[4] == [
+      "5", "Freight", "SP", "500,00", "Withdrawn", "", "", "", "", "", "", "Late", "", "", "", "",
+    ]
   })
 }

@@ -1,5 +1,5 @@
 import test_tabs { css }
-import server/scenarios { becomes_true }
+import server/scenarios { becomes_true, wait }
 import ./main { play }
 import ./helpers/team {
   decided, joined, late, manager_with_factors, open_case, report, ruling, used_up, vote,
@@ -93,5 +93,19 @@ test "a long list of governing decisions is cut short in a badge, but not on the
     expect tab.is_visible("Precedent says approve: #1, #2, #3, and 3 more")
     tab.click("Oil")
     expect tab.count(css(".governing .earlier")) == 6
+  })
+}
+
+test "a badge names four governing decisions, but just three of five" with scenarios, test_tabs {
+  play(() => {
+    marta = manager_with_factors()
+    for _ in 0..4 { _ = decided(marta, "Earlier", [used_up], :approve) }
+    _ = open_case(marta, "Oil", [used_up, report])
+    tab = marta.open_tab("/")
+    expect tab.texts(css(".pointer .badge")) == ["Precedent says approve: #1, #2, #3, and #4"]
+
+    _ = decided(marta, "Later", [used_up], :approve)
+    wait(5s)
+    expect tab.texts(css(".pointer .badge")) == ["Precedent says approve: #1, #2, #3, and 2 more"]
   })
 }

@@ -4,9 +4,12 @@ import test_tabs { BrowserTab, css }
 import server/scenarios { TestClient, wait }
 import ./cases
 import ./main { play }
-import ./helpers/screens { close_ticked_button, followed_heading, routine_result }
+import ./people
+import ./helpers/screens {
+  close_ticked_button, followed_heading, open_routine_dialog, routine_result,
+}
 import ./helpers/six { six_all_agreed }
-import ./helpers/team { close_as, disable, vote, withdraw_case }
+import ./helpers/team { close_as, disable, id_of, routine_numbers, vote, withdraw_case }
 
 with scenarios, test_tabs
 
@@ -118,6 +121,39 @@ test "a confirmation that fails names every case as not closed, and can be sent 
     wait(1s)
     tab.click(close_ticked_button)
     expect tab.is_visible("Closed 2 of 2 cases") and six.ruling_on(5).reason == "January"
+  })
+}
+
+test "when a confirmation fails, a case that had lost its tick keeps its own reason" {
+  play(() => {
+    six = six_all_agreed()
+    tab = open_routine_dialog(six.marta, 3)
+    vote(six.duda, 3, :refuse)
+    wait(5s)
+    expect tab.is_visible("#3: It's no longer routine.")
+    tab.set_network(:offline)
+    tab.click(close_ticked_button)
+    wait(1m)
+    unreached = "The server can't be reached. Please try again."
+    expect tab.is_visible("Closed 0 of 3 cases")
+    expect tab.texts(css(".verdicts :is(span, p)"))
+      == ["#3 Gloves", "It's no longer routine.", "#4 Bricks", unreached, "#5 Diesel", unreached]
+  })
+}
+
+test "a manager who is demoted while his confirmation is on its way is told why nothing was closed" {
+  play(() => {
+    six = six_all_agreed()
+    tab = open_routine_dialog(six.rui, 3)
+    tab.set_network(:late_request(3s))
+    tab.click(close_ticked_button)
+    six.marta.send(Server.people.set_role(id_of(six.marta, "rui"), :specialist))
+    wait(15s)
+    refusal = "Only a manager can close a vote."
+    expect tab.is_visible("Closed 0 of 3 cases")
+    expect tab.texts(css(".verdicts :is(span, p)"))
+      == ["#3 Gloves", refusal, "#4 Bricks", refusal, "#5 Diesel", refusal]
+    expect routine_numbers(six.marta) == [3, 4, 5]
   })
 }
 

@@ -6,10 +6,13 @@ import ../share/precedent { Outcome }
 import ./cases
 import ./docket
 import ./main { play }
-import ./helpers/screens { close_ticked_button, open_routine_dialog, routine_row }
+import ./helpers/screens {
+  close_ticked_button, followed_heading, open_routine_dialog, routine_result, routine_row,
+}
 import ./helpers/six { Six, six_all_agreed }
 import ./helpers/team {
   assessed, bad_invoice, late, reconsider, report, routine_numbers, ruling, used_up, vote,
+  withdraw_case,
 }
 
 with scenarios, test_tabs
@@ -66,6 +69,22 @@ test "a warning that arises while the dialog is open leaves the tick" {
     expect tab.is_checked("#7 Paint") and warnings(tab, 4) == [warning_about("#6")]
     tab.click(close_ticked_button)
     expect tab.is_visible("Closed 4 of 4 cases")
+  })
+}
+
+test "a warning that goes while the dialog is open leaves the case unticked" {
+  play(() => {
+    six = six_reconsidering(6)
+    tab = open_routine_dialog(six.marta, 4)
+    expect not tab.is_checked("#7 Paint") and warnings(tab, 4) == [warning_about("#6")]
+
+    withdraw_case(six.rui, 6)
+    wait(5s)
+    expect not tab.is_checked("#7 Paint") and warnings(tab, 4).is_empty()
+    expect not tab.is_visible("Newly routine")
+    tab.click(close_ticked_button)
+    expect routine_result(tab)
+      == ["Closed 3 of 3 cases", followed_heading, "#3 Gloves", "#4 Bricks", "#5 Diesel"]
   })
 }
 

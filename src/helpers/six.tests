@@ -6,8 +6,8 @@ import ../../share/precedent { Outcome }
 import ../cases
 import ../decisions { Ruling }
 import ./team {
-  assessed, close_as, described, joined, late, manager_with_factors, report, ruling, used_up, vote,
-  whole_reais,
+  assessed, close_as, described, joined, late, manager_with_factors, reconsider, report, ruling,
+  used_up, vote, whole_reais, withdraw_case,
 }
 
 // Marta and Rui are the managers.
@@ -62,6 +62,14 @@ pub fn six_with_history() -> Six {
   close_as(six.marta, gloves, :approve)
 
   six.decide(six.open("Bricks", [used_up, report, ruling], 3_000), :approve)
+  six
+}
+
+// The same, after #4 has reconsidered #1 and overruled it. #5 was withdrawn.
+pub fn six_after_overruling() -> Six {
+  six = six_with_history()
+  six.decide(reconsider(six.ana, 1), :refuse)
+  withdraw_case(six.duda, six.open("Freight", [late], 500))
   six
 }
 
