@@ -26,8 +26,8 @@ test "each route keeps users apart" with scenarios {
     :shared("/_calls/discussion/*"),
     :shared("/_calls/docket/*"),
     :shared("/_calls/precedents/*"),
+    :shared("/_calls/routine/fates"),
     :shared("/_calls/routine/list"),
-    :shared("/_calls/routine/standings"),
     :shared("/_calls/routine/why_unticked"),
     :shared("/_calls/votes/*"),
     :shared("/_calls/people/team"),

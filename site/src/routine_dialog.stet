@@ -4,7 +4,7 @@ import widgets/dialog
 import ../../share/precedent { Outcome }
 import ../../share/reais
 import ../../src/factors { ListedFactor }
-import ../../src/routine { Agenda, Proposal, Tick, Verdict }
+import ../../src/routine { Agenda, LostTick, Proposal, Tick }
 import ../../src/votes { Reason }
 import ./layout { LongField }
 import ./routine_row { RoutineRow }
@@ -58,7 +58,7 @@ view RoutineForm(agenda: Agenda, listed: List<ListedFactor>, on.close) {
   var unticked = List<Proposal>()
   live reasons = Server.routine.why_unticked(@unticked)
   live notices = @reasons
-    else @unticked.map(it => Verdict { number: it.number, title: it.title, obstacle: :changed })
+    else @unticked.map(it => LostTick { number: it.number, title: it.title, obstacle: :changed })
 
   task untick_what_changed {
     restart on agenda
@@ -131,15 +131,12 @@ view RoutineForm(agenda: Agenda, listed: List<ListedFactor>, on.close) {
   </div>
 }
 
-view Unticked(notices: List<Verdict>) {
+view Unticked(notices: List<LostTick>) {
   <div class="alert warning changed" role="alert">
     <div>
       <strong>"No longer ticked:"</strong>
       <ul>
-        for notice in notices key notice.number {
-          obstacle = notice.obstacle else continue
-          <li>"#{notice.number}: {in_words(obstacle)}"</li>
-        }
+        for notice in notices { <li>"#{notice.number}: {in_words(notice.obstacle)}"</li> }
       </ul>
     </div>
   </div>

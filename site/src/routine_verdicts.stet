@@ -5,7 +5,7 @@ import locale
 import storage
 import widgets/dialog
 import ../../share/description { CaseNumber }
-import ../../src/routine { Obstacle, Standing, Tick, Verdict }
+import ../../src/routine { CaseFate, LostTick, Obstacle, Tick }
 import ../../src/votes { Reason }
 
 const too_many = "Too many cases were ticked. Untick some, and try again."
@@ -16,43 +16,54 @@ Owed is Json
 
 live owed = storage.slot("owed", Owed {}, area: :session)
 
-// This is none while the answer is on its way, and if it's been lost.
-var verdicts: List<Verdict>? = none
+// A case is `not_saved` if the whole confirmation failed, so that the server gave no verdict.
+pub type Ending = closed | stopped(Obstacle) | not_saved(why: Text)
+
+pub data Answer { key number: CaseNumber, title: Text, ending: Ending }
+
+// This is none while the reply is on its way, and if it's been lost.
+var answers: List<Answer>? = none
 pub var is_waiting = false
 
-// `not_sent` has the cases that lost their ticks while the dialog was open.
-pub fn close_and_report(ticks: List<Tick>, reason: Reason, not_sent: List<Verdict>) {
-  numbers = ticks.map(it => it.proposal.number) + not_sent.map(it => it.number)
+// The cases that `lost` their ticks while the dialog was open aren't sent, but get an answer too.
+pub fn close_and_report(ticks: List<Tick>, reason: Reason, lost: List<LostTick>) {
+  numbers = ticks.map(it => it.proposal.number) + lost.map(it => it.number)
   @owed.set(Owed { numbers: numbers.sorted() })
   @is_waiting = true
   on_exit(() => { @is_waiting = false })
 
-  answer = await Server.routine.close(ticks, reason) catch e {
+  not_sent =
+    lost.map(it => Answer { number: it.number, title: it.title, ending: :stopped(it.obstacle) })
+  verdicts = await Server.routine.close(ticks, reason) catch e {
     if e.kind is not :uncertain | :failed {
       why = if e.status == 413 { too_many } else { e.message }
-      @verdicts = not_sent + ticks.map(it => Verdict {
+      @answers = not_sent + ticks.map(it => Answer {
         number: it.proposal.number,
         title: it.proposal.title,
-        obstacle: :not_saved(why),
+        ending: :not_saved(why),
       })
     }
 
     fail e
   }
 
-  @verdicts = not_sent + answer
+  @answers = not_sent + verdicts.map(it => Answer {
+    number: it.number,
+    title: it.title,
+    ending: if it.obstacle is some(obstacle) { :stopped(obstacle) } else { :closed },
+  })
 }
 
 fn dismiss() {
-  @verdicts = none
+  @answers = none
   @owed.set(Owed {})
 }
 
 pub view RoutineResult() {
-  if @verdicts is some(verdicts) {
-    <VerdictDialog verdicts={verdicts.sorted_by(it => it.number)}/>
+  if @answers is some(answers) {
+    <AnswersDialog answers={answers.sorted_by(it => it.number)}/>
   } else if not @is_waiting and not @owed.value.numbers.is_empty() {
-    <StandingDialog numbers={@owed.value.numbers}/>
+    <FatesDialog numbers={@owed.value.numbers}/>
   }
 }
 
@@ -78,40 +89,33 @@ pub fn in_words(obstacle: Obstacle) -> Text {
     :changed => "It changed after it was ticked."
     :began_to_govern(number) => "Decision #{number} began to govern it after it was ticked."
     :ceased_to_govern(number) => "Decision #{number} no longer governs it."
-    :not_saved(why) => why
   }
 }
 
-view VerdictDialog(verdicts: List<Verdict>) {
-  live closed = verdicts.filter(it => it.obstacle is none)
-  live left = verdicts.filter(it => it.obstacle is not none)
+view AnswersDialog(answers: List<Answer>) {
+  live closed = answers.filter(it => it.ending is :closed)
+  live left = answers.filter(it => it.ending is not :closed)
 
-  <ResultDialog heading="Closed {@closed.size} of {verdicts.size.with_noun("case", "cases")}">
-    <VerdictList heading="Not closed" verdicts={@left}/>
-    <VerdictList heading="Closed as “Followed precedent”" verdicts={@closed}/>
+  <ResultDialog heading="Closed {@closed.size} of {answers.size.with_noun("case", "cases")}">
+    <CaseList heading="Not closed" lines={@left.map(answer_line)} note_class="warning"/>
+    <CaseList heading="Closed as “Followed precedent”" lines={@closed.map(answer_line)}/>
   </ResultDialog>
 }
 
-view VerdictList(heading: Str, verdicts: List<Verdict>) {
-  if verdicts.is_empty() { return }
+fn answer_line(answer: Answer) -> Line {
+  note: Text? = match answer.ending {
+    :closed => none
+    :stopped(obstacle) => in_words(obstacle)
+    :not_saved(why) => why
+  }
 
-  <h3>{heading}</h3>
-  <ul class="list verdicts">
-    for verdict in verdicts key verdict.number {
-      <li>
-        <div>
-          <span>"#{verdict.number} {verdict.title}"</span>
-          if verdict.obstacle is some(obstacle) { <p class="warning">{in_words(obstacle)}</p> }
-        </div>
-      </li>
-    }
-  </ul>
+  Line { number: answer.number, title: answer.title, note }
 }
 
 // The confirmation may still be on its way, so this follows changes, even on a screen that doesn't.
-view StandingDialog(numbers: List<CaseNumber>) {
-  live standings = Server.routine.standings(numbers)
-  live closed = @standings?.filter(it => it.fate is :decided(_, _))
+view FatesDialog(numbers: List<CaseNumber>) {
+  live fates = Server.routine.fates(numbers)
+  live closed = @fates?.filter(it => it.fate is :decided(_, _))
   live heading = if @closed is some(closed) {
     "{closed.size} of {numbers.size.with_noun("case", "cases")} closed"
   } else {
@@ -121,35 +125,47 @@ view StandingDialog(numbers: List<CaseNumber>) {
   task live { await Server.follow_changes() }
 
   <ResultDialog heading={@heading}>
-    if @standings is some(standings) {
+    if @fates is some(fates) {
       <p class="muted">
         "This is how each case that you ticked stands now."
         if @closed?.size == 0 {
           " If your confirmation is still on its way, it may yet close them."
         }
       </p>
-      <StandingList heading="Still open" cases={standings.filter(it => it.fate is :open)}/>
-      <StandingList heading="Withdrawn" cases={standings.filter(it => it.fate is :withdrawn)}/>
-      <StandingList heading="Closed" cases={@closed else []}/>
+      <CaseList heading="Still open" lines={fates.filter(it => it.fate is :open).map(fate_line)}/>
+      <CaseList
+        heading="Withdrawn"
+        lines={fates.filter(it => it.fate is :withdrawn).map(fate_line)}
+      />
+      <CaseList heading="Closed" lines={(@closed else []).map(fate_line)}/>
     } else {
       <p role="status">"Finding out what became of {locale.list(numbers.map(it => "#{it}"))}…"</p>
-      if @standings.failure is some(error) { <p class="warning">{error.message}</p> }
+      if @fates.failure is some(error) { <p class="warning">{error.message}</p> }
     }
   </ResultDialog>
 }
 
-view StandingList(heading: Str, cases: List<Standing>) {
-  if cases.is_empty() { return }
+fn fate_line(case: CaseFate) -> Line {
+  note: Text? = match case.fate {
+    :open | :withdrawn => none
+    :decided(outcome, by) => "{outcome.past}, and closed by {by}."
+  }
+
+  Line { number: case.number, title: case.title, note }
+}
+
+data Line { key number: CaseNumber, title: Text, note: Text? }
+
+view CaseList(heading: Str, lines: List<Line>, note_class: Literal = "muted") {
+  if lines.is_empty() { return }
 
   <h3>{heading}</h3>
   <ul class="list verdicts">
-    for case in cases {
+    for line in lines {
       <li>
         <div>
-          <span>"#{case.number} {case.title}"</span>
-          if case.fate is :decided(outcome, by) {
-            <p class="muted">"{outcome.past}, and closed by {by}."</p>
-          }
+          <span>"#{line.number} {line.title}"</span>
+          if line.note is some(note) { <p class={note_class}>{note}</p> }
         </div>
       </li>
     }

@@ -5,7 +5,7 @@ part of routine
 // each of those governs it as soon as it's closed.
 pub data Tick { proposal: Proposal, alongside: List<CaseNumber> = [] }
 
-// Why a ticked case isn't closed. Only the page gives the last, if the whole confirmation fails.
+// Why a ticked case isn't closed.
 pub type Obstacle =
   | missing
   | withdrawn
@@ -15,7 +15,6 @@ pub type Obstacle =
   | changed
   | began_to_govern(CaseNumber)
   | ceased_to_govern(CaseNumber)
-  | not_saved(why: Text)
 
 // It was closed if it met no obstacle.
 pub data Verdict { number: CaseNumber, title: Text, obstacle: Obstacle? }
@@ -73,15 +72,18 @@ export mutation close(
   verdicts
 }
 
+// A case that changed after it was ticked, and so isn't sent to be closed.
+pub data LostTick { key number: CaseNumber, title: Text, obstacle: Obstacle }
+
 // The page takes a tick away as soon as its case changes, and asks this for the reason. One that
 // has changed back has still lost its tick.
-export query why_unticked(user: User, request: Request, seen: List<Proposal>) -> List<Verdict> {
+export query why_unticked(user: User, request: Request, seen: List<Proposal>) -> List<LostTick> {
   team = state.team_in(database.members())
   database.read(request, db => {
     footings = db.all_footings(user)
     seen.map(it => {
       obstacle = obstacle_to(db, user, footings, team, it) else :changed
-      Verdict { number: it.number, title: it.title, obstacle }
+      LostTick { number: it.number, title: it.title, obstacle }
     })
   })
 }

@@ -3,9 +3,9 @@ part of routine
 
 pub type Fate = open | withdrawn | decided(outcome: Outcome, by: Text)
 
-pub data Standing { key number: CaseNumber, title: Text, fate: Fate }
+pub data CaseFate { key number: CaseNumber, title: Text, fate: Fate }
 
-export query standings(user: User, db: State, numbers: List<CaseNumber>) -> List<Standing> {
+export query fates(user: User, db: State, numbers: List<CaseNumber>) -> List<CaseFate> {
   claim if succeeds { result.map(it => it.number) == numbers }
   claim if succeeds {
     every told in result { told.is_on_record(db) }
@@ -18,13 +18,13 @@ export query standings(user: User, db: State, numbers: List<CaseNumber>) -> List
       none => if case.status is :open { :open } else { :withdrawn }
     }
 
-    Standing { number, title: case.description.title, fate }
+    CaseFate { number, title: case.description.title, fate }
   })
 }
 
 // ## For the claims above
 
-spec fn Standing.is_on_record(self, db: State) -> Bool {
+spec fn CaseFate.is_on_record(self, db: State) -> Bool {
   match @fate {
     :decided(outcome, _) => db.saved_decision(@number)?.precedent.outcome == outcome
     :open => db.saved_decision(@number) is none and db.saved_case(@number)?.status == :open
