@@ -5,7 +5,7 @@ import router
 import widgets/dialog
 import widgets/toasts
 import ../../src/account
-import ./routine_verdicts { RoutineResult }
+import ./routine_result { RoutineResult }
 import ./sign_in { SignInAgain }
 
 // Goes around every screen.

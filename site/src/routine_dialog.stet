@@ -7,15 +7,16 @@ import ../../src/factors { ListedFactor }
 import ../../src/routine { Agenda, LostTick, Proposal, Tick }
 import ../../src/votes { Reason }
 import ./layout { LongField }
+import ./routine_obstacles { in_words }
 import ./routine_row { RoutineRow }
-import ./routine_verdicts { close_and_report, in_words }
+import ./routine_sending { close_and_report }
 
 // The dialog stays when the button goes, so that the manager can read what happened.
 pub view RoutineButton(count: Int, listed: List<ListedFactor>) {
   var is_open = false
 
   if count > 0 {
-    <button disabled={routine_verdicts.is_waiting} on.click={@is_open = true}>
+    <button disabled={routine_sending.is_waiting} on.click={@is_open = true}>
       <Icon name={icons.gavel}/>
       "Close routine cases ({count})"
     </button>
@@ -101,7 +102,7 @@ view RoutineForm(agenda: Agenda, listed: List<ListedFactor>, on.close) {
 
     // This stays out of the form. There, Enter on a tick would send it, and sending it would take
     // minutes with a long history, since the page first goes over each of a form's controls.
-    <ul class="routine" inert={routine_verdicts.is_waiting}>
+    <ul class="routine" inert={routine_sending.is_waiting}>
       for case in agenda.cases key case.proposal.number {
         <RoutineRow
           case={case}
