@@ -10,10 +10,11 @@ import ../../src/closing { Review }
 import ../../src/factors { ListedFactor }
 import ../../src/people { Colleague }
 import ../../src/votes { Ballot }
+import ./case_numbers
 import ./doubt_list { DoubtList }
 import ./facts { FactsCard }
 import ./layout { LongField }
-import ./outlook { Outlook, numbered }
+import ./outlook { Outlook }
 import ./precedent_panel { DecisionList }
 import ./tally_bar { TallyBar }
 import ./vote_panel { yet_to_vote }
@@ -131,8 +132,8 @@ fn changes(was: Review, now: Review) -> List<Text> {
   // A new field won't compile until it's listed here.
   Review { ballot, closings, doubted } = now
   Ballot { number: _, description, governing } = ballot
-  added = governing.filter(number => not was.ballot.governing.has(number))
-  ended = was.ballot.governing.filter(number => not governing.has(number))
+  added = only_in(governing, was.ballot.governing)
+  ended = only_in(was.ballot.governing, governing)
 
   var sentences = List<Text>()
   if description != was.ballot.description {
@@ -140,30 +141,31 @@ fn changes(was: Review, now: Review) -> List<Text> {
   }
 
   if not added.is_empty() {
-    sentences.push("{numbered(added)} began to govern the case.")
+    sentences.push("{case_numbers.in_brief(added)} began to govern the case.")
   }
 
   if not ended.is_empty() {
     verb = if ended.size == 1 { "governs" } else { "govern" }
-    sentences.push("{numbered(ended)} no longer {verb} the case.")
+    sentences.push("{case_numbers.in_brief(ended)} no longer {verb} the case.")
   }
 
   if closings != was.closings { sentences.push("The result changed.") }
-  if only_in(doubted, was.doubted) is some(joined) {
-    sentences.push("{joined} would now be put in doubt.")
+
+  // These are all named, since the list of credits doesn't show which have joined or left it.
+  (joined, left) = (only_in(doubted, was.doubted), only_in(was.doubted, doubted))
+  if not joined.is_empty() {
+    sentences.push("{case_numbers.in_full(joined)} would now be put in doubt.")
   }
 
-  if only_in(was.doubted, doubted) is some(left) {
-    sentences.push("{left} would no longer be put in doubt by this.")
+  if not left.is_empty() {
+    sentences.push("{case_numbers.in_full(left)} would no longer be put in doubt by this.")
   }
 
   sentences
 }
 
-// Names them all, since the list of credits doesn't show which have joined or left it.
-fn only_in(these: [CaseNumber], others: [CaseNumber]) -> Text? {
-  named = these.filter(number => not others.has(number)).map(number => "#{number}")
-  if named.is_empty() { none } else { locale.list(named) }
+fn only_in(these: [CaseNumber], others: [CaseNumber]) -> List<CaseNumber> {
+  these.filter(number => not others.has(number))
 }
 
 view ConfirmButton(closing: Closing, is_disabled: Bool) {

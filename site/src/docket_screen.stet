@@ -3,8 +3,8 @@ import icons { Icon }
 import widgets/relative_time { RelativeTime }
 import ../../src/docket { OpenCase }
 import ../../src/factors
+import ./case_numbers
 import ./layout { Shell }
-import ./outlook { numbered }
 import ./routine_dialog { RoutineButton }
 import ./tally_bar { TallyBar }
 
@@ -71,7 +71,7 @@ view Pointer(case: OpenCase) {
     if case.reconsiders is some(earlier) { <span class="badge">"Reconsiders #{earlier}"</span> }
     if case.pointed_to is some(outcome) {
       <span class="badge outcome {outcome.name}">
-        "Precedent says {outcome.name}: {numbered(case.governing)}"
+        "Precedent says {outcome.name}: {case_numbers.in_brief(case.governing)}"
       </span>
     } else {
       <span class="badge">"No precedent"</span>

@@ -5,20 +5,12 @@ import ../../share/description { CaseNumber }
 import ../../share/voting { Closing, Tally, two_thirds_of }
 import ../../src/cases { CaseFile }
 import ../../src/closing { Wait }
-
-const max_named = 4
-
-// Gives "#3, #5, and #8". After some years, dozens of decisions may govern a case.
-pub fn numbered(numbers: [CaseNumber]) -> Text {
-  named = numbers.map(number => "#{number}")
-  if named.size <= max_named { return locale.list(named) }
-  "{named[..max_named - 1].join(", ")}, and {named.size - max_named + 1} more"
-}
+import ./case_numbers
 
 data Words { title: Text, detail: Text }
 
 fn words_for(closing: Closing, tally: Tally, governing: [CaseNumber]) -> Words {
-  (outcome, earlier) = (closing.outcome, numbered(governing))
+  (outcome, earlier) = (closing.outcome, case_numbers.in_brief(governing))
   would = "Closing now would {outcome.name} the credit"
   needed = "{two_thirds_of(tally.total())} of {tally.total().with_noun("vote", "votes")}"
   match closing.basis {
@@ -96,7 +88,9 @@ pub view Outlook(file: CaseFile) {
   if file.wait is some(wait) {
     <div class="alert outlook warning" role="status">
       <div>
-        <strong>"Waiting: these votes can't overrule {numbered(@governing)} yet"</strong>
+        <strong>
+          "Waiting: these votes can't overrule {case_numbers.in_brief(@governing)} yet"
+        </strong>
         <p>"The case can't be closed either way."</p>
         for sentence in sentences_for(wait, file.tally) { <p>{sentence}</p> }
       </div>

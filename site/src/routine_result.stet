@@ -1,9 +1,9 @@
 // Telling a manager which routine cases were closed, which weren't, and why. That's from the
 // server's reply, or from the record if the reply has been lost.
-import locale
 import widgets/dialog
 import ../../share/description { CaseNumber }
 import ../../src/routine { CaseFate }
+import ./case_numbers
 import ./routine_obstacles { in_words }
 import ./routine_owed
 import ./routine_sending { Answer, dismiss }
@@ -67,7 +67,7 @@ view FatesDialog(numbers: List<CaseNumber>) {
       />
       <CaseList heading="Closed" lines={(@closed else []).map(fate_line)}/>
     } else {
-      <p role="status">"Finding out what became of {locale.list(numbers.map(it => "#{it}"))}…"</p>
+      <p role="status">"Finding out what became of {case_numbers.in_full(numbers)}…"</p>
       if @fates.failure is some(error) { <p class="warning">{error.message}</p> }
     }
   </ResultDialog>

@@ -1,9 +1,9 @@
 // One routine case, with its tick and all that it would follow.
-import locale
 import ../../share/description { CaseNumber }
 import ../../src/factors { ListedFactor }
 import ../../src/precedents { EarlierDecision }
 import ../../src/routine { Proposal, RoutineCase }
+import ./case_numbers
 import ./comparison_table { ComparisonTable }
 import ./precedent_panel { DecisionList, explanation }
 
@@ -52,7 +52,7 @@ pub view RoutineRow(
       </div>
     }
     if not case.stalls.is_empty() {
-      stalled = locale.list(case.stalls.map(number => "#{number}"))
+      stalled = case_numbers.in_full(case.stalls)
       <p class="alert warning stalls" role="status">
         "Closing this would stall an overruling. The votes to overrule on {stalled} would have to be cast again."
       </p>

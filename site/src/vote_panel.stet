@@ -5,8 +5,8 @@ import ../../share/precedent { Outcome }
 import ../../src/cases { CaseFile }
 import ../../src/people { Colleague }
 import ../../src/votes { ShownVote }
+import ./case_numbers
 import ./layout { LongField }
-import ./outlook { numbered }
 import ./tally_bar { TallyBar }
 
 pub fn yet_to_vote(file: CaseFile, team: [Colleague]) -> List<Text> {
@@ -37,7 +37,7 @@ view VoteRow(vote: ShownVote) {
       <small class="typed">{vote.reason}</small>
       if not vote.missed.is_empty() {
         <small class="missed warning">
-          "Voted before {numbered(vote.missed)} {if vote.missed.size == 1 { "was" } else { "were" }} decided"
+          "Voted before {case_numbers.in_brief(vote.missed)} {if vote.missed.size == 1 { "was" } else { "were" }} decided"
         </small>
       }
     </div>
@@ -74,7 +74,7 @@ pub view VoteForm(file: CaseFile) {
     </div>
     if file.findings.governing.first() is some(closest) {
       <small class="muted">
-        "A vote to {closest.precedent.outcome.opposite().name} goes against {numbered(file.review.ballot.governing)}."
+        "A vote to {closest.precedent.outcome.opposite().name} goes against {case_numbers.in_brief(file.review.ballot.governing)}."
       </small>
     }
     if @mine is not none {
