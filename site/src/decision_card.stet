@@ -3,6 +3,7 @@ import locale
 import ../../share/description { CaseNumber }
 import ../../src/cases { Reconsideration }
 import ../../src/decisions { Ruling }
+import ./setback { Setback }
 
 pub view DecisionCard(
   ruling: Ruling,
@@ -19,20 +20,12 @@ pub view DecisionCard(
       </small>
     </div>
     if not ruling.reason.is_blank() { <p class="typed">{ruling.reason}</p> }
-    if ruling.overruled_by is some(later) {
+    if Setback.of(ruling.overruled_by, ruling.undermined_by) is some(setback) {
       <p class="alert warning setback">
         <span>
-          "Overruled by "
-          <a href="/cases/{later}">"#{later}"</a>
-          ", so it no longer governs other cases."
-        </span>
-      </p>
-    } else if ruling.undermined_by is some(later) {
-      <p class="alert warning setback">
-        <span>
-          "Undermined by "
-          <a href="/cases/{later}">"#{later}"</a>
-          ", though it still governs other cases."
+          "{setback.harm.label} by "
+          <a href="/cases/{setback.by}">"#{setback.by}"</a>
+          ", {setback.harm.consequence}."
         </span>
       </p>
     }

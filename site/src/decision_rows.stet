@@ -1,4 +1,4 @@
-// A closed case in words, as the table of decisions shows it and searches it.
+// A closed case, as the table of decisions shows it and searches it.
 import fields
 import ../../share/description { CaseNumber }
 import ../../share/factor { FactorId }
@@ -7,6 +7,9 @@ import ../../share/voting { Tally }
 import ../../src/decisions { ClosedCase }
 import ../../src/factors { ListedFactor }
 import ./facts { factor_name }
+import ./setback { Setback }
+
+pub const in_doubt = "In doubt"
 
 // The fields that have defaults are left blank for a case that was withdrawn.
 pub data Row {
@@ -24,12 +27,16 @@ pub data Row {
   basis: Text = "",
   tally: Tally? = none,
   reason: Text = "",
-  standing: Text = "",
-  overruled_by: Text = "",
-  undermined_by: Text = "",
+  setback: Setback? = none,
   replaced_by: CaseNumber? = none,
-  doubt: Text = "",
+  is_in_doubt: Bool = false,
   closed_at: Moment? = none,
+
+  // The table searches, sorts and filters by a field's text, so these say `setback` and
+  // `is_in_doubt` in words. Code that needs the facts reads those.
+  standing: Text = "",
+  setback_in_words: Text = "",
+  doubt: Text = "",
 }
 
 pub Row is fields.Fields
@@ -48,6 +55,7 @@ pub fn Row.new(case: ClosedCase, listed: [ListedFactor]) -> Row {
   }
 
   ruling = case.ruling else return row
+  setback = Setback.of(ruling.overruled_by, ruling.undermined_by)
   Row {
     ..row,
     result: ruling.outcome.past,
@@ -55,16 +63,19 @@ pub fn Row.new(case: ClosedCase, listed: [ListedFactor]) -> Row {
     basis: ruling.basis.label,
     tally: ruling.tally,
     reason: ruling.reason,
-    standing: if ruling.overruled_by is none { "Stands" } else { "Overruled" },
-    overruled_by: if ruling.overruled_by is some(later) { " by #{later}" } else { "" },
-    undermined_by: match (ruling.overruled_by, ruling.undermined_by) {
-      (none, some(later)) => "Undermined by #{later}"
-      else => ""
-    },
+    setback,
     replaced_by: ruling.replaced_by,
-    doubt: if ruling.is_in_doubt { "In doubt" } else { "" },
+    is_in_doubt: ruling.is_in_doubt,
     closed_at: ruling.closed_at,
+    standing: if setback?.harm == :overruled { "Overruled" } else { "Stands" },
+    setback_in_words: setback?.in_words() else "",
+    doubt: if ruling.is_in_doubt { in_doubt } else { "" },
   }
+}
+
+// Gives "Overruled by #4" where `standing` has just "Overruled".
+pub fn Row.standing_in_full(self) -> Text {
+  if @setback is some(it) and it.harm is :overruled { it.in_words() } else { @standing }
 }
 
 fn names(ids: [FactorId], listed: [ListedFactor]) -> Text {

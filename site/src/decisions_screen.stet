@@ -6,7 +6,7 @@ import ../../share/precedent { Outcome }
 import ../../share/reais
 import ../../src/decisions { ClosedCase }
 import ../../src/factors
-import ./decision_rows { Row }
+import ./decision_rows { Row, in_doubt }
 import ./layout { Shell }
 import ./spreadsheet
 
@@ -35,11 +35,9 @@ view DecisionsScreen(
     data_table.column("uf", "State", filter: true),
     data_table.column("centavos", "Credit (R$)", searchable: false),
     data_table.column("result", "Result", filter: true, also_shows: ["basis"]),
-    data_table.column("standing", "Standing", filter: true, also_shows: [
-      "overruled_by", "undermined_by",
-    ]),
+    data_table.column("standing", "Standing", filter: true, also_shows: ["setback_in_words"]),
     data_table.column("doubt", "Doubt", options: [
-      FilterOption { value: "In doubt", label: "In doubt" },
+      FilterOption { value: in_doubt, label: in_doubt },
     ]),
     data_table.column("closed_at", "Decided"),
   ]
@@ -72,7 +70,7 @@ view DecisionsScreen(
         "centavos" => "{row.amount}"
         "result" => <ResultCell row={row}/>
         "standing" => <StandingCell row={row}/>
-        "doubt" => if row.doubt != "" { <span class="badge warning">{row.doubt}</span> }
+        "doubt" => if row.is_in_doubt { <span class="badge warning">{in_doubt}</span> }
         "closed_at" => if row.closed_at is some(at) { "{locale.moment_date(at)}" }
         else => "{@table.cell_text(row, field)}"
       }
@@ -88,8 +86,10 @@ view TitleCell(row: Row) {
 
 view StandingCell(row: Row) {
   <span>
-    <span class.warning={row.overruled_by != ""}>"{row.standing}{row.overruled_by}"</span>
-    if row.undermined_by != "" { <small class="note warning">{row.undermined_by}</small> }
+    <span class.warning={row.setback?.harm == :overruled}>{row.standing_in_full()}</span>
+    if row.setback is some(setback) and setback.harm is :undermined {
+      <small class="note warning">{setback.in_words()}</small>
+    }
   </span>
 }
 

@@ -6,6 +6,7 @@ import ../../src/factors { ListedFactor }
 import ../../src/precedents { EarlierDecision, Findings }
 import ./comparison_table { ComparisonTable }
 import ./facts { factor_name }
+import ./setback { Setback }
 
 table direction(outcome: Outcome) -> Str {
   :approve => "approving"
@@ -117,10 +118,8 @@ view DecisionRow(
           "{@outcome.past} {earlier.tally.score(@outcome)} "
           "on {locale.moment_date(earlier.closed_at)} · {earlier.uf.label}"
         </small>
-        if earlier.overruled_by is some(later) {
-          <span class="badge warning setback">"Overruled by #{later}"</span>
-        } else if earlier.undermined_by is some(later) {
-          <span class="badge warning setback">"Undermined by #{later}"</span>
+        if Setback.of(earlier.overruled_by, earlier.undermined_by) is some(setback) {
+          <span class="badge warning setback">{setback.in_words()}</span>
         }
       </div>
       <button

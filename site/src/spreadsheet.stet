@@ -45,13 +45,13 @@ fn cells(row: Row) -> List<Text> {
     row.basis,
     row.tally.map(it => "{it.approve}") else "",
     row.tally.map(it => "{it.refuse}") else "",
-    "{row.standing}{row.overruled_by}",
+    row.standing_in_full(),
     day.map(it => "{it}") else "",
     row.favorable,
     row.unfavorable,
     row.reason,
     row.reconsiders.map(it => "{it}") else "",
     row.replaced_by.map(it => "{it}") else "",
-    if row.doubt == "" { "" } else { "Yes" },
+    if row.is_in_doubt { "Yes" } else { "" },
   ]
 }
