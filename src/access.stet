@@ -3,6 +3,8 @@
 //
 // Everyone on the team may read everything. Each function that gives a query rows takes a User,
 // which the server makes only for someone who is signed in, so no query can show them to a visitor.
+// One that passes on a private method's answer has that method's name within its own, as
+// `decisions_governing` and `saved_governing` have `governing`.
 part of state
 
 pub fn is_manager(role: Int) -> Bool {
@@ -173,17 +175,17 @@ pub fn State.underminer_of(
   @underminer(footings, number)
 }
 
-pub fn State.is_doubted(self, _user: User, footings: Footings, number: CaseNumber) -> Bool {
+pub fn State.credit_is_in_doubt(self, _user: User, footings: Footings, number: CaseNumber) -> Bool {
   @is_in_doubt(footings, number)
 }
 
-pub fn State.credits_at_risk(
+pub fn State.credits_newly_in_doubt(
   self,
   _user: User,
   case: Case,
   ended: [CaseNumber],
 ) -> List<CaseNumber> {
-  @would_doubt(case, ended)
+  @newly_in_doubt(case, ended)
 }
 
 // ## Routine cases
@@ -221,6 +223,6 @@ pub spec fn State.saved_edits(self, number: CaseNumber) -> Int { @edits(number) 
 
 pub spec fn State.saved_footings(self) -> Footings { @footings() }
 
-pub spec fn State.saved_at_risk(self, case: Case, ended: [CaseNumber]) -> [CaseNumber] {
-  @would_doubt(case, ended)
+pub spec fn State.saved_newly_in_doubt(self, case: Case, ended: [CaseNumber]) -> [CaseNumber] {
+  @newly_in_doubt(case, ended)
 }

@@ -97,7 +97,7 @@ pub fn State.decide(
 
   claim if succeeds and @decisions.row(number)?.basis == :overruling {
     (old self).cases.row(number) is some(voted_on)
-      and doubts_only(old self, self, (old self).would_doubt(voted_on, shown))
+      and doubts_only(old self, self, (old self).newly_in_doubt(voted_on, shown))
   }
 
   case = @case_to_close(tx, number)

@@ -23,7 +23,7 @@ pub spec fn Review.is_current(self, db: State, team: [Text]) -> Bool {
   @ballot.is_current(db)
     and @closings == voting.closings(case.tally(), pointed_to, turnout)
     and if overrules {
-      @doubted == db.saved_at_risk(case, @ballot.governing)
+      @doubted == db.saved_newly_in_doubt(case, @ballot.governing)
     } else {
       @doubted.is_empty()
     }
@@ -35,7 +35,7 @@ pub fn review_for(db: State, user: User, team: [Text], number: CaseNumber, case:
   turnout = case.turnout(ballot.governing, pointed_to, team)
   closings = voting.closings(case.tally(), pointed_to, turnout)
   overrules = case.status is :open and closings.any(it => it.basis is :overruling)
-  doubted = if overrules { db.credits_at_risk(user, case, ballot.governing) } else { [] }
+  doubted = if overrules { db.credits_newly_in_doubt(user, case, ballot.governing) } else { [] }
   Review { ballot, closings, doubted }
 }
 

@@ -118,7 +118,7 @@ proof fn turnout_meets_the_rules(case: Case, made: Decision, pointed_to: [Outcom
   }
 }
 
-// This looks at what the overruling did, and doesn't ask `would_doubt`, which made the list.
+// This looks at what the overruling did, and doesn't ask `newly_in_doubt`, which made the list.
 fn doubted_were_listed(before: State, after: State) -> Bool {
   all_new_decisions(before, after, (_, made) => {
     made.basis != :overruling or doubts_only(before, after, made.doubted)

@@ -40,7 +40,7 @@ pub fn ruling_of(
     overruled_by,
     undermined_by: db.underminer_of(user, footings, number),
     replaced_by: db.replacement_of(user, number),
-    is_in_doubt: db.is_doubted(user, footings, number),
+    is_in_doubt: db.credit_is_in_doubt(user, footings, number),
   }
 }
 

@@ -71,7 +71,7 @@ fn State.is_in_doubt(self, footings: Footings, number: CaseNumber) -> Bool {
 
 // The credits that would newly be in doubt if this case overruled the `ended` decisions. Its own
 // wouldn't be, since it would then have a new and sound decision.
-fn State.would_doubt(self, case: Case, ended: [CaseNumber]) -> List<CaseNumber> {
+fn State.newly_in_doubt(self, case: Case, ended: [CaseNumber]) -> List<CaseNumber> {
   claim every number: CaseNumber {
     result.has(number)
       == (@decisions.row(number) is not none
@@ -118,7 +118,7 @@ proof fn overruling_doubts_only_those_listed(
   }
 
   require every other in ended { shown.has(other) }
-  claim doubts_only(before, after, before.would_doubt(case, shown))
+  claim doubts_only(before, after, before.newly_in_doubt(case, shown))
 
   prove every other: CaseNumber {
     identical(followed_in(after.decisions.row(other)), followed_in(before.decisions.row(other)))

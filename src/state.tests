@@ -106,7 +106,7 @@ fn force_decision(edit db: State, number: CaseNumber, outcome: Outcome, spoil: f
     basis: voting.basis_for(outcome, case.tally(), db.pointed_to(facts), everyone) else :majority,
     shown: db.governing(facts),
     place: db.decisions.size() + 1,
-    doubted: db.would_doubt(case, db.opposing(Precedent { outcome, facts })),
+    doubted: db.newly_in_doubt(case, db.opposing(Precedent { outcome, facts })),
   }
 
   for overruled in db.opposing(made.precedent) { mark_overruled(edit db, overruled, number) }
