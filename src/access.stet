@@ -127,6 +127,18 @@ pub fn State.case_to_close(self, tx: Tx, number: CaseNumber) -> Case {
   @find_open_case(number)
 }
 
+pub fn State.position_of(
+  self,
+  _user: User,
+  footings: Footings,
+  case: Case,
+  team: [Text],
+) -> Position {
+  proved require identical(footings, @footings())
+
+  @position(footings, case, team)
+}
+
 pub fn State.remarks_on(self, _user: User, number: CaseNumber) -> Map<(CaseNumber, Text), Remark> {
   @remarks.all().under(number).to_map()
 }
@@ -157,10 +169,6 @@ pub fn State.decisions_governing(self, _user: User, facts: Facts) -> List<CaseNu
   @governing(facts)
 }
 
-pub fn State.outcomes_pointed_to(self, _user: User, facts: Facts) -> List<Outcome> {
-  @pointed_to(facts)
-}
-
 // ## Doubt
 
 // This reads every decision, so a query asks once, and passes it on.
@@ -186,25 +194,6 @@ pub fn State.credits_newly_in_doubt(
   ended: [CaseNumber],
 ) -> List<CaseNumber> {
   @newly_in_doubt(case, ended)
-}
-
-// ## Routine cases
-
-pub fn State.routine_outcome_of(
-  self,
-  _user: User,
-  footings: Footings,
-  case: Case,
-  governing: [CaseNumber],
-  pointed_to: [Outcome],
-  team: [Text],
-) -> Outcome? {
-  spec facts = case.description.facts
-  proved require case.status is :open and identical(footings, @footings())
-  proved require @governing(facts) returns _ and governing == @governing(facts)
-  proved require @pointed_to(facts) returns _ and pointed_to == @pointed_to(facts)
-
-  @routine_outcome(footings, case, governing, pointed_to, team)
 }
 
 // ## For other modules' claims, which never run

@@ -55,10 +55,19 @@ fn State.pointed_to(self, facts: Facts) -> List<Outcome> {
 
   claim (result.size == 1) == (result.has(:approve) != result.has(:refuse))
 
+  @outcomes_of(@governing(facts))
+}
+
+// Has each outcome once, however many of these decisions have it.
+fn State.outcomes_of(self, numbers: [CaseNumber]) -> List<Outcome> {
   var outcomes = List<Outcome>()
-  if not @is_unopposed(Precedent { outcome: :refuse, facts }) { outcomes.push(:approve) }
-  if not @is_unopposed(Precedent { outcome: :approve, facts }) { outcomes.push(:refuse) }
+  if @any_went(numbers, :approve) { outcomes.push(:approve) }
+  if @any_went(numbers, :refuse) { outcomes.push(:refuse) }
   outcomes
+}
+
+fn State.any_went(self, numbers: [CaseNumber], outcome: Outcome) -> Bool {
+  numbers.any(number => @decisions.get(number)?.precedent.outcome == outcome)
 }
 
 // Closes the vote on a case. `shown` and `doubted` are from the manager's screen, and

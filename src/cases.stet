@@ -81,7 +81,8 @@ fn file_for(db: State, user: User, team: [Text], number: CaseNumber) -> CaseFile
   reconsiderations = db.reconsiderations_of(user, number)
     .map(later => Reconsideration { number: later, status: db.case(user, later).status })
 
-  review = closing.review_for(db, user, team, number, case)
+  position = db.position_of(user, footings, case, team)
+  review = closing.review_for(db, user, number, case, position)
   CaseFile {
     number,
     description: case.description,
@@ -92,7 +93,7 @@ fn file_for(db: State, user: User, team: [Text], number: CaseNumber) -> CaseFile
     findings,
     review,
     doubted: closing.credits_for(db, user, review.doubted),
-    wait: closing.wait_for(db, user, team, case, review),
+    wait: closing.wait_for(db, team, case, position),
     ruling: decision.map(made => decisions.ruling_of(db, user, footings, number, made)),
     followed_by: decisions.followers(db, user, number),
     reconsiders: case.reconsiders,

@@ -6,7 +6,7 @@ import ../share/precedent { Outcome, Precedent }
 import ../share/reais { Reais }
 import ../share/voting { Closing, Turnout }
 import ./account
-import ./state { Case, State }
+import ./state { Case, Position, State }
 import ./votes { Ballot, Reason }
 
 // What the manager had in front of them. It has what the votes come to, and not the votes, so one
@@ -29,14 +29,17 @@ pub spec fn Review.is_current(self, db: State, team: [Text]) -> Bool {
     }
 }
 
-pub fn review_for(db: State, user: User, team: [Text], number: CaseNumber, case: Case) -> Review {
-  ballot = votes.ballot_for(db, user, number, case)
-  pointed_to = db.outcomes_pointed_to(user, case.description.facts)
-  turnout = case.turnout(ballot.governing, pointed_to, team)
-  closings = voting.closings(case.tally(), pointed_to, turnout)
+pub fn review_for(
+  db: State,
+  user: User,
+  number: CaseNumber,
+  case: Case,
+  position: Position,
+) -> Review {
+  Position { governing, closings, .. } = position
   overrules = case.status is :open and closings.any(it => it.basis is :overruling)
-  doubted = if overrules { db.credits_newly_in_doubt(user, case, ballot.governing) } else { [] }
-  Review { ballot, closings, doubted }
+  doubted = if overrules { db.credits_newly_in_doubt(user, case, governing) } else { [] }
+  Review { ballot: Ballot { number, description: case.description, governing }, closings, doubted }
 }
 
 // It goes by its latest decision's number and title.
@@ -67,17 +70,16 @@ pub data Wait {
   to_vote_again: List<Text>,
 }
 
-pub fn wait_for(db: State, user: User, team: [Text], case: Case, review: Review) -> Wait? {
-  if case.status != :open or not voting.is_waiting(case.tally(), review.closings) { return none }
+pub fn wait_for(db: State, team: [Text], case: Case, position: Position) -> Wait? {
+  if not position.is_waiting { return none }
 
-  governing = review.ballot.governing
-  pointed_to = db.outcomes_pointed_to(user, case.description.facts)
+  Position { governing, pointed_to, turnout, .. } = position
   earlier = pointed_to.first() else panic("only an overruling waits")
   absent = team.filter(id => not case.votes.has(id))
   early = team.filter(id => case.votes.get(id)?.is_set_aside(governing, pointed_to) == true)
   Wait {
     outcome: earlier.opposite(),
-    turnout: case.turnout(governing, pointed_to, team),
+    turnout,
     yet_to_vote: absent.map(id => account.name_of(db, id)),
     to_vote_again: early.map(id => account.name_of(db, id)),
   }
@@ -117,7 +119,8 @@ export mutation close(
 
   // The next check would refuse this too, but couldn't say which decision is new.
   db.check_all_shown(case.description.facts, governing)
-  current = review_for(db, user, state.team_in(tx.members), number, case)
+  position = db.position_of(user, db.all_footings(user), case, state.team_in(tx.members))
+  current = review_for(db, user, number, case, position)
   is_same_result = current.ballot == seen.value.ballot and current.closings == seen.value.closings
   what = if is_same_result { "What this would put in doubt" } else { "The case or its result" }
   seen.check_unchanged(

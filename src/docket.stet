@@ -43,12 +43,10 @@ fn summarize(
   number: CaseNumber,
   case: Case,
 ) -> OpenCase {
-  proved require case.status is :open and identical(footings, db.saved_footings())
+  proved require identical(footings, db.saved_footings())
 
   about = case.description
-  governing = db.decisions_governing(user, about.facts)
-  outcomes = db.outcomes_pointed_to(user, about.facts)
-  closings = voting.closings(case.tally(), outcomes, case.turnout(governing, outcomes, team))
+  position = db.position_of(user, footings, case, team)
   my_vote = case.votes.get(user.id)
   OpenCase {
     number,
@@ -60,12 +58,11 @@ fn summarize(
     reconsiders: case.reconsiders,
     tally: case.tally(),
     my_vote: my_vote?.outcome,
-    is_my_vote_behind: my_vote is some(vote) and not vote.missed(governing).is_empty(),
-    governing,
-    pointed_to: outcomes.first(),
-    basis: closings.first()?.basis,
-    is_waiting: voting.is_waiting(case.tally(), closings),
-    may_close_as_routine: state.is_manager(user.role)
-      and db.routine_outcome_of(user, footings, case, governing, outcomes, team) is not none,
+    is_my_vote_behind: my_vote is some(vote) and not vote.missed(position.governing).is_empty(),
+    governing: position.governing,
+    pointed_to: position.pointed_to.first(),
+    basis: position.closings.first()?.basis,
+    is_waiting: position.is_waiting,
+    may_close_as_routine: state.is_manager(user.role) and position.routine_outcome is not none,
   }
 }

@@ -1,5 +1,5 @@
 // Closing the routine cases in one go. This file has what a manager agrees to by ticking one, and
-// routine_law.stet says which cases are routine.
+// position.stet says which cases are routine.
 part routine/closing
 part routine/fates
 part routine/listing
@@ -49,15 +49,14 @@ fn proposal_for(
   }
 
   about = case.description
-  governing = db.decisions_governing(user, about.facts)
-  pointed_to = db.outcomes_pointed_to(user, about.facts)
-  outcome = try db.routine_outcome_of(user, footings, case, governing, pointed_to, team)
+  position = db.position_of(user, footings, case, team)
+  outcome = try position.routine_outcome
   Proposal {
     number,
     title: about.title,
     amount: about.amount,
     precedent: Precedent { outcome, facts: about.facts },
-    governing,
+    governing: position.governing,
     edits: db.edits_to(user, number),
   }
 }

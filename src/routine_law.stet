@@ -1,7 +1,7 @@
-// Which open cases simply follow precedent, and what closing them does.
+// What it takes for an open case to be routine, and what closing such cases does.
 part of state
 
-// The rule as NOTES.md gives it. It doesn't call `routine_outcome`, so that a slip there is caught.
+// The rule as NOTES.md gives it. It doesn't call `position`, so that a slip there is caught.
 pub spec fn State.is_routine(self, case: Case, outcome: Outcome, team: [Text]) -> Bool {
   case.status is :open
     and 2 * team.count(id => case.votes.has(id)) > team.size
@@ -12,44 +12,6 @@ pub spec fn State.is_routine(self, case: Case, outcome: Outcome, team: [Text]) -
         and earlier.precedent.outcome == outcome
         and not @is_undermined(@footings(), number)
     }
-}
-
-// The outcome that an open case would be given if it's routine, and otherwise none. `pointed_to`
-// has the outcome of the decisions that govern it.
-fn State.routine_outcome(
-  self,
-  footings: Footings,
-  case: Case,
-  governing: [CaseNumber],
-  pointed_to: [Outcome],
-  team: [Text],
-) -> Outcome? {
-  spec facts = case.description.facts
-  proved require case.status is :open and identical(footings, @footings())
-  proved require @governing(facts) returns _ and governing == @governing(facts)
-  proved require @pointed_to(facts) returns _ and pointed_to == @pointed_to(facts)
-  claim if result is some(outcome) {
-    @is_routine(case, outcome, team) and @agrees_with(case, Precedent { outcome, facts })
-  }
-
-  claim every outcome: Outcome {
-    if @is_consistent() and @is_routine(case, outcome, team) { result == outcome }
-  }
-
-  proof no_case_is_governed_both_ways(self, facts)
-
-  [outcome] = pointed_to else return none
-  is_unanimous = case.tally().votes_to(outcome.opposite()) == 0
-  prove is_unanimous == every _, vote in case.votes { vote.outcome == outcome }
-  most_voted = 2 * team.count(id => case.votes.has(id)) > team.size
-  has_sound_one = governing.any(number => not @is_undermined(footings, number))
-  prove if most_voted {
-    any id in team { case.votes.has(id) }
-  }
-
-  prove @is_routine(case, outcome, team) == (is_unanimous and most_voted and has_sound_one)
-    or pointed_to.has(outcome.opposite())
-  if is_unanimous and most_voted and has_sound_one { outcome } else { none }
 }
 
 // Closes a case whose votes all go the way of what governs it. `shown` has all of that.

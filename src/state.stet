@@ -7,6 +7,7 @@ part case_rules
 part credits
 part decision_rules
 part doubt
+part position
 part routine_law
 part rules
 
@@ -18,7 +19,7 @@ import server/store
 import ../share/description { CaseNumber, Description }
 import ../share/factor { FactorId, Side, Wording }
 import ../share/precedent { Facts, Outcome, Precedent }
-import ../share/voting { Basis, Tally, Turnout }
+import ../share/voting { Basis, Closing, Tally, Turnout }
 import ./names { name_key }
 import ./roles { Role }
 

@@ -12,7 +12,7 @@ pub type Reason = state.Reason
 // passes this back, and the vote is refused if any of it has changed.
 pub data Ballot { number: CaseNumber, description: Description, governing: List<CaseNumber> }
 
-pub fn ballot_for(db: State, user: User, number: CaseNumber, case: Case) -> Ballot {
+fn ballot_for(db: State, user: User, number: CaseNumber, case: Case) -> Ballot {
   Ballot {
     number,
     description: case.description,
