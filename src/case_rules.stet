@@ -1,10 +1,18 @@
-// What rules.stet asks of factors, cases and votes. In a row's change, `was` is none if the row is
-// new, and `now` is none if it has been removed.
+// What rules.stet asks of factors, cases, votes, reconsiderations and remarks. In a row's change,
+// `was` is none if the row is new, and `now` is none if it has been removed.
 part of state
+
+// ## Factors
+
+fn factors_are_changed_by_managers(before: State, after: State, tx: Tx) -> Bool {
+  after.factors.all_changes(before.factors, (_, _, _) => is_manager(tx.role))
+}
 
 fn factors_keep_sides(before: State, after: State) -> Bool {
   after.factors.all_changes(before.factors, (_, was, now) => was is none or was?.side == now?.side)
 }
+
+// ## Cases
 
 fn cases_keep_authors(before: State, after: State, tx: Tx) -> Bool {
   after.cases.all_changes(before.cases, (_, was, now) => {
@@ -60,6 +68,12 @@ fn cases_are_changed_by_authors(before: State, after: State, tx: Tx) -> Bool {
   })
 }
 
+fn closed_cases_are_final(before: State, after: State) -> Bool {
+  after.cases.all_old_rows(before.cases, case => case.status is :open)
+}
+
+// ## Votes
+
 fn specialists_respect_votes(before: State, after: State, tx: Tx) -> Bool {
   is_manager(tx.role) or after.cases.all_changes(before.cases, (_, was, now) => {
     earlier = was else return true
@@ -96,6 +110,8 @@ fn leaves_others_votes(was: Map<Text, Vote>, now: Map<Text, Vote>, user_id: Str)
     and was.all((voter_id, _) => voter_id == user_id or now.has(voter_id))
 }
 
+// ## Reconsiderations
+
 fn reconsiderations_keep_facts(before: State, after: State) -> Bool {
   after.cases.all_changes(before.cases, (_, was, now) => {
     if was is some(case) {
@@ -117,5 +133,13 @@ fn credits_never_fork(before: State, after: State) -> Bool {
     was is not none or after.reconsiderations(earlier).all(other => {
       other == number or after.cases.get(other)?.status == :withdrawn
     })
+  })
+}
+
+// ## Remarks
+
+fn remarks_are_only_added(before: State, after: State, tx: Tx) -> Bool {
+  after.remarks.all_changes(before.remarks, (_, was, now) => {
+    was is none and now?.author_id == tx.user_id
   })
 }

@@ -7,6 +7,7 @@ part case_rules
 part credits
 part decision_rules
 part doubt
+part people_rules
 part position
 part routine_law
 part rules
