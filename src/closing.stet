@@ -127,5 +127,6 @@ export mutation close(
     current,
     message: "{what} has changed since you saw it. Look again before you close it.",
   )
+  prove position.pointed_to == db.saved_pointed_to(case.description.facts)
   db.decide(tx, number, outcome, reason, governing, seen.value.doubted)
 }

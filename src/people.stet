@@ -98,7 +98,14 @@ fn remove_invitee(staff: Staff, edit db: State, edit tx: Tx, id: Str) {
 
 // Otherwise a manager who is dismissed could come back by a second address.
 fn end_invitations_from(staff: Staff, edit db: State, edit tx: Tx, sender_id: Str) {
-  for id in db.invited_by(staff, sender_id) { remove_invitee(staff, edit db, edit tx, id) }
+  for id in db.invited_by(staff, sender_id) {
+    // Names are only removed, so nobody is given a colleague's.
+    invariant every other: Text {
+      db.names.row(other) is none or db.names.row(other) == (old db).names.row(other)
+    }
+
+    remove_invitee(staff, edit db, edit tx, id)
+  }
 }
 
 export mutation set_role(staff: Staff, edit db: State, edit tx: Tx, id: Text, role: Role) {

@@ -29,11 +29,13 @@ fn State.position(self, footings: Footings, case: Case, team: [Text]) -> Positio
   (is_open, tally) = (case.status is :open, case.tally())
   governing = @governing(case.description.facts)
   pointed_to = @outcomes_of(governing)
+  prove pointed_to == @pointed_to(facts)
   turnout = case.turnout(governing, pointed_to, team)
   closings = voting.closings(tally, pointed_to, turnout)
 
   var routine_outcome: Outcome? = none
   if is_open and pointed_to is [outcome] {
+    prove @is_pointed_to(facts, outcome) and not @is_pointed_to(facts, outcome.opposite())
     is_unanimous = tally.votes_to(outcome.opposite()) == 0
     prove is_unanimous == every _, vote in case.votes { vote.outcome == outcome }
     most_voted = 2 * team.count(id => case.votes.has(id)) > team.size
