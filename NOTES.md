@@ -89,25 +89,30 @@ An open case is *routine* when a sound decision governs it, more than half of th
 every vote goes that decision's way.
 - Only a manager's press of the button, by mouse or keyboard, closes cases in one go. It closes only
   those that are ticked and routine at that moment.
-- A routine case starts ticked, unless it would come to govern an open case that has at least
-  two-thirds of its votes to overrule, even one that's waiting. Its row then names each such case, and
-  says that those votes would have to be cast again. The manager may still tick it.
-- The dialog follows other people's changes, and stays open even if no case is routine any more. A
-  case that becomes routine meanwhile isn't ticked. One loses its tick if it's edited, even if that's
-  undone, if it stops being routine, or if a decision begins or stops governing it. The dialog says
-  why, and so does the result. No other change moves a tick, not even a warning that comes or goes.
+- A case that becomes routine while the dialog is open isn't ticked. One loses its tick if it's
+  edited, even if that's undone, if it stops being routine, or if a decision begins or stops
+  governing it.
 - Each is closed as "Followed precedent", in that manager's name, with their one reason, and is an
   ordinary decision from then on.
 - They're closed lowest number first, so one can follow another of the same go, with no second
   confirmation. The dialog has to have shown that, like any other decision that governs it, or the
-  case is left open. It shows them by naming the five closest, each by a number that opens the
-  comparison, and counting the rest, which can all be opened. So too for those from the same list.
-- Every ticked case is either closed, or named to the manager as not closed. One that can't be closed
-  is left as it is, and doesn't stop the rest. If the whole confirmation fails, the result names every
-  case as not closed, and the dialog keeps its ticks.
+  case is left open. A decision is shown if it's named, or counted among those to be opened.
+- Every ticked case is either closed, or named to the manager as not closed, even after Back or a
+  reload. One that can't be closed is left as it is, and doesn't stop the rest.
+
+The rest of this section is how the dialog works today, and needn't always hold.
+- A case starts ticked, unless it would come to govern an open case that has at least two-thirds of
+  its votes to overrule, even one that's waiting. Its row then names each such case, and says that
+  those votes would have to be cast again. The manager may still tick it.
+- The dialog follows other people's changes, and stays open even if no case is routine any more. It
+  says why a case lost its tick, and so does the result. A vote that leaves a case routine moves no
+  tick, and nor does a warning that comes or goes.
+- It names the five closest decisions that a case follows, each by a number that opens the
+  comparison, and counts the rest. So too for those from the same list.
 - The result is shown on whichever screen the manager is on in that tab, until they press Done or
-  Escape. After a reload, or if the answer is lost, it names each case as it is now: still open,
-  withdrawn, or closed, with how and by whom.
+  Escape. If the whole confirmation fails, the dialog keeps its ticks. After a reload, or if the reply
+  is lost, the result names each case as it is now: still open, withdrawn, or closed, with how and by
+  whom.
 
 ## Other rules that a user would notice
 
